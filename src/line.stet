@@ -1,0 +1,47 @@
+// A railway line. Positions are in metres, and the train's nose goes from 0 to `length_m`.
+import json { Json }
+import ./train { Kmh }
+
+pub const max_length_m = 10_000_000
+
+pub type Position = Int where 0 <= it <= max_length_m
+pub type LineLength = Int where 100 <= it <= max_length_m
+type PerMille = F64 where -200.0 <= it <= 200.0, "must be -200 to 200"
+type DragFactor = F64 where 1.0 <= it <= 10.0, "must be 1 to 10"
+
+pub data Limit { from_m: Position, to_m: Position, kmh: Kmh }
+  where from_m < to_m, "must end after it starts"
+
+// A positive gradient climbs.
+pub data Gradient { from_m: Position, to_m: Position, per_mille: PerMille }
+  where from_m < to_m, "must end after it starts"
+
+// A tunnel multiplies the air drag on the part of the train that's inside it.
+pub data Tunnel { from_m: Position, to_m: Position, drag_factor: DragFactor }
+  where from_m < to_m, "must end after it starts"
+
+pub data Line {
+  name: Text,
+  length_m: LineLength,
+  limits: List<Limit>,  // These may overlap, and then the lowest applies.
+  gradients: List<Gradient> = [],
+  tunnels: List<Tunnel> = [],
+}
+  where limits.all(limit => limit.to_m <= length_m), "has a limit that ends past the platform",
+    gradients.all(each => each.to_m <= length_m), "has a gradient that ends past the platform",
+    tunnels.all(tunnel => tunnel.to_m <= length_m), "has a tunnel that ends past the platform",
+    are_apart(gradients.map(each => (each.from_m, each.to_m))), "has gradients that overlap",
+    are_apart(tunnels.map(each => (each.from_m, each.to_m))), "has tunnels that overlap"
+
+pub Line is Json
+
+fn are_apart(spans: [(Position, Position)]) -> Bool {
+  in_order = spans.sorted()
+  for i in 1..in_order.size {
+    if in_order[i].0 < in_order[i - 1].1 { return false }
+  }
+
+  true
+}
+
+pub fn parse(source: [u8]) -> Line { json.decode_strict<Line>(source, accepts_non_finite: false) }
