@@ -1,9 +1,59 @@
 // Trains and lines that the tests share.
-import ./line { Line }
-import ./train { Train }
+import sim
+import ./line { Gradient, Limit, Line, Tunnel }
+import ./train { Drag, Train }
 
 pub const train_json: [u8] = embed "../samples/train.json"
 pub const line_json: [u8] = embed "../samples/line.json"
 
 pub fn sample_train() -> Train { train.parse(train_json) }
 pub fn sample_line() -> Line { line.parse(line_json) }
+
+// A level line in the open air.
+pub fn level_line(length_m: Int, take limits: List<Limit> = []) -> Line {
+  Line { name: "level", length_m, limits }
+}
+
+// Anything from a feeble, heavy train to a light one that can hardly stop.
+pub fn any_train() -> Train {
+  Train {
+    name: "generated",
+    mass_t: sim.one_of([450.0, 20.0, 2000.0]),
+    rotating_mass_percent: sim.one_of([5.0, 0.0]),
+    length_m: sim.one_of([200, 10, 333, 10_000]),
+    top_speed_kmh: sim.one_of([320, 1, 90, 1000]),
+    motors: sim.one_of([8, 1, 2]),
+    pulling_force_kn: sim.one_of([300.0, 60.0, 1000.0]),
+    power_kw: sim.one_of([8800.0, 100.0, 30_000.0]),
+    brake_force_kn: sim.one_of([240.0, 40.0, 1000.0]),
+    drag: Drag {
+      constant_n: sim.one_of([3400.0, 0.0]),
+      n_per_kmh: sim.one_of([30.0, 0.0]),
+      n_per_kmh_squared: sim.one_of([0.52, 0.0, 3.0]),
+    },
+    efficiency_percent: sim.one_of([87.0, 100.0]),
+    regeneration_percent: sim.one_of([50.0, 0.0]),
+    auxiliary_kw: sim.one_of([400.0, 0.0]),
+  }
+}
+
+// A short line, whose limits are in no order, may overlap, and may be just a metre long.
+pub fn any_line() -> Line {
+  length_m = 100 + Sim.below(2500)
+  var limits = List<Limit>(), gradients = List<Gradient>(), tunnels = List<Tunnel>()
+  for _ in 0..Sim.below(6) {
+    from_m = Sim.below(length_m)
+    to_m = sim.one_of([from_m + 1 + Sim.below(length_m - from_m), from_m + 1, length_m])
+    limits.push(Limit { from_m, to_m, kmh: 1 + Sim.below(150) })
+  }
+
+  var from_m = 0
+  while from_m < length_m {
+    to_m = min(from_m + 1 + Sim.below(1200), length_m)
+    gradients.push(Gradient { from_m, to_m, per_mille: F64(Sim.below(81) - 40) })
+    if Sim.below(3) == 0 { tunnels.push(Tunnel { from_m, to_m, drag_factor: 2.5 }) }
+    from_m = to_m + sim.one_of([0, 150])
+  }
+
+  Line { name: "generated", length_m, limits, gradients: gradients.reversed(), tunnels }
+}
