@@ -57,3 +57,24 @@ pub fn any_line() -> Line {
 
   Line { name: "generated", length_m, limits, gradients: gradients.reversed(), tunnels }
 }
+
+// It has no drag and ample power, and pulls and brakes at 0.5 m/s², so its runs can be worked out
+// by hand.
+pub fn ideal_train() -> Train {
+  Train {
+    name: "ideal",
+    mass_t: 400.0,
+    length_m: 200,
+    top_speed_kmh: 180,
+    motors: 2,
+    pulling_force_kn: 200.0,
+    power_kw: 20_000.0,
+    brake_force_kn: 200.0,
+    drag: Drag { constant_n: 0.0, n_per_kmh: 0.0, n_per_kmh_squared: 0.0 },
+  }
+}
+
+// A line with one gradient and no limits.
+pub fn hill(length_m: Int, from_m: Int, to_m: Int, per_mille: F64) -> Line {
+  Line { name: "hill", length_m, limits: [], gradients: [Gradient { from_m, to_m, per_mille }] }
+}
