@@ -42,19 +42,15 @@ pub type Course {
   pub readonly refund: F32,  // the share of that which returns when the brakes take it away
   pub readonly auxiliary_watts: F64,
 }
-  // The ceiling between two steps is within the limits of both, and the last is a standstill.
-  claim every i in 0..@steps.size { is_safe(@steps, i) }
+  claim every i in 0..@steps.size { is_safe(@steps, i, @steps[i].ceiling) }
 
-pub spec fn is_within(squared: F32, span: Span) -> Bool { squared <= square(span.limit_kmh) }
+spec fn is_within(squared: F32, span: Span) -> Bool { squared <= square(span.limit_kmh) }
 
-spec fn is_safe(steps: [Step], i: Int) -> Bool {
-  0 <= i < steps.size
-    and is_within(steps[i].ceiling, steps[i].span)
-    and if i + 1 < steps.size {
-      is_within(steps[i].ceiling, steps[i + 1].span)
-    } else {
-      steps[i].ceiling == 0.0
-    }
+// A squared speed at the end of step i is within the limits of the steps on both sides, or is a
+// standstill if that's the platform.
+pub spec fn is_safe(steps: [Step], i: Int, squared: F32) -> Bool {
+  if not (0 <= i < steps.size and is_within(squared, steps[i].span)) { return false }
+  if i + 1 < steps.size { is_within(squared, steps[i + 1].span) } else { squared == 0.0 }
 }
 
 fn square(kmh: Kmh) -> F32 {
@@ -121,7 +117,7 @@ fn profiles(line: Line) -> (Profile, Profile) {
 // Draws the braking curve, backward from a standstill at the platform.
 fn set_ceilings(edit steps: [Step]) {
   claim if succeeds {
-    every i in 0..steps.size { is_safe(steps, i) }
+    every i in 0..steps.size { is_safe(steps, i, steps[i].ceiling) }
   }
 
   claim every i in 0..steps.size { steps[i].span == (old steps)[i].span }
@@ -129,7 +125,7 @@ fn set_ceilings(edit steps: [Step]) {
   var at_end: F32 = 0.0
   for i in reverse 0..steps.size {
     invariant if i < steps.size { is_within(at_end, steps[i].span) } else { at_end == 0.0 }
-    invariant every done in i..steps.size { is_safe(steps, done) }
+    invariant every done in i..steps.size { is_safe(steps, done, steps[done].ceiling) }
 
     limit = square(steps[i].span.limit_kmh)
     steps[i].ceiling = if at_end < limit { at_end } else { limit }
@@ -141,9 +137,7 @@ fn set_ceilings(edit steps: [Step]) {
 
 // Returns the highest squared speed at a step's start that full brakes bring down to its ceiling.
 fn brakeable_entry(step: Step) -> F32 {
-  before_drag = step.ceiling + step.brake_loss
-  entry = before_drag + step.loss(step.ceiling)
-
-  // On a descent that beats the brakes, the train enters slower than it leaves, with less drag.
-  if 0.0 <= entry < step.ceiling { before_drag + step.loss(entry) } else { entry }
+  // Drag helps the brakes, so count on no more of it than there is at the lowest possible answer.
+  braked = step.ceiling + step.brake_loss
+  braked + step.loss(max(braked + step.constant_loss, 0.0))
 }

@@ -1,0 +1,48 @@
+// The plain version: drives one plan along a course, a step at a time.
+import ./course { Course, is_safe, stall_squared }
+import ./runs { Plan, Run }
+
+pub type Phase = pulling | cruising | coasting | braking
+
+// How a step was driven, and the squared speed at its end.
+pub data Sample { squared: F32, phase: Phase }
+
+// There's a sample for each of the course's steps.
+pub data Journey { run: Run, samples: List<Sample> }
+
+// Returns none if the train stalls short of the platform.
+pub fn drive(course: Course, plan: Plan) -> Journey? {
+  claim if result is some(journey) {
+    journey.samples.size == course.steps.size
+      and every i, sample in journey.samples { is_safe(course.steps, i, sample.squared) }
+  }
+
+  cruise = plan.cruise_squared()
+  var squared: F32 = 0.0, seconds = 0.0, drawn = 0.0, samples = List<Sample>()
+  for step in course.steps {
+    speed = squared.sqrt()
+    coasted = squared - step.loss(squared)
+    by_power = step.power_gain / speed
+    pulled = coasted + if by_power < step.force_gain { by_power } else { step.force_gain }
+    (wanted, phase) = if step.span.from_m >= plan.coast_from_m or coasted >= cruise {
+      (coasted, Phase.coasting)
+    } else if pulled < cruise {
+      (pulled, Phase.pulling)
+    } else {
+      (cruise, Phase.cruising)
+    }
+
+    if wanted < stall_squared { return none }
+    is_held_back = not (wanted <= step.ceiling)
+    squared = if is_held_back { step.ceiling } else { wanted }
+    gain = squared - coasted
+    seconds += F64(step.pace / (speed + squared.sqrt()))
+    drawn += F64(if gain < 0.0 { gain * course.refund } else { gain })
+    samples.push(Sample {
+      squared,
+      phase: if gain < 0.0 { :braking } else if is_held_back { :cruising } else { phase },
+    })
+  }
+
+  Journey { run: runs.finished(course, plan, seconds, drawn), samples }
+}

@@ -1,0 +1,67 @@
+import sim
+import ./fixtures { hill, ideal_train, level_line }
+import ./line { Line }
+import ./train { Train }
+
+fn run_of(train: Train, line: Line, cruise_kmh: Int, coast_from_m: Int) -> Run? {
+  drive(Course(train, line), Plan { cruise: 10 * cruise_kmh, coast_from_m })?.run
+}
+
+test "a run that can be worked out by hand" {
+  // It takes 100 s and 2,500 m to reach 50 m/s, and the same to stop. The rest takes 100.5 s.
+  run = run_of(ideal_train(), level_line(10_025), 180, 10_025) else panic("it arrives")
+  expect run.seconds == 301 and (run.joules - 500_000_000).abs() < 50_000
+}
+
+test "losses, regeneration and auxiliaries are on the bill" {
+  train = Train {
+    ..ideal_train(),
+    efficiency_percent: 80.0,
+    regeneration_percent: 50.0,
+    auxiliary_kw: 100.0,
+  }
+
+  run = run_of(train, level_line(10_025), 180, 10_025) else panic("it arrives")
+  expect (run.joules - (625_000_000 - 250_000_000 + 30_050_000)).abs() < 50_000
+}
+
+test "a train that coasts into a hill stalls unless it has the speed to get over" {
+  // A climb of 20 m needs 71.3 km/h.
+  line = hill(5000, 2000, 3000, 20.0)
+  expect run_of(ideal_train(), line, 71, 1000) is none
+  expect run_of(ideal_train(), line, 72, 1000) is not none
+  expect run_of(ideal_train(), line, 71, 5000) is not none
+  expect run_of(ideal_train(), line, 180, 0) is none
+}
+
+test "a run pulls, cruises, coasts and brakes" {
+  course = Course(fixtures.sample_train(), level_line(40_000))
+  journey = drive(course, Plan { cruise: 2000, coast_from_m: 30_000 }) else panic("it arrives")
+  var phases = journey.samples.map(sample => sample.phase)
+  phases.dedup()
+  expect phases == [:pulling, :cruising, :coasting, :braking]
+}
+
+test "no run speeds, misses the platform or needs more brakes than it has" (_run: u16) {
+  train = fixtures.any_train()
+  line = fixtures.any_line()
+  course = Course(train, line) catch _ { return }
+  coast_from_m = sim.one_of([line.length_m, Sim.below(line.length_m)])
+  journey = drive(course, Plan { cruise: 1 + Sim.below(2000), coast_from_m }) else return
+  var before: F32 = 0.0
+  for i, step in course.steps {
+    after = journey.samples[i].squared
+    for limit in line.limits {
+      if step.span.to_m > limit.from_m and step.span.from_m - train.length_m < limit.to_m {
+        expect max(before, after).sqrt() <= F32(limit.kmh)
+      }
+    }
+
+    braking = before - step.loss(before) - after
+    rounding = 4.0 * F32.epsilon() * (before + step.brake_loss)
+    expect braking <= step.brake_loss + rounding
+    before = after
+  }
+
+  expect before == 0.0
+}

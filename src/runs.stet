@@ -1,0 +1,25 @@
+// A driving plan, and what a run that follows it costs.
+import ./course { Course }
+import ./line { Position }
+
+pub type TenthsOfKmh = Int where 1 <= it <= 10_000
+
+// The train pulls up to its cruising speed and holds it, until the power goes off for good at the
+// coasting point. It brakes only for a limit or the platform, so a descent may take it faster.
+pub data Plan { cruise: TenthsOfKmh, coast_from_m: Position }
+
+pub fn Plan.cruise_squared(self) -> F32 { F32(F64(@cruise * @cruise) / 100.0) }
+
+// A run that stopped at the platform. Its time is rounded up, so a late one never looks punctual.
+// Its energy is net of regeneration, and can be negative on a line that descends.
+pub data Run { plan: Plan, seconds: Int, joules: Int }
+
+// `drawn` is the squared speed that the motors added, less the brakes' refund.
+pub fn finished(course: Course, plan: Plan, seconds: F64, drawn: F64) -> Run {
+  joules = drawn * course.joules_per_squared + seconds * course.auxiliary_watts
+  Run {
+    plan,
+    seconds: seconds.ceil().to_int() else panic("a train that doesn't stall arrives"),
+    joules: joules.round().to_int() else panic("the train's and line's ranges bound the energy"),
+  }
+}
