@@ -1,0 +1,93 @@
+// Checks the simulation against a model that shares none of its code. The model works in newtons
+// and metres per second, in F64, a metre at a time, and finds each force from the input itself.
+import ./course { Course }
+import ./fixtures
+import ./line { Line }
+import ./plain
+import ./runs { Plan }
+import ./train { Train }
+
+data Model { train: Train, line: Line }
+
+fn Model.share_inside(self, nose_m: F64, from_m: Int, to_m: Int) -> F64 {
+  length_m = F64(@train.length_m)
+  max(min(nose_m, F64(to_m)) - max(nose_m - length_m, F64(from_m)), 0.0) / length_m
+}
+
+fn Model.speed_limit(self, nose_m: Int) -> F64 {
+  var kmh = @train.top_speed_kmh
+  for limit in @line.limits {
+    if limit.from_m <= nose_m <= limit.to_m + @train.length_m { kmh = min(kmh, limit.kmh) }
+  }
+
+  F64(kmh) / 3.6
+}
+
+// The force against the train, over the metre that starts at `nose_m`.
+fn Model.resistance(self, nose_m: Int, speed: F64) -> F64 {
+  middle_m = F64(nose_m) + 0.5
+  var slope = 0.0, air = 1.0
+  for hill in @line.gradients {
+    slope += hill.per_mille / 1000.0 * @share_inside(middle_m, hill.from_m, hill.to_m)
+  }
+
+  for tunnel in @line.tunnels {
+    air += (tunnel.drag_factor - 1.0) * @share_inside(middle_m, tunnel.from_m, tunnel.to_m)
+  }
+
+  (drag, kmh) = (@train.drag, speed * 3.6)
+  weight = @train.mass_t * 1000.0 * 9.80665
+  weight * slope + drag.constant_n + drag.n_per_kmh * kmh + air * drag.n_per_kmh_squared * kmh * kmh
+}
+
+fn Model.inertia(self) -> F64 {
+  @train.mass_t * (1000.0 + 10.0 * @train.rotating_mass_percent)
+}
+
+fn Model.after_a_metre(self, speed: F64, force: F64) -> F64 {
+  (speed * speed + 2.0 * force / @inertia()).sqrt()
+}
+
+// Returns the seconds and the joules.
+fn Model.drive(self, plan: Plan, working_motors: Int) -> (F64, F64) {
+  var allowed = List.filled(@line.length_m + 1, 0.0)
+  for at in reverse 0..@line.length_m {
+    stopping = @train.brake_force_kn * 1000.0 + @resistance(at, allowed[at + 1])
+    allowed[at] = min(@speed_limit(at), @after_a_metre(allowed[at + 1], stopping))
+  }
+
+  var speed = 0.0, seconds = 0.0, joules = 0.0
+  for at in 0..@line.length_m {
+    resistance = @resistance(at, speed)
+    force_to_reach_cruise = ((F64(plan.cruise) / 36.0).powi(2) - speed * speed) * @inertia() / 2.0
+    all_motors = 1000.0 * min(@train.pulling_force_kn, @train.power_kw / speed)
+    available = all_motors * F64(working_motors) / F64(@train.motors)
+    pull = (force_to_reach_cruise + resistance).clamp(0.0, available)
+    unbraked = @after_a_metre(speed, (if at < plan.coast_from_m { pull } else { 0.0 }) - resistance)
+    next = min(unbraked, allowed[at + 1])
+    work = (next * next - speed * speed) * @inertia() / 2.0 + resistance
+    joules += work
+      * if work > 0.0 {
+        100.0 / @train.efficiency_percent
+      } else {
+        @train.regeneration_percent / 100.0
+      }
+
+    seconds += 2.0 / (speed + next)
+    speed = next
+  }
+
+  (seconds, joules + seconds * @train.auxiliary_kw * 1000.0)
+}
+
+test "the sample's times match the model to the second, and its energy to 0.1%" {
+  set_time_limit(120s)
+  model = Model { train: fixtures.sample_train(), line: fixtures.sample_line() }
+  (cruise, coast_from_m, motors_out) =
+    each((3200, 180_000, 0), (2805, 140_000, 0), (2000, 160_000, 1))
+  plan = Plan { cruise, coast_from_m }
+  journey = plain.drive(Course(model.train, model.line, motors_out), plan) else panic("it arrives")
+  (seconds, joules) = model.drive(plan, model.train.motors - motors_out)
+  expect (F64(journey.run.seconds) - seconds.ceil()).abs() <= 1.0
+  expect (F64(journey.run.joules) / joules - 1.0).abs() < 0.001
+}
