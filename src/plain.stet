@@ -17,7 +17,7 @@ pub fn drive(course: Course, plan: Plan) -> Journey? {
       and every i, sample in journey.samples { is_safe(course.steps, i, sample.squared) }
   }
 
-  cruise = plan.cruise_squared()
+  cruise = runs.squared_speed(plan.cruise)
   var squared: F32 = 0.0, seconds = 0.0, drawn = 0.0, samples = List<Sample>()
   for step in course.steps {
     speed = squared.sqrt()

@@ -1,0 +1,44 @@
+import sim
+import ./fixtures
+import ./plain
+
+fn plain_drive_all(course: Course, grid: Grid) -> List<Run> {
+  var arrived = List<Run>()
+  for coast_from_m in grid.coasting_points {
+    for cruise in grid.cruises {
+      if plain.drive(course, Plan { cruise, coast_from_m }) is some(journey) {
+        arrived.push(journey.run)
+      }
+    }
+  }
+
+  arrived
+}
+
+test "on the sample, the lanes give the plain version's runs exactly" {
+  course = Course(fixtures.sample_train(), fixtures.sample_line(), motors_out: each(0, 1))
+  grid = Grid {
+    cruises: List.filled_by(70, i => 3200 - 25 * i),
+    coasting_points: [0, 92_000, 100_000, 140_005, 170_000, 180_000],
+  }
+
+  arrived = drive_all(course, grid)
+  expect arrived == plain_drive_all(course, grid)
+
+  // Near the summit, only the faster trains get over, so some lanes stall beside others that
+  // arrive.
+  expect 0 < arrived.count(run => run.plan.coast_from_m == 92_000) < 70
+}
+
+test "on any line, the lanes give the plain version's runs exactly" (_run: u16) {
+  train = fixtures.any_train()
+  line = fixtures.any_line()
+  course = Course(train, line, motors_out: Sim.below(2)) catch _ { return }
+  points = List.filled_by(Sim.below(4), _ => Position(Sim.below(line.length_m))).sorted()
+  grid = Grid {
+    cruises: List.filled_by(sim.one_of([3, 0, 1, 64, 65]), _ => 1 + Sim.below(1500)),
+    coasting_points: points + [line.length_m],
+  }
+
+  expect drive_all(course, grid) == plain_drive_all(course, grid)
+}
