@@ -1,0 +1,50 @@
+// Chooses among the runs that stopped at the platform.
+import ./runs { Run }
+
+// Returns the run that uses the least energy of those that take at most `seconds`, and the
+// quickest of those if there's a tie.
+pub fn cheapest_within(runs: [Run], seconds: Int) -> Run? {
+  claim (result is none) == every run in runs { run.seconds > seconds }
+  claim if result is some(chosen) { runs.has(chosen) and chosen.seconds <= seconds }
+  claim if result is some(chosen) {
+    every run in runs {
+      if run.seconds <= seconds { chosen.joules <= run.joules }
+    }
+  }
+
+  var best: Run? = none
+  for run in runs {
+    if run.seconds > seconds { continue }
+    if best is some(held) and (held.joules, held.seconds) <= (run.joules, run.seconds) { continue }
+    best = run
+  }
+
+  best
+}
+
+spec fn is_as_good(a: Run, b: Run) -> Bool { a.seconds <= b.seconds and a.joules <= b.joules }
+
+// Returns the trade between time and energy: each run that's cheaper than every quicker one, from
+// the quickest on.
+pub fn trade_off(runs: [Run]) -> List<Run> {
+  claim every kept in result { runs.has(kept) }
+  claim every run in runs { result.any(kept => is_as_good(kept, run)) }
+
+  claim every i in 1..result.size {
+    result[i - 1].seconds < result[i].seconds and result[i - 1].joules > result[i].joules
+  }
+
+  by_time = runs.sorted_by(run => (run.seconds, run.joules))
+  var kept = List<Run>()
+  for at, run in by_time {
+    invariant every done in by_time[..at] { kept.any(other => is_as_good(other, done)) }
+    invariant if kept.last() is some(last) {
+      every rest in by_time[at..] { (last.seconds, last.joules) <= (rest.seconds, rest.joules) }
+    }
+
+    if kept.last() is some(last) and last.joules <= run.joules { continue }
+    kept.push(run)
+  }
+
+  kept
+}
