@@ -1,5 +1,6 @@
 // The plain version: drives one plan along a course, a step at a time.
 import ./course { Course, is_safe, stall_squared }
+import ./line { Position }
 import ./runs { Plan, Run }
 
 pub type Phase = pulling | cruising | coasting | braking
@@ -10,11 +11,13 @@ pub data Sample { squared: F32, phase: Phase }
 // There's a sample for each of the course's steps.
 pub data Journey { run: Run, samples: List<Sample> }
 
-// Returns none if the train stalls short of the platform.
-pub fn drive(course: Course, plan: Plan) -> Journey? {
-  claim if result is some(journey) {
-    journey.samples.size == course.steps.size
-      and every i, sample in journey.samples { is_safe(course.steps, i, sample.squared) }
+// The train comes to a halt short of the platform.
+pub data Stall { at_m: Position }
+
+pub fn drive(course: Course, plan: Plan) -> Journey {
+  claim if succeeds {
+    result.samples.size == course.steps.size
+      and every i, sample in result.samples { is_safe(course.steps, i, sample.squared) }
   }
 
   cruise = runs.squared_speed(plan.cruise)
@@ -32,7 +35,7 @@ pub fn drive(course: Course, plan: Plan) -> Journey? {
       (cruise, Phase.cruising)
     }
 
-    if wanted < stall_squared { return none }
+    if wanted < stall_squared { fail Stall { at_m: step.span.from_m } }
     is_held_back = not (wanted <= step.ceiling)
     squared = if is_held_back { step.ceiling } else { wanted }
     gain = squared - coasted

@@ -3,13 +3,13 @@ import ./fixtures { hill, ideal_train, level_line }
 import ./line { Line }
 import ./train { Train }
 
-fn run_of(train: Train, line: Line, cruise_kmh: Int, coast_from_m: Int) -> Run? {
-  drive(Course(train, line), Plan { cruise: 10 * cruise_kmh, coast_from_m })?.run
+fn run_of(train: Train, line: Line, cruise_kmh: Int, coast_from_m: Int) -> Run {
+  drive(Course(train, line), Plan { cruise: 10 * cruise_kmh, coast_from_m }).run
 }
 
 test "a run that can be worked out by hand" {
   // It takes 100 s and 2,500 m to reach 50 m/s, and the same to stop. The rest takes 100.5 s.
-  run = run_of(ideal_train(), level_line(10_025), 180, 10_025) else panic("it arrives")
+  run = run_of(ideal_train(), level_line(10_025), 180, 10_025)
   expect run.seconds == 301 and (run.joules - 500_000_000).abs() < 50_000
 }
 
@@ -21,22 +21,22 @@ test "losses, regeneration and auxiliaries are on the bill" {
     auxiliary_kw: 100.0,
   }
 
-  run = run_of(train, level_line(10_025), 180, 10_025) else panic("it arrives")
+  run = run_of(train, level_line(10_025), 180, 10_025)
   expect (run.joules - (625_000_000 - 250_000_000 + 30_050_000)).abs() < 50_000
 }
 
 test "a train that coasts into a hill stalls unless it has the speed to get over" {
   // A climb of 20 m needs 71.3 km/h.
   line = hill(5000, 2000, 3000, 20.0)
-  expect run_of(ideal_train(), line, 71, 1000) is none
-  expect run_of(ideal_train(), line, 72, 1000) is not none
-  expect run_of(ideal_train(), line, 71, 5000) is not none
-  expect run_of(ideal_train(), line, 180, 0) is none
+  expect run_of(ideal_train(), line, 71, 1000) fails Stall { at_m: 3140 }
+  expect run_of(ideal_train(), line, 72, 1000).seconds > 0
+  expect run_of(ideal_train(), line, 71, 5000).seconds > 0
+  expect run_of(ideal_train(), line, 180, 0) fails Stall { at_m: 0 }
 }
 
 test "a run pulls, cruises, coasts and brakes" {
   course = Course(fixtures.sample_train(), level_line(40_000))
-  journey = drive(course, Plan { cruise: 2000, coast_from_m: 30_000 }) else panic("it arrives")
+  journey = drive(course, Plan { cruise: 2000, coast_from_m: 30_000 })
   var phases = journey.samples.map(sample => sample.phase)
   phases.dedup()
   expect phases == [:pulling, :cruising, :coasting, :braking]
@@ -47,7 +47,7 @@ test "no run speeds, misses the platform or needs more brakes than it has" (_run
   line = fixtures.any_line()
   course = Course(train, line) catch _ { return }
   coast_from_m = sim.one_of([line.length_m, Sim.below(line.length_m)])
-  journey = drive(course, Plan { cruise: 1 + Sim.below(2000), coast_from_m }) else return
+  journey = drive(course, Plan { cruise: 1 + Sim.below(2000), coast_from_m }) catch _ { return }
   var before: F32 = 0.0
   for i, step in course.steps {
     after = journey.samples[i].squared

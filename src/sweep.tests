@@ -6,9 +6,8 @@ fn plain_drive_all(course: Course, grid: Grid) -> List<Run> {
   var arrived = List<Run>()
   for coast_from_m in grid.coasting_points {
     for cruise in grid.cruises {
-      if plain.drive(course, Plan { cruise, coast_from_m }) is some(journey) {
-        arrived.push(journey.run)
-      }
+      journey = plain.drive(course, Plan { cruise, coast_from_m }) catch _ { continue }
+      arrived.push(journey.run)
     }
   }
 
