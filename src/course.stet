@@ -101,6 +101,8 @@ pub fn Course.new(train: Train, line: Line, motors_out: Size = 0) -> Course {
   }
 }
 
+pub fn Course.length_m(self) -> Position { @steps[@steps.size - 1].span.to_m }
+
 // Returns the gradient in per mille, and the share by which tunnels raise the air drag.
 fn profiles(line: Line) -> (Profile, Profile) {
   slopes = line.gradients.map(gradient => {

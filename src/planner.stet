@@ -1,0 +1,95 @@
+// Decides which plans to test, drives them, and chooses one for the timetable.
+import ./choice
+import ./course { Course, stall_squared }
+import ./line { Position }
+import ./plain { Journey }
+import ./runs { Plan, Run, TenthsOfKmh }
+import ./sweep { Grid }
+
+pub type Count = Int where 2 <= it <= 2048
+pub type Seconds = Int where it >= 1
+
+// A timetable usually leaves this much time in hand, to recover from small delays.
+const margin_percent = 5
+
+pub data Request { cruises: Count, coasting_points: Count, timetable: Seconds? = none }
+
+pub data Study {
+  grid: Grid,
+  arrived: List<Run>,
+  trade_off: List<Run>,
+  quickest: Run,
+  timetable: Seconds,
+  best: Journey?,  // none if no plan is on time
+}
+
+// Fails with a Stall if the train can't reach the platform even at full power.
+pub fn study(course: Course, request: Request) -> Study {
+  claim if succeeds and request.timetable is some(seconds) { result.timetable == seconds }
+  claim if succeeds {
+    match result.best {
+      some(best) => result.arrived.has(best.run)
+        and best.run.seconds <= result.timetable
+        and result.arrived.all(
+          run => run.seconds > result.timetable or run.joules >= best.run.joules
+        )
+      none => result.arrived.all(run => run.seconds > result.timetable)
+    }
+  }
+
+  grid = Grid {
+    cruises: cruising_speeds(course, request),
+    coasting_points: coasting_points(course, request.coasting_points),
+  }
+
+  arrived = sweep.drive_all(course, grid)
+  trade_off = choice.trade_off(arrived)
+  quickest = trade_off.first() else panic("the grid has the flat-out plan, which arrives")
+  timetable = request.timetable else (quickest.seconds * (100 + margin_percent)).ceil_div(100)
+  var best: Journey? = none
+  if choice.cheapest_within(arrived, timetable) is some(run) { best = replay(course, run) }
+  Study { grid, arrived, trade_off, quickest, timetable, best }
+}
+
+// The lanes keep no speeds, so the plain version drives the chosen plan again.
+fn replay(course: Course, run: Run) -> Journey {
+  claim if succeeds { result.run == run }
+
+  journey = plain.drive(course, run.plan) catch _ { panic("the plain version stalled") }
+  if journey.run != run { panic("the lanes and the plain version disagree") }
+  journey
+}
+
+// Goes down from the most that the train reaches to half of that, or further for a slow timetable.
+fn cruising_speeds(course: Course, request: Request) -> List<TenthsOfKmh> {
+  flat_out = plain.drive(course, Plan { cruise: 10_000, coast_from_m: course.length_m() })
+  peak = flat_out.samples.map(sample => sample.squared).max() else panic("a course has steps")
+  highest = (10.0 * F64(peak).sqrt()).ceil().to_int() else panic("a peak is within the limits")
+  var lowest = highest / 2
+  if request.timetable is some(seconds) { lowest = min(lowest, 36 * course.length_m() / seconds) }
+  spread(highest, max(lowest, 1), request.cruises).map(speed => TenthsOfKmh(speed))
+}
+
+// The last point is the platform, so that plan never coasts.
+fn coasting_points(course: Course, count: Count) -> List<Position> {
+  spread(earliest_coast(course), course.length_m(), count).map(point => Position(point))
+}
+
+// Returns about where a train that coasts from any earlier must stall, however fast it's going.
+fn earliest_coast(course: Course) -> Position {
+  var needed: F32 = 0.0
+  for step in reverse course.steps {
+    if needed > step.ceiling { return step.span.to_m }
+    at_end = max(needed, stall_squared)
+    needed = at_end + step.loss(at_end)
+  }
+
+  0
+}
+
+// Returns up to `count` different numbers that are evenly spaced, and include both ends.
+fn spread(first: Int, last: Int, count: Count) -> List<Int> {
+  var numbers = List.filled_by(count, i => first + (last - first) * i / (count - 1))
+  numbers.dedup()
+  numbers
+}
