@@ -37,6 +37,7 @@ pub fn study(course: Course, request: Request) -> Study {
     }
   }
 
+  // allow(slow-guard): it reads each coasting point once, and driving from one takes far longer.
   grid = Grid {
     cruises: cruising_speeds(course, request),
     coasting_points: coasting_points(course, request.coasting_points),

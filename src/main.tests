@@ -1,0 +1,76 @@
+// These tests run the real main on a simulated machine.
+import server/scenarios { CommandResult, run_command, write_file }
+import ./fixtures
+
+// The ideal train takes 10,025 / v + 2v seconds on the level line, and uses 200,000 v² joules.
+fn with_tool(scene: fn()) {
+  scenarios.run(main, autostart: false, () => {
+    write_file("ideal", json.encode(fixtures.ideal_train()))
+    write_file("level", json.encode(fixtures.level_line(10_025)))
+    scene()
+  })
+}
+
+fn refusal(exit_code: u8, message: Str) -> CommandResult {
+  CommandResult { exit_code, stderr: "runcurve: {message}\n" }
+}
+
+const small_report = """
+  ideal on level, 10.025 km
+  Tested 6 plans, and 3 stop at the platform.
+
+  Least energy for each journey time
+   Time    kWh  Saved  Cruise km/h  Coast from km
+  5m01s  138.9    0.0        180.0          never
+  5m43s   78.1   60.8        135.0          never  <- best
+  7m32s   34.7  104.2         90.0          never
+
+  Best plan for a timetable of 6m00s
+  Cruise at 135.0 km/h and never coast: 5m43s, 78.1 kWh.
+  """
+
+test "prints the trade-off and the best plan" with scenarios {
+  with_tool(() => {
+    result = run_command("ideal level --speeds 3 --points 2 --time 6m --all")
+    expect result == CommandResult { stdout: small_report + "\n" }
+  })
+}
+
+test "the short table has the timetable's row, however slow it is" with scenarios {
+  with_tool(() => {
+    expect not run_command("ideal level --speeds 3 --points 2").stdout.contains("7m32s")
+    expect run_command("ideal level --speeds 3 --points 2 --time 8m").stdout.contains("<- best")
+  })
+}
+
+test "a timetable that's missed by part of a second is missed" with scenarios {
+  with_tool(() => {
+    result = run_command("ideal level --speeds 3 --points 2 --time 300.4s")
+    expect result.exit_code == 1 and not result.stdout.contains("best")
+    expect result.stdout.ends_with(
+      "No plan keeps a timetable of 5m00s. The quickest takes 5m01s.\n"
+    )
+  })
+}
+
+test "a line that the train can't climb or can't descend is refused" with scenarios {
+  with_tool(() => {
+    write_file("up", json.encode(fixtures.hill(9000, 1000, 9000, 102.0)))
+    write_file("down", json.encode(fixtures.hill(30_000, 1000, 20_000, -60.0)))
+    expect run_command("ideal up") == refusal(1, "even at full power, the train stalls at km 2.19")
+    expect run_command("ideal down")
+      == refusal(1, "the brakes can't hold the train on the descent from km 5.87")
+  })
+}
+
+test "bad input is refused" with scenarios {
+  with_tool(() => {
+    write_file("short", `{"name": "", "length_m": 18, "limits": []}`)
+    expect run_command("ideal x") == refusal(2, `"x": no such file or folder`)
+    expect run_command("ideal short") == refusal(2, `short: "length_m": must be 100 to 10000000`)
+    for arguments in ["level ideal", "ideal", "ideal level --time 0s", "ideal level --speeds 1"] {
+      result = run_command(arguments)
+      expect result.exit_code == 2 and result.stdout == ""
+    }
+  })
+}
