@@ -2,8 +2,10 @@ import cli
 import io
 import json
 import system
+import ./chart
 import ./course { Course, Runaway }
 import ./line { Line }
+import ./motor_out
 import ./plain { Stall }
 import ./planner { Count, Request }
 import ./report
@@ -47,11 +49,17 @@ fn plan_journey(train: Train, line: Line, options: Options) -> (Text, Bool) {
 
   course = Course(train, line)
   study = planner.study(course, request)
-  sections = [
+  var sections: List<Text> = [
     report.heading(train, line, study),
     report.trade_table(study, line, options.all),
     report.verdict(study, line),
   ]
+
+  if study.best is some(best) {
+    effect = motor_out.effect(train, line, best.run.plan, request, study.timetable)
+    sections.push(chart.draw(course, line, best))
+    sections.push(report.motor_loss(effect, best.run, study.timetable, line))
+  }
 
   (sections.join("\n"), study.best is not none)
 }

@@ -29,10 +29,12 @@ const small_report = """
   Cruise at 135.0 km/h and never coast: 5m43s, 78.1 kWh.
   """
 
-test "prints the trade-off and the best plan" with scenarios {
+test "prints the trade-off, the best plan and its chart" with scenarios {
   with_tool(() => {
     result = run_command("ideal level --speeds 3 --points 2 --time 6m --all")
-    expect result == CommandResult { stdout: small_report + "\n" }
+    (words, picture) = result.stdout.cut_text("\n\n  km/h\n")
+    expect result.exit_code == 0 and result.stderr == ""
+    expect words == small_report and picture is not none
   })
 }
 
@@ -40,6 +42,31 @@ test "the short table has the timetable's row, however slow it is" with scenario
   with_tool(() => {
     expect not run_command("ideal level --speeds 3 --points 2").stdout.contains("7m32s")
     expect run_command("ideal level --speeds 3 --points 2 --time 8m").stdout.contains("<- best")
+  })
+}
+
+test "prints what one motor out does" with scenarios {
+  with_tool(() => {
+    write_file("steep", json.encode(fixtures.hill(10_025, 0, 10_000, 40.0)))
+    (arguments, ending) = each(
+      (
+        "level --time 301s",
+        "The same plan takes 5m51s, a delay of 0m50s.\n"
+          + "Even the quickest plan misses the timetable by 0m50s.\n",
+      ),
+      (
+        "level --time 6m",
+        "The same plan takes 6m20s, a delay of 0m37s.\nThe timetable can still be kept.\n"
+          + "Cruise at 180.0 km/h and never coast: 5m51s, 138.9 kWh.\n",
+      ),
+      (
+        "steep",
+        "The same plan stalls at km 0.27.\nEven at full power, the train stalls at km 0.27.\n",
+      ),
+    )
+
+    printed = run_command("ideal {arguments} --speeds 3 --points 2").stdout
+    expect printed.cut_text("With one motor out\n").1 == ending
   })
 }
 

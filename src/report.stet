@@ -3,6 +3,7 @@ import printf
 import unicode
 import ./choice
 import ./line { Line }
+import ./motor_out { Effect }
 import ./planner { Study }
 import ./runs { Run }
 import ./train { Train }
@@ -62,6 +63,26 @@ pub fn verdict(study: Study, line: Line) -> Text {
     else return "No plan keeps a timetable of {timetable}. The quickest takes {units.time(study.quickest.seconds)}.\n"
 
   "Best plan for a timetable of {timetable}\n{describe(best.run, line)}\n"
+}
+
+pub fn motor_loss(effect: Effect, best: Run, timetable: Int, line: Line) -> Text {
+  same_plan = match effect.same_plan {
+    :stalls(at_m) => "The same plan stalls at km {units.km(at_m)}."
+    :arrives(run) => {
+      delay = units.signed_time(run.seconds - best.seconds)
+      "The same plan takes {units.time(run.seconds)}, a delay of {delay}."
+    }
+  }
+
+  replanned = match effect.replanned {
+    :stalls(at_m) => "Even at full power, the train stalls at km {units.km(at_m)}."
+    :arrives(run) if run.seconds > timetable => {
+      "Even the quickest plan misses the timetable by {units.time(run.seconds - timetable)}."
+    }
+    :arrives(run) => "The timetable can still be kept.\n{describe(run, line)}"
+  }
+
+  "With one motor out\n{same_plan}\n{replanned}\n"
 }
 
 fn describe(run: Run, line: Line) -> Text {

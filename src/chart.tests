@@ -1,0 +1,26 @@
+import sim
+import ./fixtures
+import ./line { Limit, Tunnel }
+import ./runs { Plan }
+
+const expected: [u8] = embed "../test/chart.txt"
+
+test "shows the speed, a restriction, a tunnel and how the train is driven" {
+  line = Line {
+    ..fixtures.level_line(14_400, [Limit { from_m: 7000, to_m: 7001, kmh: 70 }]),
+    tunnels: [Tunnel { from_m: 2000, to_m: 3000, drag_factor: 2.0 }],
+  }
+
+  course = Course(fixtures.ideal_train(), line)
+  journey = plain.drive(course, Plan { cruise: 1500, coast_from_m: 11_000 })
+  expect draw(course, line, journey).bytes == expected
+}
+
+test "any journey fits in 80 columns and 24 rows" (_run: u16) {
+  line = fixtures.any_line()
+  course = Course(fixtures.any_train(), line) catch _ { return }
+  plan = Plan { cruise: 1 + Sim.below(10_000), coast_from_m: line.length_m }
+  journey = plain.drive(course, plan) catch _ { return }
+  rows = draw(course, line, journey).lines().map(each => each.char_count())
+  expect rows.size <= 24 and rows.all(size => size <= 80)
+}

@@ -1,0 +1,39 @@
+// What the loss of one motor does to a journey.
+import ./course { Course }
+import ./line { Line, Position }
+import ./plain
+import ./planner { Request, Seconds }
+import ./runs { Plan, Run }
+import ./train { Train }
+
+pub type Outcome = arrives(Run) | stalls(Position)
+
+pub data Effect {
+  same_plan: Outcome,
+  // The cheapest run that keeps the timetable, or else the quickest.
+  replanned: Outcome,
+}
+
+pub fn effect(
+  train: Train,
+  line: Line,
+  plan: Plan,
+  request: Request,
+  timetable: Seconds,
+) -> Effect {
+  course = Course(train, line, motors_out: 1)
+  Effect {
+    same_plan: follow(course, plan),
+    replanned: replan(course, Request { ..request, timetable }),
+  }
+}
+
+fn follow(course: Course, plan: Plan) -> Outcome {
+  journey = plain.drive(course, plan) catch stall { return :stalls(stall.at_m) }
+  :arrives(journey.run)
+}
+
+fn replan(course: Course, request: Request) -> Outcome {
+  study = planner.study(course, request) catch stall { return :stalls(stall.at_m) }
+  :arrives(study.best?.run else study.quickest)
+}
