@@ -46,6 +46,7 @@ inline fn Lanes.advance(edit self, steps: [Step], refund: F32, is_powered: Bool)
     if moving == 0 { break }
 
     for step in stretch {
+      var step_seconds = [F32(0); width], step_drawn = [F32(0); width]
       for k in 0..width {
         loss =
           step.constant_loss + step.loss_per_squared * squared[k] + step.loss_per_kmh * speed[k]
@@ -61,9 +62,15 @@ inline fn Lanes.advance(edit self, steps: [Step], refund: F32, is_powered: Bool)
         squared[k] = lesser(wanted, step.ceiling)
         next_speed = squared[k].sqrt()
         gain = squared[k] - coasted
-        seconds[k] += F64(step.pace / (speed[k] + next_speed))
-        drawn[k] += F64(if is_powered and gain >= 0.0 { gain } else { gain * refund })
+        step_seconds[k] = step.pace / (speed[k] + next_speed)
+        step_drawn[k] = if is_powered and gain >= 0.0 { gain } else { gain * refund }
         speed[k] = next_speed
+      }
+
+      // In the loop above, these F64s would halve the width of its square root and its division.
+      for k in 0..width {
+        seconds[k] += F64(step_seconds[k])
+        drawn[k] += F64(step_drawn[k])
       }
     }
   }
