@@ -39,19 +39,21 @@ fn read_file<T: Owned>(file: cli.File, parse: fn([u8]) -> T fails json.Error) ->
   }
 }
 
-// Returns the report, and whether a plan is on time.
-fn plan_journey(train: Train, line: Line, options: Options) -> (Text, Bool) {
-  request = Request {
-    cruises: options.speeds,
-    coasting_points: options.points,
-    timetable: options.time.map(time => planner.Seconds(time.seconds())),
+fn Options.request(self) -> Request {
+  Request {
+    cruises: @speeds,
+    coasting_points: @points,
+    timetable: @time.map(time => planner.Seconds(time.seconds())),
   }
+}
 
+// Returns the report, and whether a plan is on time.
+fn plan_journey(train: Train, line: Line, request: Request, lists_all: Bool) -> (Text, Bool) {
   course = Course(train, line)
   study = planner.study(course, request)
   var sections: List<Text> = [
     report.heading(train, line, study),
-    report.trade_table(study, line, options.all),
+    report.trade_table(study, line, lists_all),
     report.verdict(study, line),
   ]
 
@@ -67,7 +69,7 @@ fn plan_journey(train: Train, line: Line, options: Options) -> (Text, Bool) {
 fn run(options: Options) -> u8 {
   the_train = read_file(options.train, train.parse)
   the_line = read_file(options.line, line.parse)
-  (text, is_on_time) = plan_journey(the_train, the_line, options) catch e {
+  (text, is_on_time) = plan_journey(the_train, the_line, options.request(), options.all) catch e {
     message = match e {
       Runaway(runaway) =>
         "the brakes can't hold the train on the descent from km {units.km(runaway.at_m)}"

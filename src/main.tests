@@ -101,3 +101,20 @@ test "bad input is refused" with scenarios {
     }
   })
 }
+
+test "any train that's accepted gets a report or a refusal, and never a panic" (
+  any_train: Train,
+  timetable: planner.Seconds?,
+  is_extreme: Bool,
+) {
+  var any_line = fixtures.any_line()
+  if is_extreme {
+    for edit gradient in any_line.gradients { gradient.per_mille *= 5.0 }
+    for edit tunnel in any_line.tunnels { tunnel.drag_factor = 10.0 }
+  }
+
+  request = Request { cruises: 3, coasting_points: 3, timetable }
+  (text, is_on_time) = plan_journey(any_train, any_line, request, false) catch _ { return }
+  expect is_on_time == text.contains("\nWith one motor out\n")
+  expect is_on_time or timetable is not none
+}
