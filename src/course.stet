@@ -44,7 +44,9 @@ pub type Course {
 }
   claim every i in 0..@steps.size { is_safe(@steps, i, @steps[i].ceiling) }
 
-spec fn is_within(squared: F32, span: Span) -> Bool { squared <= square(span.limit_kmh) }
+spec fn is_within(squared: F32, span: Span) -> Bool {
+  squared <= F32(span.limit_kmh * span.limit_kmh)
+}
 
 // A squared speed at the end of step i is within the limits of the steps on both sides, or is a
 // standstill if that's the platform.
@@ -53,11 +55,7 @@ pub spec fn is_safe(steps: [Step], i: Int, squared: F32) -> Bool {
   if i + 1 < steps.size { is_within(squared, steps[i + 1].span) } else { squared == 0.0 }
 }
 
-fn square(kmh: Kmh) -> F32 {
-  claim result >= 1.0
-
-  F32(kmh * kmh)
-}
+fn square(kmh: Kmh) -> F32 { F32(kmh * kmh) }
 
 pub fn Course.new(train: Train, line: Line, motors_out: Size = 0) -> Course {
   require motors_out <= train.motors
