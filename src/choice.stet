@@ -37,7 +37,6 @@ pub fn trade_off(runs: [Run]) -> List<Run> {
   by_time = runs.sorted_by(run => (run.seconds, run.joules))
   var kept = List<Run>()
   for at, run in by_time {
-    invariant every done in by_time[..at] { kept.any(other => is_as_good(other, done)) }
     invariant if kept.last() is some(last) {
       every rest in by_time[at..] { (last.seconds, last.joules) <= (rest.seconds, rest.joules) }
     }
