@@ -16,3 +16,24 @@
 4. The chosen plan uses the least energy of those tested that stop at the platform on time.
 5. A run that's late, even by part of a second, is never shown as on time.
 6. A mistake in a train or a line is refused, and never turned into a timetable.
+
+## Other rules
+- The cruising speeds run evenly from the most that the train reaches down to half of that, or down
+  to the timetable's average speed if that's lower. They're in tenths of a km/h.
+- The coasting points run evenly from the earliest that could reach the platform to the platform
+  itself, which means never coasting. Power goes off at the first step that starts at or after one.
+- A train never brakes to hold its cruising speed, so a descent may take it up to the limit.
+- A train that falls below 0.5 km/h short of the platform has stalled, and its run isn't accepted.
+- Journey times are rounded up to whole seconds, and `--time` is rounded down.
+- Of punctual runs with the same energy, the quickest is chosen.
+- Energy is what's drawn from the wire less what's returned, so it can be negative.
+- Gradients and tunnels act on the part of the train that's in them. Where none is listed, and behind
+  the start, the line is level and in the open. Where no limit is listed, the top speed applies.
+- Gradients may not overlap, nor may tunnels, and nothing may end past the platform. An unknown field
+  is refused, and so is a number far outside any railway's range, with that range in the message.
+- A descent that beats the brakes is entered slowly enough. If even a standstill is too fast, the
+  line is refused.
+- A motor that's out takes its equal share of the force and the power for the whole journey. The
+  brakes and regeneration are unchanged. Being late or stalling then doesn't change the exit code.
+- If no plan is on time, the trade-off is still printed, but there's no chart or motor-out study.
+- Each column of the chart shows the speed where its lowest limit is, and any braking or pulling in it.
