@@ -57,16 +57,16 @@ pub fn draw(course: Course, line: Line, journey: Journey) -> Text {
 // several, it shows the nearest to its middle.
 fn column_at(course: Course, line: Line, journey: Journey, index: Int) -> Column {
   (from_m, to_m) = (line.length_m * index / width, line.length_m * (index + 1) / width)
-  first = course.steps.partition_point(step => step.span.to_m <= from_m)
-  end = course.steps.partition_point(step => step.span.from_m < to_m)
+  first = course.steps.partition_point(step => step.to_m() <= from_m)
+  end = course.steps.partition_point(step => step.from_m < to_m)
   nearest = course.steps[first..end].find_min_by(step => {
-    (step.span.limit_kmh, (2 * step.span.to_m - from_m - to_m).abs())
+    (step.limit_kmh, (2 * step.to_m() - from_m - to_m).abs())
   })
 
   shown = first + (nearest else panic("a line has more metres than the chart has columns"))
   Column {
     kmh: F64(journey.samples[shown].squared).sqrt(),
-    limit_kmh: course.steps[shown].span.limit_kmh,
+    limit_kmh: course.steps[shown].limit_kmh,
     phase: notable_phase(journey.samples[first..end], journey.samples[shown].phase),
     has_tunnel: line.tunnels.any(tunnel => tunnel.from_m < to_m and from_m < tunnel.to_m),
   }

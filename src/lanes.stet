@@ -4,7 +4,7 @@
 // Each lane does plain.drive's float operations in the same order. That gives identical answers
 // even for a train that barely clears a summit, where a rounding can be worth many seconds.
 import cpu/simd512
-import ./course { Step, stall_squared }
+import ./course { Course, Step, stall_squared }
 
 // Four AVX-512 vectors are enough to keep the divider busy while each waits for its square root.
 pub const width = 64
@@ -23,17 +23,17 @@ pub data Lanes {
 
 pub fn Lanes.has_stalled(self, lane: Int) -> Bool { @slowest[lane] < stall_squared }
 
-pub simd fn Lanes.cruise(edit self, steps: [Step], refund: F32) {
+pub simd fn Lanes.cruise(edit self, course: Course, steps: [Step]) {
   simd512.enable()
-  @advance(steps, refund, is_powered: true)
+  @advance(course, steps, is_powered: true)
 }
 
-pub simd fn Lanes.coast(edit self, steps: [Step], refund: F32) {
+pub simd fn Lanes.coast(edit self, course: Course, steps: [Step]) {
   simd512.enable()
-  @advance(steps, refund, is_powered: false)
+  @advance(course, steps, is_powered: false)
 }
 
-inline fn Lanes.advance(edit self, steps: [Step], refund: F32, is_powered: Bool) {
+inline fn Lanes.advance(edit self, course: Course, steps: [Step], is_powered: Bool) {
   var squared = @squared, slowest = @slowest, seconds = @seconds, drawn = @drawn
   var speed = [F32(0); width]
   for k in 0..width { speed[k] = squared[k].sqrt() }
@@ -46,14 +46,15 @@ inline fn Lanes.advance(edit self, steps: [Step], refund: F32, is_powered: Bool)
     if moving == 0 { break }
 
     for step in stretch {
+      rates = course.rates(step)
       var step_seconds = [F32(0); width], step_drawn = [F32(0); width]
       for k in 0..width {
         loss =
-          step.constant_loss + step.loss_per_squared * squared[k] + step.loss_per_kmh * speed[k]
+          step.constant_loss + step.loss_per_squared * squared[k] + rates.loss_per_kmh * speed[k]
         coasted = squared[k] - loss
         var wanted = coasted
         if is_powered {
-          pulled = coasted + lesser(step.power_gain / speed[k], step.force_gain)
+          pulled = coasted + lesser(rates.power_gain / speed[k], rates.force_gain)
           held = lesser(pulled, @cruise_squared[k])
           wanted = if coasted < held { held } else { coasted }
         }
@@ -62,8 +63,8 @@ inline fn Lanes.advance(edit self, steps: [Step], refund: F32, is_powered: Bool)
         squared[k] = lesser(wanted, step.ceiling)
         next_speed = squared[k].sqrt()
         gain = squared[k] - coasted
-        step_seconds[k] = step.pace / (speed[k] + next_speed)
-        step_drawn[k] = if is_powered and gain >= 0.0 { gain } else { gain * refund }
+        step_seconds[k] = rates.pace / (speed[k] + next_speed)
+        step_drawn[k] = if is_powered and gain >= 0.0 { gain } else { gain * course.refund }
         speed[k] = next_speed
       }
 

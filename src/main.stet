@@ -58,7 +58,7 @@ fn plan_journey(train: Train, line: Line, request: Request, lists_all: Bool) -> 
   ]
 
   if study.best is some(best) {
-    effect = motor_out.effect(train, line, best.run.plan, request, study.timetable)
+    effect = motor_out.effect(course, train, best.run.plan, request, study.timetable)
     sections.push(chart.draw(course, line, best))
     sections.push(report.motor_loss(effect, best.run, study.timetable, line))
   }

@@ -1,6 +1,6 @@
 // What the loss of one motor does to a journey.
 import ./course { Course }
-import ./line { Line, Position }
+import ./line { Position }
 import ./plain
 import ./planner { Request, Seconds }
 import ./runs { Plan, Run }
@@ -15,13 +15,13 @@ pub data Effect {
 }
 
 pub fn effect(
+  healthy: Course,
   train: Train,
-  line: Line,
   plan: Plan,
   request: Request,
   timetable: Seconds,
 ) -> Effect {
-  course = Course(train, line, motors_out: 1)
+  course = healthy.with_motors_out(train, 1)
   Effect {
     same_plan: follow(course, plan),
     replanned: replan(course, Request { ..request, timetable }),

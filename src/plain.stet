@@ -23,11 +23,12 @@ pub fn drive(course: Course, plan: Plan) -> Journey {
   cruise = runs.squared_speed(plan.cruise)
   var squared: F32 = 0.0, seconds = 0.0, drawn = 0.0, samples = List<Sample>()
   for step in course.steps {
+    rates = course.rates(step)
     speed = squared.sqrt()
-    coasted = squared - step.loss(squared)
-    by_power = step.power_gain / speed
-    pulled = coasted + if by_power < step.force_gain { by_power } else { step.force_gain }
-    (wanted, phase) = if step.span.from_m >= plan.coast_from_m or coasted >= cruise {
+    coasted = squared - step.loss(rates, squared)
+    by_power = rates.power_gain / speed
+    pulled = coasted + if by_power < rates.force_gain { by_power } else { rates.force_gain }
+    (wanted, phase) = if step.from_m >= plan.coast_from_m or coasted >= cruise {
       (coasted, Phase.coasting)
     } else if pulled < cruise {
       (pulled, Phase.pulling)
@@ -35,11 +36,11 @@ pub fn drive(course: Course, plan: Plan) -> Journey {
       (cruise, Phase.cruising)
     }
 
-    if wanted < stall_squared { fail Stall { at_m: step.span.from_m } }
+    if wanted < stall_squared { fail Stall { at_m: step.from_m } }
     is_held_back = not (wanted <= step.ceiling)
     squared = if is_held_back { step.ceiling } else { wanted }
     gain = squared - coasted
-    seconds += F64(step.pace / (speed + squared.sqrt()))
+    seconds += F64(rates.pace / (speed + squared.sqrt()))
     drawn += F64(if gain < 0.0 { gain * course.refund } else { gain })
     samples.push(Sample {
       squared,

@@ -52,14 +52,14 @@ test "no run speeds, misses the platform or needs more brakes than it has" (_run
   for i, step in course.steps {
     after = journey.samples[i].squared
     for limit in line.limits {
-      if step.span.to_m > limit.from_m and step.span.from_m - train.length_m < limit.to_m {
+      if step.to_m() > limit.from_m and Int(step.from_m) - train.length_m < limit.to_m {
         expect max(before, after).sqrt() <= F32(limit.kmh)
       }
     }
 
-    braking = before - step.loss(before) - after
-    rounding = 4.0 * F32.epsilon() * (before + step.brake_loss)
-    expect braking <= step.brake_loss + rounding
+    braking = before - step.loss(course.rates(step), before) - after
+    rounding = 4.0 * F32.epsilon() * (before + course.rates(step).brake_loss)
+    expect braking <= course.rates(step).brake_loss + rounding
     before = after
   }
 

@@ -80,9 +80,9 @@ fn coasting_points(course: Course, count: Count) -> List<Position> {
 fn earliest_coast(course: Course) -> Position {
   var needed: F32 = 0.0
   for step in reverse course.steps {
-    if needed > step.ceiling { return step.span.to_m }
+    if needed > step.ceiling { return step.to_m() }
     at_end = max(needed, stall_squared)
-    needed = at_end + step.loss(at_end)
+    needed = at_end + step.loss(course.rates(step), at_end)
   }
 
   0

@@ -14,9 +14,8 @@ pub fn Grid.plan_count(self) -> Int { @cruises.size * @coasting_points.size }
 
 // Returns the runs that stop at the platform, by coasting point and then by cruising speed.
 pub fn drive_all(course: Course, grid: Grid) -> List<Run> {
-  first_coasted = grid.coasting_points.map(point => {
-    course.steps.partition_point(step => step.span.from_m < point)
-  })
+  first_coasted =
+    grid.coasting_points.map(point => { course.steps.partition_point(step => step.from_m < point) })
 
   batches = grid.cruises.chunks(lanes.width).list()
   forks = parallel.map(batches, cruises => cruise_to_each(course, cruises, first_coasted))
@@ -24,7 +23,7 @@ pub fn drive_all(course: Course, grid: Grid) -> List<Run> {
     var arrived = List<Run>()
     for batch, cruises in batches {
       var trains = copy forks[batch][point]
-      trains.coast(course.steps[first_coasted[point]..], course.refund)
+      trains.coast(course, course.steps[first_coasted[point]..])
       for lane, cruise in cruises {
         if trains.has_stalled(lane) { continue }
         plan = Plan { cruise, coast_from_m: grid.coasting_points[point] }
@@ -49,7 +48,7 @@ fn cruise_to_each(course: Course, cruises: [TenthsOfKmh], stops: [Int]) -> List<
 
   var copies = List<Lanes>(), done = 0
   for stop in stops {
-    trains.cruise(course.steps[done..stop], course.refund)
+    trains.cruise(course, course.steps[done..stop])
     copies.push(trains)
     done = stop
   }

@@ -15,7 +15,8 @@ fn plain_drive_all(course: Course, grid: Grid) -> List<Run> {
 }
 
 test "on the sample, the lanes give the plain version's runs exactly" {
-  course = Course(fixtures.sample_train(), fixtures.sample_line(), motors_out: each(0, 1))
+  train = fixtures.sample_train()
+  course = Course(train, fixtures.sample_line()).with_motors_out(train, each(0, 1))
   grid = Grid {
     cruises: List.filled_by(70, i => 3200 - 25 * i),
     coasting_points: [0, 92_000, 100_000, 140_005, 170_000, 180_000],
@@ -32,7 +33,7 @@ test "on the sample, the lanes give the plain version's runs exactly" {
 test "on any line, the lanes give the plain version's runs exactly" (_run: u16) {
   train = fixtures.any_train()
   line = fixtures.any_line()
-  course = Course(train, line, motors_out: Sim.below(2)) catch _ { return }
+  course = Course(train, line).with_motors_out(train, Sim.below(2)) catch _ { return }
   points = List.filled_by(Sim.below(4), _ => Position(Sim.below(line.length_m))).sorted()
   grid = Grid {
     cruises: List.filled_by(sim.one_of([3, 0, 1, 64, 65]), _ => 1 + Sim.below(1500)),

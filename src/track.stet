@@ -1,8 +1,9 @@
-// Cuts a line into short steps, and finds the speed limit that binds the train in each.
+// Cuts a line into spans, and finds the speed limit that binds the train in each.
 import ./line { Limit, Line, Position }
 import ./train { Kmh, Train }
 
-pub const max_step_m = 10
+// Cores lay out the steps a span at a time, so a long one is cut up.
+const max_span_m = 10_000
 
 // The train's nose moves from `from_m` to `to_m`, at no more than `limit_kmh`.
 pub data Span { from_m: Position, to_m: Position, limit_kmh: Kmh }
@@ -18,7 +19,7 @@ pub spec fn obeys_limits(span: Span, train: Train, line: Line) -> Bool {
   }
 }
 
-// Returns where the steps meet. There's a post wherever the nose enters a limit or the tail leaves
+// Returns where the spans meet. There's a post wherever the nose enters a limit or the tail leaves
 // one, so that no limit binds for longer than it has to.
 fn posts(train: Train, line: Line) -> List<Position> {
   claim every i in 0..result.size {
@@ -26,7 +27,7 @@ fn posts(train: Train, line: Line) -> List<Position> {
   }
 
   var found: List<Position> = [line.length_m]
-  for at in 0..line.length_m by max_step_m { found.push(at) }
+  for at in 0..line.length_m by max_span_m { found.push(at) }
   for limit in line.limits {
     found.push(limit.from_m)
     cleared_at = limit.to_m + train.length_m

@@ -11,7 +11,7 @@ test "the spans cover the line, and each metre has the lowest limit under the tr
   line = fixtures.any_line()
   var nose_m = 0
   for span in spans(train, line) {
-    expect span.from_m == nose_m and 1 <= span.to_m - span.from_m <= max_step_m
+    expect span.from_m == nose_m and 1 <= span.to_m - span.from_m <= max_span_m
     while nose_m < span.to_m {
       var lowest = train.top_speed_kmh
       for limit in line.limits {
