@@ -53,7 +53,11 @@ pub fn Step.loss(self, rates: Rates, squared: F32) -> F32 {
 // Even from a standstill here, a descent carries the train past a limit or the platform.
 pub data Runaway { at_m: Position }
 
+// The most that any step has of each loss, whichever its sign, and the top speed.
+pub data Harshest { constant_loss: F32, loss_per_kmh: F32, loss_per_squared: F32, kmh: F32 }
+
 pub type Course {
+  pub readonly harshest: Harshest,
   pub readonly steps: Frozen<List<Step>>,
   rates_by_length: [Rates; max_step_m + 1],
   pub readonly joules_per_squared: F64,  // drawn from the wire to add 1 to the squared speed
@@ -88,6 +92,7 @@ pub fn Course.new(train: Train, line: Line) -> Course {
   set_ceilings(edit steps, rates_by_length)
   efficiency = train.efficiency_percent / 100.0
   Course {
+    harshest: harshest(train, line),
     steps: Frozen.of(steps),
     rates_by_length,
     joules_per_squared: joules_per_squared(train) / efficiency,
@@ -106,6 +111,18 @@ pub fn Course.with_motors_out(self, train: Train, motors_out: Size) -> Course {
 fn joules_per_squared(train: Train) -> F64 {
   inertia_kg = 1000.0 * train.mass_t * (1.0 + train.rotating_mass_percent / 100.0)
   inertia_kg / 2.0 / kmh_per_metre_per_second.powi(2)
+}
+
+fn harshest(train: Train, line: Line) -> Harshest {
+  per_newton = F64(max_step_m) / joules_per_squared(train)
+  slope = line.gradients.map(gradient => gradient.per_mille.abs()).max() else 0.0
+  drag_factor = line.tunnels.map(tunnel => F64(tunnel.drag_factor)).max() else 1.0
+  Harshest {
+    constant_loss: F32((train.drag.constant_n + train.mass_t * gravity * slope) * per_newton),
+    loss_per_kmh: F32(train.drag.n_per_kmh * per_newton),
+    loss_per_squared: F32(train.drag.n_per_kmh_squared * drag_factor * per_newton),
+    kmh: F32(train.top_speed_kmh),
+  }
 }
 
 fn rates_for(train: Train, motors_out: Size) -> [Rates; max_step_m + 1] {

@@ -1,6 +1,10 @@
 // Trains and lines that the tests share.
 import sim
+import ./course { Course }
 import ./line { Gradient, Limit, Line, Tunnel }
+import ./plain
+import ./runs { Plan, Run }
+import ./sweep { Grid }
 import ./train { Drag, Train }
 
 pub const train_json: [u8] = embed "../samples/train.json"
@@ -77,4 +81,17 @@ pub fn ideal_train() -> Train {
 // A line with one gradient and no limits.
 pub fn hill(length_m: Int, from_m: Int, to_m: Int, per_mille: F64) -> Line {
   Line { name: "hill", length_m, limits: [], gradients: [Gradient { from_m, to_m, per_mille }] }
+}
+
+// Returns the runs that stop at the platform, by coasting point and then by cruising speed.
+pub fn plain_drive_all(course: Course, grid: Grid) -> List<Run> {
+  var arrived = List<Run>()
+  for coast_from_m in grid.coasting_points {
+    for cruise in grid.cruises {
+      journey = plain.drive(course, Plan { cruise, coast_from_m }) catch _ { continue }
+      arrived.push(journey.run)
+    }
+  }
+
+  arrived
 }

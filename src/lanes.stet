@@ -1,18 +1,22 @@
-// The fast version: drives 64 trains side by side, one in each SIMD lane. They all take the same
+// The fast version: drives 32 trains side by side, one in each SIMD lane. They all take the same
 // step at once, so a step's numbers are broadcast and nothing is gathered.
 //
 // Each lane does plain.drive's float operations in the same order. That gives identical answers
 // even for a train that barely clears a summit, where a rounding can be worth many seconds.
 import cpu/simd512
 import ./course { Course, Step, stall_squared }
+import ./runs { TenthsOfKmh }
 
-// Four AVX-512 vectors are enough to keep the divider busy while each waits for its square root.
-pub const width = 64
+// Two AVX-512 vectors are enough to keep the divider busy while each waits for its square root.
+pub const width = 32
 
 const steps_between_stall_checks = 128
 
+// One train between two steps, with its time and energy so far.
+pub data Progress { squared: F32, seconds: F64, drawn: F64 }
+
 pub data Lanes {
-  cruise_squared: [F32; width],
+  cruise_squared: [F32; width] = [0.0; width],
   squared: [F32; width] = [0.0; width],
   // The least squared speed that a lane has been left with before braking. After a stall, the
   // lane's other numbers mean nothing, and may be NaN.
@@ -21,16 +25,40 @@ pub data Lanes {
   drawn: [F64; width] = [0.0; width],
 }
 
-pub fn Lanes.has_stalled(self, lane: Int) -> Bool { @slowest[lane] < stall_squared }
+// Returns trains at the start of the line. A spare lane does the same as the last real one.
+pub fn Lanes.at_rest(cruises: [TenthsOfKmh]) -> Lanes {
+  require 1 <= cruises.size <= width
 
-pub simd fn Lanes.cruise(edit self, course: Course, steps: [Step]) {
-  simd512.enable()
-  @advance(course, steps, is_powered: true)
+  var trains = Lanes {}
+  for lane in 0..width {
+    trains.cruise_squared[lane] = runs.squared_speed(cruises[min(lane, cruises.size - 1)])
+  }
+
+  trains
 }
 
-pub simd fn Lanes.coast(edit self, course: Course, steps: [Step]) {
+pub fn Lanes.has_stalled(self, lane: Int) -> Bool { @slowest[lane] < stall_squared }
+
+pub fn Lanes.progress(self, lane: Int) -> Progress {
+  Progress { squared: @squared[lane], seconds: @seconds[lane], drawn: @drawn[lane] }
+}
+
+// Puts a moving train in a lane, in place of whatever was there.
+pub fn Lanes.place(edit self, lane: Int, progress: Progress) {
+  @squared[lane] = progress.squared
+  @slowest[lane] = stall_squared
+  @seconds[lane] = progress.seconds
+  @drawn[lane] = progress.drawn
+}
+
+pub simd fn Lanes.cruise(edit self, course: Course, from: Size, to: Size) {
   simd512.enable()
-  @advance(course, steps, is_powered: false)
+  @advance(course, course.steps[from..to], is_powered: true)
+}
+
+pub simd fn Lanes.coast(edit self, course: Course, from: Size, to: Size) {
+  simd512.enable()
+  @advance(course, course.steps[from..to], is_powered: false)
 }
 
 inline fn Lanes.advance(edit self, course: Course, steps: [Step], is_powered: Bool) {

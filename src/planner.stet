@@ -4,7 +4,7 @@ import ./course { Course, stall_squared }
 import ./line { Position }
 import ./plain { Journey }
 import ./runs { Plan, Run, TenthsOfKmh }
-import ./sweep { Grid }
+import ./sweep { Found, Grid }
 
 pub type Count = Int where 2 <= it <= 2048
 pub type Seconds = Int where it >= 1
@@ -16,7 +16,7 @@ pub data Request { cruises: Count, coasting_points: Count, timetable: Seconds? =
 
 pub data Study {
   grid: Grid,
-  arrived: List<Run>,
+  arrived: Int,  // how many plans stop at the platform
   trade_off: List<Run>,
   quickest: Run,
   timetable: Seconds,
@@ -28,12 +28,12 @@ pub fn study(course: Course, request: Request) -> Study {
   claim if succeeds and request.timetable is some(seconds) { result.timetable == seconds }
   claim if succeeds {
     match result.best {
-      some(best) => result.arrived.has(best.run)
+      some(best) => result.trade_off.has(best.run)
         and best.run.seconds <= result.timetable
-        and result.arrived.all(
+        and result.trade_off.all(
           run => run.seconds > result.timetable or run.joules >= best.run.joules
         )
-      none => result.arrived.all(run => run.seconds > result.timetable)
+      none => result.trade_off.all(run => run.seconds > result.timetable)
     }
   }
 
@@ -43,12 +43,11 @@ pub fn study(course: Course, request: Request) -> Study {
     coasting_points: coasting_points(course, request.coasting_points),
   }
 
-  arrived = sweep.drive_all(course, grid)
-  trade_off = choice.trade_off(arrived)
+  Found { arrived, trade_off } = sweep.search(course, grid)
   quickest = trade_off.first() else panic("the grid has the flat-out plan, which arrives")
   timetable = request.timetable else (quickest.seconds * (100 + margin_percent)).ceil_div(100)
   var best: Journey? = none
-  if choice.cheapest_within(arrived, timetable) is some(run) { best = replay(course, run) }
+  if choice.cheapest_within(trade_off, timetable) is some(run) { best = replay(course, run) }
   Study { grid, arrived, trade_off, quickest, timetable, best }
 }
 

@@ -17,7 +17,7 @@ const round_intervals = [1, 2, 5, 10, 15, 30, 60, 120, 300, 600, 900, 1800]
 pub fn heading(train: Train, line: Line, study: Study) -> Text {
   names = printf.replace_control_chars("{train.name} on {line.name}")
   tested = study.grid.plan_count().with_commas()
-  arrived = study.arrived.size.with_commas()
+  arrived = study.arrived.with_commas()
   "{names}, {units.km(line.length_m)} km\nTested {tested} plans, and {arrived} stop at the platform.\n"
 }
 

@@ -1,44 +1,20 @@
 import sim
 import ./fixtures
-import ./plain
 
-fn plain_drive_all(course: Course, grid: Grid) -> List<Run> {
-  var arrived = List<Run>()
-  for coast_from_m in grid.coasting_points {
-    for cruise in grid.cruises {
-      journey = plain.drive(course, Plan { cruise, coast_from_m }) catch _ { continue }
-      arrived.push(journey.run)
-    }
-  }
-
-  arrived
+fn plain_search(course: Course, grid: Grid) -> Found {
+  arrived = fixtures.plain_drive_all(course, grid)
+  Found { arrived: arrived.size, trade_off: choice.trade_off(arrived) }
 }
 
-test "on the sample, the lanes give the plain version's runs exactly" {
-  train = fixtures.sample_train()
-  course = Course(train, fixtures.sample_line()).with_motors_out(train, each(0, 1))
-  grid = Grid {
-    cruises: List.filled_by(70, i => 3200 - 25 * i),
-    coasting_points: [0, 92_000, 100_000, 140_005, 170_000, 180_000],
-  }
-
-  arrived = drive_all(course, grid)
-  expect arrived == plain_drive_all(course, grid)
-
-  // Near the summit, only the faster trains get over, so some lanes stall beside others that
-  // arrive.
-  expect 0 < arrived.count(run => run.plan.coast_from_m == 92_000) < 70
-}
-
-test "on any line, the lanes give the plain version's runs exactly" (_run: u16) {
+test "on any line, the search finds what driving every plan does" (_run: u16) {
   train = fixtures.any_train()
   line = fixtures.any_line()
   course = Course(train, line).with_motors_out(train, Sim.below(2)) catch _ { return }
-  points = List.filled_by(Sim.below(4), _ => Position(Sim.below(line.length_m))).sorted()
+  points = List.filled_by(Sim.below(8), _ => Position(Sim.below(line.length_m))).sorted()
   grid = Grid {
-    cruises: List.filled_by(sim.one_of([3, 0, 1, 64, 65]), _ => 1 + Sim.below(1500)),
+    cruises: List.filled_by(sim.one_of([3, 1, 32, 33]), i => 1500 - 45 * i),
     coasting_points: points + [line.length_m],
   }
 
-  expect drive_all(course, grid) == plain_drive_all(course, grid)
+  expect search(course, grid) == plain_search(course, grid)
 }

@@ -1,0 +1,52 @@
+import sim
+import ./fixtures { plain_drive_all }
+import ./sweep { Grid }
+
+// Drives every plan to its end in the lanes.
+fn drive_all(course: Course, grid: Grid) -> List<Run> {
+  points = Points(course, grid.coasting_points)
+  var forks = List<Fork>()
+  for cruises in grid.cruises.chunks(lanes.width) {
+    var trains = Lanes.at_rest(cruises), at: Size = 0
+    for point, stop in points.stops {
+      trains.cruise(course, at, stop)
+      at = stop
+      for lane, cruise in cruises {
+        if not trains.has_stalled(lane) {
+          forks.push(Fork.of(point, cruise, trains.progress(lane)))
+        }
+      }
+    }
+  }
+
+  finish(course, points, forks.sorted_by(fork => fork.point))
+}
+
+test "on the sample, the lanes give the plain version's runs exactly" {
+  train = fixtures.sample_train()
+  course = Course(train, fixtures.sample_line()).with_motors_out(train, each(0, 1))
+  grid = Grid {
+    cruises: List.filled_by(70, i => 3200 - 25 * i),
+    coasting_points: [0, 92_000, 100_000, 140_005, 170_000, 180_000],
+  }
+
+  arrived = drive_all(course, grid)
+  expect arrived == plain_drive_all(course, grid)
+
+  // Near the summit, only the faster trains get over, so some lanes stall beside others that
+  // arrive.
+  expect 0 < arrived.count(run => run.plan.coast_from_m == 92_000) < 70
+}
+
+test "on any line, the lanes give the plain version's runs exactly" (_run: u16) {
+  train = fixtures.any_train()
+  line = fixtures.any_line()
+  course = Course(train, line).with_motors_out(train, Sim.below(2)) catch _ { return }
+  points = List.filled_by(Sim.below(4), _ => Position(Sim.below(line.length_m))).sorted()
+  grid = Grid {
+    cruises: List.filled_by(sim.one_of([3, 0, 1, 64, 65]), _ => 1 + Sim.below(1500)),
+    coasting_points: points + [line.length_m],
+  }
+
+  expect drive_all(course, grid) == plain_drive_all(course, grid)
+}
