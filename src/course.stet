@@ -38,6 +38,14 @@ pub fn Step.span(self) -> Span {
   Span { from_m: @from_m, to_m: @to_m(), limit_kmh: @limit_kmh }
 }
 
+// Both steps do the same to a train at any speed.
+pub fn Step.is_like(self, other: Step) -> Bool {
+  @constant_loss == other.constant_loss
+    and @ceiling == other.ceiling
+    and @loss_per_squared == other.loss_per_squared
+    and @metres == other.metres
+}
+
 pub data Rates {
   loss_per_kmh: F32,
   force_gain: F32,  // at full pulling force

@@ -1,15 +1,20 @@
 import sim
 import ./fixtures { plain_drive_all }
+import ./flat_out { Stride }
 import ./sweep { Grid }
 
 // Drives every plan to its end in the lanes.
 fn drive_all(course: Course, grid: Grid) -> List<Run> {
   points = Points(course, grid.coasting_points)
+
+  // If the flat-out run stalls, the lanes get strides that they're never on.
+  nowhere = Stride { squared: -1.0, seconds: 0.0, drawn: 0.0 }
+  strides = flat_out.drive(course).strides catch _ { List.filled(course.steps.size, nowhere) }
   var forks = List<Fork>()
   for cruises in grid.cruises.chunks(lanes.width) {
     var trains = Lanes.at_rest(cruises), at: Size = 0
     for point, stop in points.stops {
-      trains.cruise(course, at, stop)
+      trains.cruise(course, strides, at, stop)
       at = stop
       for lane, cruise in cruises {
         if not trains.has_stalled(lane) {
@@ -46,6 +51,18 @@ test "on any line, the lanes give the plain version's runs exactly" (_run: u16) 
   grid = Grid {
     cruises: List.filled_by(sim.one_of([3, 0, 1, 64, 65]), _ => 1 + Sim.below(1500)),
     coasting_points: points + [line.length_m],
+  }
+
+  expect drive_all(course, grid) == plain_drive_all(course, grid)
+}
+
+test "lanes with nearly the same speed, which often skip ahead together, are exact" (_run: u16) {
+  line = fixtures.any_line()
+  course = Course(fixtures.any_train(), line) catch _ { return }
+  lowest = 1 + Sim.below(sim.one_of([1500, 300, 8]))
+  grid = Grid {
+    cruises: [lowest + 7, lowest + 1, lowest],
+    coasting_points: [Position(Sim.below(line.length_m)), line.length_m],
   }
 
   expect drive_all(course, grid) == plain_drive_all(course, grid)

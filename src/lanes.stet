@@ -3,8 +3,10 @@
 //
 // Each lane does plain.drive's float operations in the same order. That gives identical answers
 // even for a train that barely clears a summit, where a rounding can be worth many seconds.
+import masks
 import cpu/simd512
-import ./course { Course, Step, stall_squared }
+import ./course { Course, Rates, Step, stall_squared }
+import ./flat_out { Stride }
 import ./runs { TenthsOfKmh }
 
 // Two AVX-512 vectors are enough to keep the divider busy while each waits for its square root.
@@ -12,15 +14,18 @@ pub const width = 32
 
 const steps_between_stall_checks = 128
 
+pub type Row = [F32; width]
+
 // One train between two steps, with its time and energy so far.
 pub data Progress { squared: F32, seconds: F64, drawn: F64 }
 
 pub data Lanes {
-  cruise_squared: [F32; width] = [0.0; width],
-  squared: [F32; width] = [0.0; width],
+  cruise_squared: Row = [0.0; width],
+  least_cruise_squared: F32 = 0.0,
+  squared: Row = [0.0; width],
   // The least squared speed that a lane has been left with before braking. After a stall, the
   // lane's other numbers mean nothing, and may be NaN.
-  slowest: [F32; width] = [stall_squared; width],
+  slowest: Row = [stall_squared; width],
   seconds: [F64; width] = [0.0; width],
   drawn: [F64; width] = [0.0; width],
 }
@@ -34,6 +39,7 @@ pub fn Lanes.at_rest(cruises: [TenthsOfKmh]) -> Lanes {
     trains.cruise_squared[lane] = runs.squared_speed(cruises[min(lane, cruises.size - 1)])
   }
 
+  trains.least_cruise_squared = trains.cruise_squared.min() else panic("there are lanes")
   trains
 }
 
@@ -51,60 +57,137 @@ pub fn Lanes.place(edit self, lane: Int, progress: Progress) {
   @drawn[lane] = progress.drawn
 }
 
-pub simd fn Lanes.cruise(edit self, course: Course, from: Size, to: Size) {
+// Takes steps `from..to` with the power on. `strides` are those of the course's flat-out run.
+pub simd fn Lanes.cruise(edit self, course: Course, strides: [Stride], from: Size, to: Size) {
   simd512.enable()
-  @advance(course, course.steps[from..to], is_powered: true)
-}
-
-pub simd fn Lanes.coast(edit self, course: Course, from: Size, to: Size) {
-  simd512.enable()
-  @advance(course, course.steps[from..to], is_powered: false)
-}
-
-inline fn Lanes.advance(edit self, course: Course, steps: [Step], is_powered: Bool) {
+  (steps, cruise) = (course.steps[..to], @cruise_squared)
   var squared = @squared, slowest = @slowest, seconds = @seconds, drawn = @drawn
-  var speed = [F32(0); width]
-  for k in 0..width { speed[k] = squared[k].sqrt() }
-  for stretch in steps.chunks(steps_between_stall_checks) {
-    var moving: u32 = 0
-    for k in 0..width {
-      moving |= if slowest[k] < stall_squared { 0 } else { 1 }
-    }
+  var speed = square_roots(squared), at = from
+  while at < steps.size {
+    step = steps[at]
+    rates = course.rates(step)
+    coasted = coasted_through(step, rates, squared, speed)
+    wanted = with_power(rates, coasted, speed, cruise)
+    was = squared
+    cost = end_step(step, rates, course.refund, coasted, wanted, edit squared, edit speed)
+    for k in 0..width { slowest[k] = lesser(wanted[k], slowest[k]) }
+    cost.add_to(edit seconds, edit drawn)
 
-    if moving == 0 { break }
-
-    for step in stretch {
-      rates = course.rates(step)
-      var step_seconds = [F32(0); width], step_drawn = [F32(0); width]
-      for k in 0..width {
-        loss =
-          step.constant_loss + step.loss_per_squared * squared[k] + rates.loss_per_kmh * speed[k]
-        coasted = squared[k] - loss
-        var wanted = coasted
-        if is_powered {
-          pulled = coasted + lesser(rates.power_gain / speed[k], rates.force_gain)
-          held = lesser(pulled, @cruise_squared[k])
-          wanted = if coasted < held { held } else { coasted }
-        }
-
-        slowest[k] = lesser(wanted, slowest[k])
-        squared[k] = lesser(wanted, step.ceiling)
-        next_speed = squared[k].sqrt()
-        gain = squared[k] - coasted
-        step_seconds[k] = rates.pace / (speed[k] + next_speed)
-        step_drawn[k] = if is_powered and gain >= 0.0 { gain } else { gain * course.refund }
-        speed[k] = next_speed
+    leader = strides[at].squared
+    at += 1
+    if masks.bitmask_x32(k => squared[k] != leader) == 0 {
+      // They're all on the flat-out run, and stay on it until one has to hold back.
+      while at < steps.size and stall_squared <= strides[at].squared <= @least_cruise_squared {
+        for k in 0..width { seconds[k] += F64(strides[at].seconds) }
+        for k in 0..width { drawn[k] += F64(strides[at].drawn) }
+        at += 1
       }
 
-      // In the loop above, these F64s would halve the width of its square root and its division.
-      for k in 0..width {
-        seconds[k] += F64(step_seconds[k])
-        drawn[k] += F64(step_drawn[k])
+      squared = [strides[at - 1].squared; width]
+      speed = [strides[at - 1].squared.sqrt(); width]
+    } else if masks.bitmask_x32(k => squared[k] != was[k]) == 0 {
+      // They've all kept their speed, and will for as long as the line is the same.
+      while at < steps.size and steps[at].is_like(step) {
+        cost.add_to(edit seconds, edit drawn)
+        at += 1
       }
     }
   }
 
   (@squared, @slowest, @seconds, @drawn) = (squared, slowest, seconds, drawn)
+}
+
+// Takes steps `from..to` with the power off.
+pub simd fn Lanes.coast(edit self, course: Course, from: Size, to: Size) {
+  simd512.enable()
+  var squared = @squared, slowest = @slowest, seconds = @seconds, drawn = @drawn
+  var speed = square_roots(squared)
+  for stretch in course.steps[from..to].chunks(steps_between_stall_checks) {
+    if masks.bitmask_x32(k => slowest[k] >= stall_squared) == 0 { break }
+    for step in stretch {
+      rates = course.rates(step)
+      coasted = coasted_through(step, rates, squared, speed)
+      cost = end_step(step, rates, course.refund, coasted, coasted, edit squared, edit speed)
+      for k in 0..width { slowest[k] = lesser(coasted[k], slowest[k]) }
+      cost.add_to(edit seconds, edit drawn)
+    }
+  }
+
+  (@squared, @slowest, @seconds, @drawn) = (squared, slowest, seconds, drawn)
+}
+
+inline fn square_roots(squared: Row) -> Row {
+  var speed = squared
+  for k in 0..width { speed[k] = squared[k].sqrt() }
+  speed
+}
+
+inline fn coasted_through(step: Step, rates: Rates, squared: Row, speed: Row) -> Row {
+  var coasted = squared
+  for k in 0..width {
+    loss = step.constant_loss + step.loss_per_squared * squared[k] + rates.loss_per_kmh * speed[k]
+    coasted[k] = squared[k] - loss
+  }
+
+  coasted
+}
+
+inline fn with_power(rates: Rates, coasted: Row, speed: Row, cruise: Row) -> Row {
+  // If the motors have 1% in hand for every lane, there's no need to divide their power by its
+  // speed.
+  (ample_force, ample_power) = (0.99 * rates.force_gain, 0.99 * rates.power_gain)
+  lacking = masks.bitmask_x32(k => {
+    needed = cruise[k] - coasted[k]
+    (needed > ample_force) | (needed * speed[k] > ample_power)
+  })
+
+  var wanted = cruise
+  if lacking != 0 {
+    for k in 0..width {
+      pulled = coasted[k] + lesser(rates.power_gain / speed[k], rates.force_gain)
+      wanted[k] = lesser(pulled, cruise[k])
+    }
+  }
+
+  for k in 0..width {
+    wanted[k] = if coasted[k] < wanted[k] { wanted[k] } else { coasted[k] }
+  }
+
+  wanted
+}
+
+// What one step adds to each lane.
+data Cost { seconds: Row, drawn: Row }
+
+// Brakes if need be, and updates the speeds.
+inline fn end_step(
+  step: Step,
+  rates: Rates,
+  refund: F32,
+  coasted: Row,
+  wanted: Row,
+  edit squared: Row,
+  edit speed: Row,
+) -> Cost {
+  var seconds = [F32(0); width], drawn = [F32(0); width]
+  for k in 0..width {
+    squared[k] = lesser(wanted[k], step.ceiling)
+    next_speed = squared[k].sqrt()
+    gain = squared[k] - coasted[k]
+    seconds[k] = rates.pace / (speed[k] + next_speed)
+    drawn[k] = if gain < 0.0 { gain * refund } else { gain }
+    speed[k] = next_speed
+  }
+
+  Cost { seconds, drawn }
+}
+
+// In `end_step`'s loop, these F64s would halve the width of its square root and its division.
+inline fn Cost.add_to(self, edit seconds: [F64; width], edit drawn: [F64; width]) {
+  for k in 0..width {
+    seconds[k] += F64(@seconds[k])
+    drawn[k] += F64(@drawn[k])
+  }
 }
 
 // Unlike `min`, this is one instruction, and returns `b` if `a` is NaN.

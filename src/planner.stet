@@ -1,9 +1,10 @@
 // Decides which plans to test, drives them, and chooses one for the timetable.
 import ./choice
 import ./course { Course, stall_squared }
+import ./flat_out
 import ./line { Position }
 import ./plain { Journey }
-import ./runs { Plan, Run, TenthsOfKmh }
+import ./runs { Run, TenthsOfKmh }
 import ./sweep { Found, Grid }
 
 pub type Count = Int where 2 <= it <= 2048
@@ -37,13 +38,15 @@ pub fn study(course: Course, request: Request) -> Study {
     }
   }
 
+  fastest = flat_out.drive(course)
+
   // allow(slow-guard): it reads each coasting point once, and driving from one takes far longer.
   grid = Grid {
-    cruises: cruising_speeds(course, request),
+    cruises: cruising_speeds(course, fastest.peak_squared, request),
     coasting_points: coasting_points(course, request.coasting_points),
   }
 
-  Found { arrived, trade_off } = sweep.search(course, grid)
+  Found { arrived, trade_off } = sweep.search(course, fastest, grid)
   quickest = trade_off.first() else panic("the grid has the flat-out plan, which arrives")
   timetable = request.timetable else (quickest.seconds * (100 + margin_percent)).ceil_div(100)
   var best: Journey? = none
@@ -61,9 +64,7 @@ fn replay(course: Course, run: Run) -> Journey {
 }
 
 // Goes down from the most that the train reaches to half of that, or further for a slow timetable.
-fn cruising_speeds(course: Course, request: Request) -> List<TenthsOfKmh> {
-  flat_out = plain.drive(course, Plan { cruise: 10_000, coast_from_m: course.length_m() })
-  peak = flat_out.samples.map(sample => sample.squared).max() else panic("a course has steps")
+fn cruising_speeds(course: Course, peak: F32, request: Request) -> List<TenthsOfKmh> {
   highest = (10.0 * F64(peak).sqrt()).ceil().to_int() else panic("a peak is within the limits")
   var lowest = highest / 2
   if request.timetable is some(seconds) { lowest = min(lowest, 36 * course.length_m() / seconds) }

@@ -1,6 +1,7 @@
 import sim
 import ./fixtures { hill, ideal_train, level_line }
 import ./plain { Stall }
+import ./runs { Plan }
 
 const small = Request { cruises: 8, coasting_points: 8 }
 
@@ -35,6 +36,7 @@ test "on the sample, coasting pays, and no useful coasting point is left out" {
 
   earliest = earliest_coast(course)
   expect plain.drive(course, Plan { cruise: 3200, coast_from_m: earliest - 20 }) fails Stall { .. }
+
   expect 50_000 < earliest < 100_000
 }
 

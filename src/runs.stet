@@ -19,7 +19,11 @@ pub fn finished(course: Course, plan: Plan, seconds: F64, drawn: F64) -> Run {
   joules = drawn * course.joules_per_squared + seconds * course.auxiliary_watts
   Run {
     plan,
-    seconds: seconds.ceil().to_int() else panic("a train that doesn't stall arrives"),
+    seconds: whole_seconds(seconds),
     joules: joules.round().to_int() else panic("the train's and line's ranges bound the energy"),
   }
+}
+
+pub fn whole_seconds(seconds: F64) -> Int {
+  seconds.ceil().to_int() else panic("a train that doesn't stall arrives")
 }

@@ -2,6 +2,7 @@
 import parallel
 import ./choice
 import ./course { Course }
+import ./flat_out { FlatOut }
 import ./forks { Fork, Points }
 import ./lanes { Lanes }
 import ./line { Position }
@@ -19,17 +20,23 @@ pub data Found {
   trade_off: List<Run>,
 }
 
-pub fn search(course: Course, grid: Grid) -> Found {
+pub fn search(course: Course, fastest: FlatOut, grid: Grid) -> Found {
   points = Points(course, grid.coasting_points)
   reaches = reach.at_stops(course, points.stops)
   batches = grid.cruises.chunks(lanes.width).list()
-  join(parallel.map(batches, cruises => search_batch(course, points, reaches, cruises)))
+  join(parallel.map(batches, cruises => search_batch(course, fastest, points, reaches, cruises)))
 }
 
-fn search_batch(course: Course, points: Points, reaches: [Reach], cruises: [TenthsOfKmh]) -> Found {
+fn search_batch(
+  course: Course,
+  fastest: FlatOut,
+  points: Points,
+  reaches: [Reach],
+  cruises: [TenthsOfKmh],
+) -> Found {
   var trains = Lanes.at_rest(cruises), at: Size = 0, hopeful = List<Fork>()
   for point, stop in points.stops {
-    trains.cruise(course, at, stop)
+    trains.cruise(course, fastest.strides, at, stop)
     at = stop
     for lane, cruise in cruises {
       if trains.has_stalled(lane) or trains.squared[lane] <= reaches[point].stalls_up_to {

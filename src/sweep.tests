@@ -1,5 +1,6 @@
 import sim
 import ./fixtures
+import ./flat_out
 
 fn plain_search(course: Course, grid: Grid) -> Found {
   arrived = fixtures.plain_drive_all(course, grid)
@@ -16,5 +17,6 @@ test "on any line, the search finds what driving every plan does" (_run: u16) {
     coasting_points: points + [line.length_m],
   }
 
-  expect search(course, grid) == plain_search(course, grid)
+  fastest = flat_out.drive(course) catch _ { return }
+  expect search(course, fastest, grid) == plain_search(course, grid)
 }

@@ -1,0 +1,20 @@
+import ./fixtures
+import ./runs { Plan }
+
+test "on any line, it's the plain version's fastest run" (_run: u16) {
+  line = fixtures.any_line()
+  course = Course(fixtures.any_train(), line) catch _ { return }
+  journey = plain.drive(course, Plan { cruise: 10_000, coast_from_m: line.length_m }) catch stall {
+    _ = drive(course) catch same {
+      expect same == stall
+      return
+    }
+
+    panic("only the plain version stalled")
+  }
+
+  found = drive(course)
+  speeds = journey.samples.map(sample => sample.squared)
+  expect found.strides.map(stride => stride.squared) == speeds
+  expect found.peak_squared == speeds.max() and found.seconds == journey.run.seconds
+}
