@@ -32,7 +32,7 @@ pub fn finish(course: Course, points: Points, forks: [Fork]) -> List<Run> {
 
 // Each fork joins the lanes when they come to its point.
 fn finish_together(course: Course, points: Points, forks: [Fork]) -> List<Run> {
-  var trains = Lanes { slowest: [0.0; lanes.width] }, at = points.stops[forks[0].point]
+  var trains = Lanes.empty(), at = points.stops[forks[0].point]
   for lane, fork in forks {
     stop = points.stops[fork.point]
     if at != stop { trains.coast(course, at, stop) }

@@ -30,6 +30,9 @@ pub data Lanes {
   drawn: [F64; width] = [0.0; width],
 }
 
+// Returns lanes that have no trains, and count as stalled.
+pub fn Lanes.empty() -> Lanes { Lanes { slowest: [0.0; width] } }
+
 // Returns trains at the start of the line. A spare lane does the same as the last real one.
 pub fn Lanes.at_rest(cruises: [TenthsOfKmh]) -> Lanes {
   require 1 <= cruises.size <= width
@@ -66,7 +69,7 @@ pub simd fn Lanes.cruise(edit self, course: Course, strides: [Stride], from: Siz
   while at < steps.size {
     step = steps[at]
     rates = course.rates(step)
-    coasted = coasted_through(step, rates, squared, speed)
+    coasted = coasted_through(step, rates, squared, speed, none)
     wanted = with_power(rates, coasted, speed, cruise)
     was = squared
     cost = end_step(step, rates, course.refund, coasted, wanted, edit squared, edit speed)
@@ -100,13 +103,23 @@ pub simd fn Lanes.cruise(edit self, course: Course, strides: [Stride], from: Siz
 // Takes steps `from..to` with the power off.
 pub simd fn Lanes.coast(edit self, course: Course, from: Size, to: Size) {
   simd512.enable()
+  @roll(course, from, to, none)
+}
+
+// The same, but each step's loss is less by `allowance`.
+pub simd fn Lanes.glide(edit self, course: Course, from: Size, to: Size, allowance: F32) {
+  simd512.enable()
+  @roll(course, from, to, allowance)
+}
+
+inline fn Lanes.roll(edit self, course: Course, from: Size, to: Size, allowance: F32?) {
   var squared = @squared, slowest = @slowest, seconds = @seconds, drawn = @drawn
   var speed = square_roots(squared)
   for stretch in course.steps[from..to].chunks(steps_between_stall_checks) {
     if masks.bitmask_x32(k => slowest[k] >= stall_squared) == 0 { break }
     for step in stretch {
       rates = course.rates(step)
-      coasted = coasted_through(step, rates, squared, speed)
+      coasted = coasted_through(step, rates, squared, speed, allowance)
       cost = end_step(step, rates, course.refund, coasted, coasted, edit squared, edit speed)
       for k in 0..width { slowest[k] = lesser(coasted[k], slowest[k]) }
       cost.add_to(edit seconds, edit drawn)
@@ -122,11 +135,17 @@ inline fn square_roots(squared: Row) -> Row {
   speed
 }
 
-inline fn coasted_through(step: Step, rates: Rates, squared: Row, speed: Row) -> Row {
+inline fn coasted_through(
+  step: Step,
+  rates: Rates,
+  squared: Row,
+  speed: Row,
+  allowance: F32?,
+) -> Row {
   var coasted = squared
   for k in 0..width {
     loss = step.constant_loss + step.loss_per_squared * squared[k] + rates.loss_per_kmh * speed[k]
-    coasted[k] = squared[k] - loss
+    coasted[k] = squared[k] - if allowance is some(less) { loss - less } else { loss }
   }
 
   coasted

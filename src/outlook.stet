@@ -1,0 +1,200 @@
+// Bounds the rest of a coasting train's journey, without driving it.
+//
+// A fan of scouts coasts to the platform, a set gap apart in squared speed, and each passes many
+// coasting points on its way. A train that's no faster than a scout never overtakes it. So it takes
+// at least as long, and gets no more back from its brakes. Scouts have the rounding allowance in
+// their favor, which makes that true of the floats too.
+import ./course { Course }
+import ./forks { Points }
+import ./lanes { Lanes, Progress }
+
+// The squared speeds to cover at one coasting point. Every one of them is sure to arrive, and so is
+// any from `floor` up. There are none if `high` is below `low`.
+pub data Band { floor: F32, low: F32, high: F32 }
+
+// The least that's left for a train that coasts from this squared speed or a lower one.
+pub data Tail { squared: F32, seconds: F32, drawn: F32 }
+
+pub type Outlook { tails: List<Tail>, starts: List<Size> }
+
+// Returns the tails from one coasting point, fastest first.
+pub fn Outlook.at(self, point: Int) -> [Tail] { @tails[@starts[point]..@starts[point + 1]] }
+
+// There's a band for each point.
+pub fn Outlook.new(
+  course: Course,
+  points: Points,
+  bands: [Band],
+  gap: F32,
+  allowance: F32,
+) -> Outlook {
+  var fan = Fan { gap }, starts: List<Size> = [0], at: Size = 0
+  most = bands.sum(band => if band.high < band.low { 0 } else { 3 + scouts_across(band, gap) })
+  fan.tails.reserve(most)
+  fan.seen.reserve(most)
+  for point, band in bands {
+    if band.low <= band.high {
+      stop = points.stops[point]
+      fan.glide(course, at, stop, allowance)
+      fan.cover(band, course.steps[stop - 1].ceiling)
+      at = stop
+    }
+
+    starts.push(fan.tails.size)
+  }
+
+  fan.glide(course, at, course.steps.size, allowance)
+  totals = fan.totals()
+  var tails = take fan.tails
+  for i in 0..tails.size {
+    total = totals[fan.seen[i]]
+    tails[i].seconds = F32(just_under(total.seconds) - F64(tails[i].seconds))
+    tails[i].drawn = F32(just_under(total.drawn) - F64(tails[i].drawn))
+  }
+
+  Outlook { tails, starts }
+}
+
+fn scouts_across(band: Band, gap: F32) -> Int {
+  ((band.high - band.low) / gap).to_int() else panic("a gap is a fair share of the top speed")
+}
+
+// Takes off more than rounding can have added to a sum, or to a part of it that's kept as an F32.
+fn just_under(sum: F64) -> F64 { sum - sum.abs() / 2_097_152.0 }
+
+// `boost` is how much may yet be added to its squared speed to keep it at the top of the bands.
+data Scout { id: u32, slot: u32, squared: F32, boost: F32 = 0.0 }
+
+data Totals { seconds: F64, drawn: F64 }
+
+// A scout that comes to the same speed as another, as at a limit, leaves the rest to that one.
+data Handover { from: u32, to: u32, from_so_far: Totals, to_so_far: Totals }
+
+type Fan {
+  gap: F32,
+  blocks: List<Lanes> = [],  // A scout's slot is its lane in these.
+  free_slots: List<u32> = [],
+  scouts: List<Scout> = [],  // fastest first
+  handovers: List<Handover> = [],
+  // Until the scouts have arrived, these have the time and energy so far of the scouts in `seen`.
+  tails: List<Tail> = [],
+  seen: List<u32> = [],
+}
+
+fn Fan.progress(self, scout: Scout) -> Progress {
+  (block, lane) = (scout.slot / lanes.width, scout.slot % lanes.width)
+  if @blocks[block].has_stalled(lane) { panic("a scout starts fast enough to arrive") }
+  @blocks[block].progress(lane)
+}
+
+fn Fan.so_far(self, scout: Scout) -> Totals {
+  progress = @progress(scout)
+  Totals { seconds: progress.seconds, drawn: progress.drawn }
+}
+
+fn Fan.glide(edit self, course: Course, from: Size, to: Size, allowance: F32) {
+  for edit block in @blocks { block.glide(course, from, to, allowance) }
+
+  var kept: Size = 0
+  for i in 0..@scouts.size {
+    var scout = @scouts[i]
+    scout.squared = @blocks[scout.slot / lanes.width].squared[scout.slot % lanes.width]
+    if kept > 0 and @scouts[kept - 1].squared == scout.squared {
+      @hand_over(scout, @scouts[kept - 1])
+      @scouts[kept - 1].boost = 0.0  // It would loosen the other's bounds too.
+    } else {
+      @scouts[kept] = scout
+      kept += 1
+    }
+  }
+
+  @scouts.truncate(kept)
+}
+
+fn Fan.hand_over(edit self, from: Scout, to: Scout) {
+  @handovers.push(Handover {
+    from: from.id,
+    to: to.id,
+    from_so_far: @so_far(from),
+    to_so_far: @so_far(to),
+  })
+
+  // A block whose lanes have all stalled costs nothing to drive.
+  @blocks[from.slot / lanes.width].slowest[from.slot % lanes.width] = 0.0
+  @free_slots.push(from.slot)
+}
+
+// Starts a scout, as the one at `rank`.
+fn Fan.start(edit self, rank: Int, squared: F32) {
+  if @free_slots.is_empty() {
+    first = @blocks.size * lanes.width
+    for slot in reverse first..first + lanes.width { @free_slots.push(u32(slot)) }
+    @blocks.push(Lanes.empty())
+  }
+
+  slot = @free_slots.pop() else panic("there's a free slot")
+  @blocks[slot / lanes.width].place(slot % lanes.width, Progress {
+    squared,
+    seconds: 0.0,
+    drawn: 0.0,
+  })
+
+  @scouts.insert(rank, Scout { id: u32(@scouts.size + @handovers.size), slot, squared })
+}
+
+// Notes scouts from the top of the band to its bottom, and starts one wherever the gap is too wide.
+fn Fan.cover(edit self, band: Band, ceiling: F32) {
+  var rank = @top_scout(band.high, ceiling)
+  @note(rank)
+  while @scouts[rank].squared > band.low {
+    below = @scouts[rank].squared - @gap
+    rank += 1
+    while rank + 1 < @scouts.size and @scouts[rank + 1].squared >= below { rank += 1 }
+    if rank == @scouts.size or @scouts[rank].squared < below - @gap / 4.0 {
+      @start(rank, max(below, band.floor))
+    }
+
+    @note(rank)
+  }
+}
+
+// Returns the rank of a scout that's at `high` or a little above.
+fn Fan.top_scout(edit self, high: F32, ceiling: F32) -> Int {
+  above = @scouts.partition_point(scout => scout.squared >= high)
+  if above > 0 and high <= @scouts[above - 1].squared <= high + @gap { return above - 1 }
+
+  // Along a limit, there's no room to start a scout with speed in hand, and each point would need a
+  // new one. But a scout that's made faster is still a bound for the points that it has passed.
+  if above == 0 and @scouts.first() is some(top) and 0.0 < high - top.squared <= top.boost {
+    @blocks[top.slot / lanes.width].squared[top.slot % lanes.width] = high
+    @scouts[0] = Scout { ..top, squared: high, boost: top.boost - (high - top.squared) }
+    return 0
+  }
+
+  squared = min(high + @gap, ceiling)
+  @start(above, squared)
+  @scouts[above].boost = high + @gap - squared
+  above
+}
+
+inline fn Fan.note(edit self, rank: Int) {
+  scout = @scouts[rank]
+  Progress { squared, seconds, drawn } = @progress(scout)
+  @tails.push(Tail { squared, seconds: F32(seconds), drawn: F32(drawn) })
+  @seen.push(scout.id)
+}
+
+// Returns each scout's totals by its id, once they're at the platform.
+fn Fan.totals(self) -> List<Totals> {
+  var totals = List.filled(@scouts.size + @handovers.size, Totals { seconds: 0.0, drawn: 0.0 })
+  for scout in @scouts { totals[scout.id] = @so_far(scout) }
+  for handover in reverse @handovers {
+    (own, other, end) = (handover.from_so_far, handover.to_so_far, totals[handover.to])
+    totals[handover.from] = Totals {
+      seconds: own.seconds + (just_under(end.seconds) - other.seconds),
+      drawn: own.drawn + (just_under(end.drawn) - other.drawn),
+    }
+  }
+
+  totals
+}
