@@ -60,6 +60,13 @@ pub fn Lanes.place(edit self, lane: Int, progress: Progress) {
   @drawn[lane] = progress.drawn
 }
 
+pub fn Lanes.copy_lane(edit self, lane: Int, source: Lanes, source_lane: Int) {
+  @place(lane, source.progress(source_lane))
+  @slowest[lane] = source.slowest[source_lane]
+  @cruise_squared[lane] = source.cruise_squared[source_lane]
+  @least_cruise_squared = min(@least_cruise_squared, source.least_cruise_squared)
+}
+
 // Takes steps `from..to` with the power on. `strides` are those of the course's flat-out run.
 pub simd fn Lanes.cruise(edit self, course: Course, strides: [Stride], from: Size, to: Size) {
   simd512.enable()

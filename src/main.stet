@@ -44,16 +44,17 @@ fn Options.request(self) -> Request {
     cruises: @speeds,
     coasting_points: @points,
     timetable: @time.map(time => planner.Seconds(time.seconds())),
+    lists_all: @all,
   }
 }
 
 // Returns the report, and whether a plan is on time.
-fn plan_journey(train: Train, line: Line, request: Request, lists_all: Bool) -> (Text, Bool) {
+fn plan_journey(train: Train, line: Line, request: Request) -> (Text, Bool) {
   course = Course(train, line)
   study = planner.study(course, request)
   var sections: List<Text> = [
     report.heading(train, line, study),
-    report.trade_table(study, line, lists_all),
+    report.trade_table(study, line),
     report.verdict(study, line),
   ]
 
@@ -69,7 +70,7 @@ fn plan_journey(train: Train, line: Line, request: Request, lists_all: Bool) -> 
 fn run(options: Options) -> u8 {
   the_train = read_file(options.train, train.parse)
   the_line = read_file(options.line, line.parse)
-  (text, is_on_time) = plan_journey(the_train, the_line, options.request(), options.all) catch e {
+  (text, is_on_time) = plan_journey(the_train, the_line, options.request()) catch e {
     message = match e {
       Runaway(runaway) =>
         "the brakes can't hold the train on the descent from km {units.km(runaway.at_m)}"

@@ -34,6 +34,5 @@ fn follow(course: Course, plan: Plan) -> Outcome {
 }
 
 fn replan(course: Course, request: Request) -> Outcome {
-  study = planner.study(course, request) catch stall { return :stalls(stall.at_m) }
-  :arrives(study.best?.run else study.quickest)
+  :arrives(planner.best_effort(course, request) catch stall { return :stalls(stall.at_m) })
 }

@@ -1,9 +1,10 @@
 // Decides which plans to test, drives them, and chooses one for the timetable.
 import ./choice
 import ./course { Course, stall_squared }
-import ./flat_out
+import ./flat_out { FlatOut }
 import ./line { Position }
 import ./plain { Journey }
+import ./question { Question }
 import ./runs { Run, TenthsOfKmh }
 import ./sweep { Found, Grid }
 
@@ -13,12 +14,17 @@ pub type Seconds = Int where it >= 1
 // A timetable usually leaves this much time in hand, to recover from small delays.
 const margin_percent = 5
 
-pub data Request { cruises: Count, coasting_points: Count, timetable: Seconds? = none }
+pub data Request {
+  cruises: Count,
+  coasting_points: Count,
+  timetable: Seconds? = none,
+  lists_all: Bool = false,
+}
 
 pub data Study {
   grid: Grid,
-  arrived: Int,  // how many plans stop at the platform
-  trade_off: List<Run>,
+  arrived: Int,          // how many plans stop at the platform
+  trade_off: List<Run>,  // all of it, or the rows of the short table
   quickest: Run,
   timetable: Seconds,
   best: Journey?,  // none if no plan is on time
@@ -39,19 +45,59 @@ pub fn study(course: Course, request: Request) -> Study {
   }
 
   fastest = flat_out.drive(course)
+  grid = grid_for(course, fastest, request)
+  (question, found) = ask(course, fastest, grid, quickest => {
+    if request.lists_all { return Question.whole_trade(quickest) }
+    Question.highlights(quickest, request.timetable_for(quickest))
+  })
 
+  trade_off = question.answer(found.trade_off)
+  quickest = trade_off.first() else panic("the grid has the flat-out plan, which arrives")
+  timetable = request.timetable_for(quickest.seconds)
+  var best: Journey? = none
+  if choice.cheapest_within(trade_off, timetable) is some(run) { best = replay(course, run) }
+  Study { grid, arrived: found.arrived, trade_off, quickest, timetable, best }
+}
+
+// Returns the cheapest run that keeps the timetable, or else the quickest.
+pub fn best_effort(course: Course, request: Request) -> Run {
+  fastest = flat_out.drive(course)
+  (question, found) = ask(course, fastest, grid_for(course, fastest, request), quickest => {
+    Question.best_effort(quickest, request.timetable_for(quickest))
+  })
+
+  run = question.answer(found.trade_off).first() else panic("the flat-out plan arrives")
+  replay(course, run).run
+}
+
+fn Request.timetable_for(self, quickest: Int) -> Seconds {
+  @timetable else (quickest * (100 + margin_percent)).ceil_div(100)
+}
+
+// What's asked depends on the quickest time. That's the flat-out run's, unless rounding or fierce
+// drag lets another plan beat it, and then the search has to be done again.
+fn ask(
+  course: Course,
+  fastest: FlatOut,
+  grid: Grid,
+  question_for: fn(Int) -> Question,
+) -> (Question, Found) {
+  var quickest = fastest.seconds
+  loop {
+    question = question_for(quickest)
+    found = sweep.search(course, fastest, grid, question)
+    first = found.trade_off.first() else panic("the grid has the flat-out plan, which arrives")
+    if first.seconds >= quickest { return (question, found) }
+    quickest = first.seconds
+  }
+}
+
+fn grid_for(course: Course, fastest: FlatOut, request: Request) -> Grid {
   // allow(slow-guard): it reads each coasting point once, and driving from one takes far longer.
-  grid = Grid {
+  Grid {
     cruises: cruising_speeds(course, fastest.peak_squared, request),
     coasting_points: coasting_points(course, request.coasting_points),
   }
-
-  Found { arrived, trade_off } = sweep.search(course, fastest, grid)
-  quickest = trade_off.first() else panic("the grid has the flat-out plan, which arrives")
-  timetable = request.timetable else (quickest.seconds * (100 + margin_percent)).ceil_div(100)
-  var best: Journey? = none
-  if choice.cheapest_within(trade_off, timetable) is some(run) { best = replay(course, run) }
-  Study { grid, arrived, trade_off, quickest, timetable, best }
 }
 
 // The lanes keep no speeds, so the plain version drives the chosen plan again.

@@ -1,18 +1,12 @@
 // Puts a study into words and tables.
 import printf
 import unicode
-import ./choice
 import ./line { Line }
 import ./motor_out { Effect }
 import ./planner { Study }
 import ./runs { Run }
 import ./train { Train }
 import ./units
-
-// The short table covers journeys up to a quarter longer than the quickest.
-const table_range_percent = 25
-const max_round_times = 12
-const round_intervals = [1, 2, 5, 10, 15, 30, 60, 120, 300, 600, 900, 1800]
 
 pub fn heading(train: Train, line: Line, study: Study) -> Text {
   names = printf.replace_control_chars("{train.name} on {line.name}")
@@ -21,9 +15,9 @@ pub fn heading(train: Train, line: Line, study: Study) -> Text {
   "{names}, {units.km(line.length_m)} km\nTested {tested} plans, and {arrived} stop at the platform.\n"
 }
 
-pub fn trade_table(study: Study, line: Line, lists_all: Bool) -> Text {
+pub fn trade_table(study: Study, line: Line) -> Text {
   var rows: List<List<Text>> = [["Time", "kWh", "Saved", "Cruise km/h", "Coast from km"]]
-  for run in if lists_all { study.trade_off } else { highlights(study) } {
+  for run in study.trade_off {
     var row = [
       units.time(run.seconds),
       units.kwh(run.joules),
@@ -41,21 +35,6 @@ pub fn trade_table(study: Study, line: Line, lists_all: Bool) -> Text {
 }
 
 fn costs_the_same(a: Run, b: Run) -> Bool { a.seconds == b.seconds and a.joules == b.joules }
-
-// Returns the cheapest runs for the quickest time, the timetable and some round times.
-fn highlights(study: Study) -> List<Run> {
-  quickest = study.quickest.seconds
-  range = (quickest * table_range_percent).ceil_div(100)
-  least_interval = range.ceil_div(max_round_times)
-  interval =
-    round_intervals.first_where(each => each >= least_interval) else least_interval.round_up(3600)
-
-  var times: List<Int> = [quickest, study.timetable]
-  for time in quickest.round_up(interval)..=quickest + range by interval { times.push(time) }
-  var rows = times.sorted().filter_map(time => choice.cheapest_within(study.trade_off, time))
-  rows.dedup()
-  rows
-}
 
 pub fn verdict(study: Study, line: Line) -> Text {
   timetable = units.time(study.timetable)

@@ -1,13 +1,28 @@
-// Tests every plan of a grid, on all cores.
+// Tests every plan of a grid, on all cores, and drives few of them to the end.
+//
+// The lanes drive each cruising speed along the line. At each coasting point, a plan's speed tells
+// whether it arrives (reach.stet), and the least that it can still cost (outlook.stet). It's only
+// driven further if no run that's been driven beats that (bar.stet).
 import parallel
+import ./bar { Bar }
 import ./choice
 import ./course { Course }
 import ./flat_out { FlatOut }
 import ./forks { Fork, Points }
 import ./lanes { Lanes }
 import ./line { Position }
+import ./outlook { Band, Outlook }
+import ./question { Question }
 import ./reach { Reach }
 import ./runs { Run, TenthsOfKmh }
+import ./shortlist { Shortlist }
+import ./sieve { Sifted }
+
+// These only affect how long a search takes.
+const rough_scouts = 48  // from a standstill to the highest speed
+const pilot_cruises = 128
+const pilot_points = 64
+const batches_per_group = 8
 
 // There's a plan for each cruising speed with each coasting point.
 pub data Grid { cruises: List<TenthsOfKmh>, coasting_points: List<Position> }
@@ -16,39 +31,129 @@ pub data Grid { cruises: List<TenthsOfKmh>, coasting_points: List<Position> }
 pub fn Grid.plan_count(self) -> Int { @cruises.size * @coasting_points.size }
 
 pub data Found {
-  arrived: Int,  // how many plans stop at the platform
-  trade_off: List<Run>,
+  arrived: Int,          // how many plans stop at the platform
+  trade_off: List<Run>,  // of the runs that were driven, which include all that were asked for
 }
 
-pub fn search(course: Course, fastest: FlatOut, grid: Grid) -> Found {
+// All that the stages of a search share.
+type Search {
+  course: read Course,
+  fastest: read FlatOut,
+  question: read Question,
+  points: Points,
+  reaches: List<Reach>,
+}
+
+// Up to a lane's width of cruising speeds, and their trains at the first coasting point.
+data Batch { cruises: List<TenthsOfKmh>, trains: Lanes }
+
+pub fn search(course: Course, fastest: FlatOut, grid: Grid, question: Question) -> Found {
   points = Points(course, grid.coasting_points)
   reaches = reach.at_stops(course, points.stops)
-  batches = grid.cruises.chunks(lanes.width).list()
-  join(parallel.map(batches, cruises => search_batch(course, fastest, points, reaches, cruises)))
+  shared = Search { course, fastest, question, points, reaches }
+  (batches, outlook) = parallel.both_complete(
+    () => parallel.map(grid.cruises.chunks(lanes.width).list(), few => shared.set_off(few)),
+    () => shared.rough_outlook(grid.cruises),
+  )
+
+  known = shared.pilot(batches, outlook)
+  bar = Bar(course, question, known)
+  groups = batches.chunks(batches_per_group).list()
+  var parts = parallel.map(groups, group => shared.settle(shared.sift_all(group, outlook, bar)))
+  parts.push(Found { arrived: 0, trade_off: known })
+  join(parts)
 }
 
-fn search_batch(
-  course: Course,
-  fastest: FlatOut,
-  points: Points,
-  reaches: [Reach],
-  cruises: [TenthsOfKmh],
-) -> Found {
-  var trains = Lanes.at_rest(cruises), at: Size = 0, hopeful = List<Fork>()
-  for point, stop in points.stops {
-    trains.cruise(course, fastest.strides, at, stop)
-    at = stop
-    for lane, cruise in cruises {
-      if trains.has_stalled(lane) or trains.squared[lane] <= reaches[point].stalls_up_to {
-        continue
-      }
+fn Search.set_off(self, cruises: [TenthsOfKmh]) -> Batch {
+  var trains = Lanes.at_rest(cruises)
+  trains.cruise(@course, @fastest.strides, 0, @points.stops.first() else 0)
+  Batch { cruises, trains }
+}
 
-      hopeful.push(Fork.of(point, cruise, trains.progress(lane)))
+// Covers the speeds from a little below the slowest cruise up to the flat-out run's.
+fn Search.rough_outlook(self, cruises: [TenthsOfKmh]) -> Outlook {
+  least_cruise = runs.squared_speed(cruises.min() else 1)
+  bands = List.filled_by(@reaches.size, point => {
+    (stop, floor) = (@points.stops[point], @reaches[point].arrives_from)
+    high = if stop == 0 { 0.0 } else { @fastest.strides[stop - 1].squared }
+    Band { floor, low: max(floor, 0.9 * min(least_cruise, high)), high }
+  })
+
+  // Scouts would cost more than they save if they outnumbered the plans.
+  @outlook(bands, @fastest.peak_squared / F32(cruises.size.clamp(1, rough_scouts)))
+}
+
+fn Search.outlook(self, bands: [Band], gap: F32) -> Outlook {
+  // If there's no allowance, no speed is sure to arrive, so the bands are empty.
+  Outlook(@course, @points, bands, gap, reach.rounding_allowance(@course) else 0.0)
+}
+
+// Looks at a sample of the grid, and returns the trade-off of its most promising plans.
+fn Search.pilot(self, batches: [Batch], outlook: Outlook) -> List<Run> {
+  every_nth = max((batches.size * lanes.width).ceil_div(pilot_cruises), 1)
+  var sample = List<Batch>()
+  for at in 0..batches.sum(batch => batch.cruises.size) by every_nth {
+    (source, lane) = (batches[at / lanes.width], at % lanes.width)
+    if at / every_nth % lanes.width == 0 {
+      sample.push(Batch { cruises: [], trains: source.trains })
+    }
+
+    edit target = sample[sample.size - 1]
+    target.trains.copy_lane(target.cruises.size, source.trains, lane)
+    target.cruises.push(source.cruises[lane])
+  }
+
+  var guesses = Shortlist()
+  for more in parallel.map(sample, batch => @guess_from(batch, outlook)) { guesses.add_all(more) }
+  trade_off(forks.finish(@course, @points, guesses.forks()))
+}
+
+fn Search.guess_from(self, batch: Batch, outlook: Outlook) -> Shortlist {
+  every_nth = @points.stops.size.ceil_div(pilot_points)
+  var guesses = Shortlist(), trains = copy batch.trains, at = @points.stops.first() else 0
+  for point, stop in @points.stops {
+    if (@points.stops.size - 1 - point) % every_nth != 0 { continue }
+    trains.cruise(@course, @fastest.strides, at, stop)
+    at = stop
+    for lane, cruise in batch.cruises {
+      if trains.has_stalled(lane) { continue }
+      fork = Fork.of(point, cruise, trains.progress(lane))
+      guesses.consider(@course, @question, fork, outlook.at(point))
     }
   }
 
-  arrived = forks.finish(course, points, hopeful)
-  Found { arrived: arrived.size, trade_off: trade_off(arrived) }
+  guesses
+}
+
+fn Search.sift_all(self, batches: [Batch], outlook: Outlook, bar: Bar) -> Sifted {
+  var all = Sifted {}
+  for part in take parallel.map(batches, batch => @sift(batch, outlook, bar)) {
+    all.sure_to_arrive += part.sure_to_arrive
+    all.hopeful.extend(part.hopeful)
+    all.doubtful.extend(part.doubtful)
+  }
+
+  all
+}
+
+fn Search.sift(self, batch: Batch, outlook: Outlook, bar: Bar) -> Sifted {
+  var sifted = Sifted {}, trains = copy batch.trains, at = @points.stops.first() else 0
+  for point, stop in @points.stops {
+    trains.cruise(@course, @fastest.strides, at, stop)
+    at = stop
+    sifted.add(trains, batch.cruises, point, @reaches[point], outlook.at(point), bar)
+  }
+
+  sifted
+}
+
+// Drives the plans that are left.
+fn Search.settle(self, take sifted: Sifted) -> Found {
+  Sifted { sure_to_arrive, hopeful, doubtful } = take sifted
+  var left = hopeful + doubtful
+  left.sort_by_int(fork => fork.point)
+  arrived = forks.finish(@course, @points, left)
+  Found { arrived: sure_to_arrive + arrived.size - hopeful.size, trade_off: trade_off(arrived) }
 }
 
 fn join(parts: [Found]) -> Found {

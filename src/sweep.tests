@@ -1,10 +1,31 @@
 import sim
 import ./fixtures
-import ./flat_out
 
-fn plain_search(course: Course, grid: Grid) -> Found {
+// Compares three questions' answers with those from driving every plan.
+fn expect_plain_answers(course: Course, grid: Grid, late_by: Int) {
+  fastest = flat_out.drive(course) catch _ { return }
   arrived = fixtures.plain_drive_all(course, grid)
-  Found { arrived: arrived.size, trade_off: choice.trade_off(arrived) }
+  whole = choice.trade_off(arrived)
+  quickest = whole.first()?.seconds else fastest.seconds
+  for question in [
+    Question.whole_trade(quickest),
+    Question.highlights(quickest, quickest + late_by),
+    Question.best_effort(quickest, quickest + late_by),
+  ] {
+    found = search(course, fastest, grid, question)
+    expect found.arrived == arrived.size
+    expect question.answer(found.trade_off) == question.answer(whole)
+  }
+}
+
+test "on the sample, the search finds what driving every plan does" {
+  set_time_limit(120s)
+  grid = Grid {
+    cruises: List.filled_by(36, i => 3000 - 20 * i),
+    coasting_points: [92_000] + List.filled_by(16, i => Position(150_000 + 2000 * i)),
+  }
+
+  expect_plain_answers(Course(fixtures.sample_train(), fixtures.sample_line()), grid, 130)
 }
 
 test "on any line, the search finds what driving every plan does" (_run: u16) {
@@ -17,6 +38,5 @@ test "on any line, the search finds what driving every plan does" (_run: u16) {
     coasting_points: points + [line.length_m],
   }
 
-  fastest = flat_out.drive(course) catch _ { return }
-  expect search(course, fastest, grid) == plain_search(course, grid)
+  expect_plain_answers(course, grid, Sim.below(40) - 2)
 }

@@ -1,0 +1,47 @@
+// Which runs a report needs. A search can pass over any plan that isn't one of them.
+import ./choice
+import ./runs { Run }
+
+// The short table covers journeys up to a quarter longer than the quickest.
+const table_range_percent = 25
+const max_round_times = 12
+const round_intervals = [1, 2, 5, 10, 15, 30, 60, 120, 300, 600, 900, 1800]
+
+// Asks for the cheapest run within each deadline, and whether any run beats `quickest`.
+pub data Question {
+  quickest: Int,  // the seconds of one of the grid's runs, which is thought to be the quickest
+  deadlines: List<Int>?,  // in order, or none for every second
+}
+
+pub fn Question.whole_trade(quickest: Int) -> Question { Question { quickest, deadlines: none } }
+
+// Asks for the quickest time, the timetable and some round times.
+pub fn Question.highlights(quickest: Int, timetable: Int) -> Question {
+  range = (quickest * table_range_percent).ceil_div(100)
+  least_interval = range.ceil_div(max_round_times)
+  interval =
+    round_intervals.first_where(each => each >= least_interval) else least_interval.round_up(3600)
+
+  var times: List<Int> = [quickest, timetable]
+  for time in quickest.round_up(interval)..=quickest + range by interval { times.push(time) }
+  Question { quickest, deadlines: times.sorted() }
+}
+
+// Asks for the timetable, or for the quickest time if that's later.
+pub fn Question.best_effort(quickest: Int, timetable: Int) -> Question {
+  Question { quickest, deadlines: [max(quickest, timetable)].list() }
+}
+
+// Returns the runs that are asked for, from a trade-off that has them all.
+pub fn Question.answer(self, trade_off: [Run]) -> List<Run> {
+  deadlines = @deadlines else return copy trade_off
+  var rows = deadlines.filter_map(deadline => choice.cheapest_within(trade_off, deadline))
+  rows.dedup()
+  rows
+}
+
+// Returns the first deadline that a run of this length keeps, or none if it's late for all.
+pub fn Question.deadline_for(self, seconds: Int) -> Int? {
+  deadlines = @deadlines else return seconds
+  deadlines.get(deadlines.partition_point(deadline => deadline < seconds))
+}
