@@ -73,6 +73,13 @@ pub inline fn Bar.may_be_met(
   least_seconds = (seconds + tail_seconds) * (1.0 - rounding)
   least_drawn = drawn + tail_drawn - (drawn.abs() + tail_drawn.abs()) * rounding
   least_joules = least_drawn * @joules_per_squared + least_seconds * @auxiliary_watts
-  slot = ((least_seconds - @start_seconds) * @slots_per_second).to_int_clamped(0, @joules.size - 1)
-  least_joules <= @joules[slot]
+  least_joules <= @joules[@slot(least_seconds)]
+}
+
+inline fn Bar.slot(self, seconds: F32) -> u32 {
+  (slot, last) = (((seconds - @start_seconds) * @slots_per_second).floor(), F32(@joules.size - 1))
+  within = if slot < last { slot } else { last }
+
+  // From 2^23 up, an F32's low bits are its value. Unlike `to_int`, this works on whole vectors.
+  (8_388_608.0 + if within > 0.0 { within } else { 0.0 }).bits() & 0x7f_ffff
 }

@@ -5,7 +5,7 @@
 // at least as long, and gets no more back from its brakes. Scouts have the rounding allowance in
 // their favor, which makes that true of the floats too.
 import ./course { Course }
-import ./forks { Points }
+import ./forks { Fork, Points }
 import ./lanes { Lanes, Progress }
 
 // The squared speeds to cover at one coasting point. Every one of them is sure to arrive, and so is
@@ -19,6 +19,13 @@ pub type Outlook { tails: List<Tail>, starts: List<Size> }
 
 // Returns the tails from one coasting point, fastest first.
 pub fn Outlook.at(self, point: Int) -> [Tail] { @tails[@starts[point]..@starts[point + 1]] }
+
+// Returns the closest bound on a fork, or none if it's faster than every scout.
+pub fn Outlook.tail_of(self, fork: Fork) -> Tail? {
+  tails = @at(fork.point)
+  tail = try tails.get(tails.partition_point(each => each.squared >= fork.squared) - 1)
+  if tail.squared >= fork.squared { tail } else { none }
+}
 
 // There's a band for each point.
 pub fn Outlook.new(

@@ -23,6 +23,7 @@ const rough_scouts = 48  // from a standstill to the highest speed
 const pilot_cruises = 128
 const pilot_points = 64
 const batches_per_group = 8
+const few_enough_to_drive = 128
 
 // There's a plan for each cruising speed with each coasting point.
 pub data Grid { cruises: List<TenthsOfKmh>, coasting_points: List<Position> }
@@ -59,7 +60,8 @@ pub fn search(course: Course, fastest: FlatOut, grid: Grid, question: Question) 
   known = shared.pilot(batches, outlook)
   bar = Bar(course, question, known)
   groups = batches.chunks(batches_per_group).list()
-  var parts = parallel.map(groups, group => shared.settle(shared.sift_all(group, outlook, bar)))
+  var parts =
+    parallel.map(groups, group => shared.settle(shared.sift_all(group, outlook, bar), known))
   parts.push(Found { arrived: 0, trade_off: known })
   join(parts)
 }
@@ -147,13 +149,45 @@ fn Search.sift(self, batch: Batch, outlook: Outlook, bar: Bar) -> Sifted {
   sifted
 }
 
-// Drives the plans that are left.
-fn Search.settle(self, take sifted: Sifted) -> Found {
-  Sifted { sure_to_arrive, hopeful, doubtful } = take sifted
-  var left = hopeful + doubtful
+// Narrows the hopeful plans down, and drives those that are left.
+fn Search.settle(self, take sifted: Sifted, known: [Run]) -> Found {
+  var left = take sifted.hopeful, driven = copy known
+  left.sort_by_int(fork => fork.point)
+  if left.size > few_enough_to_drive { @narrow(edit left, edit driven) }
+  counted_twice = left.size
+  left.extend(sifted.doubtful)
   left.sort_by_int(fork => fork.point)
   arrived = forks.finish(@course, @points, left)
-  Found { arrived: sure_to_arrive + arrived.size - hopeful.size, trade_off: trade_off(arrived) }
+  Found {
+    arrived: sifted.sure_to_arrive + arrived.size - counted_twice,
+    trade_off: trade_off(driven + arrived),
+  }
+}
+
+// Sends a closer fan of scouts through just these plans, raises the bar with the most promising,
+// and drops those that miss it.
+fn Search.narrow(self, edit hopeful: List<Fork>, edit driven: List<Run>) {
+  var bands =
+    @reaches.map(each => Band { floor: each.arrives_from, low: F32.infinity(), high: 0.0 })
+  for fork in hopeful {
+    edit band = bands[fork.point]
+    (band.low, band.high) = (min(band.low, fork.squared), max(band.high, fork.squared))
+  }
+
+  // The more plans there are, the more scouts pay for themselves.
+  outlook = @outlook(bands, @fastest.peak_squared / F32(6 * hopeful.size.isqrt()))
+  var guesses = Shortlist()
+  for fork in hopeful {
+    guesses.consider(@course, @question, fork, outlook.at(fork.point))
+  }
+
+  driven = trade_off(driven + forks.finish(@course, @points, guesses.forks()))
+
+  bar = Bar(@course, @question, driven)
+  hopeful.retain(fork => {
+    tail = outlook.tail_of(fork) else panic("the bands cover every fork")
+    bar.may_be_met(F32(fork.seconds), F32(fork.drawn), tail.seconds, tail.drawn)
+  })
 }
 
 fn join(parts: [Found]) -> Found {

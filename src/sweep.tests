@@ -40,3 +40,16 @@ test "on any line, the search finds what driving every plan does" (_run: u16) {
 
   expect_plain_answers(course, grid, Sim.below(40) - 2)
 }
+
+test "on a close grid, where many plans need a second look, it's the same" (_run: u16) {
+  line = fixtures.any_line()
+  course = Course(fixtures.any_train(), line) catch _ { return }
+  fastest = flat_out.drive(course) catch _ { return }
+  top = (10.0 * F64(fastest.peak_squared).sqrt()).ceil().to_int() else panic("it's finite")
+  grid = Grid {
+    cruises: List.filled_by(min(top, 20), i => top - i),
+    coasting_points: List.filled_by(20, i => Position(line.length_m - 5 * (19 - i))),
+  }
+
+  expect_plain_answers(course, grid, Sim.below(3))
+}
