@@ -71,7 +71,8 @@ pub fn Lanes.copy_lane(edit self, lane: Int, source: Lanes, source_lane: Int) {
 pub simd fn Lanes.cruise(edit self, course: Course, strides: [Stride], from: Size, to: Size) {
   simd512.enable()
   (steps, cruise) = (course.steps[..to], @cruise_squared)
-  var squared = @squared, slowest = @slowest, seconds = @seconds, drawn = @drawn
+  var squared = in_registers(@squared), slowest = in_registers(@slowest)
+  var seconds = in_registers(@seconds), drawn = in_registers(@drawn)
   var speed = square_roots(squared), at = from
   while at < steps.size {
     step = steps[at]
@@ -120,7 +121,8 @@ pub simd fn Lanes.glide(edit self, course: Course, from: Size, to: Size, allowan
 }
 
 inline fn Lanes.roll(edit self, course: Course, from: Size, to: Size, allowance: F32?) {
-  var squared = @squared, slowest = @slowest, seconds = @seconds, drawn = @drawn
+  var squared = in_registers(@squared), slowest = in_registers(@slowest)
+  var seconds = in_registers(@seconds), drawn = in_registers(@drawn)
   var speed = square_roots(squared)
   for stretch in course.steps[from..to].chunks(steps_between_stall_checks) {
     if masks.bitmask_x32(k => slowest[k] >= stall_squared) == 0 { break }
@@ -134,6 +136,13 @@ inline fn Lanes.roll(edit self, course: Course, from: Size, to: Size, allowance:
   }
 
   (@squared, @slowest, @seconds, @drawn) = (squared, slowest, seconds, drawn)
+}
+
+// A plain copy of a field would be stored back to it at every step.
+inline fn in_registers<T: Plain>(row: [T; width]) -> [T; width] {
+  var copied = [row[0]; width]
+  for k in 0..width { copied[k] = row[k] }
+  copied
 }
 
 inline fn square_roots(squared: Row) -> Row {

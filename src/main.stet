@@ -1,13 +1,15 @@
 import cli
 import io
 import json
+import parallel
 import system
 import ./chart
 import ./course { Course, Runaway }
+import ./flat_out
 import ./line { Line }
-import ./motor_out
+import ./motor_out { Outcome, Weakened }
 import ./plain { Stall }
-import ./planner { Count, Request }
+import ./planner { Count, Request, Study }
 import ./report
 import ./train { Train }
 import ./units
@@ -51,20 +53,41 @@ fn Options.request(self) -> Request {
 // Returns the report, and whether a plan is on time.
 fn plan_journey(train: Train, line: Line, request: Request) -> (Text, Bool) {
   course = Course(train, line)
-  study = planner.study(course, request)
-  var sections: List<Text> = [
+  (study, weakened, replanned) = study_both(course, train, request)
+  words = [
     report.heading(train, line, study),
     report.trade_table(study, line),
     report.verdict(study, line),
-  ]
+  ].join("\n")
 
-  if study.best is some(best) {
-    effect = motor_out.effect(course, train, best.run.plan, request, study.timetable)
-    sections.push(chart.draw(course, line, best))
-    sections.push(report.motor_loss(effect, best.run, study.timetable, line))
-  }
+  best = study.best else return (words, false)
+  (picture, effect) = parallel.both_complete(
+    () => chart.draw(course, line, planner.replay(course, best)),
+    () => weakened.effect(best.plan, replanned),
+  )
 
-  (sections.join("\n"), study.best is not none)
+  ("{words}\n{picture}\n{report.motor_loss(effect, best, study.timetable, line)}", true)
+}
+
+// Studies the train with all its motors and with one out, side by side. Fails with a Stall if it
+// can't reach the platform even at full power.
+fn study_both(course: Course, train: Train, request: Request) -> (Study, Weakened, Outcome) {
+  (survey, (fastest, weakened)) = parallel.both_complete(
+    () => planner.survey_for(course, request),
+    () => parallel.both_complete(() => flat_out.drive(course), () => Weakened(course, train)),
+  )
+
+  expected = request.timetable_for(fastest.seconds)
+  (study, replanned) = parallel.both_complete(
+    () => planner.study(course, fastest, survey, request),
+    () => weakened.replan(survey, request, expected),
+  )
+
+  if study.timetable == expected { return (study, weakened, replanned) }
+
+  // Some plan was quicker than the flat-out run.
+  again = weakened.replan(survey, request, study.timetable)
+  (study, weakened, again)
 }
 
 fn run(options: Options) -> u8 {

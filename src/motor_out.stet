@@ -1,9 +1,12 @@
 // What the loss of one motor does to a journey.
+import parallel
 import ./course { Course }
+import ./flat_out { FlatOut }
 import ./line { Position }
 import ./plain
 import ./planner { Request, Seconds }
 import ./runs { Plan, Run }
+import ./survey { Survey }
 import ./train { Train }
 
 pub type Outcome = arrives(Run) | stalls(Position)
@@ -14,25 +17,41 @@ pub data Effect {
   replanned: Outcome,
 }
 
-pub fn effect(
-  healthy: Course,
-  train: Train,
-  plan: Plan,
-  request: Request,
-  timetable: Seconds,
-) -> Effect {
+// The train with one motor out.
+pub type Weakened { course: Course, fastest: Fastest }
+
+type Fastest = arrives(FlatOut) | stalls(Position)
+
+pub fn Weakened.new(healthy: Course, train: Train) -> Weakened {
   course = healthy.with_motors_out(train, 1)
-  Effect {
-    same_plan: follow(course, plan),
-    replanned: replan(course, Request { ..request, timetable }),
+  fastest = Fastest.arrives(flat_out.drive(course)) catch stall { Fastest.stalls(stall.at_m) }
+  Weakened { course, fastest }
+}
+
+pub fn Weakened.replan(self, survey: Survey, request: Request, timetable: Seconds) -> Outcome {
+  match @fastest {
+    :stalls(at_m) => :stalls(at_m)
+    :arrives(fastest) =>
+      :arrives(planner.best_effort(@course, fastest, survey, Request { ..request, timetable }))
   }
 }
 
-fn follow(course: Course, plan: Plan) -> Outcome {
-  journey = plain.drive(course, plan) catch stall { return :stalls(stall.at_m) }
-  :arrives(journey.run)
+// Drives the healthy train's plan, and has the plain version check the new one.
+pub fn Weakened.effect(self, plan: Plan, replanned: Outcome) -> Effect {
+  (same_plan, _) = parallel.both_complete(
+    () => follow(@course, plan),
+    () => {
+      if replanned is :arrives(run) { _ = planner.replay(@course, run, keeps_samples: false) }
+    },
+  )
+
+  Effect { same_plan, replanned }
 }
 
-fn replan(course: Course, request: Request) -> Outcome {
-  :arrives(planner.best_effort(course, request) catch stall { return :stalls(stall.at_m) })
+fn follow(course: Course, plan: Plan) -> Outcome {
+  journey = plain.drive(course, plan, keeps_samples: false) catch stall {
+    return :stalls(stall.at_m)
+  }
+
+  :arrives(journey.run)
 }

@@ -2,10 +2,12 @@ import ./fixtures { hill, ideal_train, level_line }
 import ./line { Line }
 
 const request = Request { cruises: 91, coasting_points: 2 }
-const flat_out = Plan { cruise: 1800, coast_from_m: 10_025 }
+const top_speed = Plan { cruise: 1800, coast_from_m: 10_025 }
 
 fn effect_on(train: Train, line: Line, plan: Plan, timetable: Seconds) -> Effect {
-  effect(Course(train, line), train, plan, request, timetable)
+  healthy = Course(train, line)
+  weakened = Weakened(healthy, train)
+  weakened.effect(plan, weakened.replan(planner.survey_for(healthy, request), request, timetable))
 }
 
 fn seconds(outcome: Outcome) -> Int? {
@@ -14,22 +16,22 @@ fn seconds(outcome: Outcome) -> Int? {
 
 test "half the pull doubles the start, and leaves the brakes alone" {
   // Reaching 50 m/s takes 200 s and 5,000 m, so 300.5 s become 350.5 s.
-  found = effect_on(ideal_train(), level_line(10_025), flat_out, 301)
+  found = effect_on(ideal_train(), level_line(10_025), top_speed, 301)
   expect seconds(found.same_plan) == 351 and seconds(found.replanned) == 351
 }
 
 test "a faster plan makes up the time if the timetable has enough in hand" {
   // At v m/s it now takes 10,025 / v + 3v seconds.
-  slow = Plan { ..flat_out, cruise: 1080 }
+  slow = Plan { ..top_speed, cruise: 1080 }
   found = effect_on(ideal_train(), level_line(10_025), slow, 395)
   expect seconds(found.same_plan) == 425
   expect found.replanned is :arrives(run) and run.seconds <= 395 and 1230 < run.plan.cruise < 1250
 }
 
 test "a train may stall without the motor" {
-  steep = effect_on(ideal_train(), hill(10_025, 200, 10_000, 40.0), flat_out, 900)
+  steep = effect_on(ideal_train(), hill(10_025, 200, 10_000, 40.0), top_speed, 900)
   expect steep.same_plan is :stalls(_) and steep.replanned is :stalls(_)
 
-  alone = effect_on(Train { ..ideal_train(), motors: 1 }, level_line(10_025), flat_out, 900)
+  alone = effect_on(Train { ..ideal_train(), motors: 1 }, level_line(10_025), top_speed, 900)
   expect alone == Effect { same_plan: :stalls(0), replanned: :stalls(0) }
 }

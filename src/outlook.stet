@@ -4,9 +4,11 @@
 // coasting points on its way. A train that's no faster than a scout never overtakes it. So it takes
 // at least as long, and gets no more back from its brakes. Scouts have the rounding allowance in
 // their favor, which makes that true of the floats too.
+import parallel
 import ./course { Course }
 import ./forks { Fork, Points }
 import ./lanes { Lanes, Progress }
+import ./reach
 
 // The squared speeds to cover at one coasting point. Every one of them is sure to arrive, and so is
 // any from `floor` up. There are none if `high` is below `low`.
@@ -15,10 +17,23 @@ pub data Band { floor: F32, low: F32, high: F32 }
 // The least that's left for a train that coasts from this squared speed or a lower one.
 pub data Tail { squared: F32, seconds: F32, drawn: F32 }
 
-pub type Outlook { tails: List<Tail>, starts: List<Size> }
+// A fan is started afresh for each part of the points, so that cores can share the work.
+const max_parts = 4
+
+const steps_between_handovers = 256
+
+pub type Outlook { parts: List<Part>, places: List<Place> }
+
+// A point's tails are `start..end` of a part's.
+data Place { part: u32, start: u32, end: u32 }
+
+data Part { tails: List<Tail>, ends: List<u32> }
 
 // Returns the tails from one coasting point, fastest first.
-pub fn Outlook.at(self, point: Int) -> [Tail] { @tails[@starts[point]..@starts[point + 1]] }
+pub fn Outlook.at(self, point: Int) -> [Tail] {
+  place = @places[point]
+  @parts[place.part].tails[place.start..place.end]
+}
 
 // Returns the closest bound on a fork, or none if it's faster than every scout.
 pub fn Outlook.tail_of(self, fork: Fork) -> Tail? {
@@ -28,29 +43,49 @@ pub fn Outlook.tail_of(self, fork: Fork) -> Tail? {
 }
 
 // There's a band for each point.
-pub fn Outlook.new(
-  course: Course,
-  points: Points,
-  bands: [Band],
-  gap: F32,
-  allowance: F32,
-) -> Outlook {
-  var fan = Fan { gap }, starts: List<Size> = [0], at: Size = 0
+pub fn Outlook.new(course: Course, points: Points, bands: [Band], gap: F32) -> Outlook {
+  first = bands.find_where(band => band.low <= band.high) else 0
+  end = 1 + (bands.find_last_where(band => band.low <= band.high) else -1)
+  bounds = List.filled_by(max_parts + 1, k => first + (end - first) * k / max_parts)
+  parts = parallel.filled_by(max_parts, k => {
+    (from, to) = (bounds[k], bounds[k + 1])
+    scout(course, points.stops[from..to], bands[from..to], gap)
+  })
+
+  var places = List.filled(bands.size, Place { part: 0, start: 0, end: 0 })
+  for k, part in parts {
+    for i in 1..part.ends.size {
+      places[bounds[k] + i - 1] = Place { part: u32(k), start: part.ends[i - 1], end: part.ends[i] }
+    }
+  }
+
+  Outlook { parts, places }
+}
+
+fn scout(course: Course, stops: [Size], bands: [Band], gap: F32) -> Part {
+  // If there's no allowance, no speed is sure to arrive, so the bands are empty.
+  allowance = reach.rounding_allowance(course) else 0.0
+  var fan = Fan { gap }, ends: List<u32> = [0], at: Size = 0
   most = bands.sum(band => if band.high < band.low { 0 } else { 3 + scouts_across(band, gap) })
   fan.tails.reserve(most)
   fan.seen.reserve(most)
   for point, band in bands {
     if band.low <= band.high {
-      stop = points.stops[point]
+      stop = stops[point]
       fan.glide(course, at, stop, allowance)
       fan.cover(band, course.steps[stop - 1].ceiling)
       at = stop
     }
 
-    starts.push(fan.tails.size)
+    ends.push(u32(fan.tails.size))
   }
 
-  fan.glide(course, at, course.steps.size, allowance)
+  while at < course.steps.size {
+    stop = Size(min(at + steps_between_handovers, course.steps.size))
+    fan.glide(course, at, stop, allowance)
+    at = stop
+  }
+
   totals = fan.totals()
   var tails = take fan.tails
   for i in 0..tails.size {
@@ -59,7 +94,7 @@ pub fn Outlook.new(
     tails[i].drawn = F32(just_under(total.drawn) - F64(tails[i].drawn))
   }
 
-  Outlook { tails, starts }
+  Part { tails, ends }
 }
 
 fn scouts_across(band: Band, gap: F32) -> Int {

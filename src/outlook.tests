@@ -1,7 +1,6 @@
 import sim
 import ./fixtures
 import ./line { Position }
-import ./reach
 
 // Returns the seconds and the drawn of a train that coasts in.
 fn plain_tail(course: Course, from: Size, start: F32) -> (F64, F64) {
@@ -30,9 +29,8 @@ fn whole_bands(course: Course, points: Points) -> List<Band> {
 test "on the sample, the bounds are tight at a scout's own speed" {
   course = Course(fixtures.sample_train(), fixtures.sample_line())
   points = Points(course, [100_000, 150_000, 160_000, 175_000, 180_000])
-  allowance = reach.rounding_allowance(course) else panic("its drag is ordinary")
   bands = whole_bands(course, points)
-  outlook = Outlook(course, points, bands, 8000.0, allowance)
+  outlook = Outlook(course, points, bands, 8000.0)
   for point, stop in points.stops {
     for rank, tail in outlook.at(point) {
       (seconds, drawn) = plain_tail(course, stop, tail.squared)
@@ -48,12 +46,11 @@ test "on the sample, the bounds are tight at a scout's own speed" {
 test "on any line, the tails cover each band, and no slower train beats one" (_run: u16) {
   line = fixtures.any_line()
   course = Course(fixtures.any_train(), line) catch _ { return }
-  allowance = reach.rounding_allowance(course) else return
   (first, spacing) = (Sim.below(line.length_m), sim.one_of([10, 3, 200]))
   points = Points(course, List.filled_by(6, i => Position(min(first + i * spacing, line.length_m))))
   bands = whole_bands(course, points)
   gap = course.harshest.kmh * course.harshest.kmh / sim.one_of([F32(6), F32(1), F32(40)])
-  outlook = Outlook(course, points, bands, gap, allowance)
+  outlook = Outlook(course, points, bands, gap)
   for point, band in bands {
     tails = outlook.at(point)
     if band.high < band.low { continue }

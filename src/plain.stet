@@ -8,20 +8,21 @@ pub type Phase = pulling | cruising | coasting | braking
 // How a step was driven, and the squared speed at its end.
 pub data Sample { squared: F32, phase: Phase }
 
-// There's a sample for each of the course's steps.
+// There's a sample for each of the course's steps, if they were asked for.
 pub data Journey { run: Run, samples: List<Sample> }
 
 // The train comes to a halt short of the platform.
 pub data Stall { at_m: Position }
 
-pub fn drive(course: Course, plan: Plan) -> Journey {
-  claim if succeeds {
+pub fn drive(course: Course, plan: Plan, keeps_samples: Bool = true) -> Journey {
+  claim if succeeds and keeps_samples {
     result.samples.size == course.steps.size
       and every i, sample in result.samples { is_safe(course.steps, i, sample.squared) }
   }
 
   cruise = runs.squared_speed(plan.cruise)
   var squared: F32 = 0.0, seconds = 0.0, drawn = 0.0, samples = List<Sample>()
+  if keeps_samples { samples.reserve(course.steps.size) }
   for step in course.steps {
     rates = course.rates(step)
     speed = squared.sqrt()
@@ -42,6 +43,7 @@ pub fn drive(course: Course, plan: Plan) -> Journey {
     gain = squared - coasted
     seconds += F64(rates.pace / (speed + squared.sqrt()))
     drawn += F64(if gain < 0.0 { gain * course.refund } else { gain })
+    if not keeps_samples { continue }
     samples.push(Sample {
       squared,
       phase: if gain < 0.0 { :braking } else if is_held_back { :cruising } else { phase },

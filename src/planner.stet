@@ -6,6 +6,7 @@ import ./line { Position }
 import ./plain { Journey }
 import ./question { Question }
 import ./runs { Run, TenthsOfKmh }
+import ./survey { Survey }
 import ./sweep { Found, Grid }
 
 pub type Count = Int where 2 <= it <= 2048
@@ -27,84 +28,73 @@ pub data Study {
   trade_off: List<Run>,  // all of it, or the rows of the short table
   quickest: Run,
   timetable: Seconds,
-  best: Journey?,  // none if no plan is on time
+  best: Run?,  // none if no plan is on time
 }
 
-// Fails with a Stall if the train can't reach the platform even at full power.
-pub fn study(course: Course, request: Request) -> Study {
-  claim if succeeds and request.timetable is some(seconds) { result.timetable == seconds }
-  claim if succeeds {
-    match result.best {
-      some(best) => result.trade_off.has(best.run)
-        and best.run.seconds <= result.timetable
-        and result.trade_off.all(
-          run => run.seconds > result.timetable or run.joules >= best.run.joules
-        )
-      none => result.trade_off.all(run => run.seconds > result.timetable)
-    }
+pub fn survey_for(course: Course, request: Request) -> Survey {
+  Survey(course, coasting_points(course, request.coasting_points), request.cruises)
+}
+
+pub fn study(course: Course, fastest: FlatOut, survey: Survey, request: Request) -> Study {
+  claim if request.timetable is some(seconds) { result.timetable == seconds }
+  claim match result.best {
+    some(best) => result.trade_off.has(best)
+      and best.seconds <= result.timetable
+      and result.trade_off.all(run => run.seconds > result.timetable or run.joules >= best.joules)
+    none => result.trade_off.all(run => run.seconds > result.timetable)
   }
 
-  fastest = flat_out.drive(course)
-  grid = grid_for(course, fastest, request)
-  (question, found) = ask(course, fastest, grid, quickest => {
-    if request.lists_all { return Question.whole_trade(quickest) }
-    Question.highlights(quickest, request.timetable_for(quickest))
+  cruises = cruising_speeds(course, fastest.peak_squared, request)
+  (question, found) = ask(fastest.seconds, quickest => {
+    question = if request.lists_all {
+      Question.whole_trade(quickest)
+    } else {
+      Question.highlights(quickest, request.timetable_for(quickest))
+    }
+
+    (question, sweep.search(course, fastest, survey, cruises, question))
   })
 
   trade_off = question.answer(found.trade_off)
   quickest = trade_off.first() else panic("the grid has the flat-out plan, which arrives")
   timetable = request.timetable_for(quickest.seconds)
-  var best: Journey? = none
-  if choice.cheapest_within(trade_off, timetable) is some(run) { best = replay(course, run) }
+  best = choice.cheapest_within(trade_off, timetable)
+  grid = Grid { cruises, coasting_points: survey.points.positions }
   Study { grid, arrived: found.arrived, trade_off, quickest, timetable, best }
 }
 
 // Returns the cheapest run that keeps the timetable, or else the quickest.
-pub fn best_effort(course: Course, request: Request) -> Run {
-  fastest = flat_out.drive(course)
-  (question, found) = ask(course, fastest, grid_for(course, fastest, request), quickest => {
-    Question.best_effort(quickest, request.timetable_for(quickest))
+pub fn best_effort(course: Course, fastest: FlatOut, survey: Survey, request: Request) -> Run {
+  cruises = cruising_speeds(course, fastest.peak_squared, request)
+  (question, found) = ask(fastest.seconds, quickest => {
+    question = Question.best_effort(quickest, request.timetable_for(quickest))
+    (question, sweep.search(course, fastest, survey, cruises, question))
   })
 
-  run = question.answer(found.trade_off).first() else panic("the flat-out plan arrives")
-  replay(course, run).run
+  question.answer(found.trade_off).first() else panic("the flat-out plan arrives")
 }
 
-fn Request.timetable_for(self, quickest: Int) -> Seconds {
+pub fn Request.timetable_for(self, quickest: Int) -> Seconds {
   @timetable else (quickest * (100 + margin_percent)).ceil_div(100)
 }
 
 // What's asked depends on the quickest time. That's the flat-out run's, unless rounding or fierce
 // drag lets another plan beat it, and then the search has to be done again.
-fn ask(
-  course: Course,
-  fastest: FlatOut,
-  grid: Grid,
-  question_for: fn(Int) -> Question,
-) -> (Question, Found) {
-  var quickest = fastest.seconds
-  loop {
-    question = question_for(quickest)
-    found = sweep.search(course, fastest, grid, question)
-    first = found.trade_off.first() else panic("the grid has the flat-out plan, which arrives")
-    if first.seconds >= quickest { return (question, found) }
-    quickest = first.seconds
-  }
+fn ask(flat_out_seconds: Int, search: fn(Int) -> (Question, Found)) -> (Question, Found) {
+  (question, found) = search(flat_out_seconds)
+  first = found.trade_off.first() else panic("the grid has the flat-out plan, which arrives")
+  if first.seconds < flat_out_seconds { search(first.seconds) } else { (question, found) }
 }
 
-fn grid_for(course: Course, fastest: FlatOut, request: Request) -> Grid {
-  // allow(slow-guard): it reads each coasting point once, and driving from one takes far longer.
-  Grid {
-    cruises: cruising_speeds(course, fastest.peak_squared, request),
-    coasting_points: coasting_points(course, request.coasting_points),
-  }
-}
-
-// The lanes keep no speeds, so the plain version drives the chosen plan again.
-fn replay(course: Course, run: Run) -> Journey {
+// The lanes keep no speeds, so the plain version drives a chosen plan again, which also checks
+// them.
+pub fn replay(course: Course, run: Run, keeps_samples: Bool = true) -> Journey {
   claim if succeeds { result.run == run }
 
-  journey = plain.drive(course, run.plan) catch _ { panic("the plain version stalled") }
+  journey = plain.drive(course, run.plan, keeps_samples) catch _ {
+    panic("the plain version stalled")
+  }
+
   if journey.run != run { panic("the lanes and the plain version disagree") }
   journey
 }

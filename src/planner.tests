@@ -5,34 +5,38 @@ import ./runs { Plan }
 
 const small = Request { cruises: 8, coasting_points: 8 }
 
+fn study_of(course: Course, request: Request) -> Study {
+  study(course, flat_out.drive(course), survey_for(course, request), request)
+}
+
 expect spread(100, 50, 3) == [100, 75, 50]
 expect spread(1, 3, 100) == [1, 2, 3]
 
 test "a train with no drag saves energy only by going slower" {
   // At v m/s it takes 10,025 / v + 2v seconds, so 350 s needs 36.1 m/s, or 129.9 km/h.
   course = Course(ideal_train(), level_line(10_025))
-  found = study(course, Request { cruises: 901, coasting_points: 2, timetable: 350 })
-  expect found.quickest.seconds == 301 and found.best?.run.plan.cruise == 1299
+  found = study_of(course, Request { cruises: 901, coasting_points: 2, timetable: 350 })
+  expect found.quickest.seconds == 301 and found.best?.plan.cruise == 1299
 }
 
 test "the timetable is 5% over the quickest run unless it's given" {
   course = Course(ideal_train(), level_line(10_025))
-  expect study(course, small).timetable == 317
-  expect study(course, Request { ..small, timetable: 301 }).best?.run.seconds == 301
-  expect study(course, Request { ..small, timetable: 300 }).best is none
+  expect study_of(course, small).timetable == 317
+  expect study_of(course, Request { ..small, timetable: 301 }).best?.seconds == 301
+  expect study_of(course, Request { ..small, timetable: 300 }).best is none
 }
 
 test "a slow timetable brings in slower plans" {
   course = Course(ideal_train(), level_line(10_025))
-  found = study(course, Request { cruises: 200, coasting_points: 2, timetable: 2000 })
-  expect found.best is some(best) and best.run.seconds > 1700
-  expect study(course, Request { ..small, timetable: Int.max_value() }).best is not none
+  found = study_of(course, Request { cruises: 200, coasting_points: 2, timetable: 2000 })
+  expect found.best is some(best) and best.seconds > 1700
+  expect study_of(course, Request { ..small, timetable: Int.max_value() }).best is not none
 }
 
 test "on the sample, coasting pays, and no useful coasting point is left out" {
   course = Course(fixtures.sample_train(), fixtures.sample_line())
-  best = study(course, small).best else panic("a plan is on time")
-  expect best.run.plan.coast_from_m < 170_000
+  best = study_of(course, small).best else panic("a plan is on time")
+  expect best.plan.coast_from_m < 170_000
 
   earliest = earliest_coast(course)
   expect plain.drive(course, Plan { cruise: 3200, coast_from_m: earliest - 20 }) fails Stall { .. }
@@ -41,13 +45,13 @@ test "on the sample, coasting pays, and no useful coasting point is left out" {
 }
 
 test "a hill that's too steep to climb is reported" {
-  expect study(Course(ideal_train(), hill(9000, 100, 9000, 80.0)), small) fails Stall { .. }
+  expect study_of(Course(ideal_train(), hill(9000, 100, 9000, 80.0)), small) fails Stall { .. }
 }
 
 test "no tested plan is on time for less energy than the chosen one" (_run: u16) {
   course = Course(fixtures.any_train(), fixtures.any_line()) catch _ { return }
   timetable = if Sim.below(2) == 0 { none } else { some(Seconds(1 + Sim.below(600))) }
-  found = study(course, Request { cruises: 4, coasting_points: 4, timetable }) catch _ { return }
+  found = study_of(course, Request { cruises: 4, coasting_points: 4, timetable }) catch _ { return }
   var punctual = List<Int>()
   for cruise in found.grid.cruises {
     for coast_from_m in found.grid.coasting_points {
@@ -56,5 +60,5 @@ test "no tested plan is on time for less energy than the chosen one" (_run: u16)
     }
   }
 
-  expect found.best?.run.joules == punctual.min()
+  expect found.best?.joules == punctual.min()
 }

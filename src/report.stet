@@ -26,7 +26,7 @@ pub fn trade_table(study: Study, line: Line) -> Text {
       if run.plan.coast_from_m < line.length_m { units.km(run.plan.coast_from_m) } else { "never" },
     ].list()
 
-    if study.best is some(best) and costs_the_same(best.run, run) { row.push("<- best") }
+    if study.best is some(best) and costs_the_same(best, run) { row.push("<- best") }
     rows.push(row)
   }
 
@@ -41,7 +41,7 @@ pub fn verdict(study: Study, line: Line) -> Text {
   best = study.best
     else return "No plan keeps a timetable of {timetable}. The quickest takes {units.time(study.quickest.seconds)}.\n"
 
-  "Best plan for a timetable of {timetable}\n{describe(best.run, line)}\n"
+  "Best plan for a timetable of {timetable}\n{describe(best, line)}\n"
 }
 
 pub fn motor_loss(effect: Effect, best: Run, timetable: Int, line: Line) -> Text {

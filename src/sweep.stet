@@ -17,9 +17,9 @@ import ./reach { Reach }
 import ./runs { Run, TenthsOfKmh }
 import ./shortlist { Shortlist }
 import ./sieve { Sifted }
+import ./survey { Survey }
 
 // These only affect how long a search takes.
-const rough_scouts = 48  // from a standstill to the highest speed
 const pilot_cruises = 128
 const pilot_points = 64
 const batches_per_group = 8
@@ -41,22 +41,24 @@ type Search {
   course: read Course,
   fastest: read FlatOut,
   question: read Question,
-  points: Points,
-  reaches: List<Reach>,
+  points: read Points,
+  reaches: [Reach],
 }
 
 // Up to a lane's width of cruising speeds, and their trains at the first coasting point.
 data Batch { cruises: List<TenthsOfKmh>, trains: Lanes }
 
-pub fn search(course: Course, fastest: FlatOut, grid: Grid, question: Question) -> Found {
-  points = Points(course, grid.coasting_points)
-  reaches = reach.at_stops(course, points.stops)
-  shared = Search { course, fastest, question, points, reaches }
-  (batches, outlook) = parallel.both_complete(
-    () => parallel.map(grid.cruises.chunks(lanes.width).list(), few => shared.set_off(few)),
-    () => shared.rough_outlook(grid.cruises),
-  )
-
+// Tries each of the cruising speeds with each of the survey's points.
+pub fn search(
+  course: Course,
+  fastest: FlatOut,
+  survey: Survey,
+  cruises: [TenthsOfKmh],
+  question: Question,
+) -> Found {
+  shared = Search { course, fastest, question, points: survey.points, reaches: survey.reaches }
+  batches = parallel.map(cruises.chunks(lanes.width).list(), few => shared.set_off(few))
+  outlook = survey.rough
   known = shared.pilot(batches, outlook)
   bar = Bar(course, question, known)
   groups = batches.chunks(batches_per_group).list()
@@ -70,24 +72,6 @@ fn Search.set_off(self, cruises: [TenthsOfKmh]) -> Batch {
   var trains = Lanes.at_rest(cruises)
   trains.cruise(@course, @fastest.strides, 0, @points.stops.first() else 0)
   Batch { cruises, trains }
-}
-
-// Covers the speeds from a little below the slowest cruise up to the flat-out run's.
-fn Search.rough_outlook(self, cruises: [TenthsOfKmh]) -> Outlook {
-  least_cruise = runs.squared_speed(cruises.min() else 1)
-  bands = List.filled_by(@reaches.size, point => {
-    (stop, floor) = (@points.stops[point], @reaches[point].arrives_from)
-    high = if stop == 0 { 0.0 } else { @fastest.strides[stop - 1].squared }
-    Band { floor, low: max(floor, 0.9 * min(least_cruise, high)), high }
-  })
-
-  // Scouts would cost more than they save if they outnumbered the plans.
-  @outlook(bands, @fastest.peak_squared / F32(cruises.size.clamp(1, rough_scouts)))
-}
-
-fn Search.outlook(self, bands: [Band], gap: F32) -> Outlook {
-  // If there's no allowance, no speed is sure to arrive, so the bands are empty.
-  Outlook(@course, @points, bands, gap, reach.rounding_allowance(@course) else 0.0)
 }
 
 // Looks at a sample of the grid, and returns the trade-off of its most promising plans.
@@ -175,7 +159,7 @@ fn Search.narrow(self, edit hopeful: List<Fork>, edit driven: List<Run>) {
   }
 
   // The more plans there are, the more scouts pay for themselves.
-  outlook = @outlook(bands, @fastest.peak_squared / F32(6 * hopeful.size.isqrt()))
+  outlook = Outlook(@course, @points, bands, @fastest.peak_squared / F32(6 * hopeful.size.isqrt()))
   var guesses = Shortlist()
   for fork in hopeful {
     guesses.consider(@course, @question, fork, outlook.at(fork.point))

@@ -7,12 +7,13 @@ fn expect_plain_answers(course: Course, grid: Grid, late_by: Int) {
   arrived = fixtures.plain_drive_all(course, grid)
   whole = choice.trade_off(arrived)
   quickest = whole.first()?.seconds else fastest.seconds
+  survey = Survey(course, grid.coasting_points, grid.cruises.size)
   for question in [
     Question.whole_trade(quickest),
     Question.highlights(quickest, quickest + late_by),
     Question.best_effort(quickest, quickest + late_by),
   ] {
-    found = search(course, fastest, grid, question)
+    found = search(course, fastest, survey, grid.cruises, question)
     expect found.arrived == arrived.size
     expect question.answer(found.trade_off) == question.answer(whole)
   }
