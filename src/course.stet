@@ -64,6 +64,10 @@ pub data Runaway { at_m: Position }
 // The most that any step has of each loss, whichever its sign, and the top speed.
 pub data Harshest { constant_loss: F32, loss_per_kmh: F32, loss_per_squared: F32, kmh: F32 }
 
+pub fn Harshest.loss(self) -> F32 {
+  @constant_loss + (@loss_per_squared * @kmh + @loss_per_kmh) * @kmh
+}
+
 pub type Course {
   pub readonly harshest: Harshest,
   pub readonly steps: Frozen<List<Step>>,
@@ -75,6 +79,7 @@ pub type Course {
   claim every i in 0..@steps.size { is_safe(@steps, i, @steps[i].ceiling) }
 
 pub fn Course.rates(self, step: Step) -> Rates { @rates_by_length[step.metres] }
+pub fn Course.longest_rates(self) -> Rates { @rates_by_length[max_step_m] }
 pub fn Course.length_m(self) -> Position { @steps[@steps.size - 1].to_m() }
 
 spec fn is_within(squared: F32, step: Step) -> Bool {

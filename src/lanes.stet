@@ -108,6 +108,24 @@ pub simd fn Lanes.cruise(edit self, course: Course, strides: [Stride], from: Siz
   (@squared, @slowest, @seconds, @drawn) = (squared, slowest, seconds, drawn)
 }
 
+// Takes steps `from..to` with the power on, and each lane's loss less by its push.
+pub simd fn Lanes.cruise_pushed(edit self, course: Course, from: Size, to: Size, pushes: Row) {
+  simd512.enable()
+  var squared = in_registers(@squared), slowest = in_registers(@slowest)
+  var seconds = in_registers(@seconds), drawn = in_registers(@drawn)
+  var speed = square_roots(squared)
+  for step in course.steps[from..to] {
+    rates = course.rates(step)
+    coasted = coasted_through(step, rates, squared, speed, pushes)
+    wanted = with_power(rates, coasted, speed, @cruise_squared)
+    cost = end_step(step, rates, course.refund, coasted, wanted, edit squared, edit speed)
+    for k in 0..width { slowest[k] = lesser(wanted[k], slowest[k]) }
+    cost.add_to(edit seconds, edit drawn)
+  }
+
+  (@squared, @slowest, @seconds, @drawn) = (squared, slowest, seconds, drawn)
+}
+
 // Takes steps `from..to` with the power off.
 pub simd fn Lanes.coast(edit self, course: Course, from: Size, to: Size) {
   simd512.enable()
@@ -117,10 +135,10 @@ pub simd fn Lanes.coast(edit self, course: Course, from: Size, to: Size) {
 // The same, but each step's loss is less by `allowance`.
 pub simd fn Lanes.glide(edit self, course: Course, from: Size, to: Size, allowance: F32) {
   simd512.enable()
-  @roll(course, from, to, allowance)
+  @roll(course, from, to, [allowance; width])
 }
 
-inline fn Lanes.roll(edit self, course: Course, from: Size, to: Size, allowance: F32?) {
+inline fn Lanes.roll(edit self, course: Course, from: Size, to: Size, pushes: Row?) {
   var squared = in_registers(@squared), slowest = in_registers(@slowest)
   var seconds = in_registers(@seconds), drawn = in_registers(@drawn)
   var speed = square_roots(squared)
@@ -128,7 +146,7 @@ inline fn Lanes.roll(edit self, course: Course, from: Size, to: Size, allowance:
     if masks.bitmask_x32(k => slowest[k] >= stall_squared) == 0 { break }
     for step in stretch {
       rates = course.rates(step)
-      coasted = coasted_through(step, rates, squared, speed, allowance)
+      coasted = coasted_through(step, rates, squared, speed, pushes)
       cost = end_step(step, rates, course.refund, coasted, coasted, edit squared, edit speed)
       for k in 0..width { slowest[k] = lesser(coasted[k], slowest[k]) }
       cost.add_to(edit seconds, edit drawn)
@@ -151,17 +169,11 @@ inline fn square_roots(squared: Row) -> Row {
   speed
 }
 
-inline fn coasted_through(
-  step: Step,
-  rates: Rates,
-  squared: Row,
-  speed: Row,
-  allowance: F32?,
-) -> Row {
+inline fn coasted_through(step: Step, rates: Rates, squared: Row, speed: Row, pushes: Row?) -> Row {
   var coasted = squared
   for k in 0..width {
     loss = step.constant_loss + step.loss_per_squared * squared[k] + rates.loss_per_kmh * speed[k]
-    coasted[k] = squared[k] - if allowance is some(less) { loss - less } else { loss }
+    coasted[k] = squared[k] - if pushes is some(less) { loss - less[k] } else { loss }
   }
 
   coasted

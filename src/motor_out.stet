@@ -31,8 +31,7 @@ pub fn Weakened.new(healthy: Course, train: Train) -> Weakened {
 pub fn Weakened.replan(self, survey: Survey, request: Request, timetable: Seconds) -> Outcome {
   match @fastest {
     :stalls(at_m) => :stalls(at_m)
-    :arrives(fastest) =>
-      :arrives(planner.best_effort(@course, fastest, survey, Request { ..request, timetable }))
+    :arrives(fastest) => :arrives(planner.best_effort(@course, fastest, survey, request, timetable))
   }
 }
 

@@ -6,7 +6,7 @@
 // their favor, which makes that true of the floats too.
 import parallel
 import ./course { Course }
-import ./forks { Fork, Points }
+import ./forks { Points }
 import ./lanes { Lanes, Progress }
 import ./reach
 
@@ -35,11 +35,11 @@ pub fn Outlook.at(self, point: Int) -> [Tail] {
   @parts[place.part].tails[place.start..place.end]
 }
 
-// Returns the closest bound on a fork, or none if it's faster than every scout.
-pub fn Outlook.tail_of(self, fork: Fork) -> Tail? {
-  tails = @at(fork.point)
-  tail = try tails.get(tails.partition_point(each => each.squared >= fork.squared) - 1)
-  if tail.squared >= fork.squared { tail } else { none }
+// Returns the closest bound on a train at a point, or none if it's faster than every scout.
+pub fn Outlook.tail_of(self, point: Int, squared: F32) -> Tail? {
+  tails = @at(point)
+  tail = try tails.get(tails.partition_point(each => each.squared >= squared) - 1)
+  if tail.squared >= squared { tail } else { none }
 }
 
 // There's a band for each point.

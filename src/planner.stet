@@ -2,12 +2,13 @@
 import ./choice
 import ./course { Course, stall_squared }
 import ./flat_out { FlatOut }
+import ./focus
 import ./line { Position }
 import ./plain { Journey }
 import ./question { Question }
 import ./runs { Run, TenthsOfKmh }
 import ./survey { Survey }
-import ./sweep { Found, Grid }
+import ./sweep { Grid }
 
 pub type Count = Int where 2 <= it <= 2048
 pub type Seconds = Int where it >= 1
@@ -45,15 +46,15 @@ pub fn study(course: Course, fastest: FlatOut, survey: Survey, request: Request)
   }
 
   cruises = cruising_speeds(course, fastest.peak_squared, request)
-  (question, found) = ask(fastest.seconds, quickest => {
-    question = if request.lists_all {
-      Question.whole_trade(quickest)
-    } else {
-      Question.highlights(quickest, request.timetable_for(quickest))
-    }
+  var question = request.question(fastest.seconds)
+  var found = sweep.search(course, fastest, survey, cruises, question)
 
-    (question, sweep.search(course, fastest, survey, cruises, question))
-  })
+  // What's asked depends on the quickest time. That's the flat-out run's, unless rounding or fierce
+  // drag lets another plan beat it.
+  if found.trade_off.first() is some(first) and first.seconds < fastest.seconds {
+    question = request.question(first.seconds)
+    found = sweep.search(course, fastest, survey, cruises, question)
+  }
 
   trade_off = question.answer(found.trade_off)
   quickest = trade_off.first() else panic("the grid has the flat-out plan, which arrives")
@@ -64,26 +65,24 @@ pub fn study(course: Course, fastest: FlatOut, survey: Survey, request: Request)
 }
 
 // Returns the cheapest run that keeps the timetable, or else the quickest.
-pub fn best_effort(course: Course, fastest: FlatOut, survey: Survey, request: Request) -> Run {
-  cruises = cruising_speeds(course, fastest.peak_squared, request)
-  (question, found) = ask(fastest.seconds, quickest => {
-    question = Question.best_effort(quickest, request.timetable_for(quickest))
-    (question, sweep.search(course, fastest, survey, cruises, question))
-  })
+pub fn best_effort(
+  course: Course,
+  fastest: FlatOut,
+  survey: Survey,
+  request: Request,
+  timetable: Seconds,
+) -> Run {
+  cruises = cruising_speeds(course, fastest.peak_squared, Request { ..request, timetable })
+  focus.best_effort(course, fastest, survey, cruises, timetable)
+}
 
-  question.answer(found.trade_off).first() else panic("the flat-out plan arrives")
+fn Request.question(self, quickest: Int) -> Question {
+  if @lists_all { return Question.whole_trade(quickest) }
+  Question.highlights(quickest, @timetable_for(quickest))
 }
 
 pub fn Request.timetable_for(self, quickest: Int) -> Seconds {
   @timetable else (quickest * (100 + margin_percent)).ceil_div(100)
-}
-
-// What's asked depends on the quickest time. That's the flat-out run's, unless rounding or fierce
-// drag lets another plan beat it, and then the search has to be done again.
-fn ask(flat_out_seconds: Int, search: fn(Int) -> (Question, Found)) -> (Question, Found) {
-  (question, found) = search(flat_out_seconds)
-  first = found.trade_off.first() else panic("the grid has the flat-out plan, which arrives")
-  if first.seconds < flat_out_seconds { search(first.seconds) } else { (question, found) }
 }
 
 // The lanes keep no speeds, so the plain version drives a chosen plan again, which also checks

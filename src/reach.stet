@@ -16,8 +16,7 @@ const unknown = Reach { stalls_up_to: -1.0, arrives_from: F32.infinity() }
 pub fn rounding_allowance(course: Course) -> F32? {
   most = course.harshest
   if most.loss_per_squared + most.loss_per_kmh > 0.9 { return none }
-  drag = (most.loss_per_squared * most.kmh + most.loss_per_kmh) * most.kmh
-  8.0 * F32.epsilon() * (most.constant_loss + drag)
+  8.0 * F32.epsilon() * most.loss()
 }
 
 // Returns the reach before each of the steps in `stops`, which are in order.

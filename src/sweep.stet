@@ -169,12 +169,12 @@ fn Search.narrow(self, edit hopeful: List<Fork>, edit driven: List<Run>) {
 
   bar = Bar(@course, @question, driven)
   hopeful.retain(fork => {
-    tail = outlook.tail_of(fork) else panic("the bands cover every fork")
+    tail = outlook.tail_of(fork.point, fork.squared) else panic("the bands cover every fork")
     bar.may_be_met(F32(fork.seconds), F32(fork.drawn), tail.seconds, tail.drawn)
   })
 }
 
-fn join(parts: [Found]) -> Found {
+pub fn join(parts: [Found]) -> Found {
   Found {
     arrived: parts.sum(part => part.arrived),
     trade_off: trade_off(parts.flat_map(part => part.trade_off)),
