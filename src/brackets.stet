@@ -9,6 +9,7 @@ import parallel
 import ./bar { unbounded }
 import ./course { Course }
 import ./lanes { Lanes }
+import ./outlook { Finder }
 import ./runs { TenthsOfKmh }
 import ./survey { Survey }
 
@@ -57,6 +58,7 @@ fn bound_together(
   for lane in 1..lanes.width by 2 { pushes[lane] = -push }
 
   var trains = Lanes.at_rest(ends), at: Size = 0, least = List.filled(ranges.size, F64.infinity())
+  var finder = Finder(survey.rough)
   for point, stop in survey.points.stops {
     trains.cruise_pushed(course, at, stop, pushes)
     at = stop
@@ -69,7 +71,7 @@ fn bound_together(
         continue
       }
 
-      tail = survey.rough.tail_of(point, fast.squared) else unbounded
+      tail = finder.find(point, fast.squared) else unbounded
       seconds = (fast.seconds + F64(tail.seconds)) * (1.0 - rounding)
       if seconds > F64(deadline) { continue }
 

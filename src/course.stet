@@ -232,14 +232,17 @@ fn set_ceilings(edit steps: [Step], rates_by_length: [Rates; max_step_m + 1]) {
 
   claim every i in 0..steps.size { steps[i].span() == (old steps)[i].span() }
 
-  var at_end: F32 = 0.0
+  var at_end: F32 = 0.0, at_start: F32 = 0.0
   for i in reverse 0..steps.size {
     invariant if i < steps.size { is_within(at_end, steps[i]) } else { at_end == 0.0 }
     invariant every done in i..steps.size { is_safe(steps, done, steps[done].ceiling) }
 
     limit = square(steps[i].limit_kmh)
     steps[i].ceiling = if at_end < limit { at_end } else { limit }
-    at_start = brakeable_entry(steps[i], rates_by_length[steps[i].metres])
+    if i + 1 == steps.size or not steps[i].is_like(steps[i + 1]) {
+      at_start = brakeable_entry(steps[i], rates_by_length[steps[i].metres])
+    }
+
     if not (at_start >= stall_squared) { fail Runaway { at_m: steps[i].from_m } }
     at_end = if at_start < limit { at_start } else { limit }
   }

@@ -35,12 +35,25 @@ pub fn Outlook.at(self, point: Int) -> [Tail] {
   @parts[place.part].tails[place.start..place.end]
 }
 
+// Finds where trains fall among the tails. It's quickest if those at a point come fastest first.
+pub type Finder { outlook: read Outlook, point: Int = -1, tails: [Tail] = [], above: Size = 0 }
+
+pub fn Finder.new(outlook: Outlook) -> Finder { Finder { outlook } }
+
 // Returns the closest bound on a train at a point, or none if it's faster than every scout.
-pub fn Outlook.tail_of(self, point: Int, squared: F32) -> Tail? {
-  tails = @at(point)
-  tail = try tails.get(tails.partition_point(each => each.squared >= squared) - 1)
-  if tail.squared >= squared { tail } else { none }
+pub inline fn Finder.find(edit self, point: Int, squared: F32) -> Tail? {
+  if point != @point {
+    (@point, @tails) = (point, @outlook.at(point))
+    @above = @tails.partition_point(tail => tail.squared >= squared)
+  }
+
+  while @above < @tails.size and @tails[@above].squared >= squared { @above += 1 }
+  while @above > 0 and not (@tails[@above - 1].squared >= squared) { @above -= 1 }
+  @tails.get(@above - 1)
 }
+
+// Returns the tail after the one that was last found.
+pub inline fn Finder.slower(self) -> Tail? { @tails.get(@above) }
 
 // There's a band for each point.
 pub fn Outlook.new(course: Course, points: Points, bands: [Band], gap: F32) -> Outlook {

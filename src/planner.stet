@@ -33,7 +33,10 @@ pub data Study {
 }
 
 pub fn survey_for(course: Course, request: Request) -> Survey {
-  Survey(course, coasting_points(course, request.coasting_points), request.cruises)
+  // The more plans there are to sift at each point, the more scouts pay for themselves.
+  scouts =
+    min(request.cruises, (if request.lists_all { 2 } else { 1 }) * (16 + request.cruises.isqrt()))
+  Survey(course, coasting_points(course, request.coasting_points), scouts)
 }
 
 pub fn study(course: Course, fastest: FlatOut, survey: Survey, request: Request) -> Study {

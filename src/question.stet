@@ -45,3 +45,10 @@ pub fn Question.deadline_for(self, seconds: Int) -> Int? {
   deadlines = @deadlines else return seconds
   deadlines.get(deadlines.partition_point(deadline => deadline < seconds))
 }
+
+// Returns a small number for that deadline, which is higher for a later one.
+pub inline fn Question.deadline_number(self, seconds: Int) -> Int? {
+  deadlines = @deadlines else return seconds
+  missed = deadlines.partition_point(deadline => deadline < seconds)
+  if missed < deadlines.size { missed } else { none }
+}

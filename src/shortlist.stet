@@ -2,63 +2,84 @@
 // guess only makes the search slower.
 import ./course { Course }
 import ./forks { Fork }
-import ./outlook { Tail }
+import ./outlook { Finder, Outlook }
 import ./question { Question }
 import ./runs
 
-// A guess is no use if it turns out to be late, so its time leans toward the slower scout's.
-const caution: F32 = 0.05
+// A guess is no use if it turns out to be late, so its time leans this far toward the slower
+// scout's. Where deadlines are few and far apart, each also gets a guess that leans much further.
+const bold_lean: F32 = 0.05
+const cautious_lean: F32 = 0.5
 
-data Guess { joules: F64, fork: Fork }
+// Guesses compete for a `place`. A cautious one's is just before a bold one's for that deadline.
+pub data Guess { place: Int, joules: F64, fork: Fork }
 
-pub type Shortlist { by_deadline: Map<Int, Guess> = Map() }
+pub type Shortlist {
+  course: read Course,
+  question: read Question,
+  finder: Finder,
+  guesses: List<Guess> = [],
+  // The guess for each place, modulo this size, that was last looked at.
+  recent: [u32; 512] = [0; 512],
+}
 
-pub fn Shortlist.new() -> Shortlist { Shortlist {} }
+pub fn Shortlist.new(course: Course, question: Question, outlook: Outlook) -> Shortlist {
+  Shortlist { course, question, finder: Finder(outlook) }
+}
 
-// `tails` are those from the fork's point.
-pub fn Shortlist.consider(
-  edit self,
-  course: Course,
-  question: Question,
-  fork: Fork,
-  tails: [Tail],
-) {
-  above = tails.partition_point(tail => tail.squared >= fork.squared)
-  faster = tails.get(above - 1) else return
-  var seconds = faster.seconds, drawn = faster.drawn
+pub fn Shortlist.consider(edit self, fork: Fork) {
+  faster = @finder.find(fork.point, fork.squared) else return
+  var seconds = fork.seconds + F64(faster.seconds), drawn = fork.drawn + F64(faster.drawn)
+  var spread: F32 = 0.0
   if faster.squared > fork.squared {
-    slower = tails.get(above) else return
+    slower = @finder.slower() else return
     share = (faster.squared - fork.squared) / (faster.squared - slower.squared)
-    seconds += (slower.seconds - faster.seconds) * (share + caution)
-    drawn += (slower.drawn - faster.drawn) * share
+    spread = slower.seconds - faster.seconds
+    seconds += F64(spread * share)
+    drawn += F64((slower.drawn - faster.drawn) * share)
   }
 
-  total = fork.seconds + F64(seconds)
-  deadline = question.deadline_for(runs.whole_seconds(total)) else return
-  joules = (fork.drawn + F64(drawn)) * course.joules_per_squared + total * course.auxiliary_watts
-  @offer(deadline, Guess { joules, fork })
+  joules = drawn * @course.joules_per_squared + seconds * @course.auxiliary_watts
+  if @deadline_for(seconds + F64(spread * bold_lean)) is some(deadline) {
+    @offer(Guess { place: 2 * deadline + 1, joules, fork })
+  }
+
+  if @question.deadlines is none { return }
+  if @deadline_for(seconds + F64(spread * cautious_lean)) is some(deadline) {
+    @offer(Guess { place: 2 * deadline, joules, fork })
+  }
 }
 
-fn Shortlist.offer(edit self, deadline: Int, guess: Guess) {
-  edit held = @by_deadline.get_or_insert(deadline, guess)
-  if guess.joules < held.joules { held = guess }
+inline fn Shortlist.deadline_for(self, seconds: F64) -> Int? {
+  @question.deadline_number(runs.whole_seconds(seconds))
 }
 
-pub fn Shortlist.add_all(edit self, other: Shortlist) {
-  for deadline, guess in other.by_deadline { @offer(deadline, guess) }
+inline fn Shortlist.offer(edit self, guess: Guess) {
+  edit index = @recent[guess.place.floor_mod(512)]
+  if index < @guesses.size and @guesses[index].place == guess.place {
+    if guess.joules < @guesses[index].joules { @guesses[index] = guess }
+  } else {
+    index = u32(@guesses.size)
+    @guesses.push(guess)
+  }
 }
+
+pub fn Shortlist.finish(take self) -> List<Guess> { take @guesses }
 
 // Returns the guesses that look cheaper than all the quicker ones, in the order of their points.
-pub fn Shortlist.forks(self) -> List<Fork> {
-  var kept = List<Fork>(), least = F64.infinity()
-  for (_, guess) in @by_deadline
-      .map((deadline, guess) => (deadline, guess))
-      .sorted_by(pair => pair.0) {
-    if guess.joules >= least { continue }
-    least = guess.joules
-    kept.push(guess.fork)
+pub fn best_of(take guesses: List<Guess>) -> List<Fork> {
+  guesses.sort_by_int(guess => guess.place)
+  var kept = List<Guess>()
+  for guess in guesses {
+    if kept.last() is some(last) {
+      if guess.joules >= last.joules { continue }
+      if guess.place == last.place { _ = kept.pop() }
+    }
+
+    kept.push(guess)
   }
 
-  kept.sort_by_int(fork => fork.point)
-  kept
+  var forks = kept.map(guess => guess.fork)
+  forks.sort_by_int(fork => fork.point)
+  forks
 }

@@ -6,17 +6,17 @@ import ./line { Position }
 import ./outlook { Band, Outlook }
 import ./reach { Reach }
 
-// From a standstill to the highest speed. This only affects how long a search takes.
-const rough_scouts = 32
-
 pub data Survey {
   points: Points,
   reaches: List<Reach>,
   rough: Outlook,  // covers every speed that's sure to arrive
 }
 
-// The positions are in order, and are to be tried with `cruise_count` speeds.
-pub fn Survey.new(course: Course, take positions: List<Position>, cruise_count: Int) -> Survey {
+// The positions are in order. `scouts` is how many would span every speed, and only affects how
+// long a search takes.
+pub fn Survey.new(course: Course, take positions: List<Position>, scouts: Int) -> Survey {
+  require scouts > 0
+
   points = Points(course, positions)
   reaches = reach.at_stops(course, points.stops)
   bands = List.filled_by(reaches.size, point => {
@@ -24,8 +24,7 @@ pub fn Survey.new(course: Course, take positions: List<Position>, cruise_count: 
     Band { floor, low: floor, high: if stop == 0 { 0.0 } else { course.steps[stop - 1].ceiling } }
   })
 
-  // Scouts would cost more than they save if they outnumbered the plans.
   highest = max(bands.map(band => band.high).max() else 0.0, 1.0)
-  rough = Outlook(course, points, bands, highest / F32(cruise_count.clamp(1, rough_scouts)))
+  rough = Outlook(course, points, bands, highest / F32(scouts))
   Survey { points, reaches, rough }
 }

@@ -11,19 +11,25 @@ import ./flat_out { FlatOut }
 import ./forks { Fork, Points }
 import ./lanes { Lanes }
 import ./line { Position }
-import ./outlook { Band, Outlook }
+import ./outlook { Band, Finder, Outlook }
 import ./question { Question }
 import ./reach { Reach }
 import ./runs { Run, TenthsOfKmh }
-import ./shortlist { Shortlist }
+import ./shortlist { Guess, Shortlist }
 import ./sieve { Sifted }
 import ./survey { Survey }
 
 // These only affect how long a search takes.
-const pilot_cruises = 128
 const pilot_points = 64
-const batches_per_group = 8
 const few_enough_to_drive = 128
+const enough_to_narrow_twice = 20_000
+const first_narrowing_scouts = 200
+
+data Effort { pilot_cruises: Int, batches_per_group: Int, scout_factor: Int }
+
+// The whole trade has a row for nearly every second, so far more plans come close to the bar.
+const few_deadlines = Effort { pilot_cruises: 128, batches_per_group: 8, scout_factor: 5 }
+const whole_trade = Effort { pilot_cruises: 384, batches_per_group: 4, scout_factor: 12 }
 
 // There's a plan for each cruising speed with each coasting point.
 pub data Grid { cruises: List<TenthsOfKmh>, coasting_points: List<Position> }
@@ -43,6 +49,7 @@ type Search {
   question: read Question,
   points: read Points,
   reaches: [Reach],
+  effort: Effort,
 }
 
 // Up to a lane's width of cruising speeds, and their trains at the first coasting point.
@@ -56,14 +63,25 @@ pub fn search(
   cruises: [TenthsOfKmh],
   question: Question,
 ) -> Found {
-  shared = Search { course, fastest, question, points: survey.points, reaches: survey.reaches }
+  effort = if question.deadlines is none { whole_trade } else { few_deadlines }
+  shared = Search {
+    course,
+    fastest,
+    question,
+    points: survey.points,
+    reaches: survey.reaches,
+    effort,
+  }
+
   batches = parallel.map(cruises.chunks(lanes.width).list(), few => shared.set_off(few))
   outlook = survey.rough
   known = shared.pilot(batches, outlook)
   bar = Bar(course, question, known)
-  groups = batches.chunks(batches_per_group).list()
-  var parts =
-    parallel.map(groups, group => shared.settle(shared.sift_all(group, outlook, bar), known))
+  groups = batches.chunks(effort.batches_per_group).list()
+  var parts = parallel.map(groups, group => {
+    shared.settle(parallel.map(group, batch => shared.sift(batch, outlook, bar)), known)
+  })
+
   parts.push(Found { arrived: 0, trade_off: known })
   join(parts)
 }
@@ -76,7 +94,7 @@ fn Search.set_off(self, cruises: [TenthsOfKmh]) -> Batch {
 
 // Looks at a sample of the grid, and returns the trade-off of its most promising plans.
 fn Search.pilot(self, batches: [Batch], outlook: Outlook) -> List<Run> {
-  every_nth = max((batches.size * lanes.width).ceil_div(pilot_cruises), 1)
+  every_nth = max((batches.size * lanes.width).ceil_div(@effort.pilot_cruises), 1)
   var sample = List<Batch>()
   for at in 0..batches.sum(batch => batch.cruises.size) by every_nth {
     (source, lane) = (batches[at / lanes.width], at % lanes.width)
@@ -89,14 +107,15 @@ fn Search.pilot(self, batches: [Batch], outlook: Outlook) -> List<Run> {
     target.cruises.push(source.cruises[lane])
   }
 
-  var guesses = Shortlist()
-  for more in parallel.map(sample, batch => @guess_from(batch, outlook)) { guesses.add_all(more) }
-  trade_off(forks.finish(@course, @points, guesses.forks()))
+  shortlists = parallel.map(sample, batch => @guess_from(batch, outlook))
+  trade_off(forks.finish(@course, @points, shortlist.best_of(shortlists.flatten())))
 }
 
-fn Search.guess_from(self, batch: Batch, outlook: Outlook) -> Shortlist {
+fn Search.guess_from(self, batch: Batch, outlook: Outlook) -> List<Guess> {
   every_nth = @points.stops.size.ceil_div(pilot_points)
-  var guesses = Shortlist(), trains = copy batch.trains, at = @points.stops.first() else 0
+  var guesses = Shortlist(@course, @question, outlook)
+  var trains = copy batch.trains
+  var at = @points.stops.first() else 0
   for point, stop in @points.stops {
     if (@points.stops.size - 1 - point) % every_nth != 0 { continue }
     trains.cruise(@course, @fastest.strides, at, stop)
@@ -104,22 +123,11 @@ fn Search.guess_from(self, batch: Batch, outlook: Outlook) -> Shortlist {
     for lane, cruise in batch.cruises {
       if trains.has_stalled(lane) { continue }
       fork = Fork.of(point, cruise, trains.progress(lane))
-      guesses.consider(@course, @question, fork, outlook.at(point))
+      guesses.consider(fork)
     }
   }
 
-  guesses
-}
-
-fn Search.sift_all(self, batches: [Batch], outlook: Outlook, bar: Bar) -> Sifted {
-  var all = Sifted {}
-  for part in take parallel.map(batches, batch => @sift(batch, outlook, bar)) {
-    all.sure_to_arrive += part.sure_to_arrive
-    all.hopeful.extend(part.hopeful)
-    all.doubtful.extend(part.doubtful)
-  }
-
-  all
+  guesses.finish()
 }
 
 fn Search.sift(self, batch: Batch, outlook: Outlook, bar: Bar) -> Sifted {
@@ -134,43 +142,68 @@ fn Search.sift(self, batch: Batch, outlook: Outlook, bar: Bar) -> Sifted {
 }
 
 // Narrows the hopeful plans down, and drives those that are left.
-fn Search.settle(self, take sifted: Sifted, known: [Run]) -> Found {
-  var left = take sifted.hopeful, driven = copy known
-  left.sort_by_int(fork => fork.point)
-  if left.size > few_enough_to_drive { @narrow(edit left, edit driven) }
-  counted_twice = left.size
-  left.extend(sifted.doubtful)
-  left.sort_by_int(fork => fork.point)
-  arrived = forks.finish(@course, @points, left)
-  Found {
-    arrived: sifted.sure_to_arrive + arrived.size - counted_twice,
-    trade_off: trade_off(driven + arrived),
-  }
-}
-
-// Sends a closer fan of scouts through just these plans, raises the bar with the most promising,
-// and drops those that miss it.
-fn Search.narrow(self, edit hopeful: List<Fork>, edit driven: List<Run>) {
-  var bands =
-    @reaches.map(each => Band { floor: each.arrives_from, low: F32.infinity(), high: 0.0 })
-  for fork in hopeful {
-    edit band = bands[fork.point]
-    (band.low, band.high) = (min(band.low, fork.squared), max(band.high, fork.squared))
+fn Search.settle(self, take parts: List<Sifted>, known: [Run]) -> Found {
+  var driven = copy known
+  if parts.sum(part => part.hopeful.size) > enough_to_narrow_twice {
+    @narrow(edit parts, edit driven, first_narrowing_scouts)
   }
 
   // The more plans there are, the more scouts pay for themselves.
-  outlook = Outlook(@course, @points, bands, @fastest.peak_squared / F32(6 * hopeful.size.isqrt()))
-  var guesses = Shortlist()
-  for fork in hopeful {
-    guesses.consider(@course, @question, fork, outlook.at(fork.point))
+  count = parts.sum(part => part.hopeful.size)
+  if count > few_enough_to_drive {
+    @narrow(edit parts, edit driven, @effort.scout_factor * count.isqrt())
   }
 
-  driven = trade_off(driven + forks.finish(@course, @points, guesses.forks()))
+  var left = List<Fork>(), arrived = 0
+  for part in take parts {
+    left.extend(part.hopeful)
+    left.extend(part.doubtful)
+    arrived += part.sure_to_arrive - part.hopeful.size
+  }
 
-  bar = Bar(@course, @question, driven)
-  hopeful.retain(fork => {
-    tail = outlook.tail_of(fork.point, fork.squared) else panic("the bands cover every fork")
-    bar.may_be_met(F32(fork.seconds), F32(fork.drawn), tail.seconds, tail.drawn)
+  left.sort_by_int(fork => fork.point)
+  finished = forks.finish(@course, @points, left)
+  Found { arrived: arrived + finished.size, trade_off: trade_off(driven + finished) }
+}
+
+// Sends a closer fan of scouts through just the hopeful plans, raises the bar with the most
+// promising, and drops those that miss it. `scouts` is how many would span every speed.
+fn Search.narrow(self, edit parts: [Sifted], edit driven: List<Run>, scouts: Int) {
+  outlook = Outlook(@course, @points, @bands_around(parts), @fastest.peak_squared / F32(scouts))
+  drop_beaten(edit parts, outlook, Bar(@course, @question, driven))
+  shortlists = parallel.map(parts, part => {
+    var guesses = Shortlist(@course, @question, outlook)
+    for fork in part.hopeful { guesses.consider(fork) }
+
+    guesses.finish()
+  })
+
+  driven =
+    trade_off(driven + forks.finish(@course, @points, shortlist.best_of(shortlists.flatten())))
+  drop_beaten(edit parts, outlook, Bar(@course, @question, driven))
+}
+
+fn Search.bands_around(self, parts: [Sifted]) -> List<Band> {
+  var bands =
+    @reaches.map(each => Band { floor: each.arrives_from, low: F32.infinity(), high: 0.0 })
+  for part in parts {
+    for fork in part.hopeful {
+      edit band = bands[fork.point]
+      if fork.squared < band.low { band.low = fork.squared }
+      if fork.squared > band.high { band.high = fork.squared }
+    }
+  }
+
+  bands
+}
+
+fn drop_beaten(edit parts: [Sifted], outlook: Outlook, bar: Bar) {
+  parts.parallel_each((_, edit part) => {
+    var finder = Finder(outlook)
+    part.hopeful.retain(fork => {
+      tail = finder.find(fork.point, fork.squared) else panic("the bands cover every fork")
+      bar.may_be_met(F32(fork.seconds), F32(fork.drawn), tail.seconds, tail.drawn)
+    })
   })
 }
 
