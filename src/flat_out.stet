@@ -1,5 +1,6 @@
 // The run that never holds back. Any other train that's brought down to the same speed by a limit
 // does exactly the same until it's back at its cruising speed, so the lanes copy those steps.
+import hint
 import ./course { Course, stall_squared }
 import ./plain { Stall }
 import ./runs
@@ -13,7 +14,8 @@ pub data FlatOut {
   seconds: Int,
 }
 
-// This does plain.drive's float operations for a plan that neither cruises nor coasts.
+// This does plain.drive's float operations for a plan that neither cruises nor coasts. The hints
+// keep branches, which are easy to predict, so that each step waits for less of the one before.
 pub fn drive(course: Course) -> FlatOut {
   var squared: F32 = 0.0, speed: F32 = 0.0, peak_squared: F32 = 0.0, seconds = 0.0
   var strides = List<Stride>()
@@ -23,10 +25,20 @@ pub fn drive(course: Course) -> FlatOut {
     loss = step.constant_loss + step.loss_per_squared * squared + rates.loss_per_kmh * speed
     coasted = squared - loss
     by_power = rates.power_gain / speed
-    pulled = coasted + if by_power < rates.force_gain { by_power } else { rates.force_gain }
+    var pulled = coasted + by_power
+    if not (by_power < rates.force_gain) {
+      hint.cold_path()
+      pulled = coasted + rates.force_gain
+    }
+
     if pulled < stall_squared { fail Stall { at_m: step.from_m } }
 
-    squared = if pulled < step.ceiling { pulled } else { step.ceiling }
+    squared = pulled
+    if not (pulled < step.ceiling) {
+      hint.cold_path()
+      squared = step.ceiling
+    }
+
     (gain, next_speed) = (squared - coasted, squared.sqrt())
     stride = Stride {
       squared,

@@ -70,7 +70,7 @@ pub fn Lanes.copy_lane(edit self, lane: Int, source: Lanes, source_lane: Int) {
 // Takes steps `from..to` with the power on. `strides` are those of the course's flat-out run.
 pub simd fn Lanes.cruise(edit self, course: Course, strides: [Stride], from: Size, to: Size) {
   simd512.enable()
-  (steps, cruise) = (course.steps[..to], @cruise_squared)
+  (steps, cruise, least_cruise) = (course.steps[..to], @cruise_squared, @least_cruise_squared)
   var squared = in_registers(@squared), slowest = in_registers(@slowest)
   var seconds = in_registers(@seconds), drawn = in_registers(@drawn)
   var speed = square_roots(squared), at = from
@@ -86,9 +86,9 @@ pub simd fn Lanes.cruise(edit self, course: Course, strides: [Stride], from: Siz
 
     leader = strides[at].squared
     at += 1
-    if masks.bitmask_x32(k => squared[k] != leader) == 0 {
+    if masks.bitmask_x32(k => squared[k] != leader) == 0 and least_cruise >= stall_squared {
       // They're all on the flat-out run, and stay on it until one has to hold back.
-      while at < steps.size and stall_squared <= strides[at].squared <= @least_cruise_squared {
+      while at < steps.size and strides[at].squared <= least_cruise {
         for k in 0..width { seconds[k] += F64(strides[at].seconds) }
         for k in 0..width { drawn[k] += F64(strides[at].drawn) }
         at += 1

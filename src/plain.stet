@@ -1,4 +1,5 @@
 // The plain version: drives one plan along a course, a step at a time.
+import hint
 import ./course { Course, is_safe, stall_squared }
 import ./line { Position }
 import ./runs { Plan, Run }
@@ -20,6 +21,7 @@ pub fn drive(course: Course, plan: Plan, keeps_samples: Bool = true) -> Journey 
       and every i, sample in result.samples { is_safe(course.steps, i, sample.squared) }
   }
 
+  // The hints keep branches, so that a step at a known speed needn't wait for the one before.
   cruise = runs.squared_speed(plan.cruise)
   var squared: F32 = 0.0, seconds = 0.0, drawn = 0.0, samples = List<Sample>()
   if keeps_samples { samples.reserve(course.steps.size) }
@@ -32,6 +34,7 @@ pub fn drive(course: Course, plan: Plan, keeps_samples: Bool = true) -> Journey 
     (wanted, phase) = if step.from_m >= plan.coast_from_m or coasted >= cruise {
       (coasted, Phase.coasting)
     } else if pulled < cruise {
+      hint.cold_path()
       (pulled, Phase.pulling)
     } else {
       (cruise, Phase.cruising)
@@ -39,7 +42,12 @@ pub fn drive(course: Course, plan: Plan, keeps_samples: Bool = true) -> Journey 
 
     if wanted < stall_squared { fail Stall { at_m: step.from_m } }
     is_held_back = not (wanted <= step.ceiling)
-    squared = if is_held_back { step.ceiling } else { wanted }
+    squared = wanted
+    if is_held_back {
+      hint.cold_path()
+      squared = step.ceiling
+    }
+
     gain = squared - coasted
     seconds += F64(rates.pace / (speed + squared.sqrt()))
     drawn += F64(if gain < 0.0 { gain * course.refund } else { gain })
