@@ -62,3 +62,10 @@ test "no tested plan is on time for less energy than the chosen one" (_run: u16)
 
   expect found.best?.joules == punctual.min()
 }
+
+test "if some plan beats the flat-out run, the table and the timetable start from that one" {
+  course = Course(fixtures.sample_train(), level_line(20_000))
+  fastest = flat_out.drive(course)
+  slower = FlatOut { ..fastest, seconds: fastest.seconds + 25 }
+  expect study(course, slower, survey_for(course, small), small) == study_of(course, small)
+}

@@ -1,5 +1,7 @@
 import sim
 import ./fixtures
+import ./line { Limit }
+import ./train { Drag, Train }
 
 // Compares three questions' answers with those from driving every plan.
 fn expect_plain_answers(course: Course, grid: Grid, late_by: Int) {
@@ -53,4 +55,28 @@ test "on a close grid, where many plans need a second look, it's the same" (_run
   }
 
   expect_plain_answers(course, grid, Sim.below(3))
+}
+
+test "if drag is too fierce for any bound, every plan is driven" {
+  drag = Drag { constant_n: 0.0, n_per_kmh: 100.0, n_per_kmh_squared: 0.5 }
+  train = Train { ..fixtures.sample_train(), mass_t: 20.0, drag }
+  course = Course(train, fixtures.hill(1500, 0, 1500, -30.0))
+  expect reach.rounding_allowance(course) is none
+  grid = Grid {
+    cruises: List.filled_by(40, i => 3200 - 70 * i),
+    coasting_points: [0, 700, 1400, 1490, 1500],
+  }
+
+  expect_plain_answers(course, grid, 5)
+}
+
+test "if many plans tie, the first to coast is kept, and then the fastest" {
+  // With no drag, coasting is the same as cruising, and every speed above the limit is the same.
+  grid = Grid {
+    cruises: List.filled_by(40, i => 730 - i),
+    coasting_points: List.filled_by(11, i => Position(200 * i)),
+  }
+
+  line = fixtures.level_line(2000, [Limit { from_m: 0, to_m: 2000, kmh: 72 }])
+  expect_plain_answers(Course(fixtures.ideal_train(), line), grid, 2)
 }
