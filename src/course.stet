@@ -34,10 +34,6 @@ pub data Step {
 
 pub fn Step.to_m(self) -> Int { Int(@from_m) + Int(@metres) }
 
-pub fn Step.span(self) -> Span {
-  Span { from_m: @from_m, to_m: @to_m(), limit_kmh: @limit_kmh }
-}
-
 // Both steps do the same to a train at any speed.
 pub fn Step.is_like(self, other: Step) -> Bool {
   @constant_loss == other.constant_loss
@@ -82,6 +78,14 @@ pub fn Course.rates(self, step: Step) -> Rates { @rates_by_length[step.metres] }
 pub fn Course.longest_rates(self) -> Rates { @rates_by_length[max_step_m] }
 pub fn Course.length_m(self) -> Position { @steps[@steps.size - 1].to_m() }
 
+spec fn obeys_limits(step: Step, train: Train, line: Line) -> Bool {
+  track.obeys_limits(step.from_m, step.to_m(), step.limit_kmh, train, line)
+}
+
+spec fn is_same_span(a: Step, b: Step) -> Bool {
+  a.from_m == b.from_m and a.metres == b.metres and a.limit_kmh == b.limit_kmh
+}
+
 spec fn is_within(squared: F32, step: Step) -> Bool {
   squared <= F32(Int(step.limit_kmh) * Int(step.limit_kmh))
 }
@@ -96,8 +100,8 @@ pub spec fn is_safe(steps: [Step], i: Int, squared: F32) -> Bool {
 fn square(kmh: Int) -> F32 { F32(kmh * kmh) }
 
 pub fn Course.new(train: Train, line: Line) -> Course {
-  tested claim if succeeds {
-    every step in result.steps { track.obeys_limits(step.span(), train, line) }
+  claim if succeeds {
+    every step in result.steps { obeys_limits(step, train, line) }
   }
 
   rates_by_length = rates_for(train, motors_out: 0)
@@ -155,6 +159,8 @@ fn rates_for(train: Train, motors_out: Size) -> [Rates; max_step_m + 1] {
 
 // Cuts the spans at every multiple of 10 m. The steps have no ceilings yet.
 fn lay_out(train: Train, line: Line) -> List<Step> {
+  claim every step in result { obeys_limits(step, train, line) }
+
   spans = track.spans(train, line)
   var bounds: List<Int> = [0], count = 0
   for span in spans {
@@ -187,6 +193,10 @@ fn lay_out_span(
   slopes: Profile,
   extra_drag: Profile,
 ) {
+  claim every step in steps {
+    span.from_m <= step.from_m and step.to_m() <= span.to_m and step.limit_kmh == span.limit_kmh
+  }
+
   (start_m, length_m) = (F64(span.from_m), F64(train.length_m))
   var slope = Window(slopes, start_m - length_m, start_m)
   var tunnel = Window(extra_drag, start_m - length_m, start_m)
@@ -230,7 +240,7 @@ fn set_ceilings(edit steps: [Step], rates_by_length: [Rates; max_step_m + 1]) {
     every i in 0..steps.size { is_safe(steps, i, steps[i].ceiling) }
   }
 
-  claim every i in 0..steps.size { steps[i].span() == (old steps)[i].span() }
+  claim every i in 0..steps.size { is_same_span(steps[i], (old steps)[i]) }
 
   var at_end: F32 = 0.0, at_start: F32 = 0.0
   for i in reverse 0..steps.size {

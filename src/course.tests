@@ -70,7 +70,7 @@ fn expect_plain_steps(train: Train, line: Line) {
       }
     }
 
-    expect step.span() == Span { from_m, to_m, limit_kmh: lowest }
+    expect step.from_m == from_m and step.to_m() == to_m and step.limit_kmh == lowest
 
     per_newton = F64(to_m - from_m) / joules_per_squared(train)
     nose_m = F64(from_m + to_m) / 2.0

@@ -8,14 +8,14 @@ const max_span_m = 10_000
 // The train's nose moves from `from_m` to `to_m`, at no more than `limit_kmh`.
 pub data Span { from_m: Position, to_m: Position, limit_kmh: Kmh }
 
-// Some part of the train is inside the limit at some time during the span.
-pub spec fn touches(span: Span, train_length_m: Int, limit: Limit) -> Bool {
-  span.to_m > limit.from_m and span.from_m - train_length_m < limit.to_m
+// Some part of the train is inside the limit at some time while its nose moves between the two.
+pub spec fn touches(from_m: Int, to_m: Int, train_length_m: Int, limit: Limit) -> Bool {
+  to_m > limit.from_m and from_m - train_length_m < limit.to_m
 }
 
-pub spec fn obeys_limits(span: Span, train: Train, line: Line) -> Bool {
-  span.limit_kmh <= train.top_speed_kmh and every limit in line.limits {
-    if touches(span, train.length_m, limit) { span.limit_kmh <= limit.kmh }
+pub spec fn obeys_limits(from_m: Int, to_m: Int, kmh: Int, train: Train, line: Line) -> Bool {
+  kmh <= train.top_speed_kmh and every limit in line.limits {
+    if touches(from_m, to_m, train.length_m, limit) { kmh <= limit.kmh }
   }
 }
 
@@ -40,7 +40,9 @@ fn posts(train: Train, line: Line) -> List<Position> {
 }
 
 pub fn spans(train: Train, line: Line) -> List<Span> {
-  claim every span in result { obeys_limits(span, train, line) }
+  claim every span in result {
+    obeys_limits(span.from_m, span.to_m, span.limit_kmh, train, line)
+  }
 
   ends = posts(train, line)
   var cut = List.filled_by(ends.size - 1, i => {
