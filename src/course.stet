@@ -3,7 +3,6 @@
 //
 // The simulation's state is the square of the speed in km/h, which stands for kinetic energy. A
 // force adds or takes a fixed amount of it in a step, and a limit's square is exact in an F32.
-import arrays
 import parallel
 import ./line { Line, Position }
 import ./profile { Profile, Stretch, Window }
@@ -51,7 +50,12 @@ pub data Rates {
 }
 
 pub fn Step.loss(self, rates: Rates, squared: F32) -> F32 {
-  @constant_loss + @loss_per_squared * squared + rates.loss_per_kmh * squared.sqrt()
+  @loss_at(rates, squared, squared.sqrt())
+}
+
+// The same, for a caller that has the square root.
+pub inline fn Step.loss_at(self, rates: Rates, squared: F32, speed: F32) -> F32 {
+  @constant_loss + @loss_per_squared * squared + rates.loss_per_kmh * speed
 }
 
 // Even from a standstill here, a descent carries the train past a limit or the platform.
@@ -144,17 +148,28 @@ fn harshest(train: Train, line: Line) -> Harshest {
 
 fn rates_for(train: Train, motors_out: Size) -> [Rates; max_step_m + 1] {
   motor_share = F64(train.motors - motors_out) / F64(train.motors)
-  arrays.filled_by(metres => {
+  none_at_all = Rates {
+    loss_per_kmh: 0.0,
+    force_gain: 0.0,
+    power_gain: 0.0,
+    brake_loss: 0.0,
+    pace: 0.0,
+  }
+
+  var by_length = [none_at_all; max_step_m + 1]
+  for metres in 1..=max_step_m {
     per_newton = F64(metres) / joules_per_squared(train)
     pull_per_kilonewton = 1000.0 * motor_share * per_newton
-    Rates {
+    by_length[metres] = Rates {
       loss_per_kmh: F32(train.drag.n_per_kmh * per_newton),
       force_gain: F32(train.pulling_force_kn * pull_per_kilonewton),
       power_gain: F32(train.power_kw * kmh_per_metre_per_second * pull_per_kilonewton),
       brake_loss: F32(1000.0 * train.brake_force_kn * per_newton),
       pace: F32(2.0 * F64(metres) * kmh_per_metre_per_second),
     }
-  })
+  }
+
+  by_length
 }
 
 // Cuts the spans at every multiple of 10 m. The steps have no ceilings yet.

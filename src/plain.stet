@@ -1,5 +1,4 @@
 // The plain version: drives one plan along a course, a step at a time.
-import hint
 import ./course { Course, is_safe, stall_squared }
 import ./line { Position }
 import ./runs { Plan, Run }
@@ -21,35 +20,36 @@ pub fn drive(course: Course, plan: Plan, keeps_samples: Bool = true) -> Journey 
       and every i, sample in result.samples { is_safe(course.steps, i, sample.squared) }
   }
 
-  // The hints keep branches, so that a step at a known speed needn't wait for the one before.
   cruise = runs.squared_speed(plan.cruise)
-  var squared: F32 = 0.0, seconds = 0.0, drawn = 0.0, samples = List<Sample>()
+  cruise_speed = cruise.sqrt()
+
+  // Each case takes its own square root, so a step at a known speed needn't wait for the last.
+  var squared: F32 = 0.0, speed: F32 = 0.0, seconds = 0.0, drawn = 0.0, samples = List<Sample>()
   if keeps_samples { samples.reserve(course.steps.size) }
   for step in course.steps {
     rates = course.rates(step)
-    speed = squared.sqrt()
-    coasted = squared - step.loss(rates, squared)
+    coasted = squared - step.loss_at(rates, squared, speed)
     by_power = rates.power_gain / speed
     pulled = coasted + if by_power < rates.force_gain { by_power } else { rates.force_gain }
-    (wanted, phase) = if step.from_m >= plan.coast_from_m or coasted >= cruise {
-      (coasted, Phase.coasting)
+    (wanted, wanted_speed, phase) = if step.from_m >= plan.coast_from_m or coasted >= cruise {
+      (coasted, coasted.sqrt(), Phase.coasting)
     } else if pulled < cruise {
-      hint.cold_path()
-      (pulled, Phase.pulling)
+      (pulled, pulled.sqrt(), Phase.pulling)
     } else {
-      (cruise, Phase.cruising)
+      (cruise, cruise_speed, Phase.cruising)
     }
 
     if wanted < stall_squared { fail Stall { at_m: step.from_m } }
     is_held_back = not (wanted <= step.ceiling)
-    squared = wanted
-    if is_held_back {
-      hint.cold_path()
-      squared = step.ceiling
+    entry_speed = speed
+    (squared, speed) = if is_held_back {
+      (step.ceiling, step.ceiling.sqrt())
+    } else {
+      (wanted, wanted_speed)
     }
 
     gain = squared - coasted
-    seconds += F64(rates.pace / (speed + squared.sqrt()))
+    seconds += F64(rates.pace / (entry_speed + speed))
     drawn += F64(if gain < 0.0 { gain * course.refund } else { gain })
     if not keeps_samples { continue }
     samples.push(Sample {
