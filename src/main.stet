@@ -53,14 +53,14 @@ fn Options.request(self) -> Request {
 // Returns the report, and whether a plan is on time.
 fn plan_journey(train: Train, line: Line, request: Request) -> (Text, Bool) {
   course = Course(train, line)
-  (study, weakened, replanned) = study_both(course, train, request)
+  (study, weakened, if_on_time) = study_both(course, train, request)
   words = [
     report.heading(train, line, study),
     report.trade_table(study, line),
     report.verdict(study, line),
   ].join("\n")
 
-  best = study.best else return (words, false)
+  (some(best), some(replanned)) = (study.best, if_on_time) else return (words, false)
   (picture, effect) = parallel.both_complete(
     () => chart.draw(course, line, planner.replay(course, best)),
     () => weakened.effect(best.plan, replanned),
@@ -69,25 +69,32 @@ fn plan_journey(train: Train, line: Line, request: Request) -> (Text, Bool) {
   ("{words}\n{picture}\n{report.motor_loss(effect, best, study.timetable, line)}", true)
 }
 
-// Studies the train with all its motors and with one out, side by side. Fails with a Stall if it
-// can't reach the platform even at full power.
-fn study_both(course: Course, train: Train, request: Request) -> (Study, Weakened, Outcome) {
+// Studies the train with all its motors and with one out, side by side. The second only has an
+// outcome if the first is on time. Fails with a Stall if the train can't reach the platform even at
+// full power.
+fn study_both(course: Course, train: Train, request: Request) -> (Study, Weakened, Outcome?) {
   (survey, (fastest, weakened)) = parallel.both_complete(
     () => planner.survey_for(course, request),
     () => parallel.both_complete(() => flat_out.drive(course), () => Weakened(course, train)),
   )
 
+  // If even the flat-out run is late, the report will almost surely have no motor-out study.
   expected = request.timetable_for(fastest.seconds)
-  (study, replanned) = parallel.both_complete(
+  (study, early) = parallel.both_complete(
     () => planner.study(course, fastest, survey, request),
-    () => weakened.replan(survey, request, expected),
+    () => if fastest.seconds <= expected {
+      some(weakened.replan(survey, request, expected))
+    } else {
+      none
+    },
   )
 
-  if study.timetable == expected { return (study, weakened, replanned) }
+  if study.best is none { return (study, weakened, none) }
 
-  // Some plan was quicker than the flat-out run.
-  again = weakened.replan(survey, request, study.timetable)
-  (study, weakened, again)
+  // The early answer is missing or stale only if some plan was quicker than the flat-out run.
+  replanned = (if study.timetable == expected { early } else { none })
+    else weakened.replan(survey, request, study.timetable)
+  (study, weakened, replanned)
 }
 
 fn run(options: Options) -> u8 {
