@@ -24,6 +24,7 @@ const pilot_points = 64
 const few_enough_to_drive = 128
 const enough_to_narrow_twice = 20_000
 const first_narrowing_scouts = 200
+const max_scouts_per_cruise = 4
 
 data Effort { pilot_cruises: Int, batches_per_group: Int, scout_factor: Int }
 
@@ -50,6 +51,7 @@ type Search {
   points: read Points,
   reaches: [Reach],
   effort: Effort,
+  cruise_count: Int,
 }
 
 // Up to a lane's width of cruising speeds, and their trains at the first coasting point.
@@ -71,6 +73,7 @@ pub fn search(
     points: survey.points,
     reaches: survey.reaches,
     effort,
+    cruise_count: cruises.size,
   }
 
   batches = parallel.map(cruises.chunks(lanes.width).list(), few => shared.set_off(few))
@@ -169,12 +172,13 @@ fn Search.settle(self, take parts: List<Sifted>, known: [Run]) -> Found {
 // Sends a closer fan of scouts through just the hopeful plans, raises the bar with the most
 // promising, and drops those that miss it. `scouts` is how many would span every speed.
 fn Search.narrow(self, edit parts: [Sifted], edit driven: List<Run>, scouts: Int) {
-  outlook = Outlook(@course, @points, @bands_around(parts), @fastest.peak_squared / F32(scouts))
+  // Noting many more scouts than plans at each point would cost more than it saves.
+  gap = @fastest.peak_squared / F32(min(scouts, max_scouts_per_cruise * @cruise_count))
+  outlook = Outlook(@course, @points, @bands_around(parts), gap)
   drop_beaten(edit parts, outlook, Bar(@course, @question, driven))
   shortlists = parallel.map(parts, part => {
     var guesses = Shortlist(@course, @question, outlook)
     for fork in part.hopeful { guesses.consider(fork) }
-
     guesses.finish()
   })
 
