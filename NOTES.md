@@ -16,6 +16,7 @@
 4. The chosen plan uses the least energy of those tested that stop at the platform on time.
 5. A run that's late, even by part of a second, is never shown as on time.
 6. A mistake in a train or a line is refused, and never turned into a timetable.
+7. A report is the same as if every plan had been driven to its end, on any number of cores.
 
 ## Other rules
 - The cruising speeds run evenly from the most that the train reaches down to half of that, or down
@@ -25,7 +26,8 @@
 - A train never brakes to hold its cruising speed, so a descent may take it up to the limit.
 - A train that falls below 0.5 km/h short of the platform has stalled, and its run isn't accepted.
 - Journey times are rounded up to whole seconds, and `--time` is rounded down.
-- Of punctual runs with the same energy, the quickest is chosen.
+- Of punctual runs with the same energy, the quickest is chosen. Of those with the same time too, it's
+  the first to coast, and then the one with the higher cruising speed.
 - Energy is what's drawn from the wire less what's returned, so it can be negative.
 - Gradients and tunnels act on the part of the train that's in them. Where none is listed, and behind
   the start, the line is level and in the open. Where no limit is listed, the top speed applies.
