@@ -50,10 +50,19 @@ fn Options.request(self) -> Request {
   }
 }
 
+// The train with all its motors, and with one out. The second only has an outcome if the first is
+// on time.
+pub type Studies = (Study, Weakened, Outcome?)
+
 // Returns the report, and whether a plan is on time.
-fn plan_journey(train: Train, line: Line, request: Request) -> (Text, Bool) {
+fn plan_journey(
+  train: Train,
+  line: Line,
+  request: Request,
+  studies_for: fn(Course, Train, Request) -> Studies fails Stall,
+) -> (Text, Bool) {
   course = Course(train, line)
-  (study, weakened, if_on_time) = study_both(course, train, request)
+  (study, weakened, if_on_time) = studies_for(course, train, request)
   words = [
     report.heading(train, line, study),
     report.trade_table(study, line),
@@ -69,10 +78,9 @@ fn plan_journey(train: Train, line: Line, request: Request) -> (Text, Bool) {
   ("{words}\n{picture}\n{report.motor_loss(effect, best, study.timetable, line)}", true)
 }
 
-// Studies the train with all its motors and with one out, side by side. The second only has an
-// outcome if the first is on time. Fails with a Stall if the train can't reach the platform even at
-// full power.
-fn study_both(course: Course, train: Train, request: Request) -> (Study, Weakened, Outcome?) {
+// Makes the two studies side by side. Fails with a Stall if the train can't reach the platform even
+// at full power.
+fn study_both(course: Course, train: Train, request: Request) -> Studies {
   (survey, (fastest, weakened)) = parallel.both_complete(
     () => planner.survey_for(course, request),
     () => parallel.both_complete(() => flat_out.drive(course), () => Weakened(course, train)),
@@ -97,10 +105,10 @@ fn study_both(course: Course, train: Train, request: Request) -> (Study, Weakene
   (study, weakened, replanned)
 }
 
-fn run(options: Options) -> u8 {
+fn run(options: Options, studies_for: fn(Course, Train, Request) -> Studies fails Stall) -> u8 {
   the_train = read_file(options.train, train.parse)
   the_line = read_file(options.line, line.parse)
-  (text, is_on_time) = plan_journey(the_train, the_line, options.request()) catch e {
+  (text, is_on_time) = plan_journey(the_train, the_line, options.request(), studies_for) catch e {
     message = match e {
       Runaway(runaway) =>
         "the brakes can't hold the train on the descent from km {units.km(runaway.at_m)}"
@@ -117,9 +125,12 @@ fn run(options: Options) -> u8 {
   if is_on_time { 0 } else { cannot_be_driven }
 }
 
-fn main() -> u8 {
+// slow/every_plan.stet is the same command, with studies that pass no plan over.
+pub fn command(studies_for: fn(Course, Train, Request) -> Studies fails Stall) -> u8 {
   options = cli.read<Options>("runcurve") catch e { return cli.report(e) }
-  run(options) catch problem {
+  run(options, studies_for) catch problem {
     io.report(problem.exit_code, "runcurve: {system.unquoted_line(problem.message)}")
   }
 }
+
+fn main() -> u8 { command(study_both) }

@@ -114,7 +114,7 @@ test "any train that's accepted gets a report or a refusal, and never a panic" (
   }
 
   request = Request { cruises: 3, coasting_points: 3, timetable }
-  (text, is_on_time) = plan_journey(any_train, any_line, request) catch _ { return }
+  (text, is_on_time) = plan_journey(any_train, any_line, request, study_both) catch _ { return }
   expect is_on_time == text.contains("\nWith one motor out\n")
   expect is_on_time or timetable is not none
 }

@@ -79,7 +79,7 @@ pub fn best_effort(
   focus.best_effort(course, fastest, survey, cruises, timetable)
 }
 
-fn Request.question(self, quickest: Int) -> Question {
+pub fn Request.question(self, quickest: Int) -> Question {
   if @lists_all { return Question.whole_trade(quickest) }
   Question.highlights(quickest, @timetable_for(quickest))
 }
@@ -102,7 +102,7 @@ pub fn replay(course: Course, run: Run, keeps_samples: Bool = true) -> Journey {
 }
 
 // Goes down from the most that the train reaches to half of that, or further for a slow timetable.
-fn cruising_speeds(course: Course, peak: F32, request: Request) -> List<TenthsOfKmh> {
+pub fn cruising_speeds(course: Course, peak: F32, request: Request) -> List<TenthsOfKmh> {
   highest = (10.0 * F64(peak).sqrt()).ceil().to_int() else panic("a peak is within the limits")
   var lowest = highest / 2
   if request.timetable is some(seconds) { lowest = min(lowest, 36 * course.length_m() / seconds) }
@@ -110,7 +110,7 @@ fn cruising_speeds(course: Course, peak: F32, request: Request) -> List<TenthsOf
 }
 
 // The last point is the platform, so that plan never coasts.
-fn coasting_points(course: Course, count: Count) -> List<Position> {
+pub fn coasting_points(course: Course, count: Count) -> List<Position> {
   spread(earliest_coast(course), course.length_m(), count).map(point => Position(point))
 }
 

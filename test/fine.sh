@@ -1,8 +1,16 @@
 #!/bin/sh
-# Fine grids are too large for the plain version, so these are the checksums of the reports from
-# the program as it was before it was tuned, when it drove every plan to the end.
+# Holds the search to driving every plan, on the finest grids and on any number of cores.
+#
+# The checksums pin what that can't see, such as the physics and the grid. If a report is meant to
+# change, take its new checksum from the message here, which is that of driving every plan.
 set -eu
-samples=$(dirname "$0")/../samples
+project=$(cd "$(dirname "$0")/.." && pwd)
+train=$project/samples/train.json
+line=$project/samples/line.json
+
+# It has to be optimized, since the largest grid takes 20 billion steps.
+every_plan=$PWD/every_plan
+(cd "$project" && stet build slow/every_plan.stet -o "$every_plan")
 
 # Prints 500 km with 300 gradients, 40 tunnels and 40 limits.
 hilly_line() {
@@ -27,19 +35,49 @@ hilly_line() {
   }'
 }
 
+compare() {
+  "$every_plan" "$@" > expected
+  for cores in 1 3 16; do
+    STET_CORES=$cores "$PROGRAM" "$@" > found
+    if ! diff expected found; then
+      echo "$*: on $cores cores, the report isn't that of driving every plan"
+      exit 1
+    fi
+  done
+}
+
 check() {
-  expected=$1
+  pinned=$1
   shift
-  found=$("$PROGRAM" "$samples/train.json" "$@" | cksum | cut -d ' ' -f 1)
-  if [ "$found" != "$expected" ]; then
-    echo "$*: the checksum is $found, and not $expected"
+  compare "$train" "$@"
+  checksum=$(cksum < expected | cut -d ' ' -f 1)
+  if [ "$checksum" != "$pinned" ]; then
+    echo "$*: the checksum is $checksum, and not $pinned"
     exit 1
   fi
 }
 
+# Prints the sample train with some fields changed, as in `variant mass_t 900 motors 2`.
+variant() {
+  edits=
+  while [ $# -gt 0 ]; do
+    edits="$edits s/\"$1\": [0-9.]*/\"$1\": $2/;"
+    shift 2
+  done
+  sed "$edits" "$train"
+}
+
 hilly_line > hilly.json
-check 1776677857 "$samples/line.json" --speeds 1024 --points 1024 --time 47m
-check 2157928986 "$samples/line.json" --speeds 2048 --points 2048 --all
+check 1776677857 "$line" --speeds 1024 --points 1024 --time 47m
+check 2157928986 "$line" --speeds 2048 --points 2048 --all
 check 1932204915 hilly.json
 check 1948892610 hilly.json --speeds 1024 --points 1024 --time 2h45m
 check 2631121162 hilly.json --speeds 2048 --points 2048 --all
+
+variant mass_t 900 length_m 750 regeneration_percent 0 auxiliary_kw 0 > heavy.json
+variant mass_t 60 motors 2 n_per_kmh_squared 1.5 auxiliary_kw 5000 > blunt.json
+variant n_per_kmh_squared 0.1 efficiency_percent 100 regeneration_percent 100 > sleek.json
+for other in heavy.json blunt.json sleek.json; do
+  compare "$other" "$line" --speeds 777 --points 500 --all
+  compare "$other" hilly.json --speeds 2048 --points 150 --time 4h
+done

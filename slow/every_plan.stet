@@ -1,0 +1,84 @@
+// runcurve without its search: it takes the same arguments, and drives every plan to its end.
+// test/fine.sh holds the real program to its reports.
+import parallel
+import /src/choice
+import /src/course { Course }
+import /src/flat_out { FlatOut }
+import /src/forks { Fork, Points }
+import /src/lanes { Lanes }
+import /src/main as runcurve { Studies }
+import /src/motor_out { Outcome, Weakened }
+import /src/planner { Request, Seconds, Study }
+import /src/runs { Run, TenthsOfKmh }
+import /src/sweep { Found, Grid }
+import /src/train { Train }
+
+fn main() -> u8 { runcurve.command(study_both) }
+
+fn study_both(course: Course, train: Train, request: Request) -> Studies {
+  points = Points(course, planner.coasting_points(course, request.coasting_points))
+  healthy = study(course, points, request)
+  replanned = healthy.best.map(_ => {
+    replan(course.with_motors_out(train, 1), points, request, healthy.timetable)
+  })
+
+  (healthy, Weakened(course, train), replanned)
+}
+
+fn study(course: Course, points: Points, request: Request) -> Study {
+  fastest = flat_out.drive(course)
+  cruises = planner.cruising_speeds(course, fastest.peak_squared, request)
+  found = drive_all(course, fastest, points, cruises)
+  quickest = found.trade_off[0]
+  timetable = request.timetable_for(quickest.seconds)
+  Study {
+    grid: Grid { cruises, coasting_points: points.positions },
+    arrived: found.arrived,
+    trade_off: request.question(quickest.seconds).answer(found.trade_off),
+    quickest,
+    timetable,
+    best: choice.cheapest_within(found.trade_off, timetable),
+  }
+}
+
+fn replan(course: Course, points: Points, request: Request, timetable: Seconds) -> Outcome {
+  fastest = flat_out.drive(course) catch stall { return :stalls(stall.at_m) }
+  cruises = planner.cruising_speeds(course, fastest.peak_squared, Request { ..request, timetable })
+  whole = drive_all(course, fastest, points, cruises).trade_off
+  :arrives(choice.cheapest_within(whole, timetable) else whole[0])
+}
+
+fn drive_all(course: Course, fastest: FlatOut, points: Points, cruises: [TenthsOfKmh]) -> Found {
+  parts = parallel.map(cruises.chunks(lanes.width).list(), few => {
+    arrived = forks.finish(course, points, all_forks(course, fastest, points, few))
+    Found { arrived: arrived.size, trade_off: trade_off(arrived) }
+  })
+
+  Found {
+    arrived: parts.sum(part => part.arrived),
+    trade_off: trade_off(parts.flat_map(part => part.trade_off)),
+  }
+}
+
+fn all_forks(
+  course: Course,
+  fastest: FlatOut,
+  points: Points,
+  cruises: [TenthsOfKmh],
+) -> List<Fork> {
+  var found = List<Fork>(), trains = Lanes.at_rest(cruises), at: Size = 0
+  for point, stop in points.stops {
+    trains.cruise(course, fastest.strides, at, stop)
+    at = stop
+    for lane, cruise in cruises {
+      if not trains.has_stalled(lane) { found.push(Fork.of(point, cruise, trains.progress(lane))) }
+    }
+  }
+
+  found
+}
+
+// Of plans that cost the same, it keeps the one that coasts first, and then the faster.
+fn trade_off(runs: [Run]) -> List<Run> {
+  choice.trade_off(runs.sorted_by(run => (run.plan.coast_from_m, -run.plan.cruise)))
+}
