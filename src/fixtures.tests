@@ -62,6 +62,27 @@ pub fn any_line() -> Line {
   Line { name: "generated", length_m, limits, gradients: gradients.reversed(), tunnels }
 }
 
+// A line of several spans, with room for a high speed and a long coast.
+pub fn any_long_line() -> Line {
+  short = any_line()
+  scale = (11_000 + Sim.below(20_000)).ceil_div(short.length_m)
+  steepness = sim.one_of([0.3, 0.0, 1.0])
+  Line {
+    name: "long",
+    length_m: scale * short.length_m,
+    limits: short.limits.map(each => {
+      Limit { from_m: scale * each.from_m, to_m: scale * each.to_m, kmh: 40 + 2 * each.kmh }
+    }),
+    gradients: short.gradients.map(each => {
+      per_mille = steepness * each.per_mille
+      Gradient { from_m: scale * each.from_m, to_m: scale * each.to_m, per_mille }
+    }),
+    tunnels: short.tunnels.map(each => {
+      Tunnel { ..each, from_m: scale * each.from_m, to_m: scale * each.to_m }
+    }),
+  }
+}
+
 // It has no drag and ample power, and pulls and brakes at 0.5 m/s², so its runs can be worked out
 // by hand.
 pub fn ideal_train() -> Train {

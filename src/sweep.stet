@@ -21,12 +21,16 @@ import ./survey { Survey }
 
 // These only affect how long a search takes.
 const pilot_points = 64
-const few_enough_to_drive = 128
-const enough_to_narrow_twice = 20_000
 const first_narrowing_scouts = 200
 const max_scouts_per_cruise = 4
 
-data Effort { pilot_cruises: Int, batches_per_group: Int, scout_factor: Int }
+pub type Effort {
+  pilot_cruises: Int,
+  batches_per_group: Int,
+  scout_factor: Int,
+  few_enough_to_drive: Int = 128,
+  enough_to_narrow_twice: Int = 20_000,
+}
 
 // The whole trade has a row for nearly every second, so far more plans come close to the bar.
 const few_deadlines = Effort { pilot_cruises: 128, batches_per_group: 8, scout_factor: 5 }
@@ -64,8 +68,9 @@ pub fn search(
   survey: Survey,
   cruises: [TenthsOfKmh],
   question: Question,
+  chosen_effort: Effort? = none,
 ) -> Found {
-  effort = if question.deadlines is none { whole_trade } else { few_deadlines }
+  effort = chosen_effort else if question.deadlines is none { whole_trade } else { few_deadlines }
   shared = Search {
     course,
     fastest,
@@ -147,13 +152,13 @@ fn Search.sift(self, batch: Batch, outlook: Outlook, bar: Bar) -> Sifted {
 // Narrows the hopeful plans down, and drives those that are left.
 fn Search.settle(self, take parts: List<Sifted>, known: [Run]) -> Found {
   var driven = copy known
-  if parts.sum(part => part.hopeful.size) > enough_to_narrow_twice {
+  if parts.sum(part => part.hopeful.size) > @effort.enough_to_narrow_twice {
     @narrow(edit parts, edit driven, first_narrowing_scouts)
   }
 
   // The more plans there are, the more scouts pay for themselves.
   count = parts.sum(part => part.hopeful.size)
-  if count > few_enough_to_drive {
+  if count > @effort.few_enough_to_drive {
     @narrow(edit parts, edit driven, @effort.scout_factor * count.isqrt())
   }
 

@@ -3,6 +3,15 @@ import ./fixtures
 import ./line { Limit }
 import ./train { Drag, Train }
 
+// This gives a small grid what a fine one has: several groups of batches, each narrowed twice.
+const every_stage = Effort {
+  pilot_cruises: 8,
+  batches_per_group: 1,
+  scout_factor: 5,
+  few_enough_to_drive: 0,
+  enough_to_narrow_twice: 0,
+}
+
 // Compares three questions' answers with those from driving every plan.
 fn expect_plain_answers(course: Course, grid: Grid, late_by: Int) {
   fastest = flat_out.drive(course) catch _ { return }
@@ -15,9 +24,11 @@ fn expect_plain_answers(course: Course, grid: Grid, late_by: Int) {
     Question.highlights(quickest, quickest + late_by),
     Question.best_effort(quickest, quickest + late_by),
   ] {
-    found = search(course, fastest, survey, grid.cruises, question)
-    expect found.arrived == arrived.size
-    expect question.answer(found.trade_off) == question.answer(whole)
+    for effort in [none, some(every_stage)] {
+      found = search(course, fastest, survey, grid.cruises, question, effort)
+      expect found.arrived == arrived.size
+      expect question.answer(found.trade_off) == question.answer(whole)
+    }
   }
 }
 
@@ -42,6 +53,21 @@ test "on any line, the search finds what driving every plan does" (_run: u16) {
   }
 
   expect_plain_answers(course, grid, Sim.below(40) - 2)
+}
+
+test "on a long line, with three batches, it's the same" (_run: u16) {
+  set_time_limit(120s)
+  line = fixtures.any_long_line()
+  course = Course(fixtures.any_train(), line) catch _ { return }
+  fastest = flat_out.drive(course) catch _ { return }
+  top = (10.0 * F64(fastest.peak_squared).sqrt()).ceil().to_int() else panic("it's finite")
+  points = List.filled_by(3, _ => Position(line.length_m - Sim.below(line.length_m))).sorted()
+  grid = Grid {
+    cruises: List.filled_by(min(top, 66), i => top - i * max(top / 132, 1)),
+    coasting_points: points + [line.length_m],
+  }
+
+  expect_plain_answers(course, grid, Sim.below(100))
 }
 
 test "on a close grid, where many plans need a second look, it's the same" (_run: u16) {
