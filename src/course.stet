@@ -76,11 +76,25 @@ pub type Course {
   pub readonly refund: F32,  // the share of that which returns when the brakes take it away
   pub readonly auxiliary_watts: F64,
 }
+  claim is_unbroken(@steps)
   claim every i in 0..@steps.size { is_safe(@steps, i, @steps[i].ceiling) }
 
 pub fn Course.rates(self, step: Step) -> Rates { @rates_by_length[step.metres] }
 pub fn Course.longest_rates(self) -> Rates { @rates_by_length[max_step_m] }
 pub fn Course.length_m(self) -> Position { @steps[@steps.size - 1].to_m() }
+
+// Each step starts where the one before it ended, and none is empty.
+pub spec fn is_unbroken(steps: [Step]) -> Bool {
+  (every step in steps { step.metres > 0 })
+    and every i in 1..steps.size { steps[i - 1].to_m() == steps[i].from_m }
+}
+
+spec fn covers(steps: [Step], from_m: Int, to_m: Int) -> Bool {
+  steps.size > 0
+    and steps[0].from_m == from_m
+    and steps[steps.size - 1].to_m() == to_m
+    and is_unbroken(steps)
+}
 
 spec fn obeys_limits(step: Step, train: Train, line: Line) -> Bool {
   track.obeys_limits(step.from_m, step.to_m(), step.limit_kmh, train, line)
@@ -104,6 +118,7 @@ pub spec fn is_safe(steps: [Step], i: Int, squared: F32) -> Bool {
 fn square(kmh: Int) -> F32 { F32(kmh * kmh) }
 
 pub fn Course.new(train: Train, line: Line) -> Course {
+  claim if succeeds { covers(result.steps, 0, line.length_m) }
   claim if succeeds {
     every step in result.steps { obeys_limits(step, train, line) }
   }
@@ -174,12 +189,16 @@ fn rates_for(train: Train, motors_out: Size) -> [Rates; max_step_m + 1] {
 
 // Cuts the spans at every multiple of 10 m. The steps have no ceilings yet.
 fn lay_out(train: Train, line: Line) -> List<Step> {
+  claim covers(result, 0, line.length_m)
   claim every step in result { obeys_limits(step, train, line) }
 
   spans = track.spans(train, line)
   var bounds: List<Int> = [0], count = 0
-  for span in spans {
-    count += span.to_m.ceil_div(max_step_m) - span.from_m / max_step_m
+  for k, span in spans {
+    invariant bounds.size == k + 1 and bounds[0] == 0 and bounds[k] == count
+    invariant every j in 0..k { bounds[j + 1] == bounds[j] + steps_in(spans[j]) }
+
+    count += steps_in(span)
     bounds.push(count)
   }
 
@@ -195,11 +214,22 @@ fn lay_out(train: Train, line: Line) -> List<Step> {
 
   var steps = List.filled(count, blank)
   parallel.parts(edit steps, bounds, (k, edit part) => {
+    invariant every i in 0..bounds[k] {
+      obeys_limits(steps[i], train, line) and steps[i].metres > 0
+    }
+
+    invariant every i in 1..bounds[k] { steps[i - 1].to_m() == steps[i].from_m }
+    invariant if k > 0 {
+      bounds[k] > 0 and steps[0].from_m == 0 and steps[bounds[k] - 1].to_m() == spans[k - 1].to_m
+    }
+
     lay_out_span(edit part, spans[k], train, slopes, extra_drag)
   })
 
   steps
 }
+
+fn steps_in(span: Span) -> Int { span.to_m.ceil_div(max_step_m) - span.from_m / max_step_m }
 
 fn lay_out_span(
   edit steps: [Step],
@@ -208,6 +238,8 @@ fn lay_out_span(
   slopes: Profile,
   extra_drag: Profile,
 ) {
+  proved require span.from_m < span.to_m and steps.size == steps_in(span)
+  claim covers(steps, span.from_m, span.to_m)
   claim every step in steps {
     span.from_m <= step.from_m and step.to_m() <= span.to_m and step.limit_kmh == span.limit_kmh
   }
@@ -217,7 +249,16 @@ fn lay_out_span(
   var tunnel = Window(extra_drag, start_m - length_m, start_m)
   joules = joules_per_squared(train)
   var from_m: Int = span.from_m
-  for edit step in steps {
+  for i, edit step in steps {
+    invariant from_m
+      == if i == 0 {
+        span.from_m
+      } else {
+        min((span.from_m / max_step_m + i) * max_step_m, span.to_m)
+      }
+
+    invariant if i > 0 { covers(steps[..i], span.from_m, from_m) }
+
     metres = min(max_step_m - from_m % max_step_m, span.to_m - from_m)
     per_newton = F64(metres) / joules
     nose_m = F64(from_m) + F64(metres) / 2.0

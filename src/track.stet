@@ -1,6 +1,6 @@
 // Cuts a line into spans, and finds the speed limit that binds the train in each.
 import ./line { Limit, Line, Position }
-import ./train { Kmh, Train }
+import ./train { Kmh, Train, TrainLength }
 
 // Cores lay out the steps a span at a time, so a long one is cut up.
 const max_span_m = 10_000
@@ -22,24 +22,37 @@ pub spec fn obeys_limits(from_m: Int, to_m: Int, kmh: Int, train: Train, line: L
 // Returns where the spans meet. There's a post wherever the nose enters a limit or the tail leaves
 // one, so that no limit binds for longer than it has to.
 fn posts(train: Train, line: Line) -> List<Position> {
+  claim result.size >= 2 and result[0] == 0 and result[result.size - 1] == line.length_m
   claim every i in 0..result.size {
-    every j in i..result.size { result[i] <= result[j] }
+    every j in i + 1..result.size { result[i] < result[j] }
   }
 
-  var found: List<Position> = [line.length_m]
-  for at in 0..line.length_m by max_span_m { found.push(at) }
+  var found: List<Position> = [0, line.length_m]
+  for at in max_span_m..line.length_m by max_span_m { found.push(at) }
   for limit in line.limits {
     found.push(limit.from_m)
     cleared_at = limit.to_m + train.length_m
     if cleared_at < line.length_m { found.push(cleared_at) }
   }
 
+  prove every at in found { at <= line.length_m }
   found.sort()
   found.dedup()
+  prove found.has(line.length_m) and every at in found { at <= line.length_m }
   found
 }
 
+// The spans run from the start to the platform, with no gap and no overlap.
+pub spec fn covers(spans: [Span], length_m: Int) -> Bool {
+  spans.size > 0
+    and spans[0].from_m == 0
+    and spans[spans.size - 1].to_m == length_m
+    and (every span in spans { span.from_m < span.to_m })
+    and every i in 1..spans.size { spans[i - 1].to_m == spans[i].from_m }
+}
+
 pub fn spans(train: Train, line: Line) -> List<Span> {
+  claim covers(result, line.length_m)
   claim every span in result {
     obeys_limits(span.from_m, span.to_m, span.limit_kmh, train, line)
   }
@@ -49,11 +62,27 @@ pub fn spans(train: Train, line: Line) -> List<Span> {
     Span { from_m: ends[i], to_m: ends[i + 1], limit_kmh: train.top_speed_kmh }
   })
 
-  for limit in line.limits {
-    first = cut.partition_point(span => span.to_m <= limit.from_m)
-    end = cut.partition_point(span => span.from_m - train.length_m < limit.to_m)
-    for i in first..end { cut[i].limit_kmh = min(cut[i].limit_kmh, limit.kmh) }
+  for limit in line.limits { impose(edit cut, limit, train.length_m) }
+  cut
+}
+
+fn impose(edit spans: [Span], limit: Limit, train_length_m: TrainLength) {
+  proved require every i in 0..spans.size {
+    every j in i..spans.size {
+      spans[i].from_m <= spans[j].from_m and spans[i].to_m <= spans[j].to_m
+    }
   }
 
-  cut
+  claim every i, span in spans {
+    was = (old spans)[i]
+    span.from_m == was.from_m and span.to_m == was.to_m and span.limit_kmh <= was.limit_kmh
+  }
+
+  claim every span in spans {
+    if touches(span.from_m, span.to_m, train_length_m, limit) { span.limit_kmh <= limit.kmh }
+  }
+
+  first = spans.partition_point(span => span.to_m <= limit.from_m)
+  end = spans.partition_point(span => span.from_m - train_length_m < limit.to_m)
+  for i in first..end { spans[i].limit_kmh = min(spans[i].limit_kmh, limit.kmh) }
 }
