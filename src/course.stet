@@ -3,6 +3,8 @@
 //
 // The simulation's state is the square of the speed in km/h, which stands for kinetic energy. A
 // force adds or takes a fixed amount of it in a step, and a limit's square is exact in an F32.
+part proofs/course
+
 import parallel
 import ./line { Line, Position }
 import ./profile { Profile, Stretch, Window }
@@ -17,18 +19,30 @@ const max_step_m = 10
 pub const stall_squared: F32 = 0.25
 
 type StepLength = u8 where it <= max_step_m
+type StepLimit = u16 where 1 <= it <= 1000
+
+// The train's and the line's ranges keep well inside these, which proofs about rounding need.
+type ConstantLoss = F32 where -1e5 <= it <= 1e5
+type DragRate = F32 where 0.0 <= it <= 100.0
+type Ceiling = F32 where 0.0 <= it <= 1e6
+type Gain = F32 where it == 0.0 or 1e-9 <= it <= 1e8
+type BrakeLoss = F32 where 0.0 <= it <= 1e6
+type Pace = F32 where 0.0 <= it <= 100.0
+type Refund = F32 where 0.0 <= it <= 1.0
+type JoulesPerSquared = F64 where 100.0 <= it <= 1e9
+type Watts = F64 where 0.0 <= it <= 1e8
 
 // Each loss and gain is a change in the squared speed over the whole step. A line has a great many
 // steps, so their fields are narrow, and what depends only on their length is in `Rates`.
 pub data Step {
   from_m: u32,
   metres: StepLength,
-  limit_kmh: u16,
-  constant_loss: F32,     // to rolling and the gradient, so it's negative on a steep descent
-  loss_per_squared: F32,  // to the air
+  limit_kmh: StepLimit,
+  constant_loss: ConstantLoss,  // to rolling and the gradient, so it's negative on a steep descent
+  loss_per_squared: DragRate,   // to the air
   // The highest squared speed at the step's end from which the brakes can meet every limit ahead,
   // and stop at the platform.
-  ceiling: F32,
+  ceiling: Ceiling,
 }
 
 pub fn Step.to_m(self) -> Int { Int(@from_m) + Int(@metres) }
@@ -42,11 +56,11 @@ pub fn Step.is_like(self, other: Step) -> Bool {
 }
 
 pub data Rates {
-  loss_per_kmh: F32,
-  force_gain: F32,  // at full pulling force
-  power_gain: F32,  // at full power, when it's divided by the speed
-  brake_loss: F32,
-  pace: F32,  // the step's seconds, when it's divided by the sum of the speeds at its ends
+  loss_per_kmh: DragRate,
+  force_gain: Gain,  // at full pulling force
+  power_gain: Gain,  // at full power, when it's divided by the speed
+  brake_loss: BrakeLoss,
+  pace: Pace,  // the step's seconds, when it's divided by the sum of the speeds at its ends
 }
 
 pub fn Step.loss(self, rates: Rates, squared: F32) -> F32 {
@@ -72,12 +86,14 @@ pub type Course {
   pub readonly harshest: Harshest,
   pub readonly steps: Frozen<List<Step>>,
   rates_by_length: [Rates; max_step_m + 1],
-  pub readonly joules_per_squared: F64,  // drawn from the wire to add 1 to the squared speed
-  pub readonly refund: F32,  // the share of that which returns when the brakes take it away
-  pub readonly auxiliary_watts: F64,
+  // drawn from the wire to add 1 to the squared speed
+  pub readonly joules_per_squared: JoulesPerSquared,
+  pub readonly refund: Refund,  // the share of that which returns when the brakes take it away
+  pub readonly auxiliary_watts: Watts,
 }
   claim is_unbroken(@steps)
   claim every i in 0..@steps.size { is_safe(@steps, i, @steps[i].ceiling) }
+  claim every i in 0..@steps.size { is_brakeable(@steps, i, @rates_by_length) }
 
 pub fn Course.rates(self, step: Step) -> Rates { @rates_by_length[step.metres] }
 pub fn Course.longest_rates(self) -> Rates { @rates_by_length[max_step_m] }
@@ -115,6 +131,37 @@ pub spec fn is_safe(steps: [Step], i: Int, squared: F32) -> Bool {
   if i + 1 < steps.size { is_within(squared, steps[i + 1]) } else { squared == 0.0 }
 }
 
+// A train may enter step i faster than a stall, but no faster than its brakes can deal with.
+spec fn is_brakeable(steps: [Step], i: Int, rates_by_length: [Rates; max_step_m + 1]) -> Bool {
+  require 0 <= i < steps.size
+
+  entry: F32 = if i == 0 { stall_squared } else { steps[i - 1].ceiling }
+  stall_squared <= entry <= brakeable_entry(steps[i], rates_by_length[steps[i].metres])
+}
+
+// Full brakes bring a train from this squared speed down to the step's ceiling. Rounding may leave
+// them short by a millionth of that speed and of the step's constant loss.
+pub spec fn has_brakes_for(step: Step, rates: Rates, squared: F32) -> Bool {
+  needed = F64(squared - step.loss(rates, squared)) - F64(step.ceiling)
+  needed <= F64(rates.brake_loss) + 1e-6 * (F64(squared) + F64(step.constant_loss).abs())
+}
+
+// A train that has kept to the last step's ceiling has the brakes to keep to this one's.
+pub proof fn brakes_suffice(course: Course, i: Int, squared: F32) {
+  require 0 <= i < course.steps.size
+  require if i == 0 {
+    squared == 0.0
+  } else {
+    stall_squared <= squared <= course.steps[i - 1].ceiling
+  }
+
+  claim has_brakes_for(course.steps[i], course.rates(course.steps[i]), squared)
+
+  prove is_brakeable(course.steps, i, course.rates_by_length)
+
+  brakeable_entry_is_right(course.steps[i], course.rates(course.steps[i]), squared)
+}
+
 fn square(kmh: Int) -> F32 { F32(kmh * kmh) }
 
 pub fn Course.new(train: Train, line: Line) -> Course {
@@ -141,7 +188,13 @@ pub fn Course.new(train: Train, line: Line) -> Course {
 pub fn Course.with_motors_out(self, train: Train, motors_out: Size) -> Course {
   require motors_out <= train.motors
 
-  Course { ..self, rates_by_length: rates_for(train, motors_out) }
+  var rates_by_length = @rates_by_length
+  for metres, weaker in rates_for(train, motors_out) {
+    rates_by_length[metres].force_gain = weaker.force_gain
+    rates_by_length[metres].power_gain = weaker.power_gain
+  }
+
+  Course { ..self, rates_by_length }
 }
 
 fn joules_per_squared(train: Train) -> F64 {
@@ -206,7 +259,7 @@ fn lay_out(train: Train, line: Line) -> List<Step> {
   blank = Step {
     from_m: 0,
     metres: 0,
-    limit_kmh: 0,
+    limit_kmh: 1,
     constant_loss: 0.0,
     loss_per_squared: 0.0,
     ceiling: 0.0,
@@ -293,7 +346,9 @@ fn profiles(line: Line) -> (Profile, Profile) {
 // Draws the braking curve, backward from a standstill at the platform.
 fn set_ceilings(edit steps: [Step], rates_by_length: [Rates; max_step_m + 1]) {
   claim if succeeds {
-    every i in 0..steps.size { is_safe(steps, i, steps[i].ceiling) }
+    every i in 0..steps.size {
+      is_safe(steps, i, steps[i].ceiling) and is_brakeable(steps, i, rates_by_length)
+    }
   }
 
   claim every i in 0..steps.size { is_same_span(steps[i], (old steps)[i]) }
@@ -302,11 +357,18 @@ fn set_ceilings(edit steps: [Step], rates_by_length: [Rates; max_step_m + 1]) {
   for i in reverse 0..steps.size {
     invariant if i < steps.size { is_within(at_end, steps[i]) } else { at_end == 0.0 }
     invariant every done in i..steps.size { is_safe(steps, done, steps[done].ceiling) }
+    invariant every done in i + 1..steps.size { is_brakeable(steps, done, rates_by_length) }
+    invariant if i < steps.size {
+      stall_squared <= at_end <= at_start
+        and at_start == brakeable_entry(steps[i], rates_by_length[steps[i].metres])
+    }
 
     limit = square(steps[i].limit_kmh)
     steps[i].ceiling = if at_end < limit { at_end } else { limit }
     if i + 1 == steps.size or not steps[i].is_like(steps[i + 1]) {
       at_start = brakeable_entry(steps[i], rates_by_length[steps[i].metres])
+    } else {
+      proof like_steps_brake_alike(steps[i], steps[i + 1], rates_by_length[steps[i].metres])
     }
 
     if not (at_start >= stall_squared) { fail Runaway { at_m: steps[i].from_m } }
