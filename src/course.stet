@@ -147,19 +147,26 @@ pub spec fn has_brakes_for(step: Step, rates: Rates, squared: F32) -> Bool {
 }
 
 // A train that has kept to the last step's ceiling has the brakes to keep to this one's.
-pub proof fn brakes_suffice(course: Course, i: Int, squared: F32) {
-  require 0 <= i < course.steps.size
-  require if i == 0 {
-    squared == 0.0
+pub proof fn Course.brakes_suffice(self, i: Int, squared: F32) {
+  require 0 <= i < @steps.size
+  require if i == 0 { squared == 0.0 } else { stall_squared <= squared <= @steps[i - 1].ceiling }
+  claim has_brakes_for(@steps[i], @rates(@steps[i]), squared)
+
+  prove is_brakeable(@steps, i, @rates_by_length)
+
+  brakeable_entry_is_right(@steps[i], @rates(@steps[i]), squared)
+}
+
+// The brakes only stop a train at the platform.
+pub proof fn Course.ceilings_leave_room(self, i: Int) {
+  require 0 <= i < @steps.size
+  claim if i + 1 < @steps.size {
+    @steps[i].ceiling >= stall_squared
   } else {
-    stall_squared <= squared <= course.steps[i - 1].ceiling
+    @steps[i].ceiling == 0.0
   }
 
-  claim has_brakes_for(course.steps[i], course.rates(course.steps[i]), squared)
-
-  prove is_brakeable(course.steps, i, course.rates_by_length)
-
-  brakeable_entry_is_right(course.steps[i], course.rates(course.steps[i]), squared)
+  if i + 1 < @steps.size { prove is_brakeable(@steps, i + 1, @rates_by_length) }
 }
 
 fn square(kmh: Int) -> F32 { F32(kmh * kmh) }

@@ -2,8 +2,9 @@
 // and each plan forks from it at its coasting point.
 import parallel
 import ./course { Course }
-import ./lanes { Lanes, Progress }
+import ./lanes { Lanes }
 import ./line { Position }
+import ./motion { Progress }
 import ./runs { Plan, Run }
 
 // The grid's coasting points, and for each, the first step that has no power.

@@ -7,6 +7,7 @@ import masks
 import cpu/simd512
 import ./course { Course, Rates, Step, stall_squared }
 import ./flat_out { Stride }
+import ./motion { Progress }
 import ./runs { TenthsOfKmh }
 
 // Two AVX-512 vectors are enough to keep the divider busy while each waits for its square root.
@@ -15,9 +16,6 @@ pub const width = 32
 const steps_between_stall_checks = 128
 
 pub type Row = [F32; width]
-
-// One train between two steps, with its time and energy so far.
-pub data Progress { squared: F32, seconds: F64, drawn: F64 }
 
 pub data Lanes {
   cruise_squared: Row = [0.0; width],

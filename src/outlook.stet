@@ -7,7 +7,8 @@
 import parallel
 import ./course { Course }
 import ./forks { Points }
-import ./lanes { Lanes, Progress }
+import ./lanes { Lanes }
+import ./motion { Progress }
 import ./reach
 
 // The squared speeds to cover at one coasting point. Every one of them is sure to arrive, and so is

@@ -1,6 +1,7 @@
 // The plain version: drives one plan along a course, a step at a time.
 import ./course { Course, is_safe, stall_squared }
 import ./line { Position }
+import ./motion { Progress }
 import ./runs { Plan, Run }
 
 pub type Phase = pulling | cruising | coasting | braking
@@ -15,6 +16,12 @@ pub data Journey { run: Run, samples: List<Sample> }
 pub data Stall { at_m: Position }
 
 pub fn drive(course: Course, plan: Plan, keeps_samples: Bool = true) -> Journey {
+  claim fails == (motion.outcome(course, plan) is none)
+  claim if succeeds {
+    motion.outcome(course, plan) == result.run and result.run.plan == plan
+  }
+
+  claim if succeeds { motion.is_driven_safely(course, plan) }
   claim if succeeds and keeps_samples {
     result.samples.size == course.steps.size
       and every i, sample in result.samples { is_safe(course.steps, i, sample.squared) }
@@ -26,7 +33,14 @@ pub fn drive(course: Course, plan: Plan, keeps_samples: Bool = true) -> Journey 
   // Each case takes its own square root, so a step at a known speed needn't wait for the last.
   var squared: F32 = 0.0, speed: F32 = 0.0, seconds = 0.0, drawn = 0.0, samples = List<Sample>()
   if keeps_samples { samples.reserve(course.steps.size) }
-  for step in course.steps {
+  proof motion.is_always_possible(course, plan, course.steps.size)
+  for i, step in course.steps {
+    invariant identical(
+      motion.followed(course, plan, i),
+      some(Progress { squared, seconds, drawn }),
+    )
+    invariant identical(speed, squared.sqrt())
+
     rates = course.rates(step)
     coasted = squared - step.loss_at(rates, squared, speed)
     by_power = rates.power_gain / speed
@@ -58,5 +72,7 @@ pub fn drive(course: Course, plan: Plan, keeps_samples: Bool = true) -> Journey 
     })
   }
 
-  Journey { run: runs.finished(course, plan, seconds, drawn), samples }
+  run = runs.finished(course, plan, seconds, drawn)
+  proof motion.real_runs_are_safe(course, run)
+  Journey { run, samples }
 }

@@ -14,8 +14,19 @@ pub fn squared_speed(speed: TenthsOfKmh) -> F32 { F32(F64(speed * speed) / 100.0
 // Its energy is net of regeneration, and can be negative on a line that descends.
 pub data Run { plan: Plan, seconds: Int, joules: Int }
 
+// What `finished` returns. It panics where this has a 0.
+pub spec fn billed(course: Course, plan: Plan, seconds: F64, drawn: F64) -> Run {
+  joules = drawn * course.joules_per_squared + seconds * course.auxiliary_watts
+  Run { plan, seconds: seconds.ceil().to_int() else 0, joules: joules.round().to_int() else 0 }
+}
+
 // `drawn` is the squared speed that the motors added, less the brakes' refund.
 pub fn finished(course: Course, plan: Plan, seconds: F64, drawn: F64) -> Run {
+  claim result == billed(course, plan, seconds, drawn)
+
+  // A time is never rounded down.
+  claim F64(result.seconds) >= seconds
+
   joules = drawn * course.joules_per_squared + seconds * course.auxiliary_watts
   Run {
     plan,

@@ -1,0 +1,137 @@
+// What a plan does to a train, a step at a time. Only claims use this: the plain version and the
+// lanes are each proved to follow it, and the rules about a run are proved of it.
+import ./course { Course, Rates, Step, has_brakes_for, is_safe, stall_squared }
+import ./runs { Plan, Run }
+
+// One train between two steps, with its time and energy so far.
+pub data Progress { squared: F32, seconds: F64, drawn: F64 }
+
+pub const at_rest = Progress { squared: 0.0, seconds: 0.0, drawn: 0.0 }
+
+// The squared speed at a step's end, before any braking. `cruise` is none if the power is off.
+pub spec fn unbraked(step: Step, rates: Rates, cruise: F32?, squared: F32) -> F32 {
+  coasted = squared - step.loss(rates, squared)
+  target = cruise else return coasted
+  pulled = coasted + pull(rates, squared.sqrt())
+  if coasted >= target { coasted } else if pulled < target { pulled } else { target }
+}
+
+// The most that the motors can add in a step.
+pub spec fn pull(rates: Rates, speed: F32) -> F32 {
+  by_power = rates.power_gain / speed
+  if by_power < rates.force_gain { by_power } else { rates.force_gain }
+}
+
+// Brakes from `wanted` if need be, and adds up what the step has cost.
+pub spec fn braked(step: Step, rates: Rates, refund: F32, now: Progress, wanted: F32) -> Progress {
+  squared: F32 = if wanted < step.ceiling { wanted } else { step.ceiling }
+  gain = squared - (now.squared - step.loss(rates, now.squared))
+  Progress {
+    squared,
+    seconds: now.seconds + F64(rates.pace / (now.squared.sqrt() + squared.sqrt())),
+    drawn: now.drawn + F64(if gain < 0.0 { gain * refund } else { gain }),
+  }
+}
+
+// Takes one step. Here and below, a train that has stalled is none.
+pub spec fn advanced(course: Course, step: Step, cruise: F32?, train: Progress?) -> Progress? {
+  opaque
+  now = train else return none
+  wanted = unbraked(step, course.rates(step), cruise, now.squared)
+  if wanted < stall_squared { return none }
+  braked(step, course.rates(step), course.refund, now, wanted)
+}
+
+// The train that has followed a plan for `count` steps.
+pub spec fn followed(course: Course, plan: Plan, count: Int) -> Progress? {
+  require count <= course.steps.size
+  decreases count
+
+  if count <= 0 { return at_rest }
+  step = course.steps[count - 1]
+  cruise = if step.from_m < plan.coast_from_m {
+    some(runs.squared_speed(plan.cruise))
+  } else {
+    none
+  }
+
+  advanced(course, step, cruise, followed(course, plan, count - 1))
+}
+
+// A plan's run, or none if it stalls.
+pub spec fn outcome(course: Course, plan: Plan) -> Run? {
+  opaque
+  end = followed(course, plan, course.steps.size) else return none
+  runs.billed(course, plan, end.seconds, end.drawn)
+}
+
+// This is what its plan really takes and costs.
+pub spec fn is_real(course: Course, run: Run) -> Bool { outcome(course, run.plan) == run }
+
+// A train can have this squared speed after `count` steps.
+pub spec fn is_possible(course: Course, count: Int, squared: F32) -> Bool {
+  if count == 0 { return identical(squared, 0.0) }
+  0 < count <= course.steps.size
+    and 0.0 <= squared <= course.steps[count - 1].ceiling
+    and (count == course.steps.size or squared >= stall_squared)
+}
+
+pub proof fn stays_possible(course: Course, i: Int, cruise: F32?, train: Progress?) {
+  require 0 <= i < course.steps.size
+  claim if advanced(course, course.steps[i], cruise, train) is some(next) {
+    train is not none and is_possible(course, i + 1, next.squared)
+  }
+
+  unfold advanced(course, course.steps[i], cruise, train)
+  course.ceilings_leave_room(i)
+}
+
+pub proof fn is_always_possible(course: Course, plan: Plan, count: Int) {
+  require 0 <= count <= course.steps.size
+  claim if followed(course, plan, count) is some(now) {
+    is_possible(course, count, now.squared)
+      and every i in 0..count { followed(course, plan, i) is not none }
+  }
+
+  if count > 0 {
+    is_always_possible(course, plan, count - 1)
+    stays_possible(course, count - 1, none, followed(course, plan, count - 1))
+    stays_possible(
+      course,
+      count - 1,
+      runs.squared_speed(plan.cruise),
+      followed(course, plan, count - 1),
+    )
+  }
+}
+
+// The train ends each step within that step's limit and the next one's, ends the last at a
+// standstill, and always has the brakes to do so.
+pub spec fn is_driven_safely(course: Course, plan: Plan) -> Bool {
+  opaque
+  every i, step in course.steps {
+    followed(course, plan, i) is some(start)
+      and followed(course, plan, i + 1) is some(end)
+      and is_safe(course.steps, i, end.squared)
+      and has_brakes_for(step, course.rates(step), start.squared)
+  }
+}
+
+// Every run that arrives was driven safely.
+pub proof fn real_runs_are_safe(course: Course, run: Run) {
+  require is_real(course, run)
+  claim is_driven_safely(course, run.plan)
+
+  unfold outcome(course, run.plan)
+  is_always_possible(course, run.plan, course.steps.size)
+  prove every i, step in course.steps {
+    followed(course, run.plan, i) is some(start)
+      and followed(course, run.plan, i + 1) is some(end)
+      and is_safe(course.steps, i, end.squared)
+      and has_brakes_for(step, course.rates(step), start.squared)
+  } by {
+    is_always_possible(course, run.plan, i)
+    is_always_possible(course, run.plan, i + 1)
+    if followed(course, run.plan, i) is some(start) { course.brakes_suffice(i, start.squared) }
+  }
+}
