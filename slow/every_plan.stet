@@ -26,6 +26,8 @@ fn study_both(course: Course, train: Train, request: Request) -> Studies {
 }
 
 fn study(course: Course, points: Points, request: Request) -> Study {
+  proved require points.are_on(course.steps)
+
   fastest = flat_out.drive(course)
   cruises = planner.cruising_speeds(course, fastest.peak_squared, request)
   found = drive_all(course, fastest, points, cruises)
@@ -42,6 +44,8 @@ fn study(course: Course, points: Points, request: Request) -> Study {
 }
 
 fn replan(course: Course, points: Points, request: Request, timetable: Seconds) -> Outcome {
+  proved require points.are_on(course.steps)
+
   fastest = flat_out.drive(course) catch stall { return :stalls(stall.at_m) }
   cruises = planner.cruising_speeds(course, fastest.peak_squared, Request { ..request, timetable })
   whole = drive_all(course, fastest, points, cruises).trade_off
@@ -49,6 +53,8 @@ fn replan(course: Course, points: Points, request: Request, timetable: Seconds) 
 }
 
 fn drive_all(course: Course, fastest: FlatOut, points: Points, cruises: [TenthsOfKmh]) -> Found {
+  proved require fastest.is_of(course) and points.are_on(course.steps)
+
   parts = parallel.map(cruises.chunks(lanes.width).list(), few => {
     arrived = forks.finish(course, points, all_forks(course, fastest, points, few))
     Found { arrived: arrived.size, trade_off: trade_off(arrived) }
@@ -66,8 +72,13 @@ fn all_forks(
   points: Points,
   cruises: [TenthsOfKmh],
 ) -> List<Fork> {
+  proved require fastest.is_of(course) and points.are_on(course.steps)
+
   var found = List<Fork>(), trains = Lanes.at_rest(cruises), at: Size = 0
   for point, stop in points.stops {
+    invariant trains.have_cruised(course, at)
+    invariant every later in point..points.stops.size { at <= points.stops[later] }
+
     trains.cruise(course, fastest.strides, at, stop)
     at = stop
     for lane, cruise in cruises {

@@ -61,7 +61,7 @@ pub data Rates {
   power_gain: Gain,  // at full power, when it's divided by the speed
   brake_loss: BrakeLoss,
   pace: Pace,  // the step's seconds, when it's divided by the sum of the speeds at its ends
-}
+} where power_gain > 0.0 or force_gain == 0.0
 
 pub fn Step.loss(self, rates: Rates, squared: F32) -> F32 {
   @loss_at(rates, squared, squared.sqrt())
@@ -191,14 +191,25 @@ pub fn Course.new(train: Train, line: Line) -> Course {
   }
 }
 
+// The two differ only in what their motors can add.
+pub spec fn Course.coasts_like(self, other: Course) -> Bool {
+  identical(@steps, other.steps)
+    and identical(@refund, other.refund)
+    and every metres in 0..=max_step_m {
+      (own, others) = (@rates_by_length[metres], other.rates_by_length[metres])
+      identical(own.loss_per_kmh, others.loss_per_kmh) and identical(own.pace, others.pace)
+    }
+}
+
 // The steps don't depend on the motors, so the two courses share them.
 pub fn Course.with_motors_out(self, train: Train, motors_out: Size) -> Course {
   require motors_out <= train.motors
+  claim result.coasts_like(self)
 
   var rates_by_length = @rates_by_length
   for metres, weaker in rates_for(train, motors_out) {
-    rates_by_length[metres].force_gain = weaker.force_gain
-    rates_by_length[metres].power_gain = weaker.power_gain
+    edit rates = rates_by_length[metres]
+    rates = Rates { ..rates, force_gain: weaker.force_gain, power_gain: weaker.power_gain }
   }
 
   Course { ..self, rates_by_length }

@@ -1,11 +1,9 @@
 // The run that never holds back. Any other train that's brought down to the same speed by a limit
 // does exactly the same until it's back at its cruising speed, so the lanes copy those steps.
-import ./course { Course, stall_squared }
+import ./course { Course, Step, loss_is_bounded, stall_squared }
+import ./motion { Stride }
 import ./plain { Stall }
 import ./runs
-
-// The squared speed at the end of a step, and what the step adds to the time and the energy.
-pub data Stride { squared: F32, seconds: F32, drawn: F32 }
 
 pub data FlatOut {
   strides: List<Stride>,  // one for each step
@@ -13,12 +11,57 @@ pub data FlatOut {
   seconds: Int,
 }
 
+spec fn is_flat_out(course: Course, step: Step, from: F32, stride: Stride) -> Bool {
+  opaque
+  rates = course.rates(step)
+  pulled = from - step.loss(rates, from) + motion.pull(rates, from.sqrt())
+  not (pulled < stall_squared) and identical(stride, motion.braked(course, step, from, pulled))
+}
+
+pub spec fn is_run_of(course: Course, strides: [Stride]) -> Bool {
+  opaque
+  strides.size == course.steps.size and every i, stride in strides {
+    is_flat_out(course, course.steps[i], if i == 0 { 0.0 } else { strides[i - 1].squared }, stride)
+  }
+}
+
+pub spec fn FlatOut.is_of(self, course: Course) -> Bool { is_run_of(course, @strides) }
+
+// A train on the flat-out run stays on it, if that doesn't take it over its cruising speed.
+pub proof fn is_followed(course: Course, strides: [Stride], i: Int, cruise: F32) {
+  require is_run_of(course, strides) and 0 < i < strides.size
+  require stall_squared <= strides[i - 1].squared <= 1e6
+  require stall_squared <= cruise and strides[i].squared <= cruise
+  claim identical(
+    motion.stride(course, course.steps[i], cruise, strides[i - 1].squared),
+    some(strides[i]),
+  )
+
+  (step, from) = (course.steps[i], strides[i - 1].squared)
+  rates = course.rates(step)
+  coasted = from - step.loss(rates, from)
+  loss_is_bounded(step, rates, from)
+  prove coasted + motion.pull(rates, from.sqrt()) >= coasted
+  unfold is_flat_out(course, step, from, strides[i])
+  unfold motion.stride(course, step, cruise, from)
+  wanted = motion.unbraked(step, rates, cruise, from)
+  prove identical(motion.braked(course, step, from, wanted).squared, strides[i].squared)
+}
+
 // This does plain.drive's float operations for a plan that neither cruises nor coasts.
 pub fn drive(course: Course) -> FlatOut {
+  claim if succeeds { result.is_of(course) }
+
   var squared: F32 = 0.0, speed: F32 = 0.0, peak_squared: F32 = 0.0, seconds = 0.0
   var strides = List<Stride>()
   strides.reserve(course.steps.size)
-  for step in course.steps {
+  for at, step in course.steps {
+    invariant strides.size == at and identical(speed, squared.sqrt())
+    invariant identical(squared, if at == 0 { 0.0 } else { strides[at - 1].squared })
+    invariant every i, done in strides {
+      is_flat_out(course, course.steps[i], if i == 0 { 0.0 } else { strides[i - 1].squared }, done)
+    }
+
     rates = course.rates(step)
     coasted = squared - step.loss_at(rates, squared, speed)
     by_power = rates.power_gain / speed

@@ -24,6 +24,8 @@ pub fn best_effort(
   timetable: Int,
   least_to_bracket: Int = least_cruises_to_bracket,
 ) -> Run {
+  proved require fastest.is_of(course) and survey.is_of(course)
+
   question = Question.best_effort(fastest.seconds, timetable)
   found = if cruises.size < least_to_bracket {
     sweep.search(course, fastest, survey, cruises, question).trade_off
@@ -45,6 +47,8 @@ fn search_by_range(
   cruises: [TenthsOfKmh],
   timetable: Int,
 ) -> List<Run> {
+  proved require fastest.is_of(course) and survey.is_of(course)
+
   question = Question.best_effort(fastest.seconds, timetable)
   ranges = cruises.chunks(cruises.size.ceil_div(most_ranges)).list()
   bounds = brackets.least_joules(course, survey, ranges, max(fastest.seconds, timetable))

@@ -1,7 +1,7 @@
 // Plans with the same cruising speed are the same until they coast. So that part is driven once,
 // and each plan forks from it at its coasting point.
 import parallel
-import ./course { Course }
+import ./course { Course, Step }
 import ./lanes { Lanes }
 import ./line { Position }
 import ./motion { Progress }
@@ -10,9 +10,34 @@ import ./runs { Plan, Run }
 // The grid's coasting points, and for each, the first step that has no power.
 pub data Points { positions: List<Position>, stops: List<Size> }
 
+spec fn is_stop(steps: [Step], at_m: Int, stop: Int) -> Bool {
+  0 <= stop <= steps.size and every i, step in steps { (i < stop) == (step.from_m < at_m) }
+}
+
+pub spec fn Points.are_on(self, steps: [Step]) -> Bool {
+  @stops.size == @positions.size
+    and (every j in 0..@stops.size {
+      every i in 0..j { @stops[i] <= @stops[j] }
+    })
+    and every point, stop in @stops { is_stop(steps, @positions[point], stop) }
+}
+
 pub fn Points.new(course: Course, take positions: List<Position>) -> Points {
-  stops = positions.map(at_m => Size(course.steps.partition_point(step => step.from_m < at_m)))
+  claim result.positions == positions and result.are_on(course.steps)
+
+  stops = positions.map(at_m => stop_at(course, at_m))
+  if not stops.is_sorted() { panic("the positions are in order") }
   Points { positions, stops }
+}
+
+fn stop_at(course: Course, at_m: Position) -> Size {
+  claim is_stop(course.steps, at_m, result)
+
+  prove every j in 0..course.steps.size {
+    every i in 0..j { course.steps[i].from_m < course.steps[j].from_m }
+  }
+
+  course.steps.partition_point(step => step.from_m < at_m)
 }
 
 // A plan at its coasting point. `point` is an index, and `cruise` is in tenths of a km/h.

@@ -1,6 +1,7 @@
 import sim
 import ./fixtures { plain_drive_all }
-import ./flat_out { Stride }
+import ./flat_out
+import ./motion { Stride }
 import ./sweep { Grid }
 
 // Drives every plan to its end in the lanes.

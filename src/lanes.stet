@@ -3,11 +3,13 @@
 //
 // Each lane does plain.drive's float operations in the same order. That gives identical answers
 // even for a train that barely clears a summit, where a rounding can be worth many seconds.
+part proofs/lanes
+
 import masks
 import cpu/simd512
-import ./course { Course, Rates, Step, stall_squared }
-import ./flat_out { Stride }
-import ./motion { Progress }
+import ./course { Course, Rates, Step, loss_is_bounded, stall_squared }
+import ./flat_out
+import ./motion { Progress, Stride }
 import ./runs { TenthsOfKmh }
 
 // Two AVX-512 vectors are enough to keep the divider busy while each waits for its square root.
@@ -16,6 +18,7 @@ pub const width = 32
 const steps_between_stall_checks = 128
 
 pub type Row = [F32; width]
+pub type Sums = [F64; width]
 
 pub data Lanes {
   cruise_squared: Row = [0.0; width],
@@ -24,8 +27,32 @@ pub data Lanes {
   // The least squared speed that a lane has been left with before braking. After a stall, the
   // lane's other numbers mean nothing, and may be NaN.
   slowest: Row = [stall_squared; width],
-  seconds: [F64; width] = [0.0; width],
-  drawn: [F64; width] = [0.0; width],
+  seconds: Sums = [0.0; width],
+  drawn: Sums = [0.0; width],
+}
+
+// The train in a lane, or none if it has stalled.
+pub spec fn Lanes.train(self, lane: Int) -> Progress? {
+  if not (0 <= lane < width and @slowest[lane] >= stall_squared) { return none }
+  Progress { squared: @squared[lane], seconds: @seconds[lane], drawn: @drawn[lane] }
+}
+
+// Each lane has the train that has held its cruising speed for `count` steps.
+pub spec fn Lanes.have_cruised(self, course: Course, count: Int) -> Bool {
+  opaque
+  0 <= count <= course.steps.size and every k in 0..width { @lane_has_cruised(k, course, count) }
+}
+
+spec fn Lanes.lane_has_cruised(self, k: Int, course: Course, count: Int) -> Bool {
+  0 <= k < width
+    and 0.009 <= @least_cruise_squared <= @cruise_squared[k] <= 1e6
+    and identical(@train(k), motion.cruised(course, @cruise_squared[k], count))
+}
+
+// The first lanes have these cruising speeds.
+pub spec fn Lanes.are_for(self, cruises: [TenthsOfKmh]) -> Bool {
+  cruises.size <= width
+    and every k, cruise in cruises { identical(@cruise_squared[k], runs.squared_speed(cruise)) }
 }
 
 // Returns lanes that have no trains, and count as stalled.
@@ -34,9 +61,19 @@ pub fn Lanes.empty() -> Lanes { Lanes { slowest: [0.0; width] } }
 // Returns trains at the start of the line. A spare lane does the same as the last real one.
 pub fn Lanes.at_rest(cruises: [TenthsOfKmh]) -> Lanes {
   require 1 <= cruises.size <= width
+  claim result.are_for(cruises)
+  claim every course: Course { result.have_cruised(course, 0) }
 
   var trains = Lanes {}
   for lane in 0..width {
+    invariant every k in 0..lane {
+      0.009 <= trains.cruise_squared[k] <= 1e6
+        and identical(
+          trains.cruise_squared[k],
+          runs.squared_speed(cruises[min(k, cruises.size - 1)]),
+        )
+    }
+
     trains.cruise_squared[lane] = runs.squared_speed(cruises[min(lane, cruises.size - 1)])
   }
 
@@ -44,7 +81,7 @@ pub fn Lanes.at_rest(cruises: [TenthsOfKmh]) -> Lanes {
   trains
 }
 
-pub fn Lanes.has_stalled(self, lane: Int) -> Bool { @slowest[lane] < stall_squared }
+pub fn Lanes.has_stalled(self, lane: Int) -> Bool { not (@slowest[lane] >= stall_squared) }
 
 pub fn Lanes.progress(self, lane: Int) -> Progress {
   Progress { squared: @squared[lane], seconds: @seconds[lane], drawn: @drawn[lane] }
@@ -59,6 +96,18 @@ pub fn Lanes.place(edit self, lane: Int, progress: Progress) {
 }
 
 pub fn Lanes.copy_lane(edit self, lane: Int, source: Lanes, source_lane: Int) {
+  claim identical(
+    @cruise_squared[..],
+    (old @cruise_squared).with_item_at(lane, source.cruise_squared[source_lane]),
+  )
+  claim every course: Course {
+    every count: Size {
+      if (old self).have_cruised(course, count) and source.have_cruised(course, count) {
+        @have_cruised(course, count)
+      }
+    }
+  }
+
   @place(lane, source.progress(source_lane))
   @slowest[lane] = source.slowest[source_lane]
   @cruise_squared[lane] = source.cruise_squared[source_lane]
@@ -67,28 +116,49 @@ pub fn Lanes.copy_lane(edit self, lane: Int, source: Lanes, source_lane: Int) {
 
 // Takes steps `from..to` with the power on. `strides` are those of the course's flat-out run.
 pub simd fn Lanes.cruise(edit self, course: Course, strides: [Stride], from: Size, to: Size) {
+  proved require flat_out.is_run_of(course, strides) and @have_cruised(course, from) and from <= to
+  claim @have_cruised(course, to) and identical(@cruise_squared, old @cruise_squared)
+
   simd512.enable()
   (steps, cruise, least_cruise) = (course.steps[..to], @cruise_squared, @least_cruise_squared)
   var squared = in_registers(@squared), slowest = in_registers(@slowest)
   var seconds = in_registers(@seconds), drawn = in_registers(@drawn)
   var speed = square_roots(squared), at = from
   while at < steps.size {
+    invariant at <= to and are_roots(speed, squared)
+    invariant Lanes { ..self, squared, slowest, seconds, drawn }.have_cruised(course, at)
+
+    spec before = Lanes { ..self, squared, slowest, seconds, drawn }
     step = steps[at]
     rates = course.rates(step)
     coasted = coasted_through(step, rates, squared, speed, none)
     wanted = with_power(rates, coasted, speed, cruise)
     was = squared
+    proof power_is_right(course, at, before, speed, coasted, wanted)
     cost = end_step(step, rates, course.refund, coasted, wanted, edit squared, edit speed)
-    for k in 0..width { slowest[k] = lesser(wanted[k], slowest[k]) }
+    note_slowest(edit slowest, wanted)
     cost.add_to(edit seconds, edit drawn)
+    spec after = Lanes { ..self, squared, slowest, seconds, drawn }
+    proof cruises_a_step(course, at, before, coasted, wanted, cost, after)
 
     leader = strides[at].squared
+    spec taken = at
     at += 1
     if masks.bitmask_x32(k => squared[k] != leader) == 0 and least_cruise >= stall_squared {
       // They're all on the flat-out run, and stay on it until one has to hold back.
+      proof joins_flat_out(course, strides, at, after)
       while at < steps.size and strides[at].squared <= least_cruise {
-        for k in 0..width { seconds[k] += F64(strides[at].seconds) }
-        for k in 0..width { drawn[k] += F64(strides[at].drawn) }
+        invariant 0 < at <= to
+        invariant Lanes {
+          ..after,
+          squared: [strides[at - 1].squared; width],
+          seconds,
+          drawn,
+        }.have_cruised(course, at)
+
+        spec behind = Lanes { ..after, squared: [strides[at - 1].squared; width], seconds, drawn }
+        add_stride(strides[at], edit seconds, edit drawn)
+        proof follows_flat_out(course, strides, at, behind, seconds, drawn)
         at += 1
       }
 
@@ -96,8 +166,13 @@ pub simd fn Lanes.cruise(edit self, course: Course, strides: [Stride], from: Siz
       speed = [strides[at - 1].squared.sqrt(); width]
     } else if masks.bitmask_x32(k => squared[k] != was[k]) == 0 {
       // They've all kept their speed, and will for as long as the line is the same.
+      proof becomes_steady(course, at, step, was, cost, after)
       while at < steps.size and steps[at].is_like(step) {
+        invariant taken < at <= to and Lanes { ..after, seconds, drawn }.have_cruised(course, at)
+
+        spec behind = Lanes { ..after, seconds, drawn }
         cost.add_to(edit seconds, edit drawn)
+        proof stays_steady(course, taken, at, behind, cost, seconds, drawn)
         at += 1
       }
     }
@@ -117,7 +192,7 @@ pub simd fn Lanes.cruise_pushed(edit self, course: Course, from: Size, to: Size,
     coasted = coasted_through(step, rates, squared, speed, pushes)
     wanted = with_power(rates, coasted, speed, @cruise_squared)
     cost = end_step(step, rates, course.refund, coasted, wanted, edit squared, edit speed)
-    for k in 0..width { slowest[k] = lesser(wanted[k], slowest[k]) }
+    note_slowest(edit slowest, wanted)
     cost.add_to(edit seconds, edit drawn)
   }
 
@@ -146,7 +221,7 @@ inline fn Lanes.roll(edit self, course: Course, from: Size, to: Size, pushes: Ro
       rates = course.rates(step)
       coasted = coasted_through(step, rates, squared, speed, pushes)
       cost = end_step(step, rates, course.refund, coasted, coasted, edit squared, edit speed)
-      for k in 0..width { slowest[k] = lesser(coasted[k], slowest[k]) }
+      note_slowest(edit slowest, coasted)
       cost.add_to(edit seconds, edit drawn)
     }
   }
@@ -156,18 +231,26 @@ inline fn Lanes.roll(edit self, course: Course, from: Size, to: Size, pushes: Ro
 
 // A plain copy of a field would be stored back to it at every step.
 inline fn in_registers<T: Plain>(row: [T; width]) -> [T; width] {
+  claim identical(result, row)
+
   var copied = [row[0]; width]
   for k in 0..width { copied[k] = row[k] }
   copied
 }
 
 inline fn square_roots(squared: Row) -> Row {
+  claim are_roots(result, squared)
+
   var speed = squared
   for k in 0..width { speed[k] = squared[k].sqrt() }
   speed
 }
 
 inline fn coasted_through(step: Step, rates: Rates, squared: Row, speed: Row, pushes: Row?) -> Row {
+  claim if pushes is none and are_roots(speed, squared) {
+    are_coasted(result, step, rates, squared)
+  }
+
   var coasted = squared
   for k in 0..width {
     loss = step.constant_loss + step.loss_per_squared * squared[k] + rates.loss_per_kmh * speed[k]
@@ -178,6 +261,10 @@ inline fn coasted_through(step: Step, rates: Rates, squared: Row, speed: Row, pu
 }
 
 inline fn with_power(rates: Rates, coasted: Row, speed: Row, cruise: Row) -> Row {
+  claim every k in 0..width {
+    is_powered(result[k], rates, coasted[k], speed[k], cruise[k])
+  }
+
   // If the motors have 1% in hand for every lane, there's no need to divide their power by its
   // speed.
   (ample_force, ample_power) = (0.99 * rates.force_gain, 0.99 * rates.power_gain)
@@ -214,6 +301,11 @@ inline fn end_step(
   edit squared: Row,
   edit speed: Row,
 ) -> Cost {
+  claim are_roots(speed, squared)
+  claim if are_roots(old speed, old squared) {
+    are_ended(step, rates, refund, old squared, coasted, wanted, squared, result)
+  }
+
   var seconds = [F32(0); width], drawn = [F32(0); width]
   for k in 0..width {
     squared[k] = lesser(wanted[k], step.ceiling)
@@ -228,11 +320,27 @@ inline fn end_step(
 }
 
 // In `end_step`'s loop, these F64s would halve the width of its square root and its division.
-inline fn Cost.add_to(self, edit seconds: [F64; width], edit drawn: [F64; width]) {
+inline fn Cost.add_to(self, edit seconds: Sums, edit drawn: Sums) {
+  claim are_sums(seconds, old seconds, @seconds) and are_sums(drawn, old drawn, @drawn)
+
   for k in 0..width {
     seconds[k] += F64(@seconds[k])
     drawn[k] += F64(@drawn[k])
   }
+}
+
+inline fn add_stride(stride: Stride, edit seconds: Sums, edit drawn: Sums) {
+  claim are_sums(seconds, old seconds, [stride.seconds; width])
+  claim are_sums(drawn, old drawn, [stride.drawn; width])
+
+  for k in 0..width { seconds[k] += F64(stride.seconds) }
+  for k in 0..width { drawn[k] += F64(stride.drawn) }
+}
+
+inline fn note_slowest(edit slowest: Row, wanted: Row) {
+  claim are_lesser(slowest, wanted, old slowest)
+
+  for k in 0..width { slowest[k] = lesser(wanted[k], slowest[k]) }
 }
 
 // Unlike `min`, this is one instruction, and returns `b` if `a` is NaN.

@@ -6,14 +6,20 @@ import ./runs { Plan, Run }
 // One train between two steps, with its time and energy so far.
 pub data Progress { squared: F32, seconds: F64, drawn: F64 }
 
+// The squared speed at the end of a step, and what the step adds to the time and the energy.
+pub data Stride { squared: F32, seconds: F32, drawn: F32 }
+
 pub const at_rest = Progress { squared: 0.0, seconds: 0.0, drawn: 0.0 }
 
 // The squared speed at a step's end, before any braking. `cruise` is none if the power is off.
 pub spec fn unbraked(step: Step, rates: Rates, cruise: F32?, squared: F32) -> F32 {
   coasted = squared - step.loss(rates, squared)
-  target = cruise else return coasted
-  pulled = coasted + pull(rates, squared.sqrt())
-  if coasted >= target { coasted } else if pulled < target { pulled } else { target }
+  if cruise is some(target) { powered(rates, coasted, squared.sqrt(), target) } else { coasted }
+}
+
+pub spec fn powered(rates: Rates, coasted: F32, speed: F32, cruise: F32) -> F32 {
+  pulled = coasted + pull(rates, speed)
+  if coasted >= cruise { coasted } else if pulled < cruise { pulled } else { cruise }
 }
 
 // The most that the motors can add in a step.
@@ -22,24 +28,33 @@ pub spec fn pull(rates: Rates, speed: F32) -> F32 {
   if by_power < rates.force_gain { by_power } else { rates.force_gain }
 }
 
-// Brakes from `wanted` if need be, and adds up what the step has cost.
-pub spec fn braked(step: Step, rates: Rates, refund: F32, now: Progress, wanted: F32) -> Progress {
+// Here and below, none stands for a stall.
+pub spec fn stride(course: Course, step: Step, cruise: F32?, from: F32) -> Stride? {
+  opaque
+  wanted = unbraked(step, course.rates(step), cruise, from)
+  if wanted < stall_squared { none } else { braked(course, step, from, wanted) }
+}
+
+// Brakes from `wanted` if need be, and works out what the step has cost.
+pub spec fn braked(course: Course, step: Step, from: F32, wanted: F32) -> Stride {
+  rates = course.rates(step)
   squared: F32 = if wanted < step.ceiling { wanted } else { step.ceiling }
-  gain = squared - (now.squared - step.loss(rates, now.squared))
-  Progress {
+  gain = squared - (from - step.loss(rates, from))
+  Stride {
     squared,
-    seconds: now.seconds + F64(rates.pace / (now.squared.sqrt() + squared.sqrt())),
-    drawn: now.drawn + F64(if gain < 0.0 { gain * refund } else { gain }),
+    seconds: rates.pace / (from.sqrt() + squared.sqrt()),
+    drawn: if gain < 0.0 { gain * course.refund } else { gain },
   }
 }
 
-// Takes one step. Here and below, a train that has stalled is none.
 pub spec fn advanced(course: Course, step: Step, cruise: F32?, train: Progress?) -> Progress? {
-  opaque
   now = train else return none
-  wanted = unbraked(step, course.rates(step), cruise, now.squared)
-  if wanted < stall_squared { return none }
-  braked(step, course.rates(step), course.refund, now, wanted)
+  next = stride(course, step, cruise, now.squared) else return none
+  Progress {
+    squared: next.squared,
+    seconds: now.seconds + F64(next.seconds),
+    drawn: now.drawn + F64(next.drawn),
+  }
 }
 
 // The train that has followed a plan for `count` steps.
@@ -56,6 +71,24 @@ pub spec fn followed(course: Course, plan: Plan, count: Int) -> Progress? {
   }
 
   advanced(course, step, cruise, followed(course, plan, count - 1))
+}
+
+// The train that has had its power on for all of `count` steps.
+pub spec fn cruised(course: Course, cruise: F32, count: Int) -> Progress? {
+  decreases count
+
+  if count <= 0 { return at_rest }
+  step = course.steps.get(count - 1) else return none
+  advanced(course, step, cruise, cruised(course, cruise, count - 1))
+}
+
+// A train that has taken steps `from..to` with its power off.
+pub spec fn rolled(course: Course, train: Progress?, from: Int, to: Int) -> Progress? {
+  decreases to - from
+
+  if to <= from { return train }
+  step = course.steps.get(to - 1) else return none
+  advanced(course, step, none, rolled(course, train, from, to - 1))
 }
 
 // A plan's run, or none if it stalls.
@@ -82,7 +115,7 @@ pub proof fn stays_possible(course: Course, i: Int, cruise: F32?, train: Progres
     train is not none and is_possible(course, i + 1, next.squared)
   }
 
-  unfold advanced(course, course.steps[i], cruise, train)
+  if train is some(now) { unfold stride(course, course.steps[i], cruise, now.squared) }
   course.ceilings_leave_room(i)
 }
 
@@ -103,6 +136,27 @@ pub proof fn is_always_possible(course: Course, plan: Plan, count: Int) {
       followed(course, plan, count - 1),
     )
   }
+}
+
+pub proof fn cruising_is_possible(course: Course, cruise: F32, count: Int) {
+  require 0 <= count <= course.steps.size
+  claim if cruised(course, cruise, count) is some(now) { is_possible(course, count, now.squared) }
+
+  if count > 0 {
+    stays_possible(course, count - 1, cruise, cruised(course, cruise, count - 1))
+  }
+}
+
+pub proof fn like_steps_are_alike(course: Course, a: Step, b: Step, cruise: F32, from: F32) {
+  require a.is_like(b) and b.ceiling >= stall_squared and stall_squared <= from <= 1e6
+  claim identical(stride(course, a, cruise, from), stride(course, b, cruise, from))
+
+  rates = course.rates(a)
+  prove a.loss(rates, from) == b.loss(rates, from)
+  prove identical(from - a.loss(rates, from), from - b.loss(rates, from))
+  prove identical(a.ceiling, b.ceiling)
+  unfold stride(course, a, cruise, from)
+  unfold stride(course, b, cruise, from)
 }
 
 // The train ends each step within that step's limit and the next one's, ends the last at a

@@ -18,17 +18,22 @@ pub data Effect {
 }
 
 // The train with one motor out.
-pub type Weakened { course: Course, fastest: Fastest }
+pub type Weakened { pub readonly course: Course, fastest: Fastest }
+  claim if @fastest is :arrives(fastest) { fastest.is_of(@course) }
 
 type Fastest = arrives(FlatOut) | stalls(Position)
 
 pub fn Weakened.new(healthy: Course, train: Train) -> Weakened {
+  claim result.course.coasts_like(healthy)
+
   course = healthy.with_motors_out(train, 1)
   fastest = Fastest.arrives(flat_out.drive(course)) catch stall { Fastest.stalls(stall.at_m) }
   Weakened { course, fastest }
 }
 
 pub fn Weakened.replan(self, survey: Survey, request: Request, timetable: Seconds) -> Outcome {
+  proved require survey.is_of(@course)
+
   match @fastest {
     :stalls(at_m) => :stalls(at_m)
     :arrives(fastest) => :arrives(planner.best_effort(@course, fastest, survey, request, timetable))

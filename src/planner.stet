@@ -33,6 +33,8 @@ pub data Study {
 }
 
 pub fn survey_for(course: Course, request: Request) -> Survey {
+  claim result.is_of(course)
+
   // The more plans there are to sift at each point, the more scouts pay for themselves.
   scouts =
     min(request.cruises, (if request.lists_all { 2 } else { 1 }) * (16 + request.cruises.isqrt()))
@@ -40,6 +42,7 @@ pub fn survey_for(course: Course, request: Request) -> Survey {
 }
 
 pub fn study(course: Course, fastest: FlatOut, survey: Survey, request: Request) -> Study {
+  proved require fastest.is_of(course) and survey.is_of(course)
   claim if request.timetable is some(seconds) { result.timetable == seconds }
   claim match result.best {
     some(best) => result.trade_off.has(best)
@@ -75,6 +78,8 @@ pub fn best_effort(
   request: Request,
   timetable: Seconds,
 ) -> Run {
+  proved require fastest.is_of(course) and survey.is_of(course)
+
   cruises = cruising_speeds(course, fastest.peak_squared, Request { ..request, timetable })
   focus.best_effort(course, fastest, survey, cruises, timetable)
 }

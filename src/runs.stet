@@ -8,7 +8,11 @@ pub type TenthsOfKmh = Int where 1 <= it <= 10_000
 // coasting point. It brakes only for a limit or the platform, so a descent may take it faster.
 pub data Plan { cruise: TenthsOfKmh, coast_from_m: Position }
 
-pub fn squared_speed(speed: TenthsOfKmh) -> F32 { F32(F64(speed * speed) / 100.0) }
+pub fn squared_speed(speed: TenthsOfKmh) -> F32 {
+  claim 0.009 <= result <= 1e6
+
+  F32(F64(speed * speed) / 100.0)
+}
 
 // A run that stopped at the platform. Its time is rounded up, so a late one never looks punctual.
 // Its energy is net of regeneration, and can be negative on a line that descends.

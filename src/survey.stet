@@ -12,10 +12,13 @@ pub data Survey {
   rough: Outlook,  // covers every speed that's sure to arrive
 }
 
+pub spec fn Survey.is_of(self, course: Course) -> Bool { @points.are_on(course.steps) }
+
 // The positions are in order. `scouts` is how many would span every speed, and only affects how
 // long a search takes.
 pub fn Survey.new(course: Course, take positions: List<Position>, scouts: Int) -> Survey {
   require scouts > 0
+  claim result.is_of(course)
 
   points = Points(course, positions)
   reaches = reach.at_stops(course, points.stops)

@@ -57,9 +57,15 @@ type Search {
   effort: Effort,
   cruise_count: Int,
 }
+  claim @fastest.is_of(@course) and @points.are_on(@course.steps)
 
 // Up to a lane's width of cruising speeds, and their trains at the first coasting point.
 data Batch { cruises: List<TenthsOfKmh>, trains: Lanes }
+
+spec fn Search.is_set_off(self, batch: Batch) -> Bool {
+  batch.trains.are_for(batch.cruises)
+    and batch.trains.have_cruised(@course, @points.stops.first() else 0)
+}
 
 // Tries each of the cruising speeds with each of the survey's points.
 pub fn search(
@@ -70,6 +76,8 @@ pub fn search(
   question: Question,
   chosen_effort: Effort? = none,
 ) -> Found {
+  proved require fastest.is_of(course) and survey.is_of(course)
+
   effort = chosen_effort else if question.deadlines is none { whole_trade } else { few_deadlines }
   shared = Search {
     course,
@@ -95,6 +103,8 @@ pub fn search(
 }
 
 fn Search.set_off(self, cruises: [TenthsOfKmh]) -> Batch {
+  claim @is_set_off(result) and result.cruises == cruises
+
   var trains = Lanes.at_rest(cruises)
   trains.cruise(@course, @fastest.strides, 0, @points.stops.first() else 0)
   Batch { cruises, trains }
@@ -102,9 +112,13 @@ fn Search.set_off(self, cruises: [TenthsOfKmh]) -> Batch {
 
 // Looks at a sample of the grid, and returns the trade-off of its most promising plans.
 fn Search.pilot(self, batches: [Batch], outlook: Outlook) -> List<Run> {
+  proved require every batch in batches { @is_set_off(batch) }
+
   every_nth = max((batches.size * lanes.width).ceil_div(@effort.pilot_cruises), 1)
   var sample = List<Batch>()
   for at in 0..batches.sum(batch => batch.cruises.size) by every_nth {
+    invariant every batch in sample { @is_set_off(batch) }
+
     (source, lane) = (batches[at / lanes.width], at % lanes.width)
     if at / every_nth % lanes.width == 0 {
       sample.push(Batch { cruises: [], trains: source.trains })
@@ -120,11 +134,16 @@ fn Search.pilot(self, batches: [Batch], outlook: Outlook) -> List<Run> {
 }
 
 fn Search.guess_from(self, batch: Batch, outlook: Outlook) -> List<Guess> {
+  proved require @is_set_off(batch)
+
   every_nth = @points.stops.size.ceil_div(pilot_points)
   var guesses = Shortlist(@course, @question, outlook)
   var trains = copy batch.trains
   var at = @points.stops.first() else 0
   for point, stop in @points.stops {
+    invariant trains.are_for(batch.cruises) and trains.have_cruised(@course, at)
+    invariant every later in point..@points.stops.size { at <= @points.stops[later] }
+
     if (@points.stops.size - 1 - point) % every_nth != 0 { continue }
     trains.cruise(@course, @fastest.strides, at, stop)
     at = stop
@@ -139,8 +158,13 @@ fn Search.guess_from(self, batch: Batch, outlook: Outlook) -> List<Guess> {
 }
 
 fn Search.sift(self, batch: Batch, outlook: Outlook, bar: Bar) -> Sifted {
+  proved require @is_set_off(batch)
+
   var sifted = Sifted {}, trains = copy batch.trains, at = @points.stops.first() else 0
   for point, stop in @points.stops {
+    invariant trains.are_for(batch.cruises) and trains.have_cruised(@course, at)
+    invariant every later in point..@points.stops.size { at <= @points.stops[later] }
+
     trains.cruise(@course, @fastest.strides, at, stop)
     at = stop
     sifted.add(trains, batch.cruises, point, @reaches[point], outlook.at(point), bar)
