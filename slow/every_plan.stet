@@ -73,16 +73,23 @@ fn all_forks(
   cruises: [TenthsOfKmh],
 ) -> List<Fork> {
   proved require fastest.is_of(course) and points.are_on(course.steps)
+  claim forks.are_real(result, course, points)
 
   var found = List<Fork>(), trains = Lanes.at_rest(cruises), at: Size = 0
   for point, stop in points.stops {
-    invariant trains.have_cruised(course, at)
+    invariant forks.are_real(found, course, points)
+    invariant trains.are_for(cruises) and trains.have_cruised(course, at)
     invariant every later in point..points.stops.size { at <= points.stops[later] }
 
     trains.cruise(course, fastest.strides, at, stop)
     at = stop
     for lane, cruise in cruises {
-      if not trains.has_stalled(lane) { found.push(Fork.of(point, cruise, trains.progress(lane))) }
+      invariant forks.are_real(found, course, points)
+
+      if trains.has_stalled(lane) { continue }
+      fork = Fork.of(point, cruise, trains.progress(lane))
+      proof fork.is_real_from(course, points, trains, cruises, point, lane)
+      found.push(fork)
     }
   }
 

@@ -4,15 +4,12 @@ import parallel
 import ./course { Course, Step }
 import ./lanes { Lanes }
 import ./line { Position }
-import ./motion { Progress }
-import ./runs { Plan, Run }
+import ./lists
+import ./motion { Progress, is_real, is_stop }
+import ./runs { Plan, Run, TenthsOfKmh }
 
 // The grid's coasting points, and for each, the first step that has no power.
 pub data Points { positions: List<Position>, stops: List<Size> }
-
-spec fn is_stop(steps: [Step], at_m: Int, stop: Int) -> Bool {
-  0 <= stop <= steps.size and every i, step in steps { (i < stop) == (step.from_m < at_m) }
-}
 
 pub spec fn Points.are_on(self, steps: [Step]) -> Bool {
   @stops.size == @positions.size
@@ -48,31 +45,192 @@ pub fn Fork.of(point: Int, cruise: Int, progress: Progress) -> Fork {
   Fork { point: u16(point), cruise: u16(cruise), squared, seconds, drawn }
 }
 
+pub fn Fork.progress(self) -> Progress {
+  Progress { squared: @squared, seconds: @seconds, drawn: @drawn }
+}
+
+// This is really its plan's train at that point.
+pub spec fn Fork.is_real(self, course: Course, points: Points) -> Bool {
+  opaque
+  1 <= @cruise <= 10_000
+    and points.stops.get(@point) is some(stop)
+    and identical(motion.cruised(course, runs.squared_speed(@cruise), stop), some(@progress()))
+}
+
+pub spec fn are_real(forks: [Fork], course: Course, points: Points) -> Bool {
+  every fork in forks { fork.is_real(course, points) }
+}
+
+// This is the plan that forks from a lane at this point.
+pub spec fn Fork.is_from(
+  self,
+  trains: Lanes,
+  cruises: [TenthsOfKmh],
+  point: Int,
+  lane: Int,
+) -> Bool {
+  0 <= lane < cruises.size
+    and @point == point
+    and @cruise == cruises[lane]
+    and identical(trains.train(lane), some(@progress()))
+}
+
+pub proof fn Fork.is_real_from(
+  self,
+  course: Course,
+  points: Points,
+  trains: Lanes,
+  cruises: [TenthsOfKmh],
+  point: Int,
+  lane: Int,
+) {
+  require @is_from(trains, cruises, point, lane) and trains.are_for(cruises)
+  require points.stops.get(point) is some(stop) and trains.have_cruised(course, stop)
+  claim @is_real(course, points)
+}
+
+// The run of the plan that has this cruising speed and coasts from this point, if it arrives.
+pub spec fn Points.outcome(self, course: Course, point: Int, cruise: Int) -> Run? {
+  opaque
+
+  claim if result is some(run) {
+    is_real(course, run)
+      and run.plan.cruise == cruise
+      and @positions.get(point) == run.plan.coast_from_m
+  }
+
+  coast_from_m = @positions.get(point) else return none
+  if 1 <= cruise <= 10_000 { motion.outcome(course, Plan { cruise, coast_from_m }) } else { none }
+}
+
+pub spec fn Fork.outcome(self, course: Course, points: Points) -> Run? {
+  points.outcome(course, @point, @cruise)
+}
+
+// A plan's run is that of its train, cruised up to its point and rolled from there.
+pub proof fn Points.forks_there(self, course: Course, point: Int, cruise: TenthsOfKmh) {
+  require @are_on(course.steps) and 0 <= point < @stops.size
+
+  (plan, stop) = (Plan { cruise, coast_from_m: @positions[point] }, @stops[point])
+  at_stop = motion.cruised(course, runs.squared_speed(cruise), stop)
+  claim match motion.rolled(course, at_stop, stop, course.steps.size) {
+    some(end) =>
+      @outcome(course, point, cruise) == runs.billed(course, plan, end.seconds, end.drawn)
+    none => @outcome(course, point, cruise) is none
+  }
+
+  motion.cruises_and_rolls(course, plan, stop, course.steps.size)
+  unfold @outcome(course, point, cruise)
+  unfold motion.outcome(course, plan)
+}
+
+// These are the runs of those forks that arrive.
+pub spec fn are_runs_of(arrived: [Run], course: Course, points: Points, forks: [Fork]) -> Bool {
+  (every run in arrived {
+    any fork in forks { fork.outcome(course, points) == run }
+  })
+    and every fork in forks {
+      if fork.outcome(course, points) is some(run) { arrived.has(run) }
+    }
+}
+
 // Coasts from each fork, and returns the runs that stop at the platform. The forks are in the order
 // of their points.
 pub fn finish(course: Course, points: Points, forks: [Fork]) -> List<Run> {
-  parallel
-    .map(forks.chunks(lanes.width).list(), few => finish_together(course, points, few))
-    .flatten()
+  proved require points.are_on(course.steps) and are_real(forks, course, points)
+  claim are_runs_of(result, course, points, forks)
+
+  blocks = lists.cut(forks, lanes.width)
+  arrived = parallel.map(blocks, few => finish_together(course, points, few))
+  prove every k, few in blocks { are_runs_of(arrived[k], course, points, few) }
+  arrived.flatten()
 }
 
 // Each fork joins the lanes when they come to its point.
 fn finish_together(course: Course, points: Points, forks: [Fork]) -> List<Run> {
+  require forks.size <= lanes.width
+  proved require points.are_on(course.steps) and are_real(forks, course, points)
+  claim are_runs_of(result, course, points, forks)
+
   var trains = Lanes.empty(), at = points.stops[forks[0].point]
   for lane, fork in forks {
+    invariant are_rolling(trains, course, points, forks[..lane], at)
+
     stop = points.stops[fork.point]
+    spec before = trains
     if at != stop { trains.coast(course, at, stop) }
-    trains.place(lane, Progress { squared: fork.squared, seconds: fork.seconds, drawn: fork.drawn })
+    proof if at != stop {
+      keep_rolling(before, trains, course, points, forks[..lane], at, stop)
+    }
+
+    trains.place(lane, fork.progress())
     at = stop
   }
 
+  spec last_joined = trains
   trains.coast(course, at, course.steps.size)
+  proof keep_rolling(last_joined, trains, course, points, forks, at, course.steps.size)
+
   var arrived = List<Run>()
   for lane, fork in forks {
+    invariant are_runs_of(arrived, course, points, forks[..lane])
+
+    proof lane_has_outcome(trains, course, points, forks, lane)
     if trains.has_stalled(lane) { continue }
     plan = Plan { cruise: fork.cruise, coast_from_m: points.positions[fork.point] }
     arrived.push(runs.finished(course, plan, trains.seconds[lane], trains.drawn[lane]))
   }
 
   arrived
+}
+
+// Each fork's lane has its train, rolled on to step `at`.
+spec fn are_rolling(trains: Lanes, course: Course, points: Points, forks: [Fork], at: Int) -> Bool {
+  forks.size <= lanes.width and every lane, fork in forks {
+    points.stops.get(fork.point) is some(stop)
+      and stop <= at
+      and identical(trains.train(lane), motion.rolled(course, fork.progress(), stop, at))
+  }
+}
+
+proof fn keep_rolling(
+  before: Lanes,
+  after: Lanes,
+  course: Course,
+  points: Points,
+  forks: [Fork],
+  from: Int,
+  to: Int,
+) {
+  require from <= to and are_rolling(before, course, points, forks, from)
+  require after.have_rolled(before, course, from, to)
+  claim are_rolling(after, course, points, forks, to)
+
+  prove every lane, fork in forks {
+    identical(
+      after.train(lane),
+      motion.rolled(course, fork.progress(), points.stops[fork.point], to),
+    )
+  } by {
+    prove identical(after.train(lane), motion.rolled(course, before.train(lane), from, to))
+    motion.rolls_on(course, fork.progress(), points.stops[fork.point], from, to)
+  }
+}
+
+proof fn lane_has_outcome(trains: Lanes, course: Course, points: Points, forks: [Fork], lane: Int) {
+  require points.are_on(course.steps)
+    and are_rolling(trains, course, points, forks, course.steps.size)
+  require 0 <= lane < forks.size and forks[lane].is_real(course, points)
+
+  fork = forks[lane]
+  claim 1 <= fork.cruise <= 10_000 and match trains.train(lane) {
+    some(end) => {
+      plan = Plan { cruise: fork.cruise, coast_from_m: points.positions[fork.point] }
+      fork.outcome(course, points) == runs.billed(course, plan, end.seconds, end.drawn)
+    }
+    none => fork.outcome(course, points) is none
+  }
+
+  unfold fork.is_real(course, points)
+  points.forks_there(course, fork.point, fork.cruise)
 }

@@ -49,6 +49,13 @@ spec fn Lanes.lane_has_cruised(self, k: Int, course: Course, count: Int) -> Bool
     and identical(@train(k), motion.cruised(course, @cruise_squared[k], count))
 }
 
+pub spec fn Lanes.have_rolled(self, start: Lanes, course: Course, from: Int, to: Int) -> Bool {
+  opaque
+  every k in 0..width {
+    identical(@train(k), motion.rolled(course, start.train(k), from, to))
+  }
+}
+
 // The first lanes have these cruising speeds.
 pub spec fn Lanes.are_for(self, cruises: [TenthsOfKmh]) -> Bool {
   cruises.size <= width
@@ -89,6 +96,10 @@ pub fn Lanes.progress(self, lane: Int) -> Progress {
 
 // Puts a moving train in a lane, in place of whatever was there.
 pub fn Lanes.place(edit self, lane: Int, progress: Progress) {
+  claim every k in 0..width {
+    identical(@train(k), if k == lane { some(progress) } else { (old self).train(k) })
+  }
+
   @squared[lane] = progress.squared
   @slowest[lane] = stall_squared
   @seconds[lane] = progress.seconds
@@ -201,6 +212,8 @@ pub simd fn Lanes.cruise_pushed(edit self, course: Course, from: Size, to: Size,
 
 // Takes steps `from..to` with the power off.
 pub simd fn Lanes.coast(edit self, course: Course, from: Size, to: Size) {
+  claim from <= to and @have_rolled(old self, course, from, to)
+
   simd512.enable()
   @roll(course, from, to, none)
 }
@@ -212,18 +225,43 @@ pub simd fn Lanes.glide(edit self, course: Course, from: Size, to: Size, allowan
 }
 
 inline fn Lanes.roll(edit self, course: Course, from: Size, to: Size, pushes: Row?) {
+  require from <= to <= course.steps.size
+  claim if pushes is none { @have_rolled(old self, course, from, to) }
+
   var squared = in_registers(@squared), slowest = in_registers(@slowest)
   var seconds = in_registers(@seconds), drawn = in_registers(@drawn)
-  var speed = square_roots(squared)
-  for stretch in course.steps[from..to].chunks(steps_between_stall_checks) {
-    if masks.bitmask_x32(k => slowest[k] >= stall_squared) == 0 { break }
-    for step in stretch {
+  var speed = square_roots(squared), first = from
+  while first < to and masks.bitmask_x32(k => slowest[k] >= stall_squared) != 0 {
+    invariant from <= first <= to and are_roots(speed, squared)
+    invariant if pushes is none {
+      Lanes { ..self, squared, slowest, seconds, drawn }.have_rolled(self, course, from, first)
+    }
+
+    end = Size(min(first + steps_between_stall_checks, to))
+    for at in first..end {
+      invariant are_roots(speed, squared)
+      invariant if pushes is none {
+        Lanes { ..self, squared, slowest, seconds, drawn }.have_rolled(self, course, from, at)
+      }
+
+      spec before = Lanes { ..self, squared, slowest, seconds, drawn }
+      step = course.steps[at]
       rates = course.rates(step)
       coasted = coasted_through(step, rates, squared, speed, pushes)
       cost = end_step(step, rates, course.refund, coasted, coasted, edit squared, edit speed)
       note_slowest(edit slowest, coasted)
       cost.add_to(edit seconds, edit drawn)
+      spec after = Lanes { ..self, squared, slowest, seconds, drawn }
+      proof if pushes is none {
+        rolls_a_step(course, self, from, at, before, coasted, cost, after)
+      }
     }
+
+    first = end
+  }
+
+  proof if pushes is none and first < to {
+    stay_stalled(course, self, from, first, to, Lanes { ..self, squared, slowest, seconds, drawn })
   }
 
   (@squared, @slowest, @seconds, @drawn) = (squared, slowest, seconds, drawn)

@@ -85,6 +85,7 @@ pub spec fn cruised(course: Course, cruise: F32, count: Int) -> Progress? {
 // A train that has taken steps `from..to` with its power off.
 pub spec fn rolled(course: Course, train: Progress?, from: Int, to: Int) -> Progress? {
   decreases to - from
+  claim if train is none { result is none }
 
   if to <= from { return train }
   step = course.steps.get(to - 1) else return none
@@ -100,6 +101,10 @@ pub spec fn outcome(course: Course, plan: Plan) -> Run? {
 
 // This is what its plan really takes and costs.
 pub spec fn is_real(course: Course, run: Run) -> Bool { outcome(course, run.plan) == run }
+
+pub spec fn are_real(course: Course, found: [Run]) -> Bool {
+  every run in found { is_real(course, run) }
+}
 
 // A train can have this squared speed after `count` steps.
 pub spec fn is_possible(course: Course, count: Int, squared: F32) -> Bool {
@@ -145,6 +150,32 @@ pub proof fn cruising_is_possible(course: Course, cruise: F32, count: Int) {
   if count > 0 {
     stays_possible(course, count - 1, cruise, cruised(course, cruise, count - 1))
   }
+}
+
+pub proof fn rolls_on(course: Course, train: Progress?, from: Int, at: Int, to: Int) {
+  require from <= at <= to
+  decreases to - at
+  claim identical(
+    rolled(course, train, from, to),
+    rolled(course, rolled(course, train, from, at), at, to),
+  )
+
+  if at < to { rolls_on(course, train, from, at, to - 1) }
+}
+
+// `stop` is the first step that starts at or after `at_m`.
+pub spec fn is_stop(steps: [Step], at_m: Int, stop: Int) -> Bool {
+  0 <= stop <= steps.size and every i, step in steps { (i < stop) == (step.from_m < at_m) }
+}
+
+pub proof fn cruises_and_rolls(course: Course, plan: Plan, stop: Int, count: Int) {
+  require is_stop(course.steps, plan.coast_from_m, stop) and 0 <= count <= course.steps.size
+  decreases count
+
+  at_stop = cruised(course, runs.squared_speed(plan.cruise), min(stop, count))
+  claim identical(followed(course, plan, count), rolled(course, at_stop, stop, count))
+
+  if count > 0 { cruises_and_rolls(course, plan, stop, count - 1) }
 }
 
 pub proof fn like_steps_are_alike(course: Course, a: Step, b: Step, cruise: F32, from: F32) {

@@ -4,6 +4,7 @@ import ./course { Course, stall_squared }
 import ./flat_out { FlatOut }
 import ./focus
 import ./line { Position }
+import ./motion
 import ./plain { Journey }
 import ./question { Question }
 import ./runs { Run, TenthsOfKmh }
@@ -44,6 +45,12 @@ pub fn survey_for(course: Course, request: Request) -> Survey {
 pub fn study(course: Course, fastest: FlatOut, survey: Survey, request: Request) -> Study {
   proved require fastest.is_of(course) and survey.is_of(course)
   claim if request.timetable is some(seconds) { result.timetable == seconds }
+
+  // Each row has the time and the energy that the plain version gives its plan, and is safe.
+  claim every row in result.trade_off {
+    motion.is_real(course, row) and motion.is_driven_safely(course, row.plan)
+  }
+
   claim match result.best {
     some(best) => result.trade_off.has(best)
       and best.seconds <= result.timetable
@@ -63,6 +70,10 @@ pub fn study(course: Course, fastest: FlatOut, survey: Survey, request: Request)
   }
 
   trade_off = question.answer(found.trade_off)
+  prove every row in trade_off { motion.is_driven_safely(course, row.plan) } by {
+    motion.real_runs_are_safe(course, row)
+  }
+
   quickest = trade_off.first() else panic("the grid has the flat-out plan, which arrives")
   timetable = request.timetable_for(quickest.seconds)
   best = choice.cheapest_within(trade_off, timetable)

@@ -34,6 +34,8 @@ pub fn Question.best_effort(quickest: Int, timetable: Int) -> Question {
 
 // Returns the runs that are asked for, from a trade-off that has them all.
 pub fn Question.answer(self, trade_off: [Run]) -> List<Run> {
+  claim every row in result { trade_off.has(row) }
+
   deadlines = @deadlines else return copy trade_off
   var rows = deadlines.filter_map(deadline => choice.cheapest_within(trade_off, deadline))
   rows.dedup()

@@ -2,6 +2,7 @@
 // guess only makes the search slower.
 import ./course { Course }
 import ./forks { Fork }
+import ./lists { holds }
 import ./outlook { Finder, Outlook }
 import ./question { Question }
 import ./runs
@@ -18,7 +19,7 @@ pub type Shortlist {
   course: read Course,
   question: read Question,
   finder: Finder,
-  guesses: List<Guess> = [],
+  pub readonly guesses: List<Guess> = [],
   // The guess for each place, modulo this size, that was last looked at.
   recent: [u32; 512] = [0; 512],
 }
@@ -28,6 +29,8 @@ pub fn Shortlist.new(course: Course, question: Question, outlook: Outlook) -> Sh
 }
 
 pub fn Shortlist.consider(edit self, fork: Fork) {
+  claim every guess in @guesses { identical(guess.fork, fork) or holds(old @guesses, guess) }
+
   faster = @finder.find(fork.point, fork.squared) else return
   var seconds = fork.seconds + F64(faster.seconds), drawn = fork.drawn + F64(faster.drawn)
   var spread: F32 = 0.0
@@ -55,6 +58,8 @@ inline fn Shortlist.deadline_for(self, seconds: F64) -> Int? {
 }
 
 inline fn Shortlist.offer(edit self, guess: Guess) {
+  claim every kept in @guesses { identical(kept, guess) or holds(old @guesses, kept) }
+
   edit index = @recent[guess.place.floor_mod(512)]
   if index < @guesses.size and @guesses[index].place == guess.place {
     if guess.joules < @guesses[index].joules { @guesses[index] = guess }
@@ -68,9 +73,15 @@ pub fn Shortlist.finish(take self) -> List<Guess> { take @guesses }
 
 // Returns the guesses that look cheaper than all the quicker ones, in the order of their points.
 pub fn best_of(take guesses: List<Guess>) -> List<Fork> {
+  claim every fork in result {
+    any guess in guesses { identical(guess.fork, fork) }
+  }
+
   guesses.sort_by_int(guess => guess.place)
   var kept = List<Guess>()
   for guess in guesses {
+    invariant every each in kept { holds(guesses, each) }
+
     if kept.last() is some(last) {
       if guess.joules >= last.joules { continue }
       if guess.place == last.place { _ = kept.pop() }

@@ -7,7 +7,8 @@ import ./bar { Bar, unbounded }
 import ./course { stall_squared }
 import ./forks { Fork }
 import ./lanes { Lanes, width }
-import ./outlook { Tail }
+import ./lists { holds }
+import ./outlook { Finder, Outlook, Tail }
 import ./reach { Reach }
 import ./runs { TenthsOfKmh }
 
@@ -15,6 +16,23 @@ pub data Sifted {
   sure_to_arrive: Int = 0,
   hopeful: List<Fork> = [],   // sure to arrive, and not yet beaten
   doubtful: List<Fork> = [],  // too close to stalling to tell
+}
+
+// No fork is lost, and each new one is that of a moving lane.
+pub spec fn only_adds(
+  forks: [Fork],
+  before: [Fork],
+  trains: Lanes,
+  cruises: [TenthsOfKmh],
+  point: Int,
+) -> Bool {
+  before.size <= forks.size and every i, fork in forks {
+    if i < before.size {
+      identical(fork, before[i])
+    } else {
+      any lane in 0..width { fork.is_from(trains, cruises, point, lane) }
+    }
+  }
 }
 
 // Sorts the plans that fork from `trains` at one point, which has this reach and these tails.
@@ -27,6 +45,9 @@ pub simd fn Sifted.add(
   tails: [Tail],
   bar: Bar,
 ) {
+  claim only_adds(@hopeful, old @hopeful, trains, cruises, point)
+  claim only_adds(@doubtful, old @doubtful, trains, cruises, point)
+
   simd512.enable()
   simd.enable_gathers()
   in_use = u32((1 << cruises.size) - 1)
@@ -69,10 +90,44 @@ fn push_forks(
   cruises: [TenthsOfKmh],
   point: Int,
 ) {
+  proved require every k in 0..width {
+    if has_bit(mask, k) { trains.slowest[k] >= stall_squared }
+  }
+
+  claim only_adds(forks, old forks, trains, cruises, point)
+  claim every k in 0..width {
+    if has_bit(mask, k) {
+      any fork in forks { fork.is_from(trains, cruises, point, k) }
+    }
+  }
+
   var left = u64(mask)
   while left != 0 {
+    invariant only_adds(forks, old forks, trains, cruises, point)
+    invariant every k in 0..width {
+      if has_bit(left, k) {
+        has_bit(mask, k)
+      } else if has_bit(mask, k) {
+        any fork in forks { fork.is_from(trains, cruises, point, k) }
+      }
+    }
+
     lane = masks.first_set_bit(left)
     forks.push(Fork.of(point, cruises[lane], trains.progress(lane)))
     left = masks.clear_first_set_bit(left)
   }
+}
+
+pub spec fn Sifted.is_part_of(self, whole: Sifted) -> Bool {
+  identical(@doubtful, whole.doubtful) and every fork in @hopeful { holds(whole.hopeful, fork) }
+}
+
+pub fn Sifted.drop_beaten(edit self, outlook: Outlook, bar: Bar) {
+  claim @is_part_of(old self)
+
+  var finder = Finder(outlook)
+  @hopeful.retain(fork => {
+    tail = finder.find(fork.point, fork.squared) else panic("the bands cover every fork")
+    bar.may_be_met(F32(fork.seconds), F32(fork.drawn), tail.seconds, tail.drawn)
+  })
 }

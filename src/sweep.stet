@@ -11,6 +11,8 @@ import ./flat_out { FlatOut }
 import ./forks { Fork, Points }
 import ./lanes { Lanes }
 import ./line { Position }
+import ./lists
+import ./motion
 import ./outlook { Band, Finder, Outlook }
 import ./question { Question }
 import ./reach { Reach }
@@ -77,6 +79,7 @@ pub fn search(
   chosen_effort: Effort? = none,
 ) -> Found {
   proved require fastest.is_of(course) and survey.is_of(course)
+  claim motion.are_real(course, result.trade_off)
 
   effort = chosen_effort else if question.deadlines is none { whole_trade } else { few_deadlines }
   shared = Search {
@@ -89,14 +92,12 @@ pub fn search(
     cruise_count: cruises.size,
   }
 
-  batches = parallel.map(cruises.chunks(lanes.width).list(), few => shared.set_off(few))
+  batches = parallel.map(lists.cut(cruises, lanes.width), few => shared.set_off(few))
   outlook = survey.rough
   known = shared.pilot(batches, outlook)
   bar = Bar(course, question, known)
-  groups = batches.chunks(effort.batches_per_group).list()
-  var parts = parallel.map(groups, group => {
-    shared.settle(parallel.map(group, batch => shared.sift(batch, outlook, bar)), known)
-  })
+  groups = lists.cut(batches, effort.batches_per_group)
+  var parts = parallel.map(groups, group => shared.test_group(group, outlook, bar, known))
 
   parts.push(Found { arrived: 0, trade_off: known })
   join(parts)
@@ -113,6 +114,7 @@ fn Search.set_off(self, cruises: [TenthsOfKmh]) -> Batch {
 // Looks at a sample of the grid, and returns the trade-off of its most promising plans.
 fn Search.pilot(self, batches: [Batch], outlook: Outlook) -> List<Run> {
   proved require every batch in batches { @is_set_off(batch) }
+  claim motion.are_real(@course, result)
 
   every_nth = max((batches.size * lanes.width).ceil_div(@effort.pilot_cruises), 1)
   var sample = List<Batch>()
@@ -130,11 +132,23 @@ fn Search.pilot(self, batches: [Batch], outlook: Outlook) -> List<Run> {
   }
 
   shortlists = parallel.map(sample, batch => @guess_from(batch, outlook))
-  trade_off(forks.finish(@course, @points, shortlist.best_of(shortlists.flatten())))
+  trade_off(@drive_best(shortlists))
+}
+
+spec fn Search.are_real_guesses(self, guesses: [Guess]) -> Bool {
+  every guess in guesses { guess.fork.is_real(@course, @points) }
+}
+
+fn Search.drive_best(self, shortlists: [List<Guess>]) -> List<Run> {
+  proved require every guesses in shortlists { @are_real_guesses(guesses) }
+  claim motion.are_real(@course, result)
+
+  forks.finish(@course, @points, shortlist.best_of(shortlists.flatten()))
 }
 
 fn Search.guess_from(self, batch: Batch, outlook: Outlook) -> List<Guess> {
   proved require @is_set_off(batch)
+  claim @are_real_guesses(result)
 
   every_nth = @points.stops.size.ceil_div(pilot_points)
   var guesses = Shortlist(@course, @question, outlook)
@@ -143,13 +157,17 @@ fn Search.guess_from(self, batch: Batch, outlook: Outlook) -> List<Guess> {
   for point, stop in @points.stops {
     invariant trains.are_for(batch.cruises) and trains.have_cruised(@course, at)
     invariant every later in point..@points.stops.size { at <= @points.stops[later] }
+    invariant @are_real_guesses(guesses.guesses)
 
     if (@points.stops.size - 1 - point) % every_nth != 0 { continue }
     trains.cruise(@course, @fastest.strides, at, stop)
     at = stop
     for lane, cruise in batch.cruises {
+      invariant @are_real_guesses(guesses.guesses)
+
       if trains.has_stalled(lane) { continue }
       fork = Fork.of(point, cruise, trains.progress(lane))
+      proof fork.is_real_from(@course, @points, trains, batch.cruises, point, lane)
       guesses.consider(fork)
     }
   }
@@ -157,17 +175,56 @@ fn Search.guess_from(self, batch: Batch, outlook: Outlook) -> List<Guess> {
   guesses.finish()
 }
 
+fn Search.test_group(self, group: [Batch], outlook: Outlook, bar: Bar, known: [Run]) -> Found {
+  proved require every batch in group { @is_set_off(batch) }
+  proved require motion.are_real(@course, known)
+  claim motion.are_real(@course, result.trade_off)
+
+  @settle(parallel.map(group, batch => @sift(batch, outlook, bar)), known)
+}
+
+spec fn Search.has_real_forks(self, part: Sifted) -> Bool {
+  forks.are_real(part.hopeful, @course, @points) and forks.are_real(part.doubtful, @course, @points)
+}
+
+proof fn Search.stay_real(
+  self,
+  now: [Fork],
+  before: [Fork],
+  trains: Lanes,
+  cruises: [TenthsOfKmh],
+  point: Int,
+) {
+  require sieve.only_adds(now, before, trains, cruises, point) and trains.are_for(cruises)
+  require @points.stops.get(point) is some(stop) and trains.have_cruised(@course, stop)
+  require forks.are_real(before, @course, @points)
+  claim forks.are_real(now, @course, @points)
+
+  prove every fork in now {
+    every lane in 0..lanes.width {
+      if fork.is_from(trains, cruises, point, lane) { fork.is_real(@course, @points) }
+    }
+  } by {
+    fork.is_real_from(@course, @points, trains, cruises, point, lane)
+  }
+}
+
 fn Search.sift(self, batch: Batch, outlook: Outlook, bar: Bar) -> Sifted {
   proved require @is_set_off(batch)
+  claim @has_real_forks(result)
 
   var sifted = Sifted {}, trains = copy batch.trains, at = @points.stops.first() else 0
   for point, stop in @points.stops {
     invariant trains.are_for(batch.cruises) and trains.have_cruised(@course, at)
     invariant every later in point..@points.stops.size { at <= @points.stops[later] }
+    invariant @has_real_forks(sifted)
 
     trains.cruise(@course, @fastest.strides, at, stop)
     at = stop
+    spec before = sifted
     sifted.add(trains, batch.cruises, point, @reaches[point], outlook.at(point), bar)
+    proof @stay_real(sifted.hopeful, before.hopeful, trains, batch.cruises, point)
+    proof @stay_real(sifted.doubtful, before.doubtful, trains, batch.cruises, point)
   }
 
   sifted
@@ -175,6 +232,9 @@ fn Search.sift(self, batch: Batch, outlook: Outlook, bar: Bar) -> Sifted {
 
 // Narrows the hopeful plans down, and drives those that are left.
 fn Search.settle(self, take parts: List<Sifted>, known: [Run]) -> Found {
+  proved require motion.are_real(@course, known) and every part in parts { @has_real_forks(part) }
+  claim motion.are_real(@course, result.trade_off)
+
   var driven = copy known
   if parts.sum(part => part.hopeful.size) > @effort.enough_to_narrow_twice {
     @narrow(edit parts, edit driven, first_narrowing_scouts)
@@ -188,6 +248,8 @@ fn Search.settle(self, take parts: List<Sifted>, known: [Run]) -> Found {
 
   var left = List<Fork>(), arrived = 0
   for part in take parts {
+    invariant forks.are_real(left, @course, @points)
+
     left.extend(part.hopeful)
     left.extend(part.doubtful)
     arrived += part.sure_to_arrive - part.hopeful.size
@@ -201,19 +263,30 @@ fn Search.settle(self, take parts: List<Sifted>, known: [Run]) -> Found {
 // Sends a closer fan of scouts through just the hopeful plans, raises the bar with the most
 // promising, and drops those that miss it. `scouts` is how many would span every speed.
 fn Search.narrow(self, edit parts: [Sifted], edit driven: List<Run>, scouts: Int) {
+  proved require motion.are_real(@course, driven) and every part in parts { @has_real_forks(part) }
+  claim motion.are_real(@course, driven) and every part in parts { @has_real_forks(part) }
+
   // Noting many more scouts than plans at each point would cost more than it saves.
   gap = @fastest.peak_squared / F32(min(scouts, max_scouts_per_cruise * @cruise_count))
   outlook = Outlook(@course, @points, @bands_around(parts), gap)
   drop_beaten(edit parts, outlook, Bar(@course, @question, driven))
-  shortlists = parallel.map(parts, part => {
-    var guesses = Shortlist(@course, @question, outlook)
-    for fork in part.hopeful { guesses.consider(fork) }
-    guesses.finish()
-  })
-
-  driven =
-    trade_off(driven + forks.finish(@course, @points, shortlist.best_of(shortlists.flatten())))
+  shortlists = parallel.map(parts, part => @guess_among(part.hopeful, outlook))
+  driven = trade_off(driven + @drive_best(shortlists))
   drop_beaten(edit parts, outlook, Bar(@course, @question, driven))
+}
+
+fn Search.guess_among(self, hopeful: [Fork], outlook: Outlook) -> List<Guess> {
+  proved require forks.are_real(hopeful, @course, @points)
+  claim @are_real_guesses(result)
+
+  var guesses = Shortlist(@course, @question, outlook)
+  for fork in hopeful {
+    invariant @are_real_guesses(guesses.guesses)
+
+    guesses.consider(fork)
+  }
+
+  guesses.finish()
 }
 
 fn Search.bands_around(self, parts: [Sifted]) -> List<Band> {
@@ -231,16 +304,16 @@ fn Search.bands_around(self, parts: [Sifted]) -> List<Band> {
 }
 
 fn drop_beaten(edit parts: [Sifted], outlook: Outlook, bar: Bar) {
-  parts.parallel_each((_, edit part) => {
-    var finder = Finder(outlook)
-    part.hopeful.retain(fork => {
-      tail = finder.find(fork.point, fork.squared) else panic("the bands cover every fork")
-      bar.may_be_met(F32(fork.seconds), F32(fork.drawn), tail.seconds, tail.drawn)
-    })
-  })
+  claim every i, part in parts { part.is_part_of((old parts)[i]) }
+
+  parts.parallel_each((_, edit part) => part.drop_beaten(outlook, bar))
 }
 
 pub fn join(parts: [Found]) -> Found {
+  claim every run in result.trade_off {
+    any part in parts { part.trade_off.has(run) }
+  }
+
   Found {
     arrived: parts.sum(part => part.arrived),
     trade_off: trade_off(parts.flat_map(part => part.trade_off)),
@@ -249,6 +322,8 @@ pub fn join(parts: [Found]) -> Found {
 
 // Of plans that cost the same, it keeps the one that coasts first, and then the faster.
 fn trade_off(take found: List<Run>) -> List<Run> {
+  claim every run in result { found.has(run) }
+
   found.sort_by(run => (run.plan.coast_from_m, -run.plan.cruise))
   choice.trade_off(found)
 }

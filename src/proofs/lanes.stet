@@ -192,7 +192,8 @@ proof fn lane_takes_a_step(
 ) {
   require 0 <= k < width and is_step(course, step, before, coasted, wanted, cost, after)
   require if before.slowest[k] >= stall_squared {
-    wanted[k] == motion.unbraked(step, course.rates(step), cruise, before.squared[k])
+    unbraked = motion.unbraked(step, course.rates(step), cruise, before.squared[k])
+    wanted[k] == unbraked or identical(wanted[k], unbraked)
   }
 
   taken = Stride { squared: after.squared[k], seconds: cost.seconds[k], drawn: cost.drawn[k] }
@@ -342,5 +343,48 @@ proof fn stays_steady(
         before.squared[k],
       )
     }
+  }
+}
+
+proof fn rolls_a_step(
+  course: Course,
+  start: Lanes,
+  from: Int,
+  at: Int,
+  before: Lanes,
+  coasted: Row,
+  cost: Cost,
+  after: Lanes,
+) {
+  require 0 <= from <= at < course.steps.size and before.have_rolled(start, course, from, at)
+
+  step = course.steps[at]
+
+  require is_step(course, step, before, coasted, coasted, cost, after)
+
+  claim after.have_rolled(start, course, from, at + 1)
+
+  prove every k in 0..width {
+    identical(after.train(k), motion.rolled(course, start.train(k), from, at + 1))
+  } by {
+    prove identical(before.train(k), motion.rolled(course, start.train(k), from, at))
+    prove identical(
+      coasted[k],
+      before.squared[k] - step.loss(course.rates(step), before.squared[k]),
+    )
+    lane_takes_a_step(course, step, before, coasted, coasted, cost, after, k, none)
+  }
+}
+
+proof fn stay_stalled(course: Course, start: Lanes, from: Int, at: Int, to: Int, trains: Lanes) {
+  require from <= at <= to and trains.have_rolled(start, course, from, at)
+  require every k in 0..width { not (trains.slowest[k] >= stall_squared) }
+  claim trains.have_rolled(start, course, from, to)
+
+  prove every k in 0..width {
+    identical(trains.train(k), motion.rolled(course, start.train(k), from, to))
+  } by {
+    prove identical(trains.train(k), motion.rolled(course, start.train(k), from, at))
+    motion.rolls_on(course, start.train(k), from, at, to)
   }
 }
