@@ -38,7 +38,7 @@ fn push_for(course: Course) -> F32? {
   fading = rates.force_gain / 2.0 * (rates.force_gain / rates.power_gain)
     * (rates.force_gain / rates.power_gain)
   if not (most.loss_per_squared + most.loss_per_kmh + fading <= 0.9) { return none }
-  F32.epsilon() * (3.0 * most.kmh * most.kmh + 8.0 * most.loss() + 6.0 * rates.force_gain)
+  F32.epsilon() * (3.0 * most.squared + 8.0 * most.loss() + 6.0 * rates.force_gain)
 }
 
 fn bound_together(

@@ -75,11 +75,23 @@ pub inline fn Step.loss_at(self, rates: Rates, squared: F32, speed: F32) -> F32 
 // Even from a standstill here, a descent carries the train past a limit or the platform.
 pub data Runaway { at_m: Position }
 
-// The most that any step has of each loss, whichever its sign, and the top speed.
-pub data Harshest { constant_loss: F32, loss_per_kmh: F32, loss_per_squared: F32, kmh: F32 }
+// The most that any step has of each loss, whichever its sign, and the highest ceiling.
+pub data Harshest {
+  constant_loss: ConstantLoss = 0.0,
+  loss_per_kmh: DragRate = 0.0,
+  loss_per_squared: DragRate = 0.0,
+  squared: Ceiling = 0.0,
+}
 
 pub fn Harshest.loss(self) -> F32 {
-  @constant_loss + (@loss_per_squared * @kmh + @loss_per_kmh) * @kmh
+  @constant_loss + @loss_per_squared * @squared + @loss_per_kmh * @squared.sqrt()
+}
+
+pub spec fn Harshest.covers(self, step: Step, rates: Rates) -> Bool {
+  step.constant_loss.abs() <= @constant_loss
+    and rates.loss_per_kmh <= @loss_per_kmh
+    and step.loss_per_squared <= @loss_per_squared
+    and step.ceiling <= @squared
 }
 
 pub type Course {
@@ -90,8 +102,9 @@ pub type Course {
   pub readonly joules_per_squared: JoulesPerSquared,
   pub readonly refund: Refund,  // the share of that which returns when the brakes take it away
   pub readonly auxiliary_watts: Watts,
-}
+} where 2 <= steps.size <= line.max_length_m
   claim is_unbroken(@steps)
+  claim every step in @steps { @harshest.covers(step, @rates_by_length[step.metres]) }
   claim every i in 0..@steps.size { is_safe(@steps, i, @steps[i].ceiling) }
   claim every i in 0..@steps.size { is_brakeable(@steps, i, @rates_by_length) }
 
@@ -182,7 +195,7 @@ pub fn Course.new(train: Train, line: Line) -> Course {
   set_ceilings(edit steps, rates_by_length)
   efficiency = train.efficiency_percent / 100.0
   Course {
-    harshest: harshest(train, line),
+    harshest: harshest(steps, rates_by_length),
     steps: Frozen.of(steps),
     rates_by_length,
     joules_per_squared: joules_per_squared(train) / efficiency,
@@ -220,16 +233,27 @@ fn joules_per_squared(train: Train) -> F64 {
   inertia_kg / 2.0 / kmh_per_metre_per_second.powi(2)
 }
 
-fn harshest(train: Train, line: Line) -> Harshest {
-  per_newton = F64(max_step_m) / joules_per_squared(train)
-  slope = line.gradients.map(gradient => gradient.per_mille.abs()).max() else 0.0
-  drag_factor = line.tunnels.map(tunnel => F64(tunnel.drag_factor)).max() else 1.0
-  Harshest {
-    constant_loss: F32((train.drag.constant_n + train.mass_t * gravity * slope) * per_newton),
-    loss_per_kmh: F32(train.drag.n_per_kmh * per_newton),
-    loss_per_squared: F32(train.drag.n_per_kmh_squared * drag_factor * per_newton),
-    kmh: F32(train.top_speed_kmh),
+fn harshest(steps: [Step], rates_by_length: [Rates; max_step_m + 1]) -> Harshest {
+  claim every step in steps { result.covers(step, rates_by_length[step.metres]) }
+
+  var most = Harshest {}
+  for at, step in steps {
+    invariant every done in steps[..at] { most.covers(done, rates_by_length[done.metres]) }
+
+    rates = rates_by_length[step.metres]
+    if step.constant_loss.abs() > most.constant_loss {
+      most.constant_loss = step.constant_loss.abs()
+    }
+
+    if rates.loss_per_kmh > most.loss_per_kmh { most.loss_per_kmh = rates.loss_per_kmh }
+    if step.loss_per_squared > most.loss_per_squared {
+      most.loss_per_squared = step.loss_per_squared
+    }
+
+    if step.ceiling > most.squared { most.squared = step.ceiling }
   }
+
+  most
 }
 
 fn rates_for(train: Train, motors_out: Size) -> [Rates; max_step_m + 1] {

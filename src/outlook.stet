@@ -9,7 +9,7 @@ import ./course { Course }
 import ./forks { Points }
 import ./lanes { Lanes }
 import ./motion { Progress }
-import ./reach
+import ./overtaking
 
 // The squared speeds to cover at one coasting point. Every one of them is sure to arrive, and so is
 // any from `floor` up. There are none if `high` is below `low`.
@@ -78,7 +78,7 @@ pub fn Outlook.new(course: Course, points: Points, bands: [Band], gap: F32) -> O
 
 fn scout(course: Course, stops: [Size], bands: [Band], gap: F32) -> Part {
   // If there's no allowance, no speed is sure to arrive, so the bands are empty.
-  allowance = reach.rounding_allowance(course) else 0.0
+  allowance = overtaking.rounding_allowance(course.harshest) else 0.0
   var fan = Fan { gap }, ends: List<u32> = [0], at: Size = 0
   most = bands.sum(band => if band.high < band.low { 0 } else { 3 + scouts_across(band, gap) })
   fan.tails.reserve(most)

@@ -1,6 +1,7 @@
 import sim
 import ./fixtures
 import ./line { Position }
+import ./reach
 
 // Returns the seconds and the drawn of a train that coasts in.
 fn plain_tail(course: Course, from: Size, start: F32) -> (F64, F64) {
@@ -49,7 +50,7 @@ test "on any line, the tails cover each band, and no slower train beats one" (_r
   (first, spacing) = (Sim.below(line.length_m), sim.one_of([10, 3, 200]))
   points = Points(course, List.filled_by(6, i => Position(min(first + i * spacing, line.length_m))))
   bands = whole_bands(course, points)
-  gap = course.harshest.kmh * course.harshest.kmh / sim.one_of([F32(6), F32(1), F32(40)])
+  gap = course.harshest.squared / sim.one_of([F32(6), F32(1), F32(40)])
   outlook = Outlook(course, points, bands, gap)
   for point, band in bands {
     tails = outlook.at(point)

@@ -3,33 +3,50 @@
 // A faster train stays ahead of a slower one, so at each place there's one speed that divides those
 // that arrive from those that stall. Rounding blurs it, so there are two speeds here, a hair apart,
 // and a train that's between them has to be driven.
-import ./course { Course, Rates, Step, stall_squared }
+import ./course { Course, Harshest, Rates, Step, stall_squared }
+import ./motion { Progress }
+import ./overtaking
 
 // Both are squared speeds at the start of a step.
 pub data Reach { stalls_up_to: F32, arrives_from: F32 }
 
+const just_stalled = stall_squared.nextafter(0.0)
 const unknown = Reach { stalls_up_to: -1.0, arrives_from: F32.infinity() }
 
-// Returns a loss that's more than twice what rounding can do to any step's. If it's taken off a
-// train's loss, no slower train can end the step faster, and if it's added, no faster train can end
-// it slower. Returns none if drag is so fierce that even without rounding, a slower train might.
-pub fn rounding_allowance(course: Course) -> F32? {
-  most = course.harshest
-  if most.loss_per_squared + most.loss_per_kmh > 0.9 { return none }
-  8.0 * F32.epsilon() * most.loss()
+// Both speeds are right about any train that coasts from step `at`.
+pub spec fn Reach.is_right(self, course: Course, at: Int) -> Bool {
+  opaque
+  every train: Progress { @is_right_about(course, at, train) }
+}
+
+pub spec fn Reach.is_right_about(self, course: Course, at: Int, train: Progress) -> Bool {
+  if not motion.is_possible(course, at, train.squared) { return true }
+  arrives = motion.rolled(course, train, at, course.steps.size) is not none
+  if arrives { not (train.squared <= @stalls_up_to) } else { not (train.squared >= @arrives_from) }
 }
 
 // Returns the reach before each of the steps in `stops`, which are in order.
 pub fn at_stops(course: Course, stops: [Size]) -> List<Reach> {
+  claim result.size == stops.size and every i, stop in stops { result[i].is_right(course, stop) }
+
+  prove every stop in stops { unknown.is_right(course, stop) }
   var found = List.filled(stops.size, unknown)
-  allowance = rounding_allowance(course) else return found
+  allowance = overtaking.rounding_allowance(course.harshest) else return found
   var reach = Reach { stalls_up_to: -1.0, arrives_from: 0.0 }, at: Size = course.steps.size
   var loss: F32 = 0.0
   for i, stop in reverse stops {
+    invariant at <= course.steps.size and reach.is_right(course, at)
+    invariant found.size == stops.size
+      and every k, each in stops { found[k].is_right(course, each) }
+
     // At the very start, a train is below the speeds that the allowance is good for.
     if stop == 0 { break }
-    for step in reverse course.steps[stop..at] {
-      reach = reach.before(step, course.rates(step), allowance, edit loss)
+    for offset, step in reverse course.steps[stop..at] {
+      invariant reach.is_right(course, stop + offset)
+
+      spec later = reach
+      reach = reach.before(step, course.rates(step), course.harshest, allowance, edit loss)
+      proof reach.works_back(later, course, stop + offset)
     }
 
     found[i] = reach
@@ -41,31 +58,142 @@ pub fn at_stops(course: Course, stops: [Size]) -> List<Reach> {
 
 // Works back through a step. `loss` is about that of a train that just arrives, and the last step's
 // is the first guess at this one's.
-inline fn Reach.before(self, step: Step, rates: Rates, allowance: F32, edit loss: F32) -> Reach {
+inline fn Reach.before(
+  self,
+  step: Step,
+  rates: Rates,
+  most: Harshest,
+  allowance: F32,
+  edit loss: F32,
+) -> Reach {
+  proved require most.covers(step, rates) and overtaking.is_allowance(allowance, most)
+  claim every squared: F32 {
+    if stall_squared <= squared <= most.squared {
+      result.leads_to(self, step, squared - step.loss(rates, squared), squared)
+    }
+  }
+
   if step.ceiling <= @stalls_up_to { return Reach { ..unknown, stalls_up_to: F32.infinity() } }
-  too_slow = max(@stalls_up_to, stall_squared.nextafter(0.0))
-  enough = max(@arrives_from, stall_squared)
+  too_slow = if @stalls_up_to > just_stalled { @stalls_up_to } else { just_stalled }
   loss = step.loss(rates, max(too_slow + loss, stall_squared))
+  stalls_up_to = entry_for_at_most(too_slow, step, rates, most, allowance, loss)
+  if not (step.ceiling >= @arrives_from) { return Reach { ..unknown, stalls_up_to } }
 
-  // Each guess is nearly always right to the last bit, and is then checked.
-  var stalls_up_to = too_slow + (step.loss(rates, max(too_slow + loss, stall_squared)) - allowance)
-  var nudge = F32.epsilon() * stalls_up_to / 2.0
-  while stalls_up_to >= stall_squared
-      and stalls_up_to - (step.loss(rates, stalls_up_to) - allowance) > too_slow {
-    stalls_up_to -= nudge
+  enough = if @arrives_from > stall_squared { @arrives_from } else { stall_squared }
+  Reach {
+    stalls_up_to,
+    arrives_from: entry_for_at_least(enough, step, rates, most, allowance, loss),
+  }
+}
+
+// Returns a squared speed up to which a train coasts through the step to `end` or less. Here and
+// below, the guess is nearly always right to the last bit, and is then checked.
+inline fn entry_for_at_most(
+  end: F32,
+  step: Step,
+  rates: Rates,
+  most: Harshest,
+  allowance: F32,
+  loss: F32,
+) -> F32 {
+  proved require most.covers(step, rates) and overtaking.is_allowance(allowance, most)
+  claim every squared: F32 {
+    if stall_squared <= squared <= result { squared - step.loss(rates, squared) <= end }
+  }
+
+  guess = end + (step.loss(rates, max(end + loss, stall_squared)) - allowance)
+  var entry: F32 = if guess < most.squared { guess } else { most.squared }
+  var nudge = F32.epsilon() * entry / 2.0
+  while stall_squared <= entry <= most.squared {
+    if entry - (step.loss(rates, entry) - allowance) <= end {
+      prove every squared: F32 {
+        if stall_squared <= squared <= entry { squared - step.loss(rates, squared) <= end }
+      } by {
+        overtaking.never_happens(step, rates, most, allowance, squared, entry)
+      }
+
+      return entry
+    }
+
+    entry -= nudge
     nudge *= 2.0
   }
 
-  if stalls_up_to < stall_squared { stalls_up_to = -1.0 }
-  if step.ceiling < @arrives_from { return Reach { ..unknown, stalls_up_to } }
+  -1.0
+}
 
-  guess = enough + (step.loss(rates, max(enough + loss, stall_squared)) + allowance)
-  var arrives_from = max(guess, stall_squared)
-  nudge = F32.epsilon() * arrives_from / 2.0
-  while arrives_from - (step.loss(rates, arrives_from) + allowance) < enough {
-    arrives_from += nudge
+// Returns a squared speed from which a train coasts through the step to `end` or more.
+inline fn entry_for_at_least(
+  end: F32,
+  step: Step,
+  rates: Rates,
+  most: Harshest,
+  allowance: F32,
+  loss: F32,
+) -> F32 {
+  proved require most.covers(step, rates) and overtaking.is_allowance(allowance, most)
+  claim every squared: F32 {
+    if result <= squared <= most.squared { squared - step.loss(rates, squared) >= end }
+  }
+
+  guess = end + (step.loss(rates, max(end + loss, stall_squared)) + allowance)
+  var entry = max(guess, stall_squared)
+  var nudge = F32.epsilon() * entry / 2.0
+  while stall_squared <= entry <= most.squared {
+    if entry - (step.loss(rates, entry) + allowance) >= end {
+      prove every squared: F32 {
+        if entry <= squared <= most.squared { squared - step.loss(rates, squared) >= end }
+      } by {
+        overtaking.never_happens(step, rates, most, allowance, entry, squared)
+      }
+
+      return entry
+    }
+
+    entry += nudge
     nudge *= 2.0
   }
 
-  Reach { stalls_up_to, arrives_from }
+  F32.infinity()
+}
+
+// If this reach decides for a train that enters the step at `squared`, so does the one after it.
+spec fn Reach.leads_to(self, later: Reach, step: Step, coasted: F32, squared: F32) -> Bool {
+  next: F32 = if coasted < step.ceiling { coasted } else { step.ceiling }
+  (not (squared <= @stalls_up_to) or coasted < stall_squared or next <= later.stalls_up_to)
+    and (not (squared >= @arrives_from)
+      or (coasted >= stall_squared and next >= later.arrives_from))
+}
+
+proof fn Reach.works_back(self, later: Reach, course: Course, at: Int) {
+  require 0 < at < course.steps.size and later.is_right(course, at + 1)
+
+  step = course.steps[at]
+
+  require every squared: F32 {
+    if stall_squared <= squared <= course.harshest.squared {
+      @leads_to(later, step, squared - step.loss(course.rates(step), squared), squared)
+    }
+  }
+
+  claim @is_right(course, at)
+
+  prove every train: Progress { @is_right_about(course, at, train) } by {
+    prove stall_squared <= train.squared <= course.harshest.squared
+    prove @leads_to(
+      later,
+      step,
+      train.squared - step.loss(course.rates(step), train.squared),
+      train.squared,
+    )
+    motion.rolls_on(course, train, at, at + 1, course.steps.size)
+    unfold motion.stride(course, step, none, train.squared)
+    prove identical(
+      motion.rolled(course, train, at, at + 1),
+      motion.advanced(course, step, none, train),
+    )
+    if motion.advanced(course, step, none, train) is some(next) {
+      prove later.is_right_about(course, at + 1, next)
+    }
+  }
 }

@@ -1,6 +1,7 @@
 import sim
 import ./fixtures
 import ./line { Limit }
+import ./overtaking
 import ./train { Drag, Train }
 
 // This gives a small grid what a fine one has: several groups of batches, each narrowed twice.
@@ -87,7 +88,7 @@ test "if drag is too fierce for any bound, every plan is driven" {
   drag = Drag { constant_n: 0.0, n_per_kmh: 100.0, n_per_kmh_squared: 0.5 }
   train = Train { ..fixtures.sample_train(), mass_t: 20.0, drag }
   course = Course(train, fixtures.hill(1500, 0, 1500, -30.0))
-  expect reach.rounding_allowance(course) is none
+  expect overtaking.rounding_allowance(course.harshest) is none
   grid = Grid {
     cruises: List.filled_by(40, i => 3200 - 70 * i),
     coasting_points: [0, 700, 1400, 1490, 1500],
