@@ -3,9 +3,9 @@
 // The bar is only ever set by runs that have really been driven, and is only compared with what a
 // plan must at least cost. So a plan that misses it has been beaten, and can't be in the answer.
 import ./course { Course }
-import ./outlook { Tail }
 import ./question { Question }
 import ./runs { Run }
+import ./tails { Tail }
 
 // A slot is a second wide unless the quickest run is longer than this, and the slots reach to four
 // times as long.

@@ -27,7 +27,7 @@ type DragRate = F32 where 0.0 <= it <= 100.0
 type Ceiling = F32 where 0.0 <= it <= 1e6
 type Gain = F32 where it == 0.0 or 1e-9 <= it <= 1e8
 type BrakeLoss = F32 where 0.0 <= it <= 1e6
-type Pace = F32 where 0.0 <= it <= 100.0
+type Pace = F32 where it == 0.0 or 1.0 <= it <= 100.0
 type Refund = F32 where 0.0 <= it <= 1.0
 type JoulesPerSquared = F64 where 100.0 <= it <= 1e9
 type Watts = F64 where 0.0 <= it <= 1e8

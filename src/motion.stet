@@ -1,6 +1,6 @@
 // What a plan does to a train, a step at a time. Only claims use this: the plain version and the
 // lanes are each proved to follow it, and the rules about a run are proved of it.
-import ./course { Course, Rates, Step, has_brakes_for, is_safe, stall_squared }
+import ./course { Course, Rates, Step, has_brakes_for, is_safe, loss_is_bounded, stall_squared }
 import ./runs { Plan, Run }
 
 // One train between two steps, with its time and energy so far.
@@ -143,12 +143,83 @@ pub proof fn is_always_possible(course: Course, plan: Plan, count: Int) {
   }
 }
 
+// Its time and energy are possible too. The bounds are loose, and only keep the floats finite.
+pub spec fn can_be_at(course: Course, count: Int, train: Progress) -> Bool {
+  is_possible(course, count, train.squared) and has_sums_for(count, train.seconds, train.drawn)
+}
+
+pub spec fn has_sums_for(count: Int, seconds: F64, drawn: F64) -> Bool {
+  opaque
+
+  claim if result { 0.0 <= seconds <= 1e10 and -1e17 <= drawn <= 1e17 }
+
+  0 <= count <= 10_000_000
+    and 0.0 <= seconds <= F64(count) * 300.0
+    and drawn.abs() <= F64(count) * 1e9
+}
+
+pub proof fn sums_grow(count: Int, seconds: F64, drawn: F64, next: Stride) {
+  require has_sums_for(count, seconds, drawn) and count < 10_000_000
+  require 0.0 <= next.seconds <= 250.0 and next.drawn.abs() <= 5e8
+  claim has_sums_for(count + 1, seconds + F64(next.seconds), drawn + F64(next.drawn))
+  claim seconds + F64(next.seconds) >= seconds
+  claim if next.drawn <= 0.0 { drawn + F64(next.drawn) <= drawn }
+
+  unfold has_sums_for(count, seconds, drawn)
+}
+
+pub proof fn time_is_bounded(rates: Rates, from: F32, to: F32) {
+  require 0.0 <= from <= 1e6 and 0.0 <= to <= 1e6 and (from >= stall_squared or to >= stall_squared)
+  claim 0.0 <= rates.pace / (from.sqrt() + to.sqrt()) <= 250.0
+
+  prove 0.49 <= from.sqrt() + to.sqrt() <= 2100.0
+}
+
+pub proof fn can_advance(course: Course, i: Int, cruise: F32?, train: Progress) {
+  require 0 <= i < course.steps.size and can_be_at(course, i, train)
+
+  step = course.steps[i]
+  claim if advanced(course, step, cruise, train) is some(next) {
+    can_be_at(course, i + 1, next)
+      and next.seconds >= train.seconds
+      and (cruise is not none or next.drawn <= train.drawn)
+  }
+
+  stays_possible(course, i, cruise, train)
+  loss_is_bounded(step, course.rates(step), train.squared)
+  if stride(course, step, cruise, train.squared) is some(next) {
+    time_is_bounded(course.rates(step), train.squared, next.squared)
+    coasted = train.squared - step.loss(course.rates(step), train.squared)
+    prove coasted.abs() <= 3e8
+    unfold stride(course, step, cruise, train.squared)
+    prove next.drawn.abs() <= 5e8
+    prove if cruise is none { next.drawn <= 0.0 }
+    sums_grow(i, train.seconds, train.drawn, next)
+  }
+}
+
+pub proof fn can_roll(course: Course, train: Progress, from: Int, to: Int) {
+  require 0 <= from <= to <= course.steps.size and can_be_at(course, from, train)
+  decreases to - from
+  claim if rolled(course, train, from, to) is some(end) {
+    can_be_at(course, to, end) and end.seconds >= train.seconds and end.drawn <= train.drawn
+  }
+
+  if from < to {
+    can_roll(course, train, from, to - 1)
+    if rolled(course, train, from, to - 1) is some(now) { can_advance(course, to - 1, none, now) }
+  }
+}
+
 pub proof fn cruising_is_possible(course: Course, cruise: F32, count: Int) {
   require 0 <= count <= course.steps.size
-  claim if cruised(course, cruise, count) is some(now) { is_possible(course, count, now.squared) }
+  claim if cruised(course, cruise, count) is some(now) { can_be_at(course, count, now) }
 
   if count > 0 {
-    stays_possible(course, count - 1, cruise, cruised(course, cruise, count - 1))
+    cruising_is_possible(course, cruise, count - 1)
+    if cruised(course, cruise, count - 1) is some(now) {
+      can_advance(course, count - 1, cruise, now)
+    }
   }
 }
 

@@ -1,22 +1,19 @@
 // Bounds the rest of a coasting train's journey, without driving it.
 //
 // A fan of scouts coasts to the platform, a set gap apart in squared speed, and each passes many
-// coasting points on its way. A train that's no faster than a scout never overtakes it. So it takes
-// at least as long, and gets no more back from its brakes. Scouts have the rounding allowance in
-// their favor, which makes that true of the floats too.
+// coasting points on its way. What it has left from there bounds any train that's no
+// faster (tails.stet).
 import parallel
 import ./course { Course }
 import ./forks { Points }
 import ./lanes { Lanes }
 import ./motion { Progress }
 import ./overtaking
+import ./tails { Tail, Totals }
 
 // The squared speeds to cover at one coasting point. Every one of them is sure to arrive, and so is
 // any from `floor` up. There are none if `high` is below `low`.
 pub data Band { floor: F32, low: F32, high: F32 }
-
-// The least that's left for a train that coasts from this squared speed or a lower one.
-pub data Tail { squared: F32, seconds: F32, drawn: F32 }
 
 // A fan is started afresh for each part of the points, so that cores can share the work.
 const max_parts = 4
@@ -102,11 +99,7 @@ fn scout(course: Course, stops: [Size], bands: [Band], gap: F32) -> Part {
 
   totals = fan.totals()
   var tails = take fan.tails
-  for i in 0..tails.size {
-    total = totals[fan.seen[i]]
-    tails[i].seconds = F32(just_under(total.seconds) - F64(tails[i].seconds))
-    tails[i].drawn = F32(just_under(total.drawn) - F64(tails[i].drawn))
-  }
+  for i in 0..tails.size { tails[i] = tails[i].completed(totals[fan.seen[i]]) }
 
   Part { tails, ends }
 }
@@ -115,13 +108,8 @@ fn scouts_across(band: Band, gap: F32) -> Int {
   ((band.high - band.low) / gap).to_int() else panic("a gap is a fair share of the top speed")
 }
 
-// Takes off more than rounding can have added to a sum, or to a part of it that's kept as an F32.
-fn just_under(sum: F64) -> F64 { sum - sum.abs() / 2_097_152.0 }
-
 // `boost` is how much may yet be added to its squared speed to keep it at the top of the bands.
 data Scout { id: u32, slot: u32, squared: F32, boost: F32 = 0.0 }
-
-data Totals { seconds: F64, drawn: F64 }
 
 // A scout that comes to the same speed as another, as at a limit, leaves the rest to that one.
 data Handover { from: u32, to: u32, from_so_far: Totals, to_so_far: Totals }
@@ -245,11 +233,8 @@ fn Fan.totals(self) -> List<Totals> {
   var totals = List.filled(@scouts.size + @handovers.size, Totals { seconds: 0.0, drawn: 0.0 })
   for scout in @scouts { totals[scout.id] = @so_far(scout) }
   for handover in reverse @handovers {
-    (own, other, end) = (handover.from_so_far, handover.to_so_far, totals[handover.to])
-    totals[handover.from] = Totals {
-      seconds: own.seconds + (just_under(end.seconds) - other.seconds),
-      drawn: own.drawn + (just_under(end.drawn) - other.drawn),
-    }
+    totals[handover.from] =
+      totals[handover.to].handed_over(handover.to_so_far, handover.from_so_far)
   }
 
   totals

@@ -8,9 +8,10 @@ import ./course { stall_squared }
 import ./forks { Fork }
 import ./lanes { Lanes, width }
 import ./lists { holds }
-import ./outlook { Finder, Outlook, Tail }
+import ./outlook { Finder, Outlook }
 import ./reach { Reach }
 import ./runs { TenthsOfKmh }
+import ./tails { Tail }
 
 pub data Sifted {
   sure_to_arrive: Int = 0,
