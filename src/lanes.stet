@@ -11,6 +11,7 @@ import ./course { Course, Rates, Step, loss_is_bounded, stall_squared }
 import ./flat_out
 import ./motion { Progress, Stride }
 import ./runs { TenthsOfKmh }
+import ./tails
 
 // Two AVX-512 vectors are enough to keep the divider busy while each waits for its square root.
 pub const width = 32
@@ -53,6 +54,20 @@ pub spec fn Lanes.have_rolled(self, start: Lanes, course: Course, from: Int, to:
   opaque
   every k in 0..width {
     identical(@train(k), motion.rolled(course, start.train(k), from, to))
+  }
+}
+
+pub spec fn Lanes.have_glided(
+  self,
+  start: Lanes,
+  course: Course,
+  allowance: F32,
+  from: Int,
+  to: Int,
+) -> Bool {
+  opaque
+  every k in 0..width {
+    identical(@train(k), tails.glided(course, allowance, start.train(k), from, to))
   }
 }
 
@@ -220,29 +235,32 @@ pub simd fn Lanes.coast(edit self, course: Course, from: Size, to: Size) {
 
 // The same, but each step's loss is less by `allowance`.
 pub simd fn Lanes.glide(edit self, course: Course, from: Size, to: Size, allowance: F32) {
+  claim @have_glided(old self, course, allowance, from, to)
+
   simd512.enable()
-  @roll(course, from, to, [allowance; width])
+  @roll(course, from, to, allowance)
 }
 
-inline fn Lanes.roll(edit self, course: Course, from: Size, to: Size, pushes: Row?) {
+inline fn Lanes.roll(edit self, course: Course, from: Size, to: Size, allowance: F32?) {
   require from <= to <= course.steps.size
-  claim if pushes is none { @have_rolled(old self, course, from, to) }
+  claim @have_moved(old self, course, allowance, from, to)
 
+  pushes: Row? = if allowance is some(push) { [push; width] } else { none }
   var squared = in_registers(@squared), slowest = in_registers(@slowest)
   var seconds = in_registers(@seconds), drawn = in_registers(@drawn)
   var speed = square_roots(squared), first = from
   while first < to and masks.bitmask_x32(k => slowest[k] >= stall_squared) != 0 {
     invariant from <= first <= to and are_roots(speed, squared)
-    invariant if pushes is none {
-      Lanes { ..self, squared, slowest, seconds, drawn }.have_rolled(self, course, from, first)
-    }
+    invariant Lanes { ..self, squared, slowest, seconds, drawn }.have_moved(
+      self, course, allowance, from, first,
+    )
 
     end = Size(min(first + steps_between_stall_checks, to))
     for at in first..end {
       invariant are_roots(speed, squared)
-      invariant if pushes is none {
-        Lanes { ..self, squared, slowest, seconds, drawn }.have_rolled(self, course, from, at)
-      }
+      invariant Lanes { ..self, squared, slowest, seconds, drawn }.have_moved(
+        self, course, allowance, from, at,
+      )
 
       spec before = Lanes { ..self, squared, slowest, seconds, drawn }
       step = course.steps[at]
@@ -252,7 +270,9 @@ inline fn Lanes.roll(edit self, course: Course, from: Size, to: Size, pushes: Ro
       note_slowest(edit slowest, coasted)
       cost.add_to(edit seconds, edit drawn)
       spec after = Lanes { ..self, squared, slowest, seconds, drawn }
-      proof if pushes is none {
+      proof if allowance is some(push) {
+        glides_a_step(course, push, self, from, at, before, coasted, cost, after)
+      } else {
         rolls_a_step(course, self, from, at, before, coasted, cost, after)
       }
     }
@@ -260,8 +280,14 @@ inline fn Lanes.roll(edit self, course: Course, from: Size, to: Size, pushes: Ro
     first = end
   }
 
-  proof if pushes is none and first < to {
-    stay_stalled(course, self, from, first, to, Lanes { ..self, squared, slowest, seconds, drawn })
+  proof if first < to {
+    stay_stalled(course, allowance, self, from, first, to, Lanes {
+      ..self,
+      squared,
+      slowest,
+      seconds,
+      drawn,
+    })
   }
 
   (@squared, @slowest, @seconds, @drawn) = (squared, slowest, seconds, drawn)
@@ -285,8 +311,12 @@ inline fn square_roots(squared: Row) -> Row {
 }
 
 inline fn coasted_through(step: Step, rates: Rates, squared: Row, speed: Row, pushes: Row?) -> Row {
-  claim if pushes is none and are_roots(speed, squared) {
-    are_coasted(result, step, rates, squared)
+  claim if are_roots(speed, squared) {
+    if pushes is some(less) {
+      are_pushed(result, step, rates, squared, less)
+    } else {
+      are_coasted(result, step, rates, squared)
+    }
   }
 
   var coasted = squared

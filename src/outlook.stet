@@ -6,10 +6,9 @@
 import parallel
 import ./course { Course }
 import ./forks { Points }
-import ./lanes { Lanes }
-import ./motion { Progress }
 import ./overtaking
-import ./tails { Tail, Totals }
+import ./squad { Squad }
+import ./tails { Tail }
 
 // The squared speeds to cover at one coasting point. Every one of them is sure to arrive, and so is
 // any from `floor` up. There are none if `high` is below `low`.
@@ -53,19 +52,58 @@ pub inline fn Finder.find(edit self, point: Int, squared: F32) -> Tail? {
 // Returns the tail after the one that was last found.
 pub inline fn Finder.slower(self) -> Tail? { @tails.get(@above) }
 
+pub spec fn are_sound(found: [Tail], course: Course, stop: Int) -> Bool {
+  every tail in found { tail.is_sound(course, stop) }
+}
+
+// What `at` returns, or nothing where that would panic.
+pub spec fn Outlook.tails_at(self, point: Int) -> [Tail] {
+  opaque
+  if @places.get(point) is some(place) { place.tails_in(@parts) } else { [] }
+}
+
+spec fn Place.tails_in(self, parts: [Part]) -> [Tail] {
+  if parts.get(@part) is some(part) { part.between(@start, @end) } else { [] }
+}
+
+spec fn Part.between(self, start: Int, end: Int) -> [Tail] {
+  if 0 <= start <= end <= @tails.size { @tails[start..end] } else { [] }
+}
+
+spec fn Part.is_sound(self, course: Course, stops: [Size]) -> Bool {
+  @ends.size == stops.size + 1 and every point, stop in stops {
+    are_sound(@between(@ends[point], @ends[point + 1]), course, stop)
+  }
+}
+
+pub spec fn Outlook.is_sound(self, course: Course, stops: [Size]) -> Bool {
+  every point, stop in stops { are_sound(@tails_at(point), course, stop) }
+}
+
 // There's a band for each point.
 pub fn Outlook.new(course: Course, points: Points, bands: [Band], gap: F32) -> Outlook {
+  require bands.size == points.stops.size
+  claim result.is_sound(course, points.stops)
+
   first = bands.find_where(band => band.low <= band.high) else 0
   end = 1 + (bands.find_last_where(band => band.low <= band.high) else -1)
   bounds = List.filled_by(max_parts + 1, k => first + (end - first) * k / max_parts)
-  parts = parallel.filled_by(max_parts, k => {
-    (from, to) = (bounds[k], bounds[k + 1])
-    scout(course, points.stops[from..to], bands[from..to], gap)
-  })
+  parts = parallel.filled_by(
+    max_parts,
+    k => scout_between(course, points.stops, bands, gap, bounds[k], bounds[k + 1]),
+  )
 
   var places = List.filled(bands.size, Place { part: 0, start: 0, end: 0 })
   for k, part in parts {
+    invariant every point, place in places {
+      are_sound(place.tails_in(parts), course, points.stops[point])
+    }
+
     for i in 1..part.ends.size {
+      invariant every point, place in places {
+        are_sound(place.tails_in(parts), course, points.stops[point])
+      }
+
       places[bounds[k] + i - 1] = Place { part: u32(k), start: part.ends[i - 1], end: part.ends[i] }
     }
   }
@@ -73,35 +111,52 @@ pub fn Outlook.new(course: Course, points: Points, bands: [Band], gap: F32) -> O
   Outlook { parts, places }
 }
 
-fn scout(course: Course, stops: [Size], bands: [Band], gap: F32) -> Part {
+// Sends a fan through points `from..to`.
+fn scout_between(
+  course: Course,
+  all_stops: [Size],
+  all_bands: [Band],
+  gap: F32,
+  from: Int,
+  to: Int,
+) -> Part {
+  claim 0 <= from <= to <= all_stops.size and result.is_sound(course, all_stops[from..to])
+
+  (stops, bands) = (all_stops[from..to], all_bands[from..to])
+
   // If there's no allowance, no speed is sure to arrive, so the bands are empty.
-  allowance = overtaking.rounding_allowance(course.harshest) else 0.0
-  var fan = Fan { gap }, ends: List<u32> = [0], at: Size = 0
+  allowance = overtaking.rounding_allowance(course.harshest)
+    else return Part { tails: [], ends: List.filled(stops.size + 1, u32(0)) }
   most = bands.sum(band => if band.high < band.low { 0 } else { 3 + scouts_across(band, gap) })
-  fan.tails.reserve(most)
-  fan.seen.reserve(most)
+  var fan = Fan { gap, squad: Squad(course, allowance, most) }, ends: List<u32> = [0]
   for point, band in bands {
+    invariant identical(fan.squad.course, course)
+      and are_ends(ends, fan.squad.stops, stops[..point])
+
     if band.low <= band.high {
-      stop = stops[point]
-      fan.glide(course, at, stop, allowance)
-      fan.cover(band, course.steps[stop - 1].ceiling)
-      at = stop
+      fan.glide_to(stops[point])
+      fan.cover(band, course.steps[stops[point] - 1].ceiling)
     }
 
-    ends.push(u32(fan.tails.size))
+    ends.push(u32(fan.squad.tail_count()))
   }
 
-  while at < course.steps.size {
-    stop = Size(min(at + steps_between_handovers, course.steps.size))
-    fan.glide(course, at, stop, allowance)
-    at = stop
+  while fan.squad.at < course.steps.size {
+    invariant identical(fan.squad.course, course) and are_ends(ends, fan.squad.stops, stops)
+
+    fan.glide_to(min(fan.squad.at + steps_between_handovers, course.steps.size))
   }
 
-  totals = fan.totals()
-  var tails = take fan.tails
-  for i in 0..tails.size { tails[i] = tails[i].completed(totals[fan.seen[i]]) }
+  Fan { squad: arrived, .. } = take fan
+  Part { tails: arrived.finish(), ends }
+}
 
-  Part { tails, ends }
+// `ends` cuts the tails, which begin at `begun_at`, into those for each of the stops.
+spec fn are_ends(ends: [u32], begun_at: [Size], stops: [Size]) -> Bool {
+  ends.size == stops.size + 1 and ends[stops.size] == begun_at.size and every point, stop in stops {
+    ends[point + 1] <= begun_at.size
+      and every i in Int(ends[point])..Int(ends[point + 1]) { begun_at[i] == stop }
+  }
 }
 
 fn scouts_across(band: Band, gap: F32) -> Int {
@@ -109,42 +164,28 @@ fn scouts_across(band: Band, gap: F32) -> Int {
 }
 
 // `boost` is how much may yet be added to its squared speed to keep it at the top of the bands.
-data Scout { id: u32, slot: u32, squared: F32, boost: F32 = 0.0 }
+data Scout { slot: u32, squared: F32, boost: F32 = 0.0 }
 
-// A scout that comes to the same speed as another, as at a limit, leaves the rest to that one.
-data Handover { from: u32, to: u32, from_so_far: Totals, to_so_far: Totals }
-
+// Chooses the scouts, which only affects how close the bounds are.
 type Fan {
   gap: F32,
-  blocks: List<Lanes> = [],  // A scout's slot is its lane in these.
-  free_slots: List<u32> = [],
+  squad: Squad,
   scouts: List<Scout> = [],  // fastest first
-  handovers: List<Handover> = [],
-  // Until the scouts have arrived, these have the time and energy so far of the scouts in `seen`.
-  tails: List<Tail> = [],
-  seen: List<u32> = [],
 }
+  claim @squad.is_valid()
+  claim every method { identical(@squad.course, old @squad.course) }
 
-fn Fan.progress(self, scout: Scout) -> Progress {
-  (block, lane) = (scout.slot / lanes.width, scout.slot % lanes.width)
-  if @blocks[block].has_stalled(lane) { panic("a scout starts fast enough to arrive") }
-  @blocks[block].progress(lane)
-}
+fn Fan.glide_to(edit self, stop: Size) {
+  claim @squad.at == stop and @squad.stops == old @squad.stops
 
-fn Fan.so_far(self, scout: Scout) -> Totals {
-  progress = @progress(scout)
-  Totals { seconds: progress.seconds, drawn: progress.drawn }
-}
-
-fn Fan.glide(edit self, course: Course, from: Size, to: Size, allowance: F32) {
-  for edit block in @blocks { block.glide(course, from, to, allowance) }
+  @squad.glide_to(stop)
 
   var kept: Size = 0
   for i in 0..@scouts.size {
     var scout = @scouts[i]
-    scout.squared = @blocks[scout.slot / lanes.width].squared[scout.slot % lanes.width]
+    scout.squared = @squad.squared(scout.slot)
     if kept > 0 and @scouts[kept - 1].squared == scout.squared {
-      @hand_over(scout, @scouts[kept - 1])
+      @squad.hand_over(scout.slot, @scouts[kept - 1].slot)
       @scouts[kept - 1].boost = 0.0  // It would loosen the other's bounds too.
     } else {
       @scouts[kept] = scout
@@ -155,42 +196,30 @@ fn Fan.glide(edit self, course: Course, from: Size, to: Size, allowance: F32) {
   @scouts.truncate(kept)
 }
 
-fn Fan.hand_over(edit self, from: Scout, to: Scout) {
-  @handovers.push(Handover {
-    from: from.id,
-    to: to.id,
-    from_so_far: @so_far(from),
-    to_so_far: @so_far(to),
-  })
-
-  // A block whose lanes have all stalled costs nothing to drive.
-  @blocks[from.slot / lanes.width].slowest[from.slot % lanes.width] = 0.0
-  @free_slots.push(from.slot)
-}
-
 // Starts a scout, as the one at `rank`.
 fn Fan.start(edit self, rank: Int, squared: F32) {
-  if @free_slots.is_empty() {
-    first = @blocks.size * lanes.width
-    for slot in reverse first..first + lanes.width { @free_slots.push(u32(slot)) }
-    @blocks.push(Lanes.empty())
-  }
+  claim @squad.at == old @squad.at and @squad.stops == old @squad.stops
 
-  slot = @free_slots.pop() else panic("there's a free slot")
-  @blocks[slot / lanes.width].place(slot % lanes.width, Progress {
-    squared,
-    seconds: 0.0,
-    drawn: 0.0,
-  })
+  slot = @squad.start(squared)
+  @scouts.insert(rank, Scout { slot, squared })
+}
 
-  @scouts.insert(rank, Scout { id: u32(@scouts.size + @handovers.size), slot, squared })
+// All that's new since `before` is tails that begin where the squad is.
+spec fn has_only_noted(now: Squad, before: Squad) -> Bool {
+  now.at == before.at
+    and before.stops.is_prefix_of(now.stops)
+    and every i in before.stops.size..now.stops.size { now.stops[i] == now.at }
 }
 
 // Notes scouts from the top of the band to its bottom, and starts one wherever the gap is too wide.
 fn Fan.cover(edit self, band: Band, ceiling: F32) {
+  claim has_only_noted(@squad, old @squad)
+
   var rank = @top_scout(band.high, ceiling)
-  @note(rank)
+  @squad.note(@scouts[rank].slot)
   while @scouts[rank].squared > band.low {
+    invariant has_only_noted(@squad, old @squad)
+
     below = @scouts[rank].squared - @gap
     rank += 1
     while rank + 1 < @scouts.size and @scouts[rank + 1].squared >= below { rank += 1 }
@@ -198,19 +227,21 @@ fn Fan.cover(edit self, band: Band, ceiling: F32) {
       @start(rank, max(below, band.floor))
     }
 
-    @note(rank)
+    @squad.note(@scouts[rank].slot)
   }
 }
 
 // Returns the rank of a scout that's at `high` or a little above.
 fn Fan.top_scout(edit self, high: F32, ceiling: F32) -> Int {
+  claim @squad.at == old @squad.at and @squad.stops == old @squad.stops
+
   above = @scouts.partition_point(scout => scout.squared >= high)
   if above > 0 and high <= @scouts[above - 1].squared <= high + @gap { return above - 1 }
 
   // Along a limit, there's no room to start a scout with speed in hand, and each point would need a
   // new one. But a scout that's made faster is still a bound for the points that it has passed.
   if above == 0 and @scouts.first() is some(top) and 0.0 < high - top.squared <= top.boost {
-    @blocks[top.slot / lanes.width].squared[top.slot % lanes.width] = high
+    @squad.boost(top.slot, high)
     @scouts[0] = Scout { ..top, squared: high, boost: top.boost - (high - top.squared) }
     return 0
   }
@@ -219,23 +250,4 @@ fn Fan.top_scout(edit self, high: F32, ceiling: F32) -> Int {
   @start(above, squared)
   @scouts[above].boost = high + @gap - squared
   above
-}
-
-inline fn Fan.note(edit self, rank: Int) {
-  scout = @scouts[rank]
-  Progress { squared, seconds, drawn } = @progress(scout)
-  @tails.push(Tail { squared, seconds: F32(seconds), drawn: F32(drawn) })
-  @seen.push(scout.id)
-}
-
-// Returns each scout's totals by its id, once they're at the platform.
-fn Fan.totals(self) -> List<Totals> {
-  var totals = List.filled(@scouts.size + @handovers.size, Totals { seconds: 0.0, drawn: 0.0 })
-  for scout in @scouts { totals[scout.id] = @so_far(scout) }
-  for handover in reverse @handovers {
-    totals[handover.from] =
-      totals[handover.to].handed_over(handover.to_so_far, handover.from_so_far)
-  }
-
-  totals
 }

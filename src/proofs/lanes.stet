@@ -23,6 +23,13 @@ spec fn are_coasted(coasted: Row, step: Step, rates: Rates, squared: Row) -> Boo
   }
 }
 
+spec fn are_pushed(coasted: Row, step: Step, rates: Rates, squared: Row, pushes: Row) -> Bool {
+  opaque
+  every k in 0..width {
+    identical(coasted[k], squared[k] - (step.loss(rates, squared[k]) - pushes[k]))
+  }
+}
+
 spec fn are_ended(
   step: Step,
   rates: Rates,
@@ -164,16 +171,28 @@ spec fn is_step(
   after: Lanes,
 ) -> Bool {
   are_coasted(coasted, step, course.rates(step), before.squared)
-    and are_ended(
-      step,
-      course.rates(step),
-      course.refund,
-      before.squared,
-      coasted,
-      wanted,
-      after.squared,
-      cost,
-    )
+    and is_end_of_step(course, step, before, coasted, wanted, cost, after)
+}
+
+spec fn is_end_of_step(
+  course: Course,
+  step: Step,
+  before: Lanes,
+  coasted: Row,
+  wanted: Row,
+  cost: Cost,
+  after: Lanes,
+) -> Bool {
+  are_ended(
+    step,
+    course.rates(step),
+    course.refund,
+    before.squared,
+    coasted,
+    wanted,
+    after.squared,
+    cost,
+  )
     and are_lesser(after.slowest, wanted, before.slowest)
     and are_sums(after.seconds, before.seconds, cost.seconds)
     and are_sums(after.drawn, before.drawn, cost.drawn)
@@ -376,15 +395,76 @@ proof fn rolls_a_step(
   }
 }
 
-proof fn stay_stalled(course: Course, start: Lanes, from: Int, at: Int, to: Int, trains: Lanes) {
-  require from <= at <= to and trains.have_rolled(start, course, from, at)
-  require every k in 0..width { not (trains.slowest[k] >= stall_squared) }
-  claim trains.have_rolled(start, course, from, to)
+proof fn glides_a_step(
+  course: Course,
+  allowance: F32,
+  start: Lanes,
+  from: Int,
+  at: Int,
+  before: Lanes,
+  coasted: Row,
+  cost: Cost,
+  after: Lanes,
+) {
+  require 0 <= from <= at < course.steps.size
+    and before.have_glided(start, course, allowance, from, at)
+
+  step = course.steps[at]
+  rates = course.rates(step)
+
+  require are_pushed(coasted, step, rates, before.squared, [allowance; width])
+  require is_end_of_step(course, step, before, coasted, coasted, cost, after)
+
+  claim after.have_glided(start, course, allowance, from, at + 1)
 
   prove every k in 0..width {
-    identical(trains.train(k), motion.rolled(course, start.train(k), from, to))
+    identical(after.train(k), tails.glided(course, allowance, start.train(k), from, at + 1))
   } by {
-    prove identical(trains.train(k), motion.rolled(course, start.train(k), from, at))
-    motion.rolls_on(course, start.train(k), from, at, to)
+    prove identical(before.train(k), tails.glided(course, allowance, start.train(k), from, at))
+    prove identical(
+      coasted[k],
+      before.squared[k] - (step.loss(rates, before.squared[k]) - allowance),
+    )
+    prove identical(after.slowest[k], lesser(coasted[k], before.slowest[k]))
+    prove identical(after.seconds[k], before.seconds[k] + F64(cost.seconds[k]))
+    prove identical(after.drawn[k], before.drawn[k] + F64(cost.drawn[k]))
+    taken = Stride { squared: after.squared[k], seconds: cost.seconds[k], drawn: cost.drawn[k] }
+    prove identical(
+      tails.glide_stride(course, step, allowance, before.squared[k]),
+      if coasted[k] < stall_squared { none } else { some(taken) },
+    )
+  }
+}
+
+spec fn Lanes.have_moved(
+  self,
+  start: Lanes,
+  course: Course,
+  allowance: F32?,
+  from: Int,
+  to: Int,
+) -> Bool {
+  match allowance {
+    some(push) => @have_glided(start, course, push, from, to)
+    none => @have_rolled(start, course, from, to)
+  }
+}
+
+proof fn stay_stalled(
+  course: Course,
+  allowance: F32?,
+  start: Lanes,
+  from: Int,
+  at: Int,
+  to: Int,
+  trains: Lanes,
+) {
+  require from <= at <= to and trains.have_moved(start, course, allowance, from, at)
+  require every k in 0..width { not (trains.slowest[k] >= stall_squared) }
+  decreases to - at
+  claim trains.have_moved(start, course, allowance, from, to)
+
+  if at < to {
+    stay_stalled(course, allowance, start, from, at, to - 1, trains)
   }
 }
