@@ -1,7 +1,6 @@
 import sim
 import ./choice
 import ./fixtures
-import ./runs { Plan }
 
 fn run(seconds: Int, joules: Int) -> Run {
   Run { plan: Plan { cruise: 3000, coast_from_m: 0 }, seconds, joules }

@@ -22,6 +22,11 @@ pub fn cheapest_within(runs: [Run], seconds: Int) -> Run? {
   best
 }
 
+// One of the runs takes no longer than this, and uses no more.
+pub spec fn has_within(runs: [Run], seconds: Int, joules: Int) -> Bool {
+  any run in runs { run.seconds <= seconds and run.joules <= joules }
+}
+
 spec fn is_as_good(a: Run, b: Run) -> Bool { a.seconds <= b.seconds and a.joules <= b.joules }
 
 // Returns the trade between time and energy: each run that's cheaper than every quicker one, from

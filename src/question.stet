@@ -11,6 +11,21 @@ const round_intervals = [1, 2, 5, 10, 15, 30, 60, 120, 300, 600, 900, 1800]
 pub data Question {
   quickest: Int,  // the seconds of one of the grid's runs, which is thought to be the quickest
   deadlines: List<Int>?,  // in order, or none for every second
+} where if deadlines is some(listed) { listed.is_sorted() } else { true }
+
+pub spec fn Question.asks_for(self, deadline: Int) -> Bool {
+  deadline < @quickest or if @deadlines is some(listed) { listed.has(deadline) } else { true }
+}
+
+// For each deadline that's asked for and that `run` keeps, one of `found` keeps it for no more
+// energy.
+pub spec fn Question.can_do_without(self, run: Run, found: [Run]) -> Bool {
+  opaque
+  every deadline: Int {
+    if @asks_for(deadline) and run.seconds <= deadline {
+      choice.has_within(found, deadline, run.joules)
+    }
+  }
 }
 
 pub fn Question.whole_trade(quickest: Int) -> Question { Question { quickest, deadlines: none } }
@@ -44,6 +59,12 @@ pub fn Question.answer(self, trade_off: [Run]) -> List<Run> {
 
 // Returns the first deadline that a run of this length keeps, or none if it's late for all.
 pub fn Question.deadline_for(self, seconds: Int) -> Int? {
+  claim every deadline: Int {
+    if @asks_for(deadline) and @quickest <= seconds <= deadline {
+      result is some(first) and first <= deadline
+    }
+  }
+
   deadlines = @deadlines else return seconds
   deadlines.get(deadlines.partition_point(deadline => deadline < seconds))
 }

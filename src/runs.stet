@@ -18,10 +18,17 @@ pub fn squared_speed(speed: TenthsOfKmh) -> F32 {
 // Its energy is net of regeneration, and can be negative on a line that descends.
 pub data Run { plan: Plan, seconds: Int, joules: Int }
 
-// What `finished` returns. It panics where this has a 0.
+// A float that has no fraction, as an Int. The code panics if it doesn't fit.
+pub spec fn whole(number: F64) -> Int {
+  claim Int.min_value() <= result <= Int.max_value()
+
+  number.to_int() else if number < 0.0 { Int.min_value() } else { Int.max_value() }
+}
+
+// What `finished` returns.
 pub spec fn billed(course: Course, plan: Plan, seconds: F64, drawn: F64) -> Run {
   joules = drawn * course.joules_per_squared + seconds * course.auxiliary_watts
-  Run { plan, seconds: seconds.ceil().to_int() else 0, joules: joules.round().to_int() else 0 }
+  Run { plan, seconds: whole(seconds.ceil()), joules: whole(joules.round()) }
 }
 
 // `drawn` is the squared speed that the motors added, less the brakes' refund.
