@@ -62,6 +62,12 @@ pub proof fn Bar.only_stops_the_beaten(
   }
 }
 
+// It stops this train by one of these tails that the train is no faster than.
+pub spec fn Bar.stops_by_any(self, train: Progress, found: [Tail]) -> Bool {
+  @stops(train, unbounded)
+    or any tail in found { train.squared <= tail.squared and @stops(train, tail) }
+}
+
 pub spec fn Bar.stops(self, train: Progress, tail: Tail) -> Bool {
   @stops_at(F32(train.seconds), F32(train.drawn), tail.seconds, tail.drawn)
 }

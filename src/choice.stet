@@ -27,6 +27,11 @@ pub spec fn has_within(runs: [Run], seconds: Int, joules: Int) -> Bool {
   any run in runs { run.seconds <= seconds and run.joules <= joules }
 }
 
+// For each of `others`, `runs` has one that's at least as quick and as cheap.
+pub spec fn are_no_worse(runs: [Run], others: [Run]) -> Bool {
+  every other in others { has_within(runs, other.seconds, other.joules) }
+}
+
 spec fn is_as_good(a: Run, b: Run) -> Bool { a.seconds <= b.seconds and a.joules <= b.joules }
 
 // Returns the trade between time and energy: each run that's cheaper than every quicker one, from

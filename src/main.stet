@@ -86,6 +86,8 @@ fn study_both(course: Course, train: Train, request: Request) -> Studies {
     () => parallel.both_complete(() => flat_out.drive(course), () => Weakened(course, train)),
   )
 
+  proof survey.ignores_the_motors(course, weakened.course)
+
   // If even the flat-out run is late, the report will almost surely have no motor-out study.
   expected = request.timetable_for(fastest.seconds)
   (study, early) = parallel.both_complete(

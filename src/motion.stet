@@ -249,6 +249,20 @@ pub proof fn cruises_and_rolls(course: Course, plan: Plan, stop: Int, count: Int
   if count > 0 { cruises_and_rolls(course, plan, stop, count - 1) }
 }
 
+// The motors play no part in coasting.
+pub proof fn rolls_alike(a: Course, b: Course, train: Progress, from: Int, to: Int) {
+  require a.coasts_like(b)
+  decreases to - from
+  claim identical(rolled(a, train, from, to), rolled(b, train, from, to))
+
+  if from < to and a.steps.get(to - 1) is some(step) {
+    rolls_alike(a, b, train, from, to - 1)
+    if rolled(a, train, from, to - 1) is some(now) {
+      prove identical(stride(a, step, none, now.squared), stride(b, step, none, now.squared))
+    }
+  }
+}
+
 pub proof fn like_steps_are_alike(course: Course, a: Step, b: Step, cruise: F32, from: F32) {
   require a.is_like(b) and b.ceiling >= stall_squared and stall_squared <= from <= 1e6
   claim identical(stride(course, a, cruise, from), stride(course, b, cruise, from))

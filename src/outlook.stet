@@ -6,6 +6,7 @@
 import parallel
 import ./course { Course }
 import ./forks { Points }
+import ./lists
 import ./overtaking
 import ./squad { Squad }
 import ./tails { Tail }
@@ -28,17 +29,29 @@ data Part { tails: List<Tail>, ends: List<u32> }
 
 // Returns the tails from one coasting point, fastest first.
 pub fn Outlook.at(self, point: Int) -> [Tail] {
+  claim identical(result, @tails_at(point))
+
   place = @places[point]
   @parts[place.part].tails[place.start..place.end]
 }
 
 // Finds where trains fall among the tails. It's quickest if those at a point come fastest first.
-pub type Finder { outlook: read Outlook, point: Int = -1, tails: [Tail] = [], above: Size = 0 }
+pub type Finder {
+  pub readonly outlook: read Outlook,
+  point: Int = -1,
+  tails: [Tail] = [],
+  above: Size = 0,
+}
+  claim identical(@tails, @outlook.tails_at(@point))
 
 pub fn Finder.new(outlook: Outlook) -> Finder { Finder { outlook } }
 
 // Returns the closest bound on a train at a point, or none if it's faster than every scout.
 pub inline fn Finder.find(edit self, point: Int, squared: F32) -> Tail? {
+  claim if result is some(tail) {
+    squared <= tail.squared and lists.holds(@outlook.tails_at(point), tail)
+  }
+
   if point != @point {
     (@point, @tails) = (point, @outlook.at(point))
     @above = @tails.partition_point(tail => tail.squared >= squared)

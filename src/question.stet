@@ -28,6 +28,11 @@ pub spec fn Question.can_do_without(self, run: Run, found: [Run]) -> Bool {
   }
 }
 
+pub proof fn Question.can_still_do_without(self, run: Run, found: [Run], better: [Run]) {
+  require choice.are_no_worse(better, found) and (found.has(run) or @can_do_without(run, found))
+  claim @can_do_without(run, better)
+}
+
 pub fn Question.whole_trade(quickest: Int) -> Question { Question { quickest, deadlines: none } }
 
 // Asks for the quickest time, the timetable and some round times.

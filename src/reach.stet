@@ -25,9 +25,13 @@ pub spec fn Reach.is_right_about(self, course: Course, at: Int, train: Progress)
   if arrives { not (train.squared <= @stalls_up_to) } else { not (train.squared >= @arrives_from) }
 }
 
+pub spec fn are_right(reaches: [Reach], course: Course, stops: [Size]) -> Bool {
+  reaches.size == stops.size and every i, stop in stops { reaches[i].is_right(course, stop) }
+}
+
 // Returns the reach before each of the steps in `stops`, which are in order.
 pub fn at_stops(course: Course, stops: [Size]) -> List<Reach> {
-  claim result.size == stops.size and every i, stop in stops { result[i].is_right(course, stop) }
+  claim are_right(result, course, stops)
 
   prove every stop in stops { unknown.is_right(course, stop) }
   var found = List.filled(stops.size, unknown)

@@ -6,7 +6,7 @@ import cpu/simd512
 import ./bar { Bar, unbounded }
 import ./course { stall_squared }
 import ./forks { Fork }
-import ./lanes { Lanes, width }
+import ./lanes { Lanes, Row, Sums, width }
 import ./lists { holds }
 import ./outlook { Finder, Outlook }
 import ./reach { Reach }
@@ -36,6 +36,28 @@ pub spec fn only_adds(
   }
 }
 
+// A lane's plan is kept, unless it has stalled, the reach says that it will, or the bar stops it.
+pub spec fn Sifted.has_sorted(
+  self,
+  trains: Lanes,
+  cruises: [TenthsOfKmh],
+  point: Int,
+  lane: Int,
+  reach: Reach,
+  tails: [Tail],
+  bar: Bar,
+) -> Bool {
+  train = trains.train(lane) else return true
+  train.squared <= reach.stalls_up_to
+    or bar.stops_by_any(train, tails)
+    or (cruises.get(lane) is some(cruise) and @keeps(point, cruise))
+}
+
+pub spec fn Sifted.keeps(self, point: Int, cruise: Int) -> Bool {
+  (any fork in @hopeful { fork.point == point and fork.cruise == cruise })
+    or any fork in @doubtful { fork.point == point and fork.cruise == cruise }
+}
+
 // Sorts the plans that fork from `trains` at one point, which has this reach and these tails.
 pub simd fn Sifted.add(
   edit self,
@@ -48,16 +70,29 @@ pub simd fn Sifted.add(
 ) {
   claim only_adds(@hopeful, old @hopeful, trains, cruises, point)
   claim only_adds(@doubtful, old @doubtful, trains, cruises, point)
+  claim every lane in 0..cruises.size {
+    @has_sorted(trains, cruises, point, lane, reach, tails, bar)
+  }
 
   simd512.enable()
   simd.enable_gathers()
   in_use = u32((1 << cruises.size) - 1)
   moving = in_use & masks.bitmask_x32(k => trains.slowest[k] >= stall_squared)
   sure = moving & masks.bitmask_x32(k => trains.squared[k] >= reach.arrives_from)
-  doubtful = moving & ~sure & masks.bitmask_x32(k => trains.squared[k] > reach.stalls_up_to)
+  doubtful = moving & ~sure & ~masks.bitmask_x32(k => trains.squared[k] <= reach.stalls_up_to)
   if doubtful != 0 { push_forks(edit @doubtful, doubtful, trains, cruises, point) }
   if sure == 0 { return }
   @sure_to_arrive += sure.count_ones()
+
+  hopeful = sure & may_meet(bar, trains, sure, tails)
+  if hopeful != 0 { push_forks(edit @hopeful, hopeful, trains, cruises, point) }
+}
+
+// Returns a mask of the lanes that may meet the bar. Those in `sure` get the closest bounds.
+inline fn may_meet(bar: Bar, trains: Lanes, sure: u32, tails: [Tail]) -> u32 {
+  claim every k in 0..width {
+    has_bit(result, k) or bar.stops_by_any(trains.progress(k), tails)
+  }
 
   // Each lane takes the slowest tail that bounds it. The lanes are nearly always in order of speed,
   // and one that isn't just gets a looser bound.
@@ -66,22 +101,51 @@ pub simd fn Sifted.add(
   first = max(tails.partition_point(tail => tail.squared >= fastest) - 1, 0)
   var tail_seconds = [unbounded.seconds; width], tail_drawn = [unbounded.drawn; width]
   for tail in tails[first..] {
+    invariant every k in 0..width {
+      is_tail_for(trains.squared[k], tail_seconds[k], tail_drawn[k], tails)
+    }
+
     if tail.squared < slowest { break }
-    for k in 0..width {
-      is_bound = trains.squared[k] <= tail.squared
-      tail_seconds[k] = if is_bound { tail.seconds } else { tail_seconds[k] }
-      tail_drawn[k] = if is_bound { tail.drawn } else { tail_drawn[k] }
+    tighten(edit tail_seconds, edit tail_drawn, trains.squared, tail)
+  }
+
+  (seconds, drawn) = (narrowed(trains.seconds), narrowed(trains.drawn))
+  prove every k in 0..width {
+    if bar.stops_at(seconds[k], drawn[k], tail_seconds[k], tail_drawn[k]) {
+      bar.stops_by_any(trains.progress(k), tails)
     }
   }
 
-  var seconds = [F32(0); width], drawn = [F32(0); width]
-  for k in 0..width {
-    (seconds[k], drawn[k]) = (F32(trains.seconds[k]), F32(trains.drawn[k]))
+  masks.bitmask_x32(k => bar.may_be_met(seconds[k], drawn[k], tail_seconds[k], tail_drawn[k]))
+}
+
+inline fn narrowed(sums: Sums) -> Row {
+  claim every k in 0..width { identical(result[k], F32(sums[k])) }
+
+  var row = [F32(0); width]
+  for k in 0..width { row[k] = F32(sums[k]) }
+  row
+}
+
+spec fn is_tail_for(squared: F32, seconds: F32, drawn: F32, tails: [Tail]) -> Bool {
+  identical((seconds, drawn), (unbounded.seconds, unbounded.drawn)) or any tail in tails {
+    squared <= tail.squared and identical((seconds, drawn), (tail.seconds, tail.drawn))
+  }
+}
+
+// Gives this tail to each lane that it bounds.
+inline fn tighten(edit seconds: Row, edit drawn: Row, squared: Row, tail: Tail) {
+  claim every k in 0..width {
+    is_bound = squared[k] <= tail.squared
+    identical(seconds[k], if is_bound { tail.seconds } else { (old seconds)[k] })
+      and identical(drawn[k], if is_bound { tail.drawn } else { (old drawn)[k] })
   }
 
-  hopeful = sure
-    & masks.bitmask_x32(k => bar.may_be_met(seconds[k], drawn[k], tail_seconds[k], tail_drawn[k]))
-  if hopeful != 0 { push_forks(edit @hopeful, hopeful, trains, cruises, point) }
+  for k in 0..width {
+    is_bound = squared[k] <= tail.squared
+    seconds[k] = if is_bound { tail.seconds } else { seconds[k] }
+    drawn[k] = if is_bound { tail.drawn } else { drawn[k] }
+  }
 }
 
 fn push_forks(
@@ -125,10 +189,29 @@ pub spec fn Sifted.is_part_of(self, whole: Sifted) -> Bool {
 
 pub fn Sifted.drop_beaten(edit self, outlook: Outlook, bar: Bar) {
   claim @is_part_of(old self)
+  claim every fork in old @hopeful {
+    holds(@hopeful, fork) or bar.stops_by_any(fork.progress(), outlook.tails_at(fork.point))
+  }
 
-  var finder = Finder(outlook)
-  @hopeful.retain(fork => {
+  var finder = Finder(outlook), kept: Size = 0
+  spec all = @hopeful
+  for i in 0..@hopeful.size {
+    invariant kept <= i
+      and identical(@hopeful[i..], all[i..])
+      and identical(finder.outlook, outlook)
+    invariant every each in @hopeful[..kept] { holds(all, each) }
+    invariant every each in all[..i] {
+      holds(@hopeful[..kept], each)
+        or bar.stops_by_any(each.progress(), outlook.tails_at(each.point))
+    }
+
+    fork = copy @hopeful[i]
     tail = finder.find(fork.point, fork.squared) else panic("the bands cover every fork")
-    bar.may_be_met(F32(fork.seconds), F32(fork.drawn), tail.seconds, tail.drawn)
-  })
+    if bar.may_be_met(F32(fork.seconds), F32(fork.drawn), tail.seconds, tail.drawn) {
+      @hopeful[kept] = fork
+      kept += 1
+    }
+  }
+
+  @hopeful.truncate(kept)
 }

@@ -3,8 +3,10 @@
 import ./course { Course }
 import ./forks { Points }
 import ./line { Position }
+import ./motion { Progress }
 import ./outlook { Band, Outlook }
 import ./reach { Reach }
+import ./tails { Tail }
 
 pub data Survey {
   points: Points,
@@ -12,7 +14,52 @@ pub data Survey {
   rough: Outlook,  // covers every speed that's sure to arrive
 }
 
-pub spec fn Survey.is_of(self, course: Course) -> Bool { @points.are_on(course.steps) }
+pub spec fn Survey.is_of(self, course: Course) -> Bool {
+  opaque
+  @points.are_on(course.steps)
+    and reach.are_right(@reaches, course, @points.stops)
+    and @rough.is_sound(course, @points.stops)
+}
+
+pub proof fn Survey.ignores_the_motors(self, course: Course, other: Course) {
+  require @is_of(course) and other.coasts_like(course)
+  claim @is_of(other)
+
+  unfold @is_of(course)
+  prove every point, stop in @points.stops { @reaches[point].is_right(other, stop) } by {
+    reach_is_shared(@reaches[point], course, other, stop)
+  }
+
+  prove every point, stop in @points.stops {
+    every tail in @rough.tails_at(point) { tail.is_sound(other, stop) }
+  } by {
+    tail_is_shared(tail, course, other, stop)
+  }
+}
+
+proof fn reach_is_shared(found: Reach, course: Course, other: Course, stop: Int) {
+  require found.is_right(course, stop) and other.coasts_like(course)
+  claim found.is_right(other, stop)
+
+  prove every train: Progress { found.is_right_about(other, stop, train) } by {
+    prove found.is_right_about(course, stop, train)
+    motion.rolls_alike(other, course, train, stop, course.steps.size)
+  }
+}
+
+proof fn tail_is_shared(tail: Tail, course: Course, other: Course, stop: Int) {
+  require tail.is_sound(course, stop) and other.coasts_like(course)
+  claim tail.is_sound(other, stop)
+
+  prove every train: Progress {
+    identical(
+      tails.end_from(other, stop, tail.squared, train),
+      tails.end_from(course, stop, tail.squared, train),
+    )
+  } by {
+    motion.rolls_alike(other, course, train, stop, course.steps.size)
+  }
+}
 
 // The positions are in order. `scouts` is how many would span every speed, and only affects how
 // long a search takes.
