@@ -34,7 +34,7 @@ pub type Bar {
   auxiliary_watts: F32,
 }
 
-// A train that coasts in, and that this bar would pass over by a sound tail, isn't needed.
+// If this bar stops a train by sound tails, the question doesn't need that train's run.
 pub proof fn Bar.only_stops_the_beaten(
   self,
   course: Course,
@@ -43,19 +43,23 @@ pub proof fn Bar.only_stops_the_beaten(
   plan: Plan,
   at: Int,
   train: Progress,
-  tail: Tail,
+  found: [Tail],
 ) {
-  require @is_set_by(course, question, known) and at <= course.steps.size
-  require identical(tail, unbounded) or tail.is_sound(course, at)
-  require @stops(train, tail)
-  claim if tails.end_from(course, at, tail.squared, train) is some(end) {
+  require @is_set_by(course, question, known) and motion.can_be_at(course, at, train)
+  require every tail in found { tail.is_sound(course, at) }
+  require @stops_by_any(train, found)
+  claim if motion.rolled(course, train, at, course.steps.size) is some(end) {
     question.can_do_without(runs.billed(course, plan, end.seconds, end.drawn), known)
   }
 
-  if tails.end_from(course, at, tail.squared, train) is some(end) {
-    motion.can_roll(course, train, at, course.steps.size)
-    @never_stops_the_unbounded(course, question, known, train)
+  motion.can_roll(course, train, at, course.steps.size)
+  @never_stops_the_unbounded(course, question, known, train)
+  if motion.rolled(course, train, at, course.steps.size) is some(end)
+      and found.first_where(each => train.squared <= each.squared and @stops(train, each))
+        is some(tail) {
+    prove tail.is_sound(course, at)
     unfold tail.is_sound(course, at)
+    prove identical(tails.end_from(course, at, tail.squared, train), some(end))
     prove tails.gains(train.seconds, end.seconds, tail.seconds)
     prove tails.gains(train.drawn, end.drawn, tail.drawn)
     @stops_by_a_lower_bound(course, question, known, plan, train, end, tail)

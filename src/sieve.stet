@@ -183,15 +183,17 @@ fn push_forks(
   }
 }
 
-pub spec fn Sifted.is_part_of(self, whole: Sifted) -> Bool {
-  identical(@doubtful, whole.doubtful) and every fork in @hopeful { holds(whole.hopeful, fork) }
+pub spec fn Sifted.is_left_of(self, whole: Sifted, outlook: Outlook, bar: Bar) -> Bool {
+  opaque
+  identical(@doubtful, whole.doubtful)
+    and (every fork in @hopeful { holds(whole.hopeful, fork) })
+    and every fork in whole.hopeful {
+      holds(@hopeful, fork) or bar.stops_by_any(fork.progress(), outlook.tails_at(fork.point))
+    }
 }
 
 pub fn Sifted.drop_beaten(edit self, outlook: Outlook, bar: Bar) {
-  claim @is_part_of(old self)
-  claim every fork in old @hopeful {
-    holds(@hopeful, fork) or bar.stops_by_any(fork.progress(), outlook.tails_at(fork.point))
-  }
+  claim @is_left_of(old self, outlook, bar)
 
   var finder = Finder(outlook), kept: Size = 0
   spec all = @hopeful

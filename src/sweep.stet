@@ -3,6 +3,8 @@
 // The lanes drive each cruising speed along the line. At each coasting point, a plan's speed tells
 // whether it arrives (reach.stet), and the least that it can still cost (outlook.stet). It's only
 // driven further if no run that's been driven beats that (bar.stet).
+part proofs/sweep
+
 import parallel
 import ./bar { Bar }
 import ./choice
@@ -12,11 +14,11 @@ import ./forks { Fork, Points }
 import ./lanes { Lanes }
 import ./line { Position }
 import ./lists
-import ./motion
+import ./motion { Progress }
 import ./outlook { Band, Finder, Outlook }
 import ./question { Question }
 import ./reach { Reach }
-import ./runs { Run, TenthsOfKmh }
+import ./runs { Plan, Run, TenthsOfKmh }
 import ./shortlist { Guess, Shortlist }
 import ./sieve { Sifted }
 import ./survey { Survey }
@@ -60,13 +62,26 @@ type Search {
   cruise_count: Int,
 }
   claim @fastest.is_of(@course) and @points.are_on(@course.steps)
+  claim reach.are_right(@reaches, @course, @points.stops)
 
 // Up to a lane's width of cruising speeds, and their trains at the first coasting point.
 data Batch { cruises: List<TenthsOfKmh>, trains: Lanes }
 
-spec fn Search.is_set_off(self, batch: Batch) -> Bool {
-  batch.trains.are_for(batch.cruises)
-    and batch.trains.have_cruised(@course, @points.stops.first() else 0)
+// No plan of the grid does better than these runs for any deadline that the question asks for.
+pub spec fn misses_nothing(
+  found: [Run],
+  course: Course,
+  cruises: [TenthsOfKmh],
+  positions: [Position],
+  question: Question,
+) -> Bool {
+  every cruise in cruises {
+    every coast_from_m in positions {
+      if motion.outcome(course, Plan { cruise, coast_from_m }) is some(run) {
+        question.can_do_without(run, found)
+      }
+    }
+  }
 }
 
 // Tries each of the cruising speeds with each of the survey's points.
@@ -80,6 +95,7 @@ pub fn search(
 ) -> Found {
   proved require fastest.is_of(course) and survey.is_of(course)
   claim motion.are_real(course, result.trade_off)
+  claim misses_nothing(result.trade_off, course, cruises, survey.points.positions, question)
 
   effort = chosen_effort else if question.deadlines is none { whole_trade } else { few_deadlines }
   shared = Search {
@@ -92,15 +108,45 @@ pub fn search(
     cruise_count: cruises.size,
   }
 
-  batches = parallel.map(lists.cut(cruises, lanes.width), few => shared.set_off(few))
-  outlook = survey.rough
-  known = shared.pilot(batches, outlook)
-  bar = Bar(course, question, known)
-  groups = lists.cut(batches, effort.batches_per_group)
-  var parts = parallel.map(groups, group => shared.test_group(group, outlook, bar, known))
+  found = shared.test_all(cruises, survey.rough)
+  prove every cruise in cruises {
+    every point, coast_from_m in survey.points.positions {
+      if motion.outcome(course, Plan { cruise, coast_from_m }) is some(run) {
+        question.can_do_without(run, found.trade_off)
+      }
+    }
+  } by {
+    prove shared.can_spare(point, cruise, found.trade_off)
+    prove survey.points.outcome(course, point, cruise)
+      == motion.outcome(course, Plan { cruise, coast_from_m })
+  }
 
+  found
+}
+
+fn Search.test_all(self, cruises: [TenthsOfKmh], outlook: Outlook) -> Found {
+  proved require outlook.is_sound(@course, @points.stops)
+  claim motion.are_real(@course, result.trade_off) and @can_spare_all(cruises, result.trade_off)
+
+  batches = parallel.map(lists.cut(cruises, lanes.width), few => @set_off(few))
+  prove every cruise in cruises {
+    any batch in batches { batch.cruises.has(cruise) }
+  }
+
+  known = @pilot(batches, outlook)
+  bar = Bar(@course, @question, known)
+  groups = lists.cut(batches, @effort.batches_per_group)
+  var parts = parallel.map(groups, group => @test_group(group, outlook, bar, known))
   parts.push(Found { arrived: 0, trade_off: known })
-  join(parts)
+  found = join(parts)
+  prove every k, group in groups {
+    every batch in group { @can_spare_all(batch.cruises, found.trade_off) }
+  } by {
+    @can_still_spare_all(batch.cruises, parts[k].trade_off, found.trade_off)
+  }
+
+  prove every batch in batches { @can_spare_all(batch.cruises, found.trade_off) }
+  found
 }
 
 fn Search.set_off(self, cruises: [TenthsOfKmh]) -> Batch {
@@ -133,10 +179,6 @@ fn Search.pilot(self, batches: [Batch], outlook: Outlook) -> List<Run> {
 
   shortlists = parallel.map(sample, batch => @guess_from(batch, outlook))
   trade_off(@drive_best(shortlists))
-}
-
-spec fn Search.are_real_guesses(self, guesses: [Guess]) -> Bool {
-  every guess in guesses { guess.fork.is_real(@course, @points) }
 }
 
 fn Search.drive_best(self, shortlists: [List<Guess>]) -> List<Run> {
@@ -177,54 +219,42 @@ fn Search.guess_from(self, batch: Batch, outlook: Outlook) -> List<Guess> {
 
 fn Search.test_group(self, group: [Batch], outlook: Outlook, bar: Bar, known: [Run]) -> Found {
   proved require every batch in group { @is_set_off(batch) }
-  proved require motion.are_real(@course, known)
+  proved require motion.are_real(@course, known) and @can_judge_by(outlook, bar, known)
   claim motion.are_real(@course, result.trade_off)
+  claim every batch in group { @can_spare_all(batch.cruises, result.trade_off) }
 
-  @settle(parallel.map(group, batch => @sift(batch, outlook, bar)), known)
-}
-
-spec fn Search.has_real_forks(self, part: Sifted) -> Bool {
-  forks.are_real(part.hopeful, @course, @points) and forks.are_real(part.doubtful, @course, @points)
-}
-
-proof fn Search.stay_real(
-  self,
-  now: [Fork],
-  before: [Fork],
-  trains: Lanes,
-  cruises: [TenthsOfKmh],
-  point: Int,
-) {
-  require sieve.only_adds(now, before, trains, cruises, point) and trains.are_for(cruises)
-  require @points.stops.get(point) is some(stop) and trains.have_cruised(@course, stop)
-  require forks.are_real(before, @course, @points)
-  claim forks.are_real(now, @course, @points)
-
-  prove every fork in now {
-    every lane in 0..lanes.width {
-      if fork.is_from(trains, cruises, point, lane) { fork.is_real(@course, @points) }
-    }
-  } by {
-    fork.is_real_from(@course, @points, trains, cruises, point, lane)
+  set_by: ProofOnly<List<Run>> = proof_only(known)
+  parts = parallel.map(group, batch => @sift(batch, outlook, bar, set_by))
+  spec sifted = parts
+  found = @settle(parts, known)
+  prove every i, batch in group { @can_spare_all(batch.cruises, found.trade_off) } by {
+    @finishes_a_batch(sifted[i], batch.cruises, known, found.trade_off)
   }
+
+  found
 }
 
-fn Search.sift(self, batch: Batch, outlook: Outlook, bar: Bar) -> Sifted {
-  proved require @is_set_off(batch)
-  claim @has_real_forks(result)
+fn Search.sift(
+  self,
+  batch: Batch,
+  outlook: Outlook,
+  bar: Bar,
+  known: ProofOnly<List<Run>>,
+) -> Sifted {
+  proved require @is_set_off(batch) and @can_judge_by(outlook, bar, known)
+  claim @has_real_forks(result) and @accounts_for(result, @points.stops.size, batch.cruises, known)
 
   var sifted = Sifted {}, trains = copy batch.trains, at = @points.stops.first() else 0
   for point, stop in @points.stops {
     invariant trains.are_for(batch.cruises) and trains.have_cruised(@course, at)
     invariant every later in point..@points.stops.size { at <= @points.stops[later] }
-    invariant @has_real_forks(sifted)
+    invariant @has_real_forks(sifted) and @accounts_for(sifted, point, batch.cruises, known)
 
     trains.cruise(@course, @fastest.strides, at, stop)
     at = stop
     spec before = sifted
     sifted.add(trains, batch.cruises, point, @reaches[point], outlook.at(point), bar)
-    proof @stay_real(sifted.hopeful, before.hopeful, trains, batch.cruises, point)
-    proof @stay_real(sifted.doubtful, before.doubtful, trains, batch.cruises, point)
+    proof @sifts_a_point(outlook, bar, known, before, sifted, trains, batch.cruises, point)
   }
 
   sifted
@@ -233,7 +263,43 @@ fn Search.sift(self, batch: Batch, outlook: Outlook, bar: Bar) -> Sifted {
 // Narrows the hopeful plans down, and drives those that are left.
 fn Search.settle(self, take parts: List<Sifted>, known: [Run]) -> Found {
   proved require motion.are_real(@course, known) and every part in parts { @has_real_forks(part) }
-  claim motion.are_real(@course, result.trade_off)
+  claim motion.are_real(@course, result.trade_off) and choice.are_no_worse(result.trade_off, known)
+  claim every part in parts { @can_spare_forks(part, result.trade_off) }
+
+  spec first = parts
+  driven = @narrow_as_needed(edit parts, known)
+  spec last = parts
+  passed_over = parts.sum(part => part.sure_to_arrive - part.hopeful.size)
+  left = @gather(parts)
+  finished = forks.finish(@course, @points, left)
+  best = improved(driven, finished)
+  proof @settles(first, last, left, driven, finished, best)
+  Found { arrived: passed_over + finished.size, trade_off: best }
+}
+
+// Returns all the forks, in the order of their points.
+fn Search.gather(self, take parts: List<Sifted>) -> List<Fork> {
+  proved require every part in parts { @has_real_forks(part) }
+  claim forks.are_real(result, @course, @points) and are_gathered(result, parts)
+
+  spec all = parts
+  var left = List<Fork>()
+  for i, part in take parts {
+    invariant forks.are_real(left, @course, @points) and are_gathered(left, all[..i])
+
+    left.extend(part.hopeful)
+    left.extend(part.doubtful)
+  }
+
+  left.sort_by_int(fork => fork.point)
+  left
+}
+
+// Returns the trade-off of the known runs and those that were driven on the way.
+fn Search.narrow_as_needed(self, edit parts: [Sifted], known: [Run]) -> List<Run> {
+  proved require motion.are_real(@course, known) and every part in parts { @has_real_forks(part) }
+  claim motion.are_real(@course, result) and every part in parts { @has_real_forks(part) }
+  claim @are_narrowed(parts, old parts, result) and choice.are_no_worse(result, known)
 
   var driven = copy known
   if parts.sum(part => part.hopeful.size) > @effort.enough_to_narrow_twice {
@@ -243,21 +309,12 @@ fn Search.settle(self, take parts: List<Sifted>, known: [Run]) -> Found {
   // The more plans there are, the more scouts pay for themselves.
   count = parts.sum(part => part.hopeful.size)
   if count > @effort.few_enough_to_drive {
+    spec (wider, earlier) = (parts, driven)
     @narrow(edit parts, edit driven, @effort.scout_factor * count.isqrt())
+    proof @narrowings_add_up(old parts, wider, parts, earlier, driven)
   }
 
-  var left = List<Fork>(), arrived = 0
-  for part in take parts {
-    invariant forks.are_real(left, @course, @points)
-
-    left.extend(part.hopeful)
-    left.extend(part.doubtful)
-    arrived += part.sure_to_arrive - part.hopeful.size
-  }
-
-  left.sort_by_int(fork => fork.point)
-  finished = forks.finish(@course, @points, left)
-  Found { arrived: arrived + finished.size, trade_off: trade_off(driven + finished) }
+  driven
 }
 
 // Sends a closer fan of scouts through just the hopeful plans, raises the bar with the most
@@ -265,14 +322,17 @@ fn Search.settle(self, take parts: List<Sifted>, known: [Run]) -> Found {
 fn Search.narrow(self, edit parts: [Sifted], edit driven: List<Run>, scouts: Int) {
   proved require motion.are_real(@course, driven) and every part in parts { @has_real_forks(part) }
   claim motion.are_real(@course, driven) and every part in parts { @has_real_forks(part) }
+  claim @are_narrowed(parts, old parts, driven) and choice.are_no_worse(driven, old driven)
 
   // Noting many more scouts than plans at each point would cost more than it saves.
   gap = @fastest.peak_squared / F32(min(scouts, max_scouts_per_cruise * @cruise_count))
   outlook = Outlook(@course, @points, @bands_around(parts), gap)
-  drop_beaten(edit parts, outlook, Bar(@course, @question, driven))
+  @drop_beaten(edit parts, outlook, driven)
+  spec wider = parts
   shortlists = parallel.map(parts, part => @guess_among(part.hopeful, outlook))
-  driven = trade_off(driven + @drive_best(shortlists))
-  drop_beaten(edit parts, outlook, Bar(@course, @question, driven))
+  driven = improved(driven, @drive_best(shortlists))
+  @drop_beaten(edit parts, outlook, driven)
+  proof @narrowings_add_up(old parts, wider, parts, old driven, driven)
 }
 
 fn Search.guess_among(self, hopeful: [Fork], outlook: Outlook) -> List<Guess> {
@@ -303,13 +363,23 @@ fn Search.bands_around(self, parts: [Sifted]) -> List<Band> {
   bands
 }
 
-fn drop_beaten(edit parts: [Sifted], outlook: Outlook, bar: Bar) {
-  claim every i, part in parts { part.is_part_of((old parts)[i]) }
+fn Search.drop_beaten(self, edit parts: [Sifted], outlook: Outlook, driven: [Run]) {
+  proved require outlook.is_sound(@course, @points.stops)
+    and every part in parts { @has_real_forks(part) }
+  claim @are_narrowed(parts, old parts, driven) and every part in parts { @has_real_forks(part) }
 
+  bar = Bar(@course, @question, driven)
   parts.parallel_each((_, edit part) => part.drop_beaten(outlook, bar))
+  prove every i, part in parts { part.is_left_of((old parts)[i], outlook, bar) }
+  prove every i, part in parts {
+    @has_real_forks(part) and @is_narrowed(part, (old parts)[i], driven)
+  } by {
+    @narrows_a_part(outlook, bar, driven, (old parts)[i], part)
+  }
 }
 
 pub fn join(parts: [Found]) -> Found {
+  claim every part in parts { choice.are_no_worse(result.trade_off, part.trade_off) }
   claim every run in result.trade_off {
     any part in parts { part.trade_off.has(run) }
   }
@@ -320,9 +390,16 @@ pub fn join(parts: [Found]) -> Found {
   }
 }
 
+fn improved(known: [Run], more: [Run]) -> List<Run> {
+  claim choice.are_no_worse(result, known) and choice.are_no_worse(result, more)
+  claim every run in result { known.has(run) or more.has(run) }
+
+  trade_off(known + more)
+}
+
 // Of plans that cost the same, it keeps the one that coasts first, and then the faster.
 fn trade_off(take found: List<Run>) -> List<Run> {
-  claim every run in result { found.has(run) }
+  claim choice.are_no_worse(result, found) and every run in result { found.has(run) }
 
   found.sort_by(run => (run.plan.coast_from_m, -run.plan.cruise))
   choice.trade_off(found)

@@ -67,7 +67,7 @@ pub spec fn end_from(course: Course, at: Int, squared: F32, train: Progress) -> 
 // No train that coasts from step `at` at this speed or less is quicker or cheaper from there on.
 pub spec fn Tail.is_sound(self, course: Course, at: Int) -> Bool {
   opaque
-  every train: Progress {
+  at > 0 and every train: Progress {
     if end_from(course, at, @squared, train) is some(end) {
       gains(train.seconds, end.seconds, @seconds) and gains(train.drawn, end.drawn, @drawn)
     }

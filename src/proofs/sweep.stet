@@ -1,0 +1,293 @@
+// What the stages of a search promise each other. Each plan is either still kept as a fork, or can
+// be spared: it stalls, or a run that has been driven does as well.
+part of sweep
+
+spec fn Search.is_set_off(self, batch: Batch) -> Bool {
+  batch.trains.are_for(batch.cruises)
+    and batch.trains.have_cruised(@course, @points.stops.first() else 0)
+}
+
+spec fn Search.are_real_guesses(self, guesses: [Guess]) -> Bool {
+  every guess in guesses { guess.fork.is_real(@course, @points) }
+}
+
+spec fn Search.has_real_forks(self, part: Sifted) -> Bool {
+  forks.are_real(part.hopeful, @course, @points) and forks.are_real(part.doubtful, @course, @points)
+}
+
+proof fn Search.stay_real(
+  self,
+  now: [Fork],
+  before: [Fork],
+  trains: Lanes,
+  cruises: [TenthsOfKmh],
+  point: Int,
+) {
+  require sieve.only_adds(now, before, trains, cruises, point) and trains.are_for(cruises)
+  require @points.stops.get(point) is some(stop) and trains.have_cruised(@course, stop)
+  require forks.are_real(before, @course, @points)
+  claim forks.are_real(now, @course, @points)
+
+  prove every fork in now {
+    every lane in 0..lanes.width {
+      if fork.is_from(trains, cruises, point, lane) { fork.is_real(@course, @points) }
+    }
+  } by {
+    fork.is_real_from(@course, @points, trains, cruises, point, lane)
+  }
+}
+
+spec fn Search.can_spare(self, point: Int, cruise: Int, found: [Run]) -> Bool {
+  opaque
+  if @points.outcome(@course, point, cruise) is some(run) {
+    @question.can_do_without(run, found)
+  } else {
+    true
+  }
+}
+
+spec fn Search.can_spare_all(self, cruises: [TenthsOfKmh], found: [Run]) -> Bool {
+  every point in 0..@points.stops.size {
+    every cruise in cruises { @can_spare(point, cruise, found) }
+  }
+}
+
+// Of the first `count` points.
+spec fn Search.accounts_for(
+  self,
+  part: Sifted,
+  count: Int,
+  cruises: [TenthsOfKmh],
+  found: [Run],
+) -> Bool {
+  every point in 0..count {
+    every cruise in cruises {
+      part.keeps(point, cruise) or @can_spare(point, cruise, found)
+    }
+  }
+}
+
+spec fn Search.are_narrowed(self, parts: [Sifted], before: [Sifted], found: [Run]) -> Bool {
+  parts.size == before.size and every i, part in parts { @is_narrowed(part, before[i], found) }
+}
+
+spec fn Search.is_narrowed(self, part: Sifted, before: Sifted, found: [Run]) -> Bool {
+  opaque
+  identical(part.doubtful, before.doubtful) and every fork in before.hopeful {
+    lists.holds(part.hopeful, fork) or @can_spare(fork.point, fork.cruise, found)
+  }
+}
+
+spec fn Search.can_judge_by(self, outlook: Outlook, bar: Bar, known: [Run]) -> Bool {
+  outlook.is_sound(@course, @points.stops) and bar.is_set_by(@course, @question, known)
+}
+
+proof fn Search.can_still_spare(self, point: Int, cruise: Int, found: [Run], better: [Run]) {
+  require choice.are_no_worse(better, found)
+  claim if @can_spare(point, cruise, found) { @can_spare(point, cruise, better) }
+  claim if @points.outcome(@course, point, cruise) is none { @can_spare(point, cruise, better) }
+  claim if @points.outcome(@course, point, cruise) is some(run) and found.has(run) {
+    @can_spare(point, cruise, better)
+  }
+
+  if @points.outcome(@course, point, cruise) is some(run)
+      and (found.has(run) or @question.can_do_without(run, found)) {
+    @question.can_still_do_without(run, found, better)
+  }
+}
+
+proof fn Search.narrowings_add_up(
+  self,
+  first: [Sifted],
+  second: [Sifted],
+  third: [Sifted],
+  found: [Run],
+  better: [Run],
+) {
+  require @are_narrowed(second, first, found) and @are_narrowed(third, second, better)
+  require choice.are_no_worse(better, found)
+  claim @are_narrowed(third, first, better)
+
+  prove every i, part in third { @is_narrowed(part, first[i], better) } by {
+    prove @is_narrowed(second[i], first[i], found) and @is_narrowed(part, second[i], better)
+    prove every fork in first[i].hopeful {
+      if @can_spare(fork.point, fork.cruise, found) { @can_spare(fork.point, fork.cruise, better) }
+    } by {
+      @can_still_spare(fork.point, fork.cruise, found, better)
+    }
+  }
+}
+
+// This is where the bounds come together.
+proof fn Search.spares_what_it_drops(
+  self,
+  outlook: Outlook,
+  bar: Bar,
+  known: [Run],
+  point: Int,
+  cruise: TenthsOfKmh,
+  train: Progress,
+) {
+  require @can_judge_by(outlook, bar, known) and 0 <= point < @points.stops.size
+
+  stop = @points.stops[point]
+
+  require identical(motion.cruised(@course, runs.squared_speed(cruise), stop), some(train))
+
+  claim if train.squared <= @reaches[point].stalls_up_to { @can_spare(point, cruise, known) }
+  claim if bar.stops_by_any(train, outlook.tails_at(point)) { @can_spare(point, cruise, known) }
+
+  plan = Plan { cruise, coast_from_m: @points.positions[point] }
+  @points.forks_there(@course, point, cruise)
+  motion.cruising_is_possible(@course, runs.squared_speed(cruise), stop)
+  prove @reaches[point].is_right(@course, stop)
+  prove @reaches[point].is_right_about(@course, stop, train)
+  if bar.stops_by_any(train, outlook.tails_at(point)) {
+    bar.only_stops_the_beaten(@course, @question, known, plan, stop, train, outlook.tails_at(point))
+  }
+}
+
+proof fn Search.sifts_a_point(
+  self,
+  outlook: Outlook,
+  bar: Bar,
+  known: [Run],
+  before: Sifted,
+  after: Sifted,
+  trains: Lanes,
+  cruises: [TenthsOfKmh],
+  point: Int,
+) {
+  require @can_judge_by(outlook, bar, known) and 0 <= point < @points.stops.size
+  require trains.are_for(cruises) and trains.have_cruised(@course, @points.stops[point])
+  require @has_real_forks(before) and @accounts_for(before, point, cruises, known)
+  require sieve.only_adds(after.hopeful, before.hopeful, trains, cruises, point)
+  require sieve.only_adds(after.doubtful, before.doubtful, trains, cruises, point)
+  require every lane in 0..cruises.size {
+    after.has_sorted(trains, cruises, point, lane, @reaches[point], outlook.tails_at(point), bar)
+  }
+
+  claim @has_real_forks(after) and @accounts_for(after, point + 1, cruises, known)
+
+  @stay_real(after.hopeful, before.hopeful, trains, cruises, point)
+  @stay_real(after.doubtful, before.doubtful, trains, cruises, point)
+  prove every lane, cruise in cruises {
+    after.keeps(point, cruise) or @can_spare(point, cruise, known)
+  } by {
+    prove after.has_sorted(
+      trains,
+      cruises,
+      point,
+      lane,
+      @reaches[point],
+      outlook.tails_at(point),
+      bar,
+    )
+    prove identical(
+      trains.train(lane),
+      motion.cruised(@course, runs.squared_speed(cruise), @points.stops[point]),
+    )
+    @points.forks_there(@course, point, cruise)
+    if trains.train(lane) is some(train) {
+      @spares_what_it_drops(outlook, bar, known, point, cruise, train)
+    }
+  }
+
+  prove every i, fork in before.hopeful { identical(after.hopeful[i], fork) }
+  prove every i, fork in before.doubtful { identical(after.doubtful[i], fork) }
+  prove every earlier in 0..point {
+    every cruise in cruises {
+      if before.keeps(earlier, cruise) { after.keeps(earlier, cruise) }
+    }
+  }
+}
+
+proof fn Search.narrows_a_part(
+  self,
+  outlook: Outlook,
+  bar: Bar,
+  known: [Run],
+  before: Sifted,
+  after: Sifted,
+) {
+  require @can_judge_by(outlook, bar, known) and @has_real_forks(before)
+  require after.is_left_of(before, outlook, bar)
+  claim @has_real_forks(after) and @is_narrowed(after, before, known)
+
+  prove every fork in before.hopeful {
+    lists.holds(after.hopeful, fork) or @can_spare(fork.point, fork.cruise, known)
+  } by {
+    prove fork.is_real(@course, @points)
+    unfold fork.is_real(@course, @points)
+    @spares_what_it_drops(outlook, bar, known, fork.point, fork.cruise, fork.progress())
+  }
+}
+
+// All the forks that are left have been driven, so every plan that `first` kept can be spared.
+proof fn Search.settles(
+  self,
+  first: [Sifted],
+  last: [Sifted],
+  left: [Fork],
+  driven: [Run],
+  finished: [Run],
+  best: [Run],
+) {
+  require @are_narrowed(last, first, driven) and are_gathered(left, last)
+  require forks.are_runs_of(finished, @course, @points, left)
+  require choice.are_no_worse(best, driven) and choice.are_no_worse(best, finished)
+  claim every part in first { @can_spare_forks(part, best) }
+
+  prove every fork in left { @can_spare(fork.point, fork.cruise, best) } by {
+    @can_still_spare(fork.point, fork.cruise, finished, best)
+  }
+
+  prove every part in last { @can_spare_forks(part, best) }
+  prove every i, part in first { @can_spare_forks(part, best) } by {
+    prove @can_spare_forks(last[i], best) and @is_narrowed(last[i], part, driven)
+    prove every fork in part.hopeful { @can_spare(fork.point, fork.cruise, best) } by {
+      @can_still_spare(fork.point, fork.cruise, driven, best)
+    }
+  }
+}
+
+spec fn Search.can_spare_forks(self, part: Sifted, found: [Run]) -> Bool {
+  (every fork in part.hopeful { @can_spare(fork.point, fork.cruise, found) })
+    and every fork in part.doubtful { @can_spare(fork.point, fork.cruise, found) }
+}
+
+spec fn are_gathered(left: [Fork], parts: [Sifted]) -> Bool {
+  every part in parts {
+    (every fork in part.hopeful { lists.holds(left, fork) })
+      and every fork in part.doubtful { lists.holds(left, fork) }
+  }
+}
+
+proof fn Search.can_still_spare_all(self, cruises: [TenthsOfKmh], found: [Run], better: [Run]) {
+  require choice.are_no_worse(better, found) and @can_spare_all(cruises, found)
+  claim @can_spare_all(cruises, better)
+
+  prove every point in 0..@points.stops.size {
+    every cruise in cruises { @can_spare(point, cruise, better) }
+  } by {
+    @can_still_spare(point, cruise, found, better)
+  }
+}
+
+proof fn Search.finishes_a_batch(
+  self,
+  part: Sifted,
+  cruises: [TenthsOfKmh],
+  known: [Run],
+  best: [Run],
+) {
+  require @accounts_for(part, @points.stops.size, cruises, known)
+  require @can_spare_forks(part, best) and choice.are_no_worse(best, known)
+  claim @can_spare_all(cruises, best)
+
+  prove every point in 0..@points.stops.size {
+    every cruise in cruises { @can_spare(point, cruise, best) }
+  } by {
+    @can_still_spare(point, cruise, known, best)
+  }
+}
