@@ -32,6 +32,20 @@ pub spec fn are_no_worse(runs: [Run], others: [Run]) -> Bool {
   every other in others { has_within(runs, other.seconds, other.joules) }
 }
 
+// Each run is slower and cheaper than those before it.
+pub spec fn is_trade_off(runs: [Run]) -> Bool {
+  every j, later in runs {
+    every earlier in runs[..j] {
+      earlier.seconds < later.seconds and earlier.joules > later.joules
+    }
+  }
+}
+
+// It keeps the deadline, and none of the runs that do uses less.
+pub spec fn is_cheapest_within(chosen: Run, runs: [Run], seconds: Int) -> Bool {
+  chosen.seconds <= seconds and not has_within(runs, seconds, chosen.joules - 1)
+}
+
 spec fn is_as_good(a: Run, b: Run) -> Bool { a.seconds <= b.seconds and a.joules <= b.joules }
 
 // Returns the trade between time and energy: each run that's cheaper than every quicker one, from
@@ -39,10 +53,7 @@ spec fn is_as_good(a: Run, b: Run) -> Bool { a.seconds <= b.seconds and a.joules
 pub fn trade_off(runs: [Run]) -> List<Run> {
   claim every kept in result { runs.has(kept) }
   claim every run in runs { result.any(kept => is_as_good(kept, run)) }
-
-  claim every i in 1..result.size {
-    result[i - 1].seconds < result[i].seconds and result[i - 1].joules > result[i].joules
-  }
+  claim is_trade_off(result)
 
   by_time = runs.sorted_by(run => (run.seconds, run.joules))
   var kept = List<Run>()

@@ -9,7 +9,7 @@ import ./plain { Journey }
 import ./question { Question }
 import ./runs { Run, TenthsOfKmh }
 import ./survey { Survey }
-import ./sweep { Grid }
+import ./sweep { Found, Grid }
 
 pub type Count = Int where 2 <= it <= 2048
 pub type Seconds = Int where it >= 1
@@ -33,6 +33,34 @@ pub data Study {
   best: Run?,  // none if no plan is on time
 }
 
+// The spec's rules, for a study.
+pub spec fn Study.is_right(self, course: Course) -> Bool {
+  // Each row has the time and the energy that the plain version gives its plan, and is safe.
+  (every row in @trade_off {
+    motion.is_real(course, row) and motion.is_driven_safely(course, row.plan)
+  })
+    and @trade_off.has(@quickest)
+    and (if @best is some(best) {
+      @trade_off.has(best) and best.seconds <= @timetable
+    } else {
+      true
+    })
+    // No plan of the whole grid does better, whether or not it was driven to the end.
+    and every run: Run {
+      if sweep.is_tested(run, course, @grid.cruises, @grid.coasting_points) {
+        @quickest.seconds <= run.seconds and @is_no_dearer_than(run)
+      }
+    }
+}
+
+// This run doesn't undercut a row's time for less. If it's on time, a plan is chosen that uses no
+// more.
+spec fn Study.is_no_dearer_than(self, run: Run) -> Bool {
+  (every row in @trade_off {
+    if run.seconds <= row.seconds { row.joules <= run.joules }
+  }) and (run.seconds > @timetable or (@best is some(best) and best.joules <= run.joules))
+}
+
 pub fn survey_for(course: Course, request: Request) -> Survey {
   claim result.is_of(course)
 
@@ -44,41 +72,68 @@ pub fn survey_for(course: Course, request: Request) -> Survey {
 
 pub fn study(course: Course, fastest: FlatOut, survey: Survey, request: Request) -> Study {
   proved require fastest.is_of(course) and survey.is_of(course)
-  claim if request.timetable is some(seconds) { result.timetable == seconds }
-
-  // Each row has the time and the energy that the plain version gives its plan, and is safe.
-  claim every row in result.trade_off {
-    motion.is_real(course, row) and motion.is_driven_safely(course, row.plan)
-  }
-
-  claim match result.best {
-    some(best) => result.trade_off.has(best)
-      and best.seconds <= result.timetable
-      and result.trade_off.all(run => run.seconds > result.timetable or run.joules >= best.joules)
-    none => result.trade_off.all(run => run.seconds > result.timetable)
-  }
+  claim request.has_timetable(result.quickest.seconds, result.timetable)
+  claim result.is_right(course)
 
   cruises = cruising_speeds(course, fastest.peak_squared, request)
-  var question = request.question(fastest.seconds)
-  var found = sweep.search(course, fastest, survey, cruises, question)
-
-  // What's asked depends on the quickest time. That's the flat-out run's, unless rounding or fierce
-  // drag lets another plan beat it.
-  if found.trade_off.first() is some(first) and first.seconds < fastest.seconds {
-    question = request.question(first.seconds)
-    found = sweep.search(course, fastest, survey, cruises, question)
-  }
-
+  (question, found) = ask(course, fastest, survey, cruises, request)
   trade_off = question.answer(found.trade_off)
-  prove every row in trade_off { motion.is_driven_safely(course, row.plan) } by {
-    motion.real_runs_are_safe(course, row)
-  }
-
-  quickest = trade_off.first() else panic("the grid has the flat-out plan, which arrives")
+  quickest = trade_off.first_where(run => run.seconds == question.quickest)
+    else panic("the grid has the flat-out plan, which arrives")
   timetable = request.timetable_for(quickest.seconds)
   best = choice.cheapest_within(trade_off, timetable)
   grid = Grid { cruises, coasting_points: survey.points.positions }
-  Study { grid, arrived: found.arrived, trade_off, quickest, timetable, best }
+  made = Study { grid, arrived: found.arrived, trade_off, quickest, timetable, best }
+  prove every row in made.trade_off { motion.is_driven_safely(course, row.plan) } by {
+    motion.real_runs_are_safe(course, row)
+  }
+
+  prove every run: Run {
+    if question.can_do_without(run, found.trade_off) { made.is_no_dearer_than(run) }
+  } by {
+    unfold question.can_do_without(run, found.trade_off)
+    prove question.asks_for(timetable)
+    prove every row in made.trade_off {
+      if run.seconds <= row.seconds { row.joules <= run.joules }
+    } by {
+      question.row_is_cheapest(row, found.trade_off, run)
+    }
+  }
+
+  made
+}
+
+// What's asked depends on the quickest time. That's the flat-out run's, unless rounding or fierce
+// drag lets another plan beat it.
+fn ask(
+  course: Course,
+  fastest: FlatOut,
+  survey: Survey,
+  cruises: [TenthsOfKmh],
+  request: Request,
+) -> (Question, Found) {
+  proved require fastest.is_of(course) and survey.is_of(course)
+  spec positions = survey.points.positions
+  claim request.is_asked_by(result.0)
+  claim motion.are_real(course, result.1.trade_off) and choice.is_trade_off(result.1.trade_off)
+  claim sweep.misses_nothing(result.1.trade_off, course, cruises, positions, result.0)
+  claim every run: Run {
+    if sweep.is_tested(run, course, cruises, positions) { result.0.quickest <= run.seconds }
+  }
+
+  question = request.question(fastest.seconds)
+  found = sweep.search(course, fastest, survey, cruises, question)
+  quickest = min(found.trade_off.first()?.seconds else fastest.seconds, fastest.seconds)
+  prove every run: Run {
+    if question.can_do_without(run, found.trade_off) { quickest <= run.seconds }
+  } by {
+    prove question.asks_for(run.seconds)
+    prove choice.has_within(found.trade_off, run.seconds, run.joules)
+  }
+
+  if quickest == fastest.seconds { return (question, found) }
+  again = request.question(quickest)
+  (again, sweep.search(course, fastest, survey, cruises, again))
 }
 
 // Returns the cheapest run that keeps the timetable, or else the quickest.
@@ -95,12 +150,30 @@ pub fn best_effort(
   focus.best_effort(course, fastest, survey, cruises, timetable)
 }
 
+spec fn Request.is_asked_by(self, question: Question) -> Bool {
+  listed = question.deadlines else return true
+  any deadline in listed { @has_timetable(question.quickest, deadline) }
+}
+
 pub fn Request.question(self, quickest: Int) -> Question {
+  claim result.quickest == quickest and @is_asked_by(result)
+
   if @lists_all { return Question.whole_trade(quickest) }
   Question.highlights(quickest, @timetable_for(quickest))
 }
 
+// It's the one that was given, or else the quickest time plus 5%, rounded up.
+pub spec fn Request.has_timetable(self, quickest: Int, seconds: Int) -> Bool {
+  if @timetable is some(given) {
+    seconds == given
+  } else {
+    0 <= 100 * seconds - 105 * quickest < 100
+  }
+}
+
 pub fn Request.timetable_for(self, quickest: Int) -> Seconds {
+  claim @has_timetable(quickest, result)
+
   @timetable else (quickest * (100 + margin_percent)).ceil_div(100)
 }
 

@@ -37,6 +37,8 @@ pub fn Question.whole_trade(quickest: Int) -> Question { Question { quickest, de
 
 // Asks for the quickest time, the timetable and some round times.
 pub fn Question.highlights(quickest: Int, timetable: Int) -> Question {
+  claim result.quickest == quickest and result.deadlines is some(listed) and listed.has(timetable)
+
   range = (quickest * table_range_percent).ceil_div(100)
   least_interval = range.ceil_div(max_round_times)
   interval =
@@ -55,11 +57,44 @@ pub fn Question.best_effort(quickest: Int, timetable: Int) -> Question {
 // Returns the runs that are asked for, from a trade-off that has them all.
 pub fn Question.answer(self, trade_off: [Run]) -> List<Run> {
   claim every row in result { trade_off.has(row) }
+  claim match @deadlines {
+    none => result == trade_off
+    // Each row is the cheapest for one of the deadlines, and each deadline that's kept has its row.
+    some(listed) => (every row in result {
+      any deadline in listed { choice.is_cheapest_within(row, trade_off, deadline) }
+    })
+      and every deadline in listed {
+        every run in trade_off {
+          if run.seconds <= deadline { choice.has_within(result, deadline, run.joules) }
+        }
+      }
+  }
 
   deadlines = @deadlines else return copy trade_off
   var rows = deadlines.filter_map(deadline => choice.cheapest_within(trade_off, deadline))
   rows.dedup()
   rows
+}
+
+// A row of the answer is the cheapest for its own time too.
+pub proof fn Question.row_is_cheapest(self, row: Run, found: [Run], run: Run) {
+  require choice.is_trade_off(found) and found.has(row) and @can_do_without(run, found)
+  require if @deadlines is some(listed) {
+    any deadline in listed { choice.is_cheapest_within(row, found, deadline) }
+  }
+
+  claim if run.seconds <= row.seconds { row.joules <= run.joules }
+
+  unfold @can_do_without(run, found)
+  if @deadlines is some(listed) {
+    prove every deadline in listed {
+      if run.seconds <= deadline { choice.has_within(found, deadline, run.joules) }
+    } by {
+      prove @asks_for(deadline)
+    }
+  } else {
+    prove @asks_for(run.seconds) and choice.has_within(found, run.seconds, run.joules)
+  }
 }
 
 // Returns the first deadline that a run of this length keeps, or none if it's late for all.

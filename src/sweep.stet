@@ -46,6 +46,18 @@ pub data Grid { cruises: List<TenthsOfKmh>, coasting_points: List<Position> }
 
 pub fn Grid.plan_count(self) -> Int { @cruises.size * @coasting_points.size }
 
+// This is the run of one of the grid's plans.
+pub spec fn is_tested(
+  run: Run,
+  course: Course,
+  cruises: [TenthsOfKmh],
+  positions: [Position],
+) -> Bool {
+  cruises.has(run.plan.cruise)
+    and positions.has(run.plan.coast_from_m)
+    and motion.is_real(course, run)
+}
+
 pub data Found {
   arrived: Int,          // how many plans stop at the platform
   trade_off: List<Run>,  // of the runs that were driven, which include all that were asked for
@@ -75,12 +87,8 @@ pub spec fn misses_nothing(
   positions: [Position],
   question: Question,
 ) -> Bool {
-  every cruise in cruises {
-    every coast_from_m in positions {
-      if motion.outcome(course, Plan { cruise, coast_from_m }) is some(run) {
-        question.can_do_without(run, found)
-      }
-    }
+  every run: Run {
+    if is_tested(run, course, cruises, positions) { question.can_do_without(run, found) }
   }
 }
 
@@ -94,7 +102,7 @@ pub fn search(
   chosen_effort: Effort? = none,
 ) -> Found {
   proved require fastest.is_of(course) and survey.is_of(course)
-  claim motion.are_real(course, result.trade_off)
+  claim motion.are_real(course, result.trade_off) and choice.is_trade_off(result.trade_off)
   claim misses_nothing(result.trade_off, course, cruises, survey.points.positions, question)
 
   effort = chosen_effort else if question.deadlines is none { whole_trade } else { few_deadlines }
@@ -109,24 +117,14 @@ pub fn search(
   }
 
   found = shared.test_all(cruises, survey.rough)
-  prove every cruise in cruises {
-    every point, coast_from_m in survey.points.positions {
-      if motion.outcome(course, Plan { cruise, coast_from_m }) is some(run) {
-        question.can_do_without(run, found.trade_off)
-      }
-    }
-  } by {
-    prove shared.can_spare(point, cruise, found.trade_off)
-    prove survey.points.outcome(course, point, cruise)
-      == motion.outcome(course, Plan { cruise, coast_from_m })
-  }
-
+  proof shared.misses_nothing(cruises, found.trade_off)
   found
 }
 
 fn Search.test_all(self, cruises: [TenthsOfKmh], outlook: Outlook) -> Found {
   proved require outlook.is_sound(@course, @points.stops)
   claim motion.are_real(@course, result.trade_off) and @can_spare_all(cruises, result.trade_off)
+  claim choice.is_trade_off(result.trade_off)
 
   batches = parallel.map(lists.cut(cruises, lanes.width), few => @set_off(few))
   prove every cruise in cruises {
@@ -379,6 +377,7 @@ fn Search.drop_beaten(self, edit parts: [Sifted], outlook: Outlook, driven: [Run
 }
 
 pub fn join(parts: [Found]) -> Found {
+  claim choice.is_trade_off(result.trade_off)
   claim every part in parts { choice.are_no_worse(result.trade_off, part.trade_off) }
   claim every run in result.trade_off {
     any part in parts { part.trade_off.has(run) }
@@ -399,6 +398,7 @@ fn improved(known: [Run], more: [Run]) -> List<Run> {
 
 // Of plans that cost the same, it keeps the one that coasts first, and then the faster.
 fn trade_off(take found: List<Run>) -> List<Run> {
+  claim choice.is_trade_off(result)
   claim choice.are_no_worse(result, found) and every run in result { found.has(run) }
 
   found.sort_by(run => (run.plan.coast_from_m, -run.plan.cruise))

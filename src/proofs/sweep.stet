@@ -291,3 +291,17 @@ proof fn Search.finishes_a_batch(
     @can_still_spare(point, cruise, known, best)
   }
 }
+
+proof fn Search.misses_nothing(self, cruises: [TenthsOfKmh], found: [Run]) {
+  require @can_spare_all(cruises, found)
+  claim misses_nothing(found, @course, cruises, @points.positions, @question)
+
+  prove every run: Run {
+    if is_tested(run, @course, cruises, @points.positions) { @question.can_do_without(run, found) }
+  } by {
+    if @points.positions.find(run.plan.coast_from_m) is some(point) {
+      prove @can_spare(point, run.plan.cruise, found)
+      prove @points.outcome(@course, point, run.plan.cruise) == run
+    }
+  }
+}
