@@ -10,6 +10,7 @@ import ./bar { unbounded }
 import ./course { Course }
 import ./lanes { Lanes }
 import ./outlook { Finder }
+import ./pushing
 import ./runs { TenthsOfKmh }
 import ./survey { Survey }
 
@@ -26,19 +27,9 @@ pub fn least_joules(
   ranges: [[TenthsOfKmh]],
   deadline: Int,
 ) -> List<F64> {
-  push = push_for(course) else return List.filled(ranges.size, -F64.infinity())
+  push = pushing.push_for(course) else return List.filled(ranges.size, -F64.infinity())
   blocks = ranges.chunks(ranges_per_block).list()
   parallel.map(blocks, block => bound_together(course, survey, block, deadline, push)).flatten()
-}
-
-// Returns more than twice what rounding can do to a squared speed in a step with the power on, or
-// none if even without rounding, a slower train might end a step faster.
-fn push_for(course: Course) -> F32? {
-  (most, rates) = (course.harshest, course.longest_rates())
-  fading = rates.force_gain / 2.0 * (rates.force_gain / rates.power_gain)
-    * (rates.force_gain / rates.power_gain)
-  if not (most.loss_per_squared + most.loss_per_kmh + fading <= 0.9) { return none }
-  F32.epsilon() * (3.0 * most.squared + 8.0 * most.loss() + 6.0 * rates.force_gain)
 }
 
 fn bound_together(

@@ -81,7 +81,7 @@ pub data Harshest {
   loss_per_kmh: DragRate = 0.0,
   loss_per_squared: DragRate = 0.0,
   squared: Ceiling = 0.0,
-}
+} where constant_loss >= 0.0
 
 pub fn Harshest.loss(self) -> F32 {
   @constant_loss + @loss_per_squared * @squared + @loss_per_kmh * @squared.sqrt()
@@ -97,7 +97,7 @@ pub spec fn Harshest.covers(self, step: Step, rates: Rates) -> Bool {
 pub type Course {
   pub readonly harshest: Harshest,
   pub readonly steps: Frozen<List<Step>>,
-  rates_by_length: [Rates; max_step_m + 1],
+  pub readonly rates_by_length: [Rates; max_step_m + 1],
   // drawn from the wire to add 1 to the squared speed
   pub readonly joules_per_squared: JoulesPerSquared,
   pub readonly refund: Refund,  // the share of that which returns when the brakes take it away

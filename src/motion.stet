@@ -50,10 +50,14 @@ pub spec fn braked(course: Course, step: Step, from: F32, wanted: F32) -> Stride
 pub spec fn advanced(course: Course, step: Step, cruise: F32?, train: Progress?) -> Progress? {
   now = train else return none
   next = stride(course, step, cruise, now.squared) else return none
+  now.after(next)
+}
+
+pub spec fn Progress.after(self, next: Stride) -> Progress {
   Progress {
     squared: next.squared,
-    seconds: now.seconds + F64(next.seconds),
-    drawn: now.drawn + F64(next.drawn),
+    seconds: @seconds + F64(next.seconds),
+    drawn: @drawn + F64(next.drawn),
   }
 }
 
@@ -193,7 +197,12 @@ pub proof fn can_advance(course: Course, i: Int, cruise: F32?, train: Progress) 
     prove coasted.abs() <= 3e8
     unfold stride(course, step, cruise, train.squared)
     prove next.drawn.abs() <= 5e8
-    prove if cruise is none { next.drawn <= 0.0 }
+    if cruise is none {
+      prove next.squared <= coasted
+      prove next.squared - coasted <= 0.0
+      prove next.drawn <= 0.0
+    }
+
     sums_grow(i, train.seconds, train.drawn, next)
   }
 }

@@ -117,11 +117,7 @@ pub spec fn glided(
   step = course.steps.get(to - 1) else return none
   now = glided(course, allowance, scout, from, to - 1) else return none
   next = glide_stride(course, step, allowance, now.squared) else return none
-  Progress {
-    squared: next.squared,
-    seconds: now.seconds + F64(next.seconds),
-    drawn: now.drawn + F64(next.drawn),
-  }
+  now.after(next)
 }
 
 // The rest work back from the platform, through all that can happen to a scout.

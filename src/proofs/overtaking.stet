@@ -66,9 +66,44 @@ proof fn linear_drag_grows_slowly(rate: F32, low: F32, high: F32, lead: F64) {
   if high <= low { prove rate * high <= rate * low }
 }
 
-proof fn rates_add_up(air: F32, linear: F32, lead: F64) {
-  require 0.0 <= air <= 1.0 and 0.0 <= linear <= 1.0 and air + linear <= 0.9 and 0.0 <= lead <= 1e6
-  claim F64(air) * lead + 1.03 * (F64(linear) * lead) <= 0.93 * lead + 1e-20
+proof fn rates_add_up(air: F32, linear: F32, drag: F32, lead: F64) {
+  require 0.0 <= air <= 1.0
+    and 0.0 <= linear <= 1.0
+    and air + linear <= drag <= 0.9
+    and 0.0 <= lead <= 1e6
+  claim F64(air) * lead + 1.03 * (F64(linear) * lead) <= 1.035 * (F64(drag) * lead) + 1e-20
+
+  prove F64(air + linear) * lead <= F64(drag) * lead
+}
+
+proof fn share_is_small(drag: F32, lead: F64) {
+  require 0.0 <= drag <= 0.9 and 0.0 <= lead <= 1e6
+  claim 1.05 * (F64(drag) * lead) <= 0.946 * lead + 1e-20
+}
+
+proof fn terms_grow(air: F32, linear: F32, slow: F32, fast: F32) {
+  require 0.0 <= air <= 1.0 and 0.0 <= linear <= 1.0 and 0.25 <= slow <= fast <= 1e6
+  claim air * slow <= air * fast
+  claim F64(linear * slow.sqrt()) <= F64(linear * fast.sqrt()) * 1.0000004 + 1e-20
+
+  prove F64(slow.sqrt()) <= F64(fast.sqrt()) * 1.00000025
+}
+
+proof fn loss_hardly_falls(
+  constant: F32,
+  air: F32,
+  linear: F32,
+  more_air: F32,
+  more_linear: F32,
+  size: F32,
+) {
+  require are_terms(constant, air, linear, size)
+    and are_terms(constant, more_air, more_linear, size)
+  require air <= more_air and F64(linear) <= F64(more_linear) * 1.0000004 + 1e-20
+  claim F64(constant + air + linear) - F64(constant + more_air + more_linear) <= 7e-7 * F64(size)
+
+  sum_is_close(constant, air, linear, size)
+  sum_is_close(constant, more_air, more_linear, size)
 }
 
 proof fn loss_grows_slowly(
@@ -84,10 +119,10 @@ proof fn loss_grows_slowly(
     and are_terms(constant, more_air, more_linear, size)
   require 0.0 <= lead <= 1e6
   require (F64(more_air) - F64(air)) + (F64(more_linear) - F64(linear))
-    <= 0.94 * lead + 4.5e-7 * F64(size)
+    <= 1.04 * lead + 4.5e-7 * F64(size)
 
   (less, more) = (constant + air + linear, constant + more_air + more_linear)
-  claim F64(more) - F64(less) <= 0.95 * lead + 7.2e-7 * F64(size)
+  claim F64(more) - F64(less) <= 1.05 * lead + 7.2e-7 * F64(size)
   claim F64(less).abs() <= 1.01 * F64(size) and F64(more).abs() <= 1.01 * F64(size)
 
   sum_is_close(constant, air, linear, size)
@@ -106,7 +141,7 @@ proof fn allowance_is_enough(slow: F32, fast: F32, less: F32, more: F32, size: F
     and less.abs() <= 1e9
     and more.abs() <= 1e9
   require F64(less).abs() <= 1.01 * F64(size) and F64(more).abs() <= 1.01 * F64(size)
-  require F64(more) - F64(less) <= 0.95 * (F64(fast) - F64(slow)) + 7.2e-7 * F64(size)
+  require F64(more) - F64(less) <= 0.95 * (F64(fast) - F64(slow)) + 7.3e-7 * F64(size)
 
   allowance = 8.0 * F32.epsilon() * size
   claim slow - less <= fast - (more - allowance) and slow - (less + allowance) <= fast - more

@@ -159,11 +159,11 @@ proof fn sums_keep_order(a: F64, more_a: F64, b: F64, more_b: F64) {
   claim a + b <= more_a + more_b
 }
 
-spec fn costs_no_less(trains: F32, scouts: F32) -> Bool {
+pub spec fn costs_no_less(trains: F32, scouts: F32) -> Bool {
   F64(trains) >= F64(scouts) - 5.5e-7 * F64(scouts).abs()
 }
 
-proof fn slower_takes_longer(rates: Rates, from: F32, to: F32, fast_from: F32, fast_to: F32) {
+pub proof fn slower_takes_longer(rates: Rates, from: F32, to: F32, fast_from: F32, fast_to: F32) {
   require stall_squared <= from <= fast_from <= 1e6 and 0.0 <= to <= fast_to <= 1e6
   require to == 0.0 or to >= stall_squared
 
@@ -210,18 +210,10 @@ spec fn is_glide(course: Course, allowance: F32, at: Int, scout: Progress, next:
     and identical(glide_stride(course, course.steps[at], allowance, scout.squared), some(next))
 }
 
-spec fn moved_on(now: Progress, next: Stride) -> Progress {
-  Progress {
-    squared: next.squared,
-    seconds: now.seconds + F64(next.seconds),
-    drawn: now.drawn + F64(next.drawn),
-  }
-}
-
 proof fn glide_is_bounded(course: Course, allowance: F32, at: Int, scout: Progress, next: Stride) {
   require is_glide(course, allowance, at, scout, next)
 
-  later = moved_on(scout, next)
+  later = scout.after(next)
   claim 0.0 <= next.seconds <= 250.0 and -3e6 <= next.drawn <= 0.0
   claim can_scout(course, at + 1, later)
     and later.seconds >= scout.seconds
@@ -288,7 +280,7 @@ proof fn train_keeps_up(
   end: Progress,
 ) {
   require is_glide(course, allowance, at, scout, next)
-    and totals.suit(course, at + 1, moved_on(scout, next))
+    and totals.suit(course, at + 1, scout.after(next))
   require identical(end_from(course, at, scout.squared, train), some(end))
   claim totals.leave_less(scout, train, end, course.steps.size - at)
 
@@ -302,9 +294,9 @@ proof fn train_keeps_up(
   )
   if motion.stride(course, step, none, train.squared) is some(own) {
     train_stays_behind(course, allowance, at, scout, next, train.squared, own)
-    motion.can_roll(course, moved_on(train, own), at + 1, course.steps.size)
-    prove identical(end_from(course, at + 1, next.squared, moved_on(train, own)), some(end))
-    totals.apply(course, at + 1, moved_on(scout, next), moved_on(train, own))
+    motion.can_roll(course, train.after(own), at + 1, course.steps.size)
+    prove identical(end_from(course, at + 1, next.squared, train.after(own)), some(end))
+    totals.apply(course, at + 1, scout.after(next), train.after(own))
     one_sum_keeps_up(
       scout.seconds, next.seconds, totals.seconds, train.seconds, own.seconds, end.seconds, left,
     )
@@ -322,7 +314,7 @@ proof fn one_stride_suits(
 ) {
   require is_glide(course, allowance, at, scout, next)
 
-  later = moved_on(scout, next)
+  later = scout.after(next)
   claim can_scout(course, at + 1, later)
   claim if totals.suit(course, at + 1, later) { totals.suit(course, at, scout) }
 
