@@ -1,6 +1,5 @@
 import sim
 import ./fixtures
-import ./line { Position }
 import ./sweep { Grid }
 
 // Returns what `least_joules` bounds.

@@ -4,18 +4,39 @@ import ./brackets
 import ./choice
 import ./course { Course }
 import ./flat_out { FlatOut }
+import ./line { Position }
+import ./lists
+import ./motion
 import ./question { Question }
 import ./runs { Run, TenthsOfKmh }
 import ./survey { Survey }
-import ./sweep
+import ./sweep { Found }
 
 // These only affect how long a search takes.
 const most_ranges = 32
 const least_cruises_to_bracket = 200
 const first_ranges = 3
 
-// Returns the cheapest run that keeps the timetable, or else the quickest. The flat-out plan has to
-// be among those of the grid.
+// It's the cheapest of the grid's runs that keep the timetable, or the quickest if none does.
+pub spec fn is_best_effort(
+  chosen: Run,
+  course: Course,
+  cruises: [TenthsOfKmh],
+  positions: [Position],
+  timetable: Int,
+) -> Bool {
+  motion.is_real(course, chosen) and every run: Run {
+    if sweep.is_tested(run, course, cruises, positions) {
+      if run.seconds <= timetable {
+        chosen.seconds <= timetable and chosen.joules <= run.joules
+      } else {
+        chosen.seconds <= run.seconds
+      }
+    }
+  }
+}
+
+// The flat-out plan has to be among those of the grid.
 pub fn best_effort(
   course: Course,
   fastest: FlatOut,
@@ -25,18 +46,68 @@ pub fn best_effort(
   least_to_bracket: Int = least_cruises_to_bracket,
 ) -> Run {
   proved require fastest.is_of(course) and survey.is_of(course)
+  claim is_best_effort(result, course, cruises, survey.points.positions, timetable)
 
-  question = Question.best_effort(fastest.seconds, timetable)
   found = if cruises.size < least_to_bracket {
-    sweep.search(course, fastest, survey, cruises, question).trade_off
+    search_all(course, fastest, survey, cruises, timetable)
   } else {
     search_by_range(course, fastest, survey, cruises, timetable)
   }
 
   // If the flat-out run is late, a search keeps every run that's quicker.
-  choice.cheapest_within(found, timetable)
-    else found.first()
-    else panic("the flat-out plan arrives")
+  if choice.cheapest_within(found.trade_off, timetable) is some(best) { return best }
+  quickest = found.trade_off.first() else panic("the flat-out plan arrives")
+  if quickest.seconds > fastest.seconds { panic("the grid has the flat-out plan") }
+  quickest
+}
+
+// If this run is on time, `found` has one that is for no more. And unless one of them is on time,
+// it has one that's as quick as any that beats the flat-out run.
+spec fn stands_in_for(found: [Run], run: Run, quickest: Int, timetable: Int) -> Bool {
+  if run.seconds <= timetable { return choice.has_within(found, timetable, run.joules) }
+  run.seconds >= quickest or any each in found { each.seconds <= run.seconds }
+}
+
+spec fn is_enough(
+  found: Found,
+  course: Course,
+  cruises: [TenthsOfKmh],
+  survey: Survey,
+  quickest: Int,
+  timetable: Int,
+) -> Bool {
+  motion.are_real(course, found.trade_off)
+    and choice.is_trade_off(found.trade_off)
+    and every run: Run {
+      if sweep.is_tested(run, course, cruises, survey.points.positions) {
+        stands_in_for(found.trade_off, run, quickest, timetable)
+      }
+    }
+}
+
+fn search_all(
+  course: Course,
+  fastest: FlatOut,
+  survey: Survey,
+  cruises: [TenthsOfKmh],
+  timetable: Int,
+) -> Found {
+  proved require fastest.is_of(course) and survey.is_of(course)
+  claim is_enough(result, course, cruises, survey, fastest.seconds, timetable)
+
+  question = Question.best_effort(fastest.seconds, timetable)
+  found = sweep.search(course, fastest, survey, cruises, question)
+  prove every run: Run {
+    if question.can_do_without(run, found.trade_off) {
+      stands_in_for(found.trade_off, run, fastest.seconds, timetable)
+    }
+  } by {
+    unfold question.can_do_without(run, found.trade_off)
+    prove question.asks_for(timetable)
+      and (run.seconds >= fastest.seconds or question.asks_for(run.seconds))
+  }
+
+  found
 }
 
 // Searches the ranges that look cheapest, and then any others that might still do better.
@@ -46,36 +117,88 @@ fn search_by_range(
   survey: Survey,
   cruises: [TenthsOfKmh],
   timetable: Int,
-) -> List<Run> {
+) -> Found {
   proved require fastest.is_of(course) and survey.is_of(course)
+  claim is_enough(result, course, cruises, survey, fastest.seconds, timetable)
 
-  question = Question.best_effort(fastest.seconds, timetable)
-  ranges = cruises.chunks(cruises.size.ceil_div(most_ranges)).list()
-  bounds = brackets.least_joules(course, survey, ranges, max(fastest.seconds, timetable))
+  deadline = max(fastest.seconds, timetable)
+  ranges = lists.cut(cruises, cruises.size.ceil_div(most_ranges))
+  bounds = brackets.least_joules(course, survey, ranges, deadline)
   cheapest_first = List
     .filled_by(ranges.size, k => k)
     .filter(k => bounds[k] < F64.infinity())
     .sorted_by(k => bounds[k])
 
-  first_count = min(first_ranges, cheapest_first.size)
-  first = sweep.search(
-    course,
-    fastest,
-    survey,
-    cruises_in(ranges, cheapest_first[..first_count]),
-    question,
-  )
-  to_beat = choice.cheapest_within(first.trade_off, timetable).map(run => F64(run.joules))
-    else F64.infinity()
-  others = cheapest_first[first_count..].filter(k => bounds[k] <= to_beat)
-  if others.is_empty() { return first.trade_off }
-  sweep.join([
-    first,
-    sweep.search(course, fastest, survey, cruises_in(ranges, others), question),
-  ]).trade_off
+  is_first = List.filled_by(ranges.size, k => cheapest_first.first_items(first_ranges).has(k))
+  first_cruises = cruises_in(ranges, is_first)
+  first = search_all(course, fastest, survey, first_cruises, timetable)
+  best = choice.cheapest_within(first.trade_off, timetable)
+  is_other = List.filled_by(ranges.size, k => not is_first[k] and may_beat(bounds[k], best))
+  other_cruises = cruises_in(ranges, is_other)
+  others = if other_cruises.is_empty() {
+    Found { arrived: 0, trade_off: [] }
+  } else {
+    search_all(course, fastest, survey, other_cruises, timetable)
+  }
+
+  spec (from_first, from_others, positions) =
+    (first.trade_off, others.trade_off, survey.points.positions)
+  found = sweep.join([first, others])
+  prove choice.are_no_worse(found.trade_off, from_first)
+    and choice.are_no_worse(found.trade_off, from_others)
+  prove every run: Run {
+    every k, range in ranges {
+      if sweep.is_tested(run, course, range, positions) {
+        stands_in_for(found.trade_off, run, fastest.seconds, timetable)
+      }
+    }
+  } by {
+    if is_first[k] {
+      prove sweep.is_tested(run, course, first_cruises, positions)
+      prove stands_in_for(from_first, run, fastest.seconds, timetable)
+    } else if is_other[k] {
+      prove sweep.is_tested(run, course, other_cruises, positions)
+      prove stands_in_for(from_others, run, fastest.seconds, timetable)
+    } else {
+      prove brackets.is_bound(bounds[k], course, range, positions, deadline)
+      prove brackets.allows(bounds[k], run, deadline)
+      needs_no_search(bounds[k], best, from_first, run, fastest.seconds, timetable)
+    }
+  }
+
+  found
+}
+
+fn may_beat(bound: F64, best: Run?) -> Bool {
+  if best is some(run) { bound <= F64(run.joules) } else { bound < F64.infinity() }
+}
+
+proof fn needs_no_search(
+  bound: F64,
+  best: Run?,
+  found: [Run],
+  run: Run,
+  quickest: Int,
+  timetable: Int,
+) {
+  require not may_beat(bound, best) and brackets.allows(bound, run, max(quickest, timetable))
+  require if best is some(held) { found.has(held) and held.seconds <= timetable }
+  claim stands_in_for(found, run, quickest, timetable)
 }
 
 // The lanes are quickest when their speeds are in order.
-fn cruises_in(ranges: [[TenthsOfKmh]], chosen: [Int]) -> List<TenthsOfKmh> {
-  chosen.sorted().flat_map(k => copy ranges[k])
+fn cruises_in(ranges: [[TenthsOfKmh]], is_chosen: [Bool]) -> List<TenthsOfKmh> {
+  require is_chosen.size == ranges.size
+  claim every k, range in ranges {
+    if is_chosen[k] {
+      every cruise in range { result.has(cruise) }
+    }
+  }
+
+  var chosen = List<TenthsOfKmh>()
+  for k, range in ranges {
+    if is_chosen[k] { chosen.extend(range) }
+  }
+
+  chosen
 }

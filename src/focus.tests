@@ -1,6 +1,5 @@
 import sim
 import ./fixtures
-import ./line { Position }
 import ./sweep { Grid }
 
 test "on any line, it finds what driving every plan does, with or without brackets" (_run: u16) {

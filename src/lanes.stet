@@ -10,6 +10,7 @@ import cpu/simd512
 import ./course { Course, Rates, Step, loss_is_bounded, stall_squared }
 import ./flat_out
 import ./motion { Progress, Stride }
+import ./pushing
 import ./runs { TenthsOfKmh }
 import ./tails
 
@@ -69,6 +70,24 @@ pub spec fn Lanes.have_glided(
   every k in 0..width {
     identical(@train(k), tails.glided(course, allowance, start.train(k), from, to))
   }
+}
+
+pub spec fn Lanes.have_been_pushed(self, course: Course, pushes: Row, count: Int) -> Bool {
+  opaque
+  every k in 0..width { @lane_has_been_pushed(k, course, pushes, count) }
+}
+
+pub spec fn Lanes.lane_has_been_pushed(
+  self,
+  k: Int,
+  course: Course,
+  pushes: Row,
+  count: Int,
+) -> Bool {
+  0 <= k < width
+    and 0.009 <= @cruise_squared[k] <= 1e6
+    and -10.0 <= pushes[k] <= 10.0
+    and identical(@train(k), pushing.pushed(course, @cruise_squared[k], pushes[k], count))
 }
 
 // The first lanes have these cruising speeds.
@@ -209,17 +228,41 @@ pub simd fn Lanes.cruise(edit self, course: Course, strides: [Stride], from: Siz
 
 // Takes steps `from..to` with the power on, and each lane's loss less by its push.
 pub simd fn Lanes.cruise_pushed(edit self, course: Course, from: Size, to: Size, pushes: Row) {
+  proved require @have_been_pushed(course, pushes, from)
+  claim @have_been_pushed(course, pushes, to) and identical(@cruise_squared, old @cruise_squared)
+
   simd512.enable()
   var squared = in_registers(@squared), slowest = in_registers(@slowest)
   var seconds = in_registers(@seconds), drawn = in_registers(@drawn)
   var speed = square_roots(squared)
-  for step in course.steps[from..to] {
+  for offset, step in course.steps[from..to] {
+    invariant are_roots(speed, squared)
+    invariant Lanes { ..self, squared, slowest, seconds, drawn }.have_been_pushed(
+      course,
+      pushes,
+      from + offset,
+    )
+
+    spec before = Lanes { ..self, squared, slowest, seconds, drawn }
     rates = course.rates(step)
     coasted = coasted_through(step, rates, squared, speed, pushes)
     wanted = with_power(rates, coasted, speed, @cruise_squared)
+    spec entry_speed = speed
     cost = end_step(step, rates, course.refund, coasted, wanted, edit squared, edit speed)
     note_slowest(edit slowest, wanted)
     cost.add_to(edit seconds, edit drawn)
+    spec after = Lanes { ..self, squared, slowest, seconds, drawn }
+    proof pushes_a_step(
+      course,
+      pushes,
+      from + offset,
+      before,
+      entry_speed,
+      coasted,
+      wanted,
+      cost,
+      after,
+    )
   }
 
   (@squared, @slowest, @seconds, @drawn) = (squared, slowest, seconds, drawn)

@@ -54,6 +54,18 @@ fn Options.request(self) -> Request {
 // on time.
 pub type Studies = (Study, Weakened, Outcome?)
 
+spec fn are_right(studies: Studies, course: Course, request: Request) -> Bool {
+  (study, weakened, replanned) = studies
+  study.is_right(course)
+    and request.has_timetable(study.quickest.seconds, study.timetable)
+    and weakened.course.coasts_like(course)
+    and match replanned {
+      some(outcome) =>
+        weakened.is_replanned(outcome, study.grid.coasting_points, request, study.timetable)
+      none => study.best is none
+    }
+}
+
 // Returns the report, and whether a plan is on time.
 fn plan_journey(
   train: Train,
@@ -81,6 +93,8 @@ fn plan_journey(
 // Makes the two studies side by side. Fails with a Stall if the train can't reach the platform even
 // at full power.
 fn study_both(course: Course, train: Train, request: Request) -> Studies {
+  claim if succeeds { are_right(result, course, request) }
+
   (survey, (fastest, weakened)) = parallel.both_complete(
     () => planner.survey_for(course, request),
     () => parallel.both_complete(() => flat_out.drive(course), () => Weakened(course, train)),

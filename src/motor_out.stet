@@ -3,6 +3,7 @@ import parallel
 import ./course { Course }
 import ./flat_out { FlatOut }
 import ./line { Position }
+import ./motion
 import ./plain
 import ./planner { Request, Seconds }
 import ./runs { Plan, Run }
@@ -31,8 +32,23 @@ pub fn Weakened.new(healthy: Course, train: Train) -> Weakened {
   Weakened { course, fastest }
 }
 
+pub spec fn Weakened.is_replanned(
+  self,
+  outcome: Outcome,
+  positions: [Position],
+  request: Request,
+  timetable: Seconds,
+) -> Bool {
+  match @fastest {
+    :stalls(at_m) => outcome == :stalls(at_m)
+    :arrives(fastest) => outcome is :arrives(run)
+      and planner.is_best_effort(run, @course, fastest, positions, request, timetable)
+  }
+}
+
 pub fn Weakened.replan(self, survey: Survey, request: Request, timetable: Seconds) -> Outcome {
   proved require survey.is_of(@course)
+  claim @is_replanned(result, survey.points.positions, request, timetable)
 
   match @fastest {
     :stalls(at_m) => :stalls(at_m)
@@ -42,6 +58,12 @@ pub fn Weakened.replan(self, survey: Survey, request: Request, timetable: Second
 
 // Drives the healthy train's plan, and has the plain version check the new one.
 pub fn Weakened.effect(self, plan: Plan, replanned: Outcome) -> Effect {
+  claim result.replanned == replanned
+  claim match result.same_plan {
+    :arrives(run) => motion.outcome(@course, plan) == run and motion.is_driven_safely(@course, plan)
+    :stalls(_) => motion.outcome(@course, plan) is none
+  }
+
   (same_plan, _) = parallel.both_complete(
     () => follow(@course, plan),
     () => {

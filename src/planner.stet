@@ -73,7 +73,7 @@ pub fn survey_for(course: Course, request: Request) -> Survey {
 pub fn study(course: Course, fastest: FlatOut, survey: Survey, request: Request) -> Study {
   proved require fastest.is_of(course) and survey.is_of(course)
   claim request.has_timetable(result.quickest.seconds, result.timetable)
-  claim result.is_right(course)
+  claim result.is_right(course) and result.grid.coasting_points == survey.points.positions
 
   cruises = cruising_speeds(course, fastest.peak_squared, request)
   (question, found) = ask(course, fastest, survey, cruises, request)
@@ -145,9 +145,25 @@ pub fn best_effort(
   timetable: Seconds,
 ) -> Run {
   proved require fastest.is_of(course) and survey.is_of(course)
+  claim is_best_effort(result, course, fastest, survey.points.positions, request, timetable)
 
   cruises = cruising_speeds(course, fastest.peak_squared, Request { ..request, timetable })
-  focus.best_effort(course, fastest, survey, cruises, timetable)
+  chosen = focus.best_effort(course, fastest, survey, cruises, timetable)
+  proof motion.real_runs_are_safe(course, chosen)
+  chosen
+}
+
+pub spec fn is_best_effort(
+  chosen: Run,
+  course: Course,
+  fastest: FlatOut,
+  positions: [Position],
+  request: Request,
+  timetable: Seconds,
+) -> Bool {
+  cruises = cruising_speeds(course, fastest.peak_squared, Request { ..request, timetable })
+  focus.is_best_effort(chosen, course, cruises, positions, timetable)
+    and motion.is_driven_safely(course, chosen.plan)
 }
 
 spec fn Request.is_asked_by(self, question: Question) -> Bool {

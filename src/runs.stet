@@ -25,6 +25,16 @@ pub spec fn whole(number: F64) -> Int {
   number.to_int() else if number < 0.0 { Int.min_value() } else { Int.max_value() }
 }
 
+pub proof fn rounds_to_no_less(number: F64, least: Int) {
+  require Int.min_value() <= least <= Int.max_value() and number.abs() <= 1e29
+  require number >= F64(least) + 0.5e-7 * F64(least).abs() + 0.7
+  claim whole(number.round()) >= least
+
+  prove number.round() >= F64(least) + 0.4e-7 * F64(least).abs() + 0.1 by { cases least >= 0 }
+
+  cases least >= 0
+}
+
 // What `finished` returns.
 pub spec fn billed(course: Course, plan: Plan, seconds: F64, drawn: F64) -> Run {
   joules = drawn * course.joules_per_squared + seconds * course.auxiliary_watts

@@ -202,8 +202,7 @@ proof fn dearer_than(rival: Int, least: F32, actual: F64) {
     cases rival >= 0, actual >= 0.0
   }
 
-  prove actual.round() >= F64(rival) + 0.4e-7 * F64(rival).abs() + 0.1 by { cases rival >= 0 }
-  cases rival >= 0
+  runs.rounds_to_no_less(actual, rival)
 }
 
 proof fn later_than(start: Int, width: Int, slot: Int, least: F32, actual: F64) {

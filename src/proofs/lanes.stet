@@ -468,3 +468,114 @@ proof fn stay_stalled(
     stay_stalled(course, allowance, start, from, at, to - 1, trains)
   }
 }
+
+proof fn pushes_a_step(
+  course: Course,
+  pushes: Row,
+  at: Int,
+  before: Lanes,
+  speed: Row,
+  coasted: Row,
+  wanted: Row,
+  cost: Cost,
+  after: Lanes,
+) {
+  require 0 <= at < course.steps.size and before.have_been_pushed(course, pushes, at)
+
+  (step, cruise) = (course.steps[at], before.cruise_squared)
+  rates = course.rates(step)
+
+  require are_roots(speed, before.squared)
+    and are_pushed(coasted, step, rates, before.squared, pushes)
+  require every k in 0..width {
+    is_powered(wanted[k], rates, coasted[k], speed[k], cruise[k])
+  }
+
+  require is_end_of_step(course, step, before, coasted, wanted, cost, after)
+    and identical(after.cruise_squared, cruise)
+
+  claim after.have_been_pushed(course, pushes, at + 1)
+
+  prove every k in 0..width { after.lane_has_been_pushed(k, course, pushes, at + 1) } by {
+    was = before.squared[k]
+    prove before.lane_has_been_pushed(k, course, pushes, at)
+    prove identical(coasted[k], was - (step.loss(rates, was) - pushes[k]))
+    prove identical(speed[k], was.sqrt())
+    prove identical(after.slowest[k], lesser(wanted[k], before.slowest[k]))
+    prove identical(after.seconds[k], before.seconds[k] + F64(cost.seconds[k]))
+    prove identical(after.drawn[k], before.drawn[k] + F64(cost.drawn[k]))
+    if before.slowest[k] >= stall_squared {
+      pushing.stays_possible(course, cruise[k], pushes[k], at)
+      pushed_power_is_right(step, rates, was, pushes[k], cruise[k], wanted[k])
+      lane_ends_a_step(
+        course,
+        step,
+        before.squared,
+        coasted,
+        wanted,
+        after.squared,
+        cost,
+        cruise[k],
+        k,
+      )
+    }
+  }
+}
+
+proof fn pushed_power_is_right(
+  step: Step,
+  rates: Rates,
+  was: F32,
+  push: F32,
+  cruise: F32,
+  wanted: F32,
+) {
+  require identical(was, 0.0) or stall_squared <= was <= 1e6
+
+  coasted = was - (step.loss(rates, was) - push)
+
+  require -10.0 <= push <= 10.0
+    and 0.009 <= cruise <= 1e6
+    and is_powered(wanted, rates, coasted, was.sqrt(), cruise)
+
+  claim wanted == motion.powered(rates, coasted, was.sqrt(), cruise)
+
+  loss_is_bounded(step, rates, was)
+  prove coasted.abs() <= 1e9
+  if was == 0.0 {
+    prove identical(was.sqrt(), F32(0.0).sqrt())
+  } else {
+    prove 0.4 <= was.sqrt() <= 1001.0
+  }
+
+  shortcut_is_exact(wanted, rates, coasted, was.sqrt(), cruise)
+}
+
+proof fn lane_ends_a_step(
+  course: Course,
+  step: Step,
+  was: Row,
+  coasted: Row,
+  wanted: Row,
+  squared: Row,
+  cost: Cost,
+  cruise: F32,
+  k: Int,
+) {
+  rates = course.rates(step)
+
+  require 0 <= k < width
+    and are_ended(step, rates, course.refund, was, coasted, wanted, squared, cost)
+  require wanted[k] == motion.powered(rates, coasted[k], was[k].sqrt(), cruise)
+
+  taken = Stride { squared: squared[k], seconds: cost.seconds[k], drawn: cost.drawn[k] }
+  claim identical(
+    pushing.stride_from(course, step, cruise, was[k], coasted[k]),
+    if wanted[k] < stall_squared { none } else { some(taken) },
+  )
+
+  unfold are_ended(step, rates, course.refund, was, coasted, wanted, squared, cost)
+  if wanted[k] >= stall_squared {
+    prove identical(wanted[k], motion.powered(rates, coasted[k], was[k].sqrt(), cruise))
+  }
+}

@@ -1,0 +1,408 @@
+// Why a pair of lanes bounds each plan of its range, a coasting point at a time.
+part of brackets
+
+spec fn are_alternating(pushes: Row, push: F32) -> Bool {
+  every lane in 0..lanes.width {
+    identical(pushes[lane], if lane % 2 == 0 { push } else { -push })
+  }
+}
+
+spec fn are_pairs(cruise_squared: Row, ranges: [[TenthsOfKmh]]) -> Bool {
+  opaque
+  ranges.size <= ranges_per_block and every k, range in ranges {
+    every cruise in range {
+      cruise_squared[2 * k + 1] <= runs.squared_speed(cruise) <= cruise_squared[2 * k]
+    }
+  }
+}
+
+spec fn are_squared_in_order(a: TenthsOfKmh, b: TenthsOfKmh) -> Bool {
+  a > b or runs.squared_speed(a) <= runs.squared_speed(b)
+}
+
+proof fn squares_keep_order(a: TenthsOfKmh, b: TenthsOfKmh) {
+  claim are_squared_in_order(a, b)
+
+  if a < b {
+    prove a * a < b * b
+    prove F64(a * a) / 100.0 <= F64(b * b) / 100.0
+  }
+}
+
+proof fn start_pushed(course: Course, trains: Lanes, pushes: Row, push: F32) {
+  require trains.have_cruised(course, 0)
+    and are_alternating(pushes, push)
+    and pushing.is_push(push, course)
+  claim trains.have_been_pushed(course, pushes, 0)
+
+  pushing.push_is_small(push, course)
+}
+
+// A train with this cruising speed is between the two at this stop.
+spec fn Pair.surround(self, course: Course, cruise: F32, stop: Size) -> Bool {
+  opaque
+  train = motion.cruised(course, cruise, stop) else return true
+  @are_around(train, course, stop)
+}
+
+spec fn Pair.are_around(self, train: Progress, course: Course, stop: Size) -> Bool {
+  1e-8 <= @push <= 10.0
+    and motion.can_be_at(course, stop, train)
+    and @fast is some(fast)
+    and motion.can_be_at(course, stop, fast)
+    and train.squared <= fast.squared
+    and pushing.is_no_later(fast.seconds, train.seconds, stop)
+    and if @slow is some(slow) {
+      motion.can_be_at(course, stop, slow)
+        and slow.squared <= train.squared
+        and pushing.has_spent_less(slow, train, F64(@push) * F64(stop))
+    } else {
+      true
+    }
+}
+
+spec fn allows_from(
+  least: F64,
+  course: Course,
+  stop: Size,
+  train: Progress,
+  plan: Plan,
+  deadline: Int,
+) -> Bool {
+  end = motion.rolled(course, train, stop, course.steps.size) else return true
+  allows(least, runs.billed(course, plan, end.seconds, end.drawn), deadline)
+}
+
+spec fn Pair.bounds(self, least: F64, course: Course, stop: Size, deadline: Int) -> Bool {
+  opaque
+  every train: Progress {
+    every plan: Plan {
+      if @are_around(train, course, stop) {
+        allows_from(least, course, stop, train, plan, deadline)
+      }
+    }
+  }
+}
+
+spec fn allows_plan(
+  least: F64,
+  course: Course,
+  survey: Survey,
+  point: Int,
+  cruise: Int,
+  deadline: Int,
+) -> Bool {
+  if survey.points.outcome(course, point, cruise) is some(run) {
+    allows(least, run, deadline)
+  } else {
+    true
+  }
+}
+
+// It bounds the range's plans that coast from the first `count` points.
+spec fn bounds_up_to(
+  least: F64,
+  course: Course,
+  survey: Survey,
+  range: [TenthsOfKmh],
+  count: Int,
+  deadline: Int,
+) -> Bool {
+  opaque
+  least <= F64.infinity() and every point in 0..count {
+    every cruise in range { allows_plan(least, course, survey, point, cruise, deadline) }
+  }
+}
+
+proof fn Pair.is_in_lanes(
+  self,
+  course: Course,
+  trains: Lanes,
+  pushes: Row,
+  ranges: [[TenthsOfKmh]],
+  k: Int,
+  stop: Size,
+) {
+  require pushing.is_push(@push, course)
+    and are_alternating(pushes, @push)
+    and stop <= course.steps.size
+  require trains.have_been_pushed(course, pushes, stop)
+    and are_pairs(trains.cruise_squared, ranges)
+    and 0 <= k < ranges.size
+  require identical(@fast, trains.train(2 * k)) and identical(@slow, trains.train(2 * k + 1))
+  claim every cruise in ranges[k] { @surround(course, runs.squared_speed(cruise), stop) }
+
+  unfold are_pairs(trains.cruise_squared, ranges)
+  prove trains.lane_has_been_pushed(2 * k, course, pushes, stop)
+    and trains.lane_has_been_pushed(2 * k + 1, course, pushes, stop)
+  prove identical(pushes[2 * k], @push) and identical(pushes[2 * k + 1], -@push)
+  prove every cruise in ranges[k] { @surround(course, runs.squared_speed(cruise), stop) } by {
+    @surround_between(
+      course,
+      trains.cruise_squared[2 * k + 1],
+      runs.squared_speed(cruise),
+      trains.cruise_squared[2 * k],
+      stop,
+    )
+  }
+}
+
+proof fn Pair.surround_between(
+  self,
+  course: Course,
+  lowest: F32,
+  cruise: F32,
+  highest: F32,
+  stop: Size,
+) {
+  require pushing.is_push(@push, course)
+    and stop <= course.steps.size
+    and 0.0 <= lowest <= cruise <= highest <= 1e6
+  require identical(@fast, pushing.pushed(course, highest, @push, stop))
+  require identical(@slow, pushing.pushed(course, lowest, -@push, stop))
+  claim @surround(course, cruise, stop)
+
+  pushing.push_is_small(@push, course)
+  pushing.fast_one_leads(course, cruise, highest, @push, stop)
+  pushing.slow_one_trails(course, lowest, cruise, @push, stop)
+  pushing.stays_possible(course, highest, @push, stop)
+  pushing.stays_possible(course, lowest, -@push, stop)
+  motion.cruising_is_possible(course, cruise, stop)
+}
+
+proof fn Pair.bounds_one_more(
+  self,
+  least: F64,
+  joules: F64,
+  course: Course,
+  survey: Survey,
+  range: [TenthsOfKmh],
+  point: Int,
+  deadline: Int,
+) {
+  require survey.is_of(course) and 0 <= point < survey.points.stops.size
+
+  stop = survey.points.stops[point]
+
+  require bounds_up_to(least, course, survey, range, point, deadline)
+    and @bounds(joules, course, stop, deadline)
+  require every cruise in range { @surround(course, runs.squared_speed(cruise), stop) }
+
+  lower = if joules < least { joules } else { least }
+  claim bounds_up_to(lower, course, survey, range, point + 1, deadline)
+
+  unfold survey.is_of(course)
+  unfold bounds_up_to(least, course, survey, range, point, deadline)
+  prove every cruise in range { allows_plan(joules, course, survey, point, cruise, deadline) } by {
+    survey.points.forks_there(course, point, cruise)
+    prove @surround(course, runs.squared_speed(cruise), stop)
+    if motion.cruised(course, runs.squared_speed(cruise), stop) is some(train) {
+      prove @are_around(train, course, stop)
+      prove allows_from(
+        joules,
+        course,
+        stop,
+        train,
+        Plan { cruise, coast_from_m: survey.points.positions[point] },
+        deadline,
+      )
+    }
+  }
+
+  prove every each in 0..point + 1 {
+    every cruise in range { allows_plan(lower, course, survey, each, cruise, deadline) }
+  }
+}
+
+proof fn bounds_every_point(
+  least: F64,
+  course: Course,
+  survey: Survey,
+  range: [TenthsOfKmh],
+  deadline: Int,
+) {
+  points = survey.points
+
+  require survey.is_of(course)
+    and bounds_up_to(least, course, survey, range, points.stops.size, deadline)
+
+  claim is_bound(least, course, range, points.positions, deadline)
+
+  prove every run: Run {
+    if sweep.is_tested(run, course, range, points.positions) { allows(least, run, deadline) }
+  } by {
+    if points.positions.find(run.plan.coast_from_m) is some(point) {
+      prove allows_plan(least, course, survey, point, run.plan.cruise, deadline)
+      prove points.outcome(course, point, run.plan.cruise) == run
+    }
+  }
+}
+
+// If the fast one has stalled, or is sure to, no train of the range arrives.
+proof fn Pair.rules_out(self, course: Course, survey: Survey, point: Int, deadline: Int) {
+  require survey.is_of(course) and 0 <= point < survey.points.stops.size
+
+  stop = survey.points.stops[point]
+  claim point < survey.reaches.size
+    and every tail in survey.rough.tails_at(point) { tail.is_sound(course, stop) }
+  claim if @fast is none
+      or (@fast is some(fast)
+        and survey.reaches.get(point) is some(known)
+        and fast.squared <= known.stalls_up_to) {
+    @bounds(F64.infinity(), course, stop, deadline)
+  }
+
+  unfold survey.is_of(course)
+  prove survey.reaches[point].is_right(course, stop)
+  prove every train: Progress { survey.reaches[point].is_right_about(course, stop, train) }
+}
+
+proof fn Pair.bounds_by(
+  self,
+  tail: Tail?,
+  fast: Progress,
+  course: Course,
+  stop: Size,
+  deadline: Int,
+) {
+  require identical(@fast, some(fast)) and Int.min_value() <= deadline <= Int.max_value()
+  require if tail is some(left) { fast.squared <= left.squared and left.is_sound(course, stop) }
+
+  least = @least_by(tail, fast, course, stop, deadline)
+  claim @bounds(least, course, stop, deadline)
+
+  prove every train: Progress {
+    every plan: Plan {
+      if @are_around(train, course, stop) {
+        allows_from(least, course, stop, train, plan, deadline)
+      }
+    }
+  } by {
+    motion.can_roll(course, train, stop, course.steps.size)
+    if motion.rolled(course, train, stop, course.steps.size) is some(end) {
+      if tail is some(left) {
+        prove identical(tails.end_from(course, stop, left.squared, train), some(end))
+        prove tails.gains(train.seconds, end.seconds, left.seconds)
+          and tails.gains(train.drawn, end.drawn, left.drawn)
+      } else {
+        prove tails.gains(train.seconds, end.seconds, 0.0)
+      }
+
+      @bounds_a_run(tail, fast, course, stop, deadline, train, end, plan)
+    }
+  }
+}
+
+proof fn Pair.bounds_a_run(
+  self,
+  tail: Tail?,
+  fast: Progress,
+  course: Course,
+  stop: Size,
+  deadline: Int,
+  train: Progress,
+  end: Progress,
+  plan: Plan,
+) {
+  require identical(@fast, some(fast)) and Int.min_value() <= deadline <= Int.max_value()
+  require @are_around(train, course, stop)
+    and motion.can_be_at(course, course.steps.size, end)
+    and train.seconds <= end.seconds
+  require tails.gains(train.seconds, end.seconds, tail?.seconds else 0.0)
+  require if tail is some(left) { tails.gains(train.drawn, end.drawn, left.drawn) }
+  claim allows(
+    @least_by(tail, fast, course, stop, deadline),
+    runs.billed(course, plan, end.seconds, end.drawn),
+    deadline,
+  )
+
+  seconds = least_seconds(fast.seconds, tail?.seconds else 0.0)
+  seconds_are_least(fast.seconds, train.seconds, end.seconds, tail?.seconds else 0.0, stop)
+  if seconds > F64(deadline) {
+    is_late(end.seconds, deadline)
+  } else if @slow is some(slow) and tail is some(left) {
+    dragged = F64(@push) * F64(stop)
+    (price, watts) = (course.joules_per_squared, course.auxiliary_watts)
+    drawn = least_drawn(slow.drawn - 3.0 * dragged, left.drawn)
+    has_drawn_less(slow, train, dragged)
+    drawn_is_least(slow.drawn - 3.0 * dragged, train.drawn, end.drawn, left.drawn)
+    costs_keep_order(drawn, end.drawn, price)
+    costs_keep_order(seconds, end.seconds, watts)
+    bill_is_least(drawn * price, seconds * watts, end.drawn * price, end.seconds * watts)
+  }
+}
+
+proof fn seconds_are_least(fast: F64, now: F64, end: F64, left: F32, stop: Int) {
+  require 0.0 <= fast <= 1e10
+    and 0.0 <= now <= end <= 1e10
+    and tails.gains(now, end, left)
+    and pushing.is_no_later(fast, now, stop)
+  claim -2e18 <= least_seconds(fast, left)
+  claim least_seconds(fast, left) <= end * 0.99999999 - 1e-7
+
+  unfold tails.gains(now, end, left)
+  unfold pushing.is_no_later(fast, now, stop)
+  prove now * (1.00000056 + F64(stop) * 4e-15) <= now * 1.00000061
+  prove fast <= now * 1.00000062 + 1e-12
+  prove now + F64(left) <= end * 1.00000021 + 1e-30
+  cases fast + F64(left) >= 0.0, now + F64(left) >= 0.0
+}
+
+proof fn is_late(seconds: F64, deadline: Int) {
+  require Int.min_value() <= deadline <= Int.max_value()
+    and 0.0 <= seconds <= 1e10
+    and seconds * 0.99999999 - 1e-7 > F64(deadline)
+  claim runs.whole(seconds.ceil()) > deadline
+
+  cases deadline >= 0
+}
+
+proof fn has_drawn_less(slow: Progress, train: Progress, dragged: F64) {
+  require pushing.has_spent_less(slow, train, dragged)
+    and 0.0 <= slow.squared <= train.squared <= 1e6
+  require -1e17 <= slow.drawn <= 1e17 and -1e17 <= train.drawn <= 1e17
+  require dragged == 0.0 or 9e-9 <= dragged <= 1e9
+  claim -2e17 <= slow.drawn - 3.0 * dragged <= train.drawn
+
+  unfold pushing.has_spent_less(slow, train, dragged)
+  cases dragged == 0.0, slow.drawn >= 0.0, train.drawn >= 0.0
+}
+
+proof fn drawn_is_least(so_far: F64, now: F64, end: F64, left: F32) {
+  require -2e17 <= so_far <= now <= 1e17 and -1e17 <= end <= 1e17 and tails.gains(now, end, left)
+  claim -2e18 <= least_drawn(so_far, left)
+  claim least_drawn(so_far, left) <= end
+
+  unfold tails.gains(now, end, left)
+  cases so_far >= 0.0, now >= 0.0, end >= 0.0, left >= 0.0
+}
+
+proof fn costs_keep_order(less: F64, more: F64, price: F64) {
+  require -2e18 <= less <= more <= 2e18 and 0.0 <= price <= 1e9
+  claim -1e28 <= less * price and more * price <= 1e28
+  claim less * price <= more * price
+}
+
+proof fn bill_is_least(a: F64, b: F64, more_a: F64, more_b: F64) {
+  require -1e28 <= a <= more_a <= 1e28 and -1e28 <= b <= more_b <= 1e28
+
+  claim is_at_most(just_under(a + b), runs.whole((more_a + more_b).round()))
+
+  prove a + b <= more_a + more_b
+  prove just_under(a + b) <= 1e30
+  prove every more: Int {
+    if runs.whole((more_a + more_b).round()) < more { just_under(a + b) <= F64(more) }
+  } by {
+    dearer_than(more, a + b, more_a + more_b)
+  }
+}
+
+proof fn dearer_than(rival: Int, least: F64, actual: F64) {
+  require Int.min_value() <= rival <= Int.max_value() and -1e29 <= least <= actual <= 1e29
+  require not (just_under(least) <= F64(rival))
+  claim rival <= runs.whole(actual.round())
+
+  prove actual >= F64(rival) + 0.5e-7 * F64(rival).abs() + 0.7 by { cases rival >= 0, least >= 0.0 }
+
+  runs.rounds_to_no_less(actual, rival)
+}
