@@ -184,11 +184,13 @@ pub proof fn Course.ceilings_leave_room(self, i: Int) {
 
 fn square(kmh: Int) -> F32 { F32(kmh * kmh) }
 
+// The steps cover the whole line, and each one's limit allows for the whole train.
+pub spec fn Course.is_laid_out_for(self, train: Train, line: Line) -> Bool {
+  covers(@steps, 0, line.length_m) and every step in @steps { obeys_limits(step, train, line) }
+}
+
 pub fn Course.new(train: Train, line: Line) -> Course {
-  claim if succeeds { covers(result.steps, 0, line.length_m) }
-  claim if succeeds {
-    every step in result.steps { obeys_limits(step, train, line) }
-  }
+  claim if succeeds { result.is_laid_out_for(train, line) }
 
   rates_by_length = rates_for(train, motors_out: 0)
   var steps = lay_out(train, line)
@@ -210,7 +212,9 @@ pub spec fn Course.coasts_like(self, other: Course) -> Bool {
     and identical(@refund, other.refund)
     and every metres in 0..=max_step_m {
       (own, others) = (@rates_by_length[metres], other.rates_by_length[metres])
-      identical(own.loss_per_kmh, others.loss_per_kmh) and identical(own.pace, others.pace)
+      identical(own.loss_per_kmh, others.loss_per_kmh)
+        and identical(own.pace, others.pace)
+        and identical(own.brake_loss, others.brake_loss)
     }
 }
 

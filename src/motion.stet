@@ -1,7 +1,9 @@
 // What a plan does to a train, a step at a time. Only claims use this: the plain version and the
 // lanes are each proved to follow it, and the rules about a run are proved of it.
 import ./course { Course, Rates, Step, has_brakes_for, is_safe, loss_is_bounded, stall_squared }
+import ./line { Limit, Line }
 import ./runs { Plan, Run }
+import ./train { Train }
 
 // One train between two steps, with its time and energy so far.
 pub data Progress { squared: F32, seconds: F64, drawn: F64 }
@@ -312,5 +314,44 @@ pub proof fn real_runs_are_safe(course: Course, run: Run) {
     is_always_possible(course, run.plan, i)
     is_always_possible(course, run.plan, i + 1)
     if followed(course, run.plan, i) is some(start) { course.brakes_suffice(i, start.squared) }
+  }
+}
+
+// The same from the track's side: while any metre of a limit is under the train, it's in some step,
+// and is within that limit at both of the step's ends.
+pub proof fn never_speeds(
+  the_train: Train,
+  the_line: Line,
+  course: Course,
+  run: Run,
+  limit: Limit,
+  metre: Int,
+  nose_m: Int,
+) {
+  require course.is_laid_out_for(the_train, the_line) and is_real(course, run)
+  require the_line.limits.has(limit) and limit.from_m <= metre < limit.to_m
+  require 0 <= nose_m < the_line.length_m and nose_m - the_train.length_m <= metre <= nose_m
+
+  most = F32(limit.kmh * limit.kmh)
+  claim any i, step in course.steps {
+    step.from_m <= nose_m < step.to_m()
+      and followed(course, run.plan, i) is some(start)
+      and start.squared <= most
+      and followed(course, run.plan, i + 1) is some(end)
+      and end.squared <= most
+  }
+
+  real_runs_are_safe(course, run)
+  unfold is_driven_safely(course, run.plan)
+  if course.steps.find_where(each => nose_m < each.to_m()) is some(at) {
+    kmh = Int(course.steps[at].limit_kmh)
+    prove course.steps[at].from_m <= nose_m and kmh <= limit.kmh
+    prove 1 <= kmh * kmh <= limit.kmh * limit.kmh <= 1_000_000
+    prove 0.0 <= F32(kmh * kmh) <= most
+    prove followed(course, run.plan, at + 1) is some(end) and end.squared <= most
+    if at > 0 {
+      prove followed(course, run.plan, at) is some(start)
+        and is_safe(course.steps, at - 1, start.squared)
+    }
   }
 }
