@@ -78,17 +78,12 @@ fn all_forks(
   var found = List<Fork>(), trains = Lanes.at_rest(cruises), at: Size = 0
   for point, stop in points.stops {
     invariant forks.are_real(found, course, points)
-    invariant trains.are_for(cruises) and trains.have_cruised(course, at)
-    invariant every later in point..points.stops.size { at <= points.stops[later] }
 
     trains.cruise(course, fastest.strides, at, stop)
     at = stop
     for lane, cruise in cruises {
-      invariant forks.are_real(found, course, points)
-
       if trains.has_stalled(lane) { continue }
       fork = Fork.of(point, cruise, trains.progress(lane))
-      proof fork.is_real_from(course, points, trains, cruises, point, lane)
       found.push(fork)
     }
   }

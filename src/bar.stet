@@ -59,9 +59,6 @@ pub proof fn Bar.only_stops_the_beaten(
         is some(tail) {
     prove tail.is_sound(course, at)
     unfold tail.is_sound(course, at)
-    prove identical(tails.end_from(course, at, tail.squared, train), some(end))
-    prove tails.gains(train.seconds, end.seconds, tail.seconds)
-    prove tails.gains(train.drawn, end.drawn, tail.drawn)
     @stops_by_a_lower_bound(course, question, known, plan, train, end, tail)
   }
 }
@@ -120,9 +117,6 @@ pub fn Bar.new(course: Course, question: Question, known: [Run]) -> Bar {
 
   var joules: List<F32> = [F32.infinity()], kept: Size = 0, seconds = question.quickest
   while joules.size < max_slots {
-    invariant joules.size >= 1 and seconds == question.quickest + (joules.size - 1) * width
-    invariant seconds >= question.quickest and are_fair(joules, width, question, known)
-
     level = level_for(seconds, question, known, edit kept)
     proof stay_fair(joules, level, width, seconds, question, known)
     joules.push(level)

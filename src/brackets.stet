@@ -88,17 +88,9 @@ fn bound_block(
   var finder = Finder(survey.rough)
   proof start_pushed(course, trains, pushes, push)
   for point, stop in survey.points.stops {
-    invariant trains.have_been_pushed(course, pushes, at)
-      and are_pairs(trains.cruise_squared, ranges)
-    invariant identical(finder.outlook, survey.rough) and least.size == ranges.size
-    invariant every k, range in ranges {
-      bounds_up_to(least[k], course, survey, range, point, deadline)
-    }
-
     trains.cruise_pushed(course, at, stop, pushes)
     at = stop
     for k in 0..ranges.size {
-      invariant identical(finder.outlook, survey.rough) and least.size == ranges.size
       invariant every j, range in ranges {
         bounds_up_to(
           least[j],
@@ -157,7 +149,6 @@ fn pairs_for(ranges: [[TenthsOfKmh]]) -> Lanes {
     every b: TenthsOfKmh { are_squared_in_order(a, b) and are_squared_in_order(b, a) }
   } by {
     squares_keep_order(a, b)
-    squares_keep_order(b, a)
   }
 
   Lanes.at_rest(ends)

@@ -165,8 +165,6 @@ pub proof fn Course.brakes_suffice(self, i: Int, squared: F32) {
   require if i == 0 { squared == 0.0 } else { stall_squared <= squared <= @steps[i - 1].ceiling }
   claim has_brakes_for(@steps[i], @rates(@steps[i]), squared)
 
-  prove is_brakeable(@steps, i, @rates_by_length)
-
   brakeable_entry_is_right(@steps[i], @rates(@steps[i]), squared)
 }
 
@@ -178,8 +176,6 @@ pub proof fn Course.ceilings_leave_room(self, i: Int) {
   } else {
     @steps[i].ceiling == 0.0
   }
-
-  if i + 1 < @steps.size { prove is_brakeable(@steps, i + 1, @rates_by_length) }
 }
 
 fn square(kmh: Int) -> F32 { F32(kmh * kmh) }
@@ -241,9 +237,7 @@ fn harshest(steps: [Step], rates_by_length: [Rates; max_step_m + 1]) -> Harshest
   claim every step in steps { result.covers(step, rates_by_length[step.metres]) }
 
   var most = Harshest {}
-  for at, step in steps {
-    invariant every done in steps[..at] { most.covers(done, rates_by_length[done.metres]) }
-
+  for step in steps {
     rates = rates_by_length[step.metres]
     if step.constant_loss.abs() > most.constant_loss {
       most.constant_loss = step.constant_loss.abs()

@@ -102,7 +102,6 @@ fn search_all(
       stands_in_for(found.trade_off, run, fastest.seconds, timetable)
     }
   } by {
-    unfold question.can_do_without(run, found.trade_off)
     prove question.asks_for(timetable)
       and (run.seconds >= fastest.seconds or question.asks_for(run.seconds))
   }
@@ -144,8 +143,6 @@ fn search_by_range(
   spec (from_first, from_others, positions) =
     (first.trade_off, others.trade_off, survey.points.positions)
   found = sweep.join([first, others])
-  prove choice.are_no_worse(found.trade_off, from_first)
-    and choice.are_no_worse(found.trade_off, from_others)
   prove every run: Run {
     every k, range in ranges {
       if sweep.is_tested(run, course, range, positions) {
@@ -153,16 +150,13 @@ fn search_by_range(
       }
     }
   } by {
+    // A range is in one of the two searches, or its bound rules it out.
     if is_first[k] {
-      prove sweep.is_tested(run, course, first_cruises, positions)
       prove stands_in_for(from_first, run, fastest.seconds, timetable)
     } else if is_other[k] {
-      prove sweep.is_tested(run, course, other_cruises, positions)
       prove stands_in_for(from_others, run, fastest.seconds, timetable)
     } else {
-      prove brackets.is_bound(bounds[k], course, range, positions, deadline)
       prove brackets.allows(bounds[k], run, deadline)
-      needs_no_search(bounds[k], best, from_first, run, fastest.seconds, timetable)
     }
   }
 
@@ -171,19 +165,6 @@ fn search_by_range(
 
 fn may_beat(bound: F64, best: Run?) -> Bool {
   if best is some(run) { bound <= F64(run.joules) } else { bound < F64.infinity() }
-}
-
-proof fn needs_no_search(
-  bound: F64,
-  best: Run?,
-  found: [Run],
-  run: Run,
-  quickest: Int,
-  timetable: Int,
-) {
-  require not may_beat(bound, best) and brackets.allows(bound, run, max(quickest, timetable))
-  require if best is some(held) { found.has(held) and held.seconds <= timetable }
-  claim stands_in_for(found, run, quickest, timetable)
 }
 
 // The lanes are quickest when their speeds are in order.

@@ -30,10 +30,6 @@ pub fn Points.new(course: Course, take positions: List<Position>) -> Points {
 fn stop_at(course: Course, at_m: Position) -> Size {
   claim is_stop(course.steps, at_m, result)
 
-  prove every j in 0..course.steps.size {
-    every i in 0..j { course.steps[i].from_m < course.steps[j].from_m }
-  }
-
   course.steps.partition_point(step => step.from_m < at_m)
 }
 
@@ -120,8 +116,6 @@ pub proof fn Points.forks_there(self, course: Course, point: Int, cruise: Tenths
   }
 
   motion.cruises_and_rolls(course, plan, stop, course.steps.size)
-  unfold @outcome(course, point, cruise)
-  unfold motion.outcome(course, plan)
 }
 
 // These are the runs of those forks that arrive.
@@ -142,7 +136,6 @@ pub fn finish(course: Course, points: Points, forks: [Fork]) -> List<Run> {
 
   blocks = lists.cut(forks, lanes.width)
   arrived = parallel.map(blocks, few => finish_together(course, points, few))
-  prove every k, few in blocks { are_runs_of(arrived[k], course, points, few) }
   arrived.flatten()
 }
 
@@ -154,8 +147,6 @@ fn finish_together(course: Course, points: Points, forks: [Fork]) -> List<Run> {
 
   var trains = Lanes.empty(), at = points.stops[forks[0].point]
   for lane, fork in forks {
-    invariant are_rolling(trains, course, points, forks[..lane], at)
-
     stop = points.stops[fork.point]
     spec before = trains
     if at != stop { trains.coast(course, at, stop) }
@@ -212,7 +203,6 @@ proof fn keep_rolling(
       motion.rolled(course, fork.progress(), points.stops[fork.point], to),
     )
   } by {
-    prove identical(after.train(lane), motion.rolled(course, before.train(lane), from, to))
     motion.rolls_on(course, fork.progress(), points.stops[fork.point], from, to)
   }
 }
@@ -231,6 +221,5 @@ proof fn lane_has_outcome(trains: Lanes, course: Course, points: Points, forks: 
     none => fork.outcome(course, points) is none
   }
 
-  unfold fork.is_real(course, points)
   points.forks_there(course, fork.point, fork.cruise)
 }

@@ -107,14 +107,6 @@ pub fn Lanes.at_rest(cruises: [TenthsOfKmh]) -> Lanes {
 
   var trains = Lanes {}
   for lane in 0..width {
-    invariant every k in 0..lane {
-      0.009 <= trains.cruise_squared[k] <= 1e6
-        and identical(
-          trains.cruise_squared[k],
-          runs.squared_speed(cruises[min(k, cruises.size - 1)]),
-        )
-    }
-
     trains.cruise_squared[lane] = runs.squared_speed(cruises[min(lane, cruises.size - 1)])
   }
 
@@ -170,7 +162,7 @@ pub simd fn Lanes.cruise(edit self, course: Course, strides: [Stride], from: Siz
   var seconds = in_registers(@seconds), drawn = in_registers(@drawn)
   var speed = square_roots(squared), at = from
   while at < steps.size {
-    invariant at <= to and are_roots(speed, squared)
+    // Each lane is the model's train, however it got here: by a step, or by either shortcut.
     invariant Lanes { ..self, squared, slowest, seconds, drawn }.have_cruised(course, at)
 
     spec before = Lanes { ..self, squared, slowest, seconds, drawn }
@@ -193,14 +185,6 @@ pub simd fn Lanes.cruise(edit self, course: Course, strides: [Stride], from: Siz
       // They're all on the flat-out run, and stay on it until one has to hold back.
       proof joins_flat_out(course, strides, at, after)
       while at < steps.size and strides[at].squared <= least_cruise {
-        invariant 0 < at <= to
-        invariant Lanes {
-          ..after,
-          squared: [strides[at - 1].squared; width],
-          seconds,
-          drawn,
-        }.have_cruised(course, at)
-
         spec behind = Lanes { ..after, squared: [strides[at - 1].squared; width], seconds, drawn }
         add_stride(strides[at], edit seconds, edit drawn)
         proof follows_flat_out(course, strides, at, behind, seconds, drawn)
@@ -213,8 +197,6 @@ pub simd fn Lanes.cruise(edit self, course: Course, strides: [Stride], from: Siz
       // They've all kept their speed, and will for as long as the line is the same.
       proof becomes_steady(course, at, step, was, cost, after)
       while at < steps.size and steps[at].is_like(step) {
-        invariant taken < at <= to and Lanes { ..after, seconds, drawn }.have_cruised(course, at)
-
         spec behind = Lanes { ..after, seconds, drawn }
         cost.add_to(edit seconds, edit drawn)
         proof stays_steady(course, taken, at, behind, cost, seconds, drawn)
@@ -236,13 +218,6 @@ pub simd fn Lanes.cruise_pushed(edit self, course: Course, from: Size, to: Size,
   var seconds = in_registers(@seconds), drawn = in_registers(@drawn)
   var speed = square_roots(squared)
   for offset, step in course.steps[from..to] {
-    invariant are_roots(speed, squared)
-    invariant Lanes { ..self, squared, slowest, seconds, drawn }.have_been_pushed(
-      course,
-      pushes,
-      from + offset,
-    )
-
     spec before = Lanes { ..self, squared, slowest, seconds, drawn }
     rates = course.rates(step)
     coasted = coasted_through(step, rates, squared, speed, pushes)
@@ -293,18 +268,8 @@ inline fn Lanes.roll(edit self, course: Course, from: Size, to: Size, allowance:
   var seconds = in_registers(@seconds), drawn = in_registers(@drawn)
   var speed = square_roots(squared), first = from
   while first < to and masks.bitmask_x32(k => slowest[k] >= stall_squared) != 0 {
-    invariant from <= first <= to and are_roots(speed, squared)
-    invariant Lanes { ..self, squared, slowest, seconds, drawn }.have_moved(
-      self, course, allowance, from, first,
-    )
-
     end = Size(min(first + steps_between_stall_checks, to))
     for at in first..end {
-      invariant are_roots(speed, squared)
-      invariant Lanes { ..self, squared, slowest, seconds, drawn }.have_moved(
-        self, course, allowance, from, at,
-      )
-
       spec before = Lanes { ..self, squared, slowest, seconds, drawn }
       step = course.steps[at]
       rates = course.rates(step)

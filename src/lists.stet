@@ -18,18 +18,8 @@ pub fn cut<T: Any>(items: [T], size: Int) -> List<[T]> {
 
   var parts = List<[T]>(), at: Size = 0
   while at < items.size {
-    invariant at <= items.size
-    invariant every part in parts {
-      0 < part.size <= size and every item in part { holds(items, item) }
-    }
-
-    invariant every i in 0..at {
-      any part in parts { holds(part, items[i]) }
-    }
-
     end = at + min(size, items.size - at)
     parts.push(items[at..end])
-    prove every i in at..end { identical(parts[parts.size - 1][i - at], items[i]) }
     at = end
   }
 

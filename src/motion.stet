@@ -125,9 +125,6 @@ pub proof fn stays_possible(course: Course, i: Int, cruise: F32?, train: Progres
   claim if advanced(course, course.steps[i], cruise, train) is some(next) {
     train is not none and is_possible(course, i + 1, next.squared)
   }
-
-  if train is some(now) { unfold stride(course, course.steps[i], cruise, now.squared) }
-  course.ceilings_leave_room(i)
 }
 
 pub proof fn is_always_possible(course: Course, plan: Plan, count: Int) {
@@ -137,16 +134,7 @@ pub proof fn is_always_possible(course: Course, plan: Plan, count: Int) {
       and every i in 0..count { followed(course, plan, i) is not none }
   }
 
-  if count > 0 {
-    is_always_possible(course, plan, count - 1)
-    stays_possible(course, count - 1, none, followed(course, plan, count - 1))
-    stays_possible(
-      course,
-      count - 1,
-      runs.squared_speed(plan.cruise),
-      followed(course, plan, count - 1),
-    )
-  }
+  if count > 0 { is_always_possible(course, plan, count - 1) }
 }
 
 // Its time and energy are possible too. The bounds are loose, and only keep the floats finite.
@@ -170,15 +158,11 @@ pub proof fn sums_grow(count: Int, seconds: F64, drawn: F64, next: Stride) {
   claim has_sums_for(count + 1, seconds + F64(next.seconds), drawn + F64(next.drawn))
   claim seconds + F64(next.seconds) >= seconds
   claim if next.drawn <= 0.0 { drawn + F64(next.drawn) <= drawn }
-
-  unfold has_sums_for(count, seconds, drawn)
 }
 
 pub proof fn time_is_bounded(rates: Rates, from: F32, to: F32) {
   require 0.0 <= from <= 1e6 and 0.0 <= to <= 1e6 and (from >= stall_squared or to >= stall_squared)
   claim 0.0 <= rates.pace / (from.sqrt() + to.sqrt()) <= 250.0
-
-  prove 0.49 <= from.sqrt() + to.sqrt() <= 2100.0
 }
 
 pub proof fn can_advance(course: Course, i: Int, cruise: F32?, train: Progress) {
@@ -279,11 +263,7 @@ pub proof fn like_steps_are_alike(course: Course, a: Step, b: Step, cruise: F32,
   claim identical(stride(course, a, cruise, from), stride(course, b, cruise, from))
 
   rates = course.rates(a)
-  prove a.loss(rates, from) == b.loss(rates, from)
   prove identical(from - a.loss(rates, from), from - b.loss(rates, from))
-  prove identical(a.ceiling, b.ceiling)
-  unfold stride(course, a, cruise, from)
-  unfold stride(course, b, cruise, from)
 }
 
 // The train ends each step within that step's limit and the next one's, ends the last at a
@@ -304,14 +284,12 @@ pub proof fn real_runs_are_safe(course: Course, run: Run) {
   claim is_driven_safely(course, run.plan)
 
   unfold outcome(course, run.plan)
-  is_always_possible(course, run.plan, course.steps.size)
   prove every i, step in course.steps {
     followed(course, run.plan, i) is some(start)
       and followed(course, run.plan, i + 1) is some(end)
       and is_safe(course.steps, i, end.squared)
       and has_brakes_for(step, course.rates(step), start.squared)
   } by {
-    is_always_possible(course, run.plan, i)
     is_always_possible(course, run.plan, i + 1)
     if followed(course, run.plan, i) is some(start) { course.brakes_suffice(i, start.squared) }
   }
@@ -342,16 +320,9 @@ pub proof fn never_speeds(
   }
 
   real_runs_are_safe(course, run)
-  unfold is_driven_safely(course, run.plan)
   if course.steps.find_where(each => nose_m < each.to_m()) is some(at) {
     kmh = Int(course.steps[at].limit_kmh)
     prove course.steps[at].from_m <= nose_m and kmh <= limit.kmh
-    prove 1 <= kmh * kmh <= limit.kmh * limit.kmh <= 1_000_000
     prove 0.0 <= F32(kmh * kmh) <= most
-    prove followed(course, run.plan, at + 1) is some(end) and end.squared <= most
-    if at > 0 {
-      prove followed(course, run.plan, at) is some(start)
-        and is_safe(course.steps, at - 1, start.squared)
-    }
   }
 }

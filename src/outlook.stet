@@ -108,15 +108,7 @@ pub fn Outlook.new(course: Course, points: Points, bands: [Band], gap: F32) -> O
 
   var places = List.filled(bands.size, Place { part: 0, start: 0, end: 0 })
   for k, part in parts {
-    invariant every point, place in places {
-      are_sound(place.tails_in(parts), course, points.stops[point])
-    }
-
     for i in 1..part.ends.size {
-      invariant every point, place in places {
-        are_sound(place.tails_in(parts), course, points.stops[point])
-      }
-
       places[bounds[k] + i - 1] = Place { part: u32(k), start: part.ends[i - 1], end: part.ends[i] }
     }
   }
@@ -155,8 +147,6 @@ fn scout_between(
   }
 
   while fan.squad.at < course.steps.size {
-    invariant identical(fan.squad.course, course) and are_ends(ends, fan.squad.stops, stops)
-
     fan.glide_to(min(fan.squad.at + steps_between_handovers, course.steps.size))
   }
 
@@ -231,8 +221,6 @@ fn Fan.cover(edit self, band: Band, ceiling: F32) {
   var rank = @top_scout(band.high, ceiling)
   @squad.note(@scouts[rank].slot)
   while @scouts[rank].squared > band.low {
-    invariant has_only_noted(@squad, old @squad)
-
     below = @scouts[rank].squared - @gap
     rank += 1
     while rank + 1 < @scouts.size and @scouts[rank + 1].squared >= below { rank += 1 }

@@ -128,7 +128,6 @@ fn ask(
     if question.can_do_without(run, found.trade_off) { quickest <= run.seconds }
   } by {
     prove question.asks_for(run.seconds)
-    prove choice.has_within(found.trade_off, run.seconds, run.joules)
   }
 
   if quickest == fastest.seconds { return (question, found) }

@@ -80,8 +80,6 @@ pub spec fn pushed(course: Course, cruise: F32, push: F32, count: Int) -> Progre
 pub proof fn push_is_small(push: F32, course: Course) {
   require is_push(push, course)
   claim 1e-8 <= push <= 10.0
-
-  is_scaled(push, course, 0)
 }
 
 pub proof fn stays_possible(course: Course, cruise: F32, push: F32, count: Int) {

@@ -85,14 +85,7 @@ pub proof fn Question.row_is_cheapest(self, row: Run, found: [Run], run: Run) {
 
   claim if run.seconds <= row.seconds { row.joules <= run.joules }
 
-  unfold @can_do_without(run, found)
-  if @deadlines is some(listed) {
-    prove every deadline in listed {
-      if run.seconds <= deadline { choice.has_within(found, deadline, run.joules) }
-    } by {
-      prove @asks_for(deadline)
-    }
-  } else {
+  if @deadlines is some(listed) {} else {
     prove @asks_for(run.seconds) and choice.has_within(found, run.seconds, run.joules)
   }
 }

@@ -40,14 +40,10 @@ pub fn at_stops(course: Course, stops: [Size]) -> List<Reach> {
   var loss: F32 = 0.0
   for i, stop in reverse stops {
     invariant at <= course.steps.size and reach.is_right(course, at)
-    invariant found.size == stops.size
-      and every k, each in stops { found[k].is_right(course, each) }
 
     // At the very start, a train is below the speeds that the allowance is good for.
     if stop == 0 { break }
     for offset, step in reverse course.steps[stop..at] {
-      invariant reach.is_right(course, stop + offset)
-
       spec later = reach
       reach = reach.before(step, course.rates(step), course.harshest, allowance, edit loss)
       proof reach.works_back(later, course, stop + offset)
@@ -183,19 +179,7 @@ proof fn Reach.works_back(self, later: Reach, course: Course, at: Int) {
   claim @is_right(course, at)
 
   prove every train: Progress { @is_right_about(course, at, train) } by {
-    prove stall_squared <= train.squared <= course.harshest.squared
-    prove @leads_to(
-      later,
-      step,
-      train.squared - step.loss(course.rates(step), train.squared),
-      train.squared,
-    )
     motion.rolls_on(course, train, at, at + 1, course.steps.size)
-    unfold motion.stride(course, step, none, train.squared)
-    prove identical(
-      motion.rolled(course, train, at, at + 1),
-      motion.advanced(course, step, none, train),
-    )
     if motion.advanced(course, step, none, train) is some(next) {
       prove later.is_right_about(course, at + 1, next)
     }

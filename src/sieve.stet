@@ -110,11 +110,6 @@ inline fn may_meet(bar: Bar, trains: Lanes, sure: u32, tails: [Tail]) -> u32 {
   }
 
   (seconds, drawn) = (narrowed(trains.seconds), narrowed(trains.drawn))
-  prove every k in 0..width {
-    if bar.stops_at(seconds[k], drawn[k], tail_seconds[k], tail_drawn[k]) {
-      bar.stops_by_any(trains.progress(k), tails)
-    }
-  }
 
   masks.bitmask_x32(k => bar.may_be_met(seconds[k], drawn[k], tail_seconds[k], tail_drawn[k]))
 }
@@ -202,10 +197,6 @@ pub fn Sifted.drop_beaten(edit self, outlook: Outlook, bar: Bar) {
       and identical(@hopeful[i..], all[i..])
       and identical(finder.outlook, outlook)
     invariant every each in @hopeful[..kept] { holds(all, each) }
-    invariant every each in all[..i] {
-      holds(@hopeful[..kept], each)
-        or bar.stops_by_any(each.progress(), outlook.tails_at(each.point))
-    }
 
     fork = copy @hopeful[i]
     tail = finder.find(fork.point, fork.squared) else panic("the bands cover every fork")

@@ -67,15 +67,7 @@ pub fn Squad.glide_to(edit self, stop: Size) {
   claim @is_valid() and @at == stop
 
   spec before = self
-  for k, edit block in @blocks {
-    invariant @blocks.size == before.blocks.size
-    invariant every i in k..@blocks.size { identical(@blocks[i], before.blocks[i]) }
-    invariant every i in 0..k {
-      @blocks[i].have_glided(before.blocks[i], @course, @allowance, @at, stop)
-    }
-
-    block.glide(@course, @at, stop, @allowance)
-  }
+  for edit block in @blocks { block.glide(@course, @at, stop, @allowance) }
 
   @at = stop
   proof gliding_is_valid(before, self)
@@ -184,16 +176,11 @@ pub fn Squad.finish(take self) -> List<Tail> {
   proved require @is_valid()
   claim result.size == @stops.size and every i, tail in result { tail.is_sound(@course, @stops[i]) }
 
-  spec squad = self
   totals = @totals()
-  prove @is_tidy() and @has_sound_tails(totals) by { @apply(totals) }
+  prove @is_tidy() and @has_sound_tails(totals)
 
   var found = take @begun
   for i in 0..found.size {
-    invariant every k in 0..i { found[k].is_sound(squad.course, squad.stops[k]) }
-    invariant every k in i..found.size { identical(found[k], squad.begun[k]) }
-
-    prove squad.has_sound_tail(totals, i)
     found[i] = found[i].completed(totals[@seen[i]] else panic("every scout has totals"))
   }
 
@@ -211,16 +198,12 @@ fn Squad.totals(self) -> List<Totals?> {
 
     if id is none { continue }
     (own, scout) = @scout_in(u32(slot))
-    proof {
-      @has_scout(slot)
-      tails.arriving_suits(@course, scout)
-    }
+    proof { tails.arriving_suits(@course, scout) }
 
     fill_in(edit totals, own, Totals.of(scout))
   }
 
   for at, handover in reverse @handovers {
-    invariant every slot in 0..@ids.size { @slot_is_suited_by(totals, slot) }
     invariant every done in @handovers[at..] { done.is_in(totals) }
 
     end = totals[handover.to] else panic("a scout outlasts those that hand over to it")

@@ -25,25 +25,10 @@ pub proof fn Survey.ignores_the_motors(self, course: Course, other: Course) {
   require @is_of(course) and other.coasts_like(course)
   claim @is_of(other)
 
-  unfold @is_of(course)
-  prove every point, stop in @points.stops { @reaches[point].is_right(other, stop) } by {
-    reach_is_shared(@reaches[point], course, other, stop)
-  }
-
   prove every point, stop in @points.stops {
     every tail in @rough.tails_at(point) { tail.is_sound(other, stop) }
   } by {
     tail_is_shared(tail, course, other, stop)
-  }
-}
-
-proof fn reach_is_shared(found: Reach, course: Course, other: Course, stop: Int) {
-  require found.is_right(course, stop) and other.coasts_like(course)
-  claim found.is_right(other, stop)
-
-  prove every train: Progress { found.is_right_about(other, stop, train) } by {
-    prove found.is_right_about(course, stop, train)
-    motion.rolls_alike(other, course, train, stop, course.steps.size)
   }
 }
 

@@ -195,19 +195,14 @@ fn Search.guess_from(self, batch: Batch, outlook: Outlook) -> List<Guess> {
   var trains = copy batch.trains
   var at = @points.stops.first() else 0
   for point, stop in @points.stops {
-    invariant trains.are_for(batch.cruises) and trains.have_cruised(@course, at)
-    invariant every later in point..@points.stops.size { at <= @points.stops[later] }
     invariant @are_real_guesses(guesses.guesses)
 
     if (@points.stops.size - 1 - point) % every_nth != 0 { continue }
     trains.cruise(@course, @fastest.strides, at, stop)
     at = stop
     for lane, cruise in batch.cruises {
-      invariant @are_real_guesses(guesses.guesses)
-
       if trains.has_stalled(lane) { continue }
       fork = Fork.of(point, cruise, trains.progress(lane))
-      proof fork.is_real_from(@course, @points, trains, batch.cruises, point, lane)
       guesses.consider(fork)
     }
   }
@@ -244,8 +239,7 @@ fn Search.sift(
 
   var sifted = Sifted {}, trains = copy batch.trains, at = @points.stops.first() else 0
   for point, stop in @points.stops {
-    invariant trains.are_for(batch.cruises) and trains.have_cruised(@course, at)
-    invariant every later in point..@points.stops.size { at <= @points.stops[later] }
+    // Each plan that coasts from an earlier point is kept, stalls, or is beaten by a known run.
     invariant @has_real_forks(sifted) and @accounts_for(sifted, point, batch.cruises, known)
 
     trains.cruise(@course, @fastest.strides, at, stop)
@@ -280,11 +274,8 @@ fn Search.gather(self, take parts: List<Sifted>) -> List<Fork> {
   proved require every part in parts { @has_real_forks(part) }
   claim forks.are_real(result, @course, @points) and are_gathered(result, parts)
 
-  spec all = parts
   var left = List<Fork>()
-  for i, part in take parts {
-    invariant forks.are_real(left, @course, @points) and are_gathered(left, all[..i])
-
+  for part in take parts {
     left.extend(part.hopeful)
     left.extend(part.doubtful)
   }
@@ -338,11 +329,7 @@ fn Search.guess_among(self, hopeful: [Fork], outlook: Outlook) -> List<Guess> {
   claim @are_real_guesses(result)
 
   var guesses = Shortlist(@course, @question, outlook)
-  for fork in hopeful {
-    invariant @are_real_guesses(guesses.guesses)
-
-    guesses.consider(fork)
-  }
+  for fork in hopeful { guesses.consider(fork) }
 
   guesses.finish()
 }
@@ -368,7 +355,6 @@ fn Search.drop_beaten(self, edit parts: [Sifted], outlook: Outlook, driven: [Run
 
   bar = Bar(@course, @question, driven)
   parts.parallel_each((_, edit part) => part.drop_beaten(outlook, bar))
-  prove every i, part in parts { part.is_left_of((old parts)[i], outlook, bar) }
   prove every i, part in parts {
     @has_real_forks(part) and @is_narrowed(part, (old parts)[i], driven)
   } by {

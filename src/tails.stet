@@ -125,15 +125,6 @@ pub spec fn glided(
 pub proof fn arriving_suits(course: Course, scout: Progress) {
   require can_scout(course, course.steps.size, scout)
   claim Totals.of(scout).suit(course, course.steps.size, scout)
-
-  prove every train: Progress {
-    if end_from(course, course.steps.size, scout.squared, train) is some(end) {
-      Totals.of(scout).leave_less(scout, train, end, 0)
-    }
-  } by {
-    nothing_is_least(scout.seconds, train.seconds, train.seconds, 0)
-    nothing_is_least(scout.drawn, train.drawn, train.drawn, 0)
-  }
 }
 
 pub proof fn gliding_suits(
@@ -171,14 +162,6 @@ pub proof fn boosting_suits(
 ) {
   require scout.squared <= squared and totals.suit(course, at, Progress { ..scout, squared })
   claim totals.suit(course, at, scout)
-
-  prove every train: Progress {
-    if end_from(course, at, scout.squared, train) is some(end) {
-      totals.leave_less(scout, train, end, course.steps.size - at)
-    }
-  } by {
-    totals.apply(course, at, Progress { ..scout, squared }, train)
-  }
 }
 
 pub proof fn handing_over_suits(
@@ -246,7 +229,6 @@ pub proof fn tail_is_sound(course: Course, at: Int, scout: Progress, totals: Tot
       gains(train.seconds, end.seconds, tail.seconds) and gains(train.drawn, end.drawn, tail.drawn)
     }
   } by {
-    totals.apply(course, at, scout, train)
     motion.can_roll(course, train, at, course.steps.size)
     if end_from(course, at, scout.squared, train) is some(last) {
       tail_is_gained(

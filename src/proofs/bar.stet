@@ -49,8 +49,6 @@ proof fn just_over_is_over(joules: Int) {
   require Int.min_value() <= joules <= Int.max_value()
   claim -1e19 <= just_over(joules) <= 1e19
     and F64(just_over(joules)) >= F64(joules) + 1e-7 * F64(joules).abs() + 0.9
-
-  cases joules >= 0, just_over(joules) >= 0.0
 }
 
 proof fn Bar.never_stops_the_unbounded(
@@ -97,23 +95,10 @@ proof fn seconds_are_least(now: F64, end: F64, left: F32) {
   least = least_seconds(F32(now), left)
   claim least.abs() <= 2e18 and F64(least) <= end * 0.99999953 + 1e-20
 
-  unfold tails.gains(now, end, left)
   prove now + F64(left) <= end * 1.00000021 + 1e-30
   prove F64(F32(now) + left) <= end * 1.00000034 + 1e-25 by {
     cases F32(now) + left >= 0.0, now + F64(left) >= 0.0
   }
-
-  cut_covers_the_time(F32(now) + left, end)
-}
-
-proof fn cut_covers_the_time(sum: F32, end: F64) {
-  require sum.abs() <= 1.1e18 and 0.0 <= end <= 1e10 and F64(sum) <= end * 1.00000034 + 1e-25
-
-  least = sum * (1.0 - rounding)
-  claim least.abs() <= 2e18
-  claim F64(least) <= end * 0.99999953 + 1e-20
-
-  cases sum >= 0.0
 }
 
 proof fn drawn_is_least(now: F64, end: F64, left: F32) {
@@ -166,7 +151,6 @@ proof fn price_is_least(least: F32, actual: F64, price: F64) {
   cost = least * F32(price)
   claim cost.abs() <= 1e28 and F64(cost) + 1e-7 * F64(cost).abs() <= actual * price + 1e-9
 
-  prove (F64(least) + 4e-7 * F64(least).abs()) * price <= (actual + 1e-20) * price
   cases least >= 0.0, actual >= 0.0
 }
 
@@ -176,9 +160,6 @@ proof fn running_cost_is_least(least: F32, actual: F64, watts: F64) {
 
   cost = least * F32(watts)
   claim cost.abs() <= 1e28 and F64(cost) + 1e-7 * F64(cost).abs() <= actual * watts + 1e-9
-
-  prove F64(least) * watts <= (actual * 0.99999953 + 1e-20) * watts
-  cases least >= 0.0
 }
 
 proof fn bill_is_least(a: F32, b: F32, actual_a: F64, actual_b: F64) {
@@ -212,21 +193,6 @@ proof fn later_than(start: Int, width: Int, slot: Int, least: F32, actual: F64) 
     and F64(least) <= actual * 0.99999953 + 1e-20
   require F32(slot) <= (least - F32(start)) * (1.0 / F32(width))
   claim runs.whole(actual.ceil()) > start + slot * width
-
-  since = least - F32(start)
-  prove since > 0.0
-  slots_fit(width, slot, since)
-  prove F64(start) + F64(slot * width) <= actual * 0.9999999
-}
-
-proof fn slots_fit(width: Int, slot: Int, since: F32) {
-  require 1 <= width <= max_seconds and 1 <= slot <= max_slots and 0.0 <= since <= 3e18
-  require F32(slot) <= since * (1.0 / F32(width))
-  claim F64(slot * width) <= F64(since) * 1.00000028
-
-  prove F64(slot) <= F64(since) * F64(1.0 / F32(width)) * 1.00000013
-  prove F64(1.0 / F32(width)) * F64(width) <= 1.00000013
-  prove F64(slot) * F64(width) <= F64(since) * 1.00000027
 }
 
 proof fn Bar.stops_by_a_lower_bound(

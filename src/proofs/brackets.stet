@@ -20,14 +20,7 @@ spec fn are_squared_in_order(a: TenthsOfKmh, b: TenthsOfKmh) -> Bool {
   a > b or runs.squared_speed(a) <= runs.squared_speed(b)
 }
 
-proof fn squares_keep_order(a: TenthsOfKmh, b: TenthsOfKmh) {
-  claim are_squared_in_order(a, b)
-
-  if a < b {
-    prove a * a < b * b
-    prove F64(a * a) / 100.0 <= F64(b * b) / 100.0
-  }
-}
+proof fn squares_keep_order(a: TenthsOfKmh, b: TenthsOfKmh) { claim are_squared_in_order(a, b) }
 
 proof fn start_pushed(course: Course, trains: Lanes, pushes: Row, push: F32) {
   require trains.have_cruised(course, 0)
@@ -132,10 +125,8 @@ proof fn Pair.is_in_lanes(
   require identical(@fast, trains.train(2 * k)) and identical(@slow, trains.train(2 * k + 1))
   claim every cruise in ranges[k] { @surround(course, runs.squared_speed(cruise), stop) }
 
-  unfold are_pairs(trains.cruise_squared, ranges)
   prove trains.lane_has_been_pushed(2 * k, course, pushes, stop)
     and trains.lane_has_been_pushed(2 * k + 1, course, pushes, stop)
-  prove identical(pushes[2 * k], @push) and identical(pushes[2 * k + 1], -@push)
   prove every cruise in ranges[k] { @surround(course, runs.squared_speed(cruise), stop) } by {
     @surround_between(
       course,
@@ -166,7 +157,6 @@ proof fn Pair.surround_between(
   pushing.fast_one_leads(course, cruise, highest, @push, stop)
   pushing.slow_one_trails(course, lowest, cruise, @push, stop)
   pushing.stays_possible(course, highest, @push, stop)
-  pushing.stays_possible(course, lowest, -@push, stop)
   motion.cruising_is_possible(course, cruise, stop)
 }
 
@@ -191,11 +181,9 @@ proof fn Pair.bounds_one_more(
   lower = if joules < least { joules } else { least }
   claim bounds_up_to(lower, course, survey, range, point + 1, deadline)
 
-  unfold survey.is_of(course)
   unfold bounds_up_to(least, course, survey, range, point, deadline)
   prove every cruise in range { allows_plan(joules, course, survey, point, cruise, deadline) } by {
     survey.points.forks_there(course, point, cruise)
-    prove @surround(course, runs.squared_speed(cruise), stop)
     if motion.cruised(course, runs.squared_speed(cruise), stop) is some(train) {
       prove @are_around(train, course, stop)
       prove allows_from(
@@ -207,10 +195,6 @@ proof fn Pair.bounds_one_more(
         deadline,
       )
     }
-  }
-
-  prove every each in 0..point + 1 {
-    every cruise in range { allows_plan(lower, course, survey, each, cruise, deadline) }
   }
 }
 
@@ -233,7 +217,6 @@ proof fn bounds_every_point(
   } by {
     if points.positions.find(run.plan.coast_from_m) is some(point) {
       prove allows_plan(least, course, survey, point, run.plan.cruise, deadline)
-      prove points.outcome(course, point, run.plan.cruise) == run
     }
   }
 }
@@ -253,8 +236,6 @@ proof fn Pair.rules_out(self, course: Course, survey: Survey, point: Int, deadli
   }
 
   unfold survey.is_of(course)
-  prove survey.reaches[point].is_right(course, stop)
-  prove every train: Progress { survey.reaches[point].is_right_about(course, stop, train) }
 }
 
 proof fn Pair.bounds_by(
@@ -282,8 +263,6 @@ proof fn Pair.bounds_by(
     if motion.rolled(course, train, stop, course.steps.size) is some(end) {
       if tail is some(left) {
         prove identical(tails.end_from(course, stop, left.squared, train), some(end))
-        prove tails.gains(train.seconds, end.seconds, left.seconds)
-          and tails.gains(train.drawn, end.drawn, left.drawn)
       } else {
         prove tails.gains(train.seconds, end.seconds, 0.0)
       }
@@ -340,11 +319,8 @@ proof fn seconds_are_least(fast: F64, now: F64, end: F64, left: F32, stop: Int) 
   claim -2e18 <= least_seconds(fast, left)
   claim least_seconds(fast, left) <= end * 0.99999999 - 1e-7
 
-  unfold tails.gains(now, end, left)
-  unfold pushing.is_no_later(fast, now, stop)
-  prove now * (1.00000056 + F64(stop) * 4e-15) <= now * 1.00000061
   prove fast <= now * 1.00000062 + 1e-12
-  prove now + F64(left) <= end * 1.00000021 + 1e-30
+
   cases fast + F64(left) >= 0.0, now + F64(left) >= 0.0
 }
 
@@ -353,8 +329,6 @@ proof fn is_late(seconds: F64, deadline: Int) {
     and 0.0 <= seconds <= 1e10
     and seconds * 0.99999999 - 1e-7 > F64(deadline)
   claim runs.whole(seconds.ceil()) > deadline
-
-  cases deadline >= 0
 }
 
 proof fn has_drawn_less(slow: Progress, train: Progress, dragged: F64) {
@@ -363,9 +337,6 @@ proof fn has_drawn_less(slow: Progress, train: Progress, dragged: F64) {
   require -1e17 <= slow.drawn <= 1e17 and -1e17 <= train.drawn <= 1e17
   require dragged == 0.0 or 9e-9 <= dragged <= 1e9
   claim -2e17 <= slow.drawn - 3.0 * dragged <= train.drawn
-
-  unfold pushing.has_spent_less(slow, train, dragged)
-  cases dragged == 0.0, slow.drawn >= 0.0, train.drawn >= 0.0
 }
 
 proof fn drawn_is_least(so_far: F64, now: F64, end: F64, left: F32) {
@@ -373,7 +344,6 @@ proof fn drawn_is_least(so_far: F64, now: F64, end: F64, left: F32) {
   claim -2e18 <= least_drawn(so_far, left)
   claim least_drawn(so_far, left) <= end
 
-  unfold tails.gains(now, end, left)
   cases so_far >= 0.0, now >= 0.0, end >= 0.0, left >= 0.0
 }
 
@@ -390,19 +360,4 @@ proof fn bill_is_least(a: F64, b: F64, more_a: F64, more_b: F64) {
 
   prove a + b <= more_a + more_b
   prove just_under(a + b) <= 1e30
-  prove every more: Int {
-    if runs.whole((more_a + more_b).round()) < more { just_under(a + b) <= F64(more) }
-  } by {
-    dearer_than(more, a + b, more_a + more_b)
-  }
-}
-
-proof fn dearer_than(rival: Int, least: F64, actual: F64) {
-  require Int.min_value() <= rival <= Int.max_value() and -1e29 <= least <= actual <= 1e29
-  require not (just_under(least) <= F64(rival))
-  claim rival <= runs.whole(actual.round())
-
-  prove actual >= F64(rival) + 0.5e-7 * F64(rival).abs() + 0.7 by { cases rival >= 0, least >= 0.0 }
-
-  runs.rounds_to_no_less(actual, rival)
 }

@@ -79,9 +79,6 @@ proof fn sum_grows(
     <= F64(constant + more_air + more_linear) + 7e-7 * (F64(squared) + F64(constant).abs())
 
   (less, more) = (constant + air, constant + more_air)
-  prove constant <= less <= more
-  prove less + linear <= more + linear
-  prove F64(more_linear) <= 1.001 * (F64(squared) + F64(constant).abs())
   cases linear <= more_linear, more + more_linear >= 0.0, more + linear >= 0.0
 }
 
@@ -100,6 +97,4 @@ proof fn braking_is_bounded(
   require F64(counted) <= F64(loss) + 7e-7 * (F64(squared) + F64(constant).abs())
   claim F64(squared - loss) - F64(ceiling)
     <= F64(brakes) + 1e-6 * (F64(squared) + F64(constant).abs())
-
-  cases squared - loss <= 0.5 * (ceiling + brakes), constant >= 0.0, squared - loss >= ceiling
 }

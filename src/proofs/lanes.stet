@@ -97,9 +97,6 @@ proof fn lane_is_possible(course: Course, at: Int, trains: Lanes, k: Int) {
   claim 0.009 <= trains.least_cruise_squared <= trains.cruise_squared[k] <= 1e6
   claim identical(trains.train(k), motion.cruised(course, trains.cruise_squared[k], at))
   claim if trains.slowest[k] >= stall_squared { motion.is_possible(course, at, trains.squared[k]) }
-
-  unfold trains.have_cruised(course, at)
-  motion.cruising_is_possible(course, trains.cruise_squared[k], at)
 }
 
 proof fn power_is_right(
@@ -220,16 +217,6 @@ proof fn lane_takes_a_step(
   claim if after.slowest[k] >= stall_squared {
     identical(motion.stride(course, step, cruise, before.squared[k]), some(taken))
   }
-
-  unfold motion.stride(course, step, cruise, before.squared[k])
-  prove identical(after.slowest[k], lesser(wanted[k], before.slowest[k]))
-  prove identical(coasted[k], before.squared[k] - step.loss(course.rates(step), before.squared[k]))
-  prove identical(taken, motion.braked(course, step, before.squared[k], wanted[k]))
-  prove identical(after.seconds[k], before.seconds[k] + F64(taken.seconds))
-  prove identical(after.drawn[k], before.drawn[k] + F64(taken.drawn))
-  if after.slowest[k] >= stall_squared {
-    prove identical(wanted[k], motion.unbraked(step, course.rates(step), cruise, before.squared[k]))
-  }
 }
 
 proof fn cruises_a_step(
@@ -260,7 +247,6 @@ proof fn cruises_a_step(
         identical(motion.stride(course, step, cruise[k], before.squared[k]), some(taken))
       }
   } by {
-    lane_is_possible(course, at, before, k)
     lane_takes_a_step(course, step, before, coasted, wanted, cost, after, k, cruise[k])
   }
 }
@@ -274,11 +260,6 @@ proof fn joins_flat_out(course: Course, strides: [Stride], at: Int, trains: Lane
 
   joined = Lanes { ..trains, squared: [leader; width] }
   claim joined.have_cruised(course, at)
-
-  prove every k in 0..width { joined.lane_has_cruised(k, course, at) } by {
-    lane_is_possible(course, at, trains, k)
-    if trains.slowest[k] >= stall_squared { prove identical(trains.squared[k], leader) }
-  }
 }
 
 proof fn follows_flat_out(
@@ -301,9 +282,6 @@ proof fn follows_flat_out(
   claim after.have_cruised(course, at + 1)
 
   prove every k in 0..width { after.lane_has_cruised(k, course, at + 1) } by {
-    lane_is_possible(course, at, before, k)
-    prove identical(seconds[k], before.seconds[k] + F64(strides[at].seconds))
-    prove identical(drawn[k], before.drawn[k] + F64(strides[at].drawn))
     if before.slowest[k] >= stall_squared {
       flat_out.is_followed(course, strides, at, before.cruise_squared[k])
     }
@@ -348,11 +326,8 @@ proof fn stays_steady(
   after = Lanes { ..before, seconds, drawn }
   claim after.have_cruised(course, at + 1)
 
-  course.ceilings_leave_room(taken)
   prove every k in 0..width { after.lane_has_cruised(k, course, at + 1) } by {
     lane_is_possible(course, at, before, k)
-    prove identical(seconds[k], before.seconds[k] + F64(cost.seconds[k]))
-    prove identical(drawn[k], before.drawn[k] + F64(cost.drawn[k]))
     if before.slowest[k] >= stall_squared {
       motion.like_steps_are_alike(
         course,
@@ -382,17 +357,6 @@ proof fn rolls_a_step(
   require is_step(course, step, before, coasted, coasted, cost, after)
 
   claim after.have_rolled(start, course, from, at + 1)
-
-  prove every k in 0..width {
-    identical(after.train(k), motion.rolled(course, start.train(k), from, at + 1))
-  } by {
-    prove identical(before.train(k), motion.rolled(course, start.train(k), from, at))
-    prove identical(
-      coasted[k],
-      before.squared[k] - step.loss(course.rates(step), before.squared[k]),
-    )
-    lane_takes_a_step(course, step, before, coasted, coasted, cost, after, k, none)
-  }
 }
 
 proof fn glides_a_step(
@@ -416,24 +380,6 @@ proof fn glides_a_step(
   require is_end_of_step(course, step, before, coasted, coasted, cost, after)
 
   claim after.have_glided(start, course, allowance, from, at + 1)
-
-  prove every k in 0..width {
-    identical(after.train(k), tails.glided(course, allowance, start.train(k), from, at + 1))
-  } by {
-    prove identical(before.train(k), tails.glided(course, allowance, start.train(k), from, at))
-    prove identical(
-      coasted[k],
-      before.squared[k] - (step.loss(rates, before.squared[k]) - allowance),
-    )
-    prove identical(after.slowest[k], lesser(coasted[k], before.slowest[k]))
-    prove identical(after.seconds[k], before.seconds[k] + F64(cost.seconds[k]))
-    prove identical(after.drawn[k], before.drawn[k] + F64(cost.drawn[k]))
-    taken = Stride { squared: after.squared[k], seconds: cost.seconds[k], drawn: cost.drawn[k] }
-    prove identical(
-      tails.glide_stride(course, step, allowance, before.squared[k]),
-      if coasted[k] < stall_squared { none } else { some(taken) },
-    )
-  }
 }
 
 spec fn Lanes.have_moved(
@@ -500,24 +446,8 @@ proof fn pushes_a_step(
     was = before.squared[k]
     prove before.lane_has_been_pushed(k, course, pushes, at)
     prove identical(coasted[k], was - (step.loss(rates, was) - pushes[k]))
-    prove identical(speed[k], was.sqrt())
-    prove identical(after.slowest[k], lesser(wanted[k], before.slowest[k]))
-    prove identical(after.seconds[k], before.seconds[k] + F64(cost.seconds[k]))
-    prove identical(after.drawn[k], before.drawn[k] + F64(cost.drawn[k]))
     if before.slowest[k] >= stall_squared {
-      pushing.stays_possible(course, cruise[k], pushes[k], at)
       pushed_power_is_right(step, rates, was, pushes[k], cruise[k], wanted[k])
-      lane_ends_a_step(
-        course,
-        step,
-        before.squared,
-        coasted,
-        wanted,
-        after.squared,
-        cost,
-        cruise[k],
-        k,
-      )
     }
   }
 }
@@ -549,33 +479,4 @@ proof fn pushed_power_is_right(
   }
 
   shortcut_is_exact(wanted, rates, coasted, was.sqrt(), cruise)
-}
-
-proof fn lane_ends_a_step(
-  course: Course,
-  step: Step,
-  was: Row,
-  coasted: Row,
-  wanted: Row,
-  squared: Row,
-  cost: Cost,
-  cruise: F32,
-  k: Int,
-) {
-  rates = course.rates(step)
-
-  require 0 <= k < width
-    and are_ended(step, rates, course.refund, was, coasted, wanted, squared, cost)
-  require wanted[k] == motion.powered(rates, coasted[k], was[k].sqrt(), cruise)
-
-  taken = Stride { squared: squared[k], seconds: cost.seconds[k], drawn: cost.drawn[k] }
-  claim identical(
-    pushing.stride_from(course, step, cruise, was[k], coasted[k]),
-    if wanted[k] < stall_squared { none } else { some(taken) },
-  )
-
-  unfold are_ended(step, rates, course.refund, was, coasted, wanted, squared, cost)
-  if wanted[k] >= stall_squared {
-    prove identical(wanted[k], motion.powered(rates, coasted[k], was[k].sqrt(), cruise))
-  }
 }

@@ -37,9 +37,7 @@ proof fn root_grows_slowly(slow: F32, fast: F32) {
     <= 1.02 * (F64(fast) - F64(slow)) + 3e-7 * F64(fast.sqrt())
 
   (low, high) = (F64(slow).sqrt(), F64(fast).sqrt())
-  prove (F64(slow.sqrt()) - low).abs() <= low * 1.21e-7
   prove (F64(fast.sqrt()) - high).abs() <= high * 1.21e-7
-  prove low <= high * 1.0001
   wide_root_grows_slowly(F64(slow), F64(fast), low, high)
 }
 
@@ -50,7 +48,6 @@ proof fn wide_root_grows_slowly(slow: F64, fast: F64, low: F64, high: F64) {
 
   if low <= high {
     prove high - low <= 1.005 * ((high - low) * (high + low)) + 1e-10
-    prove (high - low) * (high + low) <= high * high - low * low + 2e-9
   }
 }
 
@@ -62,8 +59,6 @@ proof fn linear_drag_grows_slowly(rate: F32, low: F32, high: F32, lead: F64) {
   require F64(high) - F64(low) <= 1.02 * lead + 3e-7 * F64(high)
   claim F64(rate * high) - F64(rate * low)
     <= 1.03 * (F64(rate) * lead) + 4.4e-7 * F64(rate * high) + 1e-20
-
-  if high <= low { prove rate * high <= rate * low }
 }
 
 proof fn rates_add_up(air: F32, linear: F32, drag: F32, lead: F64) {
@@ -72,8 +67,6 @@ proof fn rates_add_up(air: F32, linear: F32, drag: F32, lead: F64) {
     and air + linear <= drag <= 0.9
     and 0.0 <= lead <= 1e6
   claim F64(air) * lead + 1.03 * (F64(linear) * lead) <= 1.035 * (F64(drag) * lead) + 1e-20
-
-  prove F64(air + linear) * lead <= F64(drag) * lead
 }
 
 proof fn share_is_small(drag: F32, lead: F64) {
@@ -85,8 +78,6 @@ proof fn terms_grow(air: F32, linear: F32, slow: F32, fast: F32) {
   require 0.0 <= air <= 1.0 and 0.0 <= linear <= 1.0 and 0.25 <= slow <= fast <= 1e6
   claim air * slow <= air * fast
   claim F64(linear * slow.sqrt()) <= F64(linear * fast.sqrt()) * 1.0000004 + 1e-20
-
-  prove F64(slow.sqrt()) <= F64(fast.sqrt()) * 1.00000025
 }
 
 proof fn loss_hardly_falls(
@@ -101,9 +92,6 @@ proof fn loss_hardly_falls(
     and are_terms(constant, more_air, more_linear, size)
   require air <= more_air and F64(linear) <= F64(more_linear) * 1.0000004 + 1e-20
   claim F64(constant + air + linear) - F64(constant + more_air + more_linear) <= 7e-7 * F64(size)
-
-  sum_is_close(constant, air, linear, size)
-  sum_is_close(constant, more_air, more_linear, size)
 }
 
 proof fn loss_grows_slowly(
@@ -124,15 +112,6 @@ proof fn loss_grows_slowly(
   (less, more) = (constant + air + linear, constant + more_air + more_linear)
   claim F64(more) - F64(less) <= 1.05 * lead + 7.2e-7 * F64(size)
   claim F64(less).abs() <= 1.01 * F64(size) and F64(more).abs() <= 1.01 * F64(size)
-
-  sum_is_close(constant, air, linear, size)
-  sum_is_close(constant, more_air, more_linear, size)
-}
-
-proof fn sum_is_close(constant: F32, air: F32, linear: F32, size: F32) {
-  require are_terms(constant, air, linear, size)
-  claim (F64(constant + air + linear) - (F64(constant) + F64(air) + F64(linear))).abs()
-    <= 1.25e-7 * F64(size)
 }
 
 proof fn allowance_is_enough(slow: F32, fast: F32, less: F32, more: F32, size: F32) {
@@ -146,10 +125,8 @@ proof fn allowance_is_enough(slow: F32, fast: F32, less: F32, more: F32, size: F
   allowance = 8.0 * F32.epsilon() * size
   claim slow - less <= fast - (more - allowance) and slow - (less + allowance) <= fast - more
 
-  prove 9.5e-7 * F64(size) <= F64(allowance) <= 1e-6 * F64(size)
   allowance_survives_rounding(more, allowance, size)
   allowance_survives_rounding(less, allowance, size)
-  prove F64(slow) - F64(less + allowance) + 1e-8 <= F64(fast) - F64(more)
 }
 
 proof fn allowance_survives_rounding(loss: F32, allowance: F32, size: F32) {

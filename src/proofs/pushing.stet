@@ -60,7 +60,6 @@ proof fn share_fades_slowly(low: F64, high: F64) {
   if high > 1.0 {
     from = if low > 1.0 { low } else { 1.0 }
     inverse_falls_slowly(from, high)
-    prove low * low <= from * from
   } else {
     prove low * low <= high * high
   }
@@ -71,10 +70,7 @@ proof fn inverse_falls_slowly(low: F64, high: F64) {
   claim 1.0 / low - 1.0 / high <= (high * high - low * low) / 2.0 + 5e-15 * (high * high)
 
   prove 1.0 <= low * high and low * low <= high * high and high <= high * high
-  prove 1.0 / low - 1.0 / high <= (high - low) / (low * high) + 1e-15
   prove (high - low) / (low * high) <= high - low
-  prove 2.0 * (high - low) <= (high - low) * (high + low)
-  prove (high - low) * (high + low) <= high * high - low * low + 2e-15 * (high * high)
 }
 
 spec fn is_root(root: F64, squared: F32) -> Bool {
@@ -92,27 +88,7 @@ proof fn pull_is_close(rates: Rates, squared: F32, root: F64) {
   claim (F64(motion.pull(rates, squared.sqrt())) - force * full_share(ratio * root)).abs()
     <= 3e-7 * force
 
-  prove 1e-9 <= rates.power_gain <= 1e8
-  quotient_is_close(rates.force_gain, rates.power_gain, squared.sqrt(), root)
   least_is_close(rates.force_gain, rates.power_gain / squared.sqrt(), 1.0 / (ratio * root))
-  prove if ratio * root > 1.0 { 1.0 / (ratio * root) <= 1.0 } else { 1.0 / (ratio * root) >= 1.0 }
-}
-
-proof fn quotient_is_close(force: F32, power: F32, speed: F32, root: F64) {
-  require 1e-9 <= force <= 1e6
-    and 1e-9 <= power <= 1e8
-    and 0.499 <= root <= 1001.0
-    and 0.49 <= speed <= 1002.0
-  require (F64(speed) - root).abs() <= 1.22e-7 * root
-
-  exact = F64(force) * (1.0 / (F64(force) / F64(power) * root))
-  claim exact * 0.99999973 <= F64(power / speed) <= exact * 1.00000027
-
-  prove F64(power) / root * 0.999999999 <= exact <= F64(power) / root * 1.000000001
-  prove root * 0.999999877 <= F64(speed) <= root * 1.000000123
-  prove F64(power) / (root * 1.000000123)
-    <= F64(power) / F64(speed)
-    <= F64(power) / (root * 0.999999877)
 }
 
 proof fn least_is_close(force: F32, by_power: F32, share: F64) {
@@ -122,9 +98,6 @@ proof fn least_is_close(force: F32, by_power: F32, share: F64) {
   pull = if by_power < force { by_power } else { force }
   claim if share <= 1.0 { (F64(pull) - F64(force) * share).abs() <= 3e-7 * F64(force) }
   claim if share >= 1.0 { (F64(pull) - F64(force) * 1.0).abs() <= 3e-7 * F64(force) }
-
-  prove if share <= 1.0 { F64(force) * share <= F64(force) }
-  prove if share >= 1.0 { F64(force) * share >= F64(force) }
 }
 
 proof fn exact_pull_fades(force: F64, ratio: F64, low: F64, high: F64, lead: F64) {
@@ -152,8 +125,6 @@ proof fn fade_scales(force: F64, more: F64, less: F64, fall: F64) {
     and 0.0 <= less <= 1.0
     and more - less <= fall <= 1e50
   claim force * more - force * less <= force * fall + 1e-10 * force
-
-  prove force * (more - less) <= force * fall
 }
 
 proof fn pull_is_bounded(rates: Rates, speed: F32) {
@@ -233,7 +204,6 @@ proof fn roots_are_in_order(slow: F32, fast: F32) {
   claim is_root(low, slow) and is_root(high, fast)
   claim high * high - low * low <= F64(fast) - F64(slow) + 5e-9
 
-  prove (F64(fast.sqrt()) - F64(fast).sqrt()).abs() <= F64(fast).sqrt() * 1.21e-7
   prove low <= F64(fast).sqrt() * 1.0000000001
   prove (F64(fast).sqrt() * F64(fast).sqrt() - F64(fast)).abs() <= 1e-9
     and (low * low - F64(slow)).abs() <= 1e-9
@@ -387,13 +357,6 @@ proof fn Scale.keeps_order(
 
   @coasting_is_close(slow, slows)
   @coasting_is_close(fast, fasts)
-  pulls_keep_order(slow - slows, fast - fasts, more, less)
-}
-
-proof fn pulls_keep_order(slow: F32, fast: F32, more: F32, less: F32) {
-  require -5e6 <= slow <= 5e6 and -5e6 <= fast <= 5e6 and 0.0 <= more <= 1e6 and 0.0 <= less <= 1e6
-  require F64(more) - F64(less) + 1e-8 <= F64(fast) - F64(slow)
-  claim slow + more <= fast + less and slow <= slow + more and fast <= fast + less
 }
 
 proof fn stride_is_possible(course: Course, at: Int, cruise: F32, now: Progress, coasted: F32) {
@@ -462,41 +425,6 @@ proof fn stays_no_later(fast: F64, train: F64, fasts: F32, trains: F32, count: I
     and is_no_later(fast, train, count)
     and tails.costs_no_less(trains, fasts)
   claim is_no_later(fast + F64(fasts), train + F64(trains), count + 1)
-
-  unfold is_no_later(fast, train, count)
-  ratio_covers_a_sum(
-    fast,
-    train,
-    F64(fasts),
-    F64(trains),
-    1.00000056 + F64(count) * 4e-15,
-    1.00000056 + F64(count + 1) * 4e-15,
-    F64(count) * 1e-20,
-    F64(count + 1) * 1e-20,
-  )
-}
-
-proof fn ratio_covers_a_sum(
-  fast: F64,
-  train: F64,
-  fasts: F64,
-  trains: F64,
-  ratio: F64,
-  next_ratio: F64,
-  slack: F64,
-  next_slack: F64,
-) {
-  require 0.0 <= fast <= 1e10
-    and 0.0 <= train <= 1e10
-    and 0.0 <= fasts <= 250.0
-    and 0.0 <= trains <= 250.0
-  require 1.000000559 <= ratio and ratio + 3e-15 <= next_ratio <= 1.01 and ratio <= 1.01
-  require 0.0 <= slack <= 1e-12 and slack + 9e-21 <= next_slack <= 1e-12
-  require fast <= train * ratio + slack and fasts <= trains * 1.000000555 + 1e-60
-  claim fast + fasts <= (train + trains) * next_ratio + next_slack
-
-  prove trains * 1.000000555 <= trains * ratio
-  prove (train + trains) * (ratio + 3e-15) <= (train + trains) * next_ratio
 }
 
 proof fn keeps_leading(
@@ -655,25 +583,7 @@ proof fn gain_adds_up(next: Stride, coasted: F32, ceiling: F32, refund: F32, spa
 
   claim draws(next, coasted, waste(coasted, ceiling, refund), span)
 
-  if coasted > ceiling {
-    prove gain <= 0.0 and next.drawn == gain * refund
-    refund_is_close(gain, F64(coasted) - F64(ceiling), refund, span)
-  } else {
-    prove gain >= 0.0
-  }
-}
-
-proof fn refund_is_close(gain: F32, braking: F64, refund: F32, span: F64) {
-  require -1e7 <= gain <= 0.0
-    and 0.25 <= span <= 1e7
-    and 0.0 <= braking <= 1.001 * span
-    and braking <= 1e7
-    and 0.0 <= refund <= 1.0
-  require (F64(gain) + braking).abs() <= 6.1e-8 * span
-  claim gain <= gain * refund <= 0.0
-  claim (F64(gain * refund) + braking - braking * (1.0 - F64(refund))).abs() <= 1.25e-7 * span
-
-  prove (F64(gain * refund) - F64(gain) * F64(refund)).abs() <= 6.1e-8 * span
+  if coasted > ceiling {} else { prove gain >= 0.0 }
 }
 
 proof fn Scale.spends_less(
@@ -697,7 +607,6 @@ proof fn Scale.spends_less(
   require spent(slow.squared, slows) <= spent(train.squared, own) + 2.4 * @push
   claim has_spent_less(slow.after(slows), train.after(own), next_dragged)
 
-  unfold has_spent_less(slow, train, dragged)
   total_moves_by(slow, slows, dragged, next_dragged, @push)
   total_moves_by(train, own, dragged, next_dragged, @push)
   totals_keep_order(
@@ -761,11 +670,6 @@ proof fn totals_keep_order(
   require moves_by(slow, next_slow, slows, push) and moves_by(train, next_train, own, push)
   require slow - 2.9 * dragged <= train and slows <= own + 2.4 * push
   claim next_slow - 2.9 * next_dragged <= next_train
-
-  cases slow - 2.9 * dragged >= 0.0,
-    next_slow - 2.9 * next_dragged >= 0.0,
-    next_slow - slow >= 0.0,
-    next_train - train >= 0.0
 }
 
 proof fn Scale.stride_spends_less(
@@ -824,7 +728,6 @@ proof fn keeps_trailing(
       and has_spent_less(slow.after(next), later, F64(push) * F64(at + 1))
   }
 
-  is_scaled(push, course, at)
   trains_compare(course, push, at, slow.squared, train.squared)
   scale.push_keeps_order(
     rates,

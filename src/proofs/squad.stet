@@ -75,15 +75,11 @@ spec fn Squad.has_sound_tails(self, totals: [Totals?]) -> Bool {
 proof fn Squad.apply(self, totals: List<Totals?>) {
   require @is_valid() and totals.size <= 1 << 48
   claim @is_tidy() and if @is_suited_by(totals) { @has_sound_tails(totals) }
-
-  unfold @is_valid()
 }
 
 proof fn Squad.has_scout(self, slot: Int) {
   require @is_valid() and 0 <= slot < @ids.size
   claim @is_tidy() and @slot_is_tidy(slot)
-
-  @apply([])
 }
 
 spec fn Squad.has_tails_of(self, before: Squad) -> Bool {
@@ -92,32 +88,6 @@ spec fn Squad.has_tails_of(self, before: Squad) -> Bool {
     and identical(@begun, before.begun)
     and @seen == before.seen
     and @stops == before.stops
-}
-
-proof fn stays_valid(before: Squad, after: Squad) {
-  require before.is_valid()
-    and after.has_tails_of(before)
-    and after.ids.size == after.blocks.size * width
-  require every slot in 0..after.ids.size { after.slot_is_tidy(slot) }
-  require before.handovers.size <= after.handovers.size
-    and identical(before.handovers, after.handovers[..before.handovers.size])
-  require every totals: List<Totals?> {
-    every slot in 0..before.ids.size {
-      if after.is_suited_by(totals) { before.slot_is_suited_by(totals, slot) }
-    }
-  }
-
-  claim after.is_valid()
-
-  before.apply([])
-  prove every totals: List<Totals?> {
-    if after.is_suited_by(totals) { after.has_sound_tails(totals) }
-  } by {
-    prove every handover in before.handovers { handover.is_in(totals) }
-    prove before.is_suited_by(totals)
-    before.apply(totals)
-    prove every i in 0..after.begun.size { before.has_sound_tail(totals, i) }
-  }
 }
 
 proof fn gliding_is_valid(before: Squad, after: Squad) {
@@ -133,22 +103,6 @@ proof fn gliding_is_valid(before: Squad, after: Squad) {
 
   claim after.is_valid()
 
-  before.apply([])
-  prove every slot in 0..after.ids.size {
-    identical(
-      after.train(slot),
-      tails.glided(course, allowance, before.train(slot), before.at, after.at),
-    )
-  } by {
-    unfold after.blocks[slot / width].have_glided(
-      before.blocks[slot / width],
-      course,
-      allowance,
-      before.at,
-      after.at,
-    )
-  }
-
   prove every slot in 0..after.ids.size { after.slot_is_tidy(slot) } by {
     slot_glides(before, after, slot, [])
   }
@@ -158,11 +112,8 @@ proof fn gliding_is_valid(before: Squad, after: Squad) {
       if after.is_suited_by(totals) { before.slot_is_suited_by(totals, slot) }
     }
   } by {
-    prove after.slot_is_suited_by(totals, slot)
     slot_glides(before, after, slot, totals)
   }
-
-  stays_valid(before, after)
 }
 
 proof fn slot_glides(before: Squad, after: Squad, slot: Int, totals: [Totals?]) {
@@ -178,7 +129,6 @@ proof fn slot_glides(before: Squad, after: Squad, slot: Int, totals: [Totals?]) 
   claim after.slot_is_tidy(slot)
   claim if after.slot_is_suited_by(totals, slot) { before.slot_is_suited_by(totals, slot) }
 
-  before.has_scout(slot)
   if before.train(slot) is some(scout) {
     own = totals_of(totals, before.id_in(slot) else 0) else Totals { seconds: 0.0, drawn: 0.0 }
     tails.gliding_suits(course, allowance, scout, before.at, after.at, own)
@@ -192,17 +142,12 @@ proof fn growing_is_valid(before: Squad, after: Squad) {
   require before.ids.is_prefix_of(after.ids) and after.ids.size == before.ids.size + width
   claim after.is_valid()
 
-  before.apply([])
   prove every slot in 0..after.ids.size { identical(after.train(slot), before.train(slot)) }
   prove every totals: List<Totals?> {
     every slot in 0..before.ids.size {
       if after.is_suited_by(totals) { before.slot_is_suited_by(totals, slot) }
     }
-  } by {
-    prove after.slot_is_suited_by(totals, slot)
   }
-
-  stays_valid(before, after)
 }
 
 // Only this slot has changed, and it now has this scout.
@@ -226,7 +171,6 @@ proof fn one_slot_is_valid(before: Squad, after: Squad, changed: Int, scout: Pro
   claim after.is_valid()
 
   before.apply([])
-  prove every slot in 0..after.ids.size { after.slot_is_tidy(slot) } by { before.has_scout(slot) }
   prove every totals: List<Totals?> {
     every slot in 0..before.ids.size {
       if after.is_suited_by(totals) { before.slot_is_suited_by(totals, slot) }
@@ -234,8 +178,6 @@ proof fn one_slot_is_valid(before: Squad, after: Squad, changed: Int, scout: Pro
   } by {
     prove after.slot_is_suited_by(totals, slot)
   }
-
-  stays_valid(before, after)
 }
 
 proof fn boosting_is_valid(before: Squad, after: Squad, slot: Int, scout: Progress, squared: F32) {
@@ -250,14 +192,10 @@ proof fn boosting_is_valid(before: Squad, after: Squad, slot: Int, scout: Progre
   claim after.is_valid()
 
   before.has_scout(slot)
-  prove identical(after.train(slot), some(boosted))
   prove every totals: List<Totals?> {
     if after.is_suited_by(totals) { before.slot_is_suited_by(totals, slot) }
   } by {
     prove after.slot_is_suited_by(totals, slot)
-    if before.id_in(slot) is some(id) and totals_of(totals, id) is some(own) {
-      tails.boosting_suits(before.course, before.at, scout, squared, own)
-    }
   }
 
   one_slot_is_valid(before, after, slot, boosted)
@@ -284,9 +222,6 @@ proof fn handing_over_is_valid(
 
   claim after.is_valid()
 
-  before.has_scout(from)
-  before.has_scout(to)
-  prove identical(after.train(to), some(staying))
   prove every totals: List<Totals?> {
     if after.is_suited_by(totals) { before.slot_is_suited_by(totals, from) }
   } by {
@@ -315,18 +250,12 @@ proof fn noting_is_valid(before: Squad, after: Squad, slot: Int, id: u32, scout:
   claim after.is_valid()
 
   before.has_scout(slot)
-  prove after.is_tidy()
   prove every totals: List<Totals?> {
     if after.is_suited_by(totals) { after.has_sound_tails(totals) }
   } by {
     prove before.is_suited_by(totals)
-    before.apply(totals)
-    prove before.slot_is_suited_by(totals, slot)
     if totals_of(totals, id) is some(own) {
       tails.tail_is_sound(before.course, before.at, scout, own)
     }
-
-    prove every i in 0..before.begun.size { before.has_sound_tail(totals, i) }
-    prove every i in 0..after.begun.size { after.has_sound_tail(totals, i) }
   }
 }

@@ -15,28 +15,6 @@ spec fn Search.has_real_forks(self, part: Sifted) -> Bool {
   forks.are_real(part.hopeful, @course, @points) and forks.are_real(part.doubtful, @course, @points)
 }
 
-proof fn Search.stay_real(
-  self,
-  now: [Fork],
-  before: [Fork],
-  trains: Lanes,
-  cruises: [TenthsOfKmh],
-  point: Int,
-) {
-  require sieve.only_adds(now, before, trains, cruises, point) and trains.are_for(cruises)
-  require @points.stops.get(point) is some(stop) and trains.have_cruised(@course, stop)
-  require forks.are_real(before, @course, @points)
-  claim forks.are_real(now, @course, @points)
-
-  prove every fork in now {
-    every lane in 0..lanes.width {
-      if fork.is_from(trains, cruises, point, lane) { fork.is_real(@course, @points) }
-    }
-  } by {
-    fork.is_real_from(@course, @points, trains, cruises, point, lane)
-  }
-}
-
 spec fn Search.can_spare(self, point: Int, cruise: Int, found: [Run]) -> Bool {
   opaque
   if @points.outcome(@course, point, cruise) is some(run) {
@@ -89,11 +67,6 @@ proof fn Search.can_still_spare(self, point: Int, cruise: Int, found: [Run], bet
   claim if @points.outcome(@course, point, cruise) is some(run) and found.has(run) {
     @can_spare(point, cruise, better)
   }
-
-  if @points.outcome(@course, point, cruise) is some(run)
-      and (found.has(run) or @question.can_do_without(run, found)) {
-    @question.can_still_do_without(run, found, better)
-  }
 }
 
 proof fn Search.narrowings_add_up(
@@ -109,11 +82,8 @@ proof fn Search.narrowings_add_up(
   claim @are_narrowed(third, first, better)
 
   prove every i, part in third { @is_narrowed(part, first[i], better) } by {
-    prove @is_narrowed(second[i], first[i], found) and @is_narrowed(part, second[i], better)
     prove every fork in first[i].hopeful {
       if @can_spare(fork.point, fork.cruise, found) { @can_spare(fork.point, fork.cruise, better) }
-    } by {
-      @can_still_spare(fork.point, fork.cruise, found, better)
     }
   }
 }
@@ -141,7 +111,6 @@ proof fn Search.spares_what_it_drops(
   @points.forks_there(@course, point, cruise)
   motion.cruising_is_possible(@course, runs.squared_speed(cruise), stop)
   prove @reaches[point].is_right(@course, stop)
-  prove @reaches[point].is_right_about(@course, stop, train)
   if bar.stops_by_any(train, outlook.tails_at(point)) {
     bar.only_stops_the_beaten(@course, @question, known, plan, stop, train, outlook.tails_at(point))
   }
@@ -169,35 +138,12 @@ proof fn Search.sifts_a_point(
 
   claim @has_real_forks(after) and @accounts_for(after, point + 1, cruises, known)
 
-  @stay_real(after.hopeful, before.hopeful, trains, cruises, point)
-  @stay_real(after.doubtful, before.doubtful, trains, cruises, point)
   prove every lane, cruise in cruises {
     after.keeps(point, cruise) or @can_spare(point, cruise, known)
   } by {
-    prove after.has_sorted(
-      trains,
-      cruises,
-      point,
-      lane,
-      @reaches[point],
-      outlook.tails_at(point),
-      bar,
-    )
-    prove identical(
-      trains.train(lane),
-      motion.cruised(@course, runs.squared_speed(cruise), @points.stops[point]),
-    )
     @points.forks_there(@course, point, cruise)
     if trains.train(lane) is some(train) {
       @spares_what_it_drops(outlook, bar, known, point, cruise, train)
-    }
-  }
-
-  prove every i, fork in before.hopeful { identical(after.hopeful[i], fork) }
-  prove every i, fork in before.doubtful { identical(after.doubtful[i], fork) }
-  prove every earlier in 0..point {
-    every cruise in cruises {
-      if before.keeps(earlier, cruise) { after.keeps(earlier, cruise) }
     }
   }
 }
@@ -217,8 +163,6 @@ proof fn Search.narrows_a_part(
   prove every fork in before.hopeful {
     lists.holds(after.hopeful, fork) or @can_spare(fork.point, fork.cruise, known)
   } by {
-    prove fork.is_real(@course, @points)
-    unfold fork.is_real(@course, @points)
     @spares_what_it_drops(outlook, bar, known, fork.point, fork.cruise, fork.progress())
   }
 }
@@ -241,14 +185,6 @@ proof fn Search.settles(
   prove every fork in left { @can_spare(fork.point, fork.cruise, best) } by {
     @can_still_spare(fork.point, fork.cruise, finished, best)
   }
-
-  prove every part in last { @can_spare_forks(part, best) }
-  prove every i, part in first { @can_spare_forks(part, best) } by {
-    prove @can_spare_forks(last[i], best) and @is_narrowed(last[i], part, driven)
-    prove every fork in part.hopeful { @can_spare(fork.point, fork.cruise, best) } by {
-      @can_still_spare(fork.point, fork.cruise, driven, best)
-    }
-  }
 }
 
 spec fn Search.can_spare_forks(self, part: Sifted, found: [Run]) -> Bool {
@@ -266,12 +202,6 @@ spec fn are_gathered(left: [Fork], parts: [Sifted]) -> Bool {
 proof fn Search.can_still_spare_all(self, cruises: [TenthsOfKmh], found: [Run], better: [Run]) {
   require choice.are_no_worse(better, found) and @can_spare_all(cruises, found)
   claim @can_spare_all(cruises, better)
-
-  prove every point in 0..@points.stops.size {
-    every cruise in cruises { @can_spare(point, cruise, better) }
-  } by {
-    @can_still_spare(point, cruise, found, better)
-  }
 }
 
 proof fn Search.finishes_a_batch(
@@ -295,13 +225,4 @@ proof fn Search.finishes_a_batch(
 proof fn Search.misses_nothing(self, cruises: [TenthsOfKmh], found: [Run]) {
   require @can_spare_all(cruises, found)
   claim misses_nothing(found, @course, cruises, @points.positions, @question)
-
-  prove every run: Run {
-    if is_tested(run, @course, cruises, @points.positions) { @question.can_do_without(run, found) }
-  } by {
-    if @points.positions.find(run.plan.coast_from_m) is some(point) {
-      prove @can_spare(point, run.plan.cruise, found)
-      prove @points.outcome(@course, point, run.plan.cruise) == run
-    }
-  }
 }

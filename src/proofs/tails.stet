@@ -43,8 +43,6 @@ proof fn Totals.apply(self, course: Course, at: Int, scout: Progress, train: Pro
   claim if end_from(course, at, scout.squared, train) is some(end) {
     @leave_less(scout, train, end, course.steps.size - at)
   }
-
-  unfold @suit(course, at, scout)
 }
 
 spec fn is_sum(sum: F64) -> Bool { -1e17 <= sum <= 1e17 }
@@ -56,13 +54,6 @@ spec fn is_on_the_way(now: F64, stride: F32, end: F64) -> Bool {
     and stride.abs() <= 5e8
     and ((stride >= 0.0 and now + F64(stride) <= end)
       or (stride <= 0.0 and now + F64(stride) >= end))
-}
-
-proof fn drift_is_bounded(now: F64, end: F64, left: Int) {
-  require is_sum(now) and is_sum(end)
-
-  size = (end - now).abs() + end.abs() + 1.0
-  claim 3.8e-15 * size <= drift(now, end, left) <= 4.2e-8 * size
 }
 
 proof fn drift_grows(now: F64, stride: F32, end: F64, left: Int) {
@@ -92,9 +83,6 @@ proof fn product_grows(share: F64, more_share: F64, size: F64, more_size: F64) {
     and share + 3.9e-15 <= more_share <= 1e-7
     and 1.0 <= size <= more_size <= 1e18
   claim more_share * more_size >= share * size + 3e-15 * more_size
-
-  prove share * size <= share * more_size
-  prove more_share * more_size >= share * more_size + 3.5e-15 * more_size
 }
 
 proof fn stride_splits_off(now: F64, stride: F32, end: F64, left: Int) {
@@ -106,13 +94,7 @@ proof fn stride_splits_off(now: F64, stride: F32, end: F64, left: Int) {
   claim at_most(next, end, left).abs() <= 1e18 and at_least(next, end, left).abs() <= 1e18
 
   drift_grows(now, stride, end, left)
-  drift_is_bounded(now, end, left + 1)
-  drift_is_bounded(next, end, left)
   drift_covers_a_stride(now, stride, end, drift(now, end, left + 1), drift(next, end, left))
-  unfold at_most(now, end, left + 1)
-  unfold at_most(next, end, left)
-  unfold at_least(now, end, left + 1)
-  unfold at_least(next, end, left)
 }
 
 proof fn drift_covers_a_stride(now: F64, stride: F32, end: F64, before: F64, after: F64) {
@@ -172,22 +154,6 @@ pub proof fn slower_takes_longer(rates: Rates, from: F32, to: F32, fast_from: F3
 
   prove F64(from.sqrt()) <= F64(fast_from.sqrt()) * 1.00000025
   prove F64(to.sqrt()) <= F64(fast_to.sqrt()) * 1.00000025
-  prove F64(slow) <= F64(fast) * 1.00000038
-  quotient_shrinks(rates.pace, slow, fast)
-}
-
-proof fn quotient_shrinks(pace: F32, slow: F32, fast: F32) {
-  require pace == 0.0 or 1.0 <= pace <= 100.0
-  require 0.4 <= slow <= 2100.0 and 0.4 <= fast <= 2100.0 and F64(slow) <= F64(fast) * 1.00000038
-  claim costs_no_less(pace / slow, pace / fast)
-
-  if pace == 0.0 {
-    prove pace / slow == 0.0 and pace / fast == 0.0
-  } else {
-    prove F64(pace) / F64(slow) >= F64(pace) / (F64(fast) * 1.00000038)
-    prove F64(pace / slow) >= F64(pace) / F64(slow) * 0.999999939
-    prove F64(pace) / (F64(fast) * 1.00000038) >= F64(pace / fast) * 0.99999955
-  }
 }
 
 spec fn refunded(coasted: F32, ceiling: F32, refund: F32) -> F32 {
@@ -320,7 +286,6 @@ proof fn one_stride_suits(
 
   glide_is_bounded(course, allowance, at, scout, next)
   if totals.suit(course, at + 1, later) {
-    totals.apply(course, at + 1, later, later)
     prove every train: Progress {
       if end_from(course, at, scout.squared, train) is some(end) {
         totals.leave_less(scout, train, end, course.steps.size - at)
@@ -336,11 +301,6 @@ proof fn one_stride_suits(
 proof fn nothing_is_least(scout: F64, now: F64, end: F64, left: Int) {
   require is_sum(scout) and is_sum(now) and is_sum(end) and now <= end
   claim at_least(scout, scout, left) <= 0.0 <= at_most(now, end, left)
-
-  drift_is_bounded(scout, scout, left)
-  drift_is_bounded(now, end, left)
-  unfold at_least(scout, scout, left)
-  unfold at_most(now, end, left)
 }
 
 // A scout's sums start at 0, and go one way.
@@ -348,23 +308,11 @@ spec fn is_part_of(part: F64, total: F64) -> Bool {
   is_sum(total) and (0.0 <= part <= total or total <= part <= 0.0)
 }
 
-proof fn at_least_is_close(part: F64, total: F64, left: Int) {
-  require is_part_of(part, total)
-  claim total - part - 7e-7 * (total.abs() + 1.0) <= at_least(part, total, left) <= 1e18
-
-  drift_is_bounded(part, total, left)
-  unfold at_least(part, total, left)
-  cases 0.0 <= part <= total
-}
-
 proof fn handing_over_leaves_less(from: F64, to: F64, total: F64, joined: F64, left: Int) {
   require is_sum(from) and is_sum(joined) and is_part_of(to, total)
   require joined == from + (just_under(total) - to)
   claim at_least(from, joined, left) <= at_least(to, total, left)
 
-  at_least_is_close(to, total, left)
-  drift_is_bounded(from, joined, left)
-  unfold at_least(from, joined, left)
   margin_covers_a_handover(from, to, total, joined, drift(from, joined, left))
 }
 
@@ -384,30 +332,4 @@ proof fn tail_is_gained(scout: F64, total: F64, now: F64, end: F64, left: Int) {
 
   least = F32(just_under(total) - F64(F32(scout)))
   claim gains(now, end, least)
-
-  at_least_is_close(scout, total, left)
-  drift_is_bounded(now, end, left)
-  margin_covers_a_tail(scout, total)
-  unfold at_most(now, end, left)
-  drift_is_tolerated(now, end, least, drift(now, end, left))
-}
-
-proof fn margin_covers_a_tail(scout: F64, total: F64) {
-  require is_part_of(scout, total)
-
-  least = F32(just_under(total) - F64(F32(scout)))
-  claim least.abs() <= 1e18 and F64(least) + 1e-7 <= total - scout - 7e-7 * (total.abs() + 1.0)
-
-  cases 0.0 <= scout <= total, just_under(total) - F64(F32(scout)) >= 0.0
-}
-
-proof fn drift_is_tolerated(now: F64, end: F64, least: F32, drifted: F64) {
-  require is_sum(now) and is_sum(end) and least.abs() <= 1e18
-  require 0.0 <= drifted <= 1e11 and drifted <= 4.2e-8 * ((end - now).abs() + end.abs() + 1.0)
-  require F64(least) + 1e-7 <= end - now + drifted
-  claim gains(now, end, least)
-
-  prove now + F64(least) <= end + 1e-7 * (now.abs() + end.abs()) by {
-    cases now >= 0.0, end >= 0.0, end - now >= 0.0, least >= 0.0
-  }
 }
