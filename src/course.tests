@@ -1,5 +1,6 @@
 import ./fixtures { hill, ideal_train, level_line }
 import ./line { Limit, Tunnel }
+import ./train { Drag }
 
 fn Course.step_to(self, at_m: Int) -> Step {
   @steps.first_where(step => step.to_m() == at_m) else panic("no step ends there")
@@ -88,4 +89,28 @@ test "the sample's steps are the same as if each were worked out alone" {
 
 test "any line's steps are the same as if each were worked out alone" (_run: u16) {
   expect_plain_steps(fixtures.any_train(), fixtures.any_line())
+}
+
+test "the corners of a train's and a line's ranges are within a course's" {
+  (is_light, is_strong, has_drag) = (each(true, false), each(true, false), each(true, false))
+  fierce = Drag { constant_n: 1e6, n_per_kmh: 1000.0, n_per_kmh_squared: 10.0 }
+  train = Train {
+    ..ideal_train(),
+    mass_t: if is_light { 20.0 } else { 100_000.0 },
+    rotating_mass_percent: if is_light { 0.0 } else { 100.0 },
+    efficiency_percent: if is_light { 100.0 } else { 1.0 },
+    top_speed_kmh: 1000,
+    motors: each(1, 2),
+    pulling_force_kn: if is_strong { 10_000.0 } else { 1.0 },
+    power_kw: if is_strong { 200_000.0 } else { 10.0 },
+    brake_force_kn: 10_000.0,
+    drag: if has_drag { fierce } else { ideal_train().drag },
+    regeneration_percent: 100.0,
+    auxiliary_kw: 20_000.0,
+  }
+
+  tunnels = [Tunnel { from_m: 0, to_m: 505, drag_factor: 10.0 }]
+  per_mille = if is_light and not has_drag { -200.0 } else { 200.0 }
+  course = Course(train, Line { ..hill(505, 0, 505, per_mille), tunnels })
+  expect course.with_motors_out(train, 1).length_m() == 505
 }

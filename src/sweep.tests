@@ -107,3 +107,19 @@ test "if many plans tie, the first to coast is kept, and then the fastest" {
   line = fixtures.level_line(2000, [Limit { from_m: 0, to_m: 2000, kmh: 72 }])
   expect_plain_answers(Course(fixtures.ideal_train(), line), grid, 2)
 }
+
+test "a journey of two seconds is searched like any other" {
+  train = Train {
+    ..fixtures.sample_train(),
+    mass_t: 20.0,
+    top_speed_kmh: 1000,
+    pulling_force_kn: 10_000.0,
+    power_kw: 200_000.0,
+    brake_force_kn: 10_000.0,
+  }
+
+  course = Course(train, fixtures.level_line(100))
+  expect flat_out.drive(course).seconds == 2
+  grid = Grid { cruises: List.filled_by(40, i => 6000 - 140 * i), coasting_points: [10, 50, 100] }
+  expect_plain_answers(course, grid, 1)
+}
