@@ -75,6 +75,15 @@ pub fn study(course: Course, fastest: FlatOut, survey: Survey, request: Request)
   claim request.has_timetable(result.quickest.seconds, result.timetable)
   claim result.is_right(course) and result.grid.coasting_points == survey.points.positions
 
+  // No time that the table should cover is left without its row.
+  claim sweep.misses_nothing(
+    result.trade_off,
+    course,
+    result.grid.cruises,
+    result.grid.coasting_points,
+    request.question(result.quickest.seconds),
+  )
+
   cruises = cruising_speeds(course, fastest.peak_squared, request)
   (question, found) = ask(course, fastest, survey, cruises, request)
   trade_off = question.answer(found.trade_off)
@@ -100,6 +109,12 @@ pub fn study(course: Course, fastest: FlatOut, survey: Survey, request: Request)
     }
   }
 
+  prove every run: Run {
+    if question.quickest <= run.seconds and question.can_do_without(run, found.trade_off) {
+      question.can_do_without(run, made.trade_off)
+    }
+  }
+
   made
 }
 
@@ -114,7 +129,7 @@ fn ask(
 ) -> (Question, Found) {
   proved require fastest.is_of(course) and survey.is_of(course)
   spec positions = survey.points.positions
-  claim request.is_asked_by(result.0)
+  claim result.0 == request.question(result.0.quickest) and request.is_asked_by(result.0)
   claim motion.are_real(course, result.1.trade_off) and choice.is_trade_off(result.1.trade_off)
   claim sweep.misses_nothing(result.1.trade_off, course, cruises, positions, result.0)
   claim every run: Run {
@@ -172,6 +187,7 @@ spec fn Request.is_asked_by(self, question: Question) -> Bool {
 
 pub fn Request.question(self, quickest: Int) -> Question {
   claim result.quickest == quickest and @is_asked_by(result)
+  claim @lists_all == (result.deadlines is none)
 
   if @lists_all { return Question.whole_trade(quickest) }
   Question.highlights(quickest, @timetable_for(quickest))

@@ -85,7 +85,7 @@ pub proof fn Question.row_is_cheapest(self, row: Run, found: [Run], run: Run) {
 
   claim if run.seconds <= row.seconds { row.joules <= run.joules }
 
-  if @deadlines is some(listed) {} else {
+  if @deadlines is none {
     prove @asks_for(run.seconds) and choice.has_within(found, run.seconds, run.joules)
   }
 }
