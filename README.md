@@ -52,7 +52,7 @@ once. At each coasting point, a plan's speed tells whether it will arrive (src/r
 least that it can still cost (src/outlook.stet). It's passed over only if a run that has really been
 driven beats that (src/bar.stet). The motor-out study rules out whole ranges of speeds in the same
 way (src/brackets.stet). The bounds allow for rounding, so the report is the same as if every plan
-had been driven.
+had been driven. slow/every_plan.stet is the same command without the search, to compare with.
 
 | One run on four cores, with the motor-out study | The 180 km sample | A hilly 500 km line |
 |-|-|-|
@@ -65,26 +65,52 @@ measures them. Where the bounds rule little out, a fine grid can take seconds or
 `--all` on a line that can be coasted for thousands of km.
 
 ## What's sure
-**Proved**
-- Each step's limit is no higher than the train's top speed, or any limit that some part of the train
-  is inside during that step.
-- The charted run, which the plain version drives, ends each step within that step's limit and the
-  next one's, and ends the last at a standstill.
-- Of the runs in the table, the chosen one is on time and uses the least energy of those that are.
-  None is chosen only if all are late.
-- A trade-off that's made from a list of runs has only those runs, each slower and cheaper than the
-  one before, and for every run in the list it has one that's at least as quick and as cheap.
+The proofs are about the floats that the program really uses, for every train, line and grid.
+src/motion.stet says what a plan does, a step at a time. `Study.is_right` in src/planner.stet and
+`is_best_effort` in src/focus.stet state the rules, and src/proofs/ has the longer arguments.
 
-**Checked on every run:** the plain version drives the chosen plan again, and the one that's chosen
-with a motor out. The program stops if a time or an energy differs from the lanes'.
+**Proved**
+- **The same as the plain version.** Each row of the table, and both runs with a motor out, has
+  exactly the seconds and the joules that the plain version gives its plan.
+- **Limits.** The steps cover the whole line, with no gap. Each step's limit is no higher than the
+  train's top speed, or any limit that some part of the train is inside during that step. Every run
+  that arrives starts and ends each step within that step's limit, and ends the last at a standstill.
+- **Brakes.** No such run needs more brakes in a step than the train has, apart from rounding: a
+  millionth of its kinetic energy, and of the step's loss to rolling and the gradient.
+- **Time.** A run's whole seconds are never less than the time that its steps add up to.
+- **The chosen plan** is on time, and no plan of the whole grid is on time for less energy, whether or
+  not it was driven to the end. None is chosen only if every plan is late or stalls. The timetable is
+  the one that was asked for, or else the grid's quickest time plus 5%, rounded up.
+- **Each row** of the table, short or whole, is the cheapest for its time: no plan of the grid is as
+  quick for less. For each time that the table is meant to cover, it has the least energy.
+- **With a motor out,** if the train arrives at full power, no plan of that study's grid keeps the
+  timetable for less than the new plan. The new plan is late only if they all are, and then none is
+  quicker.
+
+**Where the proofs stop**
+- They start from each step's losses and the train's pull and brakes per step. That those follow from
+  the train's and the line's files, and from a motor's share, is only tested. Speeds are only known at
+  the ends of steps.
+- They take the grid, and the short table's round times, as they're chosen. `stet prove` lists the two
+  functions that choose them as assumed to return, which they have if there's a report.
+- They end at the studies' numbers, before those are put into words.
+- They're about calls that return, and don't rule out a panic or an endless loop.
+
+**Checked on every run.** The program stops, with no report, if one of these fails.
+- The plain version drives the chosen plan again, and the one that's chosen with a motor out, and gets
+  the lanes' time and energy. That covers the real vector instructions.
+- A course's numbers are in the ranges that the proofs need, and the scouts' books add up
+  (src/squad.stet).
+- Some plan of the grid is as quick as the flat-out run.
 
 **Only tested**
-- The search passes over no plan that belongs in the report, and counts those that arrive exactly.
-  So that the chosen plan is the cheapest of the whole grid rests on tests, which compare the search
-  with driving every plan, and try each bound by itself.
-- The lanes accept the same runs as the plain version, with the same seconds and joules. So for runs
-  other than the charted one, keeping to the limits rests on this test.
-- The steps cover the whole line, and no run needs more brakes than the train has.
+- The count of plans that arrive, which of two plans with the same cost is shown, and that a plan
+  that's shown is one of the grid's. The search's tests compare those with driving every plan.
+  test/fine.sh compares whole reports, for four trains, on grids up to 2,048 by 2,048, and on 1, 3 and
+  16 cores. `slow/random_lines.py` does the same for random trains and lines.
 - The physics: runs that can be worked out by hand, and three on the sample that match an independent
   metre-by-metre model to a second and to 0.1% of the energy.
-- Rounding times up, refusing bad input, the motor-out study, the tables and the chart.
+- That the bounds are close. A loose one only makes the search slower.
+- Choosing the grid and the round times, and the order of the short table's rows.
+- That a train which is said to stall at full power does, and where any train stalls.
+- Reading `--time`, refusing bad input, and the report's words, tables and chart.
