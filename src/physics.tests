@@ -2,8 +2,10 @@
 // and metres per second, in F64, a metre at a time, and finds each force from the input itself.
 import ./course { Course }
 import ./fixtures
+import ./flat_out
 import ./line { Line }
 import ./plain
+import ./planner { Request }
 import ./runs { Plan }
 import ./train { Train }
 
@@ -91,4 +93,15 @@ test "the sample's times match the model to the second, and its energy to 0.1%" 
   (seconds, joules) = model.drive(plan, model.train.motors - motors_out)
   expect (F64(journey.run.seconds) - seconds.ceil()).abs() <= 1.0
   expect (F64(journey.run.joules) / joules - 1.0).abs() < 0.001
+}
+
+test "the chosen plan is on time if the power goes off just where it says" {
+  model = Model { train: fixtures.sample_train(), line: fixtures.level_line(2000) }
+  course = Course(model.train, model.line)
+  request = Request { cruises: 128, coasting_points: 128, timetable: 180 }
+  survey = planner.survey_for(course, request)
+  study = planner.study(course, flat_out.drive(course), survey, request)
+  best = study.best else panic("a plan is on time")
+  (seconds, _) = model.drive(best.plan, model.train.motors)
+  expect seconds <= 180.0
 }
