@@ -118,6 +118,14 @@ pub spec fn is_unbroken(steps: [Step]) -> Bool {
     and every i in 1..steps.size { steps[i - 1].to_m() == steps[i].from_m }
 }
 
+// The power only goes off between steps, so a plan that named any other place wouldn't be driven
+// as it reads.
+pub spec fn Course.are_between_steps(self, positions: [Position]) -> Bool {
+  every at_m in positions {
+    every step in @steps { not (step.from_m < at_m < step.to_m()) }
+  }
+}
+
 spec fn covers(steps: [Step], from_m: Int, to_m: Int) -> Bool {
   steps.size > 0
     and steps[0].from_m == from_m

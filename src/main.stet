@@ -57,6 +57,7 @@ pub type Studies = (Study, Weakened, Outcome?)
 spec fn are_right(studies: Studies, course: Course, request: Request) -> Bool {
   (study, weakened, replanned) = studies
   study.is_right(course)
+    and course.are_between_steps(study.grid.coasting_points)
     and request.has_timetable(study.quickest.seconds, study.timetable)
     and weakened.course.coasts_like(course)
     and match replanned {

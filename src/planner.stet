@@ -62,7 +62,7 @@ spec fn Study.is_no_dearer_than(self, run: Run) -> Bool {
 }
 
 pub fn survey_for(course: Course, request: Request) -> Survey {
-  claim result.is_of(course)
+  claim result.is_of(course) and course.are_between_steps(result.points.positions)
 
   // The more plans there are to sift at each point, the more scouts pay for themselves.
   scouts =
@@ -231,6 +231,8 @@ pub fn cruising_speeds(course: Course, peak: F32, request: Request) -> List<Tent
 
 // The last point is the platform, so that plan never coasts.
 pub fn coasting_points(course: Course, count: Count) -> List<Position> {
+  claim course.are_between_steps(result)
+
   spread(earliest_coast(course), course.length_m(), count).map(point => Position(point))
 }
 

@@ -50,7 +50,7 @@ proof fn tail_is_shared(tail: Tail, course: Course, other: Course, stop: Int) {
 // long a search takes.
 pub fn Survey.new(course: Course, take positions: List<Position>, scouts: Int) -> Survey {
   require scouts > 0
-  claim result.is_of(course)
+  claim result.is_of(course) and result.points.positions == positions
 
   points = Points(course, positions)
   reaches = reach.at_stops(course, points.stops)
