@@ -22,7 +22,8 @@
 - The cruising speeds run evenly from the most that the train reaches down to half of that, or down
   to the timetable's average speed if that's lower. They're in tenths of a km/h.
 - The coasting points run evenly from the earliest that could reach the platform to the platform
-  itself, which means never coasting. Power goes off at the first step that starts at or after one.
+  itself, which means never coasting. Each is moved up to where a step starts, so the power goes off
+  just where the report says. Points that then coincide count once.
 - A train never brakes to hold its cruising speed, so a descent may take it up to the limit.
 - A train that falls below 0.5 km/h short of the platform has stalled, and its run isn't accepted.
 - Journey times are rounded up to whole seconds, and `--time` is rounded down.

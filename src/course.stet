@@ -121,9 +121,11 @@ pub spec fn is_unbroken(steps: [Step]) -> Bool {
 // The power only goes off between steps, so a plan that named any other place wouldn't be driven
 // as it reads.
 pub spec fn Course.are_between_steps(self, positions: [Position]) -> Bool {
-  every at_m in positions {
-    every step in @steps { not (step.from_m < at_m < step.to_m()) }
-  }
+  every at_m in positions { @is_between_steps(at_m) }
+}
+
+pub spec fn Course.is_between_steps(self, at_m: Int) -> Bool {
+  every step in @steps { not (step.from_m < at_m < step.to_m()) }
 }
 
 spec fn covers(steps: [Step], from_m: Int, to_m: Int) -> Bool {

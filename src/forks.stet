@@ -27,7 +27,7 @@ pub fn Points.new(course: Course, take positions: List<Position>) -> Points {
   Points { positions, stops }
 }
 
-fn stop_at(course: Course, at_m: Position) -> Size {
+pub fn stop_at(course: Course, at_m: Position) -> Size {
   claim is_stop(course.steps, at_m, result)
 
   course.steps.partition_point(step => step.from_m < at_m)

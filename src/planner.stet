@@ -3,6 +3,7 @@ import ./choice
 import ./course { Course, stall_squared }
 import ./flat_out { FlatOut }
 import ./focus
+import ./forks
 import ./line { Position }
 import ./motion
 import ./plain { Journey }
@@ -233,7 +234,22 @@ pub fn cruising_speeds(course: Course, peak: F32, request: Request) -> List<Tent
 pub fn coasting_points(course: Course, count: Count) -> List<Position> {
   claim course.are_between_steps(result)
 
-  spread(earliest_coast(course), course.length_m(), count).map(point => Position(point))
+  evenly = spread(earliest_coast(course), course.length_m(), count)
+  var points = evenly.map(at_m => next_boundary(course, at_m))
+  points.dedup()
+  points
+}
+
+// Returns the first place from `at_m` on where a step starts, or else the platform.
+fn next_boundary(course: Course, at_m: Position) -> Position {
+  claim course.is_between_steps(result)
+
+  stop = forks.stop_at(course, at_m)
+  prove every j, later in course.steps {
+    every i in 0..j { course.steps[i].to_m() <= later.from_m }
+  }
+
+  if course.steps.get(stop) is some(step) { step.from_m } else { course.length_m() }
 }
 
 // Returns about where a train that coasts from any earlier must stall, however fast it's going.

@@ -68,11 +68,11 @@ variant() {
 }
 
 hilly_line > hilly.json
-check 1776677857 "$line" --speeds 1024 --points 1024 --time 47m
-check 2157928986 "$line" --speeds 2048 --points 2048 --all
-check 1932204915 hilly.json
-check 1948892610 hilly.json --speeds 1024 --points 1024 --time 2h45m
-check 2631121162 hilly.json --speeds 2048 --points 2048 --all
+check 3730934474 "$line" --speeds 1024 --points 1024 --time 47m
+check 2630256410 "$line" --speeds 2048 --points 2048 --all
+check 3086724565 hilly.json
+check 3262607235 hilly.json --speeds 1024 --points 1024 --time 2h45m
+check 1647028521 hilly.json --speeds 2048 --points 2048 --all
 
 variant mass_t 900 length_m 750 regeneration_percent 0 auxiliary_kw 0 > heavy.json
 variant mass_t 60 motors 2 n_per_kmh_squared 1.5 auxiliary_kw 5000 > blunt.json
