@@ -70,6 +70,17 @@ test "prints what one motor out does" with scenarios {
   })
 }
 
+test "with a motor out, a plan that's still on time isn't swapped for a dearer one" with scenarios {
+  with_tool(() => {
+    // On so short a line, the weaker train peaks lower, so its grid has other cruising speeds.
+    write_file("hop", json.encode(fixtures.level_line(2000)))
+    printed = run_command("ideal hop --speeds 5 --points 2 --time 2m55s").stdout
+    expect printed.cut_text("With one motor out\n").1
+      == "The same plan takes 2m51s, a delay of 0m16s.\nThe timetable can still be kept.\n"
+        + "Cruise at 59.3 km/h and never coast: 2m51s, 15.1 kWh.\n"
+  })
+}
+
 test "a timetable that's missed by part of a second is missed" with scenarios {
   with_tool(() => {
     result = run_command("ideal level --speeds 3 --points 2 --time 300.4s")
