@@ -46,6 +46,15 @@ pub spec fn is_cheapest_within(chosen: Run, runs: [Run], seconds: Int) -> Bool {
   chosen.seconds <= seconds and not has_within(runs, seconds, chosen.joules - 1)
 }
 
+// If the rival is on time, so is this run, for no more energy. Otherwise it's at least as quick.
+pub spec fn serves_as_well(run: Run, rival: Run, timetable: Int) -> Bool {
+  if rival.seconds <= timetable {
+    run.seconds <= timetable and run.joules <= rival.joules
+  } else {
+    run.seconds <= rival.seconds
+  }
+}
+
 spec fn is_as_good(a: Run, b: Run) -> Bool { a.seconds <= b.seconds and a.joules <= b.joules }
 
 // Returns the trade between time and energy: each run that's cheaper than every quicker one, from

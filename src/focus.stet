@@ -27,11 +27,7 @@ pub spec fn is_best_effort(
 ) -> Bool {
   motion.is_real(course, chosen) and every run: Run {
     if sweep.is_tested(run, course, cruises, positions) {
-      if run.seconds <= timetable {
-        chosen.seconds <= timetable and chosen.joules <= run.joules
-      } else {
-        chosen.seconds <= run.seconds
-      }
+      choice.serves_as_well(chosen, run, timetable)
     }
   }
 }

@@ -85,7 +85,7 @@ fn plan_journey(
   (some(best), some(replanned)) = (study.best, if_on_time) else return (words, false)
   (picture, effect) = parallel.both_complete(
     () => chart.draw(course, line, planner.replay(course, best)),
-    () => weakened.effect(best.plan, replanned),
+    () => weakened.effect(best.plan, replanned, study.timetable),
   )
 
   ("{words}\n{picture}\n{report.motor_loss(effect, best, study.timetable, line)}", true)

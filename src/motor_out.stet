@@ -1,5 +1,6 @@
 // What the loss of one motor does to a journey.
 import parallel
+import ./choice
 import ./course { Course }
 import ./flat_out { FlatOut }
 import ./line { Position }
@@ -11,6 +12,11 @@ import ./survey { Survey }
 import ./train { Train }
 
 pub type Outcome = arrives(Run) | stalls(Position)
+
+spec fn Outcome.serves_as_well(self, other: Outcome, timetable: Seconds) -> Bool {
+  :arrives(rival) = other else return true
+  self is :arrives(run) and choice.serves_as_well(run, rival, timetable)
+}
 
 pub data Effect {
   same_plan: Outcome,
@@ -57,7 +63,9 @@ pub fn Weakened.replan(self, survey: Survey, request: Request, timetable: Second
 }
 
 // Drives the healthy train's plan, and has the plain version check the new one.
-pub fn Weakened.effect(self, plan: Plan, replanned: Outcome) -> Effect {
+pub fn Weakened.effect(self, plan: Plan, replanned: Outcome, timetable: Seconds) -> Effect {
+  // Taking the advice is never worse than keeping to the same plan.
+  claim result.replanned.serves_as_well(result.same_plan, timetable)
   claim result.replanned == replanned
   claim match result.same_plan {
     :arrives(run) => motion.outcome(@course, plan) == run and motion.is_driven_safely(@course, plan)

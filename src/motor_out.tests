@@ -7,7 +7,8 @@ const top_speed = Plan { cruise: 1800, coast_from_m: 10_025 }
 fn effect_on(train: Train, line: Line, plan: Plan, timetable: Seconds) -> Effect {
   healthy = Course(train, line)
   weakened = Weakened(healthy, train)
-  weakened.effect(plan, weakened.replan(planner.survey_for(healthy, request), request, timetable))
+  replanned = weakened.replan(planner.survey_for(healthy, request), request, timetable)
+  weakened.effect(plan, replanned, timetable)
 }
 
 fn seconds(outcome: Outcome) -> Int? {
