@@ -38,5 +38,7 @@
   line is refused.
 - A motor that's out takes its equal share of the force and the power for the whole journey. The
   brakes and regeneration are unchanged. Being late or stalling then doesn't change the exit code.
+- With a motor out, the cruising speeds are spread afresh, from the weaker train's highest. The best
+  plan stays the advice if it does better than all of those.
 - If no plan is on time, the trade-off is still printed, but there's no chart or motor-out study.
 - Each column of the chart shows the speed where its lowest limit is, and any braking or pulling in it.

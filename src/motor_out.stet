@@ -62,11 +62,13 @@ pub fn Weakened.replan(self, survey: Survey, request: Request, timetable: Second
   }
 }
 
-// Drives the healthy train's plan, and has the plain version check the new one.
+// Drives the healthy train's plan, and has the plain version check the new one. The new one's grid
+// needn't have the old one's speed, so the old one may still be the better.
 pub fn Weakened.effect(self, plan: Plan, replanned: Outcome, timetable: Seconds) -> Effect {
   // Taking the advice is never worse than keeping to the same plan.
   claim result.replanned.serves_as_well(result.same_plan, timetable)
-  claim result.replanned == replanned
+  claim result.replanned.serves_as_well(replanned, timetable)
+  claim result.replanned == replanned or result.replanned == result.same_plan
   claim match result.same_plan {
     :arrives(run) => motion.outcome(@course, plan) == run and motion.is_driven_safely(@course, plan)
     :stalls(_) => motion.outcome(@course, plan) is none
@@ -79,7 +81,17 @@ pub fn Weakened.effect(self, plan: Plan, replanned: Outcome, timetable: Seconds)
     },
   )
 
-  Effect { same_plan, replanned }
+  Effect {
+    same_plan,
+    replanned: if same_plan.beats(replanned, timetable) { same_plan } else { replanned },
+  }
+}
+
+fn Outcome.beats(self, other: Outcome, timetable: Seconds) -> Bool {
+  :arrives(run) = self else return false
+  :arrives(rival) = other else return true
+  if max(run.seconds, rival.seconds) > timetable { return run.seconds < rival.seconds }
+  (run.joules, run.seconds) < (rival.joules, rival.seconds)
 }
 
 fn follow(course: Course, plan: Plan) -> Outcome {
