@@ -22,5 +22,6 @@ expect [0, 59, 2705, 3600, 90_061].map(time)
 
 expect signed_time(-61) == "-1m01s" and signed_time(61) == "1m01s"
 expect kwh(9_000_000) == "2.5" and kwh(-9_000_000) == "-2.5"
+expect [-1, -179_999, -180_000].map(kwh) == ["0.0", "0.0", "-0.1"]
 expect km(180_000) == "180" and km(10_025) == "10.025" and km(0) == "0"
 expect kmh(2805) == "280.5"
