@@ -13,7 +13,7 @@ pub fn signed_time(seconds: Int) -> Text {
   if seconds < 0 { "-{time(-seconds)}" } else { time(seconds) }
 }
 
-pub fn kwh(joules: Int) -> Text { (F64(joules) / 3_600_000.0).to_fixed(1) }
+pub fn kwh(joules: Int) -> Text { (F64(joules) / 3_600_000.0).round_to(1).to_fixed(1) }
 pub fn km(metres: Int) -> Text { (F64(metres) / 1000.0).to_fixed(3).without_trailing_zeros() }
 pub fn kmh(speed: TenthsOfKmh) -> Text { "{speed / 10}.{speed % 10}" }
 
