@@ -101,6 +101,17 @@ test "a line that the train can't climb or can't descend is refused" with scenar
   })
 }
 
+test "feeble brakes on a level line aren't blamed on a descent" with scenarios {
+  with_tool(() => {
+    write_file("feeble", json.encode(Train { ..fixtures.ideal_train(), brake_force_kn: 1.0 }))
+    write_file("flat", json.encode(fixtures.level_line(10_001)))
+    expect run_command("feeble flat") == refusal(
+      1,
+      "the brakes are so weak that the train would stall as it crept up to the platform",
+    )
+  })
+}
+
 test "bad input is refused" with scenarios {
   with_tool(() => {
     write_file("short", `{"name": "", "length_m": 18, "limits": []}`)
