@@ -1,3 +1,4 @@
+import sim
 import ./fixtures { hill, ideal_train, level_line }
 import ./line { Limit, Tunnel }
 import ./train { Drag }
@@ -29,6 +30,19 @@ test "a descent that beats the brakes is entered slowly" {
 test "a descent that's too long for that is refused" {
   // From rest, it passes its top speed of 50 m/s in 14,140 m.
   expect Course(ideal_train(), hill(30_000, 1000, 20_000, -60.0)) fails Runaway { at_m: 5870 }
+}
+
+test "wherever a descent is blamed, there's one under the train" (_run: u16) {
+  mass_t = sim.one_of([100_000.0, 450.0])
+  train = Train { ..fixtures.any_train(), mass_t, brake_force_kn: sim.one_of([1.0, 40.0]) }
+  line = fixtures.any_line()
+  _ = Course(train, line) catch Runaway { at_m } {
+    expect line.gradients.any(each => {
+      each.per_mille < 0.0 and each.from_m < at_m + 10 and at_m - train.length_m < each.to_m
+    })
+
+    return
+  }
 }
 
 test "a tunnel adds drag in proportion to the part of the train that's inside" {
