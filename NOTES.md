@@ -34,8 +34,8 @@
   the start, the line is level and in the open. Where no limit is listed, the top speed applies.
 - Gradients may not overlap, nor may tunnels, and nothing may end past the platform. An unknown field
   is refused, and so is a number far outside any railway's range, with that range in the message.
-- A descent that beats the brakes is entered slowly enough. If even a standstill is too fast, the
-  line is refused.
+- A descent that beats the brakes is entered slowly enough. If the brakes can only meet a limit or
+  stop at the platform from below 0.5 km/h, the line is refused.
 - A motor that's out takes its equal share of the force and the power for the whole journey. The
   brakes and regeneration are unchanged. Being late or stalling then doesn't change the exit code.
 - With a motor out, the cruising speeds are spread afresh, from the weaker train's highest. The best

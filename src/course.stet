@@ -75,6 +75,9 @@ pub inline fn Step.loss_at(self, rates: Rates, squared: F32, speed: F32) -> F32 
 // Even from a standstill here, a descent carries the train past a limit or the platform.
 pub data Runaway { at_m: Position }
 
+// There's no descent to blame, but the brakes can only stop a train that's slower than a stall.
+pub data FeebleBrakes {}
+
 // The most that any step has of each loss, whichever its sign, and the highest ceiling.
 pub data Harshest {
   constant_loss: ConstantLoss = 0.0,
@@ -421,7 +424,11 @@ fn set_ceilings(edit steps: [Step], rates_by_length: [Rates; max_step_m + 1]) {
       proof like_steps_brake_alike(steps[i], steps[i + 1], rates_by_length[steps[i].metres])
     }
 
-    if not (at_start >= stall_squared) { fail Runaway { at_m: steps[i].from_m } }
+    if not (at_start >= stall_squared) {
+      if steps[i].constant_loss >= 0.0 { fail FeebleBrakes {} }
+      fail Runaway { at_m: steps[i].from_m }
+    }
+
     at_end = if at_start < limit { at_start } else { limit }
   }
 }

@@ -36,7 +36,8 @@ test "wherever a descent is blamed, there's one under the train" (_run: u16) {
   mass_t = sim.one_of([100_000.0, 450.0])
   train = Train { ..fixtures.any_train(), mass_t, brake_force_kn: sim.one_of([1.0, 40.0]) }
   line = fixtures.any_line()
-  _ = Course(train, line) catch Runaway { at_m } {
+  _ = Course(train, line) catch refusal {
+    Runaway(Runaway { at_m }) = refusal else return
     expect line.gradients.any(each => {
       each.per_mille < 0.0 and each.from_m < at_m + 10 and at_m - train.length_m < each.to_m
     })

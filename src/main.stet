@@ -4,7 +4,7 @@ import json
 import parallel
 import system
 import ./chart
-import ./course { Course, Runaway }
+import ./course { Course, FeebleBrakes, Runaway }
 import ./flat_out
 import ./line { Line }
 import ./motor_out { Outcome, Weakened }
@@ -129,6 +129,8 @@ fn run(options: Options, studies_for: fn(Course, Train, Request) -> Studies fail
     message = match e {
       Runaway(runaway) =>
         "the brakes can't hold the train on the descent from km {units.km(runaway.at_m)}"
+      FeebleBrakes(_) =>
+        "the brakes are so weak that the train would stall as it crept up to the platform"
       Stall(stall) => "even at full power, the train stalls at km {units.km(stall.at_m)}"
     }
 
