@@ -6,7 +6,6 @@ import ./course { Course }
 import ./flat_out { FlatOut }
 import ./line { Position }
 import ./lists
-import ./motion
 import ./question { Question }
 import ./runs { Run, TenthsOfKmh }
 import ./survey { Survey }
@@ -25,7 +24,7 @@ pub spec fn is_best_effort(
   positions: [Position],
   timetable: Int,
 ) -> Bool {
-  motion.is_real(course, chosen) and every run: Run {
+  sweep.is_tested(chosen, course, cruises, positions) and every run: Run {
     if sweep.is_tested(run, course, cruises, positions) {
       choice.serves_as_well(chosen, run, timetable)
     }
@@ -72,7 +71,7 @@ spec fn is_enough(
   quickest: Int,
   timetable: Int,
 ) -> Bool {
-  motion.are_real(course, found.trade_off)
+  sweep.are_tested(found.trade_off, course, cruises, survey.points.positions)
     and choice.is_trade_off(found.trade_off)
     and every run: Run {
       if sweep.is_tested(run, course, cruises, survey.points.positions) {
@@ -170,6 +169,10 @@ fn cruises_in(ranges: [[TenthsOfKmh]], is_chosen: [Bool]) -> List<TenthsOfKmh> {
     if is_chosen[k] {
       every cruise in range { result.has(cruise) }
     }
+  }
+
+  claim every cruise in result {
+    any range in ranges { range.has(cruise) }
   }
 
   var chosen = List<TenthsOfKmh>()

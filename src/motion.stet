@@ -108,10 +108,6 @@ pub spec fn outcome(course: Course, plan: Plan) -> Run? {
 // This is what its plan really takes and costs.
 pub spec fn is_real(course: Course, run: Run) -> Bool { outcome(course, run.plan) == run }
 
-pub spec fn are_real(course: Course, found: [Run]) -> Bool {
-  every run in found { is_real(course, run) }
-}
-
 // A train can have this squared speed after `count` steps.
 pub spec fn is_possible(course: Course, count: Int, squared: F32) -> Bool {
   if count == 0 { return identical(squared, 0.0) }

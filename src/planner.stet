@@ -36,9 +36,10 @@ pub data Study {
 
 // The spec's rules, for a study.
 pub spec fn Study.is_right(self, course: Course) -> Bool {
-  // Each row has the time and the energy that the plain version gives its plan, and is safe.
+  // Each row is a plan of the grid, with the plain version's time and energy, and is safe.
   (every row in @trade_off {
-    motion.is_real(course, row) and motion.is_driven_safely(course, row.plan)
+    sweep.is_tested(row, course, @grid.cruises, @grid.coasting_points)
+      and motion.is_driven_safely(course, row.plan)
   })
     and @trade_off.has(@quickest)
     and (if @best is some(best) {
@@ -131,7 +132,8 @@ fn ask(
   proved require fastest.is_of(course) and survey.is_of(course)
   spec positions = survey.points.positions
   claim result.0 == request.question(result.0.quickest) and request.is_asked_by(result.0)
-  claim motion.are_real(course, result.1.trade_off) and choice.is_trade_off(result.1.trade_off)
+  claim sweep.are_tested(result.1.trade_off, course, cruises, positions)
+  claim choice.is_trade_off(result.1.trade_off)
   claim sweep.misses_nothing(result.1.trade_off, course, cruises, positions, result.0)
   claim every run: Run {
     if sweep.is_tested(run, course, cruises, positions) { result.0.quickest <= run.seconds }

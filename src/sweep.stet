@@ -58,6 +58,15 @@ pub spec fn is_tested(
     and motion.is_real(course, run)
 }
 
+pub spec fn are_tested(
+  found: [Run],
+  course: Course,
+  cruises: [TenthsOfKmh],
+  positions: [Position],
+) -> Bool {
+  every run in found { is_tested(run, course, cruises, positions) }
+}
+
 pub data Found {
   arrived: Int,          // how many plans stop at the platform
   trade_off: List<Run>,  // of the runs that were driven, which include all that were asked for
@@ -68,10 +77,10 @@ type Search {
   course: read Course,
   fastest: read FlatOut,
   question: read Question,
+  cruises: [TenthsOfKmh],
   points: read Points,
   reaches: [Reach],
   effort: Effort,
-  cruise_count: Int,
 }
   claim @fastest.is_of(@course) and @points.are_on(@course.steps)
   claim reach.are_right(@reaches, @course, @points.stops)
@@ -102,7 +111,8 @@ pub fn search(
   chosen_effort: Effort? = none,
 ) -> Found {
   proved require fastest.is_of(course) and survey.is_of(course)
-  claim motion.are_real(course, result.trade_off) and choice.is_trade_off(result.trade_off)
+  claim are_tested(result.trade_off, course, cruises, survey.points.positions)
+  claim choice.is_trade_off(result.trade_off)
   claim misses_nothing(result.trade_off, course, cruises, survey.points.positions, question)
 
   effort = chosen_effort else if question.deadlines is none { whole_trade } else { few_deadlines }
@@ -110,24 +120,24 @@ pub fn search(
     course,
     fastest,
     question,
+    cruises,
     points: survey.points,
     reaches: survey.reaches,
     effort,
-    cruise_count: cruises.size,
   }
 
-  found = shared.test_all(cruises, survey.rough)
-  proof shared.misses_nothing(cruises, found.trade_off)
+  found = shared.test_all(survey.rough)
+  proof shared.misses_nothing(found.trade_off)
   found
 }
 
-fn Search.test_all(self, cruises: [TenthsOfKmh], outlook: Outlook) -> Found {
+fn Search.test_all(self, outlook: Outlook) -> Found {
   proved require outlook.is_sound(@course, @points.stops)
-  claim motion.are_real(@course, result.trade_off) and @can_spare_all(cruises, result.trade_off)
+  claim @are_tested(result.trade_off) and @can_spare_all(@cruises, result.trade_off)
   claim choice.is_trade_off(result.trade_off)
 
-  batches = parallel.map(lists.cut(cruises, lanes.width), few => @set_off(few))
-  prove every cruise in cruises {
+  batches = parallel.map(lists.cut(@cruises, lanes.width), few => @set_off(few))
+  prove every cruise in @cruises {
     any batch in batches { batch.cruises.has(cruise) }
   }
 
@@ -148,6 +158,7 @@ fn Search.test_all(self, cruises: [TenthsOfKmh], outlook: Outlook) -> Found {
 }
 
 fn Search.set_off(self, cruises: [TenthsOfKmh]) -> Batch {
+  proved require @has_cruises(cruises)
   claim @is_set_off(result) and result.cruises == cruises
 
   var trains = Lanes.at_rest(cruises)
@@ -158,7 +169,7 @@ fn Search.set_off(self, cruises: [TenthsOfKmh]) -> Batch {
 // Looks at a sample of the grid, and returns the trade-off of its most promising plans.
 fn Search.pilot(self, batches: [Batch], outlook: Outlook) -> List<Run> {
   proved require every batch in batches { @is_set_off(batch) }
-  claim motion.are_real(@course, result)
+  claim @are_tested(result)
 
   every_nth = max((batches.size * lanes.width).ceil_div(@effort.pilot_cruises), 1)
   var sample = List<Batch>()
@@ -181,7 +192,7 @@ fn Search.pilot(self, batches: [Batch], outlook: Outlook) -> List<Run> {
 
 fn Search.drive_best(self, shortlists: [List<Guess>]) -> List<Run> {
   proved require every guesses in shortlists { @are_real_guesses(guesses) }
-  claim motion.are_real(@course, result)
+  claim @are_tested(result)
 
   forks.finish(@course, @points, shortlist.best_of(shortlists.flatten()))
 }
@@ -212,8 +223,8 @@ fn Search.guess_from(self, batch: Batch, outlook: Outlook) -> List<Guess> {
 
 fn Search.test_group(self, group: [Batch], outlook: Outlook, bar: Bar, known: [Run]) -> Found {
   proved require every batch in group { @is_set_off(batch) }
-  proved require motion.are_real(@course, known) and @can_judge_by(outlook, bar, known)
-  claim motion.are_real(@course, result.trade_off)
+  proved require @are_tested(known) and @can_judge_by(outlook, bar, known)
+  claim @are_tested(result.trade_off)
   claim every batch in group { @can_spare_all(batch.cruises, result.trade_off) }
 
   set_by: ProofOnly<List<Run>> = proof_only(known)
@@ -254,8 +265,8 @@ fn Search.sift(
 
 // Narrows the hopeful plans down, and drives those that are left.
 fn Search.settle(self, take parts: List<Sifted>, known: [Run]) -> Found {
-  proved require motion.are_real(@course, known) and every part in parts { @has_real_forks(part) }
-  claim motion.are_real(@course, result.trade_off) and choice.are_no_worse(result.trade_off, known)
+  proved require @are_tested(known) and every part in parts { @has_real_forks(part) }
+  claim @are_tested(result.trade_off) and choice.are_no_worse(result.trade_off, known)
   claim every part in parts { @can_spare_forks(part, result.trade_off) }
 
   spec first = parts
@@ -272,7 +283,7 @@ fn Search.settle(self, take parts: List<Sifted>, known: [Run]) -> Found {
 // Returns all the forks, in the order of their points.
 fn Search.gather(self, take parts: List<Sifted>) -> List<Fork> {
   proved require every part in parts { @has_real_forks(part) }
-  claim forks.are_real(result, @course, @points) and are_gathered(result, parts)
+  claim @are_real_forks(result) and are_gathered(result, parts)
 
   var left = List<Fork>()
   for part in take parts {
@@ -286,8 +297,8 @@ fn Search.gather(self, take parts: List<Sifted>) -> List<Fork> {
 
 // Returns the trade-off of the known runs and those that were driven on the way.
 fn Search.narrow_as_needed(self, edit parts: [Sifted], known: [Run]) -> List<Run> {
-  proved require motion.are_real(@course, known) and every part in parts { @has_real_forks(part) }
-  claim motion.are_real(@course, result) and every part in parts { @has_real_forks(part) }
+  proved require @are_tested(known) and every part in parts { @has_real_forks(part) }
+  claim @are_tested(result) and every part in parts { @has_real_forks(part) }
   claim @are_narrowed(parts, old parts, result) and choice.are_no_worse(result, known)
 
   var driven = copy known
@@ -309,12 +320,12 @@ fn Search.narrow_as_needed(self, edit parts: [Sifted], known: [Run]) -> List<Run
 // Sends a closer fan of scouts through just the hopeful plans, raises the bar with the most
 // promising, and drops those that miss it. `scouts` is how many would span every speed.
 fn Search.narrow(self, edit parts: [Sifted], edit driven: List<Run>, scouts: Int) {
-  proved require motion.are_real(@course, driven) and every part in parts { @has_real_forks(part) }
-  claim motion.are_real(@course, driven) and every part in parts { @has_real_forks(part) }
+  proved require @are_tested(driven) and every part in parts { @has_real_forks(part) }
+  claim @are_tested(driven) and every part in parts { @has_real_forks(part) }
   claim @are_narrowed(parts, old parts, driven) and choice.are_no_worse(driven, old driven)
 
   // Noting many more scouts than plans at each point would cost more than it saves.
-  gap = @fastest.peak_squared / F32(min(scouts, max_scouts_per_cruise * @cruise_count))
+  gap = @fastest.peak_squared / F32(min(scouts, max_scouts_per_cruise * @cruises.size))
   outlook = Outlook(@course, @points, @bands_around(parts), gap)
   @drop_beaten(edit parts, outlook, driven)
   spec wider = parts
@@ -325,7 +336,7 @@ fn Search.narrow(self, edit parts: [Sifted], edit driven: List<Run>, scouts: Int
 }
 
 fn Search.guess_among(self, hopeful: [Fork], outlook: Outlook) -> List<Guess> {
-  proved require forks.are_real(hopeful, @course, @points)
+  proved require @are_real_forks(hopeful)
   claim @are_real_guesses(result)
 
   var guesses = Shortlist(@course, @question, outlook)

@@ -2,17 +2,35 @@
 // be spared: it stalls, or a run that has been driven does as well.
 part of sweep
 
+spec fn Search.are_tested(self, found: [Run]) -> Bool {
+  are_tested(found, @course, @cruises, @points.positions)
+}
+
+spec fn Search.has_cruises(self, cruises: [TenthsOfKmh]) -> Bool {
+  every cruise in cruises { @cruises.has(cruise) }
+}
+
 spec fn Search.is_set_off(self, batch: Batch) -> Bool {
-  batch.trains.are_for(batch.cruises)
+  @has_cruises(batch.cruises)
+    and batch.trains.are_for(batch.cruises)
     and batch.trains.have_cruised(@course, @points.stops.first() else 0)
 }
 
+// It's one of the grid's plans, with the train that it really has at its point.
+spec fn Search.is_real_fork(self, fork: Fork) -> Bool {
+  fork.is_real(@course, @points) and any cruise in @cruises { cruise == fork.cruise }
+}
+
+spec fn Search.are_real_forks(self, found: [Fork]) -> Bool {
+  every fork in found { @is_real_fork(fork) }
+}
+
 spec fn Search.are_real_guesses(self, guesses: [Guess]) -> Bool {
-  every guess in guesses { guess.fork.is_real(@course, @points) }
+  every guess in guesses { @is_real_fork(guess.fork) }
 }
 
 spec fn Search.has_real_forks(self, part: Sifted) -> Bool {
-  forks.are_real(part.hopeful, @course, @points) and forks.are_real(part.doubtful, @course, @points)
+  @are_real_forks(part.hopeful) and @are_real_forks(part.doubtful)
 }
 
 spec fn Search.can_spare(self, point: Int, cruise: Int, found: [Run]) -> Bool {
@@ -128,6 +146,7 @@ proof fn Search.sifts_a_point(
   point: Int,
 ) {
   require @can_judge_by(outlook, bar, known) and 0 <= point < @points.stops.size
+  require @has_cruises(cruises)
   require trains.are_for(cruises) and trains.have_cruised(@course, @points.stops[point])
   require @has_real_forks(before) and @accounts_for(before, point, cruises, known)
   require sieve.only_adds(after.hopeful, before.hopeful, trains, cruises, point)
@@ -222,7 +241,7 @@ proof fn Search.finishes_a_batch(
   }
 }
 
-proof fn Search.misses_nothing(self, cruises: [TenthsOfKmh], found: [Run]) {
-  require @can_spare_all(cruises, found)
-  claim misses_nothing(found, @course, cruises, @points.positions, @question)
+proof fn Search.misses_nothing(self, found: [Run]) {
+  require @can_spare_all(@cruises, found)
+  claim misses_nothing(found, @course, @cruises, @points.positions, @question)
 }
