@@ -48,8 +48,50 @@ pub proof fn is_followed(course: Course, strides: [Stride], i: Int, cruise: F32)
   prove identical(motion.braked(course, step, from, wanted).squared, strides[i].squared)
 }
 
+// The square of 1,000 km/h, which no limit is above.
+const unlimited: F32 = 1e6
+
+// A train that never holds back or coasts doesn't reach the platform.
+pub spec fn stalls(course: Course) -> Bool {
+  motion.cruised(course, unlimited, course.steps.size) is none
+}
+
+proof fn never_holds_back(course: Course, step: Step, from: F32) {
+  require identical(from, 0.0) or stall_squared <= from <= unlimited
+
+  rates = course.rates(step)
+  coasted = from - step.loss(rates, from)
+  pulled = coasted + motion.pull(rates, from.sqrt())
+  claim match motion.stride(course, step, unlimited, from) {
+    some(next) => pulled >= stall_squared
+      and identical(next.squared, motion.braked(course, step, from, pulled).squared)
+    none => pulled < stall_squared
+  }
+
+  loss_is_bounded(step, rates, from)
+  prove coasted.abs() <= 3e8
+  if from > 0.0 {
+    prove 0.4 <= from.sqrt() <= 1001.0
+  } else {
+    prove identical(from.sqrt(), F32(0.0).sqrt())
+  }
+
+  motion.pull_is_bounded(rates, from.sqrt())
+  prove pulled >= coasted
+  unfold motion.stride(course, step, unlimited, from)
+}
+
+proof fn stays_stalled(course: Course, count: Int) {
+  require 0 <= count <= course.steps.size
+  decreases course.steps.size - count
+  claim if motion.cruised(course, unlimited, count) is none { stalls(course) }
+
+  if count < course.steps.size { stays_stalled(course, count + 1) }
+}
+
 // This does plain.drive's float operations for a plan that neither cruises nor coasts.
 pub fn drive(course: Course) -> FlatOut {
+  claim fails == stalls(course)
   claim if succeeds { result.is_of(course) }
 
   var squared: F32 = 0.0, speed: F32 = 0.0, peak_squared: F32 = 0.0, seconds = 0.0
@@ -58,10 +100,14 @@ pub fn drive(course: Course) -> FlatOut {
   for at, step in course.steps {
     invariant strides.size == at and identical(speed, squared.sqrt())
     invariant identical(squared, if at == 0 { 0.0 } else { strides[at - 1].squared })
+    invariant motion.cruised(course, unlimited, at) is some(now) and identical(now.squared, squared)
     invariant every i, done in strides {
       is_flat_out(course, course.steps[i], if i == 0 { 0.0 } else { strides[i - 1].squared }, done)
     }
 
+    proof motion.cruising_is_possible(course, unlimited, at)
+    proof never_holds_back(course, step, squared)
+    proof stays_stalled(course, at + 1)
     rates = course.rates(step)
     coasted = squared - step.loss_at(rates, squared, speed)
     by_power = rates.power_gain / speed

@@ -94,6 +94,7 @@ fn plan_journey(
 // Makes the two studies side by side. Fails with a Stall if the train can't reach the platform even
 // at full power.
 fn study_both(course: Course, train: Train, request: Request) -> Studies {
+  claim fails == flat_out.stalls(course)
   claim if succeeds { are_right(result, course, request) }
 
   (survey, (fastest, weakened)) = parallel.both_complete(

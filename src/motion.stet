@@ -30,6 +30,11 @@ pub spec fn pull(rates: Rates, speed: F32) -> F32 {
   if by_power < rates.force_gain { by_power } else { rates.force_gain }
 }
 
+pub proof fn pull_is_bounded(rates: Rates, speed: F32) {
+  require identical(speed, 0.0) or 0.4 <= speed <= 1001.0
+  claim 0.0 <= pull(rates, speed) <= rates.force_gain
+}
+
 // Here and below, none stands for a stall.
 pub spec fn stride(course: Course, step: Step, cruise: F32?, from: F32) -> Stride? {
   opaque

@@ -26,7 +26,11 @@ pub data Effect {
 
 // The train with one motor out.
 pub type Weakened { pub readonly course: Course, fastest: Fastest }
-  claim if @fastest is :arrives(fastest) { fastest.is_of(@course) }
+  claim if @fastest is :arrives(fastest) {
+    fastest.is_of(@course)
+  } else {
+    flat_out.stalls(@course)
+  }
 
 type Fastest = arrives(FlatOut) | stalls(Position)
 
@@ -46,7 +50,7 @@ pub spec fn Weakened.is_replanned(
   timetable: Seconds,
 ) -> Bool {
   match @fastest {
-    :stalls(at_m) => outcome == :stalls(at_m)
+    :stalls(at_m) => outcome == :stalls(at_m) and flat_out.stalls(@course)
     :arrives(fastest) => outcome is :arrives(run)
       and planner.is_best_effort(run, @course, fastest, positions, request, timetable)
   }

@@ -127,11 +127,6 @@ proof fn fade_scales(force: F64, more: F64, less: F64, fall: F64) {
   claim force * more - force * less <= force * fall + 1e-10 * force
 }
 
-proof fn pull_is_bounded(rates: Rates, speed: F32) {
-  require identical(speed, 0.0) or 0.4 <= speed <= 1001.0
-  claim 0.0 <= motion.pull(rates, speed) <= rates.force_gain
-}
-
 proof fn fade_survives_rounding(
   more: F32,
   less: F32,
@@ -169,8 +164,8 @@ proof fn pull_fades_slowly(rates: Rates, slow: F32, fast: F32, top: F32) {
     prove identical(slow.sqrt(), F32(0.0).sqrt()) and identical(fast.sqrt(), F32(0.0).sqrt())
   }
 
-  pull_is_bounded(rates, slow.sqrt())
-  pull_is_bounded(rates, fast.sqrt())
+  motion.pull_is_bounded(rates, slow.sqrt())
+  motion.pull_is_bounded(rates, fast.sqrt())
   prove F64(fading(rates)) * (F64(fast) - F64(slow)) >= 0.0
   if slow > 0.0 and rates.force_gain > 0.0 {
     (force, lead) = (F64(rates.force_gain), F64(fast) - F64(slow))
