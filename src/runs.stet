@@ -11,6 +11,9 @@ pub data Plan { cruise: TenthsOfKmh, coast_from_m: Position }
 pub fn squared_speed(speed: TenthsOfKmh) -> F32 {
   claim 0.009 <= result <= 1e6
 
+  // The model shares this function, so nothing else says that a train cruises at its plan's speed.
+  claim 0.999999 * F64(speed * speed) <= 100.0 * F64(result) <= 1.000001 * F64(speed * speed)
+
   F32(F64(speed * speed) / 100.0)
 }
 
