@@ -1,5 +1,6 @@
 // Checks the simulation against a model that shares none of its code. The model works in newtons
 // and metres per second, in F64, a metre at a time, and finds each force from the input itself.
+import sim
 import ./course { Course }
 import ./fixtures
 import ./flat_out
@@ -93,6 +94,31 @@ test "the sample's times match the model to the second, and its energy to 0.1%" 
   (seconds, joules) = model.drive(plan, model.train.motors - motors_out)
   expect (F64(journey.run.seconds) - seconds.ceil()).abs() <= 1.0
   expect (F64(journey.run.joules) / joules - 1.0).abs() < 0.001
+}
+
+// Each of these trains can start and stop on the steepest gradient, even with a motor out.
+test "a capable train is never refused, and matches the model on any line" (_run: u16) {
+  set_time_limit(120s)
+  train = Train {
+    ..fixtures.sample_train(),
+    mass_t: F64(250 + Sim.below(250)),
+    length_m: 100 + Sim.below(300),
+    power_kw: F64(4000 + Sim.below(12_000)),
+    regeneration_percent: sim.one_of([0.0, 80.0]),
+  }
+
+  model = Model { train, line: fixtures.any_long_line() }
+  plan = Plan { cruise: 400 + Sim.below(3000), coast_from_m: model.line.length_m }
+  motors_out = Sim.below(2)
+  run = plain.drive(Course(train, model.line).with_motors_out(train, motors_out), plan).run
+  (seconds, joules) = model.drive(plan, train.motors - motors_out)
+  expect (F64(run.seconds) - seconds.ceil()).abs() <= 1.0
+
+  // A step is billed for its net work, even if the pulling ends partway through it. That can hide
+  // half a step's pull at each limit and at the platform.
+  half_a_step = 5.0 * 1000.0 * train.pulling_force_kn * 100.0 / train.efficiency_percent
+  hidden = half_a_step * F64(model.line.limits.size + 1)
+  expect (F64(run.joules) - joules).abs() < hidden + 0.001 * joules.abs()
 }
 
 test "the chosen plan is on time if the power goes off just where it says" {
