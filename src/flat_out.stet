@@ -69,7 +69,6 @@ proof fn never_holds_back(course: Course, step: Step, from: F32) {
   }
 
   loss_is_bounded(step, rates, from)
-  prove coasted.abs() <= 3e8
   if from > 0.0 {
     prove 0.4 <= from.sqrt() <= 1001.0
   } else {
@@ -105,7 +104,6 @@ pub fn drive(course: Course) -> FlatOut {
       is_flat_out(course, course.steps[i], if i == 0 { 0.0 } else { strides[i - 1].squared }, done)
     }
 
-    proof motion.cruising_is_possible(course, unlimited, at)
     proof never_holds_back(course, step, squared)
     proof stays_stalled(course, at + 1)
     rates = course.rates(step)

@@ -111,12 +111,6 @@ pub fn study(course: Course, fastest: FlatOut, survey: Survey, request: Request)
     }
   }
 
-  prove every run: Run {
-    if question.quickest <= run.seconds and question.can_do_without(run, found.trade_off) {
-      question.can_do_without(run, made.trade_off)
-    }
-  }
-
   made
 }
 
@@ -247,10 +241,6 @@ fn next_boundary(course: Course, at_m: Position) -> Position {
   claim course.is_between_steps(result)
 
   stop = forks.stop_at(course, at_m)
-  prove every j, later in course.steps {
-    every i in 0..j { course.steps[i].to_m() <= later.from_m }
-  }
-
   if course.steps.get(stop) is some(step) { step.from_m } else { course.length_m() }
 }
 

@@ -33,12 +33,12 @@ pub spec fn are_right(reaches: [Reach], course: Course, stops: [Size]) -> Bool {
 pub fn at_stops(course: Course, stops: [Size]) -> List<Reach> {
   claim are_right(result, course, stops)
 
-  prove every stop in stops { unknown.is_right(course, stop) }
   var found = List.filled(stops.size, unknown)
   allowance = overtaking.rounding_allowance(course.harshest) else return found
   var reach = Reach { stalls_up_to: -1.0, arrives_from: 0.0 }, at: Size = course.steps.size
   var loss: F32 = 0.0
   for i, stop in reverse stops {
+    // The reach has been worked back from the platform as far as step `at`.
     invariant at <= course.steps.size and reach.is_right(course, at)
 
     // At the very start, a train is below the speeds that the allowance is good for.

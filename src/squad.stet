@@ -204,6 +204,7 @@ fn Squad.totals(self) -> List<Totals?> {
   }
 
   for at, handover in reverse @handovers {
+    // The later handovers are settled first, so each finds the totals of the scout that stayed.
     invariant every done in @handovers[at..] { done.is_in(totals) }
 
     end = totals[handover.to] else panic("a scout outlasts those that hand over to it")

@@ -95,7 +95,6 @@ proof fn seconds_are_least(now: F64, end: F64, left: F32) {
   least = least_seconds(F32(now), left)
   claim least.abs() <= 2e18 and F64(least) <= end * 0.99999953 + 1e-20
 
-  prove now + F64(left) <= end * 1.00000021 + 1e-30
   prove F64(F32(now) + left) <= end * 1.00000034 + 1e-25 by {
     cases F32(now) + left >= 0.0, now + F64(left) >= 0.0
   }

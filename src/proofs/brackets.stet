@@ -185,7 +185,6 @@ proof fn Pair.bounds_one_more(
   prove every cruise in range { allows_plan(joules, course, survey, point, cruise, deadline) } by {
     survey.points.forks_there(course, point, cruise)
     if motion.cruised(course, runs.squared_speed(cruise), stop) is some(train) {
-      prove @are_around(train, course, stop)
       prove allows_from(
         joules,
         course,

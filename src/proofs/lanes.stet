@@ -195,6 +195,7 @@ spec fn is_end_of_step(
     and are_sums(after.drawn, before.drawn, cost.drawn)
 }
 
+// What the rows do in a step is, for any one lane, what the model does.
 proof fn lane_takes_a_step(
   course: Course,
   step: Step,

@@ -198,11 +198,6 @@ proof fn roots_are_in_order(slow: F32, fast: F32) {
   high = if F64(fast).sqrt() > low { F64(fast).sqrt() } else { low }
   claim is_root(low, slow) and is_root(high, fast)
   claim high * high - low * low <= F64(fast) - F64(slow) + 5e-9
-
-  prove low <= F64(fast).sqrt() * 1.0000000001
-  prove (F64(fast).sqrt() * F64(fast).sqrt() - F64(fast)).abs() <= 1e-9
-    and (low * low - F64(slow)).abs() <= 1e-9
-  prove F64(fast).sqrt() * F64(fast).sqrt() <= high * high
 }
 
 proof fn slope_is_close(slope: F64, lead: F64) {
@@ -577,8 +572,6 @@ proof fn gain_adds_up(next: Stride, coasted: F32, ceiling: F32, refund: F32, spa
   require identical(next.drawn, if gain < 0.0 { gain * refund } else { gain })
 
   claim draws(next, coasted, waste(coasted, ceiling, refund), span)
-
-  if coasted > ceiling {} else { prove gain >= 0.0 }
 }
 
 proof fn Scale.spends_less(

@@ -143,11 +143,6 @@ proof fn growing_is_valid(before: Squad, after: Squad) {
   claim after.is_valid()
 
   prove every slot in 0..after.ids.size { identical(after.train(slot), before.train(slot)) }
-  prove every totals: List<Totals?> {
-    every slot in 0..before.ids.size {
-      if after.is_suited_by(totals) { before.slot_is_suited_by(totals, slot) }
-    }
-  }
 }
 
 // Only this slot has changed, and it now has this scout.
@@ -175,8 +170,6 @@ proof fn one_slot_is_valid(before: Squad, after: Squad, changed: Int, scout: Pro
     every slot in 0..before.ids.size {
       if after.is_suited_by(totals) { before.slot_is_suited_by(totals, slot) }
     }
-  } by {
-    prove after.slot_is_suited_by(totals, slot)
   }
 }
 
@@ -225,7 +218,6 @@ proof fn handing_over_is_valid(
   prove every totals: List<Totals?> {
     if after.is_suited_by(totals) { before.slot_is_suited_by(totals, from) }
   } by {
-    prove after.slot_is_suited_by(totals, to) and last.is_in(totals)
     if totals_of(totals, last.from) is some(joined) and totals_of(totals, last.to) is some(end) {
       tails.handing_over_suits(before.course, before.at, leaving, staying, end, joined)
     }
