@@ -1,6 +1,13 @@
 # Notes
 
 ## Open questions
+- **Should input that's too slow for 10 m steps be refused?** Today it gets a report with no warning,
+  and its times can be seconds or minutes out, either way. README.md has the cases. The plain version
+  takes the same steps, so the two still match. The alternatives are to refuse such input, or to take
+  finer steps at low speed, which means reworking the model and its proofs.
+- **Should a plan keep some speed in hand?** With a slack timetable, the cheapest plan may roll in at
+  walking pace, so that coasting 5 m early would stall. It's accepted today. A least speed, such as
+  10 km/h, would cost a little energy.
 - **Is one coasting point enough?** A plan here is one cruising speed and one point after which the
   power stays off. It doesn't also coast up to a lower limit in the middle of the line, which would
   save a little more on a line that has many.

@@ -45,7 +45,18 @@ Both files are JSON, and each field's name ends with its unit. Start from those 
 The line is cut into steps of at most 10 m, and one braking curve is drawn back from the platform
 (src/course.stet). Then 32 plans at a time take each step together, one in each SIMD lane
 (src/lanes.stet), on all cores. src/plain.stet is the same for one plan.
-Steps of that size suit running speeds. The time for a train that crawls at walking pace is rough.
+
+Steps of that size suit a high-speed train above 15 km/h. Outside that, a time can be wrong with no
+warning. These are the sample train's errors on 10 km, against a model with steps of 1 cm.
+
+| Case | The quickest time is |
+|-|-|
+| Limits of 10 km/h, or 5 km/h, at both platforms | 2 s, or 12 s, too long |
+| 300 kW, or 100 kW, since the first step gets the full force whatever the power | 6 s, or 23 s, too short |
+| 100 kW, crawling up 2 km at 25 per mille | 8 minutes too short |
+
+At such speeds, or with drag near the top of its range, a train may also be said to stall where a real
+one would creep on, or to be quicker with a motor out.
 
 Every plan is tested, but few are driven to the end (src/sweep.stet). Each cruising speed is driven
 once. At each coasting point, a plan's speed tells whether it will arrive (src/reach.stet), and the
@@ -62,7 +73,8 @@ had been driven. slow/every_plan.stet is the same command without the search, to
 
 Those times are with AVX-512, and AVX2 takes about half as long again. `slow/load.py tmp/runcurve`
 measures them. Where the bounds rule little out, a fine grid can take seconds or more, as with
-`--all` on a line that can be coasted for thousands of km.
+`--all` on a line that can be coasted for thousands of km, and over a minute if the drag is also too
+fierce for any bound. Limits that all overlap take quadratic time, which is 4 s for 100,000.
 
 ## What's sure
 The proofs are about the floats that the program really uses, for every train, line and grid.
@@ -72,6 +84,8 @@ src/motion.stet says what a plan does, a step at a time. `Study.is_right` in src
 **Proved**
 - **The same as the plain version.** Each row of the table, and both runs with a motor out, has
   exactly the seconds and the joules that the plain version gives its plan.
+- **The plans that are shown** were among those tested, and none names a coasting point inside a step,
+  where the power couldn't go off.
 - **Limits.** The steps cover the whole line, with no gap. Each step's limit is no higher than the
   train's top speed, or any limit that some part of the train is inside during that step. Every run
   that arrives starts and ends each step within that step's limit, and ends the last at a standstill.
@@ -85,12 +99,16 @@ src/motion.stet says what a plan does, a step at a time. `Study.is_right` in src
   quick for less. For each time that the table is meant to cover, it has the least energy.
 - **With a motor out,** if the train arrives at full power, no plan of that study's grid keeps the
   timetable for less than the new plan. The new plan is late only if they all are, and then none is
-  quicker.
+  quicker. It's never worse than keeping to the same plan.
+- **Stalls.** A train is said to stall at full power, with all its motors or with one out, only if it
+  does in the steps of src/motion.stet.
 
 **Where the proofs stop**
 - They start from each step's losses and the train's pull and brakes per step. That those follow from
   the train's and the line's files, and from a motor's share, is only tested. Speeds are only known at
   the ends of steps.
+- They show that the limits and the braking curve are safe, but not that they're no lower than they
+  need be, or that a line is only refused for its brakes when it has to be.
 - They take the grid, and the short table's round times, as they're chosen. `stet prove` lists the two
   functions that choose them as assumed to return, which they have if there's a report.
 - They end at the studies' numbers, before those are put into words.
@@ -104,13 +122,14 @@ src/motion.stet says what a plan does, a step at a time. `Study.is_right` in src
 - Some plan of the grid is as quick as the flat-out run.
 
 **Only tested**
-- The count of plans that arrive, which of two plans with the same cost is shown, and that a plan
-  that's shown is one of the grid's. The search's tests compare those with driving every plan.
+- The count of plans that arrive, and which of two plans with the same cost is shown. The search's
+  tests compare those with driving every plan.
   test/fine.sh compares whole reports, for four trains, on grids up to 2,048 by 2,048, and on 1, 3 and
   16 cores. `slow/random_lines.py` does the same for random trains and lines.
 - The physics: runs that can be worked out by hand, and three on the sample that match an independent
-  metre-by-metre model to a second and to 0.1% of the energy.
+  metre-by-metre model to a second and to 0.1% of the energy. Generated runs that don't coast match it
+  to a second too, with up to 0.5 kWh more allowed for each limit and for the platform.
 - That the bounds are close. A loose one only makes the search slower.
 - Choosing the grid and the round times, and the order of the short table's rows.
-- That a train which is said to stall at full power does, and where any train stalls.
+- Where a train stalls, and which lines are refused for its brakes.
 - Reading `--time`, refusing bad input, and the report's words, tables and chart.
