@@ -111,7 +111,8 @@ src/motion.stet says what a plan does, a step at a time. `Study.is_right` in src
   need be, or that a line is only refused for its brakes when it has to be.
 - They take the grid, and the short table's round times, as they're chosen. `stet prove` lists the two
   functions that choose them as assumed to return, which they have if there's a report.
-- They end at the studies' numbers, before those are put into words.
+- They end at the studies' numbers, before those are put into words. That the chart and the motor-out
+  run are handed the best plan and its timetable is only tested.
 - They're about calls that return, and don't rule out a panic or an endless loop.
 
 **Checked on every run.** The program stops, with no report, if one of these fails.
