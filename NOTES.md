@@ -1,41 +1,46 @@
 # Notes
 
 ## Open questions
-- **Should input that's too slow for 10 m steps be refused?** Today it gets a report with no warning,
-  and its times can be seconds or minutes out, either way. README.md has the cases. The plain version
-  takes the same steps, so the two still match. The alternatives are to refuse such input, or to take
-  finer steps at low speed, which means reworking the model and its proofs.
-- **Should a plan keep some speed in hand?** With a slack timetable, the cheapest plan may roll in at
-  walking pace, so that coasting 5 m early would stall. It's accepted today. A least speed, such as
-  10 km/h, would cost a little energy.
-- **Is one coasting point enough?** A plan here is one cruising speed and one point after which the
-  power stays off. It doesn't also coast up to a lower limit in the middle of the line, which would
-  save a little more on a line that has many.
-- **What is "on time"?** The spec names no timetable. Here it means no later than `--time`, and
-  without that option, no later than the fastest run plus 5%.
-- **Which delay is "the delay with one motor out"?** Both readings are printed: how much later the
-  best plan arrives, and whether another plan can still keep the timetable.
+- **Should a stop be refused on a climb that the service brakes couldn't hold?** Today the train is
+  taken to stand still there, as if it had a parking brake, and only has to be able to start again.
+  For the sample train that's from 55 to 67 per mille.
 
 ## Rules that must always hold
-1. No accepted run exceeds a speed limit while any part of the train is inside it.
+1. No accepted run exceeds a speed limit while any part of the train is inside it, even when leaving
+   a stop.
 2. An accepted run stops at the platform, and never needs more brakes than the train has.
 3. Journey times match a plain version to the second.
 4. The chosen plan uses the least energy of those tested that stop at the platform on time.
 5. A run that's late, even by part of a second, is never shown as on time.
 6. A mistake in a train or a line is refused, and never turned into a timetable.
 7. A report is the same as if every plan had been driven to its end, on any number of cores.
+8. No combination of the legs' tested plans keeps the timetable for less energy than the best plan, or
+   a row's time for less than that row.
+9. The train is at rest at every stop for its whole dwell, and, driven as printed, arrives nowhere
+   later than printed.
 
 ## Other rules
+- Stops cut the line into legs, and a line with none is one leg. A leg's platform is its end. Each leg
+  has its own grid, and its plan is one cruising speed and one point after which the power stays off.
+- Positions count from the line's start, and so do the 10 m steps, which a stop cuts short. Input
+  that's too slow for such steps isn't refused.
+- A journey takes its legs' times, each rounded up to whole seconds, plus the dwells. It uses its legs'
+  energy, plus auxiliary power during the dwells.
+- On time means no later than `--time`, rounded down. Without that option, it means no later than the
+  quickest legs' total plus 5%, rounded up, plus the dwells.
 - The cruising speeds run evenly from the most that the train reaches down to half of that, or down
-  to the timetable's average speed if that's lower. They're in tenths of a km/h.
+  to the timetable's average speed if that's lower. They're in tenths of a km/h. The average is the
+  whole line's, without the dwells, and is ignored if they leave no time.
 - The coasting points run evenly from the earliest that could reach the platform to the platform
   itself, which means never coasting. Each is moved up to where a step starts, so the power goes off
   just where the report says. Points that then coincide count once.
 - A train never brakes to hold its cruising speed, so a descent may take it up to the limit.
 - A train that falls below 0.5 km/h short of the platform has stalled, and its run isn't accepted.
-- Journey times are rounded up to whole seconds, and `--time` is rounded down.
-- Of punctual runs with the same energy, the quickest is chosen. Of those with the same time too, it's
-  the first to coast, and then the one with the higher cruising speed.
+  There's no other least speed.
+- If several legs can't be driven, the message is about the first.
+- Of punctual journeys with the same energy, the quickest is chosen, and then the one that's quicker on
+  the first leg whose times differ. Of a leg's plans with the same time and energy, it's the first to
+  coast, and then the one with the higher cruising speed.
 - Energy is what's drawn from the wire less what's returned, so it can be negative.
 - Gradients and tunnels act on the part of the train that's in them. Where none is listed, and behind
   the start, the line is level and in the open. Where no limit is listed, the top speed applies.
@@ -45,7 +50,11 @@
   stop at the platform from below 0.5 km/h, the line is refused.
 - A motor that's out takes its equal share of the force and the power for the whole journey. The
   brakes and regeneration are unchanged. Being late or stalling then doesn't change the exit code.
-- With a motor out, the cruising speeds are spread afresh, from the weaker train's highest. The best
-  plan stays the advice if it does better than all of those.
+- With a motor out, the report gives the delay at the end, or the first stall, if every leg's plan and
+  every dwell is kept. It also says whether other plans can still keep the timetable.
+- For that advice, each leg's cruising speeds are spread afresh, from the weaker train's highest, and
+  the time is shared out afresh. The best plan, as a whole, stays the advice if it does better than all
+  of those.
 - If no plan is on time, the trade-off is still printed, but there's no chart or motor-out study.
 - Each column of the chart shows the speed where its lowest limit is, and any braking or pulling in it.
+  One that holds a stop shows speed 0. A stop between two columns belongs to the later.
