@@ -29,7 +29,7 @@ fn study(course: Course, points: Points, request: Request) -> Study {
   proved require points.are_on(course.steps)
 
   fastest = flat_out.drive(course)
-  cruises = planner.cruising_speeds(course, fastest.peak_squared, request)
+  cruises = planner.cruising_speeds(course.platform_m(), fastest.peak_squared, request)
   found = drive_all(course, fastest, points, cruises)
   quickest = found.trade_off[0]
   timetable = request.timetable_for(quickest.seconds)
@@ -47,7 +47,11 @@ fn replan(course: Course, points: Points, request: Request, timetable: Seconds) 
   proved require points.are_on(course.steps)
 
   fastest = flat_out.drive(course) catch stall { return :stalls(stall.at_m) }
-  cruises = planner.cruising_speeds(course, fastest.peak_squared, Request { ..request, timetable })
+  cruises = planner.cruising_speeds(course.platform_m(), fastest.peak_squared, Request {
+    ..request,
+    timetable,
+  })
+
   whole = drive_all(course, fastest, points, cruises).trade_off
   :arrives(choice.cheapest_within(whole, timetable) else whole[0])
 }

@@ -1,12 +1,12 @@
-// All that one train meets on one line and that no driving plan can change: what each step takes
-// from the train, what its motors can add, and the braking curve.
+// All that one train meets on one leg of a line and that no driving plan can change: what each step
+// takes from the train, what its motors can add, and the braking curve.
 //
 // The simulation's state is the square of the speed in km/h, which stands for kinetic energy. A
 // force adds or takes a fixed amount of it in a step, and a limit's square is exact in an F32.
 part proofs/course
 
 import parallel
-import ./line { Line, Position }
+import ./line { Leg, Line, Position }
 import ./profile { Profile, Stretch, Window }
 import ./track { Span }
 import ./train { Kmh, Train }
@@ -113,7 +113,8 @@ pub type Course {
 
 pub fn Course.rates(self, step: Step) -> Rates { @rates_by_length[step.metres] }
 pub fn Course.longest_rates(self) -> Rates { @rates_by_length[max_step_m] }
-pub fn Course.length_m(self) -> Position { @steps[@steps.size - 1].to_m() }
+pub fn Course.start_m(self) -> Position { @steps[0].from_m }
+pub fn Course.platform_m(self) -> Position { @steps[@steps.size - 1].to_m() }
 
 // Each step starts where the one before it ended, and none is empty.
 pub spec fn is_unbroken(steps: [Step]) -> Bool {
@@ -193,16 +194,23 @@ pub proof fn Course.ceilings_leave_room(self, i: Int) {
 
 fn square(kmh: Int) -> F32 { F32(kmh * kmh) }
 
-// The steps cover the whole line, and each one's limit allows for the whole train.
-pub spec fn Course.is_laid_out_for(self, train: Train, line: Line) -> Bool {
-  covers(@steps, 0, line.length_m) and every step in @steps { obeys_limits(step, train, line) }
+// The steps cover the whole leg, and each one's limit allows for the whole train, even where that's
+// behind the leg's start.
+pub spec fn Course.is_laid_out_for(self, train: Train, line: Line, leg: Leg) -> Bool {
+  covers(@steps, leg.from_m, leg.to_m) and every step in @steps { obeys_limits(step, train, line) }
 }
 
 pub fn Course.new(train: Train, line: Line) -> Course {
-  claim if succeeds { result.is_laid_out_for(train, line) }
+  claim if succeeds { result.is_laid_out_for(train, line, line.end_to_end()) }
+
+  Course.of_leg(train, line, line.end_to_end())
+}
+
+pub fn Course.of_leg(train: Train, line: Line, leg: Leg) -> Course {
+  claim if succeeds { result.is_laid_out_for(train, line, leg) }
 
   rates_by_length = rates_for(train, motors_out: 0)
-  var steps = lay_out(train, line)
+  var steps = lay_out(train, line, leg)
   set_ceilings(edit steps, rates_by_length)
   efficiency = train.efficiency_percent / 100.0
   Course {
@@ -294,11 +302,11 @@ fn rates_for(train: Train, motors_out: Size) -> [Rates; max_step_m + 1] {
 }
 
 // Cuts the spans at every multiple of 10 m. The steps have no ceilings yet.
-fn lay_out(train: Train, line: Line) -> List<Step> {
-  claim covers(result, 0, line.length_m)
+fn lay_out(train: Train, line: Line, leg: Leg) -> List<Step> {
+  claim covers(result, leg.from_m, leg.to_m)
   claim every step in result { obeys_limits(step, train, line) }
 
-  spans = track.spans(train, line)
+  spans = track.spans(train, line, leg)
   var bounds: List<Int> = [0], count = 0
   for k, span in spans {
     invariant bounds.size == k + 1 and bounds[0] == 0 and bounds[k] == count

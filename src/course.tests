@@ -65,17 +65,18 @@ fn plain_mean(stretches: [(Int, Int, F64)], tail_m: F64, nose_m: F64) -> F64 {
   (to_nose - to_tail) / (nose_m - tail_m)
 }
 
-fn expect_plain_steps(train: Train, line: Line) {
-  var posts = List.filled_by(line.length_m.ceil_div(10), i => 10 * i) + [line.length_m]
+fn expect_plain_steps(train: Train, line: Line, leg: Leg) {
+  var posts = List.filled_by(line.length_m.ceil_div(10), i => 10 * i) + [leg.from_m, leg.to_m]
   for limit in line.limits {
     posts.extend([limit.from_m, min(limit.to_m + train.length_m, line.length_m)])
   }
 
+  posts.retain(at_m => leg.from_m <= at_m <= leg.to_m)
   posts.sort()
   posts.dedup()
   slopes = line.gradients.map(each => (Int(each.from_m), Int(each.to_m), F64(each.per_mille)))
   tunnels = line.tunnels.map(each => (Int(each.from_m), Int(each.to_m), each.drag_factor - 1.0))
-  steps = lay_out(train, line)
+  steps = lay_out(train, line, leg)
   expect steps.size == posts.size - 1
   for i, step in steps {
     (from_m, to_m) = (posts[i], posts[i + 1])
@@ -99,11 +100,13 @@ fn expect_plain_steps(train: Train, line: Line) {
 }
 
 test "the sample's steps are the same as if each were worked out alone" {
-  expect_plain_steps(fixtures.sample_train(), fixtures.sample_line())
+  line = fixtures.sample_line()
+  expect_plain_steps(fixtures.sample_train(), line, line.end_to_end())
 }
 
 test "any line's steps are the same as if each were worked out alone" (_run: u16) {
-  expect_plain_steps(fixtures.any_train(), fixtures.any_line())
+  (train, line) = (fixtures.any_train(), fixtures.any_line())
+  for leg in [line.end_to_end(), fixtures.any_leg(line)] { expect_plain_steps(train, line, leg) }
 }
 
 test "the corners of a train's and a line's ranges are within a course's" {
@@ -127,5 +130,5 @@ test "the corners of a train's and a line's ranges are within a course's" {
   tunnels = [Tunnel { from_m: 0, to_m: 505, drag_factor: 10.0 }]
   per_mille = if is_light and not has_drag { -200.0 } else { 200.0 }
   course = Course(train, Line { ..hill(505, 0, 505, per_mille), tunnels })
-  expect course.with_motors_out(train, 1).length_m() == 505
+  expect course.with_motors_out(train, 1).platform_m() == 505
 }

@@ -1,7 +1,7 @@
 // Trains and lines that the tests share.
 import sim
 import ./course { Course }
-import ./line { Gradient, Limit, Line, Tunnel }
+import ./line { Gradient, Leg, Limit, Line, Tunnel }
 import ./plain
 import ./runs { Plan, Run }
 import ./sweep { Grid }
@@ -60,6 +60,12 @@ pub fn any_line() -> Line {
   }
 
   Line { name: "generated", length_m, limits, gradients: gradients.reversed(), tunnels }
+}
+
+// The whole line, or at least 100 m of it.
+pub fn any_leg(line: Line) -> Leg {
+  from_m = sim.one_of([0, Sim.below(line.length_m - 99)])
+  Leg { from_m, to_m: line.length_m - sim.one_of([0, Sim.below(line.length_m - from_m - 99)]) }
 }
 
 // A line of several spans, with room for a high speed and a long coast.

@@ -20,6 +20,9 @@ pub data Gradient { from_m: Position, to_m: Position, per_mille: PerMille }
 pub data Tunnel { from_m: Position, to_m: Position, drag_factor: DragFactor }
   where from_m < to_m, "must end after it starts"
 
+// The nose starts from rest at `from_m`, and halts at `to_m`, which is the leg's platform.
+pub data Leg { from_m: Position, to_m: Position } where from_m < to_m
+
 pub data Line {
   name: Text,
   length_m: LineLength,
@@ -34,6 +37,8 @@ pub data Line {
     are_apart(tunnels.map(each => (each.from_m, each.to_m))), "has tunnels that overlap"
 
 pub Line is Json
+
+pub fn Line.end_to_end(self) -> Leg { Leg { from_m: 0, to_m: @length_m } }
 
 fn are_apart(spans: [(Position, Position)]) -> Bool {
   in_order = spans.sorted()

@@ -1,7 +1,7 @@
 // What a plan does to a train, a step at a time. Only claims use this: the plain version and the
 // lanes are each proved to follow it, and the rules about a run are proved of it.
 import ./course { Course, Rates, Step, has_brakes_for, is_safe, loss_is_bounded, stall_squared }
-import ./line { Limit, Line }
+import ./line { Leg, Limit, Line }
 import ./runs { Plan, Run }
 import ./train { Train }
 
@@ -297,19 +297,20 @@ pub proof fn real_runs_are_safe(course: Course, run: Run) {
 }
 
 // The same from the track's side: while any metre of a limit is under the train, it's in some step,
-// and is within that limit at both of the step's ends.
+// and is within that limit at both of the step's ends. The metre may be behind the leg's start.
 pub proof fn never_speeds(
   the_train: Train,
   the_line: Line,
+  leg: Leg,
   course: Course,
   run: Run,
   limit: Limit,
   metre: Int,
   nose_m: Int,
 ) {
-  require course.is_laid_out_for(the_train, the_line) and is_real(course, run)
+  require course.is_laid_out_for(the_train, the_line, leg) and is_real(course, run)
   require the_line.limits.has(limit) and limit.from_m <= metre < limit.to_m
-  require 0 <= nose_m < the_line.length_m and nose_m - the_train.length_m <= metre <= nose_m
+  require leg.from_m <= nose_m < leg.to_m and nose_m - the_train.length_m <= metre <= nose_m
 
   most = F32(limit.kmh * limit.kmh)
   claim any i, step in course.steps {

@@ -86,7 +86,7 @@ pub fn study(course: Course, fastest: FlatOut, survey: Survey, request: Request)
     request.question(result.quickest.seconds),
   )
 
-  cruises = cruising_speeds(course, fastest.peak_squared, request)
+  cruises = cruising_speeds(course.platform_m(), fastest.peak_squared, request)
   (question, found) = ask(course, fastest, survey, cruises, request)
   trade_off = question.answer(found.trade_off)
   quickest = trade_off.first_where(run => run.seconds == question.quickest)
@@ -158,7 +158,8 @@ pub fn best_effort(
   proved require fastest.is_of(course) and survey.is_of(course)
   claim is_best_effort(result, course, fastest, survey.points.positions, request, timetable)
 
-  cruises = cruising_speeds(course, fastest.peak_squared, Request { ..request, timetable })
+  cruises =
+    cruising_speeds(course.platform_m(), fastest.peak_squared, Request { ..request, timetable })
   chosen = focus.best_effort(course, fastest, survey, cruises, timetable)
   proof motion.real_runs_are_safe(course, chosen)
   chosen
@@ -172,7 +173,8 @@ pub spec fn is_best_effort(
   request: Request,
   timetable: Seconds,
 ) -> Bool {
-  cruises = cruising_speeds(course, fastest.peak_squared, Request { ..request, timetable })
+  cruises =
+    cruising_speeds(course.platform_m(), fastest.peak_squared, Request { ..request, timetable })
   focus.is_best_effort(chosen, course, cruises, positions, timetable)
     and motion.is_driven_safely(course, chosen.plan)
 }
@@ -219,10 +221,11 @@ pub fn replay(course: Course, run: Run, keeps_samples: Bool = true) -> Journey {
 }
 
 // Goes down from the most that the train reaches to half of that, or further for a slow timetable.
-pub fn cruising_speeds(course: Course, peak: F32, request: Request) -> List<TenthsOfKmh> {
+// The request's timetable is for `length_m` of running.
+pub fn cruising_speeds(length_m: Position, peak: F32, request: Request) -> List<TenthsOfKmh> {
   highest = (10.0 * F64(peak).sqrt()).ceil().to_int() else panic("a peak is within the limits")
   var lowest = highest / 2
-  if request.timetable is some(seconds) { lowest = min(lowest, 36 * course.length_m() / seconds) }
+  if request.timetable is some(seconds) { lowest = min(lowest, 36 * length_m / seconds) }
   spread(highest, max(lowest, 1), request.cruises).map(speed => TenthsOfKmh(speed))
 }
 
@@ -230,7 +233,7 @@ pub fn cruising_speeds(course: Course, peak: F32, request: Request) -> List<Tent
 pub fn coasting_points(course: Course, count: Count) -> List<Position> {
   claim course.are_between_steps(result)
 
-  evenly = spread(earliest_coast(course), course.length_m(), count)
+  evenly = spread(earliest_coast(course), course.platform_m(), count)
   var points = evenly.map(at_m => next_boundary(course, at_m))
   points.dedup()
   points
@@ -241,7 +244,7 @@ fn next_boundary(course: Course, at_m: Position) -> Position {
   claim course.is_between_steps(result)
 
   stop = forks.stop_at(course, at_m)
-  if course.steps.get(stop) is some(step) { step.from_m } else { course.length_m() }
+  if course.steps.get(stop) is some(step) { step.from_m } else { course.platform_m() }
 }
 
 // Returns about where a train that coasts from any earlier must stall, however fast it's going.
@@ -253,7 +256,7 @@ fn earliest_coast(course: Course) -> Position {
     needed = at_end + step.loss(course.rates(step), at_end)
   }
 
-  0
+  course.start_m()
 }
 
 // Returns up to `count` different numbers that are evenly spaced, and include both ends.

@@ -1,5 +1,6 @@
 import sim
 import ./fixtures { hill, ideal_train, level_line }
+import ./line { Leg }
 import ./plain { Stall }
 import ./runs { Plan }
 
@@ -42,6 +43,11 @@ test "on the sample, coasting pays, and no useful coasting point is left out" {
   expect plain.drive(course, Plan { cruise: 3200, coast_from_m: earliest - 20 }) fails Stall { .. }
 
   expect 50_000 < earliest < 100_000
+}
+
+test "a leg's coasting points are on that leg, and count from the line's start" {
+  course = Course.of_leg(ideal_train(), level_line(9000), Leg { from_m: 2003, to_m: 5007 })
+  expect coasting_points(course, 3) == [2003, 3510, 5007]
 }
 
 test "a hill that's too steep to climb is reported" {

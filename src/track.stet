@@ -1,5 +1,5 @@
-// Cuts a line into spans, and finds the speed limit that binds the train in each.
-import ./line { Limit, Line, Position }
+// Cuts a leg of a line into spans, and finds the speed limit that binds the train in each.
+import ./line { Leg, Limit, Line, Position }
 import ./train { Kmh, Train, TrainLength }
 
 // Cores lay out the steps a span at a time, so a long one is cut up.
@@ -21,43 +21,43 @@ pub spec fn obeys_limits(from_m: Int, to_m: Int, kmh: Int, train: Train, line: L
 
 // Returns where the spans meet. There's a post wherever the nose enters a limit or the tail leaves
 // one, so that no limit binds for longer than it has to.
-fn posts(train: Train, line: Line) -> List<Position> {
-  claim result.size >= 2 and result[0] == 0 and result[result.size - 1] == line.length_m
+fn posts(train: Train, line: Line, leg: Leg) -> List<Position> {
+  claim result.size >= 2 and result[0] == leg.from_m and result[result.size - 1] == leg.to_m
   claim every i in 0..result.size {
     every j in i + 1..result.size { result[i] < result[j] }
   }
 
-  var found: List<Position> = [0, line.length_m]
-  for at in max_span_m..line.length_m by max_span_m { found.push(at) }
+  var found: List<Position> = [leg.from_m, leg.to_m]
+  for at in leg.from_m + max_span_m..leg.to_m by max_span_m { found.push(at) }
   for limit in line.limits {
-    found.push(limit.from_m)
+    if leg.from_m < limit.from_m < leg.to_m { found.push(limit.from_m) }
     cleared_at = limit.to_m + train.length_m
-    if cleared_at < line.length_m { found.push(cleared_at) }
+    if leg.from_m < cleared_at < leg.to_m { found.push(cleared_at) }
   }
 
-  prove every at in found { at <= line.length_m }
+  prove every at in found { leg.from_m <= at <= leg.to_m }
   found.sort()
   found.dedup()
-  prove found.has(line.length_m) and every at in found { at <= line.length_m }
+  prove found.has(leg.to_m) and every at in found { leg.from_m <= at <= leg.to_m }
   found
 }
 
-// The spans run from the start to the platform, with no gap and no overlap.
-pub spec fn covers(spans: [Span], length_m: Int) -> Bool {
+// The spans run from the leg's start to its platform, with no gap and no overlap.
+pub spec fn covers(spans: [Span], leg: Leg) -> Bool {
   spans.size > 0
-    and spans[0].from_m == 0
-    and spans[spans.size - 1].to_m == length_m
+    and spans[0].from_m == leg.from_m
+    and spans[spans.size - 1].to_m == leg.to_m
     and (every span in spans { span.from_m < span.to_m })
     and every i in 1..spans.size { spans[i - 1].to_m == spans[i].from_m }
 }
 
-pub fn spans(train: Train, line: Line) -> List<Span> {
-  claim covers(result, line.length_m)
+pub fn spans(train: Train, line: Line, leg: Leg) -> List<Span> {
+  claim covers(result, leg)
   claim every span in result {
     obeys_limits(span.from_m, span.to_m, span.limit_kmh, train, line)
   }
 
-  ends = posts(train, line)
+  ends = posts(train, line, leg)
   var cut = List.filled_by(ends.size - 1, i => {
     Span { from_m: ends[i], to_m: ends[i + 1], limit_kmh: train.top_speed_kmh }
   })
