@@ -122,3 +122,16 @@ pub fn plain_drive_all(course: Course, grid: Grid) -> List<Run> {
 
   arrived
 }
+
+// A run whose plan doesn't matter.
+pub fn run(seconds: Int, joules: Int) -> Run {
+  Run { plan: Plan { cruise: 3000, coast_from_m: 0 }, seconds, joules }
+}
+
+// From 1 to `most` runs. The slower tend to be cheaper, and their numbers are small enough to tie.
+pub fn any_runs(most: Int, spacing: Int) -> List<Run> {
+  List.filled_by(1 + Sim.below(most), _ => {
+    slack = Sim.below(most)
+    run(60 + spacing * slack, Sim.below(4) - slack)
+  })
+}

@@ -21,6 +21,15 @@ pub fn squared_speed(speed: TenthsOfKmh) -> F32 {
 // Its energy is net of regeneration, and can be negative on a line that descends.
 pub data Run { plan: Plan, seconds: Int, joules: Int }
 
+// The time and energy of a journey, or of any part of one.
+pub data Cost { seconds: Int, joules: Int }
+
+pub fn Run.cost(self) -> Cost { Cost { seconds: @seconds, joules: @joules } }
+
+pub fn Cost.plus(self, run: Run) -> Cost {
+  Cost { seconds: @seconds + run.seconds, joules: @joules + run.joules }
+}
+
 // A float that has no fraction, as an Int. The code panics if it doesn't fit.
 pub spec fn whole(number: F64) -> Int {
   claim Int.min_value() <= result <= Int.max_value()

@@ -1,0 +1,25 @@
+import sim
+import ./fixtures
+
+// Every sum, as if it were one run.
+fn plain_add(leg: [Run], rest: [Run]) -> List<Cost> {
+  sums = leg.flat_map(run => {
+    rest.map(later => fixtures.run(run.seconds + later.seconds, run.joules + later.joules))
+  })
+
+  choice.trade_off(sums).map(run => run.cost())
+}
+
+test "adding two trades is the same as trying every pair, across windows too" (_run: u16) {
+  spacing = sim.one_of([1, 100, window_seconds - 1, window_seconds, 5000])
+  leg = choice.trade_off(fixtures.any_runs(20, spacing))
+  rest = choice.trade_off(fixtures.any_runs(20, sim.one_of([1, spacing])))
+  expect add(leg, rest.map(run => run.cost())) == plain_add(leg, rest)
+}
+
+test "the cheapest cost for a deadline may take all of it, and no more" {
+  trade = [Cost { seconds: 60, joules: 8 }, Cost { seconds: 65, joules: -5 }]
+  expect cheapest_within(trade, 59) is none
+  expect cheapest_within(trade, each(60, 64)) == trade[0]
+  expect cheapest_within(trade, each(65, Int.max_value())) == trade[1]
+}
