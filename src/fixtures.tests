@@ -3,7 +3,7 @@ import sim
 import ./course { Course }
 import ./line { Gradient, Leg, Limit, Line, Tunnel }
 import ./plain
-import ./runs { Plan, Run }
+import ./runs { Cost, Itinerary, Plan, Run }
 import ./sweep { Grid }
 import ./train { Drag, Train }
 
@@ -134,4 +134,26 @@ pub fn any_runs(most: Int, spacing: Int) -> List<Run> {
     slack = Sim.below(most)
     run(60 + spacing * slack, Sim.below(4) - slack)
   })
+}
+
+// Returns every way to take one run from each leg.
+pub fn combinations(legs: [List<Run>], dwells: Cost) -> List<Itinerary> {
+  var picks: List<List<Run>> = [[]]
+  for leg in legs {
+    picks = picks.flat_map(pick => leg.map(next => pick + [next]))
+  }
+
+  picks.map(pick => {
+    seconds = dwells.seconds + pick.sum(each => each.seconds)
+    Itinerary {
+      runs: pick,
+      cost: Cost { seconds, joules: dwells.joules + pick.sum(each => each.joules) },
+    }
+  })
+}
+
+// The cheapest that's on time, then the quickest, then the quicker on the first leg that differs.
+pub fn plain_best(all: [Itinerary], deadline: Int) -> Itinerary? {
+  punctual = all.filter(each => each.cost.seconds <= deadline)
+  punctual.min_by(each => (each.cost.joules, each.cost.seconds, each.runs.map(leg => leg.seconds)))
 }

@@ -30,6 +30,9 @@ pub fn Cost.plus(self, run: Run) -> Cost {
   Cost { seconds: @seconds + run.seconds, joules: @joules + run.joules }
 }
 
+// A run for each leg, and what the whole journey costs, with its dwells.
+pub data Itinerary { runs: List<Run>, cost: Cost }
+
 // A float that has no fraction, as an Int. The code panics if it doesn't fit.
 pub spec fn whole(number: F64) -> Int {
   claim Int.min_value() <= result <= Int.max_value()
