@@ -9,7 +9,7 @@ import /src/lanes { Lanes }
 import /src/main as runcurve { Studies }
 import /src/motor_out { Outcome, Weakened }
 import /src/planner { Request, Seconds, Study }
-import /src/runs { Run, TenthsOfKmh }
+import /src/runs { Itinerary, Run, TenthsOfKmh }
 import /src/sweep { Found, Grid }
 import /src/train { Train }
 
@@ -53,7 +53,7 @@ fn replan(course: Course, points: Points, request: Request, timetable: Seconds) 
   })
 
   whole = drive_all(course, fastest, points, cruises).trade_off
-  :arrives(choice.cheapest_within(whole, timetable) else whole[0])
+  :arrives(Itinerary.nonstop(choice.cheapest_within(whole, timetable) else whole[0]))
 }
 
 fn drive_all(course: Course, fastest: FlatOut, points: Points, cruises: [TenthsOfKmh]) -> Found {

@@ -1,5 +1,5 @@
 // Chooses among the runs that stopped at the platform.
-import ./runs { Run }
+import ./runs { Cost, Run }
 
 // Returns the run that uses the least energy of those that take at most `seconds`, and the
 // quickest of those if there's a tie.
@@ -47,7 +47,7 @@ pub spec fn is_cheapest_within(chosen: Run, runs: [Run], seconds: Int) -> Bool {
 }
 
 // If the rival is on time, so is this run, for no more energy. Otherwise it's at least as quick.
-pub spec fn serves_as_well(run: Run, rival: Run, timetable: Int) -> Bool {
+pub spec fn serves_as_well(run: Cost, rival: Cost, timetable: Int) -> Bool {
   if rival.seconds <= timetable {
     run.seconds <= timetable and run.joules <= rival.joules
   } else {

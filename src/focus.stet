@@ -26,7 +26,7 @@ pub spec fn is_best_effort(
 ) -> Bool {
   sweep.is_tested(chosen, course, cruises, positions) and every run: Run {
     if sweep.is_tested(run, course, cruises, positions) {
-      choice.serves_as_well(chosen, run, timetable)
+      choice.serves_as_well(chosen.cost(), run.cost(), timetable)
     }
   }
 }

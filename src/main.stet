@@ -11,6 +11,7 @@ import ./motor_out { Outcome, Weakened }
 import ./plain { Stall }
 import ./planner { Count, Request, Study }
 import ./report
+import ./runs
 import ./train { Train }
 import ./units
 
@@ -85,10 +86,16 @@ fn plan_journey(
   (some(best), some(replanned)) = (study.best, if_on_time) else return (words, false)
   (picture, effect) = parallel.both_complete(
     () => chart.draw(course, line, planner.replay(course, best)),
-    () => weakened.effect(best.plan, replanned, study.timetable),
+    () => motor_out.effect(
+      [weakened.course],
+      [best.plan],
+      runs.no_dwells,
+      replanned,
+      study.timetable,
+    ),
   )
 
-  ("{words}\n{picture}\n{report.motor_loss(effect, best, study.timetable, line)}", true)
+  ("{words}\n{picture}\n{report.motor_loss(effect, best.cost(), study.timetable, line)}", true)
 }
 
 // Makes the two studies side by side. Fails with a Stall if the train can't reach the platform even

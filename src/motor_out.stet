@@ -7,20 +7,20 @@ import ./line { Position }
 import ./motion
 import ./plain
 import ./planner { Request, Seconds }
-import ./runs { Plan, Run }
+import ./runs { Cost, Itinerary, Plan }
 import ./survey { Survey }
 import ./train { Train }
 
-pub type Outcome = arrives(Run) | stalls(Position)
+pub type Outcome = arrives(Itinerary) | stalls(Position)
 
 spec fn Outcome.serves_as_well(self, other: Outcome, timetable: Seconds) -> Bool {
   :arrives(rival) = other else return true
-  self is :arrives(run) and choice.serves_as_well(run, rival, timetable)
+  self is :arrives(own) and choice.serves_as_well(own.cost, rival.cost, timetable)
 }
 
 pub data Effect {
   same_plan: Outcome,
-  // The cheapest run that keeps the timetable, or else the quickest.
+  // The cheapest journey that keeps the timetable, or else the quickest.
   replanned: Outcome,
 }
 
@@ -51,7 +51,9 @@ pub spec fn Weakened.is_replanned(
 ) -> Bool {
   match @fastest {
     :stalls(at_m) => outcome == :stalls(at_m) and flat_out.stalls(@course)
-    :arrives(fastest) => outcome is :arrives(run)
+    :arrives(fastest) => outcome is :arrives(advice)
+      and advice.runs is [run]
+      and advice.cost == run.cost()
       and planner.is_best_effort(run, @course, fastest, positions, request, timetable)
   }
 }
@@ -62,26 +64,35 @@ pub fn Weakened.replan(self, survey: Survey, request: Request, timetable: Second
 
   match @fastest {
     :stalls(at_m) => :stalls(at_m)
-    :arrives(fastest) => :arrives(planner.best_effort(@course, fastest, survey, request, timetable))
+    :arrives(fastest) =>
+      :arrives(Itinerary.nonstop(planner.best_effort(@course, fastest, survey, request, timetable)))
   }
 }
 
-// Drives the healthy train's plan, and has the plain version check the new one. The new one's grid
-// needn't have the old one's speed, so the old one may still be the better.
-pub fn Weakened.effect(self, plan: Plan, replanned: Outcome, timetable: Seconds) -> Effect {
+// Drives the healthy train's plan for each leg, and has the plain version check the new ones. Their
+// grids needn't have the old ones' speeds, so the old ones may still be the better. The courses are
+// those with a motor out.
+pub fn effect(
+  courses: [Course],
+  plans: [Plan],
+  dwells: Cost,
+  replanned: Outcome,
+  timetable: Seconds,
+) -> Effect {
+  require plans.size == courses.size
+
   // Taking the advice is never worse than keeping to the same plan.
   claim result.replanned.serves_as_well(result.same_plan, timetable)
   claim result.replanned.serves_as_well(replanned, timetable)
   claim result.replanned == replanned or result.replanned == result.same_plan
-  claim match result.same_plan {
-    :arrives(run) => motion.outcome(@course, plan) == run and motion.is_driven_safely(@course, plan)
-    :stalls(_) => motion.outcome(@course, plan) is none
-  }
+  claim result.same_plan.follows(courses, plans, dwells)
 
   (same_plan, _) = parallel.both_complete(
-    () => follow(@course, plan),
+    () => follow(courses, plans, dwells),
     () => {
-      if replanned is :arrives(run) { _ = planner.replay(@course, run, keeps_samples: false) }
+      if replanned is :arrives(advice) {
+        for k, run in advice.runs { _ = planner.replay(courses[k], run, keeps_samples: false) }
+      }
     },
   )
 
@@ -92,16 +103,38 @@ pub fn Weakened.effect(self, plan: Plan, replanned: Outcome, timetable: Seconds)
 }
 
 fn Outcome.beats(self, other: Outcome, timetable: Seconds) -> Bool {
-  :arrives(run) = self else return false
-  :arrives(rival) = other else return true
-  if max(run.seconds, rival.seconds) > timetable { return run.seconds < rival.seconds }
-  (run.joules, run.seconds) < (rival.joules, rival.seconds)
+  :arrives(Itinerary { cost, .. }) = self else return false
+  :arrives(Itinerary { cost: rival, .. }) = other else return true
+  if max(cost.seconds, rival.seconds) > timetable { return cost.seconds < rival.seconds }
+  (cost.joules, cost.seconds) < (rival.joules, rival.seconds)
 }
 
-fn follow(course: Course, plan: Plan) -> Outcome {
-  journey = plain.drive(course, plan, keeps_samples: false) catch stall {
-    return :stalls(stall.at_m)
+// It's what comes of keeping every leg's plan and every dwell.
+spec fn Outcome.follows(self, courses: [Course], plans: [Plan], dwells: Cost) -> Bool {
+  plans.size == courses.size and match self {
+    :arrives(kept) => kept.runs.size == plans.size
+      and kept.adds_up(dwells)
+      and every k, plan in plans {
+        motion.outcome(courses[k], plan) == kept.runs[k]
+          and motion.is_driven_safely(courses[k], plan)
+      }
+    :stalls(_) => any k, plan in plans { motion.outcome(courses[k], plan) is none }
+  }
+}
+
+fn follow(courses: [Course], plans: [Plan], dwells: Cost) -> Outcome {
+  require plans.size == courses.size
+  claim result.follows(courses, plans, dwells)
+
+  var kept = Itinerary { runs: [], cost: dwells }
+  for k, plan in plans {
+    journey = plain.drive(courses[k], plan, keeps_samples: false) catch stall {
+      return :stalls(stall.at_m)
+    }
+
+    kept.runs.push(journey.run)
+    kept.cost = kept.cost.plus(journey.run)
   }
 
-  :arrives(journey.run)
+  :arrives(kept)
 }

@@ -4,7 +4,7 @@ import unicode
 import ./line { Line }
 import ./motor_out { Effect }
 import ./planner { Study }
-import ./runs { Run }
+import ./runs { Cost, Itinerary, Run }
 import ./train { Train }
 import ./units
 
@@ -41,30 +41,31 @@ pub fn verdict(study: Study, line: Line) -> Text {
   best = study.best
     else return "No plan keeps a timetable of {timetable}. The quickest takes {units.time(study.quickest.seconds)}.\n"
 
-  "Best plan for a timetable of {timetable}\n{describe(best, line)}\n"
+  "Best plan for a timetable of {timetable}\n{describe(Itinerary.nonstop(best), line)}\n"
 }
 
-pub fn motor_loss(effect: Effect, best: Run, timetable: Int, line: Line) -> Text {
+pub fn motor_loss(effect: Effect, best: Cost, timetable: Int, line: Line) -> Text {
   same_plan = match effect.same_plan {
     :stalls(at_m) => "The same plan stalls at km {units.km(at_m)}."
-    :arrives(run) => {
-      delay = units.signed_time(run.seconds - best.seconds)
-      "The same plan takes {units.time(run.seconds)}, a delay of {delay}."
+    :arrives(kept) => {
+      delay = units.signed_time(kept.cost.seconds - best.seconds)
+      "The same plan takes {units.time(kept.cost.seconds)}, a delay of {delay}."
     }
   }
 
   replanned = match effect.replanned {
     :stalls(at_m) => "Even at full power, the train stalls at km {units.km(at_m)}."
-    :arrives(run) if run.seconds > timetable => {
-      "Even the quickest plan misses the timetable by {units.time(run.seconds - timetable)}."
+    :arrives(advice) if advice.cost.seconds > timetable => {
+      "Even the quickest plan misses the timetable by {units.time(advice.cost.seconds - timetable)}."
     }
-    :arrives(run) => "The timetable can still be kept.\n{describe(run, line)}"
+    :arrives(advice) => "The timetable can still be kept.\n{describe(advice, line)}"
   }
 
   "With one motor out\n{same_plan}\n{replanned}\n"
 }
 
-fn describe(run: Run, line: Line) -> Text {
+fn describe(itinerary: Itinerary, line: Line) -> Text {
+  run = itinerary.runs[0]
   plan = run.plan
   coast = if plan.coast_from_m < line.length_m {
     "coast from km {units.km(plan.coast_from_m)}"

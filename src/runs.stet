@@ -33,6 +33,15 @@ pub fn Cost.plus(self, run: Run) -> Cost {
 // A run for each leg, and what the whole journey costs, with its dwells.
 pub data Itinerary { runs: List<Run>, cost: Cost }
 
+pub const no_dwells = Cost { seconds: 0, joules: 0 }
+
+pub fn Itinerary.nonstop(run: Run) -> Itinerary { Itinerary { runs: [run], cost: run.cost() } }
+
+pub spec fn Itinerary.adds_up(self, dwells: Cost) -> Bool {
+  @cost.seconds == dwells.seconds + @runs.sum(run => run.seconds)
+    and @cost.joules == dwells.joules + @runs.sum(run => run.joules)
+}
+
 // A float that has no fraction, as an Int. The code panics if it doesn't fit.
 pub spec fn whole(number: F64) -> Int {
   claim Int.min_value() <= result <= Int.max_value()
