@@ -1,7 +1,7 @@
 // Draws a journey's speed along the line, as text.
-import ./course { Course }
+import ./course { Step }
 import ./line { Line }
-import ./plain { Journey, Phase, Sample }
+import ./plain { Phase, Sample }
 import ./units
 
 const width = 72
@@ -21,10 +21,11 @@ table letter(phase: Phase) -> Str {
   :braking  => "B"
 }
 
-data Column { kmh: F64, limit_kmh: Int, phase: Phase, has_tunnel: Bool }
+data Column { kmh: F64, limit_kmh: Int, phase: Phase, has_stop: Bool, has_tunnel: Bool }
 
-pub fn draw(course: Course, line: Line, journey: Journey) -> Text {
-  columns = List.filled_by(width, i => column_at(course, line, journey, i))
+// The steps are those of every leg, and each has its sample.
+pub fn draw(steps: [Step], line: Line, samples: [Sample]) -> Text {
+  columns = List.filled_by(width, i => column_at(steps, line, samples, i))
 
   // A limit that's far above the train's speed is left off, so that it doesn't flatten the chart.
   peak = columns.map(column => whole(column.kmh)).max() else panic("there are columns")
@@ -43,6 +44,10 @@ pub fn draw(course: Course, line: Line, journey: Journey) -> Text {
   text += row("", "└" + ("┴" + "─".repeat(columns_per_label - 1)).repeat(width / columns_per_label))
   text += row("km", " " + distance_labels(line.length_m))
   text += row("drive", " " + columns.map(column => letter(column.phase)).join(""))
+  if not line.stops.is_empty() {
+    text += row("stops", " " + columns.map(each => if each.has_stop { "^" } else { " " }).join(""))
+  }
+
   if not line.tunnels.is_empty() {
     text += row(
       "tunnel",
@@ -55,19 +60,21 @@ pub fn draw(course: Course, line: Line, journey: Journey) -> Text {
 
 // A column shows its step with the lowest limit, so that a short restriction can't be missed. Of
 // several, it shows the nearest to its middle.
-fn column_at(course: Course, line: Line, journey: Journey, index: Int) -> Column {
+fn column_at(steps: [Step], line: Line, samples: [Sample], index: Int) -> Column {
   (from_m, to_m) = (line.length_m * index / width, line.length_m * (index + 1) / width)
-  first = course.steps.partition_point(step => step.to_m() <= from_m)
-  end = course.steps.partition_point(step => step.from_m < to_m)
-  nearest = course.steps[first..end].find_min_by(step => {
+  first = steps.partition_point(step => step.to_m() <= from_m)
+  end = steps.partition_point(step => step.from_m < to_m)
+  nearest = steps[first..end].find_min_by(step => {
     (step.limit_kmh, (2 * step.to_m() - from_m - to_m).abs())
   })
 
   shown = first + (nearest else panic("a line has more metres than the chart has columns"))
+  has_stop = line.stops.any(stop => from_m <= stop.at_m < to_m)
   Column {
-    kmh: F64(journey.samples[shown].squared).sqrt(),
-    limit_kmh: course.steps[shown].limit_kmh,
-    phase: notable_phase(journey.samples[first..end], journey.samples[shown].phase),
+    kmh: if has_stop { 0.0 } else { F64(samples[shown].squared).sqrt() },
+    limit_kmh: steps[shown].limit_kmh,
+    phase: notable_phase(samples[first..end], samples[shown].phase),
+    has_stop,
     has_tunnel: line.tunnels.any(tunnel => tunnel.from_m < to_m and from_m < tunnel.to_m),
   }
 }

@@ -1,6 +1,7 @@
 import sim
+import ./course { Course }
 import ./fixtures
-import ./line { Limit, Tunnel }
+import ./line { Limit, Stop, Tunnel }
 import ./runs { Plan }
 
 const expected: [u8] = embed "../test/chart.txt"
@@ -13,7 +14,7 @@ test "shows the speed, a restriction, a tunnel and how the train is driven" {
 
   course = Course(fixtures.ideal_train(), line)
   journey = plain.drive(course, Plan { cruise: 1500, coast_from_m: 11_000 })
-  expect draw(course, line, journey).bytes == expected
+  expect draw(course.steps, line, journey.samples).bytes == expected
 }
 
 test "any journey fits in 80 columns and 24 rows" (_run: u16) {
@@ -21,6 +22,21 @@ test "any journey fits in 80 columns and 24 rows" (_run: u16) {
   course = Course(fixtures.any_train(), line) catch _ { return }
   plan = Plan { cruise: 1 + Sim.below(10_000), coast_from_m: line.length_m }
   journey = plain.drive(course, plan) catch _ { return }
-  rows = draw(course, line, journey).lines().map(each => each.char_count())
+  rows = draw(course.steps, line, journey.samples).lines().map(each => each.char_count())
   expect rows.size <= 24 and rows.all(size => size <= 80)
+}
+
+test "a stop's column is marked and shows no speed, and is the later if it's between two" {
+  (at_m, column) = each((999, 9), (1000, 10), (1050, 10))
+  line = Line { ..fixtures.level_line(7200), stops: [Stop { name: "", at_m, dwell_s: 0 }] }
+  var steps = List<Step>(), samples = List<Sample>()
+  for leg in line.legs() {
+    course = Course.of_leg(fixtures.ideal_train(), line, leg)
+    steps.extend(course.steps)
+    samples.extend(plain.drive(course, Plan { cruise: 1500, coast_from_m: leg.to_m }).samples)
+  }
+
+  picture = draw(steps, line, samples)
+  expect picture.contains("\n stops  {" ".repeat(column)}^\n")
+  expect picture.contains("\n     0 │{"█".repeat(column)} {"█".repeat(width - column - 1)}\n")
 }

@@ -85,7 +85,7 @@ fn plan_journey(
 
   (some(best), some(replanned)) = (study.best, if_on_time) else return (words, false)
   (picture, effect) = parallel.both_complete(
-    () => chart.draw(course, line, planner.replay(course, best)),
+    () => chart.draw(course.steps, line, planner.replay(course, best).samples),
     () => motor_out.effect(
       [weakened.course],
       [best.plan],
