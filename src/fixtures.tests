@@ -1,7 +1,7 @@
 // Trains and lines that the tests share.
 import sim
 import ./course { Course }
-import ./line { Gradient, Leg, Limit, Line, Tunnel }
+import ./line { Gradient, Leg, Limit, Line, Stop, Tunnel }
 import ./plain
 import ./runs { Cost, Itinerary, Plan, Run }
 import ./sweep { Grid }
@@ -66,6 +66,21 @@ pub fn any_line() -> Line {
 pub fn any_leg(line: Line) -> Leg {
   from_m = sim.one_of([0, Sim.below(line.length_m - 99)])
   Leg { from_m, to_m: line.length_m - sim.one_of([0, Sim.below(line.length_m - from_m - 99)]) }
+}
+
+pub fn calling_at(line: Line, places: [Int], dwell_s: Int) -> Line {
+  Line { ..line, stops: places.map(at_m => Stop { name: "stop", at_m, dwell_s }) }
+}
+
+// Adds up to three stops, which aren't in order, and may be as close as is allowed.
+pub fn with_any_stops(line: Line) -> Line {
+  var stops = List<Stop>(), at_m: Int = line.length_m
+  while stops.size < 3 and at_m >= 200 {
+    at_m -= 100 + sim.one_of([Sim.below(at_m - 199), 0])
+    stops.push(Stop { name: "stop", at_m, dwell_s: Sim.below(100) })
+  }
+
+  Line { ..line, stops }
 }
 
 // A line of several spans, with room for a high speed and a long coast.

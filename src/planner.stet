@@ -179,6 +179,42 @@ pub spec fn is_best_effort(
     and motion.is_driven_safely(course, chosen.plan)
 }
 
+// One leg's whole trade between time and energy.
+pub type Trade { pub readonly course: Course, pub readonly grid: Grid, pub readonly found: Found }
+  claim choice.is_trade_off(@found.trade_off)
+
+pub fn Trade.new(take course: Course, take grid: Grid, take found: Found) -> Trade {
+  proved require choice.is_trade_off(found.trade_off)
+
+  Trade { course, grid, found }
+}
+
+pub spec fn Trade.has_tested(self, run: Run) -> Bool {
+  sweep.is_tested(run, @course, @grid.cruises, @grid.coasting_points)
+}
+
+// Its runs are the grid's, and every plan of the grid has one that's as quick and as cheap.
+pub spec fn Trade.is_right(self) -> Bool {
+  @course.are_between_steps(@grid.coasting_points)
+    and (every run in @found.trade_off { @has_tested(run) })
+    and every run: Run {
+      if @has_tested(run) { choice.has_within(@found.trade_off, run.seconds, run.joules) }
+    }
+}
+
+// The request's timetable is for running the whole line, which is `length_m` long.
+pub fn whole_trade(course: Course, length_m: Position, request: Request) -> Trade {
+  claim fails == flat_out.stalls(course)
+  claim if succeeds { result.is_right() and identical(result.course, course) }
+
+  fastest = flat_out.drive(course)
+  survey = survey_for(course, request)
+  cruises = cruising_speeds(length_m, fastest.peak_squared, request)
+  question = Question.whole_trade(fastest.seconds)
+  found = sweep.search(course, fastest, survey, cruises, question)
+  Trade(course, Grid { cruises, coasting_points: survey.points.positions }, found)
+}
+
 spec fn Request.is_asked_by(self, question: Question) -> Bool {
   listed = question.deadlines else return true
   any deadline in listed { @has_timetable(question.quickest, deadline) }

@@ -1,0 +1,59 @@
+import sim
+import ./course { Runaway }
+import ./fixtures { calling_at, ideal_train, level_line }
+import ./line { Gradient }
+
+const small = Request { cruises: 2, coasting_points: 2 }
+
+fn study_of(line: Line, timetable: Seconds? = none) -> Study {
+  study(ideal_train(), line, Request { ..small, timetable }, planner.whole_trade)
+}
+
+test "the default timetable adds 5% to the legs, and nothing to the dwells" {
+  found = study_of(calling_at(level_line(20_050), [10_025], 1000))
+  expect found.quickest.seconds == 301 + 1000 + 301 and found.timetable == 633 + 1000
+}
+
+test "every leg's speeds go down to the whole line's average, without the dwells" {
+  line = calling_at(level_line(30_000), [10_000], 600)
+  (timetable, lowest) = each((4200, 300), (601, 900), (600, 900), (1, 900))
+  expect study_of(line, timetable).legs.all(leg => leg.grid.cruises == [1800, lowest])
+}
+
+test "the first leg that can't be driven is the one that's reported" {
+  line = calling_at(level_line(60_000), [30_000], 0)
+  climb = Gradient { from_m: 1000, to_m: 9000, per_mille: 102.0 }
+  descent = Gradient { from_m: 31_000, to_m: 50_000, per_mille: -60.0 }
+  expect study_of(Line { ..line, gradients: [descent] }) fails Runaway { at_m: 35_870 }
+  expect study_of(Line { ..line, gradients: [climb, descent] }) fails Stall { at_m: 2190 }
+
+  swapped = [
+    Gradient { ..climb, from_m: 31_000, to_m: 39_000 },
+    Gradient { ..descent, from_m: 1000, to_m: 20_000 },
+  ]
+  expect study_of(Line { ..line, gradients: swapped }) fails Runaway { at_m: 5870 }
+}
+
+test "the best plan and the rows are those of driving every combination" (
+  lists_all: Bool,
+  _run: u16,
+) {
+  train = sim.one_of([fixtures.sample_train(), fixtures.any_train()])
+  line = fixtures.with_any_stops(fixtures.any_line())
+  timetable = if Sim.below(2) == 0 { none } else { some(Seconds(1 + Sim.below(1200))) }
+  request = Request { cruises: 3, coasting_points: 3, timetable, lists_all }
+  found = study(train, line, request, planner.whole_trade) catch _ { return }
+
+  seconds = line.stops.sum(stop => Int(stop.dwell_s))
+  dwells = Cost { seconds, joules: if train.auxiliary_kw == 0.0 { 0 } else { 400_000 * seconds } }
+  driven = found.legs.map(leg => fixtures.plain_drive_all(leg.course, leg.grid))
+  all = fixtures.combinations(driven, dwells)
+  expect found.legs.map(leg => leg.found.arrived) == driven.map(leg => Int(leg.size))
+  expect found.best == fixtures.plain_best(all, found.timetable)
+  expect found.trade_off[0].seconds == all.map(each => each.cost.seconds).min()
+  for row in found.trade_off { expect fixtures.plain_best(all, row.seconds)?.cost == row }
+
+  other = sim.one_of(all).cost
+  expect not lists_all
+    or found.trade_off.any(row => row.seconds <= other.seconds and row.joules <= other.joules)
+}
