@@ -6,14 +6,15 @@ import /src/course { Course }
 import /src/flat_out { FlatOut }
 import /src/forks { Fork, Points }
 import /src/lanes { Lanes }
+import /src/line { Position }
 import /src/main as runcurve { Studies }
 import /src/motor_out { Outcome, Weakened }
-import /src/planner { Request, Seconds, Study }
+import /src/planner { Request, Seconds, Study, Trade }
 import /src/runs { Itinerary, Run, TenthsOfKmh }
 import /src/sweep { Found, Grid }
 import /src/train { Train }
 
-fn main() -> u8 { runcurve.command(study_both) }
+fn main() -> u8 { runcurve.command(study_both, whole_trade) }
 
 fn study_both(course: Course, train: Train, request: Request) -> Studies {
   points = Points(course, planner.coasting_points(course, request.coasting_points))
@@ -56,8 +57,17 @@ fn replan(course: Course, points: Points, request: Request, timetable: Seconds) 
   :arrives(Itinerary.nonstop(choice.cheapest_within(whole, timetable) else whole[0]))
 }
 
+fn whole_trade(course: Course, length_m: Position, request: Request) -> Trade {
+  fastest = flat_out.drive(course)
+  points = Points(course, planner.coasting_points(course, request.coasting_points))
+  cruises = planner.cruising_speeds(length_m, fastest.peak_squared, request)
+  found = drive_all(course, fastest, points, cruises)
+  Trade(course, Grid { cruises, coasting_points: points.positions }, found)
+}
+
 fn drive_all(course: Course, fastest: FlatOut, points: Points, cruises: [TenthsOfKmh]) -> Found {
   proved require fastest.is_of(course) and points.are_on(course.steps)
+  claim choice.is_trade_off(result.trade_off)
 
   parts = parallel.map(cruises.chunks(lanes.width).list(), few => {
     arrived = forks.finish(course, points, all_forks(course, fastest, points, few))

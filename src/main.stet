@@ -6,12 +6,13 @@ import system
 import ./chart
 import ./course { Course, FeebleBrakes, Runaway }
 import ./flat_out
-import ./line { Line }
+import ./line { Line, Position }
 import ./motor_out { Outcome, Weakened }
 import ./plain { Stall }
-import ./planner { Count, Request, Study }
+import ./planner { Count, Request, Study, Trade }
 import ./report
-import ./runs
+import ./runs { Itinerary }
+import ./stopping
 import ./train { Train }
 import ./units
 
@@ -69,7 +70,7 @@ spec fn are_right(studies: Studies, course: Course, request: Request) -> Bool {
 }
 
 // Returns the report, and whether a plan is on time.
-fn plan_journey(
+fn plan_nonstop(
   train: Train,
   line: Line,
   request: Request,
@@ -78,9 +79,9 @@ fn plan_journey(
   course = Course(train, line)
   (study, weakened, if_on_time) = studies_for(course, train, request)
   words = [
-    report.heading(train, line, study),
+    report.heading(train, line, study.grid.plan_count(), study.arrived),
     report.trade_table(study, line),
-    report.verdict(study, line),
+    report.verdict(study.best.map(Itinerary.nonstop), study.quickest.cost(), study.timetable, line),
   ].join("\n")
 
   (some(best), some(replanned)) = (study.best, if_on_time) else return (words, false)
@@ -96,6 +97,30 @@ fn plan_journey(
   )
 
   ("{words}\n{picture}\n{report.motor_loss(effect, best.cost(), study.timetable, line)}", true)
+}
+
+// The same, for a line that has stops.
+fn plan_stopping(
+  train: Train,
+  line: Line,
+  request: Request,
+  trade_for: pure fn(Course, Position, Request) -> Trade fails Stall,
+) -> (Text, Bool) {
+  study = stopping.study(train, line, request, trade_for)
+  plan_count = study.legs.sum(leg => leg.grid.plan_count())
+  words = [
+    report.heading(train, line, plan_count, study.legs.sum(leg => leg.found.arrived)),
+    report.stopping_trade_table(study),
+    report.verdict(study.best, study.quickest, study.timetable, line),
+  ].join("\n")
+
+  best = study.best else return (words, false)
+  steps = study.legs.flat_map(leg => leg.course.steps[..])
+  samples = parallel.filled_by(
+    best.runs.size,
+    k => planner.replay(study.legs[k].course, best.runs[k]).samples,
+  )
+  ("{words}\n{chart.draw(steps, line, samples.flatten())}", true)
 }
 
 // Makes the two studies side by side. Fails with a Stall if the train can't reach the platform even
@@ -130,10 +155,18 @@ fn study_both(course: Course, train: Train, request: Request) -> Studies {
   (study, weakened, replanned)
 }
 
-fn run(options: Options, studies_for: fn(Course, Train, Request) -> Studies fails Stall) -> u8 {
+fn run(
+  options: Options,
+  studies_for: fn(Course, Train, Request) -> Studies fails Stall,
+  trade_for: pure fn(Course, Position, Request) -> Trade fails Stall,
+) -> u8 {
   the_train = read_file(options.train, train.parse)
   the_line = read_file(options.line, line.parse)
-  (text, is_on_time) = plan_journey(the_train, the_line, options.request(), studies_for) catch e {
+  (text, is_on_time) = (if the_line.stops.is_empty() {
+    plan_nonstop(the_train, the_line, options.request(), studies_for)
+  } else {
+    plan_stopping(the_train, the_line, options.request(), trade_for)
+  }) catch e {
     message = match e {
       Runaway(runaway) =>
         "the brakes can't hold the train on the descent from km {units.km(runaway.at_m)}"
@@ -153,11 +186,14 @@ fn run(options: Options, studies_for: fn(Course, Train, Request) -> Studies fail
 }
 
 // slow/every_plan.stet is the same command, with studies that pass no plan over.
-pub fn command(studies_for: fn(Course, Train, Request) -> Studies fails Stall) -> u8 {
+pub fn command(
+  studies_for: fn(Course, Train, Request) -> Studies fails Stall,
+  trade_for: pure fn(Course, Position, Request) -> Trade fails Stall,
+) -> u8 {
   options = cli.read<Options>("runcurve") catch e { return cli.report(e) }
-  run(options, studies_for) catch problem {
+  run(options, studies_for, trade_for) catch problem {
     io.report(problem.exit_code, "runcurve: {system.unquoted_line(problem.message)}")
   }
 }
 
-fn main() -> u8 { command(study_both) }
+fn main() -> u8 { command(study_both, planner.whole_trade) }

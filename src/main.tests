@@ -1,6 +1,7 @@
 // These tests run the real main on a simulated machine.
 import server/scenarios { CommandResult, run_command, write_file }
-import ./fixtures
+import ./fixtures { calling_at, level_line }
+import ./line { Limit, Stop }
 
 // The ideal train takes 10,025 / v + 2v seconds on the level line, and uses 200,000 v² joules.
 fn with_tool(scene: fn()) {
@@ -136,7 +137,94 @@ test "any train that's accepted gets a report or a refusal, and never a panic" (
   }
 
   request = Request { cruises: 3, coasting_points: 3, timetable }
-  (text, is_on_time) = plan_journey(any_train, any_line, request, study_both) catch _ { return }
+  (text, is_on_time) = plan_nonstop(any_train, any_line, request, study_both) catch _ { return }
   expect is_on_time == text.contains("\nWith one motor out\n")
   expect is_on_time or timetable is not none
+}
+
+const stops_json: [u8] = embed "../samples/stops.json"
+const stopping_reports = embed "../test/stops/"
+
+fn expected_report(name: Str, exit_code: u8 = 0) -> CommandResult {
+  (_, bytes) =
+    stopping_reports.first_where(file => file.0 == name) else panic("there's no such file")
+  CommandResult { exit_code, stdout: bytes.utf8_lossy() }
+}
+
+fn run_on(line: Line, options: Str = "", train: Train = fixtures.sample_train()) -> CommandResult {
+  write_file("train", json.encode(train))
+  write_file("line", json.encode(line))
+  run_command("train line {options}")
+}
+
+test "with stops, it prints whole journeys, a timetable and one chart" with scenarios {
+  with_tool(() => {
+    expect run_on(line.parse(stops_json), "--speeds 6 --points 6") == expected_report("valley.txt")
+  })
+}
+
+test "the dwell's auxiliary power is in the total, and in no leg's row" with scenarios {
+  with_tool(() => {
+    ideal = Train {
+      ..fixtures.ideal_train(),
+      name: "Ideal",
+      top_speed_kmh: 144,
+      motors: 4,
+      auxiliary_kw: 360.0,
+    }
+
+    stops = [Stop { name: "Midway", at_m: 5010, dwell_s: 30 }]
+    flat = Line { name: "Flat", length_m: 10_020, limits: [], stops }
+    expect run_on(flat, "--speeds 2 --points 2 --all", ideal) == expected_report("midway.txt")
+  })
+}
+
+test "of two like legs, the first gets the quicker plan" with scenarios {
+  with_tool(() => {
+    limits = [Limit { from_m: 0, to_m: 10_000, kmh: 120 }]
+    stops = [Stop { name: "Midway", at_m: 5000, dwell_s: 0 }]
+    flat = Line { name: "Flat", length_m: 10_000, limits, stops }
+    expect run_on(flat, "--speeds 2 --points 2 --time 9m20s --all") == expected_report("tie.txt")
+  })
+}
+
+test "a timetable that the dwells use up is missed" with scenarios {
+  with_tool(() => {
+    limits = [Limit { from_m: 2900, to_m: 2990, kmh: 20 }]
+    stops = [Stop { name: "Cross", at_m: 3000, dwell_s: 300 }]
+    junction = Line { name: "Junction", length_m: 6010, limits, stops }
+    expect run_on(junction, "--speeds 3 --points 3 --time 5m00s") == expected_report("late.txt", 1)
+  })
+}
+
+test "a climb under the tail can stall a train at a stop" with scenarios {
+  with_tool(() => {
+    expect run_on(calling_at(fixtures.hill(8000, 3800, 4000, 80.0), [4000], 60))
+      == refusal(1, "even at full power, the train stalls at km 4")
+  })
+}
+
+test "bad stops are refused, with the rule" with scenarios {
+  with_tool(() => {
+    (good, bad, rule) = each(
+      ("4100", "4099", "less than 100 m apart"),
+      ("4100", "7901", "at least 100 m from both ends"),
+      ("60", "3601", `dwell_s": must be 0 to 3600`),
+    )
+
+    write_file(
+      "bad",
+      json.encode(calling_at(level_line(8000), [4100, 4000], 60)).replace(good, bad),
+    )
+    result = run_command("ideal bad")
+    expect result.exit_code == 2 and result.stdout == "" and result.stderr.contains(rule)
+  })
+}
+
+test "a stop's name is made safe to print" with scenarios {
+  with_tool(() => {
+    stops = [Stop { name: "a\n\u{1b}\u{200e}b", at_m: 500, dwell_s: 0 }]
+    printed = run_on(Line { ..level_line(1000), stops }, "--speeds 2 --points 2").stdout
+    expect printed.contains("\na\u{fffd}\u{fffd}\u{fffd}b  ")
+  })
 }

@@ -4,44 +4,60 @@ import unicode
 import ./line { Line }
 import ./motor_out { Effect }
 import ./planner { Study }
-import ./runs { Cost, Itinerary, Run }
+import ./runs { Cost, Itinerary, Plan }
+import ./stopping
 import ./train { Train }
 import ./units
 
-pub fn heading(train: Train, line: Line, study: Study) -> Text {
+pub fn heading(train: Train, line: Line, plan_count: Int, arrivals: Int) -> Text {
   names = printf.replace_control_chars("{train.name} on {line.name}")
-  tested = study.grid.plan_count().with_commas()
-  arrived = study.arrived.with_commas()
+  tested = plan_count.with_commas()
+  arrived = arrivals.with_commas()
   "{names}, {units.km(line.length_m)} km\nTested {tested} plans, and {arrived} stop at the platform.\n"
 }
 
 pub fn trade_table(study: Study, line: Line) -> Text {
   var rows: List<List<Text>> = [["Time", "kWh", "Saved", "Cruise km/h", "Coast from km"]]
   for run in study.trade_off {
-    var row = [
-      units.time(run.seconds),
-      units.kwh(run.joules),
-      units.kwh(study.quickest.joules - run.joules),
-      units.kmh(run.plan.cruise),
-      if run.plan.coast_from_m < line.length_m { units.km(run.plan.coast_from_m) } else { "never" },
-    ].list()
-
-    if study.best is some(best) and costs_the_same(best, run) { row.push("<- best") }
+    var row = cost_cells(run.cost(), study.quickest.cost()) + plan_cells(run.plan, line.length_m)
+    if study.best is some(best) and best.cost() == run.cost() { row.push("<- best") }
     rows.push(row)
   }
 
+  titled_trade(rows)
+}
+
+pub fn stopping_trade_table(study: stopping.Study) -> Text {
+  var rows: List<List<Text>> = [["Time", "kWh", "Saved"]]
+  for cost in study.trade_off {
+    var row = cost_cells(cost, study.quickest)
+    if study.best?.cost == cost { row.push("<- best") }
+    rows.push(row)
+  }
+
+  titled_trade(rows)
+}
+
+fn titled_trade(rows: [List<Text>]) -> Text {
   "Least energy for each journey time\n"
     + unicode.format_table(rows, [:right, :right, :right, :right, :right])
 }
 
-fn costs_the_same(a: Run, b: Run) -> Bool { a.seconds == b.seconds and a.joules == b.joules }
+fn cost_cells(cost: Cost, quickest: Cost) -> List<Text> {
+  [units.time(cost.seconds), units.kwh(cost.joules), units.kwh(quickest.joules - cost.joules)]
+}
 
-pub fn verdict(study: Study, line: Line) -> Text {
-  timetable = units.time(study.timetable)
-  best = study.best
-    else return "No plan keeps a timetable of {timetable}. The quickest takes {units.time(study.quickest.seconds)}.\n"
+fn plan_cells(plan: Plan, platform_m: Int) -> List<Text> {
+  coast = if plan.coast_from_m < platform_m { units.km(plan.coast_from_m) } else { "never" }
+  [units.kmh(plan.cruise), coast]
+}
 
-  "Best plan for a timetable of {timetable}\n{describe(Itinerary.nonstop(best), line)}\n"
+pub fn verdict(chosen: Itinerary?, quickest: Cost, seconds: Int, line: Line) -> Text {
+  timetable = units.time(seconds)
+  best = chosen
+    else return "No plan keeps a timetable of {timetable}. The quickest takes {units.time(quickest.seconds)}.\n"
+
+  "Best plan for a timetable of {timetable}\n{describe(best, line)}\n"
 }
 
 pub fn motor_loss(effect: Effect, best: Cost, timetable: Int, line: Line) -> Text {
@@ -65,6 +81,7 @@ pub fn motor_loss(effect: Effect, best: Cost, timetable: Int, line: Line) -> Tex
 }
 
 fn describe(itinerary: Itinerary, line: Line) -> Text {
+  if not line.stops.is_empty() { return timetable_of(itinerary, line) }
   run = itinerary.runs[0]
   plan = run.plan
   coast = if plan.coast_from_m < line.length_m {
@@ -75,4 +92,24 @@ fn describe(itinerary: Itinerary, line: Line) -> Text {
 
   cost = "{units.time(run.seconds)}, {units.kwh(run.joules)} kWh"
   "Cruise at {units.kmh(plan.cruise)} km/h and {coast}: {cost}."
+}
+
+fn timetable_of(itinerary: Itinerary, line: Line) -> Text {
+  var rows: List<List<Text>> = [["To", "Arrive", "Depart", "kWh", "Cruise km/h", "Coast from km"]]
+  var departure = 0
+  stops = line.stops_in_order()
+  for k, run in itinerary.runs {
+    arrival = departure + run.seconds
+    (arrive, kwh) = (units.time(arrival), units.kwh(run.joules))
+    if stops.get(k) is some(stop) {
+      departure = arrival + stop.dwell_s
+      name = printf.replace_control_chars(stop.name)
+      rows.push([name, arrive, units.time(departure), kwh] + plan_cells(run.plan, stop.at_m))
+    } else {
+      rows.push(["End", arrive, "-", kwh] + plan_cells(run.plan, line.length_m))
+    }
+  }
+
+  unicode.format_table(rows, [:left, :right, :right, :right, :right, :right])
+    + "In all: {units.time(itinerary.cost.seconds)}, {units.kwh(itinerary.cost.joules)} kWh."
 }

@@ -1,0 +1,34 @@
+Swift 300 on Flat, 10 km
+Tested 8 plans, and 4 stop at the platform.
+
+Least energy for each journey time
+  Time    kWh  Saved
+ 6m58s  177.5    0.0
+ 8m59s  148.0   29.5  <- best
+11m00s  118.4   59.1
+
+Best plan for a timetable of 9m20s
+To      Arrive  Depart   kWh  Cruise km/h  Coast from km
+Midway   3m29s   3m29s  88.8        120.0          never
+End      8m59s       -  59.2         60.0          never
+In all: 8m59s, 148.0 kWh.
+
+  km/h
+   120 │________________________________________________________________________
+   110 │      ▇█████████████████████▇
+   100 │     █████████████████████████▁
+    90 │    ▇██████████████████████████▁
+    80 │   ▆████████████████████████████▁
+    70 │  ▄██████████████████████████████
+    60 │  ███████████████████████████████▆
+    50 │ ▆████████████████████████████████▂  ▆████████████████████████████████▂
+    40 │ ██████████████████████████████████  ██████████████████████████████████
+    30 │▂██████████████████████████████████  ██████████████████████████████████
+    20 │████████████████████████████████████ ███████████████████████████████████
+    10 │████████████████████████████████████ ███████████████████████████████████
+     0 │████████████████████████████████████ ███████████████████████████████████
+       └┴───────────┴───────────┴───────────┴───────────┴───────────┴───────────
+    km  0           1.666       3.333       5           6.666       8.333
+ drive  PPPPPPP=====================BBBBBBBBPP================================BB
+ stops                                      ^
+        █ speed   _ limit   P pulling   = cruising   . coasting   B braking
