@@ -120,7 +120,9 @@ fn plan_stopping(
     best.runs.size,
     k => planner.replay(study.legs[k].course, best.runs[k]).samples,
   )
-  ("{words}\n{chart.draw(steps, line, samples.flatten())}", true)
+  picture = chart.draw(steps, line, samples.flatten())
+  effect = study.with_motor_out(best, train, line, request, trade_for)
+  ("{words}\n{picture}\n{report.motor_loss(effect, best.cost, study.timetable, line)}", true)
 }
 
 // Makes the two studies side by side. Fails with a Stall if the train can't reach the platform even

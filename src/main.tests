@@ -137,9 +137,18 @@ test "any train that's accepted gets a report or a refusal, and never a panic" (
   }
 
   request = Request { cruises: 3, coasting_points: 3, timetable }
-  (text, is_on_time) = plan_nonstop(any_train, any_line, request, study_both) catch _ { return }
-  expect is_on_time == text.contains("\nWith one motor out\n")
-  expect is_on_time or timetable is not none
+  for has_stops in [false, true] {
+    (text, is_on_time) = (if has_stops {
+      plan_stopping(any_train, fixtures.with_any_stops(any_line), request, planner.whole_trade)
+    } else {
+      plan_nonstop(any_train, any_line, request, study_both)
+    }) catch _ {
+      continue
+    }
+
+    expect is_on_time == text.contains("\nWith one motor out\n")
+    expect is_on_time or timetable is not none
+  }
 }
 
 const stops_json: [u8] = embed "../samples/stops.json"
@@ -201,6 +210,14 @@ test "a climb under the tail can stall a train at a stop" with scenarios {
   with_tool(() => {
     expect run_on(calling_at(fixtures.hill(8000, 3800, 4000, 80.0), [4000], 60))
       == refusal(1, "even at full power, the train stalls at km 4")
+  })
+}
+
+test "with a motor out, the first stop that the train can't leave is named" with scenarios {
+  with_tool(() => {
+    bank = calling_at(fixtures.hill(8000, 3800, 4500, 62.0), [4400, 4000, 2000], 60)
+    expect run_on(bank, "--speeds 2 --points 2").stdout.cut_text("With one motor out\n").1
+      == "The same plan stalls at km 4.\nEven at full power, the train stalls at km 4.\n"
   })
 }
 

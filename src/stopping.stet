@@ -4,6 +4,7 @@ import parallel
 import ./costs
 import ./course { Course }
 import ./line { Line, Position }
+import ./motor_out { Effect, Outcome }
 import ./plain { Stall }
 import ./planner { Request, Seconds, Trade }
 import ./question { Question }
@@ -34,6 +35,34 @@ pub fn study(
   })
 
   choose(legs, dwells, request)
+}
+
+// What one motor out does to the study's best plan.
+pub fn Study.with_motor_out(
+  self,
+  best: Itinerary,
+  train: Train,
+  line: Line,
+  request: Request,
+  trade_for: pure fn(Course, Position, Request) -> Trade fails Stall,
+) -> Effect {
+  courses = @legs.map(leg => leg.course.with_motors_out(train, 1))
+  running = without_dwells(Request { ..request, timetable: @timetable }, @dwells)
+  replanned = {
+    legs = parallel.map(courses, course => trade_for(course, line.length_m, running))
+    Outcome.arrives(best_effort(legs, @dwells, @timetable))
+  } catch stall {
+    Outcome.stalls(stall.at_m)
+  }
+
+  motor_out.effect(courses, best.runs.map(run => run.plan), @dwells, replanned, @timetable)
+}
+
+// Returns the cheapest combination that keeps the timetable, or else the quickest.
+fn best_effort(legs: [Trade], dwells: Cost, timetable: Seconds) -> Itinerary {
+  sharing = share(legs, dwells)
+  whole = sharing.trade_off()
+  sharing.itinerary(costs.cheapest_within(whole, timetable) else whole[0])
 }
 
 fn dwells_of(train: Train, line: Line) -> Cost {

@@ -34,3 +34,7 @@ In all: 7m22s, 221.8 kWh.
  drive  PPPPPPPPPPPP............BBBBBBBBBBBBPPPPPPPPPPPP............BBBBBBBBBBBB
  stops                                      ^
         █ speed   _ limit   P pulling   = cruising   . coasting   B braking
+
+With one motor out
+The same plan takes 7m48s, a delay of 0m26s.
+Even the quickest plan misses the timetable by 0m05s.

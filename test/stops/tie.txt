@@ -32,3 +32,11 @@ In all: 8m59s, 148.0 kWh.
  drive  PPPPPPP=====================BBBBBBBBPP================================BB
  stops                                      ^
         █ speed   _ limit   P pulling   = cruising   . coasting   B braking
+
+With one motor out
+The same plan takes 9m05s, a delay of 0m06s.
+The timetable can still be kept.
+To      Arrive  Depart   kWh  Cruise km/h  Coast from km
+Midway   3m33s   3m33s  89.0        120.0          never
+End      9m05s       -  59.4         60.0          never
+In all: 9m05s, 148.4 kWh.

@@ -37,3 +37,12 @@ In all: 13m39s, 385.1 kWh.
  stops                  ^                            ^
 tunnel                           #######
         █ speed   _ limit   P pulling   = cruising   . coasting   B braking
+
+With one motor out
+The same plan takes 13m55s, a delay of 0m16s.
+The timetable can still be kept.
+To          Arrive  Depart    kWh  Cruise km/h  Coast from km
+Ford         3m19s   4m19s   96.6        139.7            1.6
+Upper Mill   8m18s   9m48s  171.8        200.0           6.89
+End         13m38s       -  140.6        190.5          13.51
+In all: 13m38s, 425.6 kWh.
