@@ -52,12 +52,18 @@ def any_line(rng):
         ends = sorted(rng.sample(range(length + 1), 2 * rng.choice([0, 1, 3, 40])))
         return [{"from_m": a, "to_m": b, field: value()} for a, b in zip(ends[::2], ends[1::2])]
 
+    def stops():
+        places = range(rng.randrange(100, 200), length - 99, rng.choice([100, 137]))
+        chosen = rng.sample(places, min(rng.choice([0, 0, 0, 1, 3, 50]), len(places)))
+        return [dict(name="stop", at_m=at, dwell_s=rng.choice([0, 45, 3600])) for at in chosen]
+
     return dict(
         name="random",
         length_m=length,
         limits=stretches("kmh", lambda: int(any_size(rng, rng.choice([1, 60, 60]), 400))),
         gradients=stretches("per_mille", lambda: rng.uniform(-steepest, steepest)),
         tunnels=stretches("drag_factor", lambda: any_size(rng, 1, 10)),
+        stops=stops(),
     )
 
 

@@ -245,3 +245,43 @@ test "a stop's name is made safe to print" with scenarios {
     expect printed.contains("\na\u{fffd}\u{fffd}\u{fffd}b  ")
   })
 }
+
+// Drives each leg by what its row says, and expects the row's times.
+fn expect_kept(rows: [Str], train: Train, route: Line, motors_out: Size) {
+  var clock = 0
+  for k, leg in route.legs() {
+    [_, arrive, depart, kwh, cruise, coast] =
+      rows[k].words().list() else panic("a row has six cells")
+    coast_from_m = if coast.to_float() is some(km) {
+      (1000.0 * km).round().to_int()
+    } else {
+      some(Int(leg.to_m))
+    }
+
+    plan = runs.Plan {
+      cruise: cruise.replace(".", "").to_int() else panic("it's a speed"),
+      coast_from_m: coast_from_m else panic("it's a position"),
+    }
+
+    journey = plain.drive(Course.of_leg(train, route, leg).with_motors_out(train, motors_out), plan)
+    clock += journey.run.seconds
+    expect arrive == units.time(clock) and kwh == units.kwh(journey.run.joules)
+    expect journey.samples.last()?.squared == 0.0
+    if route.stops.first_where(each => each.at_m == leg.to_m) is some(stop) {
+      clock += stop.dwell_s
+      expect depart == units.time(clock)
+    } else {
+      expect rows[k + 1].starts_with("In all: {units.time(clock)}, ")
+    }
+  }
+}
+
+test "driven as printed, a train keeps every time in both timetables" (_run: u16) {
+  (train, route) = (fixtures.sample_train(), fixtures.with_any_stops(fixtures.any_line()))
+  if route.stops.is_empty() { return }
+  request = Request { cruises: 6, coasting_points: 9 }
+  (text, _) = plan_stopping(train, route, request, planner.whole_trade)
+  tables = text.split_text("Coast from km\n").list()
+  expect tables.size == if text.contains("can still be kept") { 3 } else { 2 }
+  for motors_out, table in tables[1..] { expect_kept(table.lines(), train, route, motors_out) }
+}

@@ -4,13 +4,13 @@ import sim
 import ./course { Course }
 import ./fixtures
 import ./flat_out
-import ./line { Line }
+import ./line { Leg, Line }
 import ./plain
 import ./planner { Request }
 import ./runs { Plan }
 import ./train { Train }
 
-data Model { train: Train, line: Line }
+data Model { train: Train, line: Line, leg: Leg? = none }
 
 fn Model.share_inside(self, nose_m: F64, from_m: Int, to_m: Int) -> F64 {
   length_m = F64(@train.length_m)
@@ -53,14 +53,15 @@ fn Model.after_a_metre(self, speed: F64, force: F64) -> F64 {
 
 // Returns the seconds and the joules.
 fn Model.drive(self, plan: Plan, working_motors: Int) -> (F64, F64) {
+  (from_m, to_m) = (@leg?.from_m else 0, @leg?.to_m else @line.length_m)
   var allowed = List.filled(@line.length_m + 1, 0.0)
-  for at in reverse 0..@line.length_m {
+  for at in reverse from_m..to_m {
     stopping = @train.brake_force_kn * 1000.0 + @resistance(at, allowed[at + 1])
     allowed[at] = min(@speed_limit(at), @after_a_metre(allowed[at + 1], stopping))
   }
 
   var speed = 0.0, seconds = 0.0, joules = 0.0
-  for at in 0..@line.length_m {
+  for at in from_m..to_m {
     resistance = @resistance(at, speed)
     force_to_reach_cruise = ((F64(plan.cruise) / 36.0).powi(2) - speed * speed) * @inertia() / 2.0
     all_motors = 1000.0 * min(@train.pulling_force_kn, @train.power_kw / speed)
@@ -107,10 +108,15 @@ test "a capable train is never refused, and matches the model on any line" (_run
     regeneration_percent: sim.one_of([0.0, 80.0]),
   }
 
-  model = Model { train, line: fixtures.any_long_line() }
+  line = fixtures.any_long_line()
+  for leg in [line.end_to_end(), fixtures.any_leg(line)] { expect_like_the_model(train, line, leg) }
+}
+
+fn expect_like_the_model(train: Train, line: Line, leg: Leg) {
+  model = Model { train, line, leg }
   plan = Plan { cruise: 400 + Sim.below(3000), coast_from_m: model.line.length_m }
   motors_out = Sim.below(2)
-  run = plain.drive(Course(train, model.line).with_motors_out(train, motors_out), plan).run
+  run = plain.drive(Course.of_leg(train, line, leg).with_motors_out(train, motors_out), plan).run
   (seconds, joules) = model.drive(plan, train.motors - motors_out)
   expect (F64(run.seconds) - seconds.ceil()).abs() <= 1.0
 

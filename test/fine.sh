@@ -12,9 +12,9 @@ line=$project/samples/line.json
 every_plan=$PWD/every_plan
 (cd "$project" && stet build slow/every_plan.stet -o "$every_plan")
 
-# Prints 500 km with 300 gradients, 40 tunnels and 40 limits.
+# Prints 500 km with 300 gradients, 40 tunnels and 40 limits, and as many stops as it's given.
 hilly_line() {
-  awk 'function next_below(n) { seed = seed * 16807 % 2147483647; return seed % n }
+  awk -v stops="$1" 'function next_below(n) { seed = seed * 16807 % 2147483647; return seed % n }
   function list(name, field, count, gap, low, steps, step,  i, size, from) {
     printf ", \"%s\": [", name
     for (i = 0; i < count; i++) {
@@ -31,7 +31,12 @@ hilly_line() {
     list("limits", "kmh", 40, 9000, 80, 25, 10)
     list("gradients", "per_mille", 300, 1, -25, 101, 0.5)
     list("tunnels", "drag_factor", 40, 10000, 1.25, 4, 0.25)
-    print "}"
+    printf ", \"stops\": ["
+    for (i = stops; i > 0; i--) {
+      printf "{\"name\": \"%d\", \"at_m\": %d,", i, i * 500000 / (stops + 1) + next_below(9000)
+      printf " \"dwell_s\": %d}%s", next_below(200), (i > 1 ? "," : "")
+    }
+    print "]}"
   }'
 }
 
@@ -67,7 +72,7 @@ variant() {
   sed "$edits" "$train"
 }
 
-hilly_line > hilly.json
+hilly_line 0 > hilly.json
 check 3730934474 "$line" --speeds 1024 --points 1024 --time 47m
 check 2630256410 "$line" --speeds 2048 --points 2048 --all
 check 3086724565 hilly.json
@@ -81,3 +86,12 @@ for other in heavy.json blunt.json sleek.json; do
   compare "$other" "$line" --speeds 777 --points 500 --all
   compare "$other" hilly.json --speeds 2048 --points 150 --time 4h
 done
+
+hilly_line 20 > stops.json
+timeout 10 "$PROGRAM" "$train" stops.json --all > found
+timeout 10 "$PROGRAM" heavy.json stops.json --all --time 24h > found
+compare "$train" stops.json --all
+compare sleek.json stops.json --speeds 300 --points 200 --time 6h
+
+hilly_line 50 > stops.json
+compare "$train" stops.json

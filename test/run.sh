@@ -36,3 +36,11 @@ longest_line > longest.json
 "$PROGRAM" "$train" longest.json --speeds 2048 --points 2048 > out
 grep -q "Tested [0-9],[0-9]*,[0-9]* plans" out
 grep -q "With one motor out" out
+
+"$PROGRAM" "$train" "$samples/stops.json" --speeds 6 --points 6 > out
+diff "$(dirname "$0")/stops/valley.txt" out
+
+stops=$(seq -s , -f '{"name": "", "at_m": %.0f, "dwell_s": 3600}' 196001 196001 9800050)
+sed "s/}\$/, \"stops\": [$stops]}/" longest.json > stops.json
+"$PROGRAM" "$train" stops.json --all > out
+grep -q "^In all: " out
