@@ -3,7 +3,7 @@
 import parallel
 import /src/choice
 import /src/course { Course }
-import /src/flat_out { FlatOut }
+import /src/flat_out { Drivable, FlatOut }
 import /src/forks { Fork, Points }
 import /src/lanes { Lanes }
 import /src/line { Position }
@@ -11,10 +11,16 @@ import /src/main as runcurve { Studies }
 import /src/motor_out { Outcome, Weakened }
 import /src/planner { Request, Seconds, Study, Trade }
 import /src/runs { Itinerary, Run, TenthsOfKmh }
+import /src/stopping
 import /src/sweep { Found, Grid }
 import /src/train { Train }
 
-fn main() -> u8 { runcurve.command(study_both, whole_trade) }
+fn main() -> u8 {
+  runcurve.command(
+    study_both,
+    (train, line, request) => stopping.study_both_by(train, line, request, whole_trade),
+  )
+}
 
 fn study_both(course: Course, train: Train, request: Request) -> Studies {
   points = Points(course, planner.coasting_points(course, request.coasting_points))
@@ -57,8 +63,8 @@ fn replan(course: Course, points: Points, request: Request, timetable: Seconds) 
   :arrives(Itinerary.nonstop(choice.cheapest_within(whole, timetable) else whole[0]))
 }
 
-fn whole_trade(course: Course, length_m: Position, request: Request) -> Trade {
-  fastest = flat_out.drive(course)
+fn whole_trade(leg: Drivable, length_m: Position, request: Request) -> Trade {
+  Drivable { course, fastest } = leg
   points = Points(course, planner.coasting_points(course, request.coasting_points))
   cruises = planner.cruising_speeds(length_m, fastest.peak_squared, request)
   found = drive_all(course, fastest, points, cruises)

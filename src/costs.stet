@@ -49,8 +49,14 @@ pub fn add(leg: [Run], rest: [Cost]) -> List<Cost> {
   slowest = leg[leg.size - 1].seconds + rest[rest.size - 1].seconds
   var from = sums[0].seconds + 1
   while from <= slowest {
-    least = least_joules(leg, rest, from, sums[sums.size - 1].joules)
+    invariant are_best_before(from, sums, leg, rest)
+
+    bar = sums[sums.size - 1].joules
+    least = least_joules(leg, rest, from, bar)
     for offset, joules in least {
+      invariant are_best_before(from + offset, sums, leg, rest)
+        and sums[sums.size - 1].joules <= bar
+
       if joules < sums[sums.size - 1].joules { sums.push(Cost { seconds: from + offset, joules }) }
     }
 
@@ -60,16 +66,52 @@ pub fn add(leg: [Run], rest: [Cost]) -> List<Cost> {
   sums
 }
 
+// `are_best_sums`, for the sums that take less than `end`.
+spec fn are_best_before(end: Int, sums: [Cost], leg: [Run], rest: [Cost]) -> Bool {
+  sums.size > 0
+    and is_trade_off(sums)
+    and (every sum in sums {
+      sum.seconds < end and is_sum(sum.seconds, sum.joules, leg, rest)
+    })
+    and every run in leg {
+      every later in rest {
+        seconds = run.seconds + later.seconds
+        if seconds < end { has_within(sums, seconds, run.joules + later.joules) }
+      }
+    }
+}
+
+// None of this run's sums with the rest is under the window's entry for its time.
+spec fn has_counted(least: [Int], from: Int, run: Run, rest: [Cost]) -> Bool {
+  every later in rest {
+    if least.get(run.seconds + later.seconds - from) is some(joules) {
+      joules <= run.joules + later.joules
+    }
+  }
+}
+
 // For each second of the window, returns the least energy of the sums that take just that long, or
 // `bar` if that's less. No sum before the window is under the bar.
 fn least_joules(leg: [Run], rest: [Cost], from: Int, bar: Int) -> List<Int> {
+  proved require is_trade_off(rest)
+  claim result.size == window_seconds
+  claim every offset, joules in result { joules == bar or is_sum(from + offset, joules, leg, rest) }
+  claim every run in leg { has_counted(result, from, run, rest) }
+
   var least = List.filled(window_seconds, bar)
-  for run in leg {
+  for i, run in leg {
+    invariant every done in leg[..i] { has_counted(least, from, done, rest) }
+    invariant every joules in least { joules <= bar }
+
     first = rest.partition_point(later => run.joules + later.joules >= bar)
-    for later in rest[first..] {
-      offset = run.seconds + later.seconds - from
+    spec before = least
+    for j in first..rest.size {
+      invariant every at, joules in least { joules <= before[at] }
+      invariant has_counted(least, from, run, rest[..j])
+
+      offset = run.seconds + rest[j].seconds - from
       if offset >= window_seconds { break }
-      least[offset] = min(least[offset], run.joules + later.joules)
+      least[offset] = min(least[offset], run.joules + rest[j].joules)
     }
   }
 

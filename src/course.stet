@@ -334,7 +334,9 @@ fn lay_out(train: Train, line: Line, leg: Leg) -> List<Step> {
 
     invariant every i in 1..bounds[k] { steps[i - 1].to_m() == steps[i].from_m }
     invariant if k > 0 {
-      bounds[k] > 0 and steps[0].from_m == 0 and steps[bounds[k] - 1].to_m() == spans[k - 1].to_m
+      bounds[k] > 0
+        and steps[0].from_m == leg.from_m
+        and steps[bounds[k] - 1].to_m() == spans[k - 1].to_m
     }
 
     lay_out_span(edit part, spans[k], train, slopes, extra_drag)

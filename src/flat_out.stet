@@ -133,3 +133,14 @@ pub fn drive(course: Course) -> FlatOut {
 
   FlatOut { strides, peak_squared, seconds: runs.whole_seconds(seconds) }
 }
+
+// A course that the train can drive, and its flat-out run.
+pub type Drivable { pub readonly course: Course, pub readonly fastest: FlatOut }
+  claim @fastest.is_of(@course)
+
+pub fn Drivable.new(course: Course) -> Drivable {
+  claim fails == stalls(course)
+  claim if succeeds { identical(result.course, course) }
+
+  Drivable { course, fastest: drive(course) }
+}

@@ -6,10 +6,10 @@ import system
 import ./chart
 import ./course { Course, FeebleBrakes, Runaway }
 import ./flat_out
-import ./line { Line, Position }
+import ./line { Line }
 import ./motor_out { Outcome, Weakened }
 import ./plain { Stall }
-import ./planner { Count, Request, Study, Trade }
+import ./planner { Count, Request, Study }
 import ./report
 import ./runs { Itinerary }
 import ./stopping
@@ -104,9 +104,13 @@ fn plan_stopping(
   train: Train,
   line: Line,
   request: Request,
-  trade_for: pure fn(Course, Position, Request) -> Trade fails Stall,
+  stopping_studies_for: fn(
+    Train,
+    Line,
+    Request,
+  ) -> stopping.Studies fails Stall | Runaway | FeebleBrakes,
 ) -> (Text, Bool) {
-  study = stopping.study(train, line, request, trade_for)
+  (study, if_on_time) = stopping_studies_for(train, line, request)
   plan_count = study.legs.sum(leg => leg.grid.plan_count())
   words = [
     report.heading(train, line, plan_count, study.legs.sum(leg => leg.found.arrived)),
@@ -114,14 +118,13 @@ fn plan_stopping(
     report.verdict(study.best, study.quickest, study.timetable, line),
   ].join("\n")
 
-  best = study.best else return (words, false)
+  (some(best), some(effect)) = (study.best, if_on_time) else return (words, false)
   steps = study.legs.flat_map(leg => leg.course.steps[..])
   samples = parallel.filled_by(
     best.runs.size,
     k => planner.replay(study.legs[k].course, best.runs[k]).samples,
   )
   picture = chart.draw(steps, line, samples.flatten())
-  effect = study.with_motor_out(best, train, line, request, trade_for)
   ("{words}\n{picture}\n{report.motor_loss(effect, best.cost, study.timetable, line)}", true)
 }
 
@@ -160,14 +163,18 @@ fn study_both(course: Course, train: Train, request: Request) -> Studies {
 fn run(
   options: Options,
   studies_for: fn(Course, Train, Request) -> Studies fails Stall,
-  trade_for: pure fn(Course, Position, Request) -> Trade fails Stall,
+  stopping_studies_for: fn(
+    Train,
+    Line,
+    Request,
+  ) -> stopping.Studies fails Stall | Runaway | FeebleBrakes,
 ) -> u8 {
   the_train = read_file(options.train, train.parse)
   the_line = read_file(options.line, line.parse)
   (text, is_on_time) = (if the_line.stops.is_empty() {
     plan_nonstop(the_train, the_line, options.request(), studies_for)
   } else {
-    plan_stopping(the_train, the_line, options.request(), trade_for)
+    plan_stopping(the_train, the_line, options.request(), stopping_studies_for)
   }) catch e {
     message = match e {
       Runaway(runaway) =>
@@ -190,12 +197,16 @@ fn run(
 // slow/every_plan.stet is the same command, with studies that pass no plan over.
 pub fn command(
   studies_for: fn(Course, Train, Request) -> Studies fails Stall,
-  trade_for: pure fn(Course, Position, Request) -> Trade fails Stall,
+  stopping_studies_for: fn(
+    Train,
+    Line,
+    Request,
+  ) -> stopping.Studies fails Stall | Runaway | FeebleBrakes,
 ) -> u8 {
   options = cli.read<Options>("runcurve") catch e { return cli.report(e) }
-  run(options, studies_for, trade_for) catch problem {
+  run(options, studies_for, stopping_studies_for) catch problem {
     io.report(problem.exit_code, "runcurve: {system.unquoted_line(problem.message)}")
   }
 }
 
-fn main() -> u8 { command(study_both, planner.whole_trade) }
+fn main() -> u8 { command(study_both, stopping.study_both) }

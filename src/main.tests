@@ -139,7 +139,7 @@ test "any train that's accepted gets a report or a refusal, and never a panic" (
   request = Request { cruises: 3, coasting_points: 3, timetable }
   for has_stops in [false, true] {
     (text, is_on_time) = (if has_stops {
-      plan_stopping(any_train, fixtures.with_any_stops(any_line), request, planner.whole_trade)
+      plan_stopping(any_train, fixtures.with_any_stops(any_line), request, stopping.study_both)
     } else {
       plan_nonstop(any_train, any_line, request, study_both)
     }) catch _ {
@@ -280,7 +280,7 @@ test "driven as printed, a train keeps every time in both timetables" (_run: u16
   (train, route) = (fixtures.sample_train(), fixtures.with_any_stops(fixtures.any_line()))
   if route.stops.is_empty() { return }
   request = Request { cruises: 6, coasting_points: 9 }
-  (text, _) = plan_stopping(train, route, request, planner.whole_trade)
+  (text, _) = plan_stopping(train, route, request, stopping.study_both)
   tables = text.split_text("Coast from km\n").list()
   expect tables.size == if text.contains("can still be kept") { 3 } else { 2 }
   for motors_out, table in tables[1..] { expect_kept(table.lines(), train, route, motors_out) }

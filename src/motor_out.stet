@@ -13,7 +13,7 @@ import ./train { Train }
 
 pub type Outcome = arrives(Itinerary) | stalls(Position)
 
-spec fn Outcome.serves_as_well(self, other: Outcome, timetable: Seconds) -> Bool {
+pub spec fn Outcome.serves_as_well(self, other: Outcome, timetable: Seconds) -> Bool {
   :arrives(rival) = other else return true
   self is :arrives(own) and choice.serves_as_well(own.cost, rival.cost, timetable)
 }

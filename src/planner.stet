@@ -1,7 +1,7 @@
 // Decides which plans to test, drives them, and chooses one for the timetable.
 import ./choice
 import ./course { Course, stall_squared }
-import ./flat_out { FlatOut }
+import ./flat_out { Drivable, FlatOut }
 import ./focus
 import ./forks
 import ./line { Position }
@@ -203,11 +203,10 @@ pub spec fn Trade.is_right(self) -> Bool {
 }
 
 // The request's timetable is for running the whole line, which is `length_m` long.
-pub fn whole_trade(course: Course, length_m: Position, request: Request) -> Trade {
-  claim fails == flat_out.stalls(course)
-  claim if succeeds { result.is_right() and identical(result.course, course) }
+pub fn whole_trade(leg: Drivable, length_m: Position, request: Request) -> Trade {
+  claim result.is_right() and identical(result.course, leg.course)
 
-  fastest = flat_out.drive(course)
+  Drivable { course, fastest } = leg
   survey = survey_for(course, request)
   cruises = cruising_speeds(length_m, fastest.peak_squared, request)
   question = Question.whole_trade(fastest.seconds)

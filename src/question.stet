@@ -37,7 +37,10 @@ pub fn Question.whole_trade(quickest: Int) -> Question { Question { quickest, de
 
 // Asks for the quickest time, the timetable and some round times.
 pub fn Question.highlights(quickest: Int, timetable: Int) -> Question {
-  claim result.quickest == quickest and result.deadlines is some(listed) and listed.has(timetable)
+  claim result.quickest == quickest
+    and result.deadlines is some(listed)
+    and listed.has(timetable)
+    and listed.has(quickest)
 
   range = (quickest * table_range_percent).ceil_div(100)
   least_interval = range.ceil_div(max_round_times)

@@ -1,11 +1,13 @@
 // Plans a journey that calls at stops. Any leg may get any part of the spare time, so it takes each
 // leg's whole trade between time and energy, and then shares the time out.
 import parallel
+import ./choice
 import ./costs
 import ./course { Course }
-import ./line { Line, Position }
+import ./flat_out { Drivable }
+import ./line { Leg, Line, Position }
+import ./motion
 import ./motor_out { Effect, Outcome }
-import ./plain { Stall }
 import ./planner { Request, Seconds, Trade }
 import ./question { Question }
 import ./runs { Cost, Itinerary }
@@ -21,35 +23,137 @@ pub data Study {
   best: Itinerary?,  // none if no combination is on time
 }
 
+// It takes one tested plan on each leg, with the plain version's time and energy, and every dwell.
+spec fn is_combination(journey: Itinerary, legs: [Trade], dwells: Cost) -> Bool {
+  journey.runs.size == legs.size
+    and journey.adds_up(dwells)
+    and every k, run in journey.runs { legs[k].has_tested(run) }
+}
+
+// On each leg, the train starts from rest, keeps within the limits and its brakes, and halts.
+pub proof fn combinations_are_safe(journey: Itinerary, legs: [Trade], dwells: Cost, k: Int) {
+  require is_combination(journey, legs, dwells) and 0 <= k < legs.size
+  claim motion.is_driven_safely(legs[k].course, journey.runs[k].plan)
+
+  motion.real_runs_are_safe(legs[k].course, journey.runs[k])
+}
+
+// It has every leg of the line, with all of that leg's trade, and the whole of every dwell.
+pub spec fn Study.is_of(self, train: Train, line: Line) -> Bool {
+  @dwells.seconds == line.stops.sum(stop => Int(stop.dwell_s))
+    and @legs.size == line.legs().size
+    and every k, leg in line.legs() {
+      @legs[k].course.is_laid_out_for(train, line, leg) and @legs[k].is_right()
+    }
+}
+
+// The spec's rules, for a journey with stops.
+pub spec fn Study.is_right(self) -> Bool {
+  (every row in @trade_off {
+    sharing.is_total(row.seconds, row.joules, @legs.map(leg => leg.found.trade_off), 0, @dwells)
+  })
+    and @trade_off.has(@quickest)
+    and (if @best is some(best) {
+      is_combination(best, @legs, @dwells)
+        and @trade_off.has(best.cost)
+        and best.cost.seconds <= @timetable
+    } else {
+      true
+    })
+    and every other: Itinerary {
+      if is_combination(other, @legs, @dwells) {
+        @quickest.seconds <= other.cost.seconds and @is_no_dearer_than(other.cost)
+      }
+    }
+}
+
+// The timetable is the one that was given, or else the quickest legs' total plus 5%, rounded up,
+// plus the dwells. The whole trade leaves no combination without a row that's as good.
+pub spec fn Study.answers(self, request: Request) -> Bool {
+  (if request.timetable is some(given) {
+    @timetable == given
+  } else {
+    request.has_timetable(@quickest.seconds - @dwells.seconds, @timetable - @dwells.seconds)
+  })
+    and every other: Itinerary {
+      if request.lists_all and is_combination(other, @legs, @dwells) {
+        costs.has_within(@trade_off, other.cost.seconds, other.cost.joules)
+      }
+    }
+}
+
+// This cost doesn't undercut a row's time for less. If it's on time, a journey is chosen that uses
+// less, or the same and is no slower.
+spec fn Study.is_no_dearer_than(self, cost: Cost) -> Bool {
+  (every row in @trade_off {
+    if cost.seconds <= row.seconds { row.joules <= cost.joules }
+  })
+    and (cost.seconds > @timetable
+      or (@best is some(best)
+        and (best.cost.joules, best.cost.seconds) <= (cost.joules, cost.seconds)))
+}
+
+// The train with all its motors, and what one out does to it if it's on time.
+pub type Studies = (Study, Effect?)
+
 // Fails as the first leg that can't be driven does.
-pub fn study(
+pub fn study_both(train: Train, line: Line, request: Request) -> Studies {
+  claim if succeeds {
+    result.0.is_of(train, line) and result.0.is_right() and result.0.answers(request)
+  }
+
+  study_both_by(train, line, request, planner.whole_trade)
+}
+
+// slow/every_plan.stet has its own `trade_for`.
+pub fn study_both_by(
   train: Train,
   line: Line,
   request: Request,
-  trade_for: pure fn(Course, Position, Request) -> Trade fails Stall,
-) -> Study {
+  trade_for: pure fn(Drivable, Position, Request) -> Trade,
+) -> Studies {
   dwells = dwells_of(train, line)
   running = without_dwells(request, dwells)
-  legs = parallel.map(line.legs(), leg => {
-    trade_for(Course.of_leg(train, line, leg), line.length_m, running)
-  })
+  drivable = lay_out(train, line, line.legs())
+  legs = parallel.map(drivable, leg => trade_for(leg, line.length_m, running))
+  study = choose(legs, dwells, request)
+  effect = study.best.map(best => study.with_motor_out(best, train, line, request, trade_for))
+  (study, effect)
+}
 
-  choose(legs, dwells, request)
+fn lay_out(train: Train, line: Line, legs: [Leg]) -> List<Drivable> {
+  claim if succeeds {
+    result.size == legs.size
+      and every k, leg in legs { result[k].course.is_laid_out_for(train, line, leg) }
+  }
+
+  var drivable = List<Drivable>()
+  for k, leg in legs {
+    invariant drivable.size == k
+      and every j in 0..k { drivable[j].course.is_laid_out_for(train, line, legs[j]) }
+
+    drivable.push(Drivable(Course.of_leg(train, line, leg)))
+  }
+
+  drivable
 }
 
 // What one motor out does to the study's best plan.
-pub fn Study.with_motor_out(
+fn Study.with_motor_out(
   self,
   best: Itinerary,
   train: Train,
   line: Line,
   request: Request,
-  trade_for: pure fn(Course, Position, Request) -> Trade fails Stall,
+  trade_for: pure fn(Drivable, Position, Request) -> Trade,
 ) -> Effect {
+  claim result.replanned.serves_as_well(result.same_plan, @timetable)
+
   courses = @legs.map(leg => leg.course.with_motors_out(train, 1))
   running = without_dwells(Request { ..request, timetable: @timetable }, @dwells)
   replanned = {
-    legs = parallel.map(courses, course => trade_for(course, line.length_m, running))
+    drivable = courses.map(course => Drivable(course))
+    legs = parallel.map(drivable, leg => trade_for(leg, line.length_m, running))
     Outcome.arrives(best_effort(legs, @dwells, @timetable))
   } catch stall {
     Outcome.stalls(stall.at_m)
@@ -60,6 +164,14 @@ pub fn Study.with_motor_out(
 
 // Returns the cheapest combination that keeps the timetable, or else the quickest.
 fn best_effort(legs: [Trade], dwells: Cost, timetable: Seconds) -> Itinerary {
+  claim if every leg in legs { leg.is_right() } {
+    is_combination(result, legs, dwells) and every other: Itinerary {
+      if is_combination(other, legs, dwells) {
+        choice.serves_as_well(result.cost, other.cost, timetable)
+      }
+    }
+  }
+
   sharing = share(legs, dwells)
   whole = sharing.trade_off()
   sharing.itinerary(costs.cheapest_within(whole, timetable) else whole[0])
@@ -81,10 +193,22 @@ fn without_dwells(request: Request, dwells: Cost) -> Request {
 }
 
 fn share(legs: [Trade], dwells: Cost) -> Sharing {
+  claim result.legs == legs.map(leg => leg.found.trade_off) and result.dwells == dwells
+  claim if every leg in legs { leg.is_right() } {
+    every other: Itinerary {
+      if is_combination(other, legs, dwells) {
+        costs.has_within(result.trade_off(), other.cost.seconds, other.cost.joules)
+      }
+    }
+  }
+
   Sharing(legs.map(leg => leg.found.trade_off), dwells)
 }
 
 fn choose(take legs: List<Trade>, dwells: Cost, request: Request) -> Study {
+  claim identical(result.legs, legs) and result.dwells == dwells
+  claim if every leg in legs { leg.is_right() } { result.is_right() and result.answers(request) }
+
   sharing = share(legs, dwells)
   whole = sharing.trade_off()
   quickest = whole[0]
@@ -102,6 +226,13 @@ fn choose(take legs: List<Trade>, dwells: Cost, request: Request) -> Study {
 
 fn rows_for(question: Question, whole: [Cost]) -> List<Cost> {
   proved require costs.is_trade_off(whole)
+  claim every row in result { whole.has(row) }
+  claim match question.deadlines {
+    none => result == whole
+    some(listed) => every deadline in listed {
+      if costs.cheapest_within(whole, deadline) is some(row) { result.has(row) }
+    }
+  }
 
   deadlines = question.deadlines else return copy whole
   var rows = deadlines.filter_map(deadline => costs.cheapest_within(whole, deadline))

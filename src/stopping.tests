@@ -1,12 +1,15 @@
 import sim
 import ./course { Runaway }
 import ./fixtures { calling_at, ideal_train, level_line }
+import ./flat_out
 import ./line { Gradient }
+import ./sweep { Grid }
+import ./plain
 
 const small = Request { cruises: 2, coasting_points: 2 }
 
 fn study_of(line: Line, timetable: Seconds? = none) -> Study {
-  study(ideal_train(), line, Request { ..small, timetable }, planner.whole_trade)
+  study_both(ideal_train(), line, Request { ..small, timetable }).0
 }
 
 test "the default timetable adds 5% to the legs, and nothing to the dwells" {
@@ -25,7 +28,7 @@ test "the first leg that can't be driven is the one that's reported" {
   climb = Gradient { from_m: 1000, to_m: 9000, per_mille: 102.0 }
   descent = Gradient { from_m: 31_000, to_m: 50_000, per_mille: -60.0 }
   expect study_of(Line { ..line, gradients: [descent] }) fails Runaway { at_m: 35_870 }
-  expect study_of(Line { ..line, gradients: [climb, descent] }) fails Stall { at_m: 2190 }
+  expect study_of(Line { ..line, gradients: [climb, descent] }) fails plain.Stall { at_m: 2190 }
 
   swapped = [
     Gradient { ..climb, from_m: 31_000, to_m: 39_000 },
@@ -42,7 +45,7 @@ test "the best plan and the rows are those of driving every combination" (
   line = fixtures.with_any_stops(fixtures.any_line())
   timetable = if Sim.below(2) == 0 { none } else { some(Seconds(1 + Sim.below(1200))) }
   request = Request { cruises: 3, coasting_points: 3, timetable, lists_all }
-  found = study(train, line, request, planner.whole_trade) catch _ { return }
+  (found, _) = study_both(train, line, request) catch _ { return }
 
   seconds = line.stops.sum(stop => Int(stop.dwell_s))
   dwells = Cost { seconds, joules: if train.auxiliary_kw == 0.0 { 0 } else { 400_000 * seconds } }
@@ -56,4 +59,27 @@ test "the best plan and the rows are those of driving every combination" (
   other = sim.one_of(all).cost
   expect not lists_all
     or found.trade_off.any(row => row.seconds <= other.seconds and row.joules <= other.joules)
+}
+
+test "with a motor out, the advice is the new grids' best, unless the same plan beats it" (
+  _run: u16,
+) {
+  (train, line) = (fixtures.sample_train(), fixtures.with_any_stops(fixtures.any_line()))
+  request = Request { cruises: 3, coasting_points: 3 }
+  (found, some(effect)) = study_both(train, line, request) else panic("a plan is on time")
+  running = Request { ..request, timetable: found.timetable - found.dwells.seconds }
+  driven = found.legs.map(leg => {
+    weaker = leg.course.with_motors_out(train, 1)
+    cruises = planner.cruising_speeds(line.length_m, flat_out.drive(weaker).peak_squared, running)
+    fixtures.plain_drive_all(weaker, Grid { ..leg.grid, cruises })
+  })
+
+  var all = fixtures.combinations(driven, found.dwells)
+  if effect.same_plan is :arrives(kept) { all.push(kept) }
+  :arrives(advice) = effect.replanned else panic("it can climb any of these hills")
+  expect all.has(advice)
+  match fixtures.plain_best(all, found.timetable) {
+    some(best) => expect advice.cost == best.cost
+    none => expect advice.cost.seconds == all.map(each => each.cost.seconds).min()
+  }
 }
