@@ -2,8 +2,10 @@
 import ./choice
 import ./runs { Cost, Run }
 
-// This only affects how long the adding takes.
-const window_seconds = 2048
+// These only affect how long the adding takes. A narrow window passes over more sums, and a wide
+// one suits the slow end of a trade, where they're far apart.
+const least_window_seconds = 256
+const seconds_per_widening = 64
 
 // Each cost is slower and cheaper than those before it.
 pub spec fn is_trade_off(costs: [Cost]) -> Bool {
@@ -51,8 +53,9 @@ pub fn add(leg: [Run], rest: [Cost]) -> List<Cost> {
   while from <= slowest {
     invariant are_best_before(from, sums, leg, rest)
 
+    width = least_window_seconds + (from - sums[0].seconds) / seconds_per_widening
     bar = sums[sums.size - 1].joules
-    least = least_joules(leg, rest, from, bar)
+    least = least_joules(leg, rest, from, width, bar)
     for offset, joules in least {
       invariant are_best_before(from + offset, sums, leg, rest)
         and sums[sums.size - 1].joules <= bar
@@ -60,7 +63,7 @@ pub fn add(leg: [Run], rest: [Cost]) -> List<Cost> {
       if joules < sums[sums.size - 1].joules { sums.push(Cost { seconds: from + offset, joules }) }
     }
 
-    from += window_seconds
+    from += width
   }
 
   sums
@@ -92,13 +95,13 @@ spec fn has_counted(least: [Int], from: Int, run: Run, rest: [Cost]) -> Bool {
 
 // For each second of the window, returns the least energy of the sums that take just that long, or
 // `bar` if that's less. No sum before the window is under the bar.
-fn least_joules(leg: [Run], rest: [Cost], from: Int, bar: Int) -> List<Int> {
+fn least_joules(leg: [Run], rest: [Cost], from: Int, width: Size, bar: Int) -> List<Int> {
   proved require is_trade_off(rest)
-  claim result.size == window_seconds
+  claim result.size == width
   claim every offset, joules in result { joules == bar or is_sum(from + offset, joules, leg, rest) }
   claim every run in leg { has_counted(result, from, run, rest) }
 
-  var least = List.filled(window_seconds, bar)
+  var least = List.filled(width, bar)
   for i, run in leg {
     invariant every done in leg[..i] { has_counted(least, from, done, rest) }
     invariant every joules in least { joules <= bar }
@@ -110,7 +113,7 @@ fn least_joules(leg: [Run], rest: [Cost], from: Int, bar: Int) -> List<Int> {
       invariant has_counted(least, from, run, rest[..j])
 
       offset = run.seconds + rest[j].seconds - from
-      if offset >= window_seconds { break }
+      if offset >= width { break }
       least[offset] = min(least[offset], run.joules + rest[j].joules)
     }
   }

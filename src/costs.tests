@@ -11,7 +11,7 @@ fn plain_add(leg: [Run], rest: [Run]) -> List<Cost> {
 }
 
 test "adding two trades is the same as trying every pair, across windows too" (_run: u16) {
-  spacing = sim.one_of([1, 100, window_seconds - 1, window_seconds, 5000])
+  spacing = sim.one_of([1, 100, least_window_seconds - 1, least_window_seconds, 5000])
   leg = choice.trade_off(fixtures.any_runs(20, spacing))
   rest = choice.trade_off(fixtures.any_runs(20, sim.one_of([1, spacing])))
   expect add(leg, rest.map(run => run.cost())) == plain_add(leg, rest)
