@@ -103,6 +103,7 @@ fn least_joules(leg: [Run], rest: [Cost], from: Int, width: Size, bar: Int) -> L
 
   var least = List.filled(width, bar)
   for i, run in leg {
+    // Entries only fall, so the runs that have been counted stay so.
     invariant every done in leg[..i] { has_counted(least, from, done, rest) }
     invariant every joules in least { joules <= bar }
 

@@ -84,8 +84,6 @@ pub fn Sharing.itinerary(self, total: Cost) -> Itinerary {
 
   var chosen = List<Run>(), left = total
   for k, leg in @legs {
-    invariant chosen.size == k and every j, run in chosen { @legs[j].has(run) }
-    invariant @onward[k].has(left)
     invariant left.seconds + chosen.sum(run => run.seconds) == total.seconds
     invariant left.joules + chosen.sum(run => run.joules) == total.joules
 

@@ -4,7 +4,7 @@ import ./fixtures { calling_at, ideal_train, level_line }
 import ./flat_out
 import ./line { Gradient }
 import ./sweep { Grid }
-import ./plain
+import ./plain { Stall }
 
 const small = Request { cruises: 2, coasting_points: 2 }
 
@@ -28,7 +28,7 @@ test "the first leg that can't be driven is the one that's reported" {
   climb = Gradient { from_m: 1000, to_m: 9000, per_mille: 102.0 }
   descent = Gradient { from_m: 31_000, to_m: 50_000, per_mille: -60.0 }
   expect study_of(Line { ..line, gradients: [descent] }) fails Runaway { at_m: 35_870 }
-  expect study_of(Line { ..line, gradients: [climb, descent] }) fails plain.Stall { at_m: 2190 }
+  expect study_of(Line { ..line, gradients: [climb, descent] }) fails Stall { at_m: 2190 }
 
   swapped = [
     Gradient { ..climb, from_m: 31_000, to_m: 39_000 },
