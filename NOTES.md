@@ -3,7 +3,7 @@
 ## Open questions
 - **Should a stop be refused on a climb that the service brakes couldn't hold?** Today the train is
   taken to stand still there, as if it had a parking brake, and only has to be able to start again.
-  For the sample train that's from 55 to 67 per mille.
+  For the sample train that's from 55 to 67 per mille. The line's ends are treated in the same way.
 
 ## Rules that must always hold
 1. No accepted run exceeds a speed limit while any part of the train is inside it, even when leaving

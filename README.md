@@ -13,8 +13,8 @@ change the train's file, and run both versions with the same `--time`.
 
 | Option | Meaning |
 |-|-|
-| `--time 48m30s` | The timetable. By default it's the quickest run plus 5%. |
-| `--speeds N`, `--points N` | How many cruising speeds and coasting points to combine: 2 to 2,048, and 128 by default. |
+| `--time 48m30s` | The timetable, for the whole journey. By default it's the quickest running time plus 5%, plus any dwells. |
+| `--speeds N`, `--points N` | How many cruising speeds and coasting points to combine on each leg: 2 to 2,048, and 128 by default. |
 | `--all` | List the whole trade between time and energy, and not just about a dozen rows. |
 
 It exits with 1 if no plan is on time or the train can't drive the line, with 2 for bad input, and
@@ -40,9 +40,35 @@ Both files are JSON, and each field's name ends with its unit. Start from those 
 | `limits` | Each has `from_m`, `to_m` and `kmh`. Where they overlap, the lowest applies. |
 | `gradients` | Each has `from_m`, `to_m` and `per_mille`, which is positive uphill. Optional. |
 | `tunnels` | Each has `from_m`, `to_m` and a `drag_factor`, which multiplies the air drag. Optional. |
+| `stops` | Up to 50, in any order. Each has `name`, `at_m` and `dwell_s`, in whole seconds from 0 to 3,600, and is at least 100 m from any other and from both ends. Optional. |
+
+## Calling at stations
+[samples/stops.json](samples/stops.json) is a line with two stops:
+
+    "stops": [
+      { "name": "Upper Mill", "at_m": 11000, "dwell_s": 90 },
+      { "name": "Ford", "at_m": 4000, "dwell_s": 60 }
+    ]
+
+Each leg gets its own cruising speed and coasting point, and the spare time goes where it saves most.
+Limits, gradients and tunnels behind a stop still act on the tail as the train leaves.
+
+    tmp/runcurve samples/train.json samples/stops.json --speeds 6 --points 6
+
+[The report](test/stops/valley.txt) then has the trade for whole journeys, and this timetable:
+
+    Best plan for a timetable of 13m39s
+    To          Arrive  Depart    kWh  Cruise km/h  Coast from km
+    Ford         3m24s   4m24s   76.5        112.2          never
+    Upper Mill   8m24s   9m54s  156.9        160.0           6.89
+    End         13m39s       -  135.0        157.6          14.77
+    In all: 13m39s, 385.1 kWh.
+
+Positions count from the line's start, and each leg's time is rounded up to whole seconds. The
+auxiliary power during the dwells is in the total, and in no row.
 
 ## How it works
-The line is cut into steps of at most 10 m, and one braking curve is drawn back from the platform
+Each leg is cut into steps of at most 10 m, and one braking curve is drawn back from the platform
 (src/course.stet). Then 32 plans at a time take each step together, one in each SIMD lane
 (src/lanes.stet), on all cores. src/plain.stet is the same for one plan.
 
@@ -56,7 +82,8 @@ warning. These are the sample train's errors on 10 km, against a model with step
 | 100 kW, crawling up 2 km at 25 per mille | 8 minutes too short |
 
 At such speeds, or with drag near the top of its range, a train may also be said to stall where a real
-one would creep on, or to be quicker with a motor out.
+one would creep on, or to be quicker with a motor out. Steps end at every 10 m from the line's start,
+so a leg's first or last can be just 1 m, and the train has to gain or lose 0.5 km/h even in that.
 
 Every plan is tested, but few are driven to the end (src/sweep.stet). Each cruising speed is driven
 once. At each coasting point, a plan's speed tells whether it will arrive (src/reach.stet), and the
@@ -76,12 +103,18 @@ measures them. Where the bounds rule little out, a fine grid can take seconds or
 `--all` on a line that can be coasted for thousands of km, and over a minute if the drag is also too
 fierce for any bound. Limits that all overlap take quadratic time, which is 4 s for 100,000.
 
+With stops, the search finds each leg's whole trade (src/stopping.stet), and those are added up from
+the last leg back (src/sharing.stet). Twenty stops on 500 km take 0.3 s on the default grid, with or
+without `--all`, or up to 2 s with a very slow timetable and no auxiliary power. Fifty on 10,000 km
+take 7 s, or 17 s and 120 MB on the finest grid. That grid with so slow a timetable can take minutes.
+
 ## What's sure
 The proofs are about the floats that the program really uses, for every train, line and grid.
 src/motion.stet says what a plan does, a step at a time. `Study.is_right` in src/planner.stet and
-`is_best_effort` in src/focus.stet state the rules, and src/proofs/ has the longer arguments.
+src/stopping.stet, and `is_best_effort` in src/focus.stet, state the rules, and src/proofs/ has the
+longer arguments.
 
-**Proved**
+**Proved, with no stops**
 - **The same as the plain version.** Each row of the table, and both runs with a motor out, has
   exactly the seconds and the joules that the plain version gives its plan.
 - **The plans that are shown** were among those tested, and none names a coasting point inside a step,
@@ -103,16 +136,30 @@ src/motion.stet says what a plan does, a step at a time. `Study.is_right` in src
 - **Stalls.** A train is said to stall at full power, with all its motors or with one out, only if it
   does in the steps of src/motion.stet.
 
+**Proved, with stops**
+- **Legs.** They cover the line, and one ends at each stop. On each, the rules above on limits, brakes
+  and time hold, even for a limit behind the stop. So each leg starts and ends at a standstill.
+- **The chosen journey** has one tested plan for each leg, with the plain version's seconds and joules,
+  and no coasting point inside a step. Its time is theirs plus every dwell.
+- **It's on time, and no combination** of the legs' tested plans is on time for less energy, or is
+  quicker for the same. None is chosen only if all are late. The timetable is the one that was asked
+  for, or else the quickest legs' total plus 5%, rounded up, plus the dwells.
+- **Each row** is the total of some combination, and none is as quick for less. With `--all`, every
+  combination has a row that's as quick and as cheap.
+- **With a motor out,** the advice is never worse than the same plan.
+
 **Where the proofs stop**
 - They start from each step's losses and the train's pull and brakes per step. That those follow from
   the train's and the line's files, and from a motor's share, is only tested. Speeds are only known at
   the ends of steps.
 - They show that the limits and the braking curve are safe, but not that they're no lower than they
   need be, or that a line is only refused for its brakes when it has to be.
-- They take the grid, and the short table's round times, as they're chosen. `stet prove` lists the two
-  functions that choose them as assumed to return, which they have if there's a report.
+- They take the grid, and the short table's round times, as they're chosen. `stet prove` lists the
+  functions that are called to choose them as assumed to return, which they have if there's a report.
 - They end at the studies' numbers, before those are put into words. That the chart and the motor-out
   run are handed the best plan and its timetable is only tested.
+- With stops and a motor out, each leg's search, the sharing of the time and the driving of the same
+  plan are each proved. That they're handed the right courses, grids and plans is only tested.
 - They're about calls that return, and don't rule out a panic or an endless loop.
 
 **Checked on every run.** The program stops, with no report, if one of these fails.
@@ -120,7 +167,7 @@ src/motion.stet says what a plan does, a step at a time. `Study.is_right` in src
   the lanes' time and energy. That covers the real vector instructions.
 - A course's numbers are in the ranges that the proofs need, and the scouts' books add up
   (src/squad.stet).
-- Some plan of the grid is as quick as the flat-out run.
+- Some plan of the grid is as quick as the flat-out run. With stops, some plan of each leg arrives.
 
 **Only tested**
 - The count of plans that arrive, and which of two plans with the same cost is shown. The search's
@@ -130,6 +177,9 @@ src/motion.stet says what a plan does, a step at a time. `Study.is_right` in src
 - The physics: runs that can be worked out by hand, and three on the sample that match an independent
   metre-by-metre model to a second and to 0.1% of the energy. Generated runs that don't coast match it
   to a second too, with up to 0.5 kWh more allowed for each limit and for the platform.
+- With stops: the tie between journeys of the same cost, the dwells' energy, each leg's grid, and which
+  leg is blamed. Generated timetables are read back from the report and driven, to check each arrival
+  and departure. Standing still is taken for granted: a dwell is only time and auxiliary power.
 - That the bounds are close. A loose one only makes the search slower.
 - Choosing the grid and the round times, and the order of the short table's rows.
 - Where a train stalls, and which lines are refused for its brakes.
