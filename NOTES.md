@@ -1,9 +1,10 @@
 # Notes
 
 ## Open questions
-- **Should a stop be refused on a climb that the service brakes couldn't hold?** Today the train is
-  taken to stand still there, as if it had a parking brake, and only has to be able to start again.
-  For the sample train that's from 55 to 67 per mille. The line's ends are treated in the same way.
+- **Is it right to refuse a start that's too fast?** `start_kmh` may be above the limit at km 0 or the
+  train's top speed, or too high to brake for a limit or the first platform. No run could then keep
+  rule 10 along with rules 1 and 2, so the line is one that the train can't drive. It exits with 1, and
+  the message gives the highest speed that the train could start at.
 
 ## Rules that must always hold
 1. No accepted run exceeds a speed limit while any part of the train is inside it, even when leaving
@@ -18,10 +19,17 @@
    a row's time for less than that row.
 9. The train is at rest at every stop for its whole dwell, and, driven as printed, arrives nowhere
    later than printed.
+10. Every plan that's shown, with all motors or one out, passes km 0 at the line's starting speed.
+11. A line with no starting speed, or one of 0, gets the report of a start from rest, with no word of
+    that speed, and takes no longer to plan for it.
 
 ## Other rules
 - Stops cut the line into legs, and a line with none is one leg. A leg's platform is its end. Each leg
   has its own grid, and its plan is one cruising speed and one point after which the power stays off.
+- Only the first leg starts at the starting speed, and the clock starts as the nose passes km 0. That
+  speed costs no energy, and braking it away returns energy as usual.
+- A train that's standing at a stop is held, however steep the climb, and only has to be able to start
+  again. The line's ends are treated in the same way.
 - Positions count from the line's start, and so do the 10 m steps, which a stop cuts short. Input
   that's too slow for such steps isn't refused.
 - A journey takes its legs' times, each rounded up to whole seconds, plus the dwells. It uses its legs'
@@ -30,11 +38,13 @@
   quickest legs' total plus 5%, rounded up, plus the dwells.
 - The cruising speeds run evenly from the most that the train reaches down to half of that, or down
   to the timetable's average speed if that's lower. They're in tenths of a km/h. The average is the
-  whole line's, without the dwells, and is ignored if they leave no time.
+  whole line's, without the dwells, and is ignored if they leave no time. The starting speed counts as
+  one that the train reaches.
 - The coasting points run evenly from the earliest that could reach the platform to the platform
   itself, which means never coasting. Each is moved up to where a step starts, so the power goes off
-  just where the report says. Points that then coincide count once.
-- A train never brakes to hold its cruising speed, so a descent may take it up to the limit.
+  just where the report says. Points that then coincide count once. A plan may coast from km 0.
+- A train never brakes to hold its cruising speed, so a descent may take it up to the limit. One that
+  starts above its cruising speed rolls down to it.
 - A train that falls below 0.5 km/h short of the platform has stalled, and its run isn't accepted.
   There's no other least speed.
 - If several legs can't be driven, the message is about the first.
