@@ -95,7 +95,7 @@ fn all_forks(
   proved require fastest.is_of(course) and points.are_on(course.steps)
   claim forks.are_real(result, course, points)
 
-  var found = List<Fork>(), trains = Lanes.at_rest(cruises), at: Size = 0
+  var found = List<Fork>(), trains = Lanes.at_start(course, cruises), at: Size = 0
   for point, stop in points.stops {
     invariant forks.are_real(found, course, points)
 

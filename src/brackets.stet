@@ -84,7 +84,9 @@ fn bound_block(
 
   ranges = all_ranges[first..].first_items(ranges_per_block)
   pushes = alternating(push)
-  var trains = pairs_for(ranges), at: Size = 0, least = List.filled(ranges.size, F64.infinity())
+  var trains = pairs_for(course, ranges)
+  var at: Size = 0
+  var least = List.filled(ranges.size, F64.infinity())
   var finder = Finder(survey.rough)
   proof start_pushed(course, trains, pushes, push)
   for point, stop in survey.points.stops {
@@ -131,9 +133,9 @@ fn alternating(push: F32) -> Row {
 }
 
 // Returns two lanes for each range, at its highest speed and its lowest.
-fn pairs_for(ranges: [[TenthsOfKmh]]) -> Lanes {
+fn pairs_for(course: Course, ranges: [[TenthsOfKmh]]) -> Lanes {
   claim are_pairs(result.cruise_squared, ranges)
-  claim every course: Course { result.have_cruised(course, 0) }
+  claim result.have_cruised(course, 0)
 
   var ends = List<TenthsOfKmh>()
   for done, range in ranges {
@@ -151,7 +153,7 @@ fn pairs_for(ranges: [[TenthsOfKmh]]) -> Lanes {
     squares_keep_order(a, b)
   }
 
-  Lanes.at_rest(ends)
+  Lanes.at_start(course, ends)
 }
 
 inline fn moving(trains: Lanes, lane: Int) -> Progress? {

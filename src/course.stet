@@ -6,7 +6,7 @@
 part proofs/course
 
 import parallel
-import ./line { Leg, Line, Position }
+import ./line { Leg, Line, Position, StartKmh }
 import ./profile { Profile, Stretch, Window }
 import ./track { Span }
 import ./train { Kmh, Train }
@@ -78,7 +78,10 @@ pub data Runaway { at_m: Position }
 // There's no descent to blame, but the brakes can only stop a train that's slower than a stall.
 pub data FeebleBrakes {}
 
-// The most that any step has of each loss, whichever its sign, and the highest ceiling.
+// The train starts above a limit, or too fast to brake for what's ahead.
+pub data TooFast { most_kmh: StartKmh }
+
+// The most that any step has of each loss, whichever its sign, and the highest ceiling or start.
 pub data Harshest {
   constant_loss: ConstantLoss = 0.0,
   loss_per_kmh: DragRate = 0.0,
@@ -99,6 +102,7 @@ pub spec fn Harshest.covers(self, step: Step, rates: Rates) -> Bool {
 
 pub type Course {
   pub readonly harshest: Harshest,
+  pub readonly start_squared: Ceiling,
   pub readonly steps: Frozen<List<Step>>,
   pub readonly rates_by_length: [Rates; max_step_m + 1],
   // drawn from the wire to add 1 to the squared speed
@@ -212,15 +216,25 @@ pub fn Course.of_leg(train: Train, line: Line, leg: Leg) -> Course {
   rates_by_length = rates_for(train, motors_out: 0)
   var steps = lay_out(train, line, leg)
   set_ceilings(edit steps, rates_by_length)
+  start_squared = square(line.start_kmh_of(leg))
+  check_start(start_squared, steps[0], rates_by_length[steps[0].metres])
   efficiency = train.efficiency_percent / 100.0
   Course {
-    harshest: harshest(steps, rates_by_length),
+    harshest: harshest(steps, rates_by_length, start_squared),
+    start_squared,
     steps: Frozen.of(steps),
     rates_by_length,
     joules_per_squared: joules_per_squared(train) / efficiency,
     refund: F32(efficiency * train.regeneration_percent / 100.0),
     auxiliary_watts: 1000.0 * train.auxiliary_kw,
   }
+}
+
+// No ceiling comes before the first step, so a train that starts at speed is held to one here.
+fn check_start(squared: F32, first: Step, rates: Rates) {
+  most = min(brakeable_entry(first, rates), square(first.limit_kmh))
+  if squared <= most { return }
+  fail TooFast { most_kmh: F64(most).sqrt().floor().to_int() else panic("it's within a limit") }
 }
 
 // The two differ only in what their motors can add.
@@ -254,10 +268,14 @@ fn joules_per_squared(train: Train) -> F64 {
   inertia_kg / 2.0 / kmh_per_metre_per_second.powi(2)
 }
 
-fn harshest(steps: [Step], rates_by_length: [Rates; max_step_m + 1]) -> Harshest {
+fn harshest(
+  steps: [Step],
+  rates_by_length: [Rates; max_step_m + 1],
+  start_squared: Ceiling,
+) -> Harshest {
   claim every step in steps { result.covers(step, rates_by_length[step.metres]) }
 
-  var most = Harshest {}
+  var most = Harshest { squared: start_squared }
   for step in steps {
     rates = rates_by_length[step.metres]
     if step.constant_loss.abs() > most.constant_loss {

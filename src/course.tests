@@ -32,6 +32,31 @@ test "a descent that's too long for that is refused" {
   expect Course(ideal_train(), hill(30_000, 1000, 20_000, -60.0)) fails Runaway { at_m: 5870 }
 }
 
+test "a train may start as fast as its top speed, the limits and its brakes allow, and no faster" {
+  (line, most_kmh) = each(
+    (level_line(9000), 180),
+    (level_line(9000, [Limit { from_m: 0, to_m: 1, kmh: 100 }]), 100),
+    (level_line(9000, [Limit { from_m: 701, to_m: 900, kmh: 108 }]), 144),  // 40² - 30² = 700
+    (level_line(9000, [Limit { from_m: 699, to_m: 900, kmh: 108 }]), 143),
+    (level_line(401), 72),  // It stops from 20 m/s in 400 m.
+    (level_line(399), 71),
+    (hill(30_000, 0, 12_000, -60.0), 79),  // It gains 2,007 of its 50² under full brakes.
+  )
+
+  expect Course(ideal_train(), Line { ..line, start_kmh: most_kmh }).start_squared.sqrt()
+    == F32(most_kmh)
+  for start_kmh in [most_kmh + 1, 1000] {
+    expect Course(ideal_train(), Line { ..line, start_kmh }) fails TooFast { most_kmh }
+  }
+}
+
+test "only the first leg starts at speed, and a motor out doesn't change that" {
+  (train, line) = (ideal_train(), fixtures.calling_at(level_line(9000), [4000, 4100], 0))
+  courses = line.legs().map(leg => Course.of_leg(train, Line { ..line, start_kmh: 100 }, leg))
+  expect courses.map(course => course.with_motors_out(train, each(0, 1)).start_squared)
+    == [10_000.0, 0.0, 0.0]
+}
+
 test "wherever a descent is blamed, there's one under the train" (_run: u16) {
   mass_t = sim.one_of([100_000.0, 450.0])
   train = Train { ..fixtures.any_train(), mass_t, brake_force_kn: sim.one_of([1.0, 40.0]) }

@@ -7,7 +7,7 @@ import ./runs
 
 pub data FlatOut {
   strides: List<Stride>,  // one for each step
-  peak_squared: F32,
+  peak_squared: F32,      // which may be at the start
   seconds: Int,
 }
 
@@ -21,8 +21,15 @@ spec fn is_flat_out(course: Course, step: Step, from: F32, stride: Stride) -> Bo
 pub spec fn is_run_of(course: Course, strides: [Stride]) -> Bool {
   opaque
   strides.size == course.steps.size and every i, stride in strides {
-    is_flat_out(course, course.steps[i], if i == 0 { 0.0 } else { strides[i - 1].squared }, stride)
+    is_flat_out(course, course.steps[i], entry(course, strides, i), stride)
   }
+}
+
+// The squared speed at the start of step i.
+spec fn entry(course: Course, strides: [Stride], i: Int) -> F32 {
+  require 0 <= i <= strides.size
+
+  if i == 0 { course.start_squared } else { strides[i - 1].squared }
 }
 
 pub spec fn FlatOut.is_of(self, course: Course) -> Bool { is_run_of(course, @strides) }
@@ -93,15 +100,15 @@ pub fn drive(course: Course) -> FlatOut {
   claim fails == stalls(course)
   claim if succeeds { result.is_of(course) }
 
-  var squared: F32 = 0.0, speed: F32 = 0.0, peak_squared: F32 = 0.0, seconds = 0.0
-  var strides = List<Stride>()
+  var squared: F32 = course.start_squared, speed = squared.sqrt(), peak_squared = squared
+  var seconds = 0.0, strides = List<Stride>()
   strides.reserve(course.steps.size)
   for at, step in course.steps {
     invariant strides.size == at and identical(speed, squared.sqrt())
-    invariant identical(squared, if at == 0 { 0.0 } else { strides[at - 1].squared })
+    invariant identical(squared, entry(course, strides, at))
     invariant motion.cruised(course, unlimited, at) is some(now) and identical(now.squared, squared)
     invariant every i, done in strides {
-      is_flat_out(course, course.steps[i], if i == 0 { 0.0 } else { strides[i - 1].squared }, done)
+      is_flat_out(course, course.steps[i], entry(course, strides, i), done)
     }
 
     proof never_holds_back(course, step, squared)

@@ -13,7 +13,7 @@ fn drive_all(course: Course, grid: Grid) -> List<Run> {
   strides = flat_out.drive(course).strides catch _ { List.filled(course.steps.size, nowhere) }
   var forks = List<Fork>()
   for cruises in grid.cruises.chunks(lanes.width) {
-    var trains = Lanes.at_rest(cruises), at: Size = 0
+    var trains = Lanes.at_start(course, cruises), at: Size = 0
     for point, stop in points.stops {
       trains.cruise(course, strides, at, stop)
       at = stop

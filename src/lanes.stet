@@ -99,13 +99,13 @@ pub spec fn Lanes.are_for(self, cruises: [TenthsOfKmh]) -> Bool {
 // Returns lanes that have no trains, and count as stalled.
 pub fn Lanes.empty() -> Lanes { Lanes { slowest: [0.0; width] } }
 
-// Returns trains at the start of the line. A spare lane does the same as the last real one.
-pub fn Lanes.at_rest(cruises: [TenthsOfKmh]) -> Lanes {
+// Returns trains at the start of the course. A spare lane does the same as the last real one.
+pub fn Lanes.at_start(course: Course, cruises: [TenthsOfKmh]) -> Lanes {
   require 1 <= cruises.size <= width
   claim result.are_for(cruises)
-  claim every course: Course { result.have_cruised(course, 0) }
+  claim result.have_cruised(course, 0)
 
-  var trains = Lanes {}
+  var trains = Lanes { squared: [course.start_squared; width] }
   for lane in 0..width {
     trains.cruise_squared[lane] = runs.squared_speed(cruises[min(lane, cruises.size - 1)])
   }

@@ -8,6 +8,7 @@ const min_leg_m = 100
 
 pub type Position = Int where 0 <= it <= max_length_m
 pub type LineLength = Int where 100 <= it <= max_length_m
+pub type StartKmh = Int where 0 <= it <= 1000
 type PerMille = F64 where -200.0 <= it <= 200.0, "must be -200 to 200"
 type DragFactor = F64 where 1.0 <= it <= 10.0, "must be 1 to 10"
 type DwellSeconds = Int where 0 <= it <= 3600
@@ -26,13 +27,14 @@ pub data Tunnel { from_m: Position, to_m: Position, drag_factor: DragFactor }
 // The nose halts at `at_m`, waits, and starts from rest.
 pub data Stop { name: Text, at_m: Position, dwell_s: DwellSeconds }
 
-// The nose starts from rest at `from_m`, and halts at `to_m`, which is the leg's platform.
+// The nose starts at `from_m`, and halts at `to_m`, which is the leg's platform.
 pub data Leg { from_m: Position, to_m: Position } where from_m < to_m
 
 pub data Line {
   name: Text,
   length_m: LineLength,
-  limits: List<Limit>,  // These may overlap, and then the lowest applies.
+  start_kmh: StartKmh = 0,  // as the nose passes 0
+  limits: List<Limit>,      // These may overlap, and then the lowest applies.
   gradients: List<Gradient> = [],
   tunnels: List<Tunnel> = [],
   stops: List<Stop> = [],  // These may be in any order.
@@ -51,6 +53,11 @@ pub data Line {
 pub Line is Json
 
 pub fn Line.end_to_end(self) -> Leg { Leg { from_m: 0, to_m: @length_m } }
+
+// Every leg but the first starts from a stop.
+pub fn Line.start_kmh_of(self, leg: Leg) -> StartKmh {
+  if leg.from_m == 0 { @start_kmh } else { 0 }
+}
 
 pub fn Line.stops_in_order(self) -> List<Stop> { @stops.sorted_by(stop => stop.at_m) }
 

@@ -56,6 +56,18 @@ test "a dwell is from 0 to 3,600 whole seconds" {
   expect complaint(stops_at([500], "1.5")).contains("whole number")
 }
 
+test "a starting speed is a whole number from 0 to 1,000" {
+  start = `, "limits": [], "start_kmh": `
+  for good in ["0", "1000"] { expect complaint(start + good) == "accepted" }
+  for bad in ["-5", "1001"] {
+    expect complaint(start + bad) == `"start_kmh": must be 0 to 1000`
+  }
+
+  for bad in ["80.5", `"80"`, "null", "true"] {
+    expect complaint(start + bad).starts_with(`"start_kmh": `)
+  }
+}
+
 test "a line has up to 50 stops" {
   start = `{"name": "", "length_m": 9000`
   places = List.filled_by(51, i => 100 * (i + 1))

@@ -4,7 +4,7 @@ import json
 import parallel
 import system
 import ./chart
-import ./course { Course, FeebleBrakes, Runaway }
+import ./course { Course, FeebleBrakes, Runaway, TooFast }
 import ./flat_out
 import ./line { Line }
 import ./motor_out { Outcome, Weakened }
@@ -108,7 +108,7 @@ fn plan_stopping(
     Train,
     Line,
     Request,
-  ) -> stopping.Studies fails Stall | Runaway | FeebleBrakes,
+  ) -> stopping.Studies fails Stall | Runaway | FeebleBrakes | TooFast,
 ) -> (Text, Bool) {
   (study, if_on_time) = stopping_studies_for(train, line, request)
   plan_count = study.legs.sum(leg => leg.grid.plan_count())
@@ -167,7 +167,7 @@ fn run(
     Train,
     Line,
     Request,
-  ) -> stopping.Studies fails Stall | Runaway | FeebleBrakes,
+  ) -> stopping.Studies fails Stall | Runaway | FeebleBrakes | TooFast,
 ) -> u8 {
   the_train = read_file(options.train, train.parse)
   the_line = read_file(options.line, line.parse)
@@ -181,6 +181,9 @@ fn run(
         "the brakes can't hold the train on the descent from km {units.km(runaway.at_m)}"
       FeebleBrakes(_) =>
         "the brakes are so weak that the train would stall as it crept up to the platform"
+      TooFast(start) =>
+        "the train can't start at {the_line.start_kmh} km/h: its top speed, its brakes and the "
+          + "line's limits allow at most {start.most_kmh} km/h"
       Stall(stall) => "even at full power, the train stalls at km {units.km(stall.at_m)}"
     }
 
@@ -201,7 +204,7 @@ pub fn command(
     Train,
     Line,
     Request,
-  ) -> stopping.Studies fails Stall | Runaway | FeebleBrakes,
+  ) -> stopping.Studies fails Stall | Runaway | FeebleBrakes | TooFast,
 ) -> u8 {
   options = cli.read<Options>("runcurve") catch e { return cli.report(e) }
   run(options, studies_for, stopping_studies_for) catch problem {

@@ -238,6 +238,21 @@ test "bad stops are refused, with the rule" with scenarios {
   })
 }
 
+test "a start that's too fast is refused, with the most that would do" with scenarios {
+  with_tool(() => {
+    (route, most_kmh) = each(
+      (level_line(9000, [Limit { from_m: 0, to_m: 500, kmh: 100 }]), 100),
+      (calling_at(level_line(9000), [401], 60), 72),
+    )
+
+    expect run_on(Line { ..route, start_kmh: 101 }, "", fixtures.ideal_train()) == refusal(
+      1,
+      "the train can't start at 101 km/h: its top speed, its brakes and the line's limits allow "
+        + "at most {most_kmh} km/h",
+    )
+  })
+}
+
 test "a stop's name is made safe to print" with scenarios {
   with_tool(() => {
     stops = [Stop { name: "a\n\u{1b}\u{200e}b", at_m: 500, dwell_s: 0 }]

@@ -11,7 +11,10 @@ pub data Progress { squared: F32, seconds: F64, drawn: F64 }
 // The squared speed at the end of a step, and what the step adds to the time and the energy.
 pub data Stride { squared: F32, seconds: F32, drawn: F32 }
 
-pub const at_rest = Progress { squared: 0.0, seconds: 0.0, drawn: 0.0 }
+// The speed that a train brings with it costs nothing.
+pub spec fn at_start(course: Course) -> Progress {
+  Progress { squared: course.start_squared, seconds: 0.0, drawn: 0.0 }
+}
 
 // The squared speed at a step's end, before any braking. `cruise` is none if the power is off.
 pub spec fn unbraked(step: Step, rates: Rates, cruise: F32?, squared: F32) -> F32 {
@@ -73,7 +76,7 @@ pub spec fn followed(course: Course, plan: Plan, count: Int) -> Progress? {
   require count <= course.steps.size
   decreases count
 
-  if count <= 0 { return at_rest }
+  if count <= 0 { return at_start(course) }
   step = course.steps[count - 1]
   cruise = if step.from_m < plan.coast_from_m {
     some(runs.squared_speed(plan.cruise))
@@ -88,7 +91,7 @@ pub spec fn followed(course: Course, plan: Plan, count: Int) -> Progress? {
 pub spec fn cruised(course: Course, cruise: F32, count: Int) -> Progress? {
   decreases count
 
-  if count <= 0 { return at_rest }
+  if count <= 0 { return at_start(course) }
   step = course.steps.get(count - 1) else return none
   advanced(course, step, cruise, cruised(course, cruise, count - 1))
 }
@@ -115,7 +118,7 @@ pub spec fn is_real(course: Course, run: Run) -> Bool { outcome(course, run.plan
 
 // A train can have this squared speed after `count` steps.
 pub spec fn is_possible(course: Course, count: Int, squared: F32) -> Bool {
-  if count == 0 { return identical(squared, 0.0) }
+  if count == 0 { return identical(squared, course.start_squared) }
   0 < count <= course.steps.size
     and 0.0 <= squared <= course.steps[count - 1].ceiling
     and (count == course.steps.size or squared >= stall_squared)

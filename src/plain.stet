@@ -31,7 +31,8 @@ pub fn drive(course: Course, plan: Plan, keeps_samples: Bool = true) -> Journey 
   cruise_speed = cruise.sqrt()
 
   // Each case takes its own square root, so a step at a known speed needn't wait for the last.
-  var squared: F32 = 0.0, speed: F32 = 0.0, seconds = 0.0, drawn = 0.0, samples = List<Sample>()
+  var squared: F32 = course.start_squared, speed = squared.sqrt()
+  var seconds = 0.0, drawn = 0.0, samples = List<Sample>()
   if keeps_samples { samples.reserve(course.steps.size) }
   proof motion.is_always_possible(course, plan, course.steps.size)
   for i, step in course.steps {

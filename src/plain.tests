@@ -25,6 +25,23 @@ test "losses, regeneration and auxiliaries are on the bill" {
   expect (run.joules - (625_000_000 - 250_000_000 + 30_050_000)).abs() < 50_000
 }
 
+test "the speed that a train starts with is free, and braking it away earns as usual" {
+  // From 20 m/s, it takes 60 s and 2,100 m to reach 50 m/s. Coasting, it brakes for 40 s and 400 m.
+  train = Train { ..ideal_train(), regeneration_percent: 50.0 }
+  line = Line { ..level_line(10_025), start_kmh: 72 }
+  (quick, coasted) = (run_of(train, line, 180, 10_025), run_of(train, line, 180, 0))
+  expect quick.seconds == 269 and (quick.joules - (420_000_000 - 250_000_000)).abs() < 50_000
+  expect coasted.seconds == 522 and (coasted.joules + 40_000_000).abs() < 50_000
+}
+
+test "a train that starts above its cruising speed rolls down to it" {
+  course = Course(fixtures.sample_train(), Line { ..level_line(40_000), start_kmh: 250 })
+  journey = drive(course, Plan { cruise: 2000, coast_from_m: 40_000 })
+  var phases = journey.samples.map(sample => sample.phase)
+  phases.dedup()
+  expect phases == [:coasting, :cruising, :braking]
+}
+
 test "a train that coasts into a hill stalls unless it has the speed to get over" {
   // A climb of 20 m needs 71.3 km/h.
   line = hill(5000, 2000, 3000, 20.0)

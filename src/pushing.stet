@@ -69,7 +69,7 @@ pub spec fn stride_from(
 pub spec fn pushed(course: Course, cruise: F32, push: F32, count: Int) -> Progress? {
   decreases count
 
-  if count <= 0 { return motion.at_rest }
+  if count <= 0 { return motion.at_start(course) }
   step = course.steps.get(count - 1) else return none
   now = pushed(course, cruise, push, count - 1) else return none
   coasted = now.squared - (step.loss(course.rates(step), now.squared) - push)

@@ -4,8 +4,9 @@ import ./line { Position }
 
 pub type TenthsOfKmh = Int where 1 <= it <= 10_000
 
-// The train pulls up to its cruising speed and holds it, until the power goes off for good at the
-// coasting point. It brakes only for a limit or the platform, so a descent may take it faster.
+// The train pulls up or rolls down to its cruising speed and holds it, until the power goes off for
+// good at the coasting point. It brakes only for a limit or the platform, so a descent may take it
+// faster.
 pub data Plan { cruise: TenthsOfKmh, coast_from_m: Position }
 
 pub fn squared_speed(speed: TenthsOfKmh) -> F32 {

@@ -30,7 +30,7 @@ spec fn is_combination(journey: Itinerary, legs: [Trade], dwells: Cost) -> Bool 
     and every k, run in journey.runs { legs[k].has_tested(run) }
 }
 
-// On each leg, the train starts from rest, keeps within the limits and its brakes, and halts.
+// On each leg, the train keeps within the limits and its brakes, and halts.
 pub proof fn combinations_are_safe(journey: Itinerary, legs: [Trade], dwells: Cost, k: Int) {
   require is_combination(journey, legs, dwells) and 0 <= k < legs.size
   claim motion.is_driven_safely(legs[k].course, journey.runs[k].plan)

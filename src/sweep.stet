@@ -161,7 +161,7 @@ fn Search.set_off(self, cruises: [TenthsOfKmh]) -> Batch {
   proved require @has_cruises(cruises)
   claim @is_set_off(result) and result.cruises == cruises
 
-  var trains = Lanes.at_rest(cruises)
+  var trains = Lanes.at_start(@course, cruises)
   trains.cruise(@course, @fastest.strides, 0, @points.stops.first() else 0)
   Batch { cruises, trains }
 }
