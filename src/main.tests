@@ -152,11 +152,14 @@ test "any train that's accepted gets a report or a refusal, and never a panic" (
 }
 
 const stops_json: [u8] = embed "../samples/stops.json"
+const junction_json: [u8] = embed "../samples/junction.json"
 const stopping_reports = embed "../test/stops/"
+const starting_reports = embed "../test/starts/"
 
 fn expected_report(name: Str, exit_code: u8 = 0) -> CommandResult {
-  (_, bytes) =
-    stopping_reports.first_where(file => file.0 == name) else panic("there's no such file")
+  (_, bytes) = stopping_reports.first_where(file => file.0 == name)
+    else starting_reports.first_where(file => file.0 == name)
+    else panic("there's no such file")
   CommandResult { exit_code, stdout: bytes.utf8_lossy() }
 }
 
@@ -235,6 +238,70 @@ test "bad stops are refused, with the rule" with scenarios {
     )
     result = run_command("ideal bad")
     expect result.exit_code == 2 and result.stdout == "" and result.stderr.contains(rule)
+  })
+}
+
+test "a line that starts at speed says so, and is driven from that speed" with scenarios {
+  with_tool(() => {
+    expect run_on(line.parse(junction_json), "--speeds 6 --points 6")
+      == expected_report("junction.txt")
+  })
+}
+
+test "a train with no drag can coast all the way at its starting speed" with scenarios {
+  with_tool(() => {
+    ideal = Train {
+      ..fixtures.ideal_train(),
+      name: "Ideal",
+      top_speed_kmh: 144,
+      motors: 4,
+      auxiliary_kw: 300.0,
+    }
+
+    flat = Line { name: "Flat", length_m: 10_010, start_kmh: 72, limits: [] }
+    expect run_on(flat, "--speeds 2 --points 2 --all", ideal) == expected_report("ideal.txt")
+  })
+}
+
+test "the best plan may coast from km 0, and return energy" with scenarios {
+  with_tool(() => {
+    limits = [Limit { from_m: 0, to_m: 9000, kmh: 200 }]
+    roll = Line { name: "Long roll", length_m: 9000, start_kmh: 180, limits }
+    expect run_on(roll, "--speeds 3 --points 3 --time 5m00s --all") == expected_report("roll.txt")
+  })
+}
+
+test "with stops, only the first leg starts at speed" with scenarios {
+  with_tool(() => {
+    limits = [Limit { from_m: 0, to_m: 14_300, kmh: 200 }]
+    stops = [Stop { name: "Ford", at_m: 7150, dwell_s: 60 }]
+    branch = Line { name: "Branch", length_m: 14_300, start_kmh: 140, limits, stops }
+    expect run_on(branch, "--speeds 4 --points 4") == expected_report("branch.txt")
+  })
+}
+
+test "a run-up takes a train over a bank that it couldn't start on" with scenarios {
+  with_tool(() => {
+    bank = Line { ..fixtures.hill(7000, 0, 1500, 90.0), name: "Bank", start_kmh: 150 }
+    expect run_on(bank, "--speeds 3 --points 3") == expected_report("bank.txt")
+    expect run_on(Line { ..bank, start_kmh: 0 }).stderr.contains("the train stalls")
+  })
+}
+
+test "a starting speed of 0 is the same as none, and a bad one is refused" with scenarios {
+  with_tool(() => {
+    write_file("train", fixtures.train_json)
+    flat = `{"name": "Flat", "length_m": 6000, "limits": []`
+    for start in ["", `, "start_kmh": 0`] {
+      write_file("line", flat + start + "}")
+      expect run_command("train line --speeds 3 --points 3") == expected_report("rest.txt")
+    }
+
+    for start in [`, "start_kmh": -5`, `, "start_kmh": 80.5`] {
+      write_file("line", flat + start + "}")
+      result = run_command("train line")
+      expect result.exit_code == 2 and result.stdout == "" and result.stderr.contains("start_kmh")
+    }
   })
 }
 

@@ -1,6 +1,6 @@
 import sim
 import ./fixtures { hill, ideal_train, level_line }
-import ./line { Leg }
+import ./line { Leg, Line }
 import ./plain { Stall }
 import ./runs { Plan }
 
@@ -48,6 +48,12 @@ test "on the sample, coasting pays, and no useful coasting point is left out" {
 test "a leg's coasting points are on that leg, and count from the line's start" {
   course = Course.of_leg(ideal_train(), level_line(9000), Leg { from_m: 2003, to_m: 5007 })
   expect coasting_points(course, 3) == [2003, 3510, 5007]
+}
+
+test "the cruising speeds start from the starting speed, if the train is never faster" {
+  // It has to brake from the very first step.
+  course = Course(ideal_train(), Line { ..level_line(401), start_kmh: 72 })
+  expect study_of(course, Request { ..small, cruises: 3 }).grid.cruises == [720, 540, 360]
 }
 
 test "a hill that's too steep to climb is reported" {

@@ -13,7 +13,9 @@ pub fn heading(train: Train, line: Line, plan_count: Int, arrivals: Int) -> Text
   names = printf.replace_control_chars("{train.name} on {line.name}")
   tested = plan_count.with_commas()
   arrived = arrivals.with_commas()
-  "{names}, {units.km(line.length_m)} km\nTested {tested} plans, and {arrived} stop at the platform.\n"
+  start = if line.start_kmh > 0 { ", starting at {line.start_kmh} km/h" } else { "" }
+  "{names}, {units.km(line.length_m)} km{start}\n"
+    + "Tested {tested} plans, and {arrived} stop at the platform.\n"
 }
 
 pub fn trade_table(study: Study, line: Line) -> Text {

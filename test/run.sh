@@ -40,6 +40,9 @@ grep -q "With one motor out" out
 "$PROGRAM" "$train" "$samples/stops.json" --speeds 6 --points 6 > out
 diff "$(dirname "$0")/stops/valley.txt" out
 
+"$PROGRAM" "$train" "$samples/junction.json" --speeds 6 --points 6 > out
+diff "$(dirname "$0")/starts/junction.txt" out
+
 stops=$(seq -s , -f '{"name": "", "at_m": %.0f, "dwell_s": 3600}' 196001 196001 9800050)
 sed "s/}\$/, \"stops\": [$stops]}/" longest.json > stops.json
 "$PROGRAM" "$train" stops.json --all > out
