@@ -64,6 +64,7 @@ def any_line(rng):
         gradients=stretches("per_mille", lambda: rng.uniform(-steepest, steepest)),
         tunnels=stretches("drag_factor", lambda: any_size(rng, 1, 10)),
         stops=stops(),
+        start_kmh=rng.choice([0, 0, rng.randrange(100), int(any_size(rng, 1, 1001))]),
     )
 
 

@@ -1,6 +1,6 @@
 // Trains and lines that the tests share.
 import sim
-import ./course { Course }
+import ./course { Course, TooFast }
 import ./line { Gradient, Leg, Limit, Line, Stop, Tunnel }
 import ./plain
 import ./runs { Cost, Itinerary, Plan, Run }
@@ -81,6 +81,22 @@ pub fn with_any_stops(line: Line) -> Line {
   }
 
   Line { ..line, stops }
+}
+
+// Half the time, gives the line a starting speed, which is often the highest that the train may
+// have.
+pub fn with_any_start(train: Train, line: Line) -> Line {
+  if Sim.below(2) == 0 { return copy line }
+  most = most_start_kmh(train, line)
+  Line { ..line, start_kmh: sim.one_of([most, Sim.below(most + 1), min(1, most)]) }
+}
+
+fn most_start_kmh(train: Train, line: Line) -> Int {
+  _ = Course.of_leg(train, Line { ..line, start_kmh: 1000 }, line.legs()[0]) catch refusal {
+    return if refusal is TooFast(start) { start.most_kmh } else { 0 }
+  }
+
+  1000
 }
 
 // A line of several spans, with room for a high speed and a long coast.

@@ -2,8 +2,9 @@ import ./fixtures
 import ./runs { Plan }
 
 test "on any line, it's the plain version's fastest run" (_run: u16) {
-  line = fixtures.any_line()
-  course = Course(fixtures.any_train(), line) catch _ { return }
+  train = fixtures.any_train()
+  line = fixtures.with_any_start(train, fixtures.any_line())
+  course = Course(train, line) catch _ { return }
   journey = plain.drive(course, Plan { cruise: 10_000, coast_from_m: line.length_m }) catch stall {
     _ = drive(course) catch same {
       expect same == stall
@@ -16,5 +17,6 @@ test "on any line, it's the plain version's fastest run" (_run: u16) {
   found = drive(course)
   speeds = journey.samples.map(sample => sample.squared)
   expect found.strides.map(stride => stride.squared) == speeds
-  expect found.peak_squared == speeds.max() and found.seconds == journey.run.seconds
+  expect found.peak_squared == (speeds + [F32(line.start_kmh * line.start_kmh)]).max()
+  expect found.seconds == journey.run.seconds
 }

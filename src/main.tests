@@ -136,6 +136,7 @@ test "any train that's accepted gets a report or a refusal, and never a panic" (
     for edit tunnel in any_line.tunnels { tunnel.drag_factor = 10.0 }
   }
 
+  any_line = fixtures.with_any_start(any_train, any_line)
   request = Request { cruises: 3, coasting_points: 3, timetable }
   for has_stops in [false, true] {
     (text, is_on_time) = (if has_stops {
@@ -359,7 +360,8 @@ fn expect_kept(rows: [Str], train: Train, route: Line, motors_out: Size) {
 }
 
 test "driven as printed, a train keeps every time in both timetables" (_run: u16) {
-  (train, route) = (fixtures.sample_train(), fixtures.with_any_stops(fixtures.any_line()))
+  train = fixtures.sample_train()
+  route = fixtures.with_any_start(train, fixtures.with_any_stops(fixtures.any_line()))
   if route.stops.is_empty() { return }
   request = Request { cruises: 6, coasting_points: 9 }
   (text, _) = plan_stopping(train, route, request, stopping.study_both)

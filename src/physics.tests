@@ -1,7 +1,7 @@
 // Checks the simulation against a model that shares none of its code. The model works in newtons
 // and metres per second, in F64, a metre at a time, and finds each force from the input itself.
 import sim
-import ./course { Course }
+import ./course { Course, TooFast }
 import ./fixtures
 import ./flat_out
 import ./line { Leg, Line }
@@ -51,16 +51,25 @@ fn Model.after_a_metre(self, speed: F64, force: F64) -> F64 {
   (speed * speed + 2.0 * force / @inertia()).sqrt()
 }
 
-// Returns the seconds and the joules.
-fn Model.drive(self, plan: Plan, working_motors: Int) -> (F64, F64) {
-  (from_m, to_m) = (@leg?.from_m else 0, @leg?.to_m else @line.length_m)
+fn Model.ends(self) -> (Int, Int) { (@leg?.from_m else 0, @leg?.to_m else @line.length_m) }
+
+// Returns the highest speed at each metre that the limits and the brakes allow.
+fn Model.allowed(self) -> List<F64> {
+  (from_m, to_m) = @ends()
   var allowed = List.filled(@line.length_m + 1, 0.0)
   for at in reverse from_m..to_m {
     stopping = @train.brake_force_kn * 1000.0 + @resistance(at, allowed[at + 1])
     allowed[at] = min(@speed_limit(at), @after_a_metre(allowed[at + 1], stopping))
   }
 
-  var speed = 0.0, seconds = 0.0, joules = 0.0
+  allowed
+}
+
+// Returns the seconds and the joules.
+fn Model.drive(self, plan: Plan, working_motors: Int) -> (F64, F64) {
+  ((from_m, to_m), allowed) = (@ends(), @allowed())
+  var speed = if from_m == 0 { F64(@line.start_kmh) / 3.6 } else { 0.0 }
+  var seconds = 0.0, joules = 0.0
   for at in from_m..to_m {
     resistance = @resistance(at, speed)
     force_to_reach_cruise = ((F64(plan.cruise) / 36.0).powi(2) - speed * speed) * @inertia() / 2.0
@@ -110,6 +119,16 @@ test "a capable train is never refused, and matches the model on any line" (_run
 
   line = fixtures.any_long_line()
   for leg in [line.end_to_end(), fixtures.any_leg(line)] { expect_like_the_model(train, line, leg) }
+}
+
+test "a train may start as fast as the model allows, to 1 km/h, and then matches it" (_run: u16) {
+  set_time_limit(120s)
+  (train, line) = (fixtures.sample_train(), fixtures.any_long_line())
+  most = (3.6 * Model { train, line }.allowed()[0]).round().to_int() else panic("it's a speed")
+  expect Course(train, Line { ..line, start_kmh: most + 1 }) fails TooFast { .. }
+
+  start_kmh = sim.one_of([most - 1, Sim.below(most)])
+  expect_like_the_model(train, Line { ..line, start_kmh }, line.end_to_end())
 }
 
 fn expect_like_the_model(train: Train, line: Line, leg: Leg) {

@@ -61,7 +61,8 @@ test "a hill that's too steep to climb is reported" {
 }
 
 test "no tested plan is on time for less energy than the chosen one" (_run: u16) {
-  course = Course(fixtures.any_train(), fixtures.any_line()) catch _ { return }
+  train = fixtures.any_train()
+  course = Course(train, fixtures.with_any_start(train, fixtures.any_line())) catch _ { return }
   timetable = if Sim.below(2) == 0 { none } else { some(Seconds(1 + Sim.below(600))) }
   found = study_of(course, Request { cruises: 4, coasting_points: 4, timetable }) catch _ { return }
   var punctual = List<Int>()

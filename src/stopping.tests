@@ -42,7 +42,7 @@ test "the best plan and the rows are those of driving every combination" (
   _run: u16,
 ) {
   train = sim.one_of([fixtures.sample_train(), fixtures.any_train()])
-  line = fixtures.with_any_stops(fixtures.any_line())
+  line = fixtures.with_any_start(train, fixtures.with_any_stops(fixtures.any_line()))
   timetable = if Sim.below(2) == 0 { none } else { some(Seconds(1 + Sim.below(1200))) }
   request = Request { cruises: 3, coasting_points: 3, timetable, lists_all }
   (found, _) = study_both(train, line, request) catch _ { return }
@@ -64,7 +64,8 @@ test "the best plan and the rows are those of driving every combination" (
 test "with a motor out, the advice is the new grids' best, unless the same plan beats it" (
   _run: u16,
 ) {
-  (train, line) = (fixtures.sample_train(), fixtures.with_any_stops(fixtures.any_line()))
+  train = fixtures.sample_train()
+  line = fixtures.with_any_start(train, fixtures.with_any_stops(fixtures.any_line()))
   request = Request { cruises: 3, coasting_points: 3 }
   (found, some(effect)) = study_both(train, line, request) else panic("a plan is on time")
   running = Request { ..request, timetable: found.timetable - found.dwells.seconds }

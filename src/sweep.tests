@@ -45,9 +45,9 @@ test "on the sample, the search finds what driving every plan does" {
 
 test "on any line, the search finds what driving every plan does" (_run: u16) {
   train = fixtures.any_train()
-  line = fixtures.any_line()
+  line = fixtures.with_any_start(train, fixtures.any_line())
   course = Course(train, line).with_motors_out(train, Sim.below(2)) catch _ { return }
-  points = List.filled_by(Sim.below(8), _ => Position(Sim.below(line.length_m))).sorted()
+  points = [0] + List.filled_by(Sim.below(8), _ => Position(Sim.below(line.length_m))).sorted()
   grid = Grid {
     cruises: List.filled_by(sim.one_of([3, 1, 32, 33]), i => 1500 - 45 * i),
     coasting_points: points + [line.length_m],
@@ -58,8 +58,9 @@ test "on any line, the search finds what driving every plan does" (_run: u16) {
 
 test "on a long line, with three batches, it's the same" (_run: u16) {
   set_time_limit(120s)
-  line = fixtures.any_long_line()
-  course = Course(fixtures.any_train(), line) catch _ { return }
+  train = fixtures.any_train()
+  line = fixtures.with_any_start(train, fixtures.any_long_line())
+  course = Course(train, line) catch _ { return }
   fastest = flat_out.drive(course) catch _ { return }
   top = (10.0 * F64(fastest.peak_squared).sqrt()).ceil().to_int() else panic("it's finite")
   points = List.filled_by(3, _ => Position(line.length_m - Sim.below(line.length_m))).sorted()
@@ -72,8 +73,9 @@ test "on a long line, with three batches, it's the same" (_run: u16) {
 }
 
 test "on a close grid, where many plans need a second look, it's the same" (_run: u16) {
-  line = fixtures.any_line()
-  course = Course(fixtures.any_train(), line) catch _ { return }
+  train = fixtures.any_train()
+  line = fixtures.with_any_start(train, fixtures.any_line())
+  course = Course(train, line) catch _ { return }
   fastest = flat_out.drive(course) catch _ { return }
   top = (10.0 * F64(fastest.peak_squared).sqrt()).ceil().to_int() else panic("it's finite")
   grid = Grid {

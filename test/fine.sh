@@ -87,6 +87,11 @@ for other in heavy.json blunt.json sleek.json; do
   compare "$other" hilly.json --speeds 2048 --points 150 --time 4h
 done
 
+# Many plans tie, since those that are still rolling down to their cruising speed are all the same.
+compare "$train" "$project/samples/junction.json" --speeds 1024 --points 1024 --all
+sed 's/"limits"/"start_kmh": 250, &/' hilly.json > at_speed.json
+compare "$train" at_speed.json --speeds 1024 --points 1024
+
 hilly_line 20 > stops.json
 timeout 10 "$PROGRAM" "$train" stops.json --all > found
 timeout 10 "$PROGRAM" heavy.json stops.json --all --time 24h > found
