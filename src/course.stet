@@ -114,6 +114,9 @@ pub type Course {
   claim every step in @steps { @harshest.covers(step, @rates_by_length[step.metres]) }
   claim every i in 0..@steps.size { is_safe(@steps, i, @steps[i].ceiling) }
   claim every i in 0..@steps.size { is_brakeable(@steps, i, @rates_by_length) }
+  claim identical(@start_squared, 0.0) or stall_squared <= @start_squared
+  claim @start_squared <= @harshest.squared
+  claim can_start(@start_squared, @steps[0], @rates_by_length[@steps[0].metres])
 
 pub fn Course.rates(self, step: Step) -> Rates { @rates_by_length[step.metres] }
 pub fn Course.longest_rates(self) -> Rates { @rates_by_length[max_step_m] }
@@ -151,7 +154,7 @@ spec fn is_same_span(a: Step, b: Step) -> Bool {
   a.from_m == b.from_m and a.metres == b.metres and a.limit_kmh == b.limit_kmh
 }
 
-spec fn is_within(squared: F32, step: Step) -> Bool {
+pub spec fn is_within(squared: F32, step: Step) -> Bool {
   squared <= F32(Int(step.limit_kmh) * Int(step.limit_kmh))
 }
 
@@ -170,6 +173,11 @@ spec fn is_brakeable(steps: [Step], i: Int, rates_by_length: [Rates; max_step_m 
   stall_squared <= entry <= brakeable_entry(steps[i], rates_by_length[steps[i].metres])
 }
 
+// A train may enter the first step this fast, as far as its limit and the brakes go.
+spec fn can_start(squared: F32, first: Step, rates: Rates) -> Bool {
+  is_within(squared, first) and squared <= brakeable_entry(first, rates)
+}
+
 // Full brakes bring a train from this squared speed down to the step's ceiling. Rounding may leave
 // them short by a millionth of that speed and of the step's constant loss.
 pub spec fn has_brakes_for(step: Step, rates: Rates, squared: F32) -> Bool {
@@ -177,10 +185,16 @@ pub spec fn has_brakes_for(step: Step, rates: Rates, squared: F32) -> Bool {
   needed <= F64(rates.brake_loss) + 1e-6 * (F64(squared) + F64(step.constant_loss).abs())
 }
 
-// A train that has kept to the last step's ceiling has the brakes to keep to this one's.
+// A train that's starting, or has kept to the last step's ceiling, has the brakes to keep to this
+// one's.
 pub proof fn Course.brakes_suffice(self, i: Int, squared: F32) {
   require 0 <= i < @steps.size
-  require if i == 0 { squared == 0.0 } else { stall_squared <= squared <= @steps[i - 1].ceiling }
+  require if i == 0 {
+    squared == @start_squared
+  } else {
+    stall_squared <= squared <= @steps[i - 1].ceiling
+  }
+
   claim has_brakes_for(@steps[i], @rates(@steps[i]), squared)
 
   brakeable_entry_is_right(@steps[i], @rates(@steps[i]), squared)
@@ -199,9 +213,11 @@ pub proof fn Course.ceilings_leave_room(self, i: Int) {
 fn square(kmh: Int) -> F32 { F32(kmh * kmh) }
 
 // The steps cover the whole leg, and each one's limit allows for the whole train, even where that's
-// behind the leg's start.
+// behind the leg's start. The train passes km 0 at the line's speed, and leaves a stop from rest.
 pub spec fn Course.is_laid_out_for(self, train: Train, line: Line, leg: Leg) -> Bool {
-  covers(@steps, leg.from_m, leg.to_m) and every step in @steps { obeys_limits(step, train, line) }
+  covers(@steps, leg.from_m, leg.to_m)
+    and @start_squared == (if leg.from_m == 0 { F32(line.start_kmh * line.start_kmh) } else { 0.0 })
+    and every step in @steps { obeys_limits(step, train, line) }
 }
 
 pub fn Course.new(train: Train, line: Line) -> Course {
@@ -216,7 +232,7 @@ pub fn Course.of_leg(train: Train, line: Line, leg: Leg) -> Course {
   rates_by_length = rates_for(train, motors_out: 0)
   var steps = lay_out(train, line, leg)
   set_ceilings(edit steps, rates_by_length)
-  start_squared = square(line.start_kmh_of(leg))
+  start_squared = starting_square(line.start_kmh_of(leg))
   check_start(start_squared, steps[0], rates_by_length[steps[0].metres])
   efficiency = train.efficiency_percent / 100.0
   Course {
@@ -230,8 +246,19 @@ pub fn Course.of_leg(train: Train, line: Line, leg: Leg) -> Course {
   }
 }
 
+// A train starts from rest, or faster than a stall.
+fn starting_square(kmh: StartKmh) -> Ceiling {
+  claim result == F32(kmh * kmh)
+  claim if kmh == 0 { identical(result, 0.0) } else { stall_squared <= result }
+
+  if kmh == 0 { 0.0 } else { square(kmh) }
+}
+
 // No ceiling comes before the first step, so a train that starts at speed is held to one here.
 fn check_start(squared: F32, first: Step, rates: Rates) {
+  proved require stall_squared <= brakeable_entry(first, rates)
+  claim succeeds == can_start(squared, first, rates)
+
   most = min(brakeable_entry(first, rates), square(first.limit_kmh))
   if squared <= most { return }
   fail TooFast { most_kmh: F64(most).sqrt().floor().to_int() else panic("it's within a limit") }
@@ -240,6 +267,7 @@ fn check_start(squared: F32, first: Step, rates: Rates) {
 // The two differ only in what their motors can add.
 pub spec fn Course.coasts_like(self, other: Course) -> Bool {
   identical(@steps, other.steps)
+    and identical(@start_squared, other.start_squared)
     and identical(@refund, other.refund)
     and every metres in 0..=max_step_m {
       (own, others) = (@rates_by_length[metres], other.rates_by_length[metres])
@@ -274,6 +302,7 @@ fn harshest(
   start_squared: Ceiling,
 ) -> Harshest {
   claim every step in steps { result.covers(step, rates_by_length[step.metres]) }
+  claim start_squared <= result.squared
 
   var most = Harshest { squared: start_squared }
   for step in steps {

@@ -1,6 +1,8 @@
 // What a plan does to a train, a step at a time. Only claims use this: the plain version and the
 // lanes are each proved to follow it, and the rules about a run are proved of it.
-import ./course { Course, Rates, Step, has_brakes_for, is_safe, loss_is_bounded, stall_squared }
+import ./course {
+  Course, Rates, Step, has_brakes_for, is_safe, is_within, loss_is_bounded, stall_squared,
+}
 import ./line { Leg, Limit, Line }
 import ./runs { Plan, Run }
 import ./train { Train }
@@ -169,6 +171,14 @@ pub proof fn time_is_bounded(rates: Rates, from: F32, to: F32) {
   claim 0.0 <= rates.pace / (from.sqrt() + to.sqrt()) <= 250.0
 }
 
+pub proof fn drawn_is_bounded(squared: F32, coasted: F32, refund: F32) {
+  require 0.0 <= squared <= 1e6 and coasted.abs() <= 3e8 and 0.0 <= refund <= 1.0
+
+  gain = squared - coasted
+  drawn = if gain < 0.0 { gain * refund } else { gain }
+  claim drawn.abs() <= 5e8 and (gain > 0.0 or drawn <= 0.0)
+}
+
 pub proof fn can_advance(course: Course, i: Int, cruise: F32?, train: Progress) {
   require 0 <= i < course.steps.size and can_be_at(course, i, train)
 
@@ -186,6 +196,7 @@ pub proof fn can_advance(course: Course, i: Int, cruise: F32?, train: Progress) 
     coasted = train.squared - step.loss(course.rates(step), train.squared)
     prove coasted.abs() <= 3e8
     unfold stride(course, step, cruise, train.squared)
+    drawn_is_bounded(next.squared, coasted, course.refund)
     prove next.drawn.abs() <= 5e8
     if cruise is none {
       prove next.squared <= coasted
@@ -270,11 +281,11 @@ pub proof fn like_steps_are_alike(course: Course, a: Step, b: Step, cruise: F32,
   prove identical(from - a.loss(rates, from), from - b.loss(rates, from))
 }
 
-// The train ends each step within that step's limit and the next one's, ends the last at a
-// standstill, and always has the brakes to do so.
+// The train starts within the first step's limit, ends each step within that step's limit and the
+// next one's, ends the last at a standstill, and always has the brakes to do so.
 pub spec fn is_driven_safely(course: Course, plan: Plan) -> Bool {
   opaque
-  every i, step in course.steps {
+  is_within(course.start_squared, course.steps[0]) and every i, step in course.steps {
     followed(course, plan, i) is some(start)
       and followed(course, plan, i + 1) is some(end)
       and is_safe(course.steps, i, end.squared)
@@ -299,8 +310,29 @@ pub proof fn real_runs_are_safe(course: Course, run: Run) {
   }
 }
 
-// The same from the track's side: while any metre of a limit is under the train, it's in some step,
-// and is within that limit at both of the step's ends. The metre may be behind the leg's start.
+// Whatever the plan, the clock starts as the nose passes km 0 at the line's speed, or leaves a stop
+// from rest, and nothing has been drawn for that speed. `driven` may have motors out.
+pub proof fn starts_as_given(
+  the_train: Train,
+  the_line: Line,
+  leg: Leg,
+  course: Course,
+  driven: Course,
+  plan: Plan,
+) {
+  require course.is_laid_out_for(the_train, the_line, leg) and driven.coasts_like(course)
+
+  kmh = if leg.from_m == 0 { Int(the_line.start_kmh) } else { 0 }
+  claim driven.steps[0].from_m == leg.from_m
+  claim followed(driven, plan, 0) is some(start)
+    and start.squared == F32(kmh * kmh)
+    and start.seconds == 0.0
+    and start.drawn == 0.0
+}
+
+// The limits, from the track's side: while any metre of a limit is under the train, it's in some
+// step, and is within that limit at both of the step's ends. The metre may be behind the leg's
+// start.
 pub proof fn never_speeds(
   the_train: Train,
   the_line: Line,

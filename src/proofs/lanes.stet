@@ -129,7 +129,7 @@ proof fn power_is_right(
     prove identical(speed[k], trains.squared[k].sqrt())
     prove identical(coasted[k], trains.squared[k] - step.loss(rates, trains.squared[k]))
     prove coasted[k].abs() <= 1e9
-    if at == 0 {
+    if trains.squared[k] == 0.0 {
       prove identical(speed[k], F32(0.0).sqrt())
     } else {
       prove 0.4 <= speed[k] <= 1001.0

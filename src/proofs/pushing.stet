@@ -42,7 +42,7 @@ proof fn is_scaled(push: F32, course: Course, at: Int) {
   prove most.squared >= 0.25
 }
 
-// Both are at the start, or both are moving.
+// Both are at rest, or both are moving.
 spec fn are_in_order(slow: F32, fast: F32, top: F32) -> Bool {
   (identical(slow, 0.0) and identical(fast, 0.0)) or stall_squared <= slow <= fast <= top <= 1e6
 }
@@ -297,6 +297,14 @@ proof fn shares_add_up(drag: F32, fade: F32, lead: F64) {
   claim F64(drag) * lead + F64(fade) * lead <= 0.91 * lead + 1e-20
 }
 
+// What holds for one step's force holds for the course's greatest.
+proof fn Scale.pulls_compare(self, more: F32, less: F32, force: F32, fade: F64) {
+  require @is_valid() and 0.0 <= force <= 1e6 and F64(force) <= @force and 0.0 <= fade <= 1e6
+  require 0.0 <= more <= force and 0.0 <= less <= force
+  require F64(more) - F64(less) <= 1.01 * fade + 6.2e-7 * F64(force) + 3.2e-8
+  claim F64(more) - F64(less) <= 1.01 * fade + 6.3e-7 * @force + 3.3e-8
+}
+
 proof fn trains_compare(course: Course, push: F32, at: Int, slow: F32, fast: F32) {
   require is_push(push, course) and 0 <= at < course.steps.size and slow <= fast
   require motion.is_possible(course, at, slow) and motion.is_possible(course, at, fast)
@@ -319,7 +327,14 @@ proof fn trains_compare(course: Course, push: F32, at: Int, slow: F32, fast: F32
   loss_is_bounded(step, rates, fast)
   pull_fades_slowly(rates, slow, fast, most.squared)
   shares_add_up(most.loss_per_squared + most.loss_per_kmh, fading(rates), F64(fast) - F64(slow))
-  if at > 0 {
+  scale.pulls_compare(
+    motion.pull(rates, slow.sqrt()),
+    motion.pull(rates, fast.sqrt()),
+    rates.force_gain,
+    fade_between(rates, slow, fast),
+  )
+
+  if slow > 0.0 {
     overtaking.losses_are_close(step, rates, most, slow, fast)
   } else {
     prove step.loss(rates, slow) == step.constant_loss
@@ -363,6 +378,7 @@ proof fn stride_is_possible(course: Course, at: Int, cruise: F32, now: Progress,
   unfold stride_from(course, step, cruise, now.squared, coasted)
   if stride_from(course, step, cruise, now.squared, coasted) is some(next) {
     motion.time_is_bounded(course.rates(step), now.squared, next.squared)
+    motion.drawn_is_bounded(next.squared, coasted, course.refund)
     prove next.drawn.abs() <= 5e8
     motion.sums_grow(at, now.seconds, now.drawn, next)
   }
