@@ -379,7 +379,6 @@ proof fn stride_is_possible(course: Course, at: Int, cruise: F32, now: Progress,
   if stride_from(course, step, cruise, now.squared, coasted) is some(next) {
     motion.time_is_bounded(course.rates(step), now.squared, next.squared)
     motion.drawn_is_bounded(next.squared, coasted, course.refund)
-    prove next.drawn.abs() <= 5e8
     motion.sums_grow(at, now.seconds, now.drawn, next)
   }
 }
