@@ -58,6 +58,8 @@
   is refused, and so is a number far outside any railway's range, with that range in the message.
 - A descent that beats the brakes is entered slowly enough. If the brakes can only meet a limit or
   stop at the platform from below 0.5 km/h, the line is refused.
+- A start that needs every last bit of the brakes may be refused, since rounding can lower the braking
+  curve by a hair.
 - A motor that's out takes its equal share of the force and the power for the whole journey. The
   brakes and regeneration are unchanged. Being late or stalling then doesn't change the exit code.
 - With a motor out, the report gives the delay at the end, or the first stall, if every leg's plan and

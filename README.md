@@ -36,11 +36,28 @@ Both files are JSON, and each field's name ends with its unit. Start from those 
 
 | Line | |
 |-|-|
-| `name`, `length_m` | The nose starts at rest at 0, and stops at `length_m`. |
+| `name`, `length_m` | The nose starts at 0, and stops at `length_m`. |
+| `start_kmh` | The speed as the nose passes 0, a whole number from 0 to 1,000. Optional, 0. |
 | `limits` | Each has `from_m`, `to_m` and `kmh`. Where they overlap, the lowest applies. |
 | `gradients` | Each has `from_m`, `to_m` and `per_mille`, which is positive uphill. Optional. |
 | `tunnels` | Each has `from_m`, `to_m` and a `drag_factor`, which multiplies the air drag. Optional. |
 | `stops` | Up to 50, in any order. Each has `name`, `at_m` and `dwell_s`, in whole seconds from 0 to 3,600, and is at least 100 m from any other and from both ends. Optional. |
+
+## Starting at speed
+[samples/junction.json](samples/junction.json) begins at a junction, with `"start_kmh": 200`:
+
+    tmp/runcurve samples/train.json samples/junction.json --speeds 6 --points 6
+
+[The report](test/starts/junction.txt) then begins:
+
+    Swift 300 on Junction to Highfield, 24.02 km, starting at 200 km/h
+
+The clock starts as the nose passes km 0, with all the motors or with one out. That speed costs no
+energy, and braking it away returns energy as usual. A plan may coast from km 0, and one with a lower
+cruising speed rolls down to it. With stops, only the first leg starts at speed.
+
+The train can't drive the line if it starts above its top speed or the limit at km 0, or too fast to
+brake for a limit or the first platform. The message gives the highest speed that it could start at.
 
 ## Calling at stations
 [samples/stops.json](samples/stops.json) is a line with two stops:
@@ -102,6 +119,8 @@ Those times are with AVX-512, and AVX2 takes about half as long again. `slow/loa
 measures them. Where the bounds rule little out, a fine grid can take seconds or more, as with
 `--all` on a line that can be coasted for thousands of km, and over a minute if the drag is also too
 fierce for any bound. Limits that all overlap take quadratic time, which is 4 s for 100,000.
+After a fast start, many plans tie, and those are all driven. On the finest grid, that takes 0.5 s
+and 130 MB for the junction at 300 km/h, or 13 s for a train with no drag on 500 km.
 
 With stops, the search finds each leg's whole trade (src/stopping.stet), and those are added up from
 the last leg back (src/sharing.stet). Twenty stops on 500 km take 0.3 s on the default grid, with or
@@ -119,6 +138,8 @@ longer arguments.
   exactly the seconds and the joules that the plain version gives its plan.
 - **The plans that are shown** were among those tested, and none names a coasting point inside a step,
   where the power couldn't go off.
+- **The start.** Every plan, with all the motors or with one out, passes km 0 at the line's starting
+  speed, with no time or energy counted yet. The rules below hold from there on.
 - **Limits.** The steps cover the whole line, with no gap. Each step's limit is no higher than the
   train's top speed, or any limit that some part of the train is inside during that step. Every run
   that arrives starts and ends each step within that step's limit, and ends the last at a standstill.
@@ -138,7 +159,8 @@ longer arguments.
 
 **Proved, with stops**
 - **Legs.** They cover the line, and one ends at each stop. On each, the rules above on limits, brakes
-  and time hold, even for a limit behind the stop. So each leg starts and ends at a standstill.
+  and time hold, even for a limit behind the stop. Each leg ends at a standstill, and each after
+  the first starts from one. The first starts at the line's starting speed.
 - **The chosen journey** has one tested plan for each leg, with the plain version's seconds and joules,
   and no coasting point inside a step. Its time is theirs plus every dwell.
 - **It's on time, and no combination** of the legs' tested plans is on time for less energy, or is
@@ -153,13 +175,14 @@ longer arguments.
   the train's and the line's files, and from a motor's share, is only tested. Speeds are only known at
   the ends of steps.
 - They show that the limits and the braking curve are safe, but not that they're no lower than they
-  need be, or that a line is only refused for its brakes when it has to be.
+  need be, or that a line is only refused for its brakes or its starting speed when it has to be.
 - They take the grid, and the short table's round times, as they're chosen. `stet prove` lists the
   functions that are called to choose them as assumed to return, which they have if there's a report.
 - They end at the studies' numbers, before those are put into words. That the chart and the motor-out
   run are handed the best plan and its timetable is only tested.
 - With stops and a motor out, each leg's search, the sharing of the time and the driving of the same
-  plan are each proved. That they're handed the right courses, grids and plans is only tested.
+  plan are each proved. That they're handed the right courses, grids and plans is only tested, and so
+  is the starting speed, which is part of a course.
 - They're about calls that return, and don't rule out a panic or an endless loop.
 
 **Checked on every run.** The program stops, with no report, if one of these fails.
@@ -182,5 +205,6 @@ longer arguments.
   and departure. Standing still is taken for granted: a dwell is only time and auxiliary power.
 - That the bounds are close. A loose one only makes the search slower.
 - Choosing the grid and the round times, and the order of the short table's rows.
-- Where a train stalls, and which lines are refused for its brakes.
+- Where a train stalls, and which lines are refused for its brakes or its starting speed. The highest
+  start that's allowed matches the metre-by-metre model's to 1 km/h.
 - Reading `--time`, refusing bad input, and the report's words, tables and chart.
