@@ -128,7 +128,10 @@ without `--all`, or up to 2 s with a very slow timetable and no auxiliary power.
 take 7 s, or 17 s and 120 MB on the finest grid. That grid with so slow a timetable can take minutes.
 
 ## What's sure
-The proofs are about the floats that the program really uses, for every train, line and grid.
+The proofs are about the simulated train, in its steps of up to 10 m, with the floats that the program
+really uses. They hold for every train, line and grid. A grid is the plans that are tested: each
+cruising speed with each coasting point.
+
 src/motion.stet says what a plan does, a step at a time. `Study.is_right` in src/planner.stet and
 src/stopping.stet, and `is_best_effort` in src/focus.stet, state the rules, and src/proofs/ has the
 longer arguments.
@@ -139,10 +142,10 @@ longer arguments.
 - **The plans that are shown** were among those tested, and none names a coasting point inside a step,
   where the power couldn't go off.
 - **The start.** Every plan, with all the motors or with one out, passes km 0 at the line's starting
-  speed, with no time or energy counted yet. The rules below hold from there on.
+  speed, with no time or energy counted yet.
 - **Limits.** The steps cover the whole line, with no gap. Each step's limit is no higher than the
-  train's top speed, or any limit that some part of the train is inside during that step. Every run
-  that arrives starts and ends each step within that step's limit, and ends the last at a standstill.
+  train's top speed, or any limit that some part of the train is inside during that step. A run that
+  arrives is within the limit at both ends of each step, and is at a standstill at the platform.
 - **Brakes.** No such run needs more brakes in a step than the train has, apart from rounding: a
   millionth of its kinetic energy, and of the step's loss to rolling and the gradient.
 - **Time.** A run's whole seconds are never less than the time that its steps add up to.
@@ -151,9 +154,9 @@ longer arguments.
   the one that was asked for, or else the grid's quickest time plus 5%, rounded up.
 - **Each row** of the table, short or whole, is the cheapest for its time: no plan of the grid is as
   quick for less. For each time that the table is meant to cover, it has the least energy.
-- **With a motor out,** if the train arrives at full power, no plan of that study's grid keeps the
-  timetable for less than the new plan. The new plan is late only if they all are, and then none is
-  quicker. It's never worse than keeping to the same plan.
+- **With a motor out,** if the train can arrive at full power, the advice is the cheapest punctual
+  plan of the weaker train's grid, or the quickest if all are late. Where the chosen plan does better
+  still, the advice is to keep it.
 - **Stalls.** A train is said to stall at full power, with all its motors or with one out, only if it
   does in the steps of src/motion.stet.
 
@@ -168,27 +171,30 @@ longer arguments.
   for, or else the quickest legs' total plus 5%, rounded up, plus the dwells.
 - **Each row** is the total of some combination, and none is as quick for less. With `--all`, every
   combination has a row that's as quick and as cheap.
-- **With a motor out,** the advice is never worse than the same plan.
+- **With a motor out,** the advice is never worse than keeping every leg's plan.
 
 **Where the proofs stop**
-- They start from each step's losses and the train's pull and brakes per step. That those follow from
-  the train's and the line's files, and from a motor's share, is only tested. Speeds are only known at
-  the ends of steps.
-- They show that the limits and the braking curve are safe, but not that they're no lower than they
-  need be, or that a line is only refused for its brakes or its starting speed when it has to be.
-- They take the grid, and the short table's round times, as they're chosen. `stet prove` lists the
-  functions that are called to choose them as assumed to return, which they have if there's a report.
-- They end at the studies' numbers, before those are put into words. That the chart and the motor-out
-  run are handed the best plan and its timetable is only tested.
-- With stops and a motor out, each leg's search, the sharing of the time and the driving of the same
-  plan are each proved. That they're handed the right courses, grids and plans is only tested, and so
-  is the starting speed, which is part of a course.
-- They're about calls that return, and don't rule out a panic or an endless loop.
+- **That a real train would do the same** is only tested. That includes working out the forces from the
+  two files, and taking away a motor's share. Speeds are only known at the ends of steps.
+- **Below 15 km/h, the steps can be wrong.** A run that's shown as on time may really be late. Where
+  the gradient changes under a standing train, it may be shown setting off when it couldn't.
+  [REVIEWS.md](REVIEWS.md) has examples.
+- **The least energy is the least in the grid.** A plan outside it may use far less. Where much of a
+  line is slow, give `--time`, which adds cruising speeds down to the timetable's average.
+- **Limits and braking are proved to be safe,** but it's only tested that they slow the train no more
+  than they must, and that a line is refused for its brakes or starting speed only when it has to be.
+- **With a motor out, some rules are proved for each part, and only tested for the whole.** Driving
+  "the same plan" is proved, but not that it's given the weaker train, the best plan and its timetable.
+  With stops, that goes for the advice too, so its limits, starting speed and least energy rest on tests
+  that each leg is given the right train, track and grid.
+- **Reading the files and printing the report** are only tested. So is drawing the right plan's chart.
+- **A crash or an endless loop** isn't ruled out. `stet prove` lists the functions that choose the grid
+  and the table's round times as assumed to return. If there's a report, they did.
 
 **Checked on every run.** The program stops, with no report, if one of these fails.
 - The plain version drives the chosen plan again, and the one that's chosen with a motor out, and gets
   the lanes' time and energy. That covers the real vector instructions.
-- A course's numbers are in the ranges that the proofs need, and the scouts' books add up
+- Each step's numbers are in the ranges that the proofs need, and the search's own records add up
   (src/squad.stet).
 - Some plan of the grid is as quick as the flat-out run. With stops, some plan of each leg arrives.
 
@@ -203,7 +209,7 @@ longer arguments.
 - With stops: the tie between journeys of the same cost, the dwells' energy, each leg's grid, and which
   leg is blamed. Generated timetables are read back from the report and driven, to check each arrival
   and departure. Standing still is taken for granted: a dwell is only time and auxiliary power.
-- That the bounds are close. A loose one only makes the search slower.
+- That the search's bounds are close. A loose one only makes it slower.
 - Choosing the grid and the round times, and the order of the short table's rows.
 - Where a train stalls, and which lines are refused for its brakes or its starting speed. The highest
   start that's allowed matches the metre-by-metre model's to 1 km/h.
