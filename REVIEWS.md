@@ -71,3 +71,60 @@ These are gaps that README.md or NOTES.md names, or that your own cases fix as t
 - Files that are empty, cut short, doubled, linked or piped, a report fed back in, a full disk, and
   names with control characters.
 - 10,000 km on the finest grid: 0.8 s, or 35 s with 50 stops, about the same from rest or at speed.
+
+## 2027-01-08, at 4bc3290, a second look
+The code is unchanged, so the review above still stands. I found one more bug, in coming to rest. The
+train is samples/train.json, unless a change to it is given.
+
+### The bug
+**A train is said to stop at a platform where its brakes can't stop it.**
+
+    {"name": "Brow", "length_m": 20000, "limits": [],
+     "gradients": [{"from_m": 9810, "to_m": 11000, "per_mille": -59}],
+     "stops": [{"name": "Edge", "at_m": 10000, "dwell_s": 60}]}
+
+- Run it with no options.
+- Right: "the brakes can't hold the train on the descent", and exit code 1, as when the descent begins
+  at 9,800 m. At the stop, 190 m of the train is on it, and is pushed on with 247.3 kN. The brakes and
+  drag give 243.4 kN, so the train can't come to rest there or stay for its dwell. That breaks rules 2
+  and 9 of NOTES.md.
+- Seen: a timetable that arrives at Edge at 6m34s and leaves at 7m34s, and exit code 0.
+- It also happens if the line and the descent end at 10,000 m, with no stops. So it does at 35 per mille
+  from 9,910 m, for a train with `"length_m": 100` and `"brake_force_kn": 130`.
+- It's rare. I built these cases by hand, and none of my random lines met it.
+
+### For the owner to decide
+1. **Should the default grid be trusted to rank two motors?** README.md says to run both with the same
+   `--time`. On samples/line.json with `--time 48m`, 8,800 kW uses 3043.2 kWh and 9,000 kW uses 3044.7.
+   The finest grid ranks them the other way: 3042.9 and 3041.0. Nothing says how small a difference
+   means nothing.
+2. **May a run be a second or two late with no crawl?** README.md only warns of that below 15 km/h. Give
+   the train 400 kN and 4,000 kW, on a level 12 km with no limits, and `--time 10m`. The best plan coasts
+   from km 0.76 and is shown as 10m00s. In steps of 0.2 ms it takes 10m01.6s, against rule 5, and it's
+   still doing 60 km/h when it brakes. The worst such row that I saw was 2.5 s late.
+3. **Should the chart show the speed between short limits?** On 500 km with 100 m at 160 km/h every
+   10 km from km 5, the best plan cruises at 216.9 km/h and averages 199. But 50 of the 72 columns show
+   160 or less, and none shows cruising.
+4. **Should a refusal name where the descent begins?** On 40 km limited to 100 km/h, with -70 per mille
+   from km 10 to km 30, it blames "the descent from km 27.02", which isn't in the file.
+5. **Should likely slips of unit be refused, under rule 6?** With the three drag terms in kN, the sample's
+   best plan uses 956.0 kWh, and not 3364.7. A `regeneration_percent` of 0.5, meant as a half, passes too.
+6. **Is the slow case that README.md names acceptable?** Take a level line with no limits, 50 evenly spaced
+   stops, no auxiliary power and the finest grid. 1,500 km with `--time 24h` takes 26 s. I stopped
+   10,000 km with `--time 168h` after 200 s.
+
+### What I tried, with no other fault
+- 20,000 ordinary trains and lines against my own model, with steps of 25 cm, for the parts of the report
+  that the last review didn't drive: each row of the trade with no stops, each column's speed and limit
+  in the chart, the same plan's time or stall with a motor out, the time by which it misses the timetable,
+  and each refusal's cause and place. Apart from the gaps in both reviews, they differed only in rows up
+  to 3.3 s quicker than printed, and in starts and stops with under 1 kN to spare, which were refused.
+- 2,841 more, with one thing changed at a time. Shuffled lists, doubled limits, and gradients and tunnels
+  cut in two gave the same report. Two trains' mass and forces gave twice the energy. `--all` had every
+  row of the short table, and the same best plan. More power or brakes never slowed the quickest run.
+- About 90 odd files, with repeated keys, nulls, wrong types, huge numbers, deep nesting, other encodings
+  and stops at the edge of each rule. Twenty odd command lines. Stop names that are wide, empty or
+  right-to-left.
+- The three sample lines under valgrind, which has no AVX-512. The reports are the same.
+- 500 km with a gradient for each metre: 0.2 s, or 4 s when they're shuffled and there are 50 stops.
+  Sixty runs with up to five stops, most on the finest grid or with slow timetables, each took under 3 s.
