@@ -369,3 +369,16 @@ test "driven as printed, a train keeps every time in both timetables" (_run: u16
   expect tables.size == if text.contains("can still be kept") { 3 } else { 2 }
   for motors_out, table in tables[1..] { expect_kept(table.lines(), train, route, motors_out) }
 }
+
+test "the default timetable brings in slower cruising speeds, as a given one does" with scenarios {
+  with_tool(() => {
+    limits = [
+      Limit { from_m: 8000, to_m: 10_000, kmh: 120 },
+      Limit { from_m: 12_000, to_m: 15_000, kmh: 60 },
+      Limit { from_m: 19_000, to_m: 26_000, kmh: 60 },
+    ]
+
+    slow = Line { name: "Slow", length_m: 30_000, start_kmh: 300, limits }
+    expect run_on(slow, "--speeds 8 --points 10") == expected_report("slow.txt")
+  })
+}
