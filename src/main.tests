@@ -1,4 +1,5 @@
 // These tests run the real main on a simulated machine.
+import sim
 import server/scenarios { CommandResult, run_command, write_file }
 import ./fixtures { calling_at, level_line }
 import ./line { Limit, Stop }
@@ -380,5 +381,20 @@ test "the default timetable brings in slower cruising speeds, as a given one doe
 
     slow = Line { name: "Slow", length_m: 30_000, start_kmh: 300, limits }
     expect run_on(slow, "--speeds 8 --points 10") == expected_report("slow.txt")
+  })
+}
+
+test "without --time, the report is that of giving the timetable that it prints" (_run: u16)
+    with scenarios {
+  train = sim.one_of([fixtures.sample_train(), fixtures.any_train()])
+  nonstop = fixtures.any_line()
+  route = fixtures.with_any_start(train, sim.one_of([nonstop, fixtures.with_any_stops(nonstop)]))
+  options = sim.one_of(["--speeds 5 --points 4", "--speeds 3 --points 6 --all"])
+  with_tool(() => {
+    by_default = run_on(route, options, train)
+    if by_default.stdout == "" { return }
+    (_, some(rest)) = by_default.stdout.cut_text("Best plan for a timetable of ")
+      else panic("the default timetable can be kept")
+    expect run_on(route, "{options} --time {rest.cut('\n').0}", train) == by_default
   })
 }
