@@ -1,10 +1,7 @@
 # Notes
 
 ## Open questions
-- **Is it right to refuse a start that's too fast?** `start_kmh` may be above the limit at km 0 or the
-  train's top speed, or too high to brake for a limit or the first platform. No run could then keep
-  rule 10 along with rules 1 and 2, so the line is one that the train can't drive. It exits with 1, and
-  the message gives the highest speed that the train could start at.
+None.
 
 ## Rules that must always hold
 1. No accepted run exceeds a speed limit while any part of the train is inside it, even when leaving
@@ -22,6 +19,7 @@
 10. Every plan that's shown, with all motors or one out, passes km 0 at the line's starting speed.
 11. A line with no starting speed, or one of 0, gets the report of a start from rest, with no word of
     that speed, and takes no longer to plan for it.
+12. Without `--time`, the report is exactly that of giving the timetable that it prints.
 
 ## Other rules
 - Stops cut the line into legs, and a line with none is one leg. A leg's platform is its end. Each leg
@@ -35,11 +33,11 @@
 - A journey takes its legs' times, each rounded up to whole seconds, plus the dwells. It uses its legs'
   energy, plus auxiliary power during the dwells.
 - On time means no later than `--time`, rounded down. Without that option, it means no later than the
-  quickest legs' total plus 5%, rounded up, plus the dwells.
+  legs' total at full power plus 5%, rounded up, plus the dwells.
 - The cruising speeds run evenly from the most that the train reaches down to half of that, or down
-  to the timetable's average speed if that's lower. They're in tenths of a km/h. The average is the
-  whole line's, without the dwells, and is ignored if they leave no time. The starting speed counts as
-  one that the train reaches.
+  to the timetable's average speed if that's lower, whether or not it was given. They're in tenths of a
+  km/h. The average is the whole line's, without the dwells, and is ignored if they leave no time. The
+  starting speed counts as one that the train reaches.
 - The coasting points run evenly from the earliest that could reach the platform to the platform
   itself, which means never coasting. Each is moved up to where a step starts, so the power goes off
   just where the report says. Points that then coincide count once. A plan may coast from km 0.

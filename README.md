@@ -13,7 +13,7 @@ change the train's file, and run both versions with the same `--time`.
 
 | Option | Meaning |
 |-|-|
-| `--time 48m30s` | The timetable, for the whole journey. By default it's the quickest running time plus 5%, plus any dwells. |
+| `--time 48m30s` | The timetable, for the whole journey. By default it's the running time at full power plus 5%, plus any dwells. |
 | `--speeds N`, `--points N` | How many cruising speeds and coasting points to combine on each leg: 2 to 2,048, and 128 by default. |
 | `--all` | List the whole trade between time and energy, and not just about a dozen rows. |
 
@@ -76,10 +76,10 @@ Limits, gradients and tunnels behind a stop still act on the tail as the train l
 
     Best plan for a timetable of 13m39s
     To          Arrive  Depart    kWh  Cruise km/h  Coast from km
-    Ford         3m24s   4m24s   76.5        112.2          never
-    Upper Mill   8m24s   9m54s  156.9        160.0           6.89
-    End         13m39s       -  135.0        157.6          14.77
-    In all: 13m39s, 385.1 kWh.
+    Ford         3m18s   4m18s   86.1        128.2            1.6
+    Upper Mill   8m20s   9m50s  153.7        157.2           6.89
+    End         13m37s       -  127.8        155.4          13.51
+    In all: 13m37s, 384.2 kWh.
 
 Positions count from the line's start, and each leg's time is rounded up to whole seconds. The
 auxiliary power during the dwells is in the total, and in no row.
@@ -151,7 +151,7 @@ longer arguments.
 - **Time.** A run's whole seconds are never less than the time that its steps add up to.
 - **The chosen plan** is on time, and no plan of the whole grid is on time for less energy, whether or
   not it was driven to the end. None is chosen only if every plan is late or stalls. The timetable is
-  the one that was asked for, or else the grid's quickest time plus 5%, rounded up.
+  the one that was asked for, or else the time at full power plus 5%, rounded up.
 - **Each row** of the table, short or whole, is the cheapest for its time: no plan of the grid is as
   quick for less. For each time that the table is meant to cover, it has the least energy.
 - **With a motor out,** if the train can arrive at full power, the advice is the cheapest punctual
@@ -168,7 +168,7 @@ longer arguments.
   and no coasting point inside a step. Its time is theirs plus every dwell.
 - **It's on time, and no combination** of the legs' tested plans is on time for less energy, or is
   quicker for the same. None is chosen only if all are late. The timetable is the one that was asked
-  for, or else the quickest legs' total plus 5%, rounded up, plus the dwells.
+  for, or else the legs' total at full power plus 5%, rounded up, plus the dwells.
 - **Each row** is the total of some combination, and none is as quick for less. With `--all`, every
   combination has a row that's as quick and as cheap.
 - **With a motor out,** the advice is never worse than keeping every leg's plan.
@@ -179,8 +179,7 @@ longer arguments.
 - **Below 15 km/h, the steps can be wrong.** A run that's shown as on time may really be late. Where
   the gradient changes under a standing train, it may be shown setting off when it couldn't.
   [REVIEWS.md](REVIEWS.md) has examples.
-- **The least energy is the least in the grid.** A plan outside it may use far less. Where much of a
-  line is slow, give `--time`, which adds cruising speeds down to the timetable's average.
+- **The least energy is the least in the grid.** A plan outside it may use far less.
 - **Limits and braking are proved to be safe,** but it's only tested that they slow the train no more
   than they must, and that a line is refused for its brakes or starting speed only when it has to be.
 - **With a motor out, some rules are proved for each part, and only tested for the whole.** Driving
@@ -211,6 +210,7 @@ longer arguments.
   and departure. Standing still is taken for granted: a dwell is only time and auxiliary power.
 - That the search's bounds are close. A loose one only makes it slower.
 - Choosing the grid and the round times, and the order of the short table's rows.
+- That a report without `--time` is the same as with the timetable that it prints.
 - Where a train stalls, and which lines are refused for its brakes or its starting speed. The highest
   start that's allowed matches the metre-by-metre model's to 1 km/h.
 - Reading `--time`, refusing bad input, and the report's words, tables and chart.

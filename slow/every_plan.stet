@@ -36,14 +36,18 @@ fn study(course: Course, points: Points, request: Request) -> Study {
   proved require points.are_on(course.steps)
 
   fastest = flat_out.drive(course)
-  cruises = planner.cruising_speeds(course.platform_m(), fastest.peak_squared, request)
+  timetable = request.timetable_for(fastest.seconds)
+  cruises = planner.cruising_speeds(course.platform_m(), fastest.peak_squared, Request {
+    ..request,
+    timetable,
+  })
+
   found = drive_all(course, fastest, points, cruises)
   quickest = found.trade_off[0]
-  timetable = request.timetable_for(quickest.seconds)
   Study {
     grid: Grid { cruises, coasting_points: points.positions },
     arrived: found.arrived,
-    trade_off: request.question(quickest.seconds).answer(found.trade_off),
+    trade_off: request.question(quickest.seconds, timetable).answer(found.trade_off),
     quickest,
     timetable,
     best: choice.cheapest_within(found.trade_off, timetable),

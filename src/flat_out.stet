@@ -63,6 +63,12 @@ pub spec fn stalls(course: Course) -> Bool {
   motion.cruised(course, unlimited, course.steps.size) is none
 }
 
+// The running time at full power, rounded up, of a train that doesn't stall.
+pub spec fn seconds_on(course: Course) -> Int {
+  end = motion.cruised(course, unlimited, course.steps.size) else return 0
+  runs.whole(end.seconds.ceil())
+}
+
 proof fn never_holds_back(course: Course, step: Step, from: F32) {
   require identical(from, 0.0) or stall_squared <= from <= unlimited
 
@@ -70,8 +76,8 @@ proof fn never_holds_back(course: Course, step: Step, from: F32) {
   coasted = from - step.loss(rates, from)
   pulled = coasted + motion.pull(rates, from.sqrt())
   claim match motion.stride(course, step, unlimited, from) {
-    some(next) => pulled >= stall_squared
-      and identical(next.squared, motion.braked(course, step, from, pulled).squared)
+    some(next) =>
+      pulled >= stall_squared and identical(next, motion.braked(course, step, from, pulled))
     none => pulled < stall_squared
   }
 
@@ -98,7 +104,9 @@ proof fn stays_stalled(course: Course, count: Int) {
 // This does plain.drive's float operations for a plan that neither cruises nor coasts.
 pub fn drive(course: Course) -> FlatOut {
   claim fails == stalls(course)
-  claim if succeeds { result.is_of(course) }
+  claim if succeeds {
+    result.is_of(course) and result.seconds == seconds_on(course)
+  }
 
   var squared: F32 = course.start_squared, speed = squared.sqrt(), peak_squared = squared
   var seconds = 0.0, strides = List<Stride>()
@@ -106,7 +114,9 @@ pub fn drive(course: Course) -> FlatOut {
   for at, step in course.steps {
     invariant strides.size == at and identical(speed, squared.sqrt())
     invariant identical(squared, entry(course, strides, at))
-    invariant motion.cruised(course, unlimited, at) is some(now) and identical(now.squared, squared)
+    invariant motion.cruised(course, unlimited, at) is some(now)
+      and identical(now.squared, squared)
+      and identical(now.seconds, seconds)
     invariant every i, done in strides {
       is_flat_out(course, course.steps[i], entry(course, strides, i), done)
     }
@@ -143,7 +153,7 @@ pub fn drive(course: Course) -> FlatOut {
 
 // A course that the train can drive, and its flat-out run.
 pub type Drivable { pub readonly course: Course, pub readonly fastest: FlatOut }
-  claim @fastest.is_of(@course)
+  claim @fastest.is_of(@course) and @fastest.seconds == seconds_on(@course)
 
 pub fn Drivable.new(course: Course) -> Drivable {
   claim fails == stalls(course)

@@ -20,7 +20,7 @@ import ./units
 data Options {
   train: cli.File,
   line: cli.File,
-  time: Timetable?,     // the timetable, such as 48m30s (default: the quickest run plus 5%)
+  time: Timetable?,     // the timetable, such as 48m30s (default: the time at full power plus 5%)
   speeds: Count = 128,  // how many cruising speeds to test
   points: Count = 128,  // how many coasting points to test with each speed
   all: Bool,            // list the whole trade between time and energy
@@ -60,7 +60,7 @@ spec fn are_right(studies: Studies, course: Course, request: Request) -> Bool {
   (study, weakened, replanned) = studies
   study.is_right(course)
     and course.are_between_steps(study.grid.coasting_points)
-    and request.has_timetable(study.quickest.seconds, study.timetable)
+    and request.has_timetable(flat_out.seconds_on(course), study.timetable)
     and weakened.course.coasts_like(course)
     and match replanned {
       some(outcome) =>
@@ -142,11 +142,11 @@ fn study_both(course: Course, train: Train, request: Request) -> Studies {
   proof survey.ignores_the_motors(course, weakened.course)
 
   // If even the flat-out run is late, the report will almost surely have no motor-out study.
-  expected = request.timetable_for(fastest.seconds)
+  timetable = request.timetable_for(fastest.seconds)
   (study, early) = parallel.both_complete(
     () => planner.study(course, fastest, survey, request),
-    () => if fastest.seconds <= expected {
-      some(weakened.replan(survey, request, expected))
+    () => if fastest.seconds <= timetable {
+      some(weakened.replan(survey, request, timetable))
     } else {
       none
     },
@@ -154,9 +154,8 @@ fn study_both(course: Course, train: Train, request: Request) -> Studies {
 
   if study.best is none { return (study, weakened, none) }
 
-  // The early answer is missing or stale only if some plan was quicker than the flat-out run.
-  replanned = (if study.timetable == expected { early } else { none })
-    else weakened.replan(survey, request, study.timetable)
+  // The early answer is missing only if some plan was quicker than the flat-out run.
+  replanned = early else weakened.replan(survey, request, timetable)
   (study, weakened, replanned)
 }
 

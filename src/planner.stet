@@ -74,7 +74,7 @@ pub fn survey_for(course: Course, request: Request) -> Survey {
 
 pub fn study(course: Course, fastest: FlatOut, survey: Survey, request: Request) -> Study {
   proved require fastest.is_of(course) and survey.is_of(course)
-  claim request.has_timetable(result.quickest.seconds, result.timetable)
+  claim request.has_timetable(fastest.seconds, result.timetable)
   claim result.is_right(course) and result.grid.coasting_points == survey.points.positions
 
   // No time that the table should cover is left without its row.
@@ -83,15 +83,16 @@ pub fn study(course: Course, fastest: FlatOut, survey: Survey, request: Request)
     course,
     result.grid.cruises,
     result.grid.coasting_points,
-    request.question(result.quickest.seconds),
+    request.question(result.quickest.seconds, result.timetable),
   )
 
-  cruises = cruising_speeds(course.platform_m(), fastest.peak_squared, request)
-  (question, found) = ask(course, fastest, survey, cruises, request)
+  timetable = request.timetable_for(fastest.seconds)
+  cruises =
+    cruising_speeds(course.platform_m(), fastest.peak_squared, Request { ..request, timetable })
+  (question, found) = ask(course, fastest, survey, cruises, request, timetable)
   trade_off = question.answer(found.trade_off)
   quickest = trade_off.first_where(run => run.seconds == question.quickest)
     else panic("the grid has the flat-out plan, which arrives")
-  timetable = request.timetable_for(quickest.seconds)
   best = choice.cheapest_within(trade_off, timetable)
   grid = Grid { cruises, coasting_points: survey.points.positions }
   made = Study { grid, arrived: found.arrived, trade_off, quickest, timetable, best }
@@ -122,10 +123,12 @@ fn ask(
   survey: Survey,
   cruises: [TenthsOfKmh],
   request: Request,
+  timetable: Seconds,
 ) -> (Question, Found) {
   proved require fastest.is_of(course) and survey.is_of(course)
   spec positions = survey.points.positions
-  claim result.0 == request.question(result.0.quickest) and request.is_asked_by(result.0)
+  claim result.0 == request.question(result.0.quickest, timetable)
+    and is_asked_by(timetable, result.0)
   claim sweep.are_tested(result.1.trade_off, course, cruises, positions)
   claim choice.is_trade_off(result.1.trade_off)
   claim sweep.misses_nothing(result.1.trade_off, course, cruises, positions, result.0)
@@ -133,7 +136,7 @@ fn ask(
     if sweep.is_tested(run, course, cruises, positions) { result.0.quickest <= run.seconds }
   }
 
-  question = request.question(fastest.seconds)
+  question = request.question(fastest.seconds, timetable)
   found = sweep.search(course, fastest, survey, cruises, question)
   quickest = min(found.trade_off.first()?.seconds else fastest.seconds, fastest.seconds)
   prove every run: Run {
@@ -143,7 +146,7 @@ fn ask(
   }
 
   if quickest == fastest.seconds { return (question, found) }
-  again = request.question(quickest)
+  again = request.question(quickest, timetable)
   (again, sweep.search(course, fastest, survey, cruises, again))
 }
 
@@ -214,32 +217,32 @@ pub fn whole_trade(leg: Drivable, length_m: Position, request: Request) -> Trade
   Trade(course, Grid { cruises, coasting_points: survey.points.positions }, found)
 }
 
-spec fn Request.is_asked_by(self, question: Question) -> Bool {
+spec fn is_asked_by(timetable: Seconds, question: Question) -> Bool {
   listed = question.deadlines else return true
-  any deadline in listed { @has_timetable(question.quickest, deadline) }
+  listed.has(timetable)
 }
 
-pub fn Request.question(self, quickest: Int) -> Question {
-  claim result.quickest == quickest and @is_asked_by(result)
+pub fn Request.question(self, quickest: Int, timetable: Seconds) -> Question {
+  claim result.quickest == quickest and is_asked_by(timetable, result)
   claim @lists_all == (result.deadlines is none)
 
   if @lists_all { return Question.whole_trade(quickest) }
-  Question.highlights(quickest, @timetable_for(quickest))
+  Question.highlights(quickest, timetable)
 }
 
-// It's the one that was given, or else the quickest time plus 5%, rounded up.
-pub spec fn Request.has_timetable(self, quickest: Int, seconds: Int) -> Bool {
+// It's the one that was given, or else the time at full power plus 5%, rounded up.
+pub spec fn Request.has_timetable(self, full_power_s: Int, seconds: Int) -> Bool {
   if @timetable is some(given) {
     seconds == given
   } else {
-    0 <= 100 * seconds - 105 * quickest < 100
+    0 <= 100 * seconds - 105 * full_power_s < 100
   }
 }
 
-pub fn Request.timetable_for(self, quickest: Int) -> Seconds {
-  claim @has_timetable(quickest, result)
+pub fn Request.timetable_for(self, full_power_s: Int) -> Seconds {
+  claim @has_timetable(full_power_s, result)
 
-  @timetable else (quickest * (100 + margin_percent)).ceil_div(100)
+  @timetable else (full_power_s * (100 + margin_percent)).ceil_div(100)
 }
 
 // The lanes keep no speeds, so the plain version drives a chosen plan again, which also checks

@@ -20,7 +20,7 @@ test "a train with no drag saves energy only by going slower" {
   expect found.quickest.seconds == 301 and found.best?.plan.cruise == 1299
 }
 
-test "the timetable is 5% over the quickest run unless it's given" {
+test "the timetable is 5% over the run at full power unless it's given" {
   course = Course(ideal_train(), level_line(10_025))
   expect study_of(course, small).timetable == 317
   expect study_of(course, Request { ..small, timetable: 301 }).best?.seconds == 301
@@ -51,9 +51,9 @@ test "a leg's coasting points are on that leg, and count from the line's start" 
 }
 
 test "the cruising speeds start from the starting speed, if the train is never faster" {
-  // It has to brake from the very first step.
+  // It has to brake from the very first step. The timetable is 44 s, which averages 32.8 km/h.
   course = Course(ideal_train(), Line { ..level_line(401), start_kmh: 72 })
-  expect study_of(course, Request { ..small, cruises: 3 }).grid.cruises == [720, 540, 360]
+  expect study_of(course, Request { ..small, cruises: 3 }).grid.cruises == [720, 524, 328]
 }
 
 test "a hill that's too steep to climb is reported" {
@@ -76,9 +76,11 @@ test "no tested plan is on time for less energy than the chosen one" (_run: u16)
   expect found.best?.joules == punctual.min()
 }
 
-test "if some plan beats the flat-out run, the table and the timetable start from that one" {
+test "if some plan beats the flat-out run, the table starts from that one, but not the timetable" {
   course = Course(fixtures.sample_train(), level_line(20_000))
   fastest = flat_out.drive(course)
   slower = FlatOut { ..fastest, seconds: fastest.seconds + 25 }
-  expect study(course, slower, survey_for(course, small), small) == study_of(course, small)
+  timetable = Seconds((105 * slower.seconds).ceil_div(100))
+  expect study(course, slower, survey_for(course, small), small)
+    == study_of(course, Request { ..small, timetable })
 }

@@ -67,19 +67,24 @@ pub spec fn Study.is_right(self) -> Bool {
     }
 }
 
-// The timetable is the one that was given, or else the quickest legs' total plus 5%, rounded up,
-// plus the dwells. The whole trade leaves no combination without a row that's as good.
+// The timetable is the one that was given, or else the legs' time at full power plus 5%, rounded
+// up, plus the dwells.
 pub spec fn Study.answers(self, request: Request) -> Bool {
   (if request.timetable is some(given) {
     @timetable == given
   } else {
-    request.has_timetable(@quickest.seconds - @dwells.seconds, @timetable - @dwells.seconds)
-  })
-    and every other: Itinerary {
-      if request.lists_all and is_combination(other, @legs, @dwells) {
-        costs.has_within(@trade_off, other.cost.seconds, other.cost.joules)
-      }
+    full_power_s = @legs.sum(leg => flat_out.seconds_on(leg.course))
+    request.has_timetable(full_power_s, @timetable - @dwells.seconds)
+  }) and (not request.lists_all or @has_whole_trade())
+}
+
+// No combination is left without a row that's as good.
+spec fn Study.has_whole_trade(self) -> Bool {
+  every other: Itinerary {
+    if is_combination(other, @legs, @dwells) {
+      costs.has_within(@trade_off, other.cost.seconds, other.cost.joules)
     }
+  }
 }
 
 // This cost doesn't undercut a row's time for less. If it's on time, a journey is chosen that uses
@@ -113,10 +118,12 @@ pub fn study_both_by(
   trade_for: pure fn(Drivable, Position, Request) -> Trade,
 ) -> Studies {
   dwells = dwells_of(train, line)
-  running = without_dwells(request, dwells)
   drivable = lay_out(train, line, line.legs())
+  timetable: Seconds = request.timetable
+    else (request.timetable_for(drivable.sum(leg => leg.fastest.seconds)) + dwells.seconds)
+  running = without_dwells(request, timetable, dwells)
   legs = parallel.map(drivable, leg => trade_for(leg, line.length_m, running))
-  study = choose(legs, dwells, request)
+  study = choose(legs, dwells, request, timetable)
   effect = study.best.map(best => study.with_motor_out(best, train, line, request, trade_for))
   (study, effect)
 }
@@ -150,7 +157,7 @@ fn Study.with_motor_out(
   claim result.replanned.serves_as_well(result.same_plan, @timetable)
 
   courses = @legs.map(leg => leg.course.with_motors_out(train, 1))
-  running = without_dwells(Request { ..request, timetable: @timetable }, @dwells)
+  running = without_dwells(request, @timetable, @dwells)
   replanned = {
     drivable = courses.map(course => Drivable(course))
     legs = parallel.map(drivable, leg => trade_for(leg, line.length_m, running))
@@ -187,8 +194,7 @@ fn dwells_of(train: Train, line: Line) -> Cost {
 }
 
 // Its timetable is the time that's left for running, or none if the dwells leave no time.
-fn without_dwells(request: Request, dwells: Cost) -> Request {
-  timetable = request.timetable else return request
+fn without_dwells(request: Request, timetable: Seconds, dwells: Cost) -> Request {
   Request { ..request, timetable: Seconds.of(timetable - dwells.seconds) }
 }
 
@@ -205,15 +211,15 @@ fn share(legs: [Trade], dwells: Cost) -> Sharing {
   Sharing(legs.map(leg => leg.found.trade_off), dwells)
 }
 
-fn choose(take legs: List<Trade>, dwells: Cost, request: Request) -> Study {
-  claim identical(result.legs, legs) and result.dwells == dwells
-  claim if every leg in legs { leg.is_right() } { result.is_right() and result.answers(request) }
+fn choose(take legs: List<Trade>, dwells: Cost, request: Request, timetable: Seconds) -> Study {
+  claim identical(result.legs, legs) and result.dwells == dwells and result.timetable == timetable
+  claim if every leg in legs { leg.is_right() } {
+    result.is_right() and (not request.lists_all or result.has_whole_trade())
+  }
 
   sharing = share(legs, dwells)
   whole = sharing.trade_off()
   quickest = whole[0]
-  timetable: Seconds = request.timetable
-    else (request.timetable_for(quickest.seconds - dwells.seconds) + dwells.seconds)
   question = if request.lists_all {
     Question.whole_trade(quickest.seconds)
   } else {
