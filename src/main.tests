@@ -157,10 +157,12 @@ const stops_json: [u8] = embed "../samples/stops.json"
 const junction_json: [u8] = embed "../samples/junction.json"
 const stopping_reports = embed "../test/stops/"
 const starting_reports = embed "../test/starts/"
+const standing_reports = embed "../test/standing/"
 
 fn expected_report(name: Str, exit_code: u8 = 0) -> CommandResult {
   (_, bytes) = stopping_reports.first_where(file => file.0 == name)
     else starting_reports.first_where(file => file.0 == name)
+    else standing_reports.first_where(file => file.0 == name)
     else panic("there's no such file")
   CommandResult { exit_code, stdout: bytes.utf8_lossy() }
 }
@@ -396,5 +398,38 @@ test "without --time, the report is that of giving the timetable that it prints"
     (_, some(rest)) = by_default.stdout.cut_text("Best plan for a timetable of ")
       else panic("the default timetable can be kept")
     expect run_on(route, "{options} --time {rest.cut('\n').0}", train) == by_default
+  })
+}
+
+fn crest(per_mille: F64) -> Line {
+  stops = [Stop { name: "Top", at_m: 10_000, dwell_s: 60 }]
+  Line { ..fixtures.hill(20_000, 9000, 10_000, per_mille), name: "Crest", stops }
+}
+
+test "a train that's too weak to leave the top of a climb stalls there" with scenarios {
+  with_tool(() => {
+    expect run_on(crest(60.0), "--speeds 5 --points 4 --time 15m00s")
+      == expected_report("crest.txt")
+    expect run_on(crest(68.0)) == refusal(1, "even at full power, the train stalls at km 10")
+  })
+}
+
+test "a train on the level can't roll onto a descent that's just ahead" with scenarios {
+  with_tool(() => {
+    down = Line { ..fixtures.hill(60_060, 0, 30_000, -35.0), name: "Down" }
+    expect run_on(down, "--speeds 2 --points 3 --time 30m00s") == expected_report("down.txt")
+
+    dip = Line { ..fixtures.hill(6000, 0, 3000, -35.0), name: "Dip" }
+    one_motor = Train { ..fixtures.sample_train(), motors: 1 }
+    expect run_on(dip, "--speeds 3 --points 3 --time 15m00s", one_motor)
+      == expected_report("dip.txt")
+  })
+}
+
+test "a train that stands on a descent may roll away from a stop" with scenarios {
+  with_tool(() => {
+    stops = [Stop { name: "Slope", at_m: 4000, dwell_s: 60 }]
+    roll = Line { ..fixtures.hill(9020, 3500, 7000, -20.0), name: "Roll", stops }
+    expect run_on(roll, "--speeds 3 --points 3 --time 14m00s") == expected_report("slope.txt")
   })
 }
