@@ -1,9 +1,9 @@
 // Checks the simulation against a model that shares none of its code. The model works in newtons
 // and metres per second, in F64, a metre at a time, and finds each force from the input itself.
 import sim
-import ./course { Course, TooFast }
+import ./course { Course, TooFast, stall_squared }
 import ./fixtures
-import ./flat_out
+import ./flat_out { Drivable }
 import ./line { Leg, Line }
 import ./plain
 import ./planner { Request }
@@ -28,14 +28,17 @@ fn Model.speed_limit(self, nose_m: Int) -> F64 {
 
 // The force against the train, over the metre that starts at `nose_m`.
 fn Model.resistance(self, nose_m: Int, speed: F64) -> F64 {
-  middle_m = F64(nose_m) + 0.5
+  @resistance_at(F64(nose_m) + 0.5, speed)
+}
+
+fn Model.resistance_at(self, nose_m: F64, speed: F64) -> F64 {
   var slope = 0.0, air = 1.0
   for hill in @line.gradients {
-    slope += hill.per_mille / 1000.0 * @share_inside(middle_m, hill.from_m, hill.to_m)
+    slope += hill.per_mille / 1000.0 * @share_inside(nose_m, hill.from_m, hill.to_m)
   }
 
   for tunnel in @line.tunnels {
-    air += (tunnel.drag_factor - 1.0) * @share_inside(middle_m, tunnel.from_m, tunnel.to_m)
+    air += (tunnel.drag_factor - 1.0) * @share_inside(nose_m, tunnel.from_m, tunnel.to_m)
   }
 
   (drag, kmh) = (@train.drag, speed * 3.6)
@@ -155,4 +158,63 @@ test "the chosen plan is on time if the power goes off just where it says" {
   best = study.best else panic("a plan is on time")
   (seconds, _) = model.drive(best.plan, model.train.motors)
   expect seconds <= 180.0
+}
+
+// A climb or a descent that begins or ends within a few metres of the nose or the tail of a train
+// that stands at `nose_m`. It's often about as steep as that train can start on or be held on.
+fn any_edge_near(train: Train, nose_m: Int) -> Line {
+  edge_m = max(nose_m - sim.one_of([0, Int(train.length_m)]) + Sim.below(11) - 5, 0)
+  is_behind = 0 < edge_m and (edge_m >= 1000 or Sim.below(2) == 0)
+  (from_m, to_m) = if is_behind { (0, min(edge_m, 1000)) } else { (edge_m, 1000) }
+  weaker_kn = train.pulling_force_kn * F64(train.motors - 1) / F64(train.motors)
+  force_kn = sim.one_of([F64(train.pulling_force_kn), weaker_kn, -train.brake_force_kn, -100.0])
+  fixtures.hill(1000, from_m, to_m, force_kn / train.mass_t * F64(95 + Sim.below(25)))
+}
+
+fn any_short_train() -> Train {
+  Train {
+    ..fixtures.sample_train(),
+    length_m: sim.one_of([50, 10, 200]),
+    motors: sim.one_of([8, 2, 1]),
+  }
+}
+
+test "a plan sets off just if it can move the standing train, and clear the first step" (
+  _run: u16,
+) {
+  train = any_short_train()
+  leg = Leg { from_m: sim.one_of([500, 0, 500 + Sim.below(10)]), to_m: 1000 }
+  model = Model { train, line: any_edge_near(train, leg.from_m) }
+  motors_out = Sim.below(2)
+  course = Course.of_leg(train, model.line, leg).with_motors_out(train, motors_out) catch _ {
+    return
+  }
+
+  pull = 1000.0 * train.pulling_force_kn * F64(train.motors - motors_out) / F64(train.motors)
+  first = course.steps[0]
+  for (coast_from_m, force, gain) in [
+    (leg.from_m, 0.0, F32(0)),
+    (leg.to_m, pull, F32(course.rates(first).force_gain)),
+  ] {
+    has_left = {
+      _ = plain.drive(course, Plan { cruise: 1000, coast_from_m })
+      true
+    } catch stall {
+      stall.at_m > leg.from_m
+    }
+
+    can_move = force > model.resistance_at(F64(leg.from_m), 0.0)
+    expect has_left == (can_move and gain - first.constant_loss >= stall_squared)
+  }
+
+  // The search shows and counts only the plans that arrive.
+  drivable = Drivable(course) catch stall {
+    expect plain.drive(course, Plan { cruise: 10_000, coast_from_m: 1000 }) fails stall
+    return
+  }
+
+  trade = planner.whole_trade(drivable, 1000, Request { cruises: 2, coasting_points: 3 })
+  arrived = fixtures.plain_drive_all(course, trade.grid)
+  expect trade.found.arrived == arrived.size and arrived.size > 0
+  expect trade.found.trade_off.all(run => arrived.has(run))
 }
