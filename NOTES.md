@@ -1,7 +1,10 @@
 # Notes
 
 ## Open questions
-None.
+- **May Down's last row say that it saves 521.0 kWh, where the owner's case has 520.9?** The saving is
+  520.958 in the program's 32-bit steps, and 520.937 in 64-bit ones. The row has always said 521.0, and
+  other arithmetic would move last digits in reports that have to stay the same. So it's left as it is,
+  and test/standing/down.txt differs from the case in that one cell.
 
 ## Rules that must always hold
 1. No accepted run exceeds a speed limit while any part of the train is inside it, even when leaving
@@ -20,6 +23,8 @@ None.
 11. A line with no starting speed, or one of 0, gets the report of a start from rest, with no word of
     that speed, and takes no longer to plan for it.
 12. Without `--time`, the report is exactly that of giving the timetable that it prints.
+13. No plan that's shown or counted as arriving, with all motors or one out, sets off where the train
+    couldn't move.
 
 ## Other rules
 - Stops cut the line into legs, and a line with none is one leg. A leg's platform is its end. Each leg
@@ -28,6 +33,9 @@ None.
   speed costs no energy, and braking it away returns energy as usual.
 - A train that's standing at a stop is held, however steep the climb, and only has to be able to start
   again. The line's ends are treated in the same way.
+- A train at rest sets off only if its pull, which is nothing when coasting, is more than the constant
+  drag plus the gradient under it where it stands. Otherwise it stalls there, and its plan still counts
+  as tested. Forces on a standing train that are within a millionth of a newton count as equal.
 - Positions count from the line's start, and so do the 10 m steps, which a stop cuts short. Input
   that's too slow for such steps isn't refused.
 - A journey takes its legs' times, each rounded up to whole seconds, plus the dwells. It uses its legs'

@@ -8,10 +8,10 @@ part proofs/course
 import parallel
 import ./line { Leg, Line, Position, StartKmh }
 import ./profile { Profile, Stretch, Window }
+import ./standing
 import ./track { Span }
-import ./train { Kmh, Train }
+import ./train { Kmh, Train, gravity }
 
-const gravity = 9.80665
 const kmh_per_metre_per_second = 3.6
 const max_step_m = 10
 
@@ -103,6 +103,9 @@ pub spec fn Harshest.covers(self, step: Step, rates: Rates) -> Bool {
 pub type Course {
   pub readonly harshest: Harshest,
   pub readonly start_squared: Ceiling,
+  // the forces on a train that stands at the start
+  pub readonly pull_n: F64,
+  pub readonly resistance_n: F64,
   pub readonly steps: Frozen<List<Step>>,
   pub readonly rates_by_length: [Rates; max_step_m + 1],
   // drawn from the wire to add 1 to the squared speed
@@ -122,6 +125,12 @@ pub fn Course.rates(self, step: Step) -> Rates { @rates_by_length[step.metres] }
 pub fn Course.longest_rates(self) -> Rates { @rates_by_length[max_step_m] }
 pub fn Course.start_m(self) -> Position { @steps[0].from_m }
 pub fn Course.platform_m(self) -> Position { @steps[@steps.size - 1].to_m() }
+
+// A train at rest has to overcome the resistance where it stands, whatever lies just ahead.
+pub fn Course.sets_off(self, coast_from_m: Position) -> Bool {
+  pull_n = if @start_m() < coast_from_m { @pull_n } else { 0.0 }
+  @start_squared > 0.0 or standing.exceeds(pull_n, @resistance_n)
+}
 
 // Each step starts where the one before it ended, and none is empty.
 pub spec fn is_unbroken(steps: [Step]) -> Bool {
@@ -217,7 +226,13 @@ fn square(kmh: Int) -> F32 { F32(kmh * kmh) }
 pub spec fn Course.is_laid_out_for(self, train: Train, line: Line, leg: Leg) -> Bool {
   covers(@steps, leg.from_m, leg.to_m)
     and @start_squared == (if leg.from_m == 0 { F32(line.start_kmh * line.start_kmh) } else { 0.0 })
+    and identical(@resistance_n, standing.resistance_n(train, line, leg.from_m))
+    and @pulls_like(train, motors_out: 0)
     and every step in @steps { obeys_limits(step, train, line) }
+}
+
+pub spec fn Course.pulls_like(self, train: Train, motors_out: Size) -> Bool {
+  identical(@pull_n, standing.pull_n(train, motors_out))
 }
 
 pub fn Course.new(train: Train, line: Line) -> Course {
@@ -238,6 +253,8 @@ pub fn Course.of_leg(train: Train, line: Line, leg: Leg) -> Course {
   Course {
     harshest: harshest(steps, rates_by_length, start_squared),
     start_squared,
+    pull_n: standing.pull_n(train, motors_out: 0),
+    resistance_n: standing.resistance_n(train, line, leg.from_m),
     steps: Frozen.of(steps),
     rates_by_length,
     joules_per_squared: joules_per_squared(train) / efficiency,
@@ -268,6 +285,7 @@ fn check_start(squared: F32, first: Step, rates: Rates) {
 pub spec fn Course.coasts_like(self, other: Course) -> Bool {
   identical(@steps, other.steps)
     and identical(@start_squared, other.start_squared)
+    and identical(@resistance_n, other.resistance_n)
     and identical(@refund, other.refund)
     and every metres in 0..=max_step_m {
       (own, others) = (@rates_by_length[metres], other.rates_by_length[metres])
@@ -280,7 +298,7 @@ pub spec fn Course.coasts_like(self, other: Course) -> Bool {
 // The steps don't depend on the motors, so the two courses share them.
 pub fn Course.with_motors_out(self, train: Train, motors_out: Size) -> Course {
   require motors_out <= train.motors
-  claim result.coasts_like(self)
+  claim result.coasts_like(self) and result.pulls_like(train, motors_out)
 
   var rates_by_length = @rates_by_length
   for metres, weaker in rates_for(train, motors_out) {
@@ -288,7 +306,7 @@ pub fn Course.with_motors_out(self, train: Train, motors_out: Size) -> Course {
     rates = Rates { ..rates, force_gain: weaker.force_gain, power_gain: weaker.power_gain }
   }
 
-  Course { ..self, rates_by_length }
+  Course { ..self, rates_by_length, pull_n: standing.pull_n(train, motors_out) }
 }
 
 fn joules_per_squared(train: Train) -> F64 {

@@ -60,7 +60,8 @@ const unlimited: F32 = 1e6
 
 // A train that never holds back or coasts doesn't reach the platform.
 pub spec fn stalls(course: Course) -> Bool {
-  motion.cruised(course, unlimited, course.steps.size) is none
+  not course.sets_off(course.platform_m())
+    or motion.cruised(course, unlimited, course.steps.size) is none
 }
 
 // The running time at full power, rounded up, of a train that doesn't stall.
@@ -108,6 +109,7 @@ pub fn drive(course: Course) -> FlatOut {
     result.is_of(course) and result.seconds == seconds_on(course)
   }
 
+  if not course.sets_off(course.platform_m()) { fail Stall { at_m: course.start_m() } }
   var squared: F32 = course.start_squared, speed = squared.sqrt(), peak_squared = squared
   var seconds = 0.0, strides = List<Stride>()
   strides.reserve(course.steps.size)

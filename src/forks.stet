@@ -103,16 +103,16 @@ pub spec fn Fork.outcome(self, course: Course, points: Points) -> Run? {
   points.outcome(course, @point, @cruise)
 }
 
-// A plan's run is that of its train, cruised up to its point and rolled from there.
+// A plan's run is that of its train, cruised up to its point and rolled from there, if it sets off.
 pub proof fn Points.forks_there(self, course: Course, point: Int, cruise: TenthsOfKmh) {
   require @are_on(course.steps) and 0 <= point < @stops.size
 
   (plan, stop) = (Plan { cruise, coast_from_m: @positions[point] }, @stops[point])
   at_stop = motion.cruised(course, runs.squared_speed(cruise), stop)
   claim match motion.rolled(course, at_stop, stop, course.steps.size) {
-    some(end) =>
+    some(end) if course.sets_off(plan.coast_from_m) =>
       @outcome(course, point, cruise) == runs.billed(course, plan, end.seconds, end.drawn)
-    none => @outcome(course, point, cruise) is none
+    else => @outcome(course, point, cruise) is none
   }
 
   motion.cruises_and_rolls(course, plan, stop, course.steps.size)
@@ -167,8 +167,8 @@ fn finish_together(course: Course, points: Points, forks: [Fork]) -> List<Run> {
     invariant are_runs_of(arrived, course, points, forks[..lane])
 
     proof lane_has_outcome(trains, course, points, forks, lane)
-    if trains.has_stalled(lane) { continue }
     plan = Plan { cruise: fork.cruise, coast_from_m: points.positions[fork.point] }
+    if trains.has_stalled(lane) or not course.sets_off(plan.coast_from_m) { continue }
     arrived.push(runs.finished(course, plan, trains.seconds[lane], trains.drawn[lane]))
   }
 
@@ -214,11 +214,11 @@ proof fn lane_has_outcome(trains: Lanes, course: Course, points: Points, forks: 
 
   fork = forks[lane]
   claim 1 <= fork.cruise <= 10_000 and match trains.train(lane) {
-    some(end) => {
+    some(end) if course.sets_off(points.positions[fork.point]) => {
       plan = Plan { cruise: fork.cruise, coast_from_m: points.positions[fork.point] }
       fork.outcome(course, points) == runs.billed(course, plan, end.seconds, end.drawn)
     }
-    none => fork.outcome(course, points) is none
+    else => fork.outcome(course, points) is none
   }
 
   points.forks_there(course, fork.point, fork.cruise)

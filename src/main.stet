@@ -56,12 +56,13 @@ fn Options.request(self) -> Request {
 // on time.
 pub type Studies = (Study, Weakened, Outcome?)
 
-spec fn are_right(studies: Studies, course: Course, request: Request) -> Bool {
+spec fn are_right(studies: Studies, course: Course, train: Train, request: Request) -> Bool {
   (study, weakened, replanned) = studies
   study.is_right(course)
     and course.are_between_steps(study.grid.coasting_points)
     and request.has_timetable(flat_out.seconds_on(course), study.timetable)
     and weakened.course.coasts_like(course)
+    and weakened.course.pulls_like(train, motors_out: 1)
     and match replanned {
       some(outcome) =>
         weakened.is_replanned(outcome, study.grid.coasting_points, request, study.timetable)
@@ -132,7 +133,7 @@ fn plan_stopping(
 // at full power.
 fn study_both(course: Course, train: Train, request: Request) -> Studies {
   claim fails == flat_out.stalls(course)
-  claim if succeeds { are_right(result, course, request) }
+  claim if succeeds { are_right(result, course, train, request) }
 
   (survey, (fastest, weakened)) = parallel.both_complete(
     () => planner.survey_for(course, request),

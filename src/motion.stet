@@ -5,6 +5,7 @@ import ./course {
 }
 import ./line { Leg, Limit, Line }
 import ./runs { Plan, Run }
+import ./standing
 import ./train { Train }
 
 // One train between two steps, with its time and energy so far.
@@ -108,9 +109,10 @@ pub spec fn rolled(course: Course, train: Progress?, from: Int, to: Int) -> Prog
   advanced(course, step, none, rolled(course, train, from, to - 1))
 }
 
-// A plan's run, or none if it stalls.
+// A plan's run, or none if it stalls, where it stands or in a step.
 pub spec fn outcome(course: Course, plan: Plan) -> Run? {
   opaque
+  if not course.sets_off(plan.coast_from_m) { return none }
   end = followed(course, plan, course.steps.size) else return none
   runs.billed(course, plan, end.seconds, end.drawn)
 }
@@ -328,6 +330,25 @@ pub proof fn starts_as_given(
     and start.squared == F32(kmh * kmh)
     and start.seconds == 0.0
     and start.drawn == 0.0
+}
+
+// No run that arrives has set off from rest where the train couldn't move.
+pub proof fn only_leaves_if_it_can(
+  the_train: Train,
+  the_line: Line,
+  leg: Leg,
+  course: Course,
+  motors_out: Size,
+  driven: Course,
+  run: Run,
+) {
+  require course.is_laid_out_for(the_train, the_line, leg) and driven.coasts_like(course)
+  require driven.pulls_like(the_train, motors_out) and is_real(driven, run)
+  require leg.from_m > 0 or the_line.start_kmh == 0
+
+  is_coasting = run.plan.coast_from_m <= leg.from_m
+  pull_n = if is_coasting { 0.0 } else { standing.pull_n(the_train, motors_out) }
+  claim pull_n > standing.resistance_n(the_train, the_line, leg.from_m)
 }
 
 // The limits, from the track's side: while any metre of a limit is under the train, it's in some

@@ -35,7 +35,7 @@ pub type Weakened { pub readonly course: Course, fastest: Fastest }
 type Fastest = arrives(FlatOut) | stalls(Position)
 
 pub fn Weakened.new(healthy: Course, train: Train) -> Weakened {
-  claim result.course.coasts_like(healthy)
+  claim result.course.coasts_like(healthy) and result.course.pulls_like(train, motors_out: 1)
 
   course = healthy.with_motors_out(train, 1)
   fastest = Fastest.arrives(flat_out.drive(course)) catch stall { Fastest.stalls(stall.at_m) }

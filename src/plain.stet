@@ -27,6 +27,7 @@ pub fn drive(course: Course, plan: Plan, keeps_samples: Bool = true) -> Journey 
       and every i, sample in result.samples { is_safe(course.steps, i, sample.squared) }
   }
 
+  if not course.sets_off(plan.coast_from_m) { fail Stall { at_m: course.start_m() } }
   cruise = runs.squared_speed(plan.cruise)
   cruise_speed = cruise.sqrt()
 

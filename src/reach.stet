@@ -41,7 +41,8 @@ pub fn at_stops(course: Course, stops: [Size]) -> List<Reach> {
     // The reach has been worked back from the platform as far as step `at`.
     invariant at <= course.steps.size and reach.is_right(course, at)
 
-    // At the very start, a train may be below the speeds that the allowance is good for.
+    // At the very start, a train may be below the speeds that the allowance is good for, and may
+    // not set off at all.
     if stop == 0 { break }
     for offset, step in reverse course.steps[stop..at] {
       spec later = reach

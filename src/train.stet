@@ -2,6 +2,8 @@
 // catch a number in the wrong unit, and keep the simulation's floats finite.
 import json { Json }
 
+pub const gravity = 9.80665
+
 pub type Kmh = Int where 1 <= it <= 1000
 pub type TrainLength = Int where 10 <= it <= 10_000
 type Tonnes = F64 where 20.0 <= it <= 100_000.0, "must be 20 to 100000"

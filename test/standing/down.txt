@@ -5,7 +5,7 @@ Least energy for each journey time
   Time     kWh  Saved  Cruise km/h  Coast from km
 13m40s   415.4    0.0        320.0          never
 15m02s    76.5  338.9        320.0          30.03
-15m39s  -105.5  520.9        120.1          30.03  <- best
+15m39s  -105.5  521.0        120.1          30.03  <- best
 
 Best plan for a timetable of 30m00s
 Cruise at 120.1 km/h and coast from km 30.03: 15m39s, -105.5 kWh.
