@@ -433,3 +433,11 @@ test "a train that stands on a descent may roll away from a stop" with scenarios
     expect run_on(roll, "--speeds 3 --points 3 --time 14m00s") == expected_report("slope.txt")
   })
 }
+
+test "a descent that's refused is named by where it begins" with scenarios {
+  with_tool(() => {
+    limits = [Limit { from_m: 0, to_m: 40_000, kmh: 100 }]
+    expect run_on(Line { ..fixtures.hill(40_000, 10_000, 30_000, -70.0), name: "Pass", limits })
+      == refusal(1, "the brakes can't hold the train on the descent from km 10")
+  })
+}
