@@ -57,16 +57,36 @@ test "only the first leg starts at speed, and a motor out doesn't change that" {
     == [10_000.0, 0.0, 0.0]
 }
 
-test "wherever a descent is blamed, there's one under the train" (_run: u16) {
+// Returns where the nose is when the brakes fall short, working back from the platform.
+fn plain_shortfall(train: Train, line: Line, leg: Leg) -> F64? {
+  rates_by_length = rates_for(train, motors_out: 0)
+  var allowed: F32 = 0.0
+  for step in reverse lay_out(train, line, leg) {
+    limit = square(step.limit_kmh)
+    entry =
+      brakeable_entry(Step { ..step, ceiling: min(allowed, limit) }, rates_by_length[step.metres])
+    if entry < stall_squared { return F64(step.from_m + step.to_m()) / 2.0 }
+    allowed = min(entry, limit)
+  }
+
+  none
+}
+
+test "the descent that's blamed is the steepest under the train, and then the first" (_run: u16) {
   mass_t = sim.one_of([100_000.0, 450.0])
   train = Train { ..fixtures.any_train(), mass_t, brake_force_kn: sim.one_of([1.0, 40.0]) }
-  line = fixtures.any_line()
-  _ = Course(train, line) catch refusal {
-    Runaway(Runaway { at_m }) = refusal else return
-    expect line.gradients.any(each => {
-      each.per_mille < 0.0 and each.from_m < at_m + 10 and at_m - train.length_m < each.to_m
-    })
-
+  var line = fixtures.any_line()
+  for edit each in line.gradients { each.per_mille = sim.one_of([F64(each.per_mille), -30.0]) }
+  leg = fixtures.any_leg(line)
+  _ = Course.of_leg(train, line, leg) catch refusal {
+    Runaway(runaway) = refusal else return
+    nose_m = plain_shortfall(train, line, leg) else panic("the brakes are enough")
+    under =
+      line.gradients.filter(each => F64(each.from_m) < nose_m < F64(each.to_m + train.length_m))
+    blamed = under.first_where(each => each.from_m == runaway.at_m)
+      else panic("nothing under the train begins there")
+    expect blamed.per_mille < 0.0
+    expect under.all(each => (blamed.per_mille, blamed.from_m) <= (each.per_mille, each.from_m))
     return
   }
 }
