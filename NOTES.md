@@ -64,6 +64,9 @@
   is refused, and so is a number far outside any railway's range, with that range in the message.
 - A descent that beats the brakes is entered slowly enough. If the brakes can only meet a limit or
   stop at the platform from below 0.5 km/h, the line is refused.
+- That refusal names the `from_m` of the steepest descent under the train where the brakes fall short,
+  and the earlier of two that are as steep. The place is the middle of the leg's last step from which
+  even a train at 0.5 km/h would overrun a limit or the platform.
 - A start that needs every last bit of the brakes may be refused, since rounding can lower the braking
   curve by a hair.
 - A motor that's out takes its equal share of the force and the power for the whole journey. The

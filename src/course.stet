@@ -47,6 +47,9 @@ pub data Step {
 
 pub fn Step.to_m(self) -> Int { Int(@from_m) + Int(@metres) }
 
+// A step's gradient and drag are those under a train whose nose is here.
+fn middle_m(from_m: Int, metres: Int) -> F64 { F64(from_m) + F64(metres) / 2.0 }
+
 // Both steps do the same to a train at any speed.
 pub fn Step.is_like(self, other: Step) -> Bool {
   @constant_loss == other.constant_loss
@@ -72,8 +75,20 @@ pub inline fn Step.loss_at(self, rates: Rates, squared: F32, speed: F32) -> F32 
   @constant_loss + @loss_per_squared * squared + rates.loss_per_kmh * speed
 }
 
-// Even from a standstill here, a descent carries the train past a limit or the platform.
-pub data Runaway { at_m: Position }
+// Even from a standstill, the descent that begins here carries the train past a limit or the
+// platform.
+pub data Runaway { from_m: Position }
+
+// Blames the steepest descent that's under the train, and the earlier if there's a tie.
+fn Runaway.under(train: Train, line: Line, nose_m: F64) -> Runaway {
+  descents = line.gradients.filter(each => {
+    each.per_mille < 0.0 and F64(each.from_m) < nose_m < F64(each.to_m + train.length_m)
+  })
+
+  steepest = descents.min_by(each => (each.per_mille, each.from_m))
+    else panic("only a descent pushes a train on")
+  Runaway { from_m: steepest.from_m }
+}
 
 // There's no descent to blame, but the brakes can only stop a train that's slower than a stall.
 pub data FeebleBrakes {}
@@ -246,7 +261,7 @@ pub fn Course.of_leg(train: Train, line: Line, leg: Leg) -> Course {
 
   rates_by_length = rates_for(train, motors_out: 0)
   var steps = lay_out(train, line, leg)
-  set_ceilings(edit steps, rates_by_length)
+  set_ceilings(edit steps, rates_by_length, train, line)
   start_squared = starting_square(line.start_kmh_of(leg))
   check_start(start_squared, steps[0], rates_by_length[steps[0].metres])
   efficiency = train.efficiency_percent / 100.0
@@ -442,7 +457,7 @@ fn lay_out_span(
 
     metres = min(max_step_m - from_m % max_step_m, span.to_m - from_m)
     per_newton = F64(metres) / joules
-    nose_m = F64(from_m) + F64(metres) / 2.0
+    nose_m = middle_m(from_m, metres)
     slope_n = train.mass_t * gravity * slope.mean(nose_m - length_m, nose_m)
     air_drag = train.drag.n_per_kmh_squared * (1.0 + tunnel.mean(nose_m - length_m, nose_m))
     step = Step {
@@ -472,7 +487,12 @@ fn profiles(line: Line) -> (Profile, Profile) {
 }
 
 // Draws the braking curve, backward from a standstill at the platform.
-fn set_ceilings(edit steps: [Step], rates_by_length: [Rates; max_step_m + 1]) {
+fn set_ceilings(
+  edit steps: [Step],
+  rates_by_length: [Rates; max_step_m + 1],
+  train: Train,
+  line: Line,
+) {
   claim if succeeds {
     every i in 0..steps.size {
       is_safe(steps, i, steps[i].ceiling) and is_brakeable(steps, i, rates_by_length)
@@ -501,7 +521,7 @@ fn set_ceilings(edit steps: [Step], rates_by_length: [Rates; max_step_m + 1]) {
 
     if not (at_start >= stall_squared) {
       if steps[i].constant_loss >= 0.0 { fail FeebleBrakes {} }
-      fail Runaway { at_m: steps[i].from_m }
+      fail Runaway.under(train, line, middle_m(steps[i].from_m, steps[i].metres))
     }
 
     at_end = if at_start < limit { at_start } else { limit }

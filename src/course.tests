@@ -1,6 +1,6 @@
 import sim
 import ./fixtures { hill, ideal_train, level_line }
-import ./line { Limit, Tunnel }
+import ./line { Gradient, Limit, Tunnel }
 import ./train { Drag }
 
 fn Course.step_to(self, at_m: Int) -> Step {
@@ -28,8 +28,19 @@ test "a descent that beats the brakes is entered slowly" {
 }
 
 test "a descent that's too long for that is refused" {
-  // From rest, it passes its top speed of 50 m/s in 14,140 m.
-  expect Course(ideal_train(), hill(30_000, 1000, 20_000, -60.0)) fails Runaway { at_m: 5870 }
+  expect Course(ideal_train(), hill(30_000, 1000, 20_000, -60.0)) fails Runaway { from_m: 1000 }
+}
+
+test "if it's listed in two parts, the first that's under the train is blamed" {
+  // From rest, it passes its top speed of 50 m/s in 14,140 m. So the brakes fall short in the step
+  // from 5,870 m, halfway through which the tail is at 5,675 m.
+  (cut_m, from_m) = each((5675, 5675), (5676, 1000))
+  gradients = [
+    Gradient { from_m: cut_m, to_m: 20_000, per_mille: -60.0 },
+    Gradient { from_m: 1000, to_m: cut_m, per_mille: -60.0 },
+  ]
+
+  expect Course(ideal_train(), Line { ..level_line(30_000), gradients }) fails Runaway { from_m }
 }
 
 test "a train may start as fast as its top speed, the limits and its brakes allow, and no faster" {
@@ -83,7 +94,7 @@ test "the descent that's blamed is the steepest under the train, and then the fi
     nose_m = plain_shortfall(train, line, leg) else panic("the brakes are enough")
     under =
       line.gradients.filter(each => F64(each.from_m) < nose_m < F64(each.to_m + train.length_m))
-    blamed = under.first_where(each => each.from_m == runaway.at_m)
+    blamed = under.first_where(each => each.from_m == runaway.from_m)
       else panic("nothing under the train begins there")
     expect blamed.per_mille < 0.0
     expect under.all(each => (blamed.per_mille, blamed.from_m) <= (each.per_mille, each.from_m))

@@ -178,7 +178,7 @@ fn run(
   }) catch e {
     message = match e {
       Runaway(runaway) =>
-        "the brakes can't hold the train on the descent from km {units.km(runaway.at_m)}"
+        "the brakes can't hold the train on the descent from km {units.km(runaway.from_m)}"
       FeebleBrakes(_) =>
         "the brakes are so weak that the train would stall as it crept up to the platform"
       TooFast(start) =>

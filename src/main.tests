@@ -99,7 +99,7 @@ test "a line that the train can't climb or can't descend is refused" with scenar
     write_file("down", json.encode(fixtures.hill(30_000, 1000, 20_000, -60.0)))
     expect run_command("ideal up") == refusal(1, "even at full power, the train stalls at km 2.19")
     expect run_command("ideal down")
-      == refusal(1, "the brakes can't hold the train on the descent from km 5.87")
+      == refusal(1, "the brakes can't hold the train on the descent from km 1")
   })
 }
 
