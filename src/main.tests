@@ -441,3 +441,14 @@ test "a descent that's refused is named by where it begins" with scenarios {
       == refusal(1, "the brakes can't hold the train on the descent from km 10")
   })
 }
+
+test "a stop or a line's end where the brakes can't hold the train is refused" with scenarios {
+  with_tool(() => {
+    brow = each(
+      calling_at(fixtures.hill(20_000, 9810, 11_000, -59.0), [10_000], 60),
+      fixtures.hill(10_000, 9810, 10_000, -59.0),
+    )
+
+    expect run_on(brow) == refusal(1, "the brakes can't hold the train on the descent from km 9.81")
+  })
+}
