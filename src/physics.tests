@@ -1,7 +1,7 @@
 // Checks the simulation against a model that shares none of its code. The model works in newtons
 // and metres per second, in F64, a metre at a time, and finds each force from the input itself.
 import sim
-import ./course { Course, TooFast, stall_squared }
+import ./course { Course, Runaway, TooFast, stall_squared }
 import ./fixtures
 import ./flat_out { Drivable }
 import ./line { Leg, Line }
@@ -217,4 +217,21 @@ test "a plan sets off just if it can move the standing train, and clear the firs
   arrived = fixtures.plain_drive_all(course, trade.grid)
   expect trade.found.arrived == arrived.size and arrived.size > 0
   expect trade.found.trade_off.all(run => arrived.has(run))
+}
+
+test "a train stops only where it can be held, and is refused only where it must be" (_run: u16) {
+  train = any_short_train()
+  leg = Leg { from_m: 400, to_m: sim.one_of([500, 1000, 500 + Sim.below(10)]) }
+  model = Model { train, line: any_edge_near(train, leg.to_m) }
+  brakes = 1000.0 * train.brake_force_kn
+  _ = Course.of_leg(train, model.line, leg) catch refusal {
+    expect refusal is Runaway(runaway) and runaway.from_m == model.line.gradients[0].from_m
+
+    // It takes under 5 kN to lose the last 0.5 km/h in a step of 1 m.
+    places = List.filled_by(leg.to_m - leg.from_m + 1, i => F64(leg.from_m + i))
+    expect places.any(nose_m => brakes + model.resistance_at(nose_m, 0.0) < 5000.0)
+    return
+  }
+
+  expect brakes + model.resistance_at(F64(leg.to_m), 0.0) > 0.0
 }
