@@ -24,7 +24,7 @@
     that speed, and takes no longer to plan for it.
 12. Without `--time`, the report is exactly that of giving the timetable that it prints.
 13. No plan that's shown or counted as arriving, with all motors or one out, sets off where the train
-    couldn't move.
+    couldn't move, or stops on a descent where its brakes couldn't hold it.
 
 ## Other rules
 - Stops cut the line into legs, and a line with none is one leg. A leg's platform is its end. Each leg
@@ -63,10 +63,11 @@
 - Gradients may not overlap, nor may tunnels, and nothing may end past the platform. An unknown field
   is refused, and so is a number far outside any railway's range, with that range in the message.
 - A descent that beats the brakes is entered slowly enough. If the brakes can only meet a limit or
-  stop at the platform from below 0.5 km/h, the line is refused.
+  stop at the platform from below 0.5 km/h, the line is refused. So it is unless, at every stop and at
+  the line's end, the brakes plus the constant drag are more than a descent's push on the standing train.
 - That refusal names the `from_m` of the steepest descent under the train where the brakes fall short,
-  and the earlier of two that are as steep. The place is the middle of the leg's last step from which
-  even a train at 0.5 km/h would overrun a limit or the platform.
+  and the earlier of two that are as steep. That place is the leg's platform, if they can't hold the
+  train there. Otherwise it's the middle of the last step from which even a train at 0.5 km/h would overrun.
 - A start that needs every last bit of the brakes may be refused, since rounding can lower the braking
   curve by a hair.
 - A motor that's out takes its equal share of the force and the power for the whole journey. The

@@ -238,11 +238,13 @@ fn square(kmh: Int) -> F32 { F32(kmh * kmh) }
 
 // The steps cover the whole leg, and each one's limit allows for the whole train, even where that's
 // behind the leg's start. The train passes km 0 at the line's speed, and leaves a stop from rest.
+// Its brakes hold it at the platform.
 pub spec fn Course.is_laid_out_for(self, train: Train, line: Line, leg: Leg) -> Bool {
   covers(@steps, leg.from_m, leg.to_m)
     and @start_squared == (if leg.from_m == 0 { F32(line.start_kmh * line.start_kmh) } else { 0.0 })
     and identical(@resistance_n, standing.resistance_n(train, line, leg.from_m))
     and @pulls_like(train, motors_out: 0)
+    and standing.is_held(train, line, leg.to_m)
     and every step in @steps { obeys_limits(step, train, line) }
 }
 
@@ -259,6 +261,7 @@ pub fn Course.new(train: Train, line: Line) -> Course {
 pub fn Course.of_leg(train: Train, line: Line, leg: Leg) -> Course {
   claim if succeeds { result.is_laid_out_for(train, line, leg) }
 
+  if not standing.is_held(train, line, leg.to_m) { fail Runaway.under(train, line, F64(leg.to_m)) }
   rates_by_length = rates_for(train, motors_out: 0)
   var steps = lay_out(train, line, leg)
   set_ceilings(edit steps, rates_by_length, train, line)

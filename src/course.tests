@@ -70,6 +70,10 @@ test "only the first leg starts at speed, and a motor out doesn't change that" {
 
 // Returns where the nose is when the brakes fall short, working back from the platform.
 fn plain_shortfall(train: Train, line: Line, leg: Leg) -> F64? {
+  slope = plain_mean(plain_slopes(line), F64(leg.to_m - train.length_m), F64(leg.to_m))
+  holding_n = 1000.0 * train.brake_force_kn + train.drag.constant_n
+  if holding_n <= -slope * train.mass_t * gravity { return F64(leg.to_m) }
+
   rates_by_length = rates_for(train, motors_out: 0)
   var allowed: F32 = 0.0
   for step in reverse lay_out(train, line, leg) {
@@ -121,6 +125,10 @@ fn plain_mean(stretches: [(Int, Int, F64)], tail_m: F64, nose_m: F64) -> F64 {
   (to_nose - to_tail) / (nose_m - tail_m)
 }
 
+fn plain_slopes(line: Line) -> List<(Int, Int, F64)> {
+  line.gradients.map(each => (Int(each.from_m), Int(each.to_m), F64(each.per_mille)))
+}
+
 fn expect_plain_steps(train: Train, line: Line, leg: Leg) {
   var posts = List.filled_by(line.length_m.ceil_div(10), i => 10 * i) + [leg.from_m, leg.to_m]
   for limit in line.limits {
@@ -130,7 +138,7 @@ fn expect_plain_steps(train: Train, line: Line, leg: Leg) {
   posts.retain(at_m => leg.from_m <= at_m <= leg.to_m)
   posts.sort()
   posts.dedup()
-  slopes = line.gradients.map(each => (Int(each.from_m), Int(each.to_m), F64(each.per_mille)))
+  slopes = plain_slopes(line)
   tunnels = line.tunnels.map(each => (Int(each.from_m), Int(each.to_m), each.drag_factor - 1.0))
   steps = lay_out(train, line, leg)
   expect steps.size == posts.size - 1

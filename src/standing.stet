@@ -27,3 +27,12 @@ pub fn resistance_n(train: Train, line: Line, nose_m: Position) -> F64 {
 
   train.drag.constant_n + train.mass_t * gravity * rise_mm / F64(train.length_m)
 }
+
+// The brakes keep the train from rolling on. A climb is no trouble, however steep.
+pub fn is_held(train: Train, line: Line, nose_m: Position) -> Bool {
+  claim if result {
+    1000.0 * train.brake_force_kn > -resistance_n(train, line, nose_m)
+  }
+
+  exceeds(1000.0 * train.brake_force_kn, -resistance_n(train, line, nose_m))
+}

@@ -14,3 +14,11 @@ test "a pull that just equals the resistance isn't more, however the floats roun
   resistance = resistance_n(train, hill(3000, 0, 3000, F64(per_mille)), 1000)
   expect not exceeds(pull_n(train, 0), resistance) and exceeds(pull_n(train, 0) + 0.001, resistance)
 }
+
+test "the brakes and the constant drag together have to be more than a descent's push" {
+  (constant_n, per_mille, holds) =
+    each((133.0, -50.0, false), (134.0, -50.0, true), (0.0, 200.0, true))
+  var train = Train { ..ideal_train(), brake_force_kn: 196.0 }
+  train.drag.constant_n = constant_n
+  expect is_held(train, hill(3000, 0, 3000, per_mille), 1000) == holds
+}
