@@ -261,9 +261,15 @@ pub fn Course.new(train: Train, line: Line) -> Course {
 pub fn Course.of_leg(train: Train, line: Line, leg: Leg) -> Course {
   claim if succeeds { result.is_laid_out_for(train, line, leg) }
 
-  if not standing.is_held(train, line, leg.to_m) { fail Runaway.under(train, line, F64(leg.to_m)) }
+  // Both go through all of the line's gradients, which may be a great many.
+  (laid_out, (resistance_n, is_held)) = parallel.both_complete(
+    () => lay_out(train, line, leg),
+    () => (standing.resistance_n(train, line, leg.from_m), standing.is_held(train, line, leg.to_m)),
+  )
+
+  if not is_held { fail Runaway.under(train, line, F64(leg.to_m)) }
   rates_by_length = rates_for(train, motors_out: 0)
-  var steps = lay_out(train, line, leg)
+  var steps = laid_out
   set_ceilings(edit steps, rates_by_length, train, line)
   start_squared = starting_square(line.start_kmh_of(leg))
   check_start(start_squared, steps[0], rates_by_length[steps[0].metres])
@@ -272,7 +278,7 @@ pub fn Course.of_leg(train: Train, line: Line, leg: Leg) -> Course {
     harshest: harshest(steps, rates_by_length, start_squared),
     start_squared,
     pull_n: standing.pull_n(train, motors_out: 0),
-    resistance_n: standing.resistance_n(train, line, leg.from_m),
+    resistance_n,
     steps: Frozen.of(steps),
     rates_by_length,
     joules_per_squared: joules_per_squared(train) / efficiency,

@@ -19,10 +19,11 @@ pub fn pull_n(train: Train, motors_out: Size) -> F64 {
 
 // The constant drag plus the gradient, so it's negative where a descent would roll the train away.
 pub fn resistance_n(train: Train, line: Line, nose_m: Position) -> F64 {
+  tail_m = nose_m - train.length_m
   var rise_mm = 0.0
   for gradient in line.gradients {
-    metres = min(gradient.to_m, nose_m) - max(gradient.from_m, nose_m - train.length_m)
-    if metres > 0 { rise_mm += gradient.per_mille * F64(metres) }
+    if gradient.to_m <= tail_m or nose_m <= gradient.from_m { continue }
+    rise_mm += gradient.per_mille * F64(min(gradient.to_m, nose_m) - max(gradient.from_m, tail_m))
   }
 
   train.drag.constant_n + train.mass_t * gravity * rise_mm / F64(train.length_m)
