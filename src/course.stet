@@ -143,7 +143,7 @@ pub fn Course.platform_m(self) -> Position { @steps[@steps.size - 1].to_m() }
 
 // A train at rest has to overcome the resistance where it stands, whatever lies just ahead.
 pub fn Course.sets_off(self, coast_from_m: Position) -> Bool {
-  pull_n = if @start_m() < coast_from_m { @pull_n } else { 0.0 }
+  pull_n = if @steps[0].from_m < coast_from_m { @pull_n } else { 0.0 }
   @start_squared > 0.0 or standing.exceeds(pull_n, @resistance_n)
 }
 

@@ -1,6 +1,7 @@
 // The run that never holds back. Any other train that's brought down to the same speed by a limit
 // does exactly the same until it's back at its cruising speed, so the lanes copy those steps.
 import ./course { Course, Step, loss_is_bounded, stall_squared }
+import ./line
 import ./motion { Stride }
 import ./plain { Stall }
 import ./runs
@@ -58,9 +59,12 @@ pub proof fn is_followed(course: Course, strides: [Stride], i: Int, cruise: F32)
 // The square of 1,000 km/h, which no limit is above.
 const unlimited: F32 = 1e6
 
+// A coasting point that no platform is beyond.
+const never_coasting = line.max_length_m
+
 // A train that never holds back or coasts doesn't reach the platform.
 pub spec fn stalls(course: Course) -> Bool {
-  not course.sets_off(course.platform_m())
+  not course.sets_off(never_coasting)
     or motion.cruised(course, unlimited, course.steps.size) is none
 }
 
@@ -109,7 +113,7 @@ pub fn drive(course: Course) -> FlatOut {
     result.is_of(course) and result.seconds == seconds_on(course)
   }
 
-  if not course.sets_off(course.platform_m()) { fail Stall { at_m: course.start_m() } }
+  if not course.sets_off(never_coasting) { fail Stall { at_m: course.start_m() } }
   var squared: F32 = course.start_squared, speed = squared.sqrt(), peak_squared = squared
   var seconds = 0.0, strides = List<Stride>()
   strides.reserve(course.steps.size)

@@ -69,17 +69,14 @@ pub spec fn Study.is_right(self) -> Bool {
 
 // The timetable is the one that was given, or else the legs' time at full power plus 5%, rounded
 // up, plus the dwells.
-pub spec fn Study.answers(self, request: Request) -> Bool {
-  (if request.timetable is some(given) {
-    @timetable == given
-  } else {
-    full_power_s = @legs.sum(leg => flat_out.seconds_on(leg.course))
-    request.has_timetable(full_power_s, @timetable - @dwells.seconds)
-  }) and (not request.lists_all or @has_whole_trade())
+pub spec fn Study.has_timetable_of(self, request: Request) -> Bool {
+  if request.timetable is some(given) { return @timetable == given }
+  full_power_s = @legs.sum(leg => flat_out.seconds_on(leg.course))
+  request.has_timetable(full_power_s, @timetable - @dwells.seconds)
 }
 
 // No combination is left without a row that's as good.
-spec fn Study.has_whole_trade(self) -> Bool {
+pub spec fn Study.has_whole_trade(self) -> Bool {
   every other: Itinerary {
     if is_combination(other, @legs, @dwells) {
       costs.has_within(@trade_off, other.cost.seconds, other.cost.joules)
@@ -103,9 +100,9 @@ pub type Studies = (Study, Effect?)
 
 // Fails as the first leg that can't be driven does.
 pub fn study_both(train: Train, line: Line, request: Request) -> Studies {
-  claim if succeeds {
-    result.0.is_of(train, line) and result.0.is_right() and result.0.answers(request)
-  }
+  claim if succeeds { result.0.is_of(train, line) and result.0.is_right() }
+  claim if succeeds { result.0.has_timetable_of(request) }
+  claim if succeeds and request.lists_all { result.0.has_whole_trade() }
 
   study_both_by(train, line, request, planner.whole_trade)
 }
@@ -119,13 +116,35 @@ pub fn study_both_by(
 ) -> Studies {
   dwells = dwells_of(train, line)
   drivable = lay_out(train, line, line.legs())
-  timetable: Seconds = request.timetable
-    else (request.timetable_for(drivable.sum(leg => leg.fastest.seconds)) + dwells.seconds)
+  timetable: Seconds =
+    request.timetable else (request.timetable_for(full_power_seconds(drivable)) + dwells.seconds)
   running = without_dwells(request, timetable, dwells)
   legs = parallel.map(drivable, leg => trade_for(leg, line.length_m, running))
   study = choose(legs, dwells, request, timetable)
   effect = study.best.map(best => study.with_motor_out(best, train, line, request, trade_for))
   (study, effect)
+}
+
+fn full_power_seconds(drivable: [Drivable]) -> Int {
+  claim every legs: List<Trade> {
+    if are_trades_of(legs, drivable) { result == legs.sum(leg => flat_out.seconds_on(leg.course)) }
+  } by {
+    have_the_same_time(legs, drivable)
+  }
+
+  drivable.sum(leg => leg.fastest.seconds)
+}
+
+spec fn are_trades_of(legs: [Trade], drivable: [Drivable]) -> Bool {
+  legs.size == drivable.size and every k, leg in legs { identical(leg.course, drivable[k].course) }
+}
+
+proof fn have_the_same_time(legs: [Trade], drivable: [Drivable]) {
+  claim if are_trades_of(legs, drivable) {
+    legs.sum(leg => flat_out.seconds_on(leg.course)) == drivable.sum(leg => leg.fastest.seconds)
+  }
+
+  if legs.size > 0 and drivable.size > 0 { have_the_same_time(legs[1..], drivable[1..]) }
 }
 
 fn lay_out(train: Train, line: Line, legs: [Leg]) -> List<Drivable> {
