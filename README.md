@@ -84,6 +84,15 @@ Limits, gradients and tunnels behind a stop still act on the tail as the train l
 Positions count from the line's start, and each leg's time is rounded up to whole seconds. The
 auxiliary power during the dwells is in the total, and in no row.
 
+## Steep gradients
+A train at rest sets off only if its pull is more than the constant drag plus the gradient under it
+where it stands. Otherwise it stalls there. Coasting has no pull, so a train can only coast from rest
+if it stands on a descent. If it stalls even at full power, it can't drive the line.
+
+Nor can it if a descent pushes harder than the brakes and the constant drag can hold, at a stop or at
+the line's end, or would carry it past a limit or a platform. The message gives the `from_m` of the
+steepest descent that's under the train where the brakes fall short.
+
 ## How it works
 Each leg is cut into steps of at most 10 m, and one braking curve is drawn back from the platform
 (src/course.stet). Then 32 plans at a time take each step together, one in each SIMD lane
@@ -148,6 +157,9 @@ longer arguments.
   arrives is within the limit at both ends of each step, and is at a standstill at the platform.
 - **Brakes.** No such run needs more brakes in a step than the train has, apart from rounding: a
   millionth of its kinetic energy, and of the step's loss to rolling and the gradient.
+- **Setting off and standing.** A run that arrives, with all the motors or with one out, sets off from
+  rest only with more pull than the resistance where it stands. A line only gets a report if the brakes
+  and the constant drag are more than a descent's push on the train that stands at the platform.
 - **Time.** A run's whole seconds are never less than the time that its steps add up to.
 - **The chosen plan** is on time, and no plan of the whole grid is on time for less energy, whether or
   not it was driven to the end. None is chosen only if every plan is late or stalls. The timetable is
@@ -158,12 +170,12 @@ longer arguments.
   plan of the weaker train's grid, or the quickest if all are late. Where the chosen plan does better
   still, the advice is to keep it.
 - **Stalls.** A train is said to stall at full power, with all its motors or with one out, only if it
-  does in the steps of src/motion.stet.
+  can't set off, or stalls in the steps of src/motion.stet.
 
 **Proved, with stops**
-- **Legs.** They cover the line, and one ends at each stop. On each, the rules above on limits, brakes
-  and time hold, even for a limit behind the stop. Each leg ends at a standstill, and each after
-  the first starts from one. The first starts at the line's starting speed.
+- **Legs.** They cover the line, and one ends at each stop. On each, the rules above on limits, brakes,
+  setting off, standing and time hold, even for a limit behind the stop. Each leg ends at a standstill,
+  and each after the first starts from one. The first starts at the line's starting speed.
 - **The chosen journey** has one tested plan for each leg, with the plain version's seconds and joules,
   and no coasting point inside a step. Its time is theirs plus every dwell.
 - **It's on time, and no combination** of the legs' tested plans is on time for less energy, or is
@@ -175,9 +187,9 @@ longer arguments.
 
 **Where the proofs stop**
 - **That a real train would do the same** is only tested. That includes working out the forces from the
-  two files, and taking away a motor's share. Speeds are only known at the ends of steps.
-- **Below 15 km/h, the steps can be wrong.** A run that's shown as on time may really be late. Where
-  the gradient changes under a standing train, it may be shown setting off when it couldn't.
+  two files, even those on a standing train (src/standing.stet), and taking away a motor's share.
+  Speeds are only known at the ends of steps.
+- **Below 15 km/h, the steps can be wrong.** A run that's shown as on time may really be late.
   [REVIEWS.md](REVIEWS.md) has examples.
 - **The least energy is the least in the grid.** A plan outside it may use far less.
 - **Limits and braking are proved to be safe,** but it's only tested that they slow the train no more
@@ -213,4 +225,6 @@ longer arguments.
 - That a report without `--time` is the same as with the timetable that it prints.
 - Where a train stalls, and which lines are refused for its brakes or its starting speed. The highest
   start that's allowed matches the metre-by-metre model's to 1 km/h.
+- Which descent a refusal names, and that a train that can move isn't stalled where it stands. Setting
+  off and stopping are compared with the model where a gradient changes within 5 m of the nose or tail.
 - Reading `--time`, refusing bad input, and the report's words, tables and chart.

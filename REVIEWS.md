@@ -1,5 +1,8 @@
 # Reviews
 
+Since the two reviews below, their three bugs have been fixed, the default timetable widens the grid, and a
+refusal names where its descent begins. The owner settled their other questions as things stand.
+
 ## 2027-01-08, at ea2740a, after "Start at speed"
 I found two bugs, both in setting off from rest, and none in `start_kmh`. The train is
 samples/train.json, unless a change to it is given.
