@@ -128,8 +128,6 @@ pub fn study_both_by(
 fn full_power_seconds(drivable: [Drivable]) -> Int {
   claim every legs: List<Trade> {
     if are_trades_of(legs, drivable) { result == legs.sum(leg => flat_out.seconds_on(leg.course)) }
-  } by {
-    have_the_same_time(legs, drivable)
   }
 
   drivable.sum(leg => leg.fastest.seconds)
@@ -137,14 +135,6 @@ fn full_power_seconds(drivable: [Drivable]) -> Int {
 
 spec fn are_trades_of(legs: [Trade], drivable: [Drivable]) -> Bool {
   legs.size == drivable.size and every k, leg in legs { identical(leg.course, drivable[k].course) }
-}
-
-proof fn have_the_same_time(legs: [Trade], drivable: [Drivable]) {
-  claim if are_trades_of(legs, drivable) {
-    legs.sum(leg => flat_out.seconds_on(leg.course)) == drivable.sum(leg => leg.fastest.seconds)
-  }
-
-  if legs.size > 0 and drivable.size > 0 { have_the_same_time(legs[1..], drivable[1..]) }
 }
 
 fn lay_out(train: Train, line: Line, legs: [Leg]) -> List<Drivable> {

@@ -181,7 +181,6 @@ proof fn Pair.bounds_one_more(
   lower = if joules < least { joules } else { least }
   claim bounds_up_to(lower, course, survey, range, point + 1, deadline)
 
-  unfold bounds_up_to(least, course, survey, range, point, deadline)
   prove every cruise in range { allows_plan(joules, course, survey, point, cruise, deadline) } by {
     survey.points.forks_there(course, point, cruise)
     if motion.cruised(course, runs.squared_speed(cruise), stop) is some(train) {
