@@ -190,7 +190,6 @@ longer arguments.
   two files, even those on a standing train (src/standing.stet), and taking away a motor's share.
   Speeds are only known at the ends of steps.
 - **Below 15 km/h, the steps can be wrong.** A run that's shown as on time may really be late.
-  [REVIEWS.md](REVIEWS.md) has examples.
 - **The least energy is the least in the grid.** A plan outside it may use far less.
 - **Limits and braking are proved to be safe,** but it's only tested that they slow the train no more
   than they must, and that a line is refused for its brakes or starting speed only when it has to be.
