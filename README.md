@@ -48,7 +48,7 @@ Both files are JSON, and each field's name ends with its unit. Start from those 
 
     tmp/runcurve samples/train.json samples/junction.json --speeds 6 --points 6
 
-[The report](test/starts/junction.txt) then begins:
+[The report](test/reports/junction_to_highfield.txt) then begins:
 
     Swift 300 on Junction to Highfield, 24.02 km, starting at 200 km/h
 
@@ -72,7 +72,7 @@ Limits, gradients and tunnels behind a stop still act on the tail as the train l
 
     tmp/runcurve samples/train.json samples/stops.json --speeds 6 --points 6
 
-[The report](test/stops/valley.txt) then has the trade for whole journeys, and this timetable:
+[The report](test/reports/valley.txt) then has the trade for whole journeys, and this timetable:
 
     Best plan for a timetable of 13m39s
     To          Arrive  Depart    kWh  Cruise km/h  Coast from km

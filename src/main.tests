@@ -155,15 +155,12 @@ test "any train that's accepted gets a report or a refusal, and never a panic" (
 
 const stops_json: [u8] = embed "../samples/stops.json"
 const junction_json: [u8] = embed "../samples/junction.json"
-const stopping_reports = embed "../test/stops/"
-const starting_reports = embed "../test/starts/"
-const standing_reports = embed "../test/standing/"
+
+// Each is named after its line. Those for the lines named Flat also say what sets them apart.
+const reports = embed "../test/reports/"
 
 fn expected_report(name: Str, exit_code: u8 = 0) -> CommandResult {
-  (_, bytes) = stopping_reports.first_where(file => file.0 == name)
-    else starting_reports.first_where(file => file.0 == name)
-    else standing_reports.first_where(file => file.0 == name)
-    else panic("there's no such file")
+  (_, bytes) = reports.first_where(file => file.0 == name) else panic("there's no such file")
   CommandResult { exit_code, stdout: bytes.utf8_lossy() }
 }
 
@@ -191,7 +188,8 @@ test "the dwell's auxiliary power is in the total, and in no leg's row" with sce
 
     stops = [Stop { name: "Midway", at_m: 5010, dwell_s: 30 }]
     flat = Line { name: "Flat", length_m: 10_020, limits: [], stops }
-    expect run_on(flat, "--speeds 2 --points 2 --all", ideal) == expected_report("midway.txt")
+    expect run_on(flat, "--speeds 2 --points 2 --all", ideal)
+      == expected_report("flat_with_dwell.txt")
   })
 }
 
@@ -200,7 +198,8 @@ test "of two like legs, the first gets the quicker plan" with scenarios {
     limits = [Limit { from_m: 0, to_m: 10_000, kmh: 120 }]
     stops = [Stop { name: "Midway", at_m: 5000, dwell_s: 0 }]
     flat = Line { name: "Flat", length_m: 10_000, limits, stops }
-    expect run_on(flat, "--speeds 2 --points 2 --time 9m20s --all") == expected_report("tie.txt")
+    expect run_on(flat, "--speeds 2 --points 2 --time 9m20s --all")
+      == expected_report("flat_with_tie.txt")
   })
 }
 
@@ -209,7 +208,8 @@ test "a timetable that the dwells use up is missed" with scenarios {
     limits = [Limit { from_m: 2900, to_m: 2990, kmh: 20 }]
     stops = [Stop { name: "Cross", at_m: 3000, dwell_s: 300 }]
     junction = Line { name: "Junction", length_m: 6010, limits, stops }
-    expect run_on(junction, "--speeds 3 --points 3 --time 5m00s") == expected_report("late.txt", 1)
+    expect run_on(junction, "--speeds 3 --points 3 --time 5m00s")
+      == expected_report("junction.txt", 1)
   })
 }
 
@@ -248,7 +248,7 @@ test "bad stops are refused, with the rule" with scenarios {
 test "a line that starts at speed says so, and is driven from that speed" with scenarios {
   with_tool(() => {
     expect run_on(line.parse(junction_json), "--speeds 6 --points 6")
-      == expected_report("junction.txt")
+      == expected_report("junction_to_highfield.txt")
   })
 }
 
@@ -263,7 +263,8 @@ test "a train with no drag can coast all the way at its starting speed" with sce
     }
 
     flat = Line { name: "Flat", length_m: 10_010, start_kmh: 72, limits: [] }
-    expect run_on(flat, "--speeds 2 --points 2 --all", ideal) == expected_report("ideal.txt")
+    expect run_on(flat, "--speeds 2 --points 2 --all", ideal)
+      == expected_report("flat_at_speed.txt")
   })
 }
 
@@ -271,7 +272,8 @@ test "the best plan may coast from km 0, and return energy" with scenarios {
   with_tool(() => {
     limits = [Limit { from_m: 0, to_m: 9000, kmh: 200 }]
     roll = Line { name: "Long roll", length_m: 9000, start_kmh: 180, limits }
-    expect run_on(roll, "--speeds 3 --points 3 --time 5m00s --all") == expected_report("roll.txt")
+    expect run_on(roll, "--speeds 3 --points 3 --time 5m00s --all")
+      == expected_report("long_roll.txt")
   })
 }
 
@@ -298,7 +300,8 @@ test "a starting speed of 0 is the same as none, and a bad one is refused" with 
     flat = `{"name": "Flat", "length_m": 6000, "limits": []`
     for start in ["", `, "start_kmh": 0`] {
       write_file("line", flat + start + "}")
-      expect run_command("train line --speeds 3 --points 3") == expected_report("rest.txt")
+      expect run_command("train line --speeds 3 --points 3")
+        == expected_report("flat_from_rest.txt")
     }
 
     for start in [`, "start_kmh": -5`, `, "start_kmh": 80.5`] {
@@ -430,7 +433,7 @@ test "a train that stands on a descent may roll away from a stop" with scenarios
   with_tool(() => {
     stops = [Stop { name: "Slope", at_m: 4000, dwell_s: 60 }]
     roll = Line { ..fixtures.hill(9020, 3500, 7000, -20.0), name: "Roll", stops }
-    expect run_on(roll, "--speeds 3 --points 3 --time 14m00s") == expected_report("slope.txt")
+    expect run_on(roll, "--speeds 3 --points 3 --time 14m00s") == expected_report("roll.txt")
   })
 }
 

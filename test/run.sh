@@ -38,10 +38,10 @@ grep -q "Tested [0-9],[0-9]*,[0-9]* plans" out
 grep -q "With one motor out" out
 
 "$PROGRAM" "$train" "$samples/stops.json" --speeds 6 --points 6 > out
-diff "$(dirname "$0")/stops/valley.txt" out
+diff "$(dirname "$0")/reports/valley.txt" out
 
 "$PROGRAM" "$train" "$samples/junction.json" --speeds 6 --points 6 > out
-diff "$(dirname "$0")/starts/junction.txt" out
+diff "$(dirname "$0")/reports/junction_to_highfield.txt" out
 
 stops=$(seq -s , -f '{"name": "", "at_m": %.0f, "dwell_s": 3600}' 196001 196001 9800050)
 sed "s/}\$/, \"stops\": [$stops]}/" longest.json > stops.json
