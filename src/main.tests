@@ -1,21 +1,15 @@
-// These tests run the real main on a simulated machine.
+// These tests run the real main on a simulated machine. The helpers come first, and then the tests,
+// by subject.
 import sim
 import server/scenarios { CommandResult, run_command, write_file }
 import ./fixtures { calling_at, level_line }
 import ./line { Limit, Stop }
 
-// The ideal train takes 10,025 / v + 2v seconds on the level line, and uses 200,000 v² joules.
-fn with_tool(scene: fn()) {
-  scenarios.run(main, autostart: false, () => {
-    write_file("ideal", json.encode(fixtures.ideal_train()))
-    write_file("level", json.encode(fixtures.level_line(10_025)))
-    scene()
-  })
-}
+const stops_json: [u8] = embed "../samples/stops.json"
+const junction_json: [u8] = embed "../samples/junction.json"
 
-fn refusal(exit_code: u8, message: Str) -> CommandResult {
-  CommandResult { exit_code, stderr: "runcurve: {message}\n" }
-}
+// Each is named after its line. Those for the lines named Flat also say what sets them apart.
+const reports = embed "../test/reports/"
 
 const small_report = """
   ideal on level, 10.025 km
@@ -31,6 +25,67 @@ const small_report = """
   Cruise at 135.0 km/h and never coast: 5m43s, 78.1 kWh.
   """
 
+// The ideal train takes 10,025 / v + 2v seconds on the level line, and uses 200,000 v² joules.
+fn with_tool(scene: fn()) {
+  scenarios.run(main, autostart: false, () => {
+    write_file("ideal", json.encode(fixtures.ideal_train()))
+    write_file("level", json.encode(fixtures.level_line(10_025)))
+    scene()
+  })
+}
+
+fn run_on(line: Line, options: Str = "", train: Train = fixtures.sample_train()) -> CommandResult {
+  write_file("train", json.encode(train))
+  write_file("line", json.encode(line))
+  run_command("train line {options}")
+}
+
+fn expected_report(name: Str, exit_code: u8 = 0) -> CommandResult {
+  (_, bytes) = reports.first_where(file => file.0 == name) else panic("there's no such file")
+  CommandResult { exit_code, stdout: bytes.utf8_lossy() }
+}
+
+fn refusal(exit_code: u8, message: Str) -> CommandResult {
+  CommandResult { exit_code, stderr: "runcurve: {message}\n" }
+}
+
+fn crest(per_mille: F64) -> Line {
+  stops = [Stop { name: "Top", at_m: 10_000, dwell_s: 60 }]
+  Line { ..fixtures.hill(20_000, 9000, 10_000, per_mille), name: "Crest", stops }
+}
+
+// Drives each leg by what its row says, and expects the row's times.
+fn expect_kept(rows: [Str], train: Train, route: Line, motors_out: Size) {
+  var clock = 0
+  for k, leg in route.legs() {
+    [_, arrive, depart, kwh, cruise, coast] =
+      rows[k].words().list() else panic("a row has six cells")
+    coast_from_m = if coast.to_float() is some(km) {
+      (1000.0 * km).round().to_int()
+    } else {
+      some(Int(leg.to_m))
+    }
+
+    plan = runs.Plan {
+      cruise: cruise.replace(".", "").to_int() else panic("it's a speed"),
+      coast_from_m: coast_from_m else panic("it's a position"),
+    }
+
+    journey = plain.drive(Course.of_leg(train, route, leg).with_motors_out(train, motors_out), plan)
+    clock += journey.run.seconds
+    expect arrive == units.time(clock) and kwh == units.kwh(journey.run.joules)
+    expect journey.samples.last()?.squared == 0.0
+    if route.stops.first_where(each => each.at_m == leg.to_m) is some(stop) {
+      clock += stop.dwell_s
+      expect depart == units.time(clock)
+    } else {
+      expect rows[k + 1].starts_with("In all: {units.time(clock)}, ")
+    }
+  }
+}
+
+// What a report shows.
+
 test "prints the trade-off, the best plan and its chart" with scenarios {
   with_tool(() => {
     result = run_command("ideal level --speeds 3 --points 2 --time 6m --all")
@@ -45,129 +100,6 @@ test "the short table has the timetable's row, however slow it is" with scenario
     expect not run_command("ideal level --speeds 3 --points 2").stdout.contains("7m32s")
     expect run_command("ideal level --speeds 3 --points 2 --time 8m").stdout.contains("<- best")
   })
-}
-
-test "prints what one motor out does" with scenarios {
-  with_tool(() => {
-    write_file("steep", json.encode(fixtures.hill(10_025, 0, 10_000, 40.0)))
-    (arguments, ending) = each(
-      (
-        "level --time 301s",
-        "The same plan takes 5m51s, a delay of 0m50s.\n"
-          + "Even the quickest plan misses the timetable by 0m50s.\n",
-      ),
-      (
-        "level --time 6m",
-        "The same plan takes 6m20s, a delay of 0m37s.\nThe timetable can still be kept.\n"
-          + "Cruise at 180.0 km/h and never coast: 5m51s, 138.9 kWh.\n",
-      ),
-      (
-        "steep",
-        "The same plan stalls at km 0.27.\nEven at full power, the train stalls at km 0.27.\n",
-      ),
-    )
-
-    printed = run_command("ideal {arguments} --speeds 3 --points 2").stdout
-    expect printed.cut_text("With one motor out\n").1 == ending
-  })
-}
-
-test "with a motor out, a plan that's still on time isn't swapped for a dearer one" with scenarios {
-  with_tool(() => {
-    // On so short a line, the weaker train peaks lower, so its grid has other cruising speeds.
-    write_file("hop", json.encode(fixtures.level_line(2000)))
-    printed = run_command("ideal hop --speeds 5 --points 2 --time 2m55s").stdout
-    expect printed.cut_text("With one motor out\n").1
-      == "The same plan takes 2m51s, a delay of 0m16s.\nThe timetable can still be kept.\n"
-        + "Cruise at 59.3 km/h and never coast: 2m51s, 15.1 kWh.\n"
-  })
-}
-
-test "a timetable that's missed by part of a second is missed" with scenarios {
-  with_tool(() => {
-    result = run_command("ideal level --speeds 3 --points 2 --time 300.4s")
-    expect result.exit_code == 1 and not result.stdout.contains("best")
-    expect result.stdout.ends_with(
-      "No plan keeps a timetable of 5m00s. The quickest takes 5m01s.\n"
-    )
-  })
-}
-
-test "a line that the train can't climb or can't descend is refused" with scenarios {
-  with_tool(() => {
-    write_file("up", json.encode(fixtures.hill(9000, 1000, 9000, 102.0)))
-    write_file("down", json.encode(fixtures.hill(30_000, 1000, 20_000, -60.0)))
-    expect run_command("ideal up") == refusal(1, "even at full power, the train stalls at km 2.19")
-    expect run_command("ideal down")
-      == refusal(1, "the brakes can't hold the train on the descent from km 1")
-  })
-}
-
-test "feeble brakes on a level line aren't blamed on a descent" with scenarios {
-  with_tool(() => {
-    write_file("feeble", json.encode(Train { ..fixtures.ideal_train(), brake_force_kn: 1.0 }))
-    write_file("flat", json.encode(fixtures.level_line(10_001)))
-    expect run_command("feeble flat") == refusal(
-      1,
-      "the brakes are so weak that the train would stall as it crept up to the platform",
-    )
-  })
-}
-
-test "bad input is refused" with scenarios {
-  with_tool(() => {
-    write_file("short", `{"name": "", "length_m": 18, "limits": []}`)
-    expect run_command("ideal x") == refusal(2, `"x": no such file or folder`)
-    expect run_command("ideal short") == refusal(2, `short: "length_m": must be 100 to 10000000`)
-    for arguments in ["level ideal", "ideal", "ideal level --time 0s", "ideal level --speeds 1"] {
-      result = run_command(arguments)
-      expect result.exit_code == 2 and result.stdout == ""
-    }
-  })
-}
-
-test "any train that's accepted gets a report or a refusal, and never a panic" (
-  any_train: Train,
-  timetable: planner.Seconds?,
-  is_extreme: Bool,
-) {
-  var any_line = fixtures.any_line()
-  if is_extreme {
-    for edit gradient in any_line.gradients { gradient.per_mille *= 5.0 }
-    for edit tunnel in any_line.tunnels { tunnel.drag_factor = 10.0 }
-  }
-
-  any_line = fixtures.with_any_start(any_train, any_line)
-  request = Request { cruises: 3, coasting_points: 3, timetable }
-  for has_stops in [false, true] {
-    (text, is_on_time) = (if has_stops {
-      plan_stopping(any_train, fixtures.with_any_stops(any_line), request, stopping.study_both)
-    } else {
-      plan_nonstop(any_train, any_line, request, study_both)
-    }) catch _ {
-      continue
-    }
-
-    expect is_on_time == text.contains("\nWith one motor out\n")
-    expect is_on_time or timetable is not none
-  }
-}
-
-const stops_json: [u8] = embed "../samples/stops.json"
-const junction_json: [u8] = embed "../samples/junction.json"
-
-// Each is named after its line. Those for the lines named Flat also say what sets them apart.
-const reports = embed "../test/reports/"
-
-fn expected_report(name: Str, exit_code: u8 = 0) -> CommandResult {
-  (_, bytes) = reports.first_where(file => file.0 == name) else panic("there's no such file")
-  CommandResult { exit_code, stdout: bytes.utf8_lossy() }
-}
-
-fn run_on(line: Line, options: Str = "", train: Train = fixtures.sample_train()) -> CommandResult {
-  write_file("train", json.encode(train))
-  write_file("line", json.encode(line))
-  run_command("train line {options}")
 }
 
 test "with stops, it prints whole journeys, a timetable and one chart" with scenarios {
@@ -193,13 +125,42 @@ test "the dwell's auxiliary power is in the total, and in no leg's row" with sce
   })
 }
 
-test "of two like legs, the first gets the quicker plan" with scenarios {
+test "a line that starts at speed says so, and is driven from that speed" with scenarios {
   with_tool(() => {
-    limits = [Limit { from_m: 0, to_m: 10_000, kmh: 120 }]
-    stops = [Stop { name: "Midway", at_m: 5000, dwell_s: 0 }]
-    flat = Line { name: "Flat", length_m: 10_000, limits, stops }
-    expect run_on(flat, "--speeds 2 --points 2 --time 9m20s --all")
-      == expected_report("flat_with_tie.txt")
+    expect run_on(line.parse(junction_json), "--speeds 6 --points 6")
+      == expected_report("junction_to_highfield.txt")
+  })
+}
+
+test "a starting speed of 0 is the same as none" with scenarios {
+  with_tool(() => {
+    write_file("train", fixtures.train_json)
+    flat = `{"name": "Flat", "length_m": 6000, "limits": []`
+    for start in ["", `, "start_kmh": 0`] {
+      write_file("line", flat + start + "}")
+      expect run_command("train line --speeds 3 --points 3")
+        == expected_report("flat_from_rest.txt")
+    }
+  })
+}
+
+test "a stop's name is made safe to print" with scenarios {
+  with_tool(() => {
+    stops = [Stop { name: "a\n\u{1b}\u{200e}b", at_m: 500, dwell_s: 0 }]
+    printed = run_on(Line { ..level_line(1000), stops }, "--speeds 2 --points 2").stdout
+    expect printed.contains("\na\u{fffd}\u{fffd}\u{fffd}b  ")
+  })
+}
+
+// The timetable.
+
+test "a timetable that's missed by part of a second is missed" with scenarios {
+  with_tool(() => {
+    result = run_command("ideal level --speeds 3 --points 2 --time 300.4s")
+    expect result.exit_code == 1 and not result.stdout.contains("best")
+    expect result.stdout.ends_with(
+      "No plan keeps a timetable of 5m00s. The quickest takes 5m01s.\n"
+    )
   })
 }
 
@@ -213,42 +174,54 @@ test "a timetable that the dwells use up is missed" with scenarios {
   })
 }
 
-test "a climb under the tail can stall a train at a stop" with scenarios {
+test "the default timetable brings in slower cruising speeds, as a given one does" with scenarios {
   with_tool(() => {
-    expect run_on(calling_at(fixtures.hill(8000, 3800, 4000, 80.0), [4000], 60))
-      == refusal(1, "even at full power, the train stalls at km 4")
+    limits = [
+      Limit { from_m: 8000, to_m: 10_000, kmh: 120 },
+      Limit { from_m: 12_000, to_m: 15_000, kmh: 60 },
+      Limit { from_m: 19_000, to_m: 26_000, kmh: 60 },
+    ]
+
+    slow = Line { name: "Slow", length_m: 30_000, start_kmh: 300, limits }
+    expect run_on(slow, "--speeds 8 --points 10") == expected_report("slow.txt")
   })
 }
 
-test "with a motor out, the first stop that the train can't leave is named" with scenarios {
+test "without --time, the report is that of giving the timetable that it prints" (_run: u16)
+    with scenarios {
+  train = sim.one_of([fixtures.sample_train(), fixtures.any_train()])
+  nonstop = fixtures.any_line()
+  route = fixtures.with_any_start(train, sim.one_of([nonstop, fixtures.with_any_stops(nonstop)]))
+  options = sim.one_of(["--speeds 5 --points 4", "--speeds 3 --points 6 --all"])
   with_tool(() => {
-    bank = calling_at(fixtures.hill(8000, 3800, 4500, 62.0), [4400, 4000, 2000], 60)
-    expect run_on(bank, "--speeds 2 --points 2").stdout.cut_text("With one motor out\n").1
-      == "The same plan stalls at km 4.\nEven at full power, the train stalls at km 4.\n"
+    by_default = run_on(route, options, train)
+    if by_default.stdout == "" { return }
+    (_, some(rest)) = by_default.stdout.cut_text("Best plan for a timetable of ")
+      else panic("the default timetable can be kept")
+    expect run_on(route, "{options} --time {rest.cut('\n').0}", train) == by_default
   })
 }
 
-test "bad stops are refused, with the rule" with scenarios {
-  with_tool(() => {
-    (good, bad, rule) = each(
-      ("4100", "4099", "less than 100 m apart"),
-      ("4100", "7901", "at least 100 m from both ends"),
-      ("60", "3601", `dwell_s": must be 0 to 3600`),
-    )
-
-    write_file(
-      "bad",
-      json.encode(calling_at(level_line(8000), [4100, 4000], 60)).replace(good, bad),
-    )
-    result = run_command("ideal bad")
-    expect result.exit_code == 2 and result.stdout == "" and result.stderr.contains(rule)
-  })
+test "driven as printed, a train keeps every time in both timetables" (_run: u16) {
+  train = fixtures.sample_train()
+  route = fixtures.with_any_start(train, fixtures.with_any_stops(fixtures.any_line()))
+  if route.stops.is_empty() { return }
+  request = Request { cruises: 6, coasting_points: 9 }
+  (text, _) = plan_stopping(train, route, request, stopping.study_both)
+  tables = text.split_text("Coast from km\n").list()
+  expect tables.size == if text.contains("can still be kept") { 3 } else { 2 }
+  for motors_out, table in tables[1..] { expect_kept(table.lines(), train, route, motors_out) }
 }
 
-test "a line that starts at speed says so, and is driven from that speed" with scenarios {
+// Which plans arrive, and which is chosen.
+
+test "of two like legs, the first gets the quicker plan" with scenarios {
   with_tool(() => {
-    expect run_on(line.parse(junction_json), "--speeds 6 --points 6")
-      == expected_report("junction_to_highfield.txt")
+    limits = [Limit { from_m: 0, to_m: 10_000, kmh: 120 }]
+    stops = [Stop { name: "Midway", at_m: 5000, dwell_s: 0 }]
+    flat = Line { name: "Flat", length_m: 10_000, limits, stops }
+    expect run_on(flat, "--speeds 2 --points 2 --time 9m20s --all")
+      == expected_report("flat_with_tie.txt")
   })
 }
 
@@ -294,129 +267,6 @@ test "a run-up takes a train over a bank that it couldn't start on" with scenari
   })
 }
 
-test "a starting speed of 0 is the same as none, and a bad one is refused" with scenarios {
-  with_tool(() => {
-    write_file("train", fixtures.train_json)
-    flat = `{"name": "Flat", "length_m": 6000, "limits": []`
-    for start in ["", `, "start_kmh": 0`] {
-      write_file("line", flat + start + "}")
-      expect run_command("train line --speeds 3 --points 3")
-        == expected_report("flat_from_rest.txt")
-    }
-
-    for start in [`, "start_kmh": -5`, `, "start_kmh": 80.5`] {
-      write_file("line", flat + start + "}")
-      result = run_command("train line")
-      expect result.exit_code == 2 and result.stdout == "" and result.stderr.contains("start_kmh")
-    }
-  })
-}
-
-test "a start that's too fast is refused, with the most that would do" with scenarios {
-  with_tool(() => {
-    (route, most_kmh) = each(
-      (level_line(9000, [Limit { from_m: 0, to_m: 500, kmh: 100 }]), 100),
-      (calling_at(level_line(9000), [401], 60), 72),
-    )
-
-    expect run_on(Line { ..route, start_kmh: 101 }, "", fixtures.ideal_train()) == refusal(
-      1,
-      "the train can't start at 101 km/h: its top speed, its brakes and the line's limits allow "
-        + "at most {most_kmh} km/h",
-    )
-  })
-}
-
-test "a stop's name is made safe to print" with scenarios {
-  with_tool(() => {
-    stops = [Stop { name: "a\n\u{1b}\u{200e}b", at_m: 500, dwell_s: 0 }]
-    printed = run_on(Line { ..level_line(1000), stops }, "--speeds 2 --points 2").stdout
-    expect printed.contains("\na\u{fffd}\u{fffd}\u{fffd}b  ")
-  })
-}
-
-// Drives each leg by what its row says, and expects the row's times.
-fn expect_kept(rows: [Str], train: Train, route: Line, motors_out: Size) {
-  var clock = 0
-  for k, leg in route.legs() {
-    [_, arrive, depart, kwh, cruise, coast] =
-      rows[k].words().list() else panic("a row has six cells")
-    coast_from_m = if coast.to_float() is some(km) {
-      (1000.0 * km).round().to_int()
-    } else {
-      some(Int(leg.to_m))
-    }
-
-    plan = runs.Plan {
-      cruise: cruise.replace(".", "").to_int() else panic("it's a speed"),
-      coast_from_m: coast_from_m else panic("it's a position"),
-    }
-
-    journey = plain.drive(Course.of_leg(train, route, leg).with_motors_out(train, motors_out), plan)
-    clock += journey.run.seconds
-    expect arrive == units.time(clock) and kwh == units.kwh(journey.run.joules)
-    expect journey.samples.last()?.squared == 0.0
-    if route.stops.first_where(each => each.at_m == leg.to_m) is some(stop) {
-      clock += stop.dwell_s
-      expect depart == units.time(clock)
-    } else {
-      expect rows[k + 1].starts_with("In all: {units.time(clock)}, ")
-    }
-  }
-}
-
-test "driven as printed, a train keeps every time in both timetables" (_run: u16) {
-  train = fixtures.sample_train()
-  route = fixtures.with_any_start(train, fixtures.with_any_stops(fixtures.any_line()))
-  if route.stops.is_empty() { return }
-  request = Request { cruises: 6, coasting_points: 9 }
-  (text, _) = plan_stopping(train, route, request, stopping.study_both)
-  tables = text.split_text("Coast from km\n").list()
-  expect tables.size == if text.contains("can still be kept") { 3 } else { 2 }
-  for motors_out, table in tables[1..] { expect_kept(table.lines(), train, route, motors_out) }
-}
-
-test "the default timetable brings in slower cruising speeds, as a given one does" with scenarios {
-  with_tool(() => {
-    limits = [
-      Limit { from_m: 8000, to_m: 10_000, kmh: 120 },
-      Limit { from_m: 12_000, to_m: 15_000, kmh: 60 },
-      Limit { from_m: 19_000, to_m: 26_000, kmh: 60 },
-    ]
-
-    slow = Line { name: "Slow", length_m: 30_000, start_kmh: 300, limits }
-    expect run_on(slow, "--speeds 8 --points 10") == expected_report("slow.txt")
-  })
-}
-
-test "without --time, the report is that of giving the timetable that it prints" (_run: u16)
-    with scenarios {
-  train = sim.one_of([fixtures.sample_train(), fixtures.any_train()])
-  nonstop = fixtures.any_line()
-  route = fixtures.with_any_start(train, sim.one_of([nonstop, fixtures.with_any_stops(nonstop)]))
-  options = sim.one_of(["--speeds 5 --points 4", "--speeds 3 --points 6 --all"])
-  with_tool(() => {
-    by_default = run_on(route, options, train)
-    if by_default.stdout == "" { return }
-    (_, some(rest)) = by_default.stdout.cut_text("Best plan for a timetable of ")
-      else panic("the default timetable can be kept")
-    expect run_on(route, "{options} --time {rest.cut('\n').0}", train) == by_default
-  })
-}
-
-fn crest(per_mille: F64) -> Line {
-  stops = [Stop { name: "Top", at_m: 10_000, dwell_s: 60 }]
-  Line { ..fixtures.hill(20_000, 9000, 10_000, per_mille), name: "Crest", stops }
-}
-
-test "a train that's too weak to leave the top of a climb stalls there" with scenarios {
-  with_tool(() => {
-    expect run_on(crest(60.0), "--speeds 5 --points 4 --time 15m00s")
-      == expected_report("crest.txt")
-    expect run_on(crest(68.0)) == refusal(1, "even at full power, the train stalls at km 10")
-  })
-}
-
 test "a train on the level can't roll onto a descent that's just ahead" with scenarios {
   with_tool(() => {
     down = Line { ..fixtures.hill(60_060, 0, 30_000, -35.0), name: "Down" }
@@ -437,6 +287,79 @@ test "a train that stands on a descent may roll away from a stop" with scenarios
   })
 }
 
+// One motor out.
+
+test "prints what one motor out does" with scenarios {
+  with_tool(() => {
+    write_file("steep", json.encode(fixtures.hill(10_025, 0, 10_000, 40.0)))
+    (arguments, ending) = each(
+      (
+        "level --time 301s",
+        "The same plan takes 5m51s, a delay of 0m50s.\n"
+          + "Even the quickest plan misses the timetable by 0m50s.\n",
+      ),
+      (
+        "level --time 6m",
+        "The same plan takes 6m20s, a delay of 0m37s.\nThe timetable can still be kept.\n"
+          + "Cruise at 180.0 km/h and never coast: 5m51s, 138.9 kWh.\n",
+      ),
+      (
+        "steep",
+        "The same plan stalls at km 0.27.\nEven at full power, the train stalls at km 0.27.\n",
+      ),
+    )
+
+    printed = run_command("ideal {arguments} --speeds 3 --points 2").stdout
+    expect printed.cut_text("With one motor out\n").1 == ending
+  })
+}
+
+test "with a motor out, a plan that's still on time isn't swapped for a dearer one" with scenarios {
+  with_tool(() => {
+    // On so short a line, the weaker train peaks lower, so its grid has other cruising speeds.
+    write_file("hop", json.encode(fixtures.level_line(2000)))
+    printed = run_command("ideal hop --speeds 5 --points 2 --time 2m55s").stdout
+    expect printed.cut_text("With one motor out\n").1
+      == "The same plan takes 2m51s, a delay of 0m16s.\nThe timetable can still be kept.\n"
+        + "Cruise at 59.3 km/h and never coast: 2m51s, 15.1 kWh.\n"
+  })
+}
+
+test "with a motor out, the first stop that the train can't leave is named" with scenarios {
+  with_tool(() => {
+    bank = calling_at(fixtures.hill(8000, 3800, 4500, 62.0), [4400, 4000, 2000], 60)
+    expect run_on(bank, "--speeds 2 --points 2").stdout.cut_text("With one motor out\n").1
+      == "The same plan stalls at km 4.\nEven at full power, the train stalls at km 4.\n"
+  })
+}
+
+test "a train that's too weak to leave the top of a climb stalls there" with scenarios {
+  with_tool(() => {
+    expect run_on(crest(60.0), "--speeds 5 --points 4 --time 15m00s")
+      == expected_report("crest.txt")
+    expect run_on(crest(68.0)) == refusal(1, "even at full power, the train stalls at km 10")
+  })
+}
+
+// Lines that the train can't drive.
+
+test "a line that the train can't climb or can't descend is refused" with scenarios {
+  with_tool(() => {
+    write_file("up", json.encode(fixtures.hill(9000, 1000, 9000, 102.0)))
+    write_file("down", json.encode(fixtures.hill(30_000, 1000, 20_000, -60.0)))
+    expect run_command("ideal up") == refusal(1, "even at full power, the train stalls at km 2.19")
+    expect run_command("ideal down")
+      == refusal(1, "the brakes can't hold the train on the descent from km 1")
+  })
+}
+
+test "a climb under the tail can stall a train at a stop" with scenarios {
+  with_tool(() => {
+    expect run_on(calling_at(fixtures.hill(8000, 3800, 4000, 80.0), [4000], 60))
+      == refusal(1, "even at full power, the train stalls at km 4")
+  })
+}
+
 test "a descent that's refused is named by where it begins" with scenarios {
   with_tool(() => {
     limits = [Limit { from_m: 0, to_m: 40_000, kmh: 100 }]
@@ -454,4 +377,102 @@ test "a stop or a line's end where the brakes can't hold the train is refused" w
 
     expect run_on(brow) == refusal(1, "the brakes can't hold the train on the descent from km 9.81")
   })
+}
+
+test "feeble brakes on a level line aren't blamed on a descent" with scenarios {
+  with_tool(() => {
+    write_file("feeble", json.encode(Train { ..fixtures.ideal_train(), brake_force_kn: 1.0 }))
+    write_file("flat", json.encode(fixtures.level_line(10_001)))
+    expect run_command("feeble flat") == refusal(
+      1,
+      "the brakes are so weak that the train would stall as it crept up to the platform",
+    )
+  })
+}
+
+test "a start that's too fast is refused, with the most that would do" with scenarios {
+  with_tool(() => {
+    (route, most_kmh) = each(
+      (level_line(9000, [Limit { from_m: 0, to_m: 500, kmh: 100 }]), 100),
+      (calling_at(level_line(9000), [401], 60), 72),
+    )
+
+    expect run_on(Line { ..route, start_kmh: 101 }, "", fixtures.ideal_train()) == refusal(
+      1,
+      "the train can't start at 101 km/h: its top speed, its brakes and the line's limits allow "
+        + "at most {most_kmh} km/h",
+    )
+  })
+}
+
+// Bad and odd input.
+
+test "bad input is refused" with scenarios {
+  with_tool(() => {
+    write_file("short", `{"name": "", "length_m": 18, "limits": []}`)
+    expect run_command("ideal x") == refusal(2, `"x": no such file or folder`)
+    expect run_command("ideal short") == refusal(2, `short: "length_m": must be 100 to 10000000`)
+    for arguments in ["level ideal", "ideal", "ideal level --time 0s", "ideal level --speeds 1"] {
+      result = run_command(arguments)
+      expect result.exit_code == 2 and result.stdout == ""
+    }
+  })
+}
+
+test "bad stops are refused, with the rule" with scenarios {
+  with_tool(() => {
+    (good, bad, rule) = each(
+      ("4100", "4099", "less than 100 m apart"),
+      ("4100", "7901", "at least 100 m from both ends"),
+      ("60", "3601", `dwell_s": must be 0 to 3600`),
+    )
+
+    write_file(
+      "bad",
+      json.encode(calling_at(level_line(8000), [4100, 4000], 60)).replace(good, bad),
+    )
+    result = run_command("ideal bad")
+    expect result.exit_code == 2 and result.stdout == "" and result.stderr.contains(rule)
+  })
+}
+
+test "a bad starting speed is refused" with scenarios {
+  with_tool(() => {
+    write_file("train", fixtures.train_json)
+    for start in ["-5", "80.5"] {
+      write_file(
+        "line",
+        `{"name": "Flat", "length_m": 6000, "limits": [], "start_kmh": ` + start + "}",
+      )
+      result = run_command("train line")
+      expect result.exit_code == 2 and result.stdout == "" and result.stderr.contains("start_kmh")
+    }
+  })
+}
+
+test "any train that's accepted gets a report or a refusal, and never a panic" (
+  any_train: Train,
+  timetable: planner.Seconds?,
+  is_extreme: Bool,
+) {
+  var any_line = fixtures.any_line()
+  if is_extreme {
+    for edit gradient in any_line.gradients { gradient.per_mille *= 5.0 }
+    for edit tunnel in any_line.tunnels { tunnel.drag_factor = 10.0 }
+  }
+
+  any_line = fixtures.with_any_start(any_train, any_line)
+  request = Request { cruises: 3, coasting_points: 3, timetable }
+  for has_stops in [false, true] {
+    (text, is_on_time) = (if has_stops {
+      plan_stopping(any_train, fixtures.with_any_stops(any_line), request, stopping.study_both)
+    } else {
+      plan_nonstop(any_train, any_line, request, study_both)
+    }) catch _ {
+      continue
+    }
+
+    expect is_on_time == text.contains("\nWith one motor out\n")
+    expect is_on_time or timetable is not none
+  }
 }
