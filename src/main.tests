@@ -3,7 +3,7 @@
 import sim
 import server/scenarios { CommandResult, run_command, write_file }
 import ./fixtures { calling_at, level_line }
-import ./line { Limit, Stop }
+import ./line { Gradient, Limit, Stop, Tunnel }
 
 const stops_json: [u8] = embed "../samples/stops.json"
 const junction_json: [u8] = embed "../samples/junction.json"
@@ -102,6 +102,19 @@ test "the short table has the timetable's row, however slow it is" with scenario
   })
 }
 
+test "a slow journey is shown in hours, and its chart has a finer scale" with scenarios {
+  with_tool(() => {
+    limits = [
+      Limit { from_m: 0, to_m: 40_000, kmh: 40 },
+      Limit { from_m: 20_000, to_m: 21_000, kmh: 20 },
+    ]
+    tunnels = [Tunnel { from_m: 5000, to_m: 9000, drag_factor: 2.0 }]
+    works = Line { name: "Works", length_m: 40_000, limits, tunnels }
+    expect run_on(works, "--speeds 4 --points 2 --time 1h15m00s --all")
+      == expected_report("works.txt")
+  })
+}
+
 test "with stops, it prints whole journeys, a timetable and one chart" with scenarios {
   with_tool(() => {
     expect run_on(line.parse(stops_json), "--speeds 6 --points 6") == expected_report("valley.txt")
@@ -161,6 +174,19 @@ test "a timetable that's missed by part of a second is missed" with scenarios {
     expect result.stdout.ends_with(
       "No plan keeps a timetable of 5m00s. The quickest takes 5m01s.\n"
     )
+  })
+}
+
+test "if no plan is on time, the trade-off is printed, but no chart or motor-out study"
+    with scenarios {
+  with_tool(() => {
+    tight = Line {
+      name: "Tight",
+      length_m: 8000,
+      limits: [Limit { from_m: 0, to_m: 8000, kmh: 160 }],
+    }
+
+    expect run_on(tight, "--speeds 3 --points 3 --time 4m00s") == expected_report("tight.txt", 1)
   })
 }
 
@@ -314,6 +340,14 @@ test "prints what one motor out does" with scenarios {
   })
 }
 
+test "being late with a motor out doesn't change the exit code" with scenarios {
+  with_tool(() => {
+    limits = [Limit { from_m: 0, to_m: 12_010, kmh: 200 }]
+    sprint = Line { name: "Sprint", length_m: 12_010, limits }
+    expect run_on(sprint, "--speeds 3 --points 3 --time 5m20s") == expected_report("sprint.txt")
+  })
+}
+
 test "with a motor out, a plan that's still on time isn't swapped for a dearer one" with scenarios {
   with_tool(() => {
     // On so short a line, the weaker train peaks lower, so its grid has other cruising speeds.
@@ -368,6 +402,19 @@ test "a descent that's refused is named by where it begins" with scenarios {
   })
 }
 
+test "of two descents under the train that are as steep, the earlier is named" with scenarios {
+  with_tool(() => {
+    gradients = [
+      Gradient { from_m: 9920, to_m: 10_000, per_mille: -70.0 },
+      Gradient { from_m: 9850, to_m: 9920, per_mille: -70.0 },
+      Gradient { from_m: 9700, to_m: 9850, per_mille: -50.0 },
+    ]
+
+    expect run_on(Line { ..level_line(10_000), name: "Steps", gradients })
+      == refusal(1, "the brakes can't hold the train on the descent from km 9.85")
+  })
+}
+
 test "a stop or a line's end where the brakes can't hold the train is refused" with scenarios {
   with_tool(() => {
     brow = each(
@@ -381,9 +428,13 @@ test "a stop or a line's end where the brakes can't hold the train is refused" w
 
 test "feeble brakes on a level line aren't blamed on a descent" with scenarios {
   with_tool(() => {
-    write_file("feeble", json.encode(Train { ..fixtures.ideal_train(), brake_force_kn: 1.0 }))
-    write_file("flat", json.encode(fixtures.level_line(10_001)))
-    expect run_command("feeble flat") == refusal(
+    var feeble = Train {
+      ..each(fixtures.ideal_train(), fixtures.sample_train()),
+      brake_force_kn: 1.0,
+    }
+
+    feeble.drag.constant_n = 0.0
+    expect run_on(level_line(10_001), "", feeble) == refusal(
       1,
       "the brakes are so weak that the train would stall as it crept up to the platform",
     )
@@ -405,6 +456,29 @@ test "a start that's too fast is refused, with the most that would do" with scen
   })
 }
 
+test "a start that's just over the limit at km 0 is refused" with scenarios {
+  with_tool(() => {
+    limits = [Limit { from_m: 0, to_m: 500, kmh: 100 }]
+    expect run_on(Line { name: "Approach", length_m: 9000, start_kmh: 101, limits }) == refusal(
+      1,
+      "the train can't start at 101 km/h: its top speed, its brakes and the line's limits allow "
+        + "at most 100 km/h",
+    )
+  })
+}
+
+test "if two legs can't be driven, the message is about the first" with scenarios {
+  with_tool(() => {
+    gradients = [
+      Gradient { from_m: 3800, to_m: 4000, per_mille: 80.0 },
+      Gradient { from_m: 19_000, to_m: 20_000, per_mille: -70.0 },
+    ]
+
+    ridge = calling_at(Line { ..level_line(20_000), name: "Ridge", gradients }, [4000, 12_000], 60)
+    expect run_on(ridge) == refusal(1, "even at full power, the train stalls at km 4")
+  })
+}
+
 // Bad and odd input.
 
 test "bad input is refused" with scenarios {
@@ -416,6 +490,14 @@ test "bad input is refused" with scenarios {
       result = run_command(arguments)
       expect result.exit_code == 2 and result.stdout == ""
     }
+  })
+}
+
+test "a mass in the wrong unit is refused, with its range" with scenarios {
+  with_tool(() => {
+    write_file("heavy", fixtures.train_json.replace("450", "450000"))
+    write_file("flat", json.encode(level_line(6000)))
+    expect run_command("heavy flat") == refusal(2, `heavy: "mass_t": must be 20 to 100000`)
   })
 }
 
