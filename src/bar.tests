@@ -1,10 +1,6 @@
 import sim
 import ./choice
-import ./fixtures
-
-fn run(seconds: Int, joules: Int) -> Run {
-  Run { plan: Plan { cruise: 3000, coast_from_m: 0 }, seconds, joules }
-}
+import ./fixtures { run }
 
 // The ideal train has no auxiliaries, so its energy is all drawn.
 fn ideal_course() -> Course { Course(fixtures.ideal_train(), fixtures.level_line(100)) }

@@ -25,8 +25,7 @@ test "on the sample, a narrow range's bound is close, and a slow one's is infini
 }
 
 test "on any line, no punctual plan in a range costs less than its bound" (_run: u16) {
-  train = fixtures.any_train()
-  line = fixtures.with_any_start(train, fixtures.any_line())
+  (train, line) = fixtures.any_train_and_line()
   course = Course(train, line).with_motors_out(train, Sim.below(2)) catch _ { return }
   points: List<Position> = [Sim.below(line.length_m), line.length_m]
   (lowest, spacing) = (1 + Sim.below(sim.one_of([1000, 10])), sim.one_of([1, 20]))

@@ -1,8 +1,4 @@
-import ./runs { Plan }
-
-fn run(seconds: Int, joules: Int) -> Run {
-  Run { plan: Plan { cruise: 3000, coast_from_m: 0 }, seconds, joules }
-}
+import ./fixtures { run }
 
 const tested = [run(70, 5), run(60, 9), run(65, 5), run(60, 8), run(62, 8), run(90, -1)]
 

@@ -1,6 +1,7 @@
 // Trains and lines that the tests share.
 import sim
 import ./course { Course, TooFast }
+import ./flat_out { FlatOut }
 import ./line { Gradient, Leg, Limit, Line, Stop, Tunnel }
 import ./plain
 import ./runs { Cost, Itinerary, Plan, Run }
@@ -99,6 +100,12 @@ fn most_start_kmh(train: Train, line: Line) -> Int {
   1000
 }
 
+// Any train, and a short line that it may start on at speed.
+pub fn any_train_and_line() -> (Train, Line) {
+  train = any_train()
+  (train, with_any_start(train, any_line()))
+}
+
 // A line of several spans, with room for a high speed and a long coast.
 pub fn any_long_line() -> Line {
   short = any_line()
@@ -139,6 +146,11 @@ pub fn ideal_train() -> Train {
 // A line with one gradient and no limits.
 pub fn hill(length_m: Int, from_m: Int, to_m: Int, per_mille: F64) -> Line {
   Line { name: "hill", length_m, limits: [], gradients: [Gradient { from_m, to_m, per_mille }] }
+}
+
+// The most that the train reaches, in tenths of a km/h.
+pub fn top_cruise(fastest: FlatOut) -> Int {
+  (10.0 * F64(fastest.peak_squared).sqrt()).ceil().to_int() else panic("it's finite")
 }
 
 // Returns the runs that stop at the platform, by coasting point and then by cruising speed.

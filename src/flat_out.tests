@@ -2,8 +2,7 @@ import ./fixtures
 import ./runs { Plan }
 
 test "on any line, it's the plain version's fastest run" (_run: u16) {
-  train = fixtures.any_train()
-  line = fixtures.with_any_start(train, fixtures.any_line())
+  (train, line) = fixtures.any_train_and_line()
   course = Course(train, line) catch _ { return }
   journey = plain.drive(course, Plan { cruise: 10_000, coast_from_m: line.length_m }) catch stall {
     _ = drive(course) catch same {

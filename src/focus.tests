@@ -3,11 +3,10 @@ import ./fixtures
 import ./sweep { Grid }
 
 test "on any line, it finds what driving every plan does, with or without brackets" (_run: u16) {
-  train = fixtures.any_train()
-  line = fixtures.with_any_start(train, fixtures.any_line())
+  (train, line) = fixtures.any_train_and_line()
   course = Course(train, line).with_motors_out(train, Sim.below(2)) catch _ { return }
   fastest = flat_out.drive(course) catch _ { return }
-  top = (10.0 * F64(fastest.peak_squared).sqrt()).ceil().to_int() else panic("it's finite")
+  top = fixtures.top_cruise(fastest)
   spacing = sim.one_of([1 + top / 80, 1])
   points = List.filled_by(3, _ => Position(Sim.below(line.length_m))).sorted()
   grid = Grid {

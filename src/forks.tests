@@ -45,8 +45,7 @@ test "on the sample, the lanes give the plain version's runs exactly" {
 }
 
 test "on any line, the lanes give the plain version's runs exactly" (_run: u16) {
-  train = fixtures.any_train()
-  line = fixtures.with_any_start(train, fixtures.any_line())
+  (train, line) = fixtures.any_train_and_line()
   course = Course(train, line).with_motors_out(train, Sim.below(2)) catch _ { return }
   points = List.filled_by(Sim.below(4), _ => Position(Sim.below(line.length_m))).sorted()
   grid = Grid {
@@ -58,8 +57,7 @@ test "on any line, the lanes give the plain version's runs exactly" (_run: u16) 
 }
 
 test "lanes with nearly the same speed, which often skip ahead together, are exact" (_run: u16) {
-  train = fixtures.any_train()
-  line = fixtures.with_any_start(train, fixtures.any_line())
+  (train, line) = fixtures.any_train_and_line()
   course = Course(train, line) catch _ { return }
   lowest = 1 + Sim.below(sim.one_of([1500, 300, 8]))
   grid = Grid {

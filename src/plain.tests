@@ -60,8 +60,7 @@ test "a run pulls, cruises, coasts and brakes" {
 }
 
 test "no run speeds, misses the platform or needs more brakes than it has" (_run: u16) {
-  train = fixtures.any_train()
-  line = fixtures.with_any_start(train, fixtures.any_line())
+  (train, line) = fixtures.any_train_and_line()
   course = Course(train, line) catch _ { return }
   coast_from_m = sim.one_of([line.length_m, Sim.below(line.length_m)])
   journey = drive(course, Plan { cruise: 1 + Sim.below(2000), coast_from_m }) catch _ { return }

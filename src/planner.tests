@@ -61,19 +61,13 @@ test "a hill that's too steep to climb is reported" {
 }
 
 test "no tested plan is on time for less energy than the chosen one" (_run: u16) {
-  train = fixtures.any_train()
-  course = Course(train, fixtures.with_any_start(train, fixtures.any_line())) catch _ { return }
+  (train, line) = fixtures.any_train_and_line()
+  course = Course(train, line) catch _ { return }
   timetable = if Sim.below(2) == 0 { none } else { some(Seconds(1 + Sim.below(600))) }
   found = study_of(course, Request { cruises: 4, coasting_points: 4, timetable }) catch _ { return }
-  var punctual = List<Int>()
-  for cruise in found.grid.cruises {
-    for coast_from_m in found.grid.coasting_points {
-      journey = plain.drive(course, Plan { cruise, coast_from_m }) catch _ { continue }
-      if journey.run.seconds <= found.timetable { punctual.push(journey.run.joules) }
-    }
-  }
-
-  expect found.best?.joules == punctual.min()
+  punctual =
+    fixtures.plain_drive_all(course, found.grid).filter(run => run.seconds <= found.timetable)
+  expect found.best?.joules == punctual.map(run => run.joules).min()
 }
 
 test "if some plan beats the flat-out run, the table starts from that one, but not the timetable" {

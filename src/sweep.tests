@@ -44,8 +44,7 @@ test "on the sample, the search finds what driving every plan does" {
 }
 
 test "on any line, the search finds what driving every plan does" (_run: u16) {
-  train = fixtures.any_train()
-  line = fixtures.with_any_start(train, fixtures.any_line())
+  (train, line) = fixtures.any_train_and_line()
   course = Course(train, line).with_motors_out(train, Sim.below(2)) catch _ { return }
   points = [0] + List.filled_by(Sim.below(8), _ => Position(Sim.below(line.length_m))).sorted()
   grid = Grid {
@@ -62,7 +61,7 @@ test "on a long line, with three batches, it's the same" (_run: u16) {
   line = fixtures.with_any_start(train, fixtures.any_long_line())
   course = Course(train, line) catch _ { return }
   fastest = flat_out.drive(course) catch _ { return }
-  top = (10.0 * F64(fastest.peak_squared).sqrt()).ceil().to_int() else panic("it's finite")
+  top = fixtures.top_cruise(fastest)
   points = List.filled_by(3, _ => Position(line.length_m - Sim.below(line.length_m))).sorted()
   grid = Grid {
     cruises: List.filled_by(min(top, 66), i => top - i * max(top / 132, 1)),
@@ -73,11 +72,10 @@ test "on a long line, with three batches, it's the same" (_run: u16) {
 }
 
 test "on a close grid, where many plans need a second look, it's the same" (_run: u16) {
-  train = fixtures.any_train()
-  line = fixtures.with_any_start(train, fixtures.any_line())
+  (train, line) = fixtures.any_train_and_line()
   course = Course(train, line) catch _ { return }
   fastest = flat_out.drive(course) catch _ { return }
-  top = (10.0 * F64(fastest.peak_squared).sqrt()).ceil().to_int() else panic("it's finite")
+  top = fixtures.top_cruise(fastest)
   grid = Grid {
     cruises: List.filled_by(min(top, 20), i => top - i),
     coasting_points: List.filled_by(20, i => Position(line.length_m - 5 * (19 - i))),
