@@ -100,11 +100,11 @@ fn all_forks(
   claim forks.are_real(result, course, points)
 
   var found = List<Fork>(), trains = Lanes.at_start(course, cruises), at: Size = 0
-  for point, stop in points.stops {
+  for point, cutoff in points.cutoffs {
     invariant forks.are_real(found, course, points)
 
-    trains.cruise(course, fastest.strides, at, stop)
-    at = stop
+    trains.cruise(course, fastest.strides, at, cutoff)
+    at = cutoff
     for lane, cruise in cruises {
       if trains.has_stalled(lane) { continue }
       fork = Fork.of(point, cruise, trains.progress(lane))

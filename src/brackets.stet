@@ -89,9 +89,9 @@ fn bound_block(
   var least = List.filled(ranges.size, F64.infinity())
   var finder = Finder(survey.rough)
   proof start_pushed(course, trains, pushes, push)
-  for point, stop in survey.points.stops {
-    trains.cruise_pushed(course, at, stop, pushes)
-    at = stop
+  for point, cutoff in survey.points.cutoffs {
+    trains.cruise_pushed(course, at, cutoff, pushes)
+    at = cutoff
     for k in 0..ranges.size {
       invariant every j, range in ranges {
         bounds_up_to(
@@ -106,7 +106,7 @@ fn bound_block(
 
       pair = Pair { fast: moving(trains, 2 * k), slow: moving(trains, 2 * k + 1), push }
       joules = pair.least_from(course, survey, point, deadline, edit finder)
-      proof pair.is_in_lanes(course, trains, pushes, ranges, k, stop)
+      proof pair.is_in_lanes(course, trains, pushes, ranges, k, cutoff)
       proof pair.bounds_one_more(least[k], joules, course, survey, ranges[k], point, deadline)
       if joules < least[k] { least[k] = joules }
     }
@@ -176,18 +176,18 @@ inline fn Pair.least_from(
 ) -> F64 {
   proved require survey.is_of(course)
     and identical(finder.outlook, survey.rough)
-    and 0 <= point < survey.points.stops.size
+    and 0 <= point < survey.points.cutoffs.size
   claim identical(finder.outlook, survey.rough)
-    and @bounds(result, course, survey.points.stops[point], deadline)
+    and @bounds(result, course, survey.points.cutoffs[point], deadline)
 
-  stop = survey.points.stops[point]
+  cutoff = survey.points.cutoffs[point]
   proof @rules_out(course, survey, point, deadline)
   fast = @fast else return F64.infinity()
   if fast.squared <= survey.reaches[point].stalls_up_to { return F64.infinity() }
 
   tail = finder.find(point, fast.squared)
-  proof @bounds_by(tail, fast, course, stop, deadline)
-  @least_by(tail, fast, course, stop, deadline)
+  proof @bounds_by(tail, fast, course, cutoff, deadline)
+  @least_by(tail, fast, course, cutoff, deadline)
 }
 
 inline fn Pair.least_by(
@@ -195,7 +195,7 @@ inline fn Pair.least_by(
   tail: Tail?,
   fast: Progress,
   course: Course,
-  stop: Size,
+  cutoff: Size,
   deadline: Int,
 ) -> F64 {
   seconds = least_seconds(fast.seconds, tail?.seconds else 0.0)
@@ -203,7 +203,7 @@ inline fn Pair.least_by(
   (some(slow), some(left)) = (@slow, tail) else return -F64.infinity()
 
   // The slow lane has worked against its drag, and each step's rounding may count too.
-  drawn = least_drawn(slow.drawn - 3.0 * (F64(@push) * F64(stop)), left.drawn)
+  drawn = least_drawn(slow.drawn - 3.0 * (F64(@push) * F64(cutoff)), left.drawn)
   just_under(drawn * course.joules_per_squared + seconds * course.auxiliary_watts)
 }
 

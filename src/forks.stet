@@ -5,30 +5,30 @@ import ./course { Course, Step }
 import ./lanes { Lanes }
 import ./line { Position }
 import ./lists
-import ./motion { Progress, is_real, is_stop }
+import ./motion { Progress, is_real, is_cutoff }
 import ./runs { Plan, Run, TenthsOfKmh }
 
-// The grid's coasting points, and for each, the first step that has no power.
-pub data Points { positions: List<Position>, stops: List<Size> }
+// The grid's coasting points, and each one's cutoff, which is the first step that has no power.
+pub data Points { positions: List<Position>, cutoffs: List<Size> }
 
 pub spec fn Points.are_on(self, steps: [Step]) -> Bool {
-  @stops.size == @positions.size
-    and (every j in 0..@stops.size {
-      every i in 0..j { @stops[i] <= @stops[j] }
+  @cutoffs.size == @positions.size
+    and (every j in 0..@cutoffs.size {
+      every i in 0..j { @cutoffs[i] <= @cutoffs[j] }
     })
-    and every point, stop in @stops { is_stop(steps, @positions[point], stop) }
+    and every point, cutoff in @cutoffs { is_cutoff(steps, @positions[point], cutoff) }
 }
 
 pub fn Points.new(course: Course, take positions: List<Position>) -> Points {
   claim result.positions == positions and result.are_on(course.steps)
 
-  stops = positions.map(at_m => stop_at(course, at_m))
-  if not stops.is_sorted() { panic("the positions are in order") }
-  Points { positions, stops }
+  cutoffs = positions.map(at_m => cutoff_at(course, at_m))
+  if not cutoffs.is_sorted() { panic("the positions are in order") }
+  Points { positions, cutoffs }
 }
 
-pub fn stop_at(course: Course, at_m: Position) -> Size {
-  claim is_stop(course.steps, at_m, result)
+pub fn cutoff_at(course: Course, at_m: Position) -> Size {
+  claim is_cutoff(course.steps, at_m, result)
 
   course.steps.partition_point(step => step.from_m < at_m)
 }
@@ -49,8 +49,8 @@ pub fn Fork.progress(self) -> Progress {
 pub spec fn Fork.is_real(self, course: Course, points: Points) -> Bool {
   opaque
   1 <= @cruise <= 10_000
-    and points.stops.get(@point) is some(stop)
-    and identical(motion.cruised(course, runs.squared_speed(@cruise), stop), some(@progress()))
+    and points.cutoffs.get(@point) is some(cutoff)
+    and identical(motion.cruised(course, runs.squared_speed(@cruise), cutoff), some(@progress()))
 }
 
 pub spec fn are_real(forks: [Fork], course: Course, points: Points) -> Bool {
@@ -81,7 +81,7 @@ pub proof fn Fork.is_real_from(
   lane: Int,
 ) {
   require @is_from(trains, cruises, point, lane) and trains.are_for(cruises)
-  require points.stops.get(point) is some(stop) and trains.have_cruised(course, stop)
+  require points.cutoffs.get(point) is some(cutoff) and trains.have_cruised(course, cutoff)
   claim @is_real(course, points)
 }
 
@@ -105,17 +105,17 @@ pub spec fn Fork.outcome(self, course: Course, points: Points) -> Run? {
 
 // A plan's run is that of its train, cruised up to its point and rolled from there, if it sets off.
 pub proof fn Points.forks_there(self, course: Course, point: Int, cruise: TenthsOfKmh) {
-  require @are_on(course.steps) and 0 <= point < @stops.size
+  require @are_on(course.steps) and 0 <= point < @cutoffs.size
 
-  (plan, stop) = (Plan { cruise, coast_from_m: @positions[point] }, @stops[point])
-  at_stop = motion.cruised(course, runs.squared_speed(cruise), stop)
-  claim match motion.rolled(course, at_stop, stop, course.steps.size) {
+  (plan, cutoff) = (Plan { cruise, coast_from_m: @positions[point] }, @cutoffs[point])
+  at_cutoff = motion.cruised(course, runs.squared_speed(cruise), cutoff)
+  claim match motion.rolled(course, at_cutoff, cutoff, course.steps.size) {
     some(end) if course.sets_off(plan.coast_from_m) =>
       @outcome(course, point, cruise) == runs.billed(course, plan, end.seconds, end.drawn)
     else => @outcome(course, point, cruise) is none
   }
 
-  motion.cruises_and_rolls(course, plan, stop, course.steps.size)
+  motion.cruises_and_rolls(course, plan, cutoff, course.steps.size)
 }
 
 // These are the runs of those forks that arrive.
@@ -145,17 +145,17 @@ fn finish_together(course: Course, points: Points, forks: [Fork]) -> List<Run> {
   proved require points.are_on(course.steps) and are_real(forks, course, points)
   claim are_runs_of(result, course, points, forks)
 
-  var trains = Lanes.empty(), at = points.stops[forks[0].point]
+  var trains = Lanes.empty(), at = points.cutoffs[forks[0].point]
   for lane, fork in forks {
-    stop = points.stops[fork.point]
+    cutoff = points.cutoffs[fork.point]
     spec before = trains
-    if at != stop { trains.coast(course, at, stop) }
-    proof if at != stop {
-      keep_rolling(before, trains, course, points, forks[..lane], at, stop)
+    if at != cutoff { trains.coast(course, at, cutoff) }
+    proof if at != cutoff {
+      keep_rolling(before, trains, course, points, forks[..lane], at, cutoff)
     }
 
     trains.place(lane, fork.progress())
-    at = stop
+    at = cutoff
   }
 
   spec last_joined = trains
@@ -178,9 +178,9 @@ fn finish_together(course: Course, points: Points, forks: [Fork]) -> List<Run> {
 // Each fork's lane has its train, rolled on to step `at`.
 spec fn are_rolling(trains: Lanes, course: Course, points: Points, forks: [Fork], at: Int) -> Bool {
   forks.size <= lanes.width and every lane, fork in forks {
-    points.stops.get(fork.point) is some(stop)
-      and stop <= at
-      and identical(trains.train(lane), motion.rolled(course, fork.progress(), stop, at))
+    points.cutoffs.get(fork.point) is some(cutoff)
+      and cutoff <= at
+      and identical(trains.train(lane), motion.rolled(course, fork.progress(), cutoff, at))
   }
 }
 
@@ -200,10 +200,10 @@ proof fn keep_rolling(
   prove every lane, fork in forks {
     identical(
       after.train(lane),
-      motion.rolled(course, fork.progress(), points.stops[fork.point], to),
+      motion.rolled(course, fork.progress(), points.cutoffs[fork.point], to),
     )
   } by {
-    motion.rolls_on(course, fork.progress(), points.stops[fork.point], from, to)
+    motion.rolls_on(course, fork.progress(), points.cutoffs[fork.point], from, to)
   }
 }
 

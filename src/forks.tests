@@ -14,9 +14,9 @@ fn drive_all(course: Course, grid: Grid) -> List<Run> {
   var forks = List<Fork>()
   for cruises in grid.cruises.chunks(lanes.width) {
     var trains = Lanes.at_start(course, cruises), at: Size = 0
-    for point, stop in points.stops {
-      trains.cruise(course, strides, at, stop)
-      at = stop
+    for point, cutoff in points.cutoffs {
+      trains.cruise(course, strides, at, cutoff)
+      at = cutoff
       for lane, cruise in cruises {
         if not trains.has_stalled(lane) {
           forks.push(Fork.of(point, cruise, trains.progress(lane)))

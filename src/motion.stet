@@ -246,19 +246,19 @@ pub proof fn rolls_on(course: Course, train: Progress?, from: Int, at: Int, to: 
   if at < to { rolls_on(course, train, from, at, to - 1) }
 }
 
-// `stop` is the first step that starts at or after `at_m`.
-pub spec fn is_stop(steps: [Step], at_m: Int, stop: Int) -> Bool {
-  0 <= stop <= steps.size and every i, step in steps { (i < stop) == (step.from_m < at_m) }
+// `cutoff` is the first step that starts at or after `at_m`.
+pub spec fn is_cutoff(steps: [Step], at_m: Int, cutoff: Int) -> Bool {
+  0 <= cutoff <= steps.size and every i, step in steps { (i < cutoff) == (step.from_m < at_m) }
 }
 
-pub proof fn cruises_and_rolls(course: Course, plan: Plan, stop: Int, count: Int) {
-  require is_stop(course.steps, plan.coast_from_m, stop) and 0 <= count <= course.steps.size
+pub proof fn cruises_and_rolls(course: Course, plan: Plan, cutoff: Int, count: Int) {
+  require is_cutoff(course.steps, plan.coast_from_m, cutoff) and 0 <= count <= course.steps.size
   decreases count
 
-  at_stop = cruised(course, runs.squared_speed(plan.cruise), min(stop, count))
-  claim identical(followed(course, plan, count), rolled(course, at_stop, stop, count))
+  at_cutoff = cruised(course, runs.squared_speed(plan.cruise), min(cutoff, count))
+  claim identical(followed(course, plan, count), rolled(course, at_cutoff, cutoff, count))
 
-  if count > 0 { cruises_and_rolls(course, plan, stop, count - 1) }
+  if count > 0 { cruises_and_rolls(course, plan, cutoff, count - 1) }
 }
 
 // The motors play no part in coasting.

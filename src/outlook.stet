@@ -65,8 +65,8 @@ pub inline fn Finder.find(edit self, point: Int, squared: F32) -> Tail? {
 // Returns the tail after the one that was last found.
 pub inline fn Finder.slower(self) -> Tail? { @tails.get(@above) }
 
-pub spec fn are_sound(found: [Tail], course: Course, stop: Int) -> Bool {
-  every tail in found { tail.is_sound(course, stop) }
+pub spec fn are_sound(found: [Tail], course: Course, cutoff: Int) -> Bool {
+  every tail in found { tail.is_sound(course, cutoff) }
 }
 
 // What `at` returns, or nothing where that would panic.
@@ -83,27 +83,27 @@ spec fn Part.between(self, start: Int, end: Int) -> [Tail] {
   if 0 <= start <= end <= @tails.size { @tails[start..end] } else { [] }
 }
 
-spec fn Part.is_sound(self, course: Course, stops: [Size]) -> Bool {
-  @ends.size == stops.size + 1 and every point, stop in stops {
-    are_sound(@between(@ends[point], @ends[point + 1]), course, stop)
+spec fn Part.is_sound(self, course: Course, cutoffs: [Size]) -> Bool {
+  @ends.size == cutoffs.size + 1 and every point, cutoff in cutoffs {
+    are_sound(@between(@ends[point], @ends[point + 1]), course, cutoff)
   }
 }
 
-pub spec fn Outlook.is_sound(self, course: Course, stops: [Size]) -> Bool {
-  every point, stop in stops { are_sound(@tails_at(point), course, stop) }
+pub spec fn Outlook.is_sound(self, course: Course, cutoffs: [Size]) -> Bool {
+  every point, cutoff in cutoffs { are_sound(@tails_at(point), course, cutoff) }
 }
 
 // There's a band for each point.
 pub fn Outlook.new(course: Course, points: Points, bands: [Band], gap: F32) -> Outlook {
-  require bands.size == points.stops.size
-  claim result.is_sound(course, points.stops)
+  require bands.size == points.cutoffs.size
+  claim result.is_sound(course, points.cutoffs)
 
   first = bands.find_where(band => band.low <= band.high) else 0
   end = 1 + (bands.find_last_where(band => band.low <= band.high) else -1)
   bounds = List.filled_by(max_parts + 1, k => first + (end - first) * k / max_parts)
   parts = parallel.filled_by(
     max_parts,
-    k => scout_between(course, points.stops, bands, gap, bounds[k], bounds[k + 1]),
+    k => scout_between(course, points.cutoffs, bands, gap, bounds[k], bounds[k + 1]),
   )
 
   var places = List.filled(bands.size, Place { part: 0, start: 0, end: 0 })
@@ -119,28 +119,28 @@ pub fn Outlook.new(course: Course, points: Points, bands: [Band], gap: F32) -> O
 // Sends a fan through points `from..to`.
 fn scout_between(
   course: Course,
-  all_stops: [Size],
+  all_cutoffs: [Size],
   all_bands: [Band],
   gap: F32,
   from: Int,
   to: Int,
 ) -> Part {
-  claim 0 <= from <= to <= all_stops.size and result.is_sound(course, all_stops[from..to])
+  claim 0 <= from <= to <= all_cutoffs.size and result.is_sound(course, all_cutoffs[from..to])
 
-  (stops, bands) = (all_stops[from..to], all_bands[from..to])
+  (cutoffs, bands) = (all_cutoffs[from..to], all_bands[from..to])
 
   // If there's no allowance, no speed is sure to arrive, so the bands are empty.
   allowance = overtaking.rounding_allowance(course.harshest)
-    else return Part { tails: [], ends: List.filled(stops.size + 1, u32(0)) }
+    else return Part { tails: [], ends: List.filled(cutoffs.size + 1, u32(0)) }
   most = bands.sum(band => if band.high < band.low { 0 } else { 3 + scouts_across(band, gap) })
   var fan = Fan { gap, squad: Squad(course, allowance, most) }, ends: List<u32> = [0]
   for point, band in bands {
     invariant identical(fan.squad.course, course)
-      and are_ends(ends, fan.squad.stops, stops[..point])
+      and are_ends(ends, fan.squad.cutoffs, cutoffs[..point])
 
     if band.low <= band.high {
-      fan.glide_to(stops[point])
-      fan.cover(band, course.steps[stops[point] - 1].ceiling)
+      fan.glide_to(cutoffs[point])
+      fan.cover(band, course.steps[cutoffs[point] - 1].ceiling)
     }
 
     ends.push(u32(fan.squad.tail_count()))
@@ -154,12 +154,14 @@ fn scout_between(
   Part { tails: arrived.finish(), ends }
 }
 
-// `ends` cuts the tails, which begin at `begun_at`, into those for each of the stops.
-spec fn are_ends(ends: [u32], begun_at: [Size], stops: [Size]) -> Bool {
-  ends.size == stops.size + 1 and ends[stops.size] == begun_at.size and every point, stop in stops {
-    ends[point + 1] <= begun_at.size
-      and every i in Int(ends[point])..Int(ends[point + 1]) { begun_at[i] == stop }
-  }
+// `ends` cuts the tails, which begin at `begun_at`, into those for each of the cutoffs.
+spec fn are_ends(ends: [u32], begun_at: [Size], cutoffs: [Size]) -> Bool {
+  ends.size == cutoffs.size + 1
+    and ends[cutoffs.size] == begun_at.size
+    and every point, cutoff in cutoffs {
+      ends[point + 1] <= begun_at.size
+        and every i in Int(ends[point])..Int(ends[point + 1]) { begun_at[i] == cutoff }
+    }
 }
 
 fn scouts_across(band: Band, gap: F32) -> Int {
@@ -178,10 +180,10 @@ type Fan {
   claim @squad.is_valid()
   claim every method { identical(@squad.course, old @squad.course) }
 
-fn Fan.glide_to(edit self, stop: Size) {
-  claim @squad.at == stop and @squad.stops == old @squad.stops
+fn Fan.glide_to(edit self, cutoff: Size) {
+  claim @squad.at == cutoff and @squad.cutoffs == old @squad.cutoffs
 
-  @squad.glide_to(stop)
+  @squad.glide_to(cutoff)
 
   var kept: Size = 0
   for i in 0..@scouts.size {
@@ -201,7 +203,7 @@ fn Fan.glide_to(edit self, stop: Size) {
 
 // Starts a scout, as the one at `rank`.
 fn Fan.start(edit self, rank: Int, squared: F32) {
-  claim @squad.at == old @squad.at and @squad.stops == old @squad.stops
+  claim @squad.at == old @squad.at and @squad.cutoffs == old @squad.cutoffs
 
   slot = @squad.start(squared)
   @scouts.insert(rank, Scout { slot, squared })
@@ -210,8 +212,8 @@ fn Fan.start(edit self, rank: Int, squared: F32) {
 // All that's new since `before` is tails that begin where the squad is.
 spec fn has_only_noted(now: Squad, before: Squad) -> Bool {
   now.at == before.at
-    and before.stops.is_prefix_of(now.stops)
-    and every i in before.stops.size..now.stops.size { now.stops[i] == now.at }
+    and before.cutoffs.is_prefix_of(now.cutoffs)
+    and every i in before.cutoffs.size..now.cutoffs.size { now.cutoffs[i] == now.at }
 }
 
 // Notes scouts from the top of the band to its bottom, and starts one wherever the gap is too wide.
@@ -234,7 +236,7 @@ fn Fan.cover(edit self, band: Band, ceiling: F32) {
 
 // Returns the rank of a scout that's at `high` or a little above.
 fn Fan.top_scout(edit self, high: F32, ceiling: F32) -> Int {
-  claim @squad.at == old @squad.at and @squad.stops == old @squad.stops
+  claim @squad.at == old @squad.at and @squad.cutoffs == old @squad.cutoffs
 
   above = @scouts.partition_point(scout => scout.squared >= high)
   if above > 0 and high <= @scouts[above - 1].squared <= high + @gap { return above - 1 }

@@ -20,10 +20,14 @@ fn plain_tail(course: Course, from: Size, start: F32) -> (F64, F64) {
 
 // Returns bands of all the speeds that arrive.
 fn whole_bands(course: Course, points: Points) -> List<Band> {
-  reaches = reach.at_stops(course, points.stops)
+  reaches = reach.at_cutoffs(course, points.cutoffs)
   List.filled_by(reaches.size, point => {
-    (floor, stop) = (reaches[point].arrives_from, points.stops[point])
-    Band { floor, low: floor, high: if stop == 0 { 0.0 } else { course.steps[stop - 1].ceiling } }
+    (floor, cutoff) = (reaches[point].arrives_from, points.cutoffs[point])
+    Band {
+      floor,
+      low: floor,
+      high: if cutoff == 0 { 0.0 } else { course.steps[cutoff - 1].ceiling },
+    }
   })
 }
 
@@ -32,9 +36,9 @@ test "on the sample, the bounds are tight at a scout's own speed" {
   points = Points(course, [100_000, 150_000, 160_000, 175_000, 180_000])
   bands = whole_bands(course, points)
   outlook = Outlook(course, points, bands, 8000.0)
-  for point, stop in points.stops {
+  for point, cutoff in points.cutoffs {
     for rank, tail in outlook.at(point) {
-      (seconds, drawn) = plain_tail(course, stop, tail.squared)
+      (seconds, drawn) = plain_tail(course, cutoff, tail.squared)
       expect F64(tail.seconds) <= seconds and F64(tail.drawn) <= drawn
 
       // The top scout may be boosted further on, and one near the floor crawls on its allowance.
@@ -60,7 +64,7 @@ test "on any line, the tails cover each band, and no slower train beats one" (_r
     tail = tails[Sim.below(tails.size)]
     for start in [tail.squared, tail.squared.nextafter(0.0), band.floor] {
       if not (band.floor <= start <= tail.squared) { continue }
-      (seconds, drawn) = plain_tail(course, points.stops[point], start)
+      (seconds, drawn) = plain_tail(course, points.cutoffs[point], start)
       expect F64(tail.seconds) <= seconds and F64(tail.drawn) <= drawn
     }
   }

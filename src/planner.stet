@@ -281,8 +281,8 @@ pub fn coasting_points(course: Course, count: Count) -> List<Position> {
 fn next_boundary(course: Course, at_m: Position) -> Position {
   claim course.is_between_steps(result)
 
-  stop = forks.stop_at(course, at_m)
-  if course.steps.get(stop) is some(step) { step.from_m } else { course.platform_m() }
+  cutoff = forks.cutoff_at(course, at_m)
+  if course.steps.get(cutoff) is some(step) { step.from_m } else { course.platform_m() }
 }
 
 // Returns about where a train that coasts from any earlier must stall, however fast it's going.

@@ -25,33 +25,34 @@ pub spec fn Reach.is_right_about(self, course: Course, at: Int, train: Progress)
   if arrives { not (train.squared <= @stalls_up_to) } else { not (train.squared >= @arrives_from) }
 }
 
-pub spec fn are_right(reaches: [Reach], course: Course, stops: [Size]) -> Bool {
-  reaches.size == stops.size and every i, stop in stops { reaches[i].is_right(course, stop) }
+pub spec fn are_right(reaches: [Reach], course: Course, cutoffs: [Size]) -> Bool {
+  reaches.size == cutoffs.size
+    and every i, cutoff in cutoffs { reaches[i].is_right(course, cutoff) }
 }
 
-// Returns the reach before each of the steps in `stops`, which are in order.
-pub fn at_stops(course: Course, stops: [Size]) -> List<Reach> {
-  claim are_right(result, course, stops)
+// Returns the reach before each of the steps in `cutoffs`, which are in order.
+pub fn at_cutoffs(course: Course, cutoffs: [Size]) -> List<Reach> {
+  claim are_right(result, course, cutoffs)
 
-  var found = List.filled(stops.size, unknown)
+  var found = List.filled(cutoffs.size, unknown)
   allowance = overtaking.rounding_allowance(course.harshest) else return found
   var reach = Reach { stalls_up_to: -1.0, arrives_from: 0.0 }, at: Size = course.steps.size
   var loss: F32 = 0.0
-  for i, stop in reverse stops {
+  for i, cutoff in reverse cutoffs {
     // The reach has been worked back from the platform as far as step `at`.
     invariant at <= course.steps.size and reach.is_right(course, at)
 
     // At the very start, a train may be below the speeds that the allowance is good for, and may
     // not set off at all.
-    if stop == 0 { break }
-    for offset, step in reverse course.steps[stop..at] {
+    if cutoff == 0 { break }
+    for offset, step in reverse course.steps[cutoff..at] {
       spec later = reach
       reach = reach.before(step, course.rates(step), course.harshest, allowance, edit loss)
-      proof reach.works_back(later, course, stop + offset)
+      proof reach.works_back(later, course, cutoff + offset)
     }
 
     found[i] = reach
-    at = stop
+    at = cutoff
   }
 
   found

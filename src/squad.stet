@@ -21,8 +21,8 @@ pub type Squad {
   started: u32 = 0,
   handovers: List<Handover> = [],
   begun: List<Tail> = [],
-  seen: List<u32> = [],                                        // the id of each tail's scout
-  pub readonly stops: ProofOnly<List<Size>> = proof_only([]),  // where each tail begins
+  seen: List<u32> = [],                                          // the id of each tail's scout
+  pub readonly cutoffs: ProofOnly<List<Size>> = proof_only([]),  // where each tail begins
 }
 
 pub spec fn Squad.is_valid(self) -> Bool {
@@ -34,7 +34,7 @@ pub spec fn Squad.is_valid(self) -> Bool {
 
 pub fn Squad.new(course: Course, allowance: F32, expected_tails: Int) -> Squad {
   proved require overtaking.is_allowance(allowance, course.harshest)
-  claim result.is_valid() and identical(result.course, course) and result.stops.is_empty()
+  claim result.is_valid() and identical(result.course, course) and result.cutoffs.is_empty()
 
   var squad = Squad { course, allowance }
   squad.begun.reserve(expected_tails)
@@ -43,7 +43,7 @@ pub fn Squad.new(course: Course, allowance: F32, expected_tails: Int) -> Squad {
 }
 
 pub fn Squad.tail_count(self) -> Size {
-  claim if @is_valid() { result == @stops.size }
+  claim if @is_valid() { result == @cutoffs.size }
 
   @begun.size
 }
@@ -61,15 +61,15 @@ inline fn Squad.scout_in(self, slot: u32) -> (u32, Progress) {
   (id, @blocks[slot / width].progress(slot % width))
 }
 
-pub fn Squad.glide_to(edit self, stop: Size) {
-  require @at <= stop <= @course.steps.size
+pub fn Squad.glide_to(edit self, cutoff: Size) {
+  require @at <= cutoff <= @course.steps.size
   proved require @is_valid()
-  claim @is_valid() and @at == stop
+  claim @is_valid() and @at == cutoff
 
   spec before = self
-  for edit block in @blocks { block.glide(@course, @at, stop, @allowance) }
+  for edit block in @blocks { block.glide(@course, @at, cutoff, @allowance) }
 
-  @at = stop
+  @at = cutoff
   proof gliding_is_valid(before, self)
 }
 
@@ -160,13 +160,13 @@ inline fn place(edit blocks: [Lanes], slot: u32, scout: Progress?) {
 // Begins a tail here, at this scout's speed.
 pub inline fn Squad.note(edit self, slot: u32) {
   proved require @is_valid()
-  claim @is_valid() and @stops == old @stops + [@at]
+  claim @is_valid() and @cutoffs == old @cutoffs + [@at]
 
   spec before = self
   (id, scout) = @scout_in(slot)
   @begun.push(Tail.begun(scout))
   @seen.push(id)
-  @stops = proof_only(@stops + [@at])
+  @cutoffs = proof_only(@cutoffs + [@at])
   proof noting_is_valid(before, self, slot, id, scout)
 }
 
@@ -174,7 +174,8 @@ pub inline fn Squad.note(edit self, slot: u32) {
 pub fn Squad.finish(take self) -> List<Tail> {
   require @at == @course.steps.size
   proved require @is_valid()
-  claim result.size == @stops.size and every i, tail in result { tail.is_sound(@course, @stops[i]) }
+  claim result.size == @cutoffs.size
+    and every i, tail in result { tail.is_sound(@course, @cutoffs[i]) }
 
   totals = @totals()
   prove @is_tidy() and @has_sound_tails(totals)

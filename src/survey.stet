@@ -17,32 +17,32 @@ pub data Survey {
 pub spec fn Survey.is_of(self, course: Course) -> Bool {
   opaque
   @points.are_on(course.steps)
-    and reach.are_right(@reaches, course, @points.stops)
-    and @rough.is_sound(course, @points.stops)
+    and reach.are_right(@reaches, course, @points.cutoffs)
+    and @rough.is_sound(course, @points.cutoffs)
 }
 
 pub proof fn Survey.ignores_the_motors(self, course: Course, other: Course) {
   require @is_of(course) and other.coasts_like(course)
   claim @is_of(other)
 
-  prove every point, stop in @points.stops {
-    every tail in @rough.tails_at(point) { tail.is_sound(other, stop) }
+  prove every point, cutoff in @points.cutoffs {
+    every tail in @rough.tails_at(point) { tail.is_sound(other, cutoff) }
   } by {
-    tail_is_shared(tail, course, other, stop)
+    tail_is_shared(tail, course, other, cutoff)
   }
 }
 
-proof fn tail_is_shared(tail: Tail, course: Course, other: Course, stop: Int) {
-  require tail.is_sound(course, stop) and other.coasts_like(course)
-  claim tail.is_sound(other, stop)
+proof fn tail_is_shared(tail: Tail, course: Course, other: Course, cutoff: Int) {
+  require tail.is_sound(course, cutoff) and other.coasts_like(course)
+  claim tail.is_sound(other, cutoff)
 
   prove every train: Progress {
     identical(
-      tails.end_from(other, stop, tail.squared, train),
-      tails.end_from(course, stop, tail.squared, train),
+      tails.end_from(other, cutoff, tail.squared, train),
+      tails.end_from(course, cutoff, tail.squared, train),
     )
   } by {
-    motion.rolls_alike(other, course, train, stop, course.steps.size)
+    motion.rolls_alike(other, course, train, cutoff, course.steps.size)
   }
 }
 
@@ -53,10 +53,14 @@ pub fn Survey.new(course: Course, take positions: List<Position>, scouts: Int) -
   claim result.is_of(course) and result.points.positions == positions
 
   points = Points(course, positions)
-  reaches = reach.at_stops(course, points.stops)
+  reaches = reach.at_cutoffs(course, points.cutoffs)
   bands = List.filled_by(reaches.size, point => {
-    (stop, floor) = (points.stops[point], reaches[point].arrives_from)
-    Band { floor, low: floor, high: if stop == 0 { 0.0 } else { course.steps[stop - 1].ceiling } }
+    (cutoff, floor) = (points.cutoffs[point], reaches[point].arrives_from)
+    Band {
+      floor,
+      low: floor,
+      high: if cutoff == 0 { 0.0 } else { course.steps[cutoff - 1].ceiling },
+    }
   })
 
   highest = max(bands.map(band => band.high).max() else 0.0, 1.0)

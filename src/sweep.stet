@@ -83,7 +83,7 @@ type Search {
   effort: Effort,
 }
   claim @fastest.is_of(@course) and @points.are_on(@course.steps)
-  claim reach.are_right(@reaches, @course, @points.stops)
+  claim reach.are_right(@reaches, @course, @points.cutoffs)
 
 // Up to a lane's width of cruising speeds, and their trains at the first coasting point.
 data Batch { cruises: List<TenthsOfKmh>, trains: Lanes }
@@ -132,7 +132,7 @@ pub fn search(
 }
 
 fn Search.test_all(self, outlook: Outlook) -> Found {
-  proved require outlook.is_sound(@course, @points.stops)
+  proved require outlook.is_sound(@course, @points.cutoffs)
   claim @are_tested(result.trade_off) and @can_spare_all(@cruises, result.trade_off)
   claim choice.is_trade_off(result.trade_off)
 
@@ -162,7 +162,7 @@ fn Search.set_off(self, cruises: [TenthsOfKmh]) -> Batch {
   claim @is_set_off(result) and result.cruises == cruises
 
   var trains = Lanes.at_start(@course, cruises)
-  trains.cruise(@course, @fastest.strides, 0, @points.stops.first() else 0)
+  trains.cruise(@course, @fastest.strides, 0, @points.cutoffs.first() else 0)
   Batch { cruises, trains }
 }
 
@@ -201,16 +201,16 @@ fn Search.guess_from(self, batch: Batch, outlook: Outlook) -> List<Guess> {
   proved require @is_set_off(batch)
   claim @are_real_guesses(result)
 
-  every_nth = @points.stops.size.ceil_div(pilot_points)
+  every_nth = @points.cutoffs.size.ceil_div(pilot_points)
   var guesses = Shortlist(@course, @question, outlook)
   var trains = copy batch.trains
-  var at = @points.stops.first() else 0
-  for point, stop in @points.stops {
+  var at = @points.cutoffs.first() else 0
+  for point, cutoff in @points.cutoffs {
     invariant @are_real_guesses(guesses.guesses)
 
-    if (@points.stops.size - 1 - point) % every_nth != 0 { continue }
-    trains.cruise(@course, @fastest.strides, at, stop)
-    at = stop
+    if (@points.cutoffs.size - 1 - point) % every_nth != 0 { continue }
+    trains.cruise(@course, @fastest.strides, at, cutoff)
+    at = cutoff
     for lane, cruise in batch.cruises {
       if trains.has_stalled(lane) { continue }
       fork = Fork.of(point, cruise, trains.progress(lane))
@@ -246,15 +246,16 @@ fn Search.sift(
   known: ProofOnly<List<Run>>,
 ) -> Sifted {
   proved require @is_set_off(batch) and @can_judge_by(outlook, bar, known)
-  claim @has_real_forks(result) and @accounts_for(result, @points.stops.size, batch.cruises, known)
+  claim @has_real_forks(result)
+    and @accounts_for(result, @points.cutoffs.size, batch.cruises, known)
 
-  var sifted = Sifted {}, trains = copy batch.trains, at = @points.stops.first() else 0
-  for point, stop in @points.stops {
+  var sifted = Sifted {}, trains = copy batch.trains, at = @points.cutoffs.first() else 0
+  for point, cutoff in @points.cutoffs {
     // Each plan that coasts from an earlier point is kept, stalls, or is beaten by a known run.
     invariant @has_real_forks(sifted) and @accounts_for(sifted, point, batch.cruises, known)
 
-    trains.cruise(@course, @fastest.strides, at, stop)
-    at = stop
+    trains.cruise(@course, @fastest.strides, at, cutoff)
+    at = cutoff
     spec before = sifted
     sifted.add(trains, batch.cruises, point, @reaches[point], outlook.at(point), bar)
     proof @sifts_a_point(outlook, bar, known, before, sifted, trains, batch.cruises, point)
@@ -360,7 +361,7 @@ fn Search.bands_around(self, parts: [Sifted]) -> List<Band> {
 }
 
 fn Search.drop_beaten(self, edit parts: [Sifted], outlook: Outlook, driven: [Run]) {
-  proved require outlook.is_sound(@course, @points.stops)
+  proved require outlook.is_sound(@course, @points.cutoffs)
     and every part in parts { @has_real_forks(part) }
   claim @are_narrowed(parts, old parts, driven) and every part in parts { @has_real_forks(part) }
 

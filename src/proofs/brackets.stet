@@ -31,24 +31,24 @@ proof fn start_pushed(course: Course, trains: Lanes, pushes: Row, push: F32) {
   pushing.push_is_small(push, course)
 }
 
-// A train with this cruising speed is between the two at this stop.
-spec fn Pair.surround(self, course: Course, cruise: F32, stop: Size) -> Bool {
+// A train with this cruising speed is between the two at this cutoff.
+spec fn Pair.surround(self, course: Course, cruise: F32, cutoff: Size) -> Bool {
   opaque
-  train = motion.cruised(course, cruise, stop) else return true
-  @are_around(train, course, stop)
+  train = motion.cruised(course, cruise, cutoff) else return true
+  @are_around(train, course, cutoff)
 }
 
-spec fn Pair.are_around(self, train: Progress, course: Course, stop: Size) -> Bool {
+spec fn Pair.are_around(self, train: Progress, course: Course, cutoff: Size) -> Bool {
   1e-8 <= @push <= 10.0
-    and motion.can_be_at(course, stop, train)
+    and motion.can_be_at(course, cutoff, train)
     and @fast is some(fast)
-    and motion.can_be_at(course, stop, fast)
+    and motion.can_be_at(course, cutoff, fast)
     and train.squared <= fast.squared
-    and pushing.is_no_later(fast.seconds, train.seconds, stop)
+    and pushing.is_no_later(fast.seconds, train.seconds, cutoff)
     and if @slow is some(slow) {
-      motion.can_be_at(course, stop, slow)
+      motion.can_be_at(course, cutoff, slow)
         and slow.squared <= train.squared
-        and pushing.has_spent_less(slow, train, F64(@push) * F64(stop))
+        and pushing.has_spent_less(slow, train, F64(@push) * F64(cutoff))
     } else {
       true
     }
@@ -57,21 +57,21 @@ spec fn Pair.are_around(self, train: Progress, course: Course, stop: Size) -> Bo
 spec fn allows_from(
   least: F64,
   course: Course,
-  stop: Size,
+  cutoff: Size,
   train: Progress,
   plan: Plan,
   deadline: Int,
 ) -> Bool {
-  end = motion.rolled(course, train, stop, course.steps.size) else return true
+  end = motion.rolled(course, train, cutoff, course.steps.size) else return true
   allows(least, runs.billed(course, plan, end.seconds, end.drawn), deadline)
 }
 
-spec fn Pair.bounds(self, least: F64, course: Course, stop: Size, deadline: Int) -> Bool {
+spec fn Pair.bounds(self, least: F64, course: Course, cutoff: Size, deadline: Int) -> Bool {
   opaque
   every train: Progress {
     every plan: Plan {
-      if @are_around(train, course, stop) {
-        allows_from(least, course, stop, train, plan, deadline)
+      if @are_around(train, course, cutoff) {
+        allows_from(least, course, cutoff, train, plan, deadline)
       }
     }
   }
@@ -114,26 +114,26 @@ proof fn Pair.is_in_lanes(
   pushes: Row,
   ranges: [[TenthsOfKmh]],
   k: Int,
-  stop: Size,
+  cutoff: Size,
 ) {
   require pushing.is_push(@push, course)
     and are_alternating(pushes, @push)
-    and stop <= course.steps.size
-  require trains.have_been_pushed(course, pushes, stop)
+    and cutoff <= course.steps.size
+  require trains.have_been_pushed(course, pushes, cutoff)
     and are_pairs(trains.cruise_squared, ranges)
     and 0 <= k < ranges.size
   require identical(@fast, trains.train(2 * k)) and identical(@slow, trains.train(2 * k + 1))
-  claim every cruise in ranges[k] { @surround(course, runs.squared_speed(cruise), stop) }
+  claim every cruise in ranges[k] { @surround(course, runs.squared_speed(cruise), cutoff) }
 
-  prove trains.lane_has_been_pushed(2 * k, course, pushes, stop)
-    and trains.lane_has_been_pushed(2 * k + 1, course, pushes, stop)
-  prove every cruise in ranges[k] { @surround(course, runs.squared_speed(cruise), stop) } by {
+  prove trains.lane_has_been_pushed(2 * k, course, pushes, cutoff)
+    and trains.lane_has_been_pushed(2 * k + 1, course, pushes, cutoff)
+  prove every cruise in ranges[k] { @surround(course, runs.squared_speed(cruise), cutoff) } by {
     @surround_between(
       course,
       trains.cruise_squared[2 * k + 1],
       runs.squared_speed(cruise),
       trains.cruise_squared[2 * k],
-      stop,
+      cutoff,
     )
   }
 }
@@ -144,20 +144,20 @@ proof fn Pair.surround_between(
   lowest: F32,
   cruise: F32,
   highest: F32,
-  stop: Size,
+  cutoff: Size,
 ) {
   require pushing.is_push(@push, course)
-    and stop <= course.steps.size
+    and cutoff <= course.steps.size
     and 0.0 <= lowest <= cruise <= highest <= 1e6
-  require identical(@fast, pushing.pushed(course, highest, @push, stop))
-  require identical(@slow, pushing.pushed(course, lowest, -@push, stop))
-  claim @surround(course, cruise, stop)
+  require identical(@fast, pushing.pushed(course, highest, @push, cutoff))
+  require identical(@slow, pushing.pushed(course, lowest, -@push, cutoff))
+  claim @surround(course, cruise, cutoff)
 
   pushing.push_is_small(@push, course)
-  pushing.fast_one_leads(course, cruise, highest, @push, stop)
-  pushing.slow_one_trails(course, lowest, cruise, @push, stop)
-  pushing.stays_possible(course, highest, @push, stop)
-  motion.cruising_is_possible(course, cruise, stop)
+  pushing.fast_one_leads(course, cruise, highest, @push, cutoff)
+  pushing.slow_one_trails(course, lowest, cruise, @push, cutoff)
+  pushing.stays_possible(course, highest, @push, cutoff)
+  motion.cruising_is_possible(course, cruise, cutoff)
 }
 
 proof fn Pair.bounds_one_more(
@@ -170,24 +170,24 @@ proof fn Pair.bounds_one_more(
   point: Int,
   deadline: Int,
 ) {
-  require survey.is_of(course) and 0 <= point < survey.points.stops.size
+  require survey.is_of(course) and 0 <= point < survey.points.cutoffs.size
 
-  stop = survey.points.stops[point]
+  cutoff = survey.points.cutoffs[point]
 
   require bounds_up_to(least, course, survey, range, point, deadline)
-    and @bounds(joules, course, stop, deadline)
-  require every cruise in range { @surround(course, runs.squared_speed(cruise), stop) }
+    and @bounds(joules, course, cutoff, deadline)
+  require every cruise in range { @surround(course, runs.squared_speed(cruise), cutoff) }
 
   lower = if joules < least { joules } else { least }
   claim bounds_up_to(lower, course, survey, range, point + 1, deadline)
 
   prove every cruise in range { allows_plan(joules, course, survey, point, cruise, deadline) } by {
     survey.points.forks_there(course, point, cruise)
-    if motion.cruised(course, runs.squared_speed(cruise), stop) is some(train) {
+    if motion.cruised(course, runs.squared_speed(cruise), cutoff) is some(train) {
       prove allows_from(
         joules,
         course,
-        stop,
+        cutoff,
         train,
         Plan { cruise, coast_from_m: survey.points.positions[point] },
         deadline,
@@ -206,7 +206,7 @@ proof fn bounds_every_point(
   points = survey.points
 
   require survey.is_of(course)
-    and bounds_up_to(least, course, survey, range, points.stops.size, deadline)
+    and bounds_up_to(least, course, survey, range, points.cutoffs.size, deadline)
 
   claim is_bound(least, course, range, points.positions, deadline)
 
@@ -221,16 +221,16 @@ proof fn bounds_every_point(
 
 // If the fast one has stalled, or is sure to, no train of the range arrives.
 proof fn Pair.rules_out(self, course: Course, survey: Survey, point: Int, deadline: Int) {
-  require survey.is_of(course) and 0 <= point < survey.points.stops.size
+  require survey.is_of(course) and 0 <= point < survey.points.cutoffs.size
 
-  stop = survey.points.stops[point]
+  cutoff = survey.points.cutoffs[point]
   claim point < survey.reaches.size
-    and every tail in survey.rough.tails_at(point) { tail.is_sound(course, stop) }
+    and every tail in survey.rough.tails_at(point) { tail.is_sound(course, cutoff) }
   claim if @fast is none
       or (@fast is some(fast)
         and survey.reaches.get(point) is some(known)
         and fast.squared <= known.stalls_up_to) {
-    @bounds(F64.infinity(), course, stop, deadline)
+    @bounds(F64.infinity(), course, cutoff, deadline)
   }
 
   unfold survey.is_of(course)
@@ -241,31 +241,33 @@ proof fn Pair.bounds_by(
   tail: Tail?,
   fast: Progress,
   course: Course,
-  stop: Size,
+  cutoff: Size,
   deadline: Int,
 ) {
   require identical(@fast, some(fast)) and Int.min_value() <= deadline <= Int.max_value()
-  require if tail is some(left) { fast.squared <= left.squared and left.is_sound(course, stop) }
+  require if tail is some(left) {
+    fast.squared <= left.squared and left.is_sound(course, cutoff)
+  }
 
-  least = @least_by(tail, fast, course, stop, deadline)
-  claim @bounds(least, course, stop, deadline)
+  least = @least_by(tail, fast, course, cutoff, deadline)
+  claim @bounds(least, course, cutoff, deadline)
 
   prove every train: Progress {
     every plan: Plan {
-      if @are_around(train, course, stop) {
-        allows_from(least, course, stop, train, plan, deadline)
+      if @are_around(train, course, cutoff) {
+        allows_from(least, course, cutoff, train, plan, deadline)
       }
     }
   } by {
-    motion.can_roll(course, train, stop, course.steps.size)
-    if motion.rolled(course, train, stop, course.steps.size) is some(end) {
+    motion.can_roll(course, train, cutoff, course.steps.size)
+    if motion.rolled(course, train, cutoff, course.steps.size) is some(end) {
       if tail is some(left) {
-        prove identical(tails.end_from(course, stop, left.squared, train), some(end))
+        prove identical(tails.end_from(course, cutoff, left.squared, train), some(end))
       } else {
         prove tails.gains(train.seconds, end.seconds, 0.0)
       }
 
-      @bounds_a_run(tail, fast, course, stop, deadline, train, end, plan)
+      @bounds_a_run(tail, fast, course, cutoff, deadline, train, end, plan)
     }
   }
 }
@@ -275,30 +277,30 @@ proof fn Pair.bounds_a_run(
   tail: Tail?,
   fast: Progress,
   course: Course,
-  stop: Size,
+  cutoff: Size,
   deadline: Int,
   train: Progress,
   end: Progress,
   plan: Plan,
 ) {
   require identical(@fast, some(fast)) and Int.min_value() <= deadline <= Int.max_value()
-  require @are_around(train, course, stop)
+  require @are_around(train, course, cutoff)
     and motion.can_be_at(course, course.steps.size, end)
     and train.seconds <= end.seconds
   require tails.gains(train.seconds, end.seconds, tail?.seconds else 0.0)
   require if tail is some(left) { tails.gains(train.drawn, end.drawn, left.drawn) }
   claim allows(
-    @least_by(tail, fast, course, stop, deadline),
+    @least_by(tail, fast, course, cutoff, deadline),
     runs.billed(course, plan, end.seconds, end.drawn),
     deadline,
   )
 
   seconds = least_seconds(fast.seconds, tail?.seconds else 0.0)
-  seconds_are_least(fast.seconds, train.seconds, end.seconds, tail?.seconds else 0.0, stop)
+  seconds_are_least(fast.seconds, train.seconds, end.seconds, tail?.seconds else 0.0, cutoff)
   if seconds > F64(deadline) {
     is_late(end.seconds, deadline)
   } else if @slow is some(slow) and tail is some(left) {
-    dragged = F64(@push) * F64(stop)
+    dragged = F64(@push) * F64(cutoff)
     (price, watts) = (course.joules_per_squared, course.auxiliary_watts)
     drawn = least_drawn(slow.drawn - 3.0 * dragged, left.drawn)
     has_drawn_less(slow, train, dragged)
@@ -309,11 +311,11 @@ proof fn Pair.bounds_a_run(
   }
 }
 
-proof fn seconds_are_least(fast: F64, now: F64, end: F64, left: F32, stop: Int) {
+proof fn seconds_are_least(fast: F64, now: F64, end: F64, left: F32, cutoff: Int) {
   require 0.0 <= fast <= 1e10
     and 0.0 <= now <= end <= 1e10
     and tails.gains(now, end, left)
-    and pushing.is_no_later(fast, now, stop)
+    and pushing.is_no_later(fast, now, cutoff)
   claim -2e18 <= least_seconds(fast, left)
   claim least_seconds(fast, left) <= end * 0.99999999 - 1e-7
 

@@ -32,7 +32,7 @@ spec fn Squad.is_tidy(self) -> Bool {
   overtaking.is_allowance(@allowance, @course.harshest)
     and @ids.size == @blocks.size * width
     and @begun.size == @seen.size
-    and @begun.size == @stops.size
+    and @begun.size == @cutoffs.size
     and every slot in 0..@ids.size { @slot_is_tidy(slot) }
 }
 
@@ -62,9 +62,9 @@ spec fn Squad.is_suited_by(self, totals: [Totals?]) -> Bool {
 spec fn Squad.has_sound_tail(self, totals: [Totals?], i: Int) -> Bool {
   @begun.get(i) is some(tail)
     and @seen.get(i) is some(id)
-    and @stops.get(i) is some(stop)
+    and @cutoffs.get(i) is some(cutoff)
     and totals_of(totals, id) is some(own)
-    and tail.completed(own).is_sound(@course, stop)
+    and tail.completed(own).is_sound(@course, cutoff)
 }
 
 spec fn Squad.has_sound_tails(self, totals: [Totals?]) -> Bool {
@@ -87,7 +87,7 @@ spec fn Squad.has_tails_of(self, before: Squad) -> Bool {
     and identical(@allowance, before.allowance)
     and identical(@begun, before.begun)
     and @seen == before.seen
-    and @stops == before.stops
+    and @cutoffs == before.cutoffs
 }
 
 proof fn gliding_is_valid(before: Squad, after: Squad) {
@@ -234,11 +234,11 @@ proof fn noting_is_valid(before: Squad, after: Squad, slot: Int, id: u32, scout:
     ..after,
     begun: before.begun,
     seen: before.seen,
-    stops: before.stops,
+    cutoffs: before.cutoffs,
   })
 
   require identical(after.begun, before.begun + [Tail.begun(scout)])
-  require after.seen == before.seen + [id] and after.stops == before.stops + [before.at]
+  require after.seen == before.seen + [id] and after.cutoffs == before.cutoffs + [before.at]
   claim after.is_valid()
 
   before.has_scout(slot)

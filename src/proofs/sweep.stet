@@ -13,7 +13,7 @@ spec fn Search.has_cruises(self, cruises: [TenthsOfKmh]) -> Bool {
 spec fn Search.is_set_off(self, batch: Batch) -> Bool {
   @has_cruises(batch.cruises)
     and batch.trains.are_for(batch.cruises)
-    and batch.trains.have_cruised(@course, @points.stops.first() else 0)
+    and batch.trains.have_cruised(@course, @points.cutoffs.first() else 0)
 }
 
 // It's one of the grid's plans, with the train that it really has at its point.
@@ -43,7 +43,7 @@ spec fn Search.can_spare(self, point: Int, cruise: Int, found: [Run]) -> Bool {
 }
 
 spec fn Search.can_spare_all(self, cruises: [TenthsOfKmh], found: [Run]) -> Bool {
-  every point in 0..@points.stops.size {
+  every point in 0..@points.cutoffs.size {
     every cruise in cruises { @can_spare(point, cruise, found) }
   }
 }
@@ -75,7 +75,7 @@ spec fn Search.is_narrowed(self, part: Sifted, before: Sifted, found: [Run]) -> 
 }
 
 spec fn Search.can_judge_by(self, outlook: Outlook, bar: Bar, known: [Run]) -> Bool {
-  outlook.is_sound(@course, @points.stops) and bar.is_set_by(@course, @question, known)
+  outlook.is_sound(@course, @points.cutoffs) and bar.is_set_by(@course, @question, known)
 }
 
 proof fn Search.can_still_spare(self, point: Int, cruise: Int, found: [Run], better: [Run]) {
@@ -116,21 +116,29 @@ proof fn Search.spares_what_it_drops(
   cruise: TenthsOfKmh,
   train: Progress,
 ) {
-  require @can_judge_by(outlook, bar, known) and 0 <= point < @points.stops.size
+  require @can_judge_by(outlook, bar, known) and 0 <= point < @points.cutoffs.size
 
-  stop = @points.stops[point]
+  cutoff = @points.cutoffs[point]
 
-  require identical(motion.cruised(@course, runs.squared_speed(cruise), stop), some(train))
+  require identical(motion.cruised(@course, runs.squared_speed(cruise), cutoff), some(train))
 
   claim if train.squared <= @reaches[point].stalls_up_to { @can_spare(point, cruise, known) }
   claim if bar.stops_by_any(train, outlook.tails_at(point)) { @can_spare(point, cruise, known) }
 
   plan = Plan { cruise, coast_from_m: @points.positions[point] }
   @points.forks_there(@course, point, cruise)
-  motion.cruising_is_possible(@course, runs.squared_speed(cruise), stop)
-  prove @reaches[point].is_right(@course, stop)
+  motion.cruising_is_possible(@course, runs.squared_speed(cruise), cutoff)
+  prove @reaches[point].is_right(@course, cutoff)
   if bar.stops_by_any(train, outlook.tails_at(point)) {
-    bar.only_stops_the_beaten(@course, @question, known, plan, stop, train, outlook.tails_at(point))
+    bar.only_stops_the_beaten(
+      @course,
+      @question,
+      known,
+      plan,
+      cutoff,
+      train,
+      outlook.tails_at(point),
+    )
   }
 }
 
@@ -145,9 +153,9 @@ proof fn Search.sifts_a_point(
   cruises: [TenthsOfKmh],
   point: Int,
 ) {
-  require @can_judge_by(outlook, bar, known) and 0 <= point < @points.stops.size
+  require @can_judge_by(outlook, bar, known) and 0 <= point < @points.cutoffs.size
   require @has_cruises(cruises)
-  require trains.are_for(cruises) and trains.have_cruised(@course, @points.stops[point])
+  require trains.are_for(cruises) and trains.have_cruised(@course, @points.cutoffs[point])
   require @has_real_forks(before) and @accounts_for(before, point, cruises, known)
   require sieve.only_adds(after.hopeful, before.hopeful, trains, cruises, point)
   require sieve.only_adds(after.doubtful, before.doubtful, trains, cruises, point)
@@ -230,11 +238,11 @@ proof fn Search.finishes_a_batch(
   known: [Run],
   best: [Run],
 ) {
-  require @accounts_for(part, @points.stops.size, cruises, known)
+  require @accounts_for(part, @points.cutoffs.size, cruises, known)
   require @can_spare_forks(part, best) and choice.are_no_worse(best, known)
   claim @can_spare_all(cruises, best)
 
-  prove every point in 0..@points.stops.size {
+  prove every point in 0..@points.cutoffs.size {
     every cruise in cruises { @can_spare(point, cruise, best) }
   } by {
     @can_still_spare(point, cruise, known, best)
