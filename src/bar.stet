@@ -34,8 +34,8 @@ pub type Bar {
   auxiliary_watts: F32,
 }
 
-// If this bar stops a train by sound tails, the question doesn't need that train's run.
-pub proof fn Bar.only_stops_the_beaten(
+// If this bar rejects a train by sound tails, the question doesn't need that train's run.
+pub proof fn Bar.only_rejects_the_beaten(
   self,
   course: Course,
   question: Question,
@@ -47,33 +47,33 @@ pub proof fn Bar.only_stops_the_beaten(
 ) {
   require @is_set_by(course, question, known) and motion.can_be_at(course, at, train)
   require every tail in found { tail.is_sound(course, at) }
-  require @stops_by_any(train, found)
+  require @rejects_by_any(train, found)
   claim if motion.rolled(course, train, at, course.steps.size) is some(end) {
     question.can_do_without(runs.billed(course, plan, end.seconds, end.drawn), known)
   }
 
   motion.can_roll(course, train, at, course.steps.size)
-  @never_stops_the_unbounded(course, question, known, train)
+  @never_rejects_the_unbounded(course, question, known, train)
   if motion.rolled(course, train, at, course.steps.size) is some(end)
-      and found.first_where(each => train.squared <= each.squared and @stops(train, each))
+      and found.first_where(each => train.squared <= each.squared and @rejects(train, each))
         is some(tail) {
     prove tail.is_sound(course, at)
     unfold tail.is_sound(course, at)
-    @stops_by_a_lower_bound(course, question, known, plan, train, end, tail)
+    @rejects_by_a_lower_bound(course, question, known, plan, train, end, tail)
   }
 }
 
-// It stops this train by one of these tails that the train is no faster than.
-pub spec fn Bar.stops_by_any(self, train: Progress, found: [Tail]) -> Bool {
-  @stops(train, unbounded)
-    or any tail in found { train.squared <= tail.squared and @stops(train, tail) }
+// It rejects this train by one of these tails that the train is no faster than.
+pub spec fn Bar.rejects_by_any(self, train: Progress, found: [Tail]) -> Bool {
+  @rejects(train, unbounded)
+    or any tail in found { train.squared <= tail.squared and @rejects(train, tail) }
 }
 
-pub spec fn Bar.stops(self, train: Progress, tail: Tail) -> Bool {
-  @stops_at(F32(train.seconds), F32(train.drawn), tail.seconds, tail.drawn)
+pub spec fn Bar.rejects(self, train: Progress, tail: Tail) -> Bool {
+  @rejects_at(F32(train.seconds), F32(train.drawn), tail.seconds, tail.drawn)
 }
 
-pub spec fn Bar.stops_at(
+pub spec fn Bar.rejects_at(
   self,
   seconds: F32,
   drawn: F32,
@@ -158,7 +158,7 @@ pub inline fn Bar.may_be_met(
   tail_seconds: F32,
   tail_drawn: F32,
 ) -> Bool {
-  claim result or @stops_at(seconds, drawn, tail_seconds, tail_drawn)
+  claim result or @rejects_at(seconds, drawn, tail_seconds, tail_drawn)
 
   time = least_seconds(seconds, tail_seconds)
   joules = least_drawn(drawn, tail_drawn) * @joules_per_squared + time * @auxiliary_watts

@@ -36,7 +36,7 @@ pub spec fn only_adds(
   }
 }
 
-// A lane's plan is kept, unless it has stalled, the reach says that it will, or the bar stops it.
+// A lane's plan is kept, unless it has stalled, the reach says that it will, or the bar rejects it.
 pub spec fn Sifted.has_sorted(
   self,
   trains: Lanes,
@@ -49,7 +49,7 @@ pub spec fn Sifted.has_sorted(
 ) -> Bool {
   train = trains.train(lane) else return true
   train.squared <= reach.stalls_up_to
-    or bar.stops_by_any(train, tails)
+    or bar.rejects_by_any(train, tails)
     or (cruises.get(lane) is some(cruise) and @keeps(point, cruise))
 }
 
@@ -91,7 +91,7 @@ pub simd fn Sifted.add(
 // Returns a mask of the lanes that may meet the bar. Those in `sure` get the closest bounds.
 inline fn may_meet(bar: Bar, trains: Lanes, sure: u32, tails: [Tail]) -> u32 {
   claim every k in 0..width {
-    has_bit(result, k) or bar.stops_by_any(trains.progress(k), tails)
+    has_bit(result, k) or bar.rejects_by_any(trains.progress(k), tails)
   }
 
   // Each lane takes the slowest tail that bounds it. The lanes are nearly always in order of speed,
@@ -183,7 +183,7 @@ pub spec fn Sifted.is_left_of(self, whole: Sifted, outlook: Outlook, bar: Bar) -
   identical(@doubtful, whole.doubtful)
     and (every fork in @hopeful { holds(whole.hopeful, fork) })
     and every fork in whole.hopeful {
-      holds(@hopeful, fork) or bar.stops_by_any(fork.progress(), outlook.tails_at(fork.point))
+      holds(@hopeful, fork) or bar.rejects_by_any(fork.progress(), outlook.tails_at(fork.point))
     }
 }
 

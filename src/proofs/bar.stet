@@ -51,7 +51,7 @@ proof fn just_over_is_over(joules: Int) {
     and F64(just_over(joules)) >= F64(joules) + 1e-7 * F64(joules).abs() + 0.9
 }
 
-proof fn Bar.never_stops_the_unbounded(
+proof fn Bar.never_rejects_the_unbounded(
   self,
   course: Course,
   question: Question,
@@ -59,7 +59,7 @@ proof fn Bar.never_stops_the_unbounded(
   train: Progress,
 ) {
   require @is_set_by(course, question, known) and is_finite(train)
-  claim not @stops(train, unbounded)
+  claim not @rejects(train, unbounded)
 
   unfold @is_set_by(course, question, known)
   time = least_seconds(F32(train.seconds), 0.0)
@@ -74,7 +74,7 @@ proof fn Bar.never_stops_the_unbounded(
     F32(course.joules_per_squared),
     F32(course.auxiliary_watts),
   )
-  unfold @stops_at(F32(train.seconds), F32(train.drawn), unbounded.seconds, unbounded.drawn)
+  unfold @rejects_at(F32(train.seconds), F32(train.drawn), unbounded.seconds, unbounded.drawn)
 }
 
 proof fn unbounded_costs_nothing(drawn: F32, time: F32, price: F32, watts: F32) {
@@ -194,7 +194,7 @@ proof fn later_than(start: Int, width: Int, slot: Int, least: F32, actual: F64) 
   claim runs.whole(actual.ceil()) > start + slot * width
 }
 
-proof fn Bar.stops_by_a_lower_bound(
+proof fn Bar.rejects_by_a_lower_bound(
   self,
   course: Course,
   question: Question,
@@ -204,7 +204,7 @@ proof fn Bar.stops_by_a_lower_bound(
   end: Progress,
   tail: Tail,
 ) {
-  require @is_set_by(course, question, known) and @stops(train, tail)
+  require @is_set_by(course, question, known) and @rejects(train, tail)
   require is_finite(train) and is_finite(end) and train.seconds <= end.seconds
   require tails.gains(train.seconds, end.seconds, tail.seconds)
     and tails.gains(train.drawn, end.drawn, tail.drawn)
@@ -242,6 +242,6 @@ proof fn Bar.stops_by_a_lower_bound(
     )
   }
 
-  unfold @stops_at(F32(train.seconds), F32(train.drawn), tail.seconds, tail.drawn)
+  unfold @rejects_at(F32(train.seconds), F32(train.drawn), tail.seconds, tail.drawn)
   unfold question.can_do_without(run, known)
 }

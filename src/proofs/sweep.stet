@@ -123,14 +123,14 @@ proof fn Search.spares_what_it_drops(
   require identical(motion.cruised(@course, runs.squared_speed(cruise), cutoff), some(train))
 
   claim if train.squared <= @reaches[point].stalls_up_to { @can_spare(point, cruise, known) }
-  claim if bar.stops_by_any(train, outlook.tails_at(point)) { @can_spare(point, cruise, known) }
+  claim if bar.rejects_by_any(train, outlook.tails_at(point)) { @can_spare(point, cruise, known) }
 
   plan = Plan { cruise, coast_from_m: @points.positions[point] }
   @points.forks_there(@course, point, cruise)
   motion.cruising_is_possible(@course, runs.squared_speed(cruise), cutoff)
   prove @reaches[point].is_right(@course, cutoff)
-  if bar.stops_by_any(train, outlook.tails_at(point)) {
-    bar.only_stops_the_beaten(
+  if bar.rejects_by_any(train, outlook.tails_at(point)) {
+    bar.only_rejects_the_beaten(
       @course,
       @question,
       known,
