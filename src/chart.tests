@@ -13,16 +13,16 @@ test "shows the speed, a restriction, a tunnel and how the train is driven" {
   }
 
   course = Course(fixtures.ideal_train(), line)
-  journey = plain.drive(course, Plan { cruise: 1500, coast_from_m: 11_000 })
-  expect draw(course.steps, line, journey.samples).bytes == expected
+  recording = plain.drive(course, Plan { cruise: 1500, coast_from_m: 11_000 })
+  expect draw(course.steps, line, recording.samples).bytes == expected
 }
 
 test "any journey fits in 80 columns and 24 rows" (_run: u16) {
   line = fixtures.any_line()
   course = Course(fixtures.any_train(), line) catch _ { return }
   plan = Plan { cruise: 1 + Sim.below(10_000), coast_from_m: line.length_m }
-  journey = plain.drive(course, plan) catch _ { return }
-  rows = draw(course.steps, line, journey.samples).lines().map(each => each.char_count())
+  recording = plain.drive(course, plan) catch _ { return }
+  rows = draw(course.steps, line, recording.samples).lines().map(each => each.char_count())
   expect rows.size <= 24 and rows.all(size => size <= 80)
 }
 

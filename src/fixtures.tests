@@ -158,8 +158,8 @@ pub fn plain_drive_all(course: Course, grid: Grid) -> List<Run> {
   var arrived = List<Run>()
   for coast_from_m in grid.coasting_points {
     for cruise in grid.cruises {
-      journey = plain.drive(course, Plan { cruise, coast_from_m }) catch _ { continue }
-      arrived.push(journey.run)
+      recording = plain.drive(course, Plan { cruise, coast_from_m }) catch _ { continue }
+      arrived.push(recording.run)
     }
   }
 

@@ -4,7 +4,10 @@ import ./runs { Plan }
 test "on any line, it's the plain version's fastest run" (_run: u16) {
   (train, line) = fixtures.any_train_and_line()
   course = Course(train, line) catch _ { return }
-  journey = plain.drive(course, Plan { cruise: 10_000, coast_from_m: line.length_m }) catch stall {
+  recording = plain.drive(course, Plan {
+    cruise: 10_000,
+    coast_from_m: line.length_m,
+  }) catch stall {
     _ = drive(course) catch same {
       expect same == stall
       return
@@ -14,8 +17,8 @@ test "on any line, it's the plain version's fastest run" (_run: u16) {
   }
 
   found = drive(course)
-  speeds = journey.samples.map(sample => sample.squared)
+  speeds = recording.samples.map(sample => sample.squared)
   expect found.strides.map(stride => stride.squared) == speeds
   expect found.peak_squared == (speeds + [F32(line.start_kmh * line.start_kmh)]).max()
-  expect found.seconds == journey.run.seconds
+  expect found.seconds == recording.run.seconds
 }

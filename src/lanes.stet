@@ -172,11 +172,11 @@ pub simd fn Lanes.cruise(edit self, course: Course, strides: [Stride], from: Siz
     wanted = with_power(rates, coasted, speed, cruise)
     was = squared
     proof power_is_right(course, at, before, speed, coasted, wanted)
-    cost = end_step(step, rates, course.refund, coasted, wanted, edit squared, edit speed)
+    increments = end_step(step, rates, course.refund, coasted, wanted, edit squared, edit speed)
     note_slowest(edit slowest, wanted)
-    cost.add_to(edit seconds, edit drawn)
+    increments.add_to(edit seconds, edit drawn)
     spec after = Lanes { ..self, squared, slowest, seconds, drawn }
-    proof cruises_a_step(course, at, before, coasted, wanted, cost, after)
+    proof cruises_a_step(course, at, before, coasted, wanted, increments, after)
 
     leader = strides[at].squared
     spec taken = at
@@ -195,11 +195,11 @@ pub simd fn Lanes.cruise(edit self, course: Course, strides: [Stride], from: Siz
       speed = [strides[at - 1].squared.sqrt(); width]
     } else if masks.bitmask_x32(k => squared[k] != was[k]) == 0 {
       // They've all kept their speed, and will for as long as the line is the same.
-      proof becomes_steady(course, at, step, was, cost, after)
+      proof becomes_steady(course, at, step, was, increments, after)
       while at < steps.size and steps[at].is_like(step) {
         spec behind = Lanes { ..after, seconds, drawn }
-        cost.add_to(edit seconds, edit drawn)
-        proof stays_steady(course, taken, at, behind, cost, seconds, drawn)
+        increments.add_to(edit seconds, edit drawn)
+        proof stays_steady(course, taken, at, behind, increments, seconds, drawn)
         at += 1
       }
     }
@@ -223,9 +223,9 @@ pub simd fn Lanes.cruise_pushed(edit self, course: Course, from: Size, to: Size,
     coasted = coasted_through(step, rates, squared, speed, pushes)
     wanted = with_power(rates, coasted, speed, @cruise_squared)
     spec entry_speed = speed
-    cost = end_step(step, rates, course.refund, coasted, wanted, edit squared, edit speed)
+    increments = end_step(step, rates, course.refund, coasted, wanted, edit squared, edit speed)
     note_slowest(edit slowest, wanted)
-    cost.add_to(edit seconds, edit drawn)
+    increments.add_to(edit seconds, edit drawn)
     spec after = Lanes { ..self, squared, slowest, seconds, drawn }
     proof pushes_a_step(
       course,
@@ -235,7 +235,7 @@ pub simd fn Lanes.cruise_pushed(edit self, course: Course, from: Size, to: Size,
       entry_speed,
       coasted,
       wanted,
-      cost,
+      increments,
       after,
     )
   }
@@ -274,14 +274,14 @@ inline fn Lanes.roll(edit self, course: Course, from: Size, to: Size, allowance:
       step = course.steps[at]
       rates = course.rates(step)
       coasted = coasted_through(step, rates, squared, speed, pushes)
-      cost = end_step(step, rates, course.refund, coasted, coasted, edit squared, edit speed)
+      increments = end_step(step, rates, course.refund, coasted, coasted, edit squared, edit speed)
       note_slowest(edit slowest, coasted)
-      cost.add_to(edit seconds, edit drawn)
+      increments.add_to(edit seconds, edit drawn)
       spec after = Lanes { ..self, squared, slowest, seconds, drawn }
       proof if allowance is some(push) {
-        glides_a_step(course, push, self, from, at, before, coasted, cost, after)
+        glides_a_step(course, push, self, from, at, before, coasted, increments, after)
       } else {
-        rolls_a_step(course, self, from, at, before, coasted, cost, after)
+        rolls_a_step(course, self, from, at, before, coasted, increments, after)
       }
     }
 
@@ -365,7 +365,7 @@ inline fn with_power(rates: Rates, coasted: Row, speed: Row, cruise: Row) -> Row
 }
 
 // What one step adds to each lane.
-data Cost { seconds: Row, drawn: Row }
+data Increments { seconds: Row, drawn: Row }
 
 // Brakes if need be, and updates the speeds.
 inline fn end_step(
@@ -376,7 +376,7 @@ inline fn end_step(
   wanted: Row,
   edit squared: Row,
   edit speed: Row,
-) -> Cost {
+) -> Increments {
   claim are_roots(speed, squared)
   claim if are_roots(old speed, old squared) {
     are_ended(step, rates, refund, old squared, coasted, wanted, squared, result)
@@ -392,11 +392,11 @@ inline fn end_step(
     speed[k] = next_speed
   }
 
-  Cost { seconds, drawn }
+  Increments { seconds, drawn }
 }
 
 // In `end_step`'s loop, these F64s would halve the width of its square root and its division.
-inline fn Cost.add_to(self, edit seconds: Sums, edit drawn: Sums) {
+inline fn Increments.add_to(self, edit seconds: Sums, edit drawn: Sums) {
   claim are_sums(seconds, old seconds, @seconds) and are_sums(drawn, old drawn, @drawn)
 
   for k in 0..width {

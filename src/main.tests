@@ -71,10 +71,11 @@ fn expect_kept(rows: [Str], train: Train, route: Line, motors_out: Size) {
       coast_from_m: coast_from_m else panic("it's a position"),
     }
 
-    journey = plain.drive(Course.of_leg(train, route, leg).with_motors_out(train, motors_out), plan)
-    clock += journey.run.seconds
-    expect arrive == units.time(clock) and kwh == units.kwh(journey.run.joules)
-    expect journey.samples.last()?.squared == 0.0
+    recording =
+      plain.drive(Course.of_leg(train, route, leg).with_motors_out(train, motors_out), plan)
+    clock += recording.run.seconds
+    expect arrive == units.time(clock) and kwh == units.kwh(recording.run.joules)
+    expect recording.samples.last()?.squared == 0.0
     if route.stops.first_where(each => each.at_m == leg.to_m) is some(stop) {
       clock += stop.dwell_s
       expect depart == units.time(clock)

@@ -128,12 +128,12 @@ fn follow(courses: [Course], plans: [Plan], dwells: Cost) -> Outcome {
 
   var kept = Itinerary { runs: [], cost: dwells }
   for k, plan in plans {
-    journey = plain.drive(courses[k], plan, keeps_samples: false) catch stall {
+    recording = plain.drive(courses[k], plan, keeps_samples: false) catch stall {
       return :stalls(stall.at_m)
     }
 
-    kept.runs.push(journey.run)
-    kept.cost = kept.cost.plus(journey.run)
+    kept.runs.push(recording.run)
+    kept.cost = kept.cost.plus(recording.run)
   }
 
   :arrives(kept)

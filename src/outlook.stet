@@ -1,4 +1,4 @@
-// Bounds the rest of a coasting train's journey, without driving it.
+// Bounds the rest of a coasting train's run, without driving it.
 //
 // A fan of scouts coasts to the platform, a set gap apart in squared speed, and each passes many
 // coasting points on its way. What it has left from there bounds any train that's no

@@ -102,11 +102,11 @@ test "the sample's times match the model to the second, and its energy to 0.1%" 
   (cruise, coast_from_m, motors_out) =
     each((3200, 180_000, 0), (2805, 140_000, 0), (2000, 160_000, 1))
   plan = Plan { cruise, coast_from_m }
-  journey =
+  recording =
     plain.drive(Course(model.train, model.line).with_motors_out(model.train, motors_out), plan)
   (seconds, joules) = model.drive(plan, model.train.motors - motors_out)
-  expect (F64(journey.run.seconds) - seconds.ceil()).abs() <= 1.0
-  expect (F64(journey.run.joules) / joules - 1.0).abs() < 0.001
+  expect (F64(recording.run.seconds) - seconds.ceil()).abs() <= 1.0
+  expect (F64(recording.run.joules) / joules - 1.0).abs() < 0.001
 }
 
 // Each of these trains can start and stop on the steepest gradient, even with a motor out.

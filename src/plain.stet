@@ -9,13 +9,13 @@ pub type Phase = pulling | cruising | coasting | braking
 // How a step was driven, and the squared speed at its end.
 pub data Sample { squared: F32, phase: Phase }
 
-// There's a sample for each of the course's steps, if they were asked for.
-pub data Journey { run: Run, samples: List<Sample> }
+// One leg's run, with a sample for each of the course's steps if they were asked for.
+pub data Recording { run: Run, samples: List<Sample> }
 
 // The train comes to a halt short of the platform.
 pub data Stall { at_m: Position }
 
-pub fn drive(course: Course, plan: Plan, keeps_samples: Bool = true) -> Journey {
+pub fn drive(course: Course, plan: Plan, keeps_samples: Bool = true) -> Recording {
   claim fails == (motion.outcome(course, plan) is none)
   claim if succeeds {
     motion.outcome(course, plan) == result.run and result.run.plan == plan
@@ -76,5 +76,5 @@ pub fn drive(course: Course, plan: Plan, keeps_samples: Bool = true) -> Journey 
 
   run = runs.finished(course, plan, seconds, drawn)
   proof motion.real_runs_are_safe(course, run)
-  Journey { run, samples }
+  Recording { run, samples }
 }

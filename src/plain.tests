@@ -36,8 +36,8 @@ test "the speed that a train starts with is free, and braking it away earns as u
 
 test "a train that starts above its cruising speed rolls down to it" {
   course = Course(fixtures.sample_train(), Line { ..level_line(40_000), start_kmh: 250 })
-  journey = drive(course, Plan { cruise: 2000, coast_from_m: 40_000 })
-  var phases = journey.samples.map(sample => sample.phase)
+  recording = drive(course, Plan { cruise: 2000, coast_from_m: 40_000 })
+  var phases = recording.samples.map(sample => sample.phase)
   phases.dedup()
   expect phases == [:coasting, :cruising, :braking]
 }
@@ -53,8 +53,8 @@ test "a train that coasts into a hill stalls unless it has the speed to get over
 
 test "a run pulls, cruises, coasts and brakes" {
   course = Course(fixtures.sample_train(), level_line(40_000))
-  journey = drive(course, Plan { cruise: 2000, coast_from_m: 30_000 })
-  var phases = journey.samples.map(sample => sample.phase)
+  recording = drive(course, Plan { cruise: 2000, coast_from_m: 30_000 })
+  var phases = recording.samples.map(sample => sample.phase)
   phases.dedup()
   expect phases == [:pulling, :cruising, :coasting, :braking]
 }
@@ -63,10 +63,10 @@ test "no run speeds, misses the platform or needs more brakes than it has" (_run
   (train, line) = fixtures.any_train_and_line()
   course = Course(train, line) catch _ { return }
   coast_from_m = sim.one_of([line.length_m, Sim.below(line.length_m)])
-  journey = drive(course, Plan { cruise: 1 + Sim.below(2000), coast_from_m }) catch _ { return }
+  recording = drive(course, Plan { cruise: 1 + Sim.below(2000), coast_from_m }) catch _ { return }
   var before = F32(line.start_kmh * line.start_kmh)
   for i, step in course.steps {
-    after = journey.samples[i].squared
+    after = recording.samples[i].squared
     for limit in line.limits {
       if step.to_m() > limit.from_m and Int(step.from_m) - train.length_m < limit.to_m {
         expect max(before, after).sqrt() <= F32(limit.kmh)

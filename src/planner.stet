@@ -6,7 +6,7 @@ import ./focus
 import ./forks
 import ./line { Position }
 import ./motion
-import ./plain { Journey }
+import ./plain { Recording }
 import ./question { Question }
 import ./runs { Run, TenthsOfKmh }
 import ./survey { Survey }
@@ -247,15 +247,15 @@ pub fn Request.timetable_for(self, full_power_s: Int) -> Seconds {
 
 // The lanes keep no speeds, so the plain version drives a chosen plan again, which also checks
 // them.
-pub fn replay(course: Course, run: Run, keeps_samples: Bool = true) -> Journey {
+pub fn replay(course: Course, run: Run, keeps_samples: Bool = true) -> Recording {
   claim if succeeds { result.run == run }
 
-  journey = plain.drive(course, run.plan, keeps_samples) catch _ {
+  recording = plain.drive(course, run.plan, keeps_samples) catch _ {
     panic("the plain version stalled")
   }
 
-  if journey.run != run { panic("the lanes and the plain version disagree") }
-  journey
+  if recording.run != run { panic("the lanes and the plain version disagree") }
+  recording
 }
 
 // Goes down from the most that the train reaches to half of that, or further for a slow timetable.

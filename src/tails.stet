@@ -1,4 +1,4 @@
-// What a scout's journey says about a coasting train's.
+// What a scout's run says about a coasting train's.
 //
 // A train that's no faster than a scout never overtakes it. So it takes at least as long, and gets
 // no more back from its brakes. A scout has the rounding allowance in its favor, and its sums are

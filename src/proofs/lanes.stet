@@ -38,14 +38,14 @@ spec fn are_ended(
   coasted: Row,
   wanted: Row,
   squared: Row,
-  cost: Cost,
+  increments: Increments,
 ) -> Bool {
   opaque
   every k in 0..width {
     gain = squared[k] - coasted[k]
     identical(squared[k], lesser(wanted[k], step.ceiling))
-      and identical(cost.seconds[k], rates.pace / (was[k].sqrt() + squared[k].sqrt()))
-      and identical(cost.drawn[k], if gain < 0.0 { gain * refund } else { gain })
+      and identical(increments.seconds[k], rates.pace / (was[k].sqrt() + squared[k].sqrt()))
+      and identical(increments.drawn[k], if gain < 0.0 { gain * refund } else { gain })
   }
 }
 
@@ -139,7 +139,7 @@ proof fn power_is_right(
   }
 }
 
-// A lane that's still moving went from `was` to `squared` in this step, at this cost.
+// A lane that's still moving went from `was` to `squared` in this step, with these increments.
 spec fn are_strides(
   course: Course,
   step: Step,
@@ -147,11 +147,16 @@ spec fn are_strides(
   slowest: Row,
   was: Row,
   squared: Row,
-  cost: Cost,
+  increments: Increments,
 ) -> Bool {
   opaque
   every k in 0..width {
-    taken = Stride { squared: squared[k], seconds: cost.seconds[k], drawn: cost.drawn[k] }
+    taken = Stride {
+      squared: squared[k],
+      seconds: increments.seconds[k],
+      drawn: increments.drawn[k],
+    }
+
     if slowest[k] >= stall_squared {
       identical(motion.stride(course, step, cruise[k], was[k]), some(taken))
     }
@@ -164,11 +169,11 @@ spec fn is_step(
   before: Lanes,
   coasted: Row,
   wanted: Row,
-  cost: Cost,
+  increments: Increments,
   after: Lanes,
 ) -> Bool {
   are_coasted(coasted, step, course.rates(step), before.squared)
-    and is_end_of_step(course, step, before, coasted, wanted, cost, after)
+    and is_end_of_step(course, step, before, coasted, wanted, increments, after)
 }
 
 spec fn is_end_of_step(
@@ -177,7 +182,7 @@ spec fn is_end_of_step(
   before: Lanes,
   coasted: Row,
   wanted: Row,
-  cost: Cost,
+  increments: Increments,
   after: Lanes,
 ) -> Bool {
   are_ended(
@@ -188,11 +193,11 @@ spec fn is_end_of_step(
     coasted,
     wanted,
     after.squared,
-    cost,
+    increments,
   )
     and are_lesser(after.slowest, wanted, before.slowest)
-    and are_sums(after.seconds, before.seconds, cost.seconds)
-    and are_sums(after.drawn, before.drawn, cost.drawn)
+    and are_sums(after.seconds, before.seconds, increments.seconds)
+    and are_sums(after.drawn, before.drawn, increments.drawn)
 }
 
 // What the rows do in a step is, for any one lane, what the model does.
@@ -202,18 +207,23 @@ proof fn lane_takes_a_step(
   before: Lanes,
   coasted: Row,
   wanted: Row,
-  cost: Cost,
+  increments: Increments,
   after: Lanes,
   k: Int,
   cruise: F32?,
 ) {
-  require 0 <= k < width and is_step(course, step, before, coasted, wanted, cost, after)
+  require 0 <= k < width and is_step(course, step, before, coasted, wanted, increments, after)
   require if before.slowest[k] >= stall_squared {
     unbraked = motion.unbraked(step, course.rates(step), cruise, before.squared[k])
     wanted[k] == unbraked or identical(wanted[k], unbraked)
   }
 
-  taken = Stride { squared: after.squared[k], seconds: cost.seconds[k], drawn: cost.drawn[k] }
+  taken = Stride {
+    squared: after.squared[k],
+    seconds: increments.seconds[k],
+    drawn: increments.drawn[k],
+  }
+
   claim identical(after.train(k), motion.advanced(course, step, cruise, before.train(k)))
   claim if after.slowest[k] >= stall_squared {
     identical(motion.stride(course, step, cruise, before.squared[k]), some(taken))
@@ -226,7 +236,7 @@ proof fn cruises_a_step(
   before: Lanes,
   coasted: Row,
   wanted: Row,
-  cost: Cost,
+  increments: Increments,
   after: Lanes,
 ) {
   require before.have_cruised(course, at) and 0 <= at < course.steps.size
@@ -234,21 +244,26 @@ proof fn cruises_a_step(
   (step, cruise) = (course.steps[at], before.cruise_squared)
 
   require are_wanted(wanted, course, step, before)
-  require is_step(course, step, before, coasted, wanted, cost, after)
+  require is_step(course, step, before, coasted, wanted, increments, after)
   require identical(after.cruise_squared, cruise)
   require identical(after.least_cruise_squared, before.least_cruise_squared)
 
   claim after.have_cruised(course, at + 1)
-  claim are_strides(course, step, cruise, after.slowest, before.squared, after.squared, cost)
+  claim are_strides(course, step, cruise, after.slowest, before.squared, after.squared, increments)
 
   prove every k in 0..width {
-    taken = Stride { squared: after.squared[k], seconds: cost.seconds[k], drawn: cost.drawn[k] }
+    taken = Stride {
+      squared: after.squared[k],
+      seconds: increments.seconds[k],
+      drawn: increments.drawn[k],
+    }
+
     after.lane_has_cruised(k, course, at + 1)
       and if after.slowest[k] >= stall_squared {
         identical(motion.stride(course, step, cruise[k], before.squared[k]), some(taken))
       }
   } by {
-    lane_takes_a_step(course, step, before, coasted, wanted, cost, after, k, cruise[k])
+    lane_takes_a_step(course, step, before, coasted, wanted, increments, after, k, cruise[k])
   }
 }
 
@@ -289,17 +304,24 @@ proof fn follows_flat_out(
   }
 }
 
-spec fn Lanes.are_steady(self, course: Course, step: Step, cost: Cost) -> Bool {
-  are_strides(course, step, @cruise_squared, @slowest, @squared, @squared, cost)
+spec fn Lanes.are_steady(self, course: Course, step: Step, increments: Increments) -> Bool {
+  are_strides(course, step, @cruise_squared, @slowest, @squared, @squared, increments)
 }
 
-proof fn becomes_steady(course: Course, at: Int, step: Step, was: Row, cost: Cost, trains: Lanes) {
+proof fn becomes_steady(
+  course: Course,
+  at: Int,
+  step: Step,
+  was: Row,
+  increments: Increments,
+  trains: Lanes,
+) {
   require trains.have_cruised(course, at) and at > 0
   require are_strides(
-    course, step, trains.cruise_squared, trains.slowest, was, trains.squared, cost,
+    course, step, trains.cruise_squared, trains.slowest, was, trains.squared, increments,
   )
   require every k in 0..width { trains.squared[k] == was[k] }
-  claim if at < course.steps.size { trains.are_steady(course, step, cost) }
+  claim if at < course.steps.size { trains.are_steady(course, step, increments) }
 
   prove every k in 0..width {
     if at < course.steps.size and trains.slowest[k] >= stall_squared {
@@ -315,14 +337,15 @@ proof fn stays_steady(
   taken: Int,
   at: Int,
   before: Lanes,
-  cost: Cost,
+  increments: Increments,
   seconds: Sums,
   drawn: Sums,
 ) {
   require 0 <= taken < at < course.steps.size and course.steps[at].is_like(course.steps[taken])
-  require before.have_cruised(course, at) and before.are_steady(course, course.steps[taken], cost)
-  require are_sums(seconds, before.seconds, cost.seconds)
-    and are_sums(drawn, before.drawn, cost.drawn)
+  require before.have_cruised(course, at)
+    and before.are_steady(course, course.steps[taken], increments)
+  require are_sums(seconds, before.seconds, increments.seconds)
+    and are_sums(drawn, before.drawn, increments.drawn)
 
   after = Lanes { ..before, seconds, drawn }
   claim after.have_cruised(course, at + 1)
@@ -348,14 +371,14 @@ proof fn rolls_a_step(
   at: Int,
   before: Lanes,
   coasted: Row,
-  cost: Cost,
+  increments: Increments,
   after: Lanes,
 ) {
   require 0 <= from <= at < course.steps.size and before.have_rolled(start, course, from, at)
 
   step = course.steps[at]
 
-  require is_step(course, step, before, coasted, coasted, cost, after)
+  require is_step(course, step, before, coasted, coasted, increments, after)
 
   claim after.have_rolled(start, course, from, at + 1)
 }
@@ -368,7 +391,7 @@ proof fn glides_a_step(
   at: Int,
   before: Lanes,
   coasted: Row,
-  cost: Cost,
+  increments: Increments,
   after: Lanes,
 ) {
   require 0 <= from <= at < course.steps.size
@@ -378,7 +401,7 @@ proof fn glides_a_step(
   rates = course.rates(step)
 
   require are_pushed(coasted, step, rates, before.squared, [allowance; width])
-  require is_end_of_step(course, step, before, coasted, coasted, cost, after)
+  require is_end_of_step(course, step, before, coasted, coasted, increments, after)
 
   claim after.have_glided(start, course, allowance, from, at + 1)
 }
@@ -424,7 +447,7 @@ proof fn pushes_a_step(
   speed: Row,
   coasted: Row,
   wanted: Row,
-  cost: Cost,
+  increments: Increments,
   after: Lanes,
 ) {
   require 0 <= at < course.steps.size and before.have_been_pushed(course, pushes, at)
@@ -438,7 +461,7 @@ proof fn pushes_a_step(
     is_powered(wanted[k], rates, coasted[k], speed[k], cruise[k])
   }
 
-  require is_end_of_step(course, step, before, coasted, wanted, cost, after)
+  require is_end_of_step(course, step, before, coasted, wanted, increments, after)
     and identical(after.cruise_squared, cruise)
 
   claim after.have_been_pushed(course, pushes, at + 1)
