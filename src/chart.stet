@@ -1,7 +1,7 @@
 // Draws a journey's speed along the line, as text.
-import ./course { Step }
 import ./line { Line }
 import ./plain { Phase, Sample }
+import ./step { Step }
 import ./units
 
 const width = 72

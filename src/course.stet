@@ -1,79 +1,24 @@
 // All that one train meets on one leg of a line and that no driving plan can change: what each step
 // takes from the train, what its motors can add, and the braking curve.
-//
-// The simulation's state is the square of the speed in km/h, which stands for kinetic energy. A
-// force adds or takes a fixed amount of it in a step, and a limit's square is exact in an F32.
 part proofs/course
 
 import parallel
 import ./line { Leg, Line, Position, StartKmh }
 import ./profile { Profile, Stretch, Window }
 import ./standing
+import ./step {
+  Ceiling, Harshest, Rates, RatesByLength, Step, is_unbroken, is_within, loss_is_bounded,
+  max_step_m, middle_m, square, stall_squared,
+}
 import ./track { Span }
 import ./train { Kmh, Train, gravity }
 
 const kmh_per_metre_per_second = 3.6
-const max_step_m = 10
 
-// A train that can't keep up 0.5 km/h has stalled.
-pub const stall_squared: F32 = 0.25
-
-type StepLength = u8 where it <= max_step_m
-type StepLimit = u16 where 1 <= it <= 1000
-
-// The train's and the line's ranges keep well inside these, which proofs about rounding need.
-type ConstantLoss = F32 where -1e5 <= it <= 1e5
-type DragRate = F32 where 0.0 <= it <= 100.0
-type Ceiling = F32 where 0.0 <= it <= 1e6
-type Gain = F32 where it == 0.0 or 1e-9 <= it <= 1e8
-type BrakeLoss = F32 where 0.0 <= it <= 1e6
-type Pace = F32 where it == 0.0 or 1.0 <= it <= 100.0
+// The train's ranges keep well inside these, which proofs about rounding need.
 type Refund = F32 where 0.0 <= it <= 1.0
 type JoulesPerSquared = F64 where 100.0 <= it <= 1e9
 type Watts = F64 where 0.0 <= it <= 1e8
-
-// Each loss and gain is a change in the squared speed over the whole step. A line has a great many
-// steps, so their fields are narrow, and what depends only on their length is in `Rates`.
-pub data Step {
-  from_m: u32,
-  metres: StepLength,
-  limit_kmh: StepLimit,
-  constant_loss: ConstantLoss,  // to rolling and the gradient, so it's negative on a steep descent
-  loss_per_squared: DragRate,   // to the air
-  // The highest squared speed at the step's end from which the brakes can meet every limit ahead,
-  // and stop at the platform.
-  ceiling: Ceiling,
-}
-
-pub fn Step.to_m(self) -> Int { Int(@from_m) + Int(@metres) }
-
-// A step's gradient and drag are those under a train whose nose is here.
-fn middle_m(from_m: Int, metres: Int) -> F64 { F64(from_m) + F64(metres) / 2.0 }
-
-// Both steps do the same to a train at any speed.
-pub fn Step.is_like(self, other: Step) -> Bool {
-  @constant_loss == other.constant_loss
-    and @ceiling == other.ceiling
-    and @loss_per_squared == other.loss_per_squared
-    and @metres == other.metres
-}
-
-pub data Rates {
-  loss_per_kmh: DragRate,
-  force_gain: Gain,  // at full pulling force
-  power_gain: Gain,  // at full power, when it's divided by the speed
-  brake_loss: BrakeLoss,
-  pace: Pace,  // the step's seconds, when it's divided by the sum of the speeds at its ends
-} where power_gain > 0.0 or force_gain == 0.0
-
-pub fn Step.loss(self, rates: Rates, squared: F32) -> F32 {
-  @loss_at(rates, squared, squared.sqrt())
-}
-
-// The same, for a caller that has the square root.
-pub inline fn Step.loss_at(self, rates: Rates, squared: F32, speed: F32) -> F32 {
-  @constant_loss + @loss_per_squared * squared + rates.loss_per_kmh * speed
-}
 
 // Even from a standstill, the descent that begins here carries the train past a limit or the
 // platform.
@@ -96,25 +41,6 @@ pub data FeebleBrakes {}
 // The train starts above a limit, or too fast to brake for what's ahead.
 pub data TooFast { most_kmh: StartKmh }
 
-// The most that any step has of each loss, whichever its sign, and the highest ceiling or start.
-pub data Harshest {
-  constant_loss: ConstantLoss = 0.0,
-  loss_per_kmh: DragRate = 0.0,
-  loss_per_squared: DragRate = 0.0,
-  squared: Ceiling = 0.0,
-} where constant_loss >= 0.0
-
-pub fn Harshest.loss(self) -> F32 {
-  @constant_loss + @loss_per_squared * @squared + @loss_per_kmh * @squared.sqrt()
-}
-
-pub spec fn Harshest.covers(self, step: Step, rates: Rates) -> Bool {
-  step.constant_loss.abs() <= @constant_loss
-    and rates.loss_per_kmh <= @loss_per_kmh
-    and step.loss_per_squared <= @loss_per_squared
-    and step.ceiling <= @squared
-}
-
 pub type Course {
   pub readonly harshest: Harshest,
   pub readonly start_squared: Ceiling,
@@ -122,7 +48,7 @@ pub type Course {
   pub readonly pull_n: F64,
   pub readonly resistance_n: F64,
   pub readonly steps: Frozen<List<Step>>,
-  pub readonly rates_by_length: [Rates; max_step_m + 1],
+  pub readonly rates_by_length: RatesByLength,
   // drawn from the wire to add 1 to the squared speed
   pub readonly joules_per_squared: JoulesPerSquared,
   pub readonly refund: Refund,  // the share of that which returns when the brakes take it away
@@ -145,12 +71,6 @@ pub fn Course.platform_m(self) -> Position { @steps[@steps.size - 1].to_m() }
 pub fn Course.sets_off(self, coast_from_m: Position) -> Bool {
   pull_n = if @steps[0].from_m < coast_from_m { @pull_n } else { 0.0 }
   @start_squared > 0.0 or standing.exceeds(pull_n, @resistance_n)
-}
-
-// Each step starts where the one before it ended, and none is empty.
-pub spec fn is_unbroken(steps: [Step]) -> Bool {
-  (every step in steps { step.metres > 0 })
-    and every i in 1..steps.size { steps[i - 1].to_m() == steps[i].from_m }
 }
 
 // The power only goes off between steps, so a plan that named any other place wouldn't be driven
@@ -178,10 +98,6 @@ spec fn is_same_span(a: Step, b: Step) -> Bool {
   a.from_m == b.from_m and a.metres == b.metres and a.limit_kmh == b.limit_kmh
 }
 
-pub spec fn is_within(squared: F32, step: Step) -> Bool {
-  squared <= F32(Int(step.limit_kmh) * Int(step.limit_kmh))
-}
-
 // A squared speed at the end of step i is within the limits of the steps on both sides, or is a
 // standstill if that's the platform.
 pub spec fn is_safe(steps: [Step], i: Int, squared: F32) -> Bool {
@@ -190,7 +106,7 @@ pub spec fn is_safe(steps: [Step], i: Int, squared: F32) -> Bool {
 }
 
 // A train may enter step i faster than a stall, but no faster than its brakes can deal with.
-spec fn is_brakeable(steps: [Step], i: Int, rates_by_length: [Rates; max_step_m + 1]) -> Bool {
+spec fn is_brakeable(steps: [Step], i: Int, rates_by_length: RatesByLength) -> Bool {
   require 0 <= i < steps.size
 
   entry: F32 = if i == 0 { stall_squared } else { steps[i - 1].ceiling }
@@ -234,8 +150,6 @@ pub proof fn Course.ceilings_leave_room(self, i: Int) {
   }
 }
 
-fn square(kmh: Int) -> F32 { F32(kmh * kmh) }
-
 // The steps cover the whole leg, and each one's limit allows for the whole train, even where that's
 // behind the leg's start. The train passes km 0 at the line's speed, and leaves a stop from rest.
 // Its brakes hold it at the platform.
@@ -275,7 +189,7 @@ pub fn Course.of_leg(train: Train, line: Line, leg: Leg) -> Course {
   check_start(start_squared, steps[0], rates_by_length[steps[0].metres])
   efficiency = train.efficiency_percent / 100.0
   Course {
-    harshest: harshest(steps, rates_by_length, start_squared),
+    harshest: Harshest.of(steps, rates_by_length, start_squared),
     start_squared,
     pull_n: standing.pull_n(train, motors_out: 0),
     resistance_n,
@@ -338,33 +252,7 @@ fn joules_per_squared(train: Train) -> F64 {
   inertia_kg / 2.0 / kmh_per_metre_per_second.powi(2)
 }
 
-fn harshest(
-  steps: [Step],
-  rates_by_length: [Rates; max_step_m + 1],
-  start_squared: Ceiling,
-) -> Harshest {
-  claim every step in steps { result.covers(step, rates_by_length[step.metres]) }
-  claim start_squared <= result.squared
-
-  var most = Harshest { squared: start_squared }
-  for step in steps {
-    rates = rates_by_length[step.metres]
-    if step.constant_loss.abs() > most.constant_loss {
-      most.constant_loss = step.constant_loss.abs()
-    }
-
-    if rates.loss_per_kmh > most.loss_per_kmh { most.loss_per_kmh = rates.loss_per_kmh }
-    if step.loss_per_squared > most.loss_per_squared {
-      most.loss_per_squared = step.loss_per_squared
-    }
-
-    if step.ceiling > most.squared { most.squared = step.ceiling }
-  }
-
-  most
-}
-
-fn rates_for(train: Train, motors_out: Size) -> [Rates; max_step_m + 1] {
+fn rates_for(train: Train, motors_out: Size) -> RatesByLength {
   motor_share = F64(train.motors - motors_out) / F64(train.motors)
   none_at_all = Rates {
     loss_per_kmh: 0.0,
@@ -496,12 +384,7 @@ fn profiles(line: Line) -> (Profile, Profile) {
 }
 
 // Draws the braking curve, backward from a standstill at the platform.
-fn set_ceilings(
-  edit steps: [Step],
-  rates_by_length: [Rates; max_step_m + 1],
-  train: Train,
-  line: Line,
-) {
+fn set_ceilings(edit steps: [Step], rates_by_length: RatesByLength, train: Train, line: Line) {
   claim if succeeds {
     every i in 0..steps.size {
       is_safe(steps, i, steps[i].ceiling) and is_brakeable(steps, i, rates_by_length)

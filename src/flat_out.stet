@@ -1,10 +1,11 @@
 // The run that never holds back. Any other train that's brought down to the same speed by a limit
 // does exactly the same until it's back at its cruising speed, so the lanes copy those steps.
-import ./course { Course, Step, loss_is_bounded, stall_squared }
+import ./course { Course }
 import ./line
 import ./motion { Stride }
 import ./plain { Stall }
 import ./runs
+import ./step { Step, loss_is_bounded, stall_squared }
 
 pub data FlatOut {
   strides: List<Stride>,  // one for each step

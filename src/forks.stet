@@ -1,12 +1,13 @@
 // Plans with the same cruising speed are the same until they coast. So that part is driven once,
 // and each plan forks from it at its coasting point.
 import parallel
-import ./course { Course, Step }
+import ./course { Course }
 import ./lanes { Lanes }
 import ./line { Position }
 import ./lists
 import ./motion { Progress, is_real, is_cutoff }
 import ./runs { Plan, Run, TenthsOfKmh }
+import ./step { Step }
 
 // The grid's coasting points, and each one's cutoff, which is the first step that has no power.
 pub data Points { positions: List<Position>, cutoffs: List<Size> }

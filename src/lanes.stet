@@ -7,11 +7,12 @@ part proofs/lanes
 
 import masks
 import cpu/simd512
-import ./course { Course, Rates, Step, loss_is_bounded, stall_squared }
+import ./course { Course }
 import ./flat_out
 import ./motion { Progress, Stride }
 import ./pushing
 import ./runs { TenthsOfKmh }
+import ./step { Rates, Step, loss_is_bounded, stall_squared }
 import ./tails
 
 // Two AVX-512 vectors are enough to keep the divider busy while each waits for its square root.

@@ -1,11 +1,10 @@
 // What a plan does to a train, a step at a time. Only claims use this: the plain version and the
 // lanes are each proved to follow it, and the rules about a run are proved of it.
-import ./course {
-  Course, Rates, Step, has_brakes_for, is_safe, is_within, loss_is_bounded, stall_squared,
-}
+import ./course { Course, has_brakes_for, is_safe }
 import ./line { Leg, Limit, Line }
 import ./runs { Plan, Run }
 import ./standing
+import ./step { Rates, Step, is_within, loss_is_bounded, stall_squared }
 import ./train { Train }
 
 // One train between two steps, with its time and energy so far.

@@ -2,7 +2,7 @@
 // that pass plans over rest on this.
 part proofs/overtaking
 
-import ./course { Harshest, Rates, Step, loss_is_bounded, stall_squared }
+import ./step { Harshest, Rates, Step, loss_is_bounded, stall_squared }
 
 // Returns a loss that's more than twice what rounding can do to any step's, or none if drag is so
 // fierce that even without rounding, a slower train might end a step faster.

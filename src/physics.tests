@@ -1,13 +1,14 @@
 // Checks the simulation against a model that shares none of its code. The model works in newtons
 // and metres per second, in F64, a metre at a time, and finds each force from the input itself.
 import sim
-import ./course { Course, Runaway, TooFast, stall_squared }
+import ./course { Course, Runaway, TooFast }
 import ./fixtures
 import ./flat_out { Drivable }
 import ./line { Leg, Line }
 import ./plain
 import ./planner { Request }
 import ./runs { Plan }
+import ./step { stall_squared }
 import ./train { Train }
 
 data Model { train: Train, line: Line, leg: Leg? = none }

@@ -1,8 +1,9 @@
 // The plain version: drives one plan along a course, a step at a time.
-import ./course { Course, is_safe, stall_squared }
+import ./course { Course, is_safe }
 import ./line { Position }
 import ./motion { Progress }
 import ./runs { Plan, Run }
+import ./step { stall_squared }
 
 pub type Phase = pulling | cruising | coasting | braking
 

@@ -1,6 +1,6 @@
 // Decides which plans to test, drives them, and chooses one for the timetable.
 import ./choice
-import ./course { Course, stall_squared }
+import ./course { Course }
 import ./flat_out { Drivable, FlatOut }
 import ./focus
 import ./forks
@@ -9,6 +9,7 @@ import ./motion
 import ./plain { Recording }
 import ./question { Question }
 import ./runs { Run, TenthsOfKmh }
+import ./step { stall_squared }
 import ./survey { Survey }
 import ./sweep { Found, Grid }
 

@@ -5,9 +5,10 @@
 // the second, which add up to the energy that it has drawn.
 part proofs/pushing
 
-import ./course { Course, Harshest, Rates, Step, loss_is_bounded, stall_squared }
+import ./course { Course }
 import ./motion { Progress, Stride }
 import ./overtaking
+import ./step { Harshest, Rates, Step, loss_is_bounded, stall_squared }
 import ./tails
 
 // Returns more than twice what rounding can do to a squared speed in a step with the power on, or

@@ -3,9 +3,10 @@
 // A faster train stays ahead of a slower one, so at each place there's one speed that divides those
 // that arrive from those that stall. Rounding blurs it, so there are two speeds here, a hair apart,
 // and a train that's between them has to be driven.
-import ./course { Course, Harshest, Rates, Step, stall_squared }
+import ./course { Course }
 import ./motion { Progress }
 import ./overtaking
+import ./step { Harshest, Rates, Step, stall_squared }
 
 // Both are squared speeds at the start of a step.
 pub data Reach { stalls_up_to: F32, arrives_from: F32 }

@@ -4,13 +4,13 @@ import masks
 import cpu/simd
 import cpu/simd512
 import ./bar { Bar, unbounded }
-import ./course { stall_squared }
 import ./forks { Fork }
 import ./lanes { Lanes, Row, Sums, width }
 import ./lists { holds }
 import ./outlook { Finder, Outlook }
 import ./reach { Reach }
 import ./runs { TenthsOfKmh }
+import ./step { stall_squared }
 import ./tails { Tail }
 
 pub data Sifted {

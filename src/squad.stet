@@ -2,10 +2,11 @@
 // or notes one, each tail that comes out is sound.
 part proofs/squad
 
-import ./course { Course, stall_squared }
+import ./course { Course }
 import ./lanes { Lanes, width }
 import ./motion { Progress }
 import ./overtaking
+import ./step { stall_squared }
 import ./tails { Tail, Totals, can_scout }
 
 // A scout that comes to the same speed as another, as at a limit, leaves the rest to that one.

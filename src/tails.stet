@@ -5,9 +5,10 @@
 // cut a little, which makes that true of the floats too.
 part proofs/tails
 
-import ./course { Course, Rates, Step, loss_is_bounded, stall_squared }
+import ./course { Course }
 import ./motion { Progress, Stride, can_be_at }
 import ./overtaking
+import ./step { Rates, Step, loss_is_bounded, stall_squared }
 
 // The least that's left for a train that coasts from this squared speed or a lower one.
 pub data Tail { squared: F32, seconds: F32, drawn: F32 }

@@ -36,11 +36,6 @@ proof fn brakeable_entry_is_right(step: Step, rates: Rates, squared: F32) {
   }
 }
 
-pub proof fn loss_is_bounded(step: Step, rates: Rates, squared: F32) {
-  require 0.0 <= squared <= 1e6
-  claim step.constant_loss <= step.loss(rates, squared) <= 2e8
-}
-
 // A slower train loses no more, apart from rounding.
 proof fn loss_grows(step: Step, rates: Rates, slow: F32, fast: F32) {
   require 0.0 <= slow <= fast and stall_squared <= fast <= 1e6 and step.loss(rates, fast) <= fast
