@@ -1,7 +1,7 @@
 import sim
-import ./fixtures { hill, ideal_train, level_line }
+import ./fixtures { hill, ideal_train, level_line, plain_mean, plain_slopes }
 import ./line { Gradient, Limit, Tunnel }
-import ./train { Drag }
+import ./train { Drag, gravity }
 
 fn Course.step_to(self, at_m: Int) -> Step {
   @steps.first_where(step => step.to_m() == at_m) else panic("no step ends there")
@@ -74,9 +74,9 @@ fn plain_shortfall(train: Train, line: Line, leg: Leg) -> F64? {
   holding_n = 1000.0 * train.brake_force_kn + train.drag.constant_n
   if holding_n <= -slope * train.mass_t * gravity { return F64(leg.to_m) }
 
-  rates_by_length = rates_for(train, motors_out: 0)
+  rates_by_length = layout.rates_for(train, motors_out: 0)
   var allowed: F32 = 0.0
-  for step in reverse lay_out(train, line, leg) {
+  for step in reverse layout.lay_out(train, line, leg) {
     limit = square(step.limit_kmh)
     entry =
       brakeable_entry(Step { ..step, ceiling: min(allowed, limit) }, rates_by_length[step.metres])
@@ -112,65 +112,6 @@ test "a tunnel adds drag in proportion to the part of the train that's inside" {
   open_air = course.step_to(1000).loss_per_squared
   (at_m, factor) = each((1110, F32(2)), (1500, F32(3)), (2210, F32(1)))
   expect (course.step_to(at_m).loss_per_squared / open_air - factor).abs() < 0.0001
-}
-
-// The plain version of a mean, which starts afresh for each step.
-fn plain_mean(stretches: [(Int, Int, F64)], tail_m: F64, nose_m: F64) -> F64 {
-  var to_tail = 0.0, to_nose = 0.0
-  for (from_m, to_m, value) in stretches.sorted_by(stretch => stretch.0) {
-    if F64(from_m) < tail_m { to_tail += value * (min(tail_m, F64(to_m)) - F64(from_m)) }
-    if F64(from_m) < nose_m { to_nose += value * (min(nose_m, F64(to_m)) - F64(from_m)) }
-  }
-
-  (to_nose - to_tail) / (nose_m - tail_m)
-}
-
-fn plain_slopes(line: Line) -> List<(Int, Int, F64)> {
-  line.gradients.map(each => (Int(each.from_m), Int(each.to_m), F64(each.per_mille)))
-}
-
-fn expect_plain_steps(train: Train, line: Line, leg: Leg) {
-  var posts = List.filled_by(line.length_m.ceil_div(10), i => 10 * i) + [leg.from_m, leg.to_m]
-  for limit in line.limits {
-    posts.extend([limit.from_m, min(limit.to_m + train.length_m, line.length_m)])
-  }
-
-  posts.retain(at_m => leg.from_m <= at_m <= leg.to_m)
-  posts.sort()
-  posts.dedup()
-  slopes = plain_slopes(line)
-  tunnels = line.tunnels.map(each => (Int(each.from_m), Int(each.to_m), each.drag_factor - 1.0))
-  steps = lay_out(train, line, leg)
-  expect steps.size == posts.size - 1
-  for i, step in steps {
-    (from_m, to_m) = (posts[i], posts[i + 1])
-    var lowest = train.top_speed_kmh
-    for limit in line.limits {
-      if to_m > limit.from_m and from_m - train.length_m < limit.to_m {
-        lowest = min(lowest, limit.kmh)
-      }
-    }
-
-    expect step.from_m == from_m and step.to_m() == to_m and step.limit_kmh == lowest
-
-    per_newton = F64(to_m - from_m) / joules_per_squared(train)
-    nose_m = F64(from_m + to_m) / 2.0
-    tail_m = nose_m - F64(train.length_m)
-    slope_n = train.mass_t * gravity * plain_mean(slopes, tail_m, nose_m)
-    air_drag = train.drag.n_per_kmh_squared * (1.0 + plain_mean(tunnels, tail_m, nose_m))
-    expect step.constant_loss == F32((train.drag.constant_n + slope_n) * per_newton)
-    expect step.loss_per_squared == F32(air_drag * per_newton)
-  }
-}
-
-test "the sample's steps are the same as if each were worked out alone" {
-  line = fixtures.sample_line()
-  expect_plain_steps(fixtures.sample_train(), line, line.end_to_end())
-}
-
-test "any line's steps are the same as if each were worked out alone" (_run: u16) {
-  (train, line) = (fixtures.any_train(), fixtures.any_line())
-  for leg in [line.end_to_end(), fixtures.any_leg(line)] { expect_plain_steps(train, line, leg) }
 }
 
 test "the corners of a train's and a line's ranges are within a course's" {

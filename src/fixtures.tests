@@ -148,6 +148,21 @@ pub fn hill(length_m: Int, from_m: Int, to_m: Int, per_mille: F64) -> Line {
   Line { name: "hill", length_m, limits: [], gradients: [Gradient { from_m, to_m, per_mille }] }
 }
 
+// The plain version of a mean, which starts afresh for each step.
+pub fn plain_mean(stretches: [(Int, Int, F64)], tail_m: F64, nose_m: F64) -> F64 {
+  var to_tail = 0.0, to_nose = 0.0
+  for (from_m, to_m, value) in stretches.sorted_by(stretch => stretch.0) {
+    if F64(from_m) < tail_m { to_tail += value * (min(tail_m, F64(to_m)) - F64(from_m)) }
+    if F64(from_m) < nose_m { to_nose += value * (min(nose_m, F64(to_m)) - F64(from_m)) }
+  }
+
+  (to_nose - to_tail) / (nose_m - tail_m)
+}
+
+pub fn plain_slopes(line: Line) -> List<(Int, Int, F64)> {
+  line.gradients.map(each => (Int(each.from_m), Int(each.to_m), F64(each.per_mille)))
+}
+
 // The most that the train reaches, in tenths of a km/h.
 pub fn top_cruise(fastest: FlatOut) -> Int {
   (10.0 * F64(fastest.peak_squared).sqrt()).ceil().to_int() else panic("it's finite")
