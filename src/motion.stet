@@ -1,6 +1,7 @@
 // What a plan does to a train, a step at a time. Only claims use this: the plain version and the
 // lanes are each proved to follow it, and the rules about a run are proved of it.
-import ./course { Course, has_brakes_for, is_safe }
+import ./braking { has_brakes_for, is_safe }
+import ./course { Course }
 import ./line { Leg, Limit, Line }
 import ./runs { Plan, Run }
 import ./standing

@@ -1,5 +1,6 @@
 // The plain version: drives one plan along a course, a step at a time.
-import ./course { Course, is_safe }
+import ./braking { is_safe }
+import ./course { Course }
 import ./line { Position }
 import ./motion { Progress }
 import ./runs { Plan, Run }

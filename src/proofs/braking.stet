@@ -1,12 +1,12 @@
 // Why the braking curve asks no more of the brakes than they have.
-part of course
+part of braking
 
 proof fn like_steps_brake_alike(a: Step, b: Step, rates: Rates) {
   require a.is_like(b)
   claim brakeable_entry(a, rates) == brakeable_entry(b, rates)
 }
 
-proof fn brakeable_entry_is_right(step: Step, rates: Rates, squared: F32) {
+pub proof fn brakeable_entry_is_right(step: Step, rates: Rates, squared: F32) {
   require squared == 0.0 or stall_squared <= squared <= 1e6
   require squared <= brakeable_entry(step, rates) and stall_squared <= brakeable_entry(step, rates)
   claim has_brakes_for(step, rates, squared)
