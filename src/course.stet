@@ -1,13 +1,13 @@
 // All that one train meets on one leg of a line and that no driving plan can change: what each step
 // takes from the train, what its motors can add, and the braking curve.
 import parallel
-import ./braking { brakeable_entry, can_start, has_brakes_for, is_brakeable, is_safe }
+import ./braking { can_start, has_brakes_for, is_brakeable, is_safe }
 import ./layout
 import ./line { Leg, Line, Position, StartKmh }
+import ./refusal { Refusal }
 import ./standing
 import ./step {
-  Ceiling, Harshest, Rates, RatesByLength, Step, is_unbroken, max_step_m, middle_m, square,
-  stall_squared,
+  Ceiling, Harshest, Rates, RatesByLength, Step, is_unbroken, max_step_m, square, stall_squared,
 }
 import ./train { Train }
 
@@ -15,27 +15,6 @@ import ./train { Train }
 type Refund = F32 where 0.0 <= it <= 1.0
 type JoulesPerSquared = F64 where 100.0 <= it <= 1e9
 type Watts = F64 where 0.0 <= it <= 1e8
-
-// Even from a standstill, the descent that begins here carries the train past a limit or the
-// platform.
-pub data Runaway { from_m: Position }
-
-// Blames the steepest descent that's under the train, and the earlier if there's a tie.
-fn Runaway.under(train: Train, line: Line, nose_m: F64) -> Runaway {
-  descents = line.gradients.filter(each => {
-    each.per_mille < 0.0 and F64(each.from_m) < nose_m < F64(each.to_m + train.length_m)
-  })
-
-  steepest = descents.min_by(each => (each.per_mille, each.from_m))
-    else panic("only a descent pushes a train on")
-  Runaway { from_m: steepest.from_m }
-}
-
-// There's no descent to blame, but the brakes can only stop a train that's slower than a stall.
-pub data FeebleBrakes {}
-
-// The train starts above a limit, or too fast to brake for what's ahead.
-pub data TooFast { most_kmh: StartKmh }
 
 pub type Course {
   pub readonly harshest: Harshest,
@@ -135,17 +114,15 @@ pub fn Course.of_leg(train: Train, line: Line, leg: Leg) -> Course {
     () => (standing.resistance_n(train, line, leg.from_m), standing.is_held(train, line, leg.to_m)),
   )
 
-  if not is_held { fail Runaway.under(train, line, F64(leg.to_m)) }
+  if not is_held { fail Refusal.for_descent_under(train, line, F64(leg.to_m)) }
   rates_by_length = layout.rates_for(train, motors_out: 0)
   var steps = laid_out
   braking.set_ceilings(edit steps, rates_by_length) catch shortfall {
-    short = shortfall.step
-    if short.constant_loss >= 0.0 { fail FeebleBrakes {} }
-    fail Runaway.under(train, line, middle_m(short.from_m, short.metres))
+    fail Refusal.for_shortfall(train, line, shortfall)
   }
 
   start_squared = starting_square(line.start_kmh_of(leg))
-  check_start(start_squared, steps[0], rates_by_length[steps[0].metres])
+  refusal.check_start(start_squared, steps[0], rates_by_length[steps[0].metres])
   efficiency = train.efficiency_percent / 100.0
   Course {
     harshest: Harshest.of(steps, rates_by_length, start_squared),
@@ -166,16 +143,6 @@ fn starting_square(kmh: StartKmh) -> Ceiling {
   claim if kmh == 0 { identical(result, 0.0) } else { stall_squared <= result }
 
   if kmh == 0 { 0.0 } else { square(kmh) }
-}
-
-// No ceiling comes before the first step, so a train that starts at speed is held to one here.
-fn check_start(squared: F32, first: Step, rates: Rates) {
-  proved require stall_squared <= brakeable_entry(first, rates)
-  claim succeeds == can_start(squared, first, rates)
-
-  most = min(brakeable_entry(first, rates), square(first.limit_kmh))
-  if squared <= most { return }
-  fail TooFast { most_kmh: F64(most).sqrt().floor().to_int() else panic("it's within a limit") }
 }
 
 // The two differ only in what their motors can add.

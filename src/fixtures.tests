@@ -1,6 +1,6 @@
 // Trains and lines that the tests share.
 import sim
-import ./course { Course, TooFast }
+import ./course { Course }
 import ./flat_out { FlatOut }
 import ./line { Gradient, Leg, Limit, Line, Stop, Tunnel }
 import ./plain
@@ -94,7 +94,7 @@ pub fn with_any_start(train: Train, line: Line) -> Line {
 
 fn most_start_kmh(train: Train, line: Line) -> Int {
   _ = Course.of_leg(train, Line { ..line, start_kmh: 1000 }, line.legs()[0]) catch refusal {
-    return if refusal is TooFast(start) { start.most_kmh } else { 0 }
+    return if refusal is :too_fast(most_kmh) { most_kmh } else { 0 }
   }
 
   1000

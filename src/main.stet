@@ -4,12 +4,13 @@ import json
 import parallel
 import system
 import ./chart
-import ./course { Course, FeebleBrakes, Runaway, TooFast }
+import ./course { Course }
 import ./flat_out
 import ./line { Line }
 import ./motor_out { Outcome, Weakened }
 import ./plain { Stall }
 import ./planner { Count, Request, Study }
+import ./refusal { Refusal }
 import ./report
 import ./runs { Itinerary }
 import ./stopping
@@ -105,11 +106,7 @@ fn plan_stopping(
   train: Train,
   line: Line,
   request: Request,
-  stopping_studies_for: fn(
-    Train,
-    Line,
-    Request,
-  ) -> stopping.Studies fails Stall | Runaway | FeebleBrakes | TooFast,
+  stopping_studies_for: fn(Train, Line, Request) -> stopping.Studies fails Stall | Refusal,
 ) -> (Text, Bool) {
   (study, if_on_time) = stopping_studies_for(train, line, request)
   plan_count = study.legs.sum(leg => leg.grid.plan_count())
@@ -163,11 +160,7 @@ fn study_both(course: Course, train: Train, request: Request) -> Studies {
 fn run(
   options: Options,
   studies_for: fn(Course, Train, Request) -> Studies fails Stall,
-  stopping_studies_for: fn(
-    Train,
-    Line,
-    Request,
-  ) -> stopping.Studies fails Stall | Runaway | FeebleBrakes | TooFast,
+  stopping_studies_for: fn(Train, Line, Request) -> stopping.Studies fails Stall | Refusal,
 ) -> u8 {
   the_train = read_file(options.train, train.parse)
   the_line = read_file(options.line, line.parse)
@@ -177,13 +170,13 @@ fn run(
     plan_stopping(the_train, the_line, options.request(), stopping_studies_for)
   }) catch e {
     message = match e {
-      Runaway(runaway) =>
-        "the brakes can't hold the train on the descent from km {units.km(runaway.from_m)}"
-      FeebleBrakes(_) =>
+      Refusal(:runaway(from_m)) =>
+        "the brakes can't hold the train on the descent from km {units.km(from_m)}"
+      Refusal(:feeble_brakes) =>
         "the brakes are so weak that the train would stall as it crept up to the platform"
-      TooFast(start) =>
+      Refusal(:too_fast(most_kmh)) =>
         "the train can't start at {the_line.start_kmh} km/h: its top speed, its brakes and the "
-          + "line's limits allow at most {start.most_kmh} km/h"
+          + "line's limits allow at most {most_kmh} km/h"
       Stall(stall) => "even at full power, the train stalls at km {units.km(stall.at_m)}"
     }
 
@@ -200,11 +193,7 @@ fn run(
 // slow/every_plan.stet is the same command, with studies that pass no plan over.
 pub fn command(
   studies_for: fn(Course, Train, Request) -> Studies fails Stall,
-  stopping_studies_for: fn(
-    Train,
-    Line,
-    Request,
-  ) -> stopping.Studies fails Stall | Runaway | FeebleBrakes | TooFast,
+  stopping_studies_for: fn(Train, Line, Request) -> stopping.Studies fails Stall | Refusal,
 ) -> u8 {
   options = cli.read<Options>("runcurve") catch e { return cli.report(e) }
   run(options, studies_for, stopping_studies_for) catch problem {

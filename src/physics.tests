@@ -1,7 +1,7 @@
 // Checks the simulation against a model that shares none of its code. The model works in newtons
 // and metres per second, in F64, a metre at a time, and finds each force from the input itself.
 import sim
-import ./course { Course, Runaway, TooFast }
+import ./course { Course }
 import ./fixtures
 import ./flat_out { Drivable }
 import ./line { Leg, Line }
@@ -129,7 +129,7 @@ test "a train may start as fast as the model allows, to 1 km/h, and then matches
   set_time_limit(120s)
   (train, line) = (fixtures.sample_train(), fixtures.any_long_line())
   most = (3.6 * Model { train, line }.allowed()[0]).round().to_int() else panic("it's a speed")
-  expect Course(train, Line { ..line, start_kmh: most + 1 }) fails TooFast { .. }
+  expect Course(train, Line { ..line, start_kmh: most + 1 }) fails :too_fast(_)
 
   start_kmh = sim.one_of([most - 1, Sim.below(most)])
   expect_like_the_model(train, Line { ..line, start_kmh }, line.end_to_end())
@@ -226,7 +226,7 @@ test "a train stops only where it can be held, and is refused only where it must
   model = Model { train, line: any_edge_near(train, leg.to_m) }
   brakes = 1000.0 * train.brake_force_kn
   _ = Course.of_leg(train, model.line, leg) catch refusal {
-    expect refusal is Runaway(runaway) and runaway.from_m == model.line.gradients[0].from_m
+    expect refusal is :runaway(from_m) and from_m == model.line.gradients[0].from_m
 
     // It takes under 5 kN to lose the last 0.5 km/h in a step of 1 m.
     places = List.filled_by(leg.to_m - leg.from_m + 1, i => F64(leg.from_m + i))

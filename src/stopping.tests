@@ -1,8 +1,8 @@
 import sim
-import ./course { Runaway }
 import ./fixtures { calling_at, ideal_train, level_line }
 import ./flat_out
 import ./line { Gradient }
+import ./refusal { Refusal }
 import ./sweep { Grid }
 import ./plain { Stall }
 
@@ -27,14 +27,14 @@ test "the first leg that can't be driven is the one that's reported" {
   line = calling_at(level_line(60_000), [30_000], 0)
   climb = Gradient { from_m: 1000, to_m: 9000, per_mille: 102.0 }
   descent = Gradient { from_m: 31_000, to_m: 50_000, per_mille: -60.0 }
-  expect study_of(Line { ..line, gradients: [descent] }) fails Runaway { from_m: 31_000 }
+  expect study_of(Line { ..line, gradients: [descent] }) fails Refusal.runaway(31_000)
   expect study_of(Line { ..line, gradients: [climb, descent] }) fails Stall { at_m: 2190 }
 
   swapped = [
     Gradient { ..climb, from_m: 31_000, to_m: 39_000 },
     Gradient { ..descent, from_m: 1000, to_m: 20_000 },
   ]
-  expect study_of(Line { ..line, gradients: swapped }) fails Runaway { from_m: 1000 }
+  expect study_of(Line { ..line, gradients: swapped }) fails Refusal.runaway(1000)
 }
 
 test "the best plan and the rows are those of driving every combination" (
