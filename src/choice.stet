@@ -1,49 +1,41 @@
-// Chooses among the runs that stopped at the platform.
-import ./runs { Cost, Run }
+// Chooses among the runs that stopped at the platform, or among the costs of whole journeys.
+import ./runs { Cost, Costed, Run }
 
-// Returns the run that uses the least energy of those that take at most `seconds`, and the
-// quickest of those if there's a tie.
-pub fn cheapest_within(runs: [Run], seconds: Int) -> Run? {
-  claim (result is none) == every run in runs { run.seconds > seconds }
-  claim if result is some(chosen) { runs.has(chosen) and chosen.seconds <= seconds }
-  claim if result is some(chosen) {
-    every run in runs {
-      if run.seconds <= seconds { chosen.joules <= run.joules }
+// Each is slower and cheaper than those before it.
+pub spec fn is_trade_off<T: Costed>(options: [T]) -> Bool {
+  every j, later in options {
+    every earlier in options[..j] {
+      earlier.cost().seconds < later.cost().seconds and earlier.cost().joules > later.cost().joules
     }
   }
-
-  var best: Run? = none
-  for run in runs {
-    if run.seconds > seconds { continue }
-    if best is some(held) and (held.joules, held.seconds) <= (run.joules, run.seconds) { continue }
-    best = run
-  }
-
-  best
 }
 
-// One of the runs takes no longer than this, and uses no more.
-pub spec fn has_within(runs: [Run], seconds: Int, joules: Int) -> Bool {
-  any run in runs { run.seconds <= seconds and run.joules <= joules }
+// One of them takes no longer than this, and uses no more.
+pub spec fn has_within<T: Costed>(options: [T], seconds: Int, joules: Int) -> Bool {
+  any option in options {
+    option.cost().seconds <= seconds and option.cost().joules <= joules
+  }
+}
+
+// It keeps the deadline, and none of those that do uses less.
+pub spec fn is_cheapest_within<T: Costed>(chosen: T, options: [T], seconds: Int) -> Bool {
+  chosen.cost().seconds <= seconds and not has_within(options, seconds, chosen.cost().joules - 1)
+}
+
+// Returns the one that uses the least energy of those that take at most `seconds`.
+pub fn cheapest_within<T: Costed + Equal + Copy>(trade_off: [T], seconds: Int) -> T? {
+  proved require is_trade_off(trade_off)
+  claim (result is none) == every option in trade_off { option.cost().seconds > seconds }
+  claim if result is some(chosen) {
+    trade_off.has(chosen) and is_cheapest_within(chosen, trade_off, seconds)
+  }
+
+  trade_off.get(trade_off.partition_point(option => option.cost().seconds <= seconds) - 1)
 }
 
 // For each of `others`, `runs` has one that's at least as quick and as cheap.
 pub spec fn are_no_worse(runs: [Run], others: [Run]) -> Bool {
   every other in others { has_within(runs, other.seconds, other.joules) }
-}
-
-// Each run is slower and cheaper than those before it.
-pub spec fn is_trade_off(runs: [Run]) -> Bool {
-  every j, later in runs {
-    every earlier in runs[..j] {
-      earlier.seconds < later.seconds and earlier.joules > later.joules
-    }
-  }
-}
-
-// It keeps the deadline, and none of the runs that do uses less.
-pub spec fn is_cheapest_within(chosen: Run, runs: [Run], seconds: Int) -> Bool {
-  chosen.seconds <= seconds and not has_within(runs, seconds, chosen.joules - 1)
 }
 
 // If the rival is on time, so is this run, for no more energy. Otherwise it's at least as quick.

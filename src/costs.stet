@@ -1,25 +1,11 @@
 // Adds up trades between time and energy, a leg at a time.
-import ./choice
+import ./choice { has_within, is_trade_off }
 import ./runs { Cost, Run }
 
 // These only affect how long the adding takes. A narrow window passes over more sums, and a wide
 // one suits the slow end of a trade, where they're far apart.
 const least_window_seconds = 256
 const seconds_per_widening = 64
-
-// Each cost is slower and cheaper than those before it.
-pub spec fn is_trade_off(costs: [Cost]) -> Bool {
-  every j in 0..costs.size {
-    every i in 0..j {
-      costs[i].seconds < costs[j].seconds and costs[i].joules > costs[j].joules
-    }
-  }
-}
-
-// One of the costs takes no longer than this, and uses no more.
-pub spec fn has_within(costs: [Cost], seconds: Int, joules: Int) -> Bool {
-  any cost in costs { cost.seconds <= seconds and cost.joules <= joules }
-}
 
 spec fn is_sum(seconds: Int, joules: Int, leg: [Run], rest: [Cost]) -> Bool {
   any run in leg {
@@ -44,7 +30,7 @@ pub spec fn are_best_sums(sums: [Cost], leg: [Run], rest: [Cost]) -> Bool {
 // can span millions of seconds, so it's worked out a window of them at a time.
 pub fn add(leg: [Run], rest: [Cost]) -> List<Cost> {
   require leg.size > 0 and rest.size > 0
-  proved require choice.is_trade_off(leg) and is_trade_off(rest)
+  proved require is_trade_off(leg) and is_trade_off(rest)
   claim are_best_sums(result, leg, rest)
 
   var sums: List<Cost> = [rest[0].plus(leg[0])]
@@ -120,15 +106,4 @@ fn least_joules(leg: [Run], rest: [Cost], from: Int, width: Size, bar: Int) -> L
   }
 
   least
-}
-
-// Returns the cheapest cost that takes at most `seconds`.
-pub fn cheapest_within(trade_off: [Cost], seconds: Int) -> Cost? {
-  proved require is_trade_off(trade_off)
-  claim if result is some(chosen) { trade_off.has(chosen) and chosen.seconds <= seconds }
-  claim every cost in trade_off {
-    if cost.seconds <= seconds { result is some(chosen) and chosen.joules <= cost.joules }
-  }
-
-  trade_off.get(trade_off.partition_point(cost => cost.seconds <= seconds) - 1)
 }

@@ -16,10 +16,3 @@ test "adding two trades is the same as trying every pair, across windows too" (_
   rest = choice.trade_off(fixtures.any_runs(20, sim.one_of([1, spacing])))
   expect add(leg, rest.map(run => run.cost())) == plain_add(leg, rest)
 }
-
-test "the cheapest cost for a deadline may take all of it, and no more" {
-  trade = [Cost { seconds: 60, joules: 8 }, Cost { seconds: 65, joules: -5 }]
-  expect cheapest_within(trade, 59) is none
-  expect cheapest_within(trade, each(60, 64)) == trade[0]
-  expect cheapest_within(trade, each(65, Int.max_value())) == trade[1]
-}

@@ -94,7 +94,7 @@ pub fn study(course: Course, fastest: FlatOut, survey: Survey, request: Request)
   trade_off = question.answer(found.trade_off)
   quickest = trade_off.first_where(run => run.seconds == question.quickest)
     else panic("the grid has the flat-out plan, which arrives")
-  best = choice.cheapest_within(trade_off, timetable)
+  best = choice.cheapest_within(found.trade_off, timetable)
   grid = Grid { cruises, coasting_points: survey.points.positions }
   made = Study { grid, arrived: found.arrived, trade_off, quickest, timetable, best }
   prove every row in made.trade_off { motion.is_driven_safely(course, row.plan) } by {

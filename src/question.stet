@@ -1,6 +1,6 @@
 // Which runs a report needs. A search can pass over any plan that isn't one of them.
 import ./choice
-import ./runs { Run }
+import ./runs { Costed, Run }
 
 // The short table covers journeys up to a quarter longer than the quickest.
 const table_range_percent = 25
@@ -57,26 +57,39 @@ pub fn Question.best_effort(quickest: Int, timetable: Int) -> Question {
   Question { quickest, deadlines: [max(quickest, timetable)].list() }
 }
 
-// Returns the runs that are asked for, from a trade-off that has them all.
-pub fn Question.answer(self, trade_off: [Run]) -> List<Run> {
+// Returns the rows that are asked for, from a trade-off that has them all.
+pub fn Question.answer<T: Costed + Equal + Copy>(self, trade_off: [T]) -> List<T> {
+  proved require choice.is_trade_off(trade_off)
   claim every row in result { trade_off.has(row) }
   claim match @deadlines {
     none => result == trade_off
-    // Each row is the cheapest for one of the deadlines, and each deadline that's kept has its row.
-    some(listed) => (every row in result {
-      any deadline in listed { choice.is_cheapest_within(row, trade_off, deadline) }
-    })
-      and every deadline in listed {
-        every run in trade_off {
-          if run.seconds <= deadline { choice.has_within(result, deadline, run.joules) }
-        }
-      }
+    some(listed) => are_rows_for(listed, result, trade_off)
   }
 
   deadlines = @deadlines else return copy trade_off
-  var rows = deadlines.filter_map(deadline => choice.cheapest_within(trade_off, deadline))
-  rows.dedup()
+  var rows = List<T>()
+  for at, deadline in deadlines {
+    invariant are_rows_for(deadlines[..at], rows, trade_off)
+
+    row = choice.cheapest_within(trade_off, deadline) else continue
+    if rows.last() != row { rows.push(row) }
+  }
+
   rows
+}
+
+// Each row is the cheapest for one of the deadlines, and each deadline that's kept has its row.
+spec fn are_rows_for<T: Costed>(deadlines: [Int], rows: [T], trade_off: [T]) -> Bool {
+  (every row in rows {
+    any deadline in deadlines { choice.is_cheapest_within(row, trade_off, deadline) }
+  })
+    and every deadline in deadlines {
+      every option in trade_off {
+        if option.cost().seconds <= deadline {
+          choice.has_within(rows, deadline, option.cost().joules)
+        }
+      }
+    }
 }
 
 // A row of the answer is the cheapest for its own time too.

@@ -25,7 +25,17 @@ pub data Run { plan: Plan, seconds: Int, joules: Int }
 // The time and energy of a journey, or of any part of one.
 pub data Cost { seconds: Int, joules: Int }
 
-pub fn Run.cost(self) -> Cost { Cost { seconds: @seconds, joules: @joules } }
+// Plans are chosen by their costs alone, so the same code chooses among one leg's runs and among
+// the costs of whole journeys.
+pub trait Costed { cost(self) -> Cost }
+
+pub Run is Costed {
+  fn cost(self) -> Cost { Cost { seconds: @seconds, joules: @joules } }
+}
+
+pub Cost is Costed {
+  fn cost(self) -> Cost { self }
+}
 
 pub fn Cost.plus(self, run: Run) -> Cost {
   Cost { seconds: @seconds + run.seconds, joules: @joules + run.joules }

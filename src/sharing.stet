@@ -39,7 +39,7 @@ proof fn Sharing.has_only_totals(self, k: Int) {
 proof fn Sharing.misses_nothing(self, journey: [Run], k: Int) {
   require @can_match(journey) and 0 <= k <= @legs.size
   decreases @legs.size - k
-  claim costs.has_within(
+  claim choice.has_within(
     @onward[k],
     @dwells.seconds + journey[k..].sum(run => run.seconds),
     @dwells.joules + journey[k..].sum(run => run.joules),
@@ -61,11 +61,11 @@ pub fn Sharing.new(take legs: List<List<Run>>, dwells: Cost) -> Sharing {
 
 // The trade between time and energy for whole journeys, from the quickest on.
 pub fn Sharing.trade_off(self) -> [Cost] {
-  claim costs.is_trade_off(result)
+  claim choice.is_trade_off(result)
   claim every cost in result { is_total(cost.seconds, cost.joules, @legs, 0, @dwells) }
   claim every other: Itinerary {
     if @can_match(other.runs) and other.adds_up(@dwells) {
-      costs.has_within(result, other.cost.seconds, other.cost.joules)
+      choice.has_within(result, other.cost.seconds, other.cost.joules)
     }
   } by {
     @misses_nothing(other.runs, 0)
@@ -96,10 +96,10 @@ pub fn Sharing.itinerary(self, total: Cost) -> Itinerary {
 }
 
 fn split(total: Cost, leg: [Run], rest: [Cost]) -> (Run, Cost)? {
-  proved require costs.is_trade_off(rest)
+  proved require choice.is_trade_off(rest)
 
   for run in leg {
-    later = costs.cheapest_within(rest, total.seconds - run.seconds) else continue
+    later = choice.cheapest_within(rest, total.seconds - run.seconds) else continue
     if later.plus(run) == total { return (run, later) }
   }
 

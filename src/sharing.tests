@@ -13,7 +13,7 @@ test "of two ways to the same total, the one that's quicker first is chosen" {
 
 test "the spare time goes where it saves most in all, and not most for each second" {
   sharing = Sharing([[run(60, 9), run(61, 6)], [run(60, 9), run(70, 1)]], dwells)
-  best = costs.cheapest_within(sharing.trade_off(), 160) else panic("it's on time")
+  best = choice.cheapest_within(sharing.trade_off(), 160) else panic("it's on time")
   expect sharing.itinerary(best).runs == [run(60, 9), run(70, 1)]
 }
 
@@ -23,7 +23,7 @@ test "each deadline gets the same runs as trying every combination does" (_run: 
   all = fixtures.combinations(legs, dwells)
   for deadline in 60 * legs.size + 29..66 * legs.size + 30 {
     chosen =
-      costs.cheapest_within(sharing.trade_off(), deadline).map(cost => sharing.itinerary(cost))
+      choice.cheapest_within(sharing.trade_off(), deadline).map(cost => sharing.itinerary(cost))
     expect chosen == fixtures.plain_best(all, deadline)
   }
 }

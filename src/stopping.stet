@@ -2,14 +2,12 @@
 // leg's whole trade between time and energy, and then shares the time out.
 import parallel
 import ./choice
-import ./costs
 import ./course { Course }
 import ./flat_out { Drivable }
 import ./line { Leg, Line, Position }
 import ./motion
 import ./motor_out { Effect, Outcome }
 import ./planner { Request, Seconds, Trade }
-import ./question { Question }
 import ./runs { Cost, Itinerary }
 import ./sharing { Sharing }
 import ./train { Train }
@@ -79,7 +77,7 @@ pub spec fn Study.has_timetable_of(self, request: Request) -> Bool {
 pub spec fn Study.has_whole_trade(self) -> Bool {
   every other: Itinerary {
     if is_combination(other, @legs, @dwells) {
-      costs.has_within(@trade_off, other.cost.seconds, other.cost.joules)
+      choice.has_within(@trade_off, other.cost.seconds, other.cost.joules)
     }
   }
 }
@@ -190,7 +188,7 @@ fn best_effort(legs: [Trade], dwells: Cost, timetable: Seconds) -> Itinerary {
 
   sharing = share(legs, dwells)
   whole = sharing.trade_off()
-  sharing.itinerary(costs.cheapest_within(whole, timetable) else whole[0])
+  sharing.itinerary(choice.cheapest_within(whole, timetable) else whole[0])
 }
 
 fn dwells_of(train: Train, line: Line) -> Cost {
@@ -212,7 +210,7 @@ fn share(legs: [Trade], dwells: Cost) -> Sharing {
   claim if every leg in legs { leg.is_right() } {
     every other: Itinerary {
       if is_combination(other, legs, dwells) {
-        costs.has_within(result.trade_off(), other.cost.seconds, other.cost.joules)
+        choice.has_within(result.trade_off(), other.cost.seconds, other.cost.joules)
       }
     }
   }
@@ -229,28 +227,7 @@ fn choose(take legs: List<Trade>, dwells: Cost, request: Request, timetable: Sec
   sharing = share(legs, dwells)
   whole = sharing.trade_off()
   quickest = whole[0]
-  question = if request.lists_all {
-    Question.whole_trade(quickest.seconds)
-  } else {
-    Question.highlights(quickest.seconds, timetable)
-  }
-
-  best = costs.cheapest_within(whole, timetable).map(cost => sharing.itinerary(cost))
-  Study { legs, dwells, trade_off: rows_for(question, whole), quickest, timetable, best }
-}
-
-fn rows_for(question: Question, whole: [Cost]) -> List<Cost> {
-  proved require costs.is_trade_off(whole)
-  claim every row in result { whole.has(row) }
-  claim match question.deadlines {
-    none => result == whole
-    some(listed) => every deadline in listed {
-      if costs.cheapest_within(whole, deadline) is some(row) { result.has(row) }
-    }
-  }
-
-  deadlines = question.deadlines else return copy whole
-  var rows = deadlines.filter_map(deadline => costs.cheapest_within(whole, deadline))
-  rows.dedup()
-  rows
+  question = request.question(quickest.seconds, timetable)
+  best = choice.cheapest_within(whole, timetable).map(cost => sharing.itinerary(cost))
+  Study { legs, dwells, trade_off: question.answer(whole), quickest, timetable, best }
 }
