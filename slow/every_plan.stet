@@ -6,10 +6,11 @@ import /src/course { Course }
 import /src/flat_out { Drivable, FlatOut }
 import /src/forks { Fork, Points }
 import /src/lanes { Lanes }
-import /src/line { Position }
+import /src/line { Line }
 import /src/main as runcurve { Studies }
 import /src/motor_out { Outcome, Weakened }
-import /src/planner { Request, Seconds, Study, Trade }
+import /src/planner { Study, Trade }
+import /src/request { Request, Timetable }
 import /src/runs { Itinerary, Run, TenthsOfKmh }
 import /src/stopping
 import /src/sweep { Found, Grid }
@@ -22,9 +23,9 @@ fn main() -> u8 {
   )
 }
 
-fn study_both(course: Course, train: Train, request: Request) -> Studies {
+fn study_both(course: Course, train: Train, line: Line, request: Request) -> Studies {
   points = Points(course, planner.coasting_points(course, request.coasting_points))
-  healthy = study(course, points, request)
+  healthy = study(course, line, points, request)
   replanned = healthy.best.map(_ => {
     replan(course.with_motors_out(train, 1), points, request, healthy.timetable)
   })
@@ -32,45 +33,37 @@ fn study_both(course: Course, train: Train, request: Request) -> Studies {
   (healthy, Weakened(course, train), replanned)
 }
 
-fn study(course: Course, points: Points, request: Request) -> Study {
+fn study(course: Course, line: Line, points: Points, request: Request) -> Study {
   proved require points.are_on(course.steps)
 
   fastest = flat_out.drive(course)
-  timetable = request.timetable_for(fastest.seconds)
-  cruises = planner.cruising_speeds(course.platform_m(), fastest.peak_squared, Request {
-    ..request,
-    timetable,
-  })
-
+  timetable = Timetable(request, line, fastest.seconds)
+  cruises = planner.cruising_speeds(fastest.peak_squared, request.cruises, timetable)
   found = drive_all(course, fastest, points, cruises)
   quickest = found.trade_off[0]
   Study {
     grid: Grid { cruises, coasting_points: points.positions },
     arrived: found.arrived,
-    trade_off: request.question(quickest.seconds, timetable).answer(found.trade_off),
+    trade_off: request.question(quickest.seconds, timetable.seconds).answer(found.trade_off),
     quickest,
     timetable,
-    best: choice.cheapest_within(found.trade_off, timetable),
+    best: choice.cheapest_within(found.trade_off, timetable.seconds),
   }
 }
 
-fn replan(course: Course, points: Points, request: Request, timetable: Seconds) -> Outcome {
+fn replan(course: Course, points: Points, request: Request, timetable: Timetable) -> Outcome {
   proved require points.are_on(course.steps)
 
   fastest = flat_out.drive(course) catch stall { return :stalls(stall.at_m) }
-  cruises = planner.cruising_speeds(course.platform_m(), fastest.peak_squared, Request {
-    ..request,
-    timetable,
-  })
-
+  cruises = planner.cruising_speeds(fastest.peak_squared, request.cruises, timetable)
   whole = drive_all(course, fastest, points, cruises).trade_off
-  :arrives(Itinerary.nonstop(choice.cheapest_within(whole, timetable) else whole[0]))
+  :arrives(Itinerary.nonstop(choice.cheapest_within(whole, timetable.seconds) else whole[0]))
 }
 
-fn whole_trade(leg: Drivable, length_m: Position, request: Request) -> Trade {
+fn whole_trade(leg: Drivable, request: Request, timetable: Timetable) -> Trade {
   Drivable { course, fastest } = leg
   points = Points(course, planner.coasting_points(course, request.coasting_points))
-  cruises = planner.cruising_speeds(length_m, fastest.peak_squared, request)
+  cruises = planner.cruising_speeds(fastest.peak_squared, request.cruises, timetable)
   found = drive_all(course, fastest, points, cruises)
   Trade(course, Grid { cruises, coasting_points: points.positions }, found)
 }

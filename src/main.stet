@@ -9,9 +9,10 @@ import ./flat_out
 import ./line { Line }
 import ./motor_out { Outcome, Weakened }
 import ./plain { Stall }
-import ./planner { Count, Request, Study }
+import ./planner { Study }
 import ./refusal { Refusal }
 import ./report
+import ./request { Count, Request, Seconds, Timetable }
 import ./runs { Itinerary }
 import ./stopping
 import ./train { Train }
@@ -21,7 +22,7 @@ import ./units
 data Options {
   train: cli.File,
   line: cli.File,
-  time: Timetable?,     // the timetable, such as 48m30s (default: the time at full power plus 5%)
+  time: GivenTime?,     // the timetable, such as 48m30s (default: the time at full power plus 5%)
   speeds: Count = 128,  // how many cruising speeds to test
   points: Count = 128,  // how many coasting points to test with each speed
   all: Bool,            // list the whole trade between time and energy
@@ -29,7 +30,7 @@ data Options {
 
 Options is cli.Cli { train as "TRAIN", line as "LINE" }
 
-type Timetable = Duration where it >= 1s, "must be at least 1s"
+type GivenTime = Duration where it >= 1s, "must be at least 1s"
 
 const cannot_be_driven: u8 = 1
 const bad_input: u8 = 2
@@ -48,7 +49,7 @@ fn Options.request(self) -> Request {
   Request {
     cruises: @speeds,
     coasting_points: @points,
-    timetable: @time.map(time => planner.Seconds(time.seconds())),
+    given_time: @time.map(time => Seconds(time.seconds())),
     lists_all: @all,
   }
 }
@@ -57,11 +58,17 @@ fn Options.request(self) -> Request {
 // on time.
 pub type Studies = (Study, Weakened, Outcome?)
 
-spec fn are_right(studies: Studies, course: Course, train: Train, request: Request) -> Bool {
+spec fn are_right(
+  studies: Studies,
+  course: Course,
+  train: Train,
+  line: Line,
+  request: Request,
+) -> Bool {
   (study, weakened, replanned) = studies
   study.is_right(course)
     and course.are_between_steps(study.grid.coasting_points)
-    and request.has_timetable(flat_out.seconds_on(course), study.timetable)
+    and study.timetable.is_for(request, line, flat_out.seconds_on(course))
     and weakened.course.coasts_like(course)
     and weakened.course.pulls_like(train, motors_out: 1)
     and match replanned {
@@ -76,14 +83,19 @@ fn plan_nonstop(
   train: Train,
   line: Line,
   request: Request,
-  studies_for: fn(Course, Train, Request) -> Studies fails Stall,
+  studies_for: fn(Course, Train, Line, Request) -> Studies fails Stall,
 ) -> (Text, Bool) {
   course = Course(train, line)
-  (study, weakened, if_on_time) = studies_for(course, train, request)
+  (study, weakened, if_on_time) = studies_for(course, train, line, request)
   words = [
     report.heading(train, line, study.grid.plan_count(), study.arrived),
     report.trade_table(study, line),
-    report.verdict(study.best.map(Itinerary.nonstop), study.quickest.cost(), study.timetable, line),
+    report.verdict(
+      study.best.map(Itinerary.nonstop),
+      study.quickest.cost(),
+      study.timetable.seconds,
+      line,
+    ),
   ].join("\n")
 
   (some(best), some(replanned)) = (study.best, if_on_time) else return (words, false)
@@ -94,11 +106,14 @@ fn plan_nonstop(
       [best.plan],
       runs.no_dwells,
       replanned,
-      study.timetable,
+      study.timetable.seconds,
     ),
   )
 
-  ("{words}\n{picture}\n{report.motor_loss(effect, best.cost(), study.timetable, line)}", true)
+  (
+    "{words}\n{picture}\n{report.motor_loss(effect, best.cost(), study.timetable.seconds, line)}",
+    true,
+  )
 }
 
 // The same, for a line that has stops.
@@ -113,7 +128,7 @@ fn plan_stopping(
   words = [
     report.heading(train, line, plan_count, study.legs.sum(leg => leg.found.arrived)),
     report.stopping_trade_table(study),
-    report.verdict(study.best, study.quickest, study.timetable, line),
+    report.verdict(study.best, study.quickest, study.timetable.seconds, line),
   ].join("\n")
 
   (some(best), some(effect)) = (study.best, if_on_time) else return (words, false)
@@ -123,14 +138,17 @@ fn plan_stopping(
     k => planner.replay(study.legs[k].course, best.runs[k]).samples,
   )
   picture = chart.draw(steps, line, samples.flatten())
-  ("{words}\n{picture}\n{report.motor_loss(effect, best.cost, study.timetable, line)}", true)
+  (
+    "{words}\n{picture}\n{report.motor_loss(effect, best.cost, study.timetable.seconds, line)}",
+    true,
+  )
 }
 
 // Makes the two studies side by side. Fails with a Stall if the train can't reach the platform even
 // at full power.
-fn study_both(course: Course, train: Train, request: Request) -> Studies {
+fn study_both(course: Course, train: Train, line: Line, request: Request) -> Studies {
   claim fails == flat_out.stalls(course)
-  claim if succeeds { are_right(result, course, train, request) }
+  claim if succeeds { are_right(result, course, train, line, request) }
 
   (survey, (fastest, weakened)) = parallel.both_complete(
     () => planner.survey_for(course, request),
@@ -139,11 +157,12 @@ fn study_both(course: Course, train: Train, request: Request) -> Studies {
 
   proof survey.ignores_the_motors(course, weakened.course)
 
+  timetable = Timetable(request, line, fastest.seconds)
+
   // If even the flat-out run is late, the report will almost surely have no motor-out study.
-  timetable = request.timetable_for(fastest.seconds)
   (study, early) = parallel.both_complete(
-    () => planner.study(course, fastest, survey, request),
-    () => if fastest.seconds <= timetable {
+    () => planner.study(course, fastest, survey, request, timetable),
+    () => if fastest.seconds <= timetable.seconds {
       some(weakened.replan(survey, request, timetable))
     } else {
       none
@@ -159,7 +178,7 @@ fn study_both(course: Course, train: Train, request: Request) -> Studies {
 
 fn run(
   options: Options,
-  studies_for: fn(Course, Train, Request) -> Studies fails Stall,
+  studies_for: fn(Course, Train, Line, Request) -> Studies fails Stall,
   stopping_studies_for: fn(Train, Line, Request) -> stopping.Studies fails Stall | Refusal,
 ) -> u8 {
   the_train = read_file(options.train, train.parse)
@@ -192,7 +211,7 @@ fn run(
 
 // slow/every_plan.stet is the same command, with studies that pass no plan over.
 pub fn command(
-  studies_for: fn(Course, Train, Request) -> Studies fails Stall,
+  studies_for: fn(Course, Train, Line, Request) -> Studies fails Stall,
   stopping_studies_for: fn(Train, Line, Request) -> stopping.Studies fails Stall | Refusal,
 ) -> u8 {
   options = cli.read<Options>("runcurve") catch e { return cli.report(e) }

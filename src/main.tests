@@ -535,7 +535,7 @@ test "a bad starting speed is refused" with scenarios {
 
 test "any train that's accepted gets a report or a refusal, and never a panic" (
   any_train: Train,
-  timetable: planner.Seconds?,
+  given_time: Seconds?,
   is_extreme: Bool,
 ) {
   var any_line = fixtures.any_line()
@@ -545,7 +545,7 @@ test "any train that's accepted gets a report or a refusal, and never a panic" (
   }
 
   any_line = fixtures.with_any_start(any_train, any_line)
-  request = Request { cruises: 3, coasting_points: 3, timetable }
+  request = Request { cruises: 3, coasting_points: 3, given_time }
   for has_stops in [false, true] {
     (text, is_on_time) = (if has_stops {
       plan_stopping(any_train, fixtures.with_any_stops(any_line), request, stopping.study_both)
@@ -556,6 +556,6 @@ test "any train that's accepted gets a report or a refusal, and never a panic" (
     }
 
     expect is_on_time == text.contains("\nWith one motor out\n")
-    expect is_on_time or timetable is not none
+    expect is_on_time or given_time is not none
   }
 }

@@ -6,7 +6,8 @@ import ./flat_out { FlatOut }
 import ./line { Position }
 import ./motion
 import ./plain
-import ./planner { Request, Seconds }
+import ./planner
+import ./request { Request, Seconds, Timetable }
 import ./runs { Cost, Itinerary, Plan }
 import ./survey { Survey }
 import ./train { Train }
@@ -47,7 +48,7 @@ pub spec fn Weakened.is_replanned(
   outcome: Outcome,
   positions: [Position],
   request: Request,
-  timetable: Seconds,
+  timetable: Timetable,
 ) -> Bool {
   match @fastest {
     :stalls(at_m) => outcome == :stalls(at_m) and flat_out.stalls(@course)
@@ -58,7 +59,7 @@ pub spec fn Weakened.is_replanned(
   }
 }
 
-pub fn Weakened.replan(self, survey: Survey, request: Request, timetable: Seconds) -> Outcome {
+pub fn Weakened.replan(self, survey: Survey, request: Request, timetable: Timetable) -> Outcome {
   proved require survey.is_of(@course)
   claim @is_replanned(result, survey.points.positions, request, timetable)
 

@@ -1,13 +1,14 @@
 import ./fixtures { hill, ideal_train, level_line }
 import ./line { Leg, Line }
 
-const request = Request { cruises: 91, coasting_points: 2 }
+const fine = Request { cruises: 91, coasting_points: 2 }
 const top_speed = Plan { cruise: 1800, coast_from_m: 10_025 }
 
 fn effect_on(train: Train, line: Line, plan: Plan, timetable: Seconds) -> Effect {
   healthy = Course(train, line)
   weakened = Weakened(healthy, train)
-  replanned = weakened.replan(planner.survey_for(healthy, request), request, timetable)
+  settled = Timetable { seconds: timetable, dwell_s: 0, length_m: line.length_m }
+  replanned = weakened.replan(planner.survey_for(healthy, fine), fine, settled)
   effect([weakened.course], [plan], runs.no_dwells, replanned, timetable)
 }
 

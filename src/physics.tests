@@ -6,7 +6,8 @@ import ./fixtures
 import ./flat_out { Drivable }
 import ./line { Leg, Line }
 import ./plain
-import ./planner { Request }
+import ./planner
+import ./request { Request, Timetable }
 import ./runs { Plan }
 import ./step { stall_squared }
 import ./train { Train }
@@ -153,9 +154,11 @@ fn expect_like_the_model(train: Train, line: Line, leg: Leg) {
 test "the chosen plan is on time if the power goes off just where it says" {
   model = Model { train: fixtures.sample_train(), line: fixtures.level_line(2000) }
   course = Course(model.train, model.line)
-  request = Request { cruises: 128, coasting_points: 128, timetable: 180 }
+  request = Request { cruises: 128, coasting_points: 128, given_time: 180 }
   survey = planner.survey_for(course, request)
-  study = planner.study(course, flat_out.drive(course), survey, request)
+  fastest = flat_out.drive(course)
+  study =
+    planner.study(course, fastest, survey, request, Timetable(request, model.line, fastest.seconds))
   best = study.best else panic("a plan is on time")
   (seconds, _) = model.drive(best.plan, model.train.motors)
   expect seconds <= 180.0
@@ -214,7 +217,9 @@ test "a plan sets off just if it can move the standing train, and clear the firs
     return
   }
 
-  trade = planner.whole_trade(drivable, 1000, Request { cruises: 2, coasting_points: 3 })
+  request = Request { cruises: 2, coasting_points: 3, given_time: 1 }
+  timetable = Timetable(request, model.line, drivable.fastest.seconds)
+  trade = planner.whole_trade(drivable, request, timetable)
   arrived = fixtures.plain_drive_all(course, trade.grid)
   expect trade.found.arrived == arrived.size and arrived.size > 0
   expect trade.found.trade_off.all(run => arrived.has(run))

@@ -8,30 +8,18 @@ import ./line { Position }
 import ./motion
 import ./plain { Recording }
 import ./question { Question }
+import ./request { Count, Request, Seconds, Timetable, is_asked_by }
 import ./runs { Run, TenthsOfKmh }
 import ./step { stall_squared }
 import ./survey { Survey }
 import ./sweep { Found, Grid }
-
-pub type Count = Int where 2 <= it <= 2048
-pub type Seconds = Int where it >= 1
-
-// A timetable usually leaves this much time in hand, to recover from small delays.
-const margin_percent = 5
-
-pub data Request {
-  cruises: Count,
-  coasting_points: Count,
-  timetable: Seconds? = none,
-  lists_all: Bool = false,
-}
 
 pub data Study {
   grid: Grid,
   arrived: Int,          // how many plans stop at the platform
   trade_off: List<Run>,  // all of it, or the rows of the short table
   quickest: Run,
-  timetable: Seconds,
+  timetable: Timetable,
   best: Run?,  // none if no plan is on time
 }
 
@@ -44,7 +32,7 @@ pub spec fn Study.is_right(self, course: Course) -> Bool {
   })
     and @trade_off.has(@quickest)
     and (if @best is some(best) {
-      @trade_off.has(best) and best.seconds <= @timetable
+      @trade_off.has(best) and best.seconds <= @timetable.seconds
     } else {
       true
     })
@@ -61,7 +49,7 @@ pub spec fn Study.is_right(self, course: Course) -> Bool {
 spec fn Study.is_no_dearer_than(self, run: Run) -> Bool {
   (every row in @trade_off {
     if run.seconds <= row.seconds { row.joules <= run.joules }
-  }) and (run.seconds > @timetable or (@best is some(best) and best.joules <= run.joules))
+  }) and (run.seconds > @timetable.seconds or (@best is some(best) and best.joules <= run.joules))
 }
 
 pub fn survey_for(course: Course, request: Request) -> Survey {
@@ -73,9 +61,15 @@ pub fn survey_for(course: Course, request: Request) -> Survey {
   Survey(course, coasting_points(course, request.coasting_points), scouts)
 }
 
-pub fn study(course: Course, fastest: FlatOut, survey: Survey, request: Request) -> Study {
+pub fn study(
+  course: Course,
+  fastest: FlatOut,
+  survey: Survey,
+  request: Request,
+  timetable: Timetable,
+) -> Study {
   proved require fastest.is_of(course) and survey.is_of(course)
-  claim request.has_timetable(fastest.seconds, result.timetable)
+  claim result.timetable == timetable
   claim result.is_right(course) and result.grid.coasting_points == survey.points.positions
 
   // No time that the table should cover is left without its row.
@@ -84,17 +78,15 @@ pub fn study(course: Course, fastest: FlatOut, survey: Survey, request: Request)
     course,
     result.grid.cruises,
     result.grid.coasting_points,
-    request.question(result.quickest.seconds, result.timetable),
+    request.question(result.quickest.seconds, timetable.seconds),
   )
 
-  timetable = request.timetable_for(fastest.seconds)
-  cruises =
-    cruising_speeds(course.platform_m(), fastest.peak_squared, Request { ..request, timetable })
-  (question, found) = ask(course, fastest, survey, cruises, request, timetable)
+  cruises = cruising_speeds(fastest.peak_squared, request.cruises, timetable)
+  (question, found) = ask(course, fastest, survey, cruises, request, timetable.seconds)
   trade_off = question.answer(found.trade_off)
   quickest = trade_off.first_where(run => run.seconds == question.quickest)
     else panic("the grid has the flat-out plan, which arrives")
-  best = choice.cheapest_within(found.trade_off, timetable)
+  best = choice.cheapest_within(found.trade_off, timetable.seconds)
   grid = Grid { cruises, coasting_points: survey.points.positions }
   made = Study { grid, arrived: found.arrived, trade_off, quickest, timetable, best }
   prove every row in made.trade_off { motion.is_driven_safely(course, row.plan) } by {
@@ -105,7 +97,7 @@ pub fn study(course: Course, fastest: FlatOut, survey: Survey, request: Request)
     if question.can_do_without(run, found.trade_off) { made.is_no_dearer_than(run) }
   } by {
     unfold question.can_do_without(run, found.trade_off)
-    prove question.asks_for(timetable)
+    prove question.asks_for(timetable.seconds)
     prove every row in made.trade_off {
       if run.seconds <= row.seconds { row.joules <= run.joules }
     } by {
@@ -157,14 +149,13 @@ pub fn best_effort(
   fastest: FlatOut,
   survey: Survey,
   request: Request,
-  timetable: Seconds,
+  timetable: Timetable,
 ) -> Run {
   proved require fastest.is_of(course) and survey.is_of(course)
   claim is_best_effort(result, course, fastest, survey.points.positions, request, timetable)
 
-  cruises =
-    cruising_speeds(course.platform_m(), fastest.peak_squared, Request { ..request, timetable })
-  chosen = focus.best_effort(course, fastest, survey, cruises, timetable)
+  cruises = cruising_speeds(fastest.peak_squared, request.cruises, timetable)
+  chosen = focus.best_effort(course, fastest, survey, cruises, timetable.seconds)
   proof motion.real_runs_are_safe(course, chosen)
   chosen
 }
@@ -175,11 +166,10 @@ pub spec fn is_best_effort(
   fastest: FlatOut,
   positions: [Position],
   request: Request,
-  timetable: Seconds,
+  timetable: Timetable,
 ) -> Bool {
-  cruises =
-    cruising_speeds(course.platform_m(), fastest.peak_squared, Request { ..request, timetable })
-  focus.is_best_effort(chosen, course, cruises, positions, timetable)
+  cruises = cruising_speeds(fastest.peak_squared, request.cruises, timetable)
+  focus.is_best_effort(chosen, course, cruises, positions, timetable.seconds)
     and motion.is_driven_safely(course, chosen.plan)
 }
 
@@ -206,44 +196,15 @@ pub spec fn Trade.is_right(self) -> Bool {
     }
 }
 
-// The request's timetable is for running the whole line, which is `length_m` long.
-pub fn whole_trade(leg: Drivable, length_m: Position, request: Request) -> Trade {
+pub fn whole_trade(leg: Drivable, request: Request, timetable: Timetable) -> Trade {
   claim result.is_right() and identical(result.course, leg.course)
 
   Drivable { course, fastest } = leg
   survey = survey_for(course, request)
-  cruises = cruising_speeds(length_m, fastest.peak_squared, request)
+  cruises = cruising_speeds(fastest.peak_squared, request.cruises, timetable)
   question = Question.whole_trade(fastest.seconds)
   found = sweep.search(course, fastest, survey, cruises, question)
   Trade(course, Grid { cruises, coasting_points: survey.points.positions }, found)
-}
-
-spec fn is_asked_by(timetable: Seconds, question: Question) -> Bool {
-  listed = question.deadlines else return true
-  listed.has(timetable)
-}
-
-pub fn Request.question(self, quickest: Int, timetable: Seconds) -> Question {
-  claim result.quickest == quickest and is_asked_by(timetable, result)
-  claim @lists_all == (result.deadlines is none)
-
-  if @lists_all { return Question.whole_trade(quickest) }
-  Question.highlights(quickest, timetable)
-}
-
-// It's the one that was given, or else the time at full power plus 5%, rounded up.
-pub spec fn Request.has_timetable(self, full_power_s: Int, seconds: Int) -> Bool {
-  if @timetable is some(given) {
-    seconds == given
-  } else {
-    0 <= 100 * seconds - 105 * full_power_s < 100
-  }
-}
-
-pub fn Request.timetable_for(self, full_power_s: Int) -> Seconds {
-  claim @has_timetable(full_power_s, result)
-
-  @timetable else (full_power_s * (100 + margin_percent)).ceil_div(100)
 }
 
 // The lanes keep no speeds, so the plain version drives a chosen plan again, which also checks
@@ -260,12 +221,11 @@ pub fn replay(course: Course, run: Run, keeps_samples: Bool = true) -> Recording
 }
 
 // Goes down from the most that the train reaches to half of that, or further for a slow timetable.
-// The request's timetable is for `length_m` of running.
-pub fn cruising_speeds(length_m: Position, peak: F32, request: Request) -> List<TenthsOfKmh> {
+pub fn cruising_speeds(peak: F32, count: Count, timetable: Timetable) -> List<TenthsOfKmh> {
   highest = (10.0 * F64(peak).sqrt()).ceil().to_int() else panic("a peak is within the limits")
   var lowest = highest / 2
-  if request.timetable is some(seconds) { lowest = min(lowest, 36 * length_m / seconds) }
-  spread(highest, max(lowest, 1), request.cruises).map(speed => TenthsOfKmh(speed))
+  if timetable.average_speed() is some(average) { lowest = min(lowest, average) }
+  spread(highest, max(lowest, 1), count).map(speed => TenthsOfKmh(speed))
 }
 
 // The last point is the platform, so that plan never coasts.

@@ -7,7 +7,9 @@ import ./runs { Plan }
 const small = Request { cruises: 8, coasting_points: 8 }
 
 fn study_of(course: Course, request: Request) -> Study {
-  study(course, flat_out.drive(course), survey_for(course, request), request)
+  fastest = flat_out.drive(course)
+  timetable = Timetable(request, level_line(course.platform_m()), fastest.seconds)
+  study(course, fastest, survey_for(course, request), request, timetable)
 }
 
 expect spread(100, 50, 3) == [100, 75, 50]
@@ -16,22 +18,22 @@ expect spread(1, 3, 100) == [1, 2, 3]
 test "a train with no drag saves energy only by going slower" {
   // At v m/s it takes 10,025 / v + 2v seconds, so 350 s needs 36.1 m/s, or 129.9 km/h.
   course = Course(ideal_train(), level_line(10_025))
-  found = study_of(course, Request { cruises: 901, coasting_points: 2, timetable: 350 })
+  found = study_of(course, Request { cruises: 901, coasting_points: 2, given_time: 350 })
   expect found.quickest.seconds == 301 and found.best?.plan.cruise == 1299
 }
 
 test "the timetable is 5% over the run at full power unless it's given" {
   course = Course(ideal_train(), level_line(10_025))
-  expect study_of(course, small).timetable == 317
-  expect study_of(course, Request { ..small, timetable: 301 }).best?.seconds == 301
-  expect study_of(course, Request { ..small, timetable: 300 }).best is none
+  expect study_of(course, small).timetable.seconds == 317
+  expect study_of(course, Request { ..small, given_time: 301 }).best?.seconds == 301
+  expect study_of(course, Request { ..small, given_time: 300 }).best is none
 }
 
 test "a slow timetable brings in slower plans" {
   course = Course(ideal_train(), level_line(10_025))
-  found = study_of(course, Request { cruises: 200, coasting_points: 2, timetable: 2000 })
+  found = study_of(course, Request { cruises: 200, coasting_points: 2, given_time: 2000 })
   expect found.best is some(best) and best.seconds > 1700
-  expect study_of(course, Request { ..small, timetable: Int.max_value() }).best is not none
+  expect study_of(course, Request { ..small, given_time: Int.max_value() }).best is not none
 }
 
 test "on the sample, coasting pays, and no useful coasting point is left out" {
@@ -63,10 +65,13 @@ test "a hill that's too steep to climb is reported" {
 test "no tested plan is on time for less energy than the chosen one" (_run: u16) {
   (train, line) = fixtures.any_train_and_line()
   course = Course(train, line) catch _ { return }
-  timetable = if Sim.below(2) == 0 { none } else { some(Seconds(1 + Sim.below(600))) }
-  found = study_of(course, Request { cruises: 4, coasting_points: 4, timetable }) catch _ { return }
-  punctual =
-    fixtures.plain_drive_all(course, found.grid).filter(run => run.seconds <= found.timetable)
+  given_time = if Sim.below(2) == 0 { none } else { some(Seconds(1 + Sim.below(600))) }
+  found = study_of(course, Request { cruises: 4, coasting_points: 4, given_time }) catch _ {
+    return
+  }
+
+  punctual = fixtures.plain_drive_all(course, found.grid)
+    .filter(run => run.seconds <= found.timetable.seconds)
   expect found.best?.joules == punctual.map(run => run.joules).min()
 }
 
@@ -74,7 +79,8 @@ test "if some plan beats the flat-out run, the table starts from that one, but n
   course = Course(fixtures.sample_train(), level_line(20_000))
   fastest = flat_out.drive(course)
   slower = FlatOut { ..fastest, seconds: fastest.seconds + 25 }
-  timetable = Seconds((105 * slower.seconds).ceil_div(100))
-  expect study(course, slower, survey_for(course, small), small)
-    == study_of(course, Request { ..small, timetable })
+  timetable = Timetable(small, level_line(20_000), slower.seconds)
+  given_time = Seconds((105 * slower.seconds).ceil_div(100))
+  expect study(course, slower, survey_for(course, small), small, timetable)
+    == study_of(course, Request { ..small, given_time })
 }

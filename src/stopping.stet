@@ -4,10 +4,11 @@ import parallel
 import ./choice
 import ./course { Course }
 import ./flat_out { Drivable }
-import ./line { Leg, Line, Position }
+import ./line { Leg, Line }
 import ./motion
 import ./motor_out { Effect, Outcome }
-import ./planner { Request, Seconds, Trade }
+import ./planner { Trade }
+import ./request { Request, Seconds, Timetable }
 import ./runs { Cost, Itinerary }
 import ./sharing { Sharing }
 import ./train { Train }
@@ -17,7 +18,7 @@ pub data Study {
   dwells: Cost,
   trade_off: List<Cost>,  // all of it, or the rows of the short table
   quickest: Cost,
-  timetable: Seconds,
+  timetable: Timetable,
   best: Itinerary?,  // none if no combination is on time
 }
 
@@ -54,7 +55,7 @@ pub spec fn Study.is_right(self) -> Bool {
     and (if @best is some(best) {
       is_combination(best, @legs, @dwells)
         and @trade_off.has(best.cost)
-        and best.cost.seconds <= @timetable
+        and best.cost.seconds <= @timetable.seconds
     } else {
       true
     })
@@ -63,14 +64,6 @@ pub spec fn Study.is_right(self) -> Bool {
         @quickest.seconds <= other.cost.seconds and @is_no_dearer_than(other.cost)
       }
     }
-}
-
-// The timetable is the one that was given, or else the legs' time at full power plus 5%, rounded
-// up, plus the dwells.
-pub spec fn Study.has_timetable_of(self, request: Request) -> Bool {
-  if request.timetable is some(given) { return @timetable == given }
-  full_power_s = @legs.sum(leg => flat_out.seconds_on(leg.course))
-  request.has_timetable(full_power_s, @timetable - @dwells.seconds)
 }
 
 // No combination is left without a row that's as good.
@@ -88,7 +81,7 @@ spec fn Study.is_no_dearer_than(self, cost: Cost) -> Bool {
   (every row in @trade_off {
     if cost.seconds <= row.seconds { row.joules <= cost.joules }
   })
-    and (cost.seconds > @timetable
+    and (cost.seconds > @timetable.seconds
       or (@best is some(best)
         and (best.cost.joules, best.cost.seconds) <= (cost.joules, cost.seconds)))
 }
@@ -99,7 +92,14 @@ pub type Studies = (Study, Effect?)
 // Fails as the first leg that can't be driven does.
 pub fn study_both(train: Train, line: Line, request: Request) -> Studies {
   claim if succeeds { result.0.is_of(train, line) and result.0.is_right() }
-  claim if succeeds { result.0.has_timetable_of(request) }
+  claim if succeeds {
+    result.0.timetable.is_for(
+      request,
+      line,
+      result.0.legs.sum(leg => flat_out.seconds_on(leg.course)),
+    )
+  }
+
   claim if succeeds and request.lists_all { result.0.has_whole_trade() }
 
   study_both_by(train, line, request, planner.whole_trade)
@@ -110,16 +110,13 @@ pub fn study_both_by(
   train: Train,
   line: Line,
   request: Request,
-  trade_for: pure fn(Drivable, Position, Request) -> Trade,
+  trade_for: pure fn(Drivable, Request, Timetable) -> Trade,
 ) -> Studies {
-  dwells = dwells_of(train, line)
   drivable = lay_out(train, line, line.legs())
-  timetable: Seconds =
-    request.timetable else (request.timetable_for(full_power_seconds(drivable)) + dwells.seconds)
-  running = without_dwells(request, timetable, dwells)
-  legs = parallel.map(drivable, leg => trade_for(leg, line.length_m, running))
-  study = choose(legs, dwells, request, timetable)
-  effect = study.best.map(best => study.with_motor_out(best, train, line, request, trade_for))
+  timetable = Timetable(request, line, full_power_seconds(drivable))
+  legs = parallel.map(drivable, leg => trade_for(leg, request, timetable))
+  study = choose(legs, dwells_of(train, timetable.dwell_s), request, timetable)
+  effect = study.best.map(best => study.with_motor_out(best, train, request, trade_for))
   (study, effect)
 }
 
@@ -157,23 +154,21 @@ fn Study.with_motor_out(
   self,
   best: Itinerary,
   train: Train,
-  line: Line,
   request: Request,
-  trade_for: pure fn(Drivable, Position, Request) -> Trade,
+  trade_for: pure fn(Drivable, Request, Timetable) -> Trade,
 ) -> Effect {
-  claim result.replanned.serves_as_well(result.same_plan, @timetable)
+  claim result.replanned.serves_as_well(result.same_plan, @timetable.seconds)
 
   courses = @legs.map(leg => leg.course.with_motors_out(train, 1))
-  running = without_dwells(request, @timetable, @dwells)
   replanned = {
     drivable = courses.map(course => Drivable(course))
-    legs = parallel.map(drivable, leg => trade_for(leg, line.length_m, running))
-    Outcome.arrives(best_effort(legs, @dwells, @timetable))
+    legs = parallel.map(drivable, leg => trade_for(leg, request, @timetable))
+    Outcome.arrives(best_effort(legs, @dwells, @timetable.seconds))
   } catch stall {
     Outcome.stalls(stall.at_m)
   }
 
-  motor_out.effect(courses, best.runs.map(run => run.plan), @dwells, replanned, @timetable)
+  motor_out.effect(courses, best.runs.map(run => run.plan), @dwells, replanned, @timetable.seconds)
 }
 
 // Returns the cheapest combination that keeps the timetable, or else the quickest.
@@ -191,18 +186,12 @@ fn best_effort(legs: [Trade], dwells: Cost, timetable: Seconds) -> Itinerary {
   sharing.itinerary(choice.cheapest_within(whole, timetable) else whole[0])
 }
 
-fn dwells_of(train: Train, line: Line) -> Cost {
-  seconds = line.stops.sum(stop => Int(stop.dwell_s))
+fn dwells_of(train: Train, seconds: Int) -> Cost {
   joules = 1000.0 * train.auxiliary_kw * F64(seconds)
   Cost {
     seconds,
     joules: joules.round().to_int() else panic("the input's ranges bound the energy"),
   }
-}
-
-// Its timetable is the time that's left for running, or none if the dwells leave no time.
-fn without_dwells(request: Request, timetable: Seconds, dwells: Cost) -> Request {
-  Request { ..request, timetable: Seconds.of(timetable - dwells.seconds) }
 }
 
 fn share(legs: [Trade], dwells: Cost) -> Sharing {
@@ -218,7 +207,7 @@ fn share(legs: [Trade], dwells: Cost) -> Sharing {
   Sharing(legs.map(leg => leg.found.trade_off), dwells)
 }
 
-fn choose(take legs: List<Trade>, dwells: Cost, request: Request, timetable: Seconds) -> Study {
+fn choose(take legs: List<Trade>, dwells: Cost, request: Request, timetable: Timetable) -> Study {
   claim identical(result.legs, legs) and result.dwells == dwells and result.timetable == timetable
   claim if every leg in legs { leg.is_right() } {
     result.is_right() and (not request.lists_all or result.has_whole_trade())
@@ -227,7 +216,7 @@ fn choose(take legs: List<Trade>, dwells: Cost, request: Request, timetable: Sec
   sharing = share(legs, dwells)
   whole = sharing.trade_off()
   quickest = whole[0]
-  question = request.question(quickest.seconds, timetable)
-  best = choice.cheapest_within(whole, timetable).map(cost => sharing.itinerary(cost))
+  question = request.question(quickest.seconds, timetable.seconds)
+  best = choice.cheapest_within(whole, timetable.seconds).map(cost => sharing.itinerary(cost))
   Study { legs, dwells, trade_off: question.answer(whole), quickest, timetable, best }
 }

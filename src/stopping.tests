@@ -8,13 +8,13 @@ import ./plain { Stall }
 
 const small = Request { cruises: 2, coasting_points: 2 }
 
-fn study_of(line: Line, timetable: Seconds? = none) -> Study {
-  study_both(ideal_train(), line, Request { ..small, timetable }).0
+fn study_of(line: Line, given_time: Seconds? = none) -> Study {
+  study_both(ideal_train(), line, Request { ..small, given_time }).0
 }
 
 test "the default timetable adds 5% to the legs, and nothing to the dwells" {
   found = study_of(calling_at(level_line(20_050), [10_025], 1000))
-  expect found.quickest.seconds == 301 + 1000 + 301 and found.timetable == 633 + 1000
+  expect found.quickest.seconds == 301 + 1000 + 301 and found.timetable.seconds == 633 + 1000
 }
 
 test "every leg's speeds go down to the whole line's average, without the dwells" {
@@ -43,8 +43,8 @@ test "the best plan and the rows are those of driving every combination" (
 ) {
   train = sim.one_of([fixtures.sample_train(), fixtures.any_train()])
   line = fixtures.with_any_start(train, fixtures.with_any_stops(fixtures.any_line()))
-  timetable = if Sim.below(2) == 0 { none } else { some(Seconds(1 + Sim.below(1200))) }
-  request = Request { cruises: 3, coasting_points: 3, timetable, lists_all }
+  given_time = if Sim.below(2) == 0 { none } else { some(Seconds(1 + Sim.below(1200))) }
+  request = Request { cruises: 3, coasting_points: 3, given_time, lists_all }
   (found, _) = study_both(train, line, request) catch _ { return }
 
   seconds = line.stops.sum(stop => Int(stop.dwell_s))
@@ -52,7 +52,7 @@ test "the best plan and the rows are those of driving every combination" (
   driven = found.legs.map(leg => fixtures.plain_drive_all(leg.course, leg.grid))
   all = fixtures.combinations(driven, dwells)
   expect found.legs.map(leg => leg.found.arrived) == driven.map(leg => Int(leg.size))
-  expect found.best == fixtures.plain_best(all, found.timetable)
+  expect found.best == fixtures.plain_best(all, found.timetable.seconds)
   expect found.trade_off[0].seconds == all.map(each => each.cost.seconds).min()
   for row in found.trade_off { expect fixtures.plain_best(all, row.seconds)?.cost == row }
 
@@ -68,10 +68,9 @@ test "with a motor out, the advice is the new grids' best, unless the same plan 
   line = fixtures.with_any_start(train, fixtures.with_any_stops(fixtures.any_line()))
   request = Request { cruises: 3, coasting_points: 3 }
   (found, some(effect)) = study_both(train, line, request) else panic("a plan is on time")
-  running = Request { ..request, timetable: found.timetable - found.dwells.seconds }
   driven = found.legs.map(leg => {
     weaker = leg.course.with_motors_out(train, 1)
-    cruises = planner.cruising_speeds(line.length_m, flat_out.drive(weaker).peak_squared, running)
+    cruises = planner.cruising_speeds(flat_out.drive(weaker).peak_squared, 3, found.timetable)
     fixtures.plain_drive_all(weaker, Grid { ..leg.grid, cruises })
   })
 
@@ -79,7 +78,7 @@ test "with a motor out, the advice is the new grids' best, unless the same plan 
   if effect.same_plan is :arrives(kept) { all.push(kept) }
   :arrives(advice) = effect.replanned else panic("it can climb any of these hills")
   expect all.has(advice)
-  match fixtures.plain_best(all, found.timetable) {
+  match fixtures.plain_best(all, found.timetable.seconds) {
     some(best) => expect advice.cost == best.cost
     none => expect advice.cost.seconds == all.map(each => each.cost.seconds).min()
   }
