@@ -9,10 +9,11 @@ import /src/lanes { Lanes }
 import /src/line { Line }
 import /src/main as runcurve { Studies }
 import /src/motor_out { Outcome, Weakened }
-import /src/planner { Study, Trade }
+import /src/planner { Trade }
 import /src/request { Request, Timetable }
 import /src/runs { Itinerary, Run, TenthsOfKmh }
 import /src/stopping
+import /src/study { Study }
 import /src/sweep { Found, Grid }
 import /src/train { Train }
 
@@ -25,7 +26,7 @@ fn main() -> u8 {
 
 fn study_both(course: Course, train: Train, line: Line, request: Request) -> Studies {
   points = Points(course, planner.coasting_points(course, request.coasting_points))
-  healthy = study(course, line, points, request)
+  healthy = study_of(course, line, points, request)
   replanned = healthy.best.map(_ => {
     replan(course.with_motors_out(train, 1), points, request, healthy.timetable)
   })
@@ -33,21 +34,23 @@ fn study_both(course: Course, train: Train, line: Line, request: Request) -> Stu
   (healthy, Weakened(course, train), replanned)
 }
 
-fn study(course: Course, line: Line, points: Points, request: Request) -> Study {
+fn study_of(course: Course, line: Line, points: Points, request: Request) -> Study {
   proved require points.are_on(course.steps)
 
   fastest = flat_out.drive(course)
   timetable = Timetable(request, line, fastest.seconds)
   cruises = planner.cruising_speeds(fastest.peak_squared, request.cruises, timetable)
   found = drive_all(course, fastest, points, cruises)
-  quickest = found.trade_off[0]
+  quickest = found.trade_off[0].cost()
+  rows = request.question(quickest.seconds, timetable.seconds).answer(found.trade_off)
+  best = choice.cheapest_within(found.trade_off, timetable.seconds)
   Study {
-    grid: Grid { cruises, coasting_points: points.positions },
-    arrived: found.arrived,
-    trade_off: request.question(quickest.seconds, timetable.seconds).answer(found.trade_off),
+    legs: [Trade(course, Grid { cruises, coasting_points: points.positions }, found)],
+    dwells: runs.no_dwells,
+    trade_off: rows.map(run => run.cost()),
     quickest,
     timetable,
-    best: choice.cheapest_within(found.trade_off, timetable.seconds),
+    best: best.map(Itinerary.nonstop),
   }
 }
 

@@ -33,6 +33,7 @@ pub fn add(leg: [Run], rest: [Cost]) -> List<Cost> {
   proved require is_trade_off(leg) and is_trade_off(rest)
   claim are_best_sums(result, leg, rest)
 
+  if rest is [only] { return leg.map(run => only.plus(run)) }
   var sums: List<Cost> = [rest[0].plus(leg[0])]
   slowest = leg[leg.size - 1].seconds + rest[rest.size - 1].seconds
   var from = sums[0].seconds + 1

@@ -9,12 +9,13 @@ import ./flat_out
 import ./line { Line }
 import ./motor_out { Outcome, Weakened }
 import ./plain { Stall }
-import ./planner { Study }
+import ./planner
 import ./refusal { Refusal }
 import ./report
 import ./request { Count, Request, Seconds, Timetable }
-import ./runs { Itinerary }
+import ./runs
 import ./stopping
+import ./study { Study }
 import ./train { Train }
 import ./units
 
@@ -66,14 +67,17 @@ spec fn are_right(
   request: Request,
 ) -> Bool {
   (study, weakened, replanned) = studies
-  study.is_right(course)
-    and course.are_between_steps(study.grid.coasting_points)
+  study.legs is [only]
+    and identical(only.course, course)
+    and only.is_real()
+    and study.is_right()
+    and study.has_rows_for(request)
     and study.timetable.is_for(request, line, flat_out.seconds_on(course))
     and weakened.course.coasts_like(course)
     and weakened.course.pulls_like(train, motors_out: 1)
     and match replanned {
       some(outcome) =>
-        weakened.is_replanned(outcome, study.grid.coasting_points, request, study.timetable)
+        weakened.is_replanned(outcome, only.grid.coasting_points, request, study.timetable)
       none => study.best is none
     }
 }
@@ -88,22 +92,17 @@ fn plan_nonstop(
   course = Course(train, line)
   (study, weakened, if_on_time) = studies_for(course, train, line, request)
   words = [
-    report.heading(train, line, study.grid.plan_count(), study.arrived),
+    report.heading(train, line, study.legs[0].grid.plan_count(), study.legs[0].found.arrived),
     report.trade_table(study, line),
-    report.verdict(
-      study.best.map(Itinerary.nonstop),
-      study.quickest.cost(),
-      study.timetable.seconds,
-      line,
-    ),
+    report.verdict(study.best, study.quickest, study.timetable.seconds, line),
   ].join("\n")
 
   (some(best), some(replanned)) = (study.best, if_on_time) else return (words, false)
   (picture, effect) = parallel.both_complete(
-    () => chart.draw(course.steps, line, planner.replay(course, best).samples),
+    () => chart.draw(course.steps, line, planner.replay(course, best.runs[0]).samples),
     () => motor_out.effect(
       [weakened.course],
-      [best.plan],
+      [best.runs[0].plan],
       runs.no_dwells,
       replanned,
       study.timetable.seconds,
@@ -111,7 +110,7 @@ fn plan_nonstop(
   )
 
   (
-    "{words}\n{picture}\n{report.motor_loss(effect, best.cost(), study.timetable.seconds, line)}",
+    "{words}\n{picture}\n{report.motor_loss(effect, best.cost, study.timetable.seconds, line)}",
     true,
   )
 }
@@ -127,7 +126,7 @@ fn plan_stopping(
   plan_count = study.legs.sum(leg => leg.grid.plan_count())
   words = [
     report.heading(train, line, plan_count, study.legs.sum(leg => leg.found.arrived)),
-    report.stopping_trade_table(study),
+    report.trade_table(study, line),
     report.verdict(study.best, study.quickest, study.timetable.seconds, line),
   ].join("\n")
 
@@ -161,7 +160,10 @@ fn study_both(course: Course, train: Train, line: Line, request: Request) -> Stu
 
   // If even the flat-out run is late, the report will almost surely have no motor-out study.
   (study, early) = parallel.both_complete(
-    () => planner.study(course, fastest, survey, request, timetable),
+    () => {
+      leg = planner.trade_for_rows(course, fastest, survey, request, timetable)
+      Study([leg], runs.no_dwells, request, timetable)
+    },
     () => if fastest.seconds <= timetable.seconds {
       some(weakened.replan(survey, request, timetable))
     } else {

@@ -10,6 +10,7 @@ import ./planner
 import ./request { Request, Timetable }
 import ./runs { Plan }
 import ./step { stall_squared }
+import ./study { Study }
 import ./train { Train }
 
 data Model { train: Train, line: Line, leg: Leg? = none }
@@ -157,10 +158,10 @@ test "the chosen plan is on time if the power goes off just where it says" {
   request = Request { cruises: 128, coasting_points: 128, given_time: 180 }
   survey = planner.survey_for(course, request)
   fastest = flat_out.drive(course)
-  study =
-    planner.study(course, fastest, survey, request, Timetable(request, model.line, fastest.seconds))
-  best = study.best else panic("a plan is on time")
-  (seconds, _) = model.drive(best.plan, model.train.motors)
+  timetable = Timetable(request, model.line, fastest.seconds)
+  leg = planner.trade_for_rows(course, fastest, survey, request, timetable)
+  best = Study([leg], runs.no_dwells, request, timetable).best else panic("a plan is on time")
+  (seconds, _) = model.drive(best.runs[0].plan, model.train.motors)
   expect seconds <= 180.0
 }
 

@@ -1,6 +1,6 @@
 // Which runs a report needs. A search can pass over any plan that isn't one of them.
 import ./choice
-import ./runs { Costed, Run }
+import ./runs { Cost, Costed, Run }
 
 // The short table covers journeys up to a quarter longer than the quickest.
 const table_range_percent = 25
@@ -17,13 +17,13 @@ pub spec fn Question.asks_for(self, deadline: Int) -> Bool {
   deadline < @quickest or if @deadlines is some(listed) { listed.has(deadline) } else { true }
 }
 
-// For each deadline that's asked for and that `run` keeps, one of `found` keeps it for no more
+// For each deadline that's asked for and that `option` keeps, one of `found` keeps it for no more
 // energy.
-pub spec fn Question.can_do_without(self, run: Run, found: [Run]) -> Bool {
+pub spec fn Question.can_do_without<T: Costed>(self, option: T, found: [T]) -> Bool {
   opaque
   every deadline: Int {
-    if @asks_for(deadline) and run.seconds <= deadline {
-      choice.has_within(found, deadline, run.joules)
+    if @asks_for(deadline) and option.cost().seconds <= deadline {
+      choice.has_within(found, deadline, option.cost().joules)
     }
   }
 }
@@ -93,16 +93,16 @@ spec fn are_rows_for<T: Costed>(deadlines: [Int], rows: [T], trade_off: [T]) -> 
 }
 
 // A row of the answer is the cheapest for its own time too.
-pub proof fn Question.row_is_cheapest(self, row: Run, found: [Run], run: Run) {
-  require choice.is_trade_off(found) and found.has(row) and @can_do_without(run, found)
+pub proof fn Question.row_is_cheapest(self, row: Cost, found: [Cost], cost: Cost) {
+  require choice.is_trade_off(found) and found.has(row) and @can_do_without(cost, found)
   require if @deadlines is some(listed) {
     any deadline in listed { choice.is_cheapest_within(row, found, deadline) }
   }
 
-  claim if run.seconds <= row.seconds { row.joules <= run.joules }
+  claim if cost.seconds <= row.seconds { row.joules <= cost.joules }
 
   if @deadlines is none {
-    prove @asks_for(run.seconds) and choice.has_within(found, run.seconds, run.joules)
+    prove @asks_for(cost.seconds) and choice.has_within(found, cost.seconds, cost.joules)
   }
 }
 

@@ -3,9 +3,8 @@ import printf
 import unicode
 import ./line { Line }
 import ./motor_out { Effect }
-import ./planner { Study }
 import ./runs { Cost, Itinerary, Plan }
-import ./stopping
+import ./study { Study }
 import ./train { Train }
 import ./units
 
@@ -19,28 +18,16 @@ pub fn heading(train: Train, line: Line, plan_count: Int, arrivals: Int) -> Text
 }
 
 pub fn trade_table(study: Study, line: Line) -> Text {
-  var rows: List<List<Text>> = [["Time", "kWh", "Saved", "Cruise km/h", "Coast from km"]]
-  for run in study.trade_off {
-    var row = cost_cells(run.cost(), study.quickest.cost()) + plan_cells(run.plan, line.length_m)
-    if study.best is some(best) and best.cost() == run.cost() { row.push("<- best") }
-    rows.push(row)
-  }
-
-  titled_trade(rows)
-}
-
-pub fn stopping_trade_table(study: stopping.Study) -> Text {
-  var rows: List<List<Text>> = [["Time", "kWh", "Saved"]]
+  var titles: List<Text> = ["Time", "kWh", "Saved"]
+  if line.stops.is_empty() { titles += ["Cruise km/h", "Coast from km"] }
+  var rows: List<List<Text>> = [titles]
   for cost in study.trade_off {
     var row = cost_cells(cost, study.quickest)
+    if study.run_for(cost) is some(run) { row += plan_cells(run.plan, line.length_m) }
     if study.best?.cost == cost { row.push("<- best") }
     rows.push(row)
   }
 
-  titled_trade(rows)
-}
-
-fn titled_trade(rows: [List<Text>]) -> Text {
   "Least energy for each journey time\n"
     + unicode.format_table(rows, [:right, :right, :right, :right, :right])
 }

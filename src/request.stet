@@ -23,7 +23,7 @@ pub fn Request.question(self, quickest: Int, timetable: Seconds) -> Question {
   Question.highlights(quickest, timetable)
 }
 
-pub spec fn is_asked_by(timetable: Seconds, question: Question) -> Bool {
+spec fn is_asked_by(timetable: Seconds, question: Question) -> Bool {
   listed = question.deadlines else return true
   listed.has(timetable)
 }

@@ -3,6 +3,7 @@ import ./fixtures { calling_at, ideal_train, level_line }
 import ./flat_out
 import ./line { Gradient }
 import ./refusal { Refusal }
+import ./request { Seconds }
 import ./sweep { Grid }
 import ./plain { Stall }
 
