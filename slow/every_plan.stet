@@ -7,31 +7,31 @@ import /src/flat_out { Drivable, FlatOut }
 import /src/forks { Fork, Points }
 import /src/lanes { Lanes }
 import /src/line { Line }
-import /src/main as runcurve { Studies }
-import /src/motor_out { Outcome, Weakened }
+import /src/main as runcurve
+import /src/motor_out { Outcome, Replanned }
 import /src/planner { Trade }
 import /src/request { Request, Timetable }
 import /src/runs { Itinerary, Run, TenthsOfKmh }
 import /src/stopping
-import /src/study { Study }
+import /src/study { Studies, Study }
 import /src/sweep { Found, Grid }
 import /src/train { Train }
 
-fn main() -> u8 {
-  runcurve.command(
-    study_both,
-    (train, line, request) => stopping.study_both_by(train, line, request, whole_trade),
-  )
-}
+fn main() -> u8 { runcurve.command(search) }
 
-fn study_both(course: Course, train: Train, line: Line, request: Request) -> Studies {
+fn search(train: Train, line: Line, request: Request) -> Studies {
+  if not line.stops.is_empty() {
+    return stopping.studies_by(train, line, request, whole_trade)
+  }
+
+  course = Course(train, line)
   points = Points(course, planner.coasting_points(course, request.coasting_points))
   healthy = study_of(course, line, points, request)
-  replanned = healthy.best.map(_ => {
-    replan(course.with_motors_out(train, 1), points, request, healthy.timetable)
-  })
+  if healthy.best is none { return Studies { study: healthy, replanned: none } }
 
-  (healthy, Weakened(course, train), replanned)
+  weaker = course.with_motors_out(train, 1)
+  outcome = replan(weaker, points, request, healthy.timetable)
+  Studies { study: healthy, replanned: Replanned { courses: [weaker], outcome } }
 }
 
 fn study_of(course: Course, line: Line, points: Points, request: Request) -> Study {

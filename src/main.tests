@@ -2,8 +2,10 @@
 // by subject.
 import sim
 import server/scenarios { CommandResult, run_command, write_file }
+import ./course { Course }
 import ./fixtures { calling_at, level_line }
 import ./line { Gradient, Limit, Stop, Tunnel }
+import ./runs
 
 const stops_json: [u8] = embed "../samples/stops.json"
 const junction_json: [u8] = embed "../samples/junction.json"
@@ -234,7 +236,7 @@ test "driven as printed, a train keeps every time in both timetables" (_run: u16
   route = fixtures.with_any_start(train, fixtures.with_any_stops(fixtures.any_line()))
   if route.stops.is_empty() { return }
   request = Request { cruises: 6, coasting_points: 9 }
-  (text, _) = plan_stopping(train, route, request, stopping.study_both)
+  text = report.text(train, route, search(train, route, request))
   tables = text.split_text("Coast from km\n").list()
   expect tables.size == if text.contains("can still be kept") { 3 } else { 2 }
   for motors_out, table in tables[1..] { expect_kept(table.lines(), train, route, motors_out) }
@@ -547,14 +549,9 @@ test "any train that's accepted gets a report or a refusal, and never a panic" (
   any_line = fixtures.with_any_start(any_train, any_line)
   request = Request { cruises: 3, coasting_points: 3, given_time }
   for has_stops in [false, true] {
-    (text, is_on_time) = (if has_stops {
-      plan_stopping(any_train, fixtures.with_any_stops(any_line), request, stopping.study_both)
-    } else {
-      plan_nonstop(any_train, any_line, request, study_both)
-    }) catch _ {
-      continue
-    }
-
+    route = if has_stops { fixtures.with_any_stops(any_line) } else { any_line }
+    studies = search(any_train, route, request) catch _ { continue }
+    (text, is_on_time) = (report.text(any_train, route, studies), studies.study.best is not none)
     expect is_on_time == text.contains("\nWith one motor out\n")
     expect is_on_time or given_time is not none
   }

@@ -19,13 +19,16 @@ pub spec fn Outcome.serves_as_well(self, other: Outcome, timetable: Seconds) -> 
   self is :arrives(own) and choice.serves_as_well(own.cost, rival.cost, timetable)
 }
 
+// Each leg's course with one motor out, and the best that a new search of them found.
+pub data Replanned { courses: List<Course>, outcome: Outcome }
+
 pub data Effect {
   same_plan: Outcome,
   // The cheapest journey that keeps the timetable, or else the quickest.
   replanned: Outcome,
 }
 
-// The train with one motor out.
+// The train with one motor out, on a line with no stops.
 pub type Weakened { pub readonly course: Course, fastest: Fastest }
   claim if @fastest is :arrives(fastest) {
     fastest.is_of(@course)
@@ -43,25 +46,27 @@ pub fn Weakened.new(healthy: Course, train: Train) -> Weakened {
   Weakened { course, fastest }
 }
 
-pub spec fn Weakened.is_replanned(
-  self,
+pub spec fn is_replanned(
   outcome: Outcome,
+  course: Course,
   positions: [Position],
   request: Request,
   timetable: Timetable,
 ) -> Bool {
-  match @fastest {
-    :stalls(at_m) => outcome == :stalls(at_m) and flat_out.stalls(@course)
-    :arrives(fastest) => outcome is :arrives(advice)
-      and advice.runs is [run]
+  match outcome {
+    :stalls(_) => flat_out.stalls(course)
+    :arrives(advice) => advice.runs is [run]
       and advice.cost == run.cost()
-      and planner.is_best_effort(run, @course, fastest, positions, request, timetable)
+      and any fastest: FlatOut {
+        fastest.is_of(course)
+          and planner.is_best_effort(run, course, fastest, positions, request, timetable)
+      }
   }
 }
 
 pub fn Weakened.replan(self, survey: Survey, request: Request, timetable: Timetable) -> Outcome {
   proved require survey.is_of(@course)
-  claim @is_replanned(result, survey.points.positions, request, timetable)
+  claim is_replanned(result, @course, survey.points.positions, request, timetable)
 
   match @fastest {
     :stalls(at_m) => :stalls(at_m)

@@ -1,23 +1,40 @@
-// Puts a study into words and tables.
+// Puts the studies into words, tables and a chart.
+import parallel
 import printf
 import unicode
+import ./chart
 import ./line { Line }
 import ./motor_out { Effect }
+import ./planner { Trade }
 import ./runs { Cost, Itinerary, Plan }
-import ./study { Study }
+import ./study { Studies, Study }
 import ./train { Train }
 import ./units
 
-pub fn heading(train: Train, line: Line, plan_count: Int, arrivals: Int) -> Text {
+pub fn text(train: Train, line: Line, studies: Studies) -> Text {
+  study = studies.study
+  words = [heading(train, line, study), trade_table(study, line), verdict(study, line)].join("\n")
+  (some(best), some(replanned)) = (study.best, studies.replanned) else return words
+  timetable = study.timetable.seconds
+  plans = best.runs.map(run => run.plan)
+  (picture, effect) = parallel.both_complete(
+    () => speed_chart(study.legs, best, line),
+    () => motor_out.effect(replanned.courses, plans, study.dwells, replanned.outcome, timetable),
+  )
+
+  "{words}\n{picture}\n{motor_loss(effect, best.cost, timetable, line)}"
+}
+
+fn heading(train: Train, line: Line, study: Study) -> Text {
   names = printf.replace_control_chars("{train.name} on {line.name}")
-  tested = plan_count.with_commas()
-  arrived = arrivals.with_commas()
+  tested = study.legs.sum(leg => leg.grid.plan_count()).with_commas()
+  arrived = study.legs.sum(leg => leg.found.arrived).with_commas()
   start = if line.start_kmh > 0 { ", starting at {line.start_kmh} km/h" } else { "" }
   "{names}, {units.km(line.length_m)} km{start}\n"
     + "Tested {tested} plans, and {arrived} stop at the platform.\n"
 }
 
-pub fn trade_table(study: Study, line: Line) -> Text {
+fn trade_table(study: Study, line: Line) -> Text {
   var titles: List<Text> = ["Time", "kWh", "Saved"]
   if line.stops.is_empty() { titles += ["Cruise km/h", "Coast from km"] }
   var rows: List<List<Text>> = [titles]
@@ -41,15 +58,23 @@ fn plan_cells(plan: Plan, platform_m: Int) -> List<Text> {
   [units.kmh(plan.cruise), coast]
 }
 
-pub fn verdict(chosen: Itinerary?, quickest: Cost, seconds: Int, line: Line) -> Text {
-  timetable = units.time(seconds)
-  best = chosen
-    else return "No plan keeps a timetable of {timetable}. The quickest takes {units.time(quickest.seconds)}.\n"
+fn verdict(study: Study, line: Line) -> Text {
+  (timetable, quickest) = (units.time(study.timetable.seconds), units.time(study.quickest.seconds))
+  best = study.best
+    else return "No plan keeps a timetable of {timetable}. The quickest takes {quickest}.\n"
 
   "Best plan for a timetable of {timetable}\n{describe(best, line)}\n"
 }
 
-pub fn motor_loss(effect: Effect, best: Cost, timetable: Int, line: Line) -> Text {
+fn speed_chart(legs: [Trade], best: Itinerary, line: Line) -> Text {
+  samples = parallel.filled_by(legs.size, k => planner.replay(legs[k].course, best.runs[k]).samples)
+
+  // Joining the legs copies every step, which one leg can do without.
+  if legs is [only] { return chart.draw(only.course.steps, line, samples[0]) }
+  chart.draw(legs.flat_map(leg => leg.course.steps[..]), line, samples.flatten())
+}
+
+fn motor_loss(effect: Effect, best: Cost, timetable: Int, line: Line) -> Text {
   same_plan = match effect.same_plan {
     :stalls(at_m) => "The same plan stalls at km {units.km(at_m)}."
     :arrives(kept) => {

@@ -4,46 +4,47 @@ import parallel
 import ./course { Course }
 import ./flat_out { Drivable }
 import ./line { Leg, Line }
-import ./motor_out { Effect, Outcome }
+import ./motor_out { Outcome, Replanned }
 import ./planner { Trade }
 import ./request { Request, Timetable }
-import ./runs { Cost, Itinerary }
-import ./study { Study, are_whole, best_effort }
+import ./runs { Cost }
+import ./study { Studies, Study, are_whole, best_effort }
 import ./train { Train }
 
-// The train with all its motors, and what one out does to it if it's on time.
-pub type Studies = (Study, Effect?)
-
 // Fails as the first leg that can't be driven does.
-pub fn study_both(train: Train, line: Line, request: Request) -> Studies {
-  claim if succeeds { result.0.is_of(train, line) and result.0.is_right() }
+pub fn studies(train: Train, line: Line, request: Request) -> Studies {
+  claim if succeeds { result.are_right(train, line, request) }
   claim if succeeds {
-    result.0.timetable.is_for(
-      request,
-      line,
-      result.0.legs.sum(leg => flat_out.seconds_on(leg.course)),
-    )
+    are_whole(result.study.legs) and result.study.breaks_ties_by_time()
   }
 
-  claim if succeeds { result.0.has_rows_for(request) }
-  claim if succeeds { are_whole(result.0.legs) and result.0.breaks_ties_by_time() }
-
-  study_both_by(train, line, request, planner.whole_trade)
+  studies_by(train, line, request, planner.whole_trade)
 }
 
+type TradeSearch = pure fn(Drivable, Request, Timetable) -> Trade
+
 // slow/every_plan.stet has its own `trade_for`.
-pub fn study_both_by(
-  train: Train,
-  line: Line,
-  request: Request,
-  trade_for: pure fn(Drivable, Request, Timetable) -> Trade,
-) -> Studies {
+pub fn studies_by(train: Train, line: Line, request: Request, trade_for: TradeSearch) -> Studies {
   drivable = lay_out(train, line, line.legs())
   timetable = Timetable(request, line, full_power_seconds(drivable))
   legs = parallel.map(drivable, leg => trade_for(leg, request, timetable))
   study = Study(legs, dwells_of(train, timetable.dwell_s), request, timetable)
-  effect = study.best.map(best => with_motor_out(study, best, train, request, trade_for))
-  (study, effect)
+  replanned = study.best.map(_ => replan(study, train, request, trade_for))
+  Studies { study, replanned }
+}
+
+// Searches every leg again with one motor out, and shares the time out afresh.
+fn replan(study: Study, train: Train, request: Request, trade_for: TradeSearch) -> Replanned {
+  courses = study.legs.map(leg => leg.course.with_motors_out(train, 1))
+  outcome = {
+    drivable = courses.map(course => Drivable(course))
+    legs = parallel.map(drivable, leg => trade_for(leg, request, study.timetable))
+    Outcome.arrives(best_effort(legs, study.dwells, study.timetable.seconds))
+  } catch stall {
+    Outcome.stalls(stall.at_m)
+  }
+
+  Replanned { courses, outcome }
 }
 
 fn full_power_seconds(drivable: [Drivable]) -> Int {
@@ -73,34 +74,6 @@ fn lay_out(train: Train, line: Line, legs: [Leg]) -> List<Drivable> {
   }
 
   drivable
-}
-
-// What one motor out does to the study's best plan.
-fn with_motor_out(
-  study: Study,
-  best: Itinerary,
-  train: Train,
-  request: Request,
-  trade_for: pure fn(Drivable, Request, Timetable) -> Trade,
-) -> Effect {
-  claim result.replanned.serves_as_well(result.same_plan, study.timetable.seconds)
-
-  courses = study.legs.map(leg => leg.course.with_motors_out(train, 1))
-  replanned = {
-    drivable = courses.map(course => Drivable(course))
-    legs = parallel.map(drivable, leg => trade_for(leg, request, study.timetable))
-    Outcome.arrives(best_effort(legs, study.dwells, study.timetable.seconds))
-  } catch stall {
-    Outcome.stalls(stall.at_m)
-  }
-
-  motor_out.effect(
-    courses,
-    best.runs.map(run => run.plan),
-    study.dwells,
-    replanned,
-    study.timetable.seconds,
-  )
 }
 
 fn dwells_of(train: Train, seconds: Int) -> Cost {

@@ -10,7 +10,7 @@ import ./plain { Stall }
 const small = Request { cruises: 2, coasting_points: 2 }
 
 fn study_of(line: Line, given_time: Seconds? = none) -> Study {
-  study_both(ideal_train(), line, Request { ..small, given_time }).0
+  studies(ideal_train(), line, Request { ..small, given_time }).study
 }
 
 test "the default timetable adds 5% to the legs, and nothing to the dwells" {
@@ -46,7 +46,7 @@ test "the best plan and the rows are those of driving every combination" (
   line = fixtures.with_any_start(train, fixtures.with_any_stops(fixtures.any_line()))
   given_time = if Sim.below(2) == 0 { none } else { some(Seconds(1 + Sim.below(1200))) }
   request = Request { cruises: 3, coasting_points: 3, given_time, lists_all }
-  (found, _) = study_both(train, line, request) catch _ { return }
+  found = studies(train, line, request).study catch _ { return }
 
   seconds = line.stops.sum(stop => Int(stop.dwell_s))
   dwells = Cost { seconds, joules: if train.auxiliary_kw == 0.0 { 0 } else { 400_000 * seconds } }
@@ -68,7 +68,11 @@ test "with a motor out, the advice is the new grids' best, unless the same plan 
   train = fixtures.sample_train()
   line = fixtures.with_any_start(train, fixtures.with_any_stops(fixtures.any_line()))
   request = Request { cruises: 3, coasting_points: 3 }
-  (found, some(effect)) = study_both(train, line, request) else panic("a plan is on time")
+  Studies { study: found, replanned } = studies(train, line, request)
+  (some(chosen), some(Replanned { courses, outcome })) =
+    (found.best, replanned) else panic("a plan is on time")
+  plans = chosen.runs.map(run => run.plan)
+  effect = motor_out.effect(courses, plans, found.dwells, outcome, found.timetable.seconds)
   driven = found.legs.map(leg => {
     weaker = leg.course.with_motors_out(train, 1)
     cruises = planner.cruising_speeds(flat_out.drive(weaker).peak_squared, 3, found.timetable)

@@ -1,7 +1,9 @@
 // The rows of a journey's report and its best plan, chosen from what was found on each leg.
 import ./choice
+import ./flat_out
 import ./line { Line }
 import ./motion
+import ./motor_out { Replanned }
 import ./planner { Trade }
 import ./request { Request, Seconds, Timetable }
 import ./runs { Cost, Itinerary, Run }
@@ -176,4 +178,20 @@ fn share(legs: [Trade], dwells: Cost) -> Sharing {
   }
 
   Sharing(legs.map(leg => leg.found.trade_off), dwells)
+}
+
+// All that a report is made from: the study with all the motors, and with one out.
+pub data Studies { study: Study, replanned: Replanned? }
+
+// What both searches promise. The weaker train is only studied if a plan is on time.
+pub spec fn Studies.are_right(self, train: Train, line: Line, request: Request) -> Bool {
+  @study.is_of(train, line)
+    and @study.is_right()
+    and @study.has_rows_for(request)
+    and @study.timetable.is_for(
+      request,
+      line,
+      @study.legs.sum(leg => flat_out.seconds_on(leg.course)),
+    )
+    and (@replanned is none) == (@study.best is none)
 }
