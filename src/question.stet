@@ -92,6 +92,23 @@ spec fn are_rows_for<T: Costed>(deadlines: [Int], rows: [T], trade_off: [T]) -> 
     }
 }
 
+// The cheapest for a deadline is itself a row, since no other has the same energy.
+pub proof fn Question.has_row(self, rows: [Cost], found: [Cost], deadline: Int, row: Cost) {
+  require choice.is_trade_off(found)
+    and found.has(row)
+    and choice.is_cheapest_within(row, found, deadline)
+  require every each in rows { found.has(each) }
+  require if @deadlines is some(listed) {
+    listed.has(deadline) and are_rows_for(listed, rows, found)
+  } else {
+    rows == found
+  }
+
+  claim rows.has(row)
+
+  prove choice.has_within(rows, deadline, row.joules)
+}
+
 // A row of the answer is the cheapest for its own time too.
 pub proof fn Question.row_is_cheapest(self, row: Cost, found: [Cost], cost: Cost) {
   require choice.is_trade_off(found) and found.has(row) and @can_do_without(cost, found)

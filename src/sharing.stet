@@ -63,6 +63,7 @@ pub fn Sharing.new(take legs: List<List<Run>>, dwells: Cost) -> Sharing {
 pub fn Sharing.trade_off(self) -> [Cost] {
   claim choice.is_trade_off(result)
   claim every cost in result { is_total(cost.seconds, cost.joules, @legs, 0, @dwells) }
+  claim if @legs is [only] { costs.are_best_sums(result, only, [@dwells]) }
   claim every other: Itinerary {
     if @can_match(other.runs) and other.adds_up(@dwells) {
       choice.has_within(result, other.cost.seconds, other.cost.joules)

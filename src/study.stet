@@ -1,10 +1,12 @@
 // The rows of a journey's report and its best plan, chosen from what was found on each leg.
 import ./choice
+import ./costs
 import ./flat_out
 import ./line { Line }
 import ./motion
 import ./motor_out { Replanned }
 import ./planner { Trade }
+import ./question { Question }
 import ./request { Request, Seconds, Timetable }
 import ./runs { Cost, Itinerary, Run }
 import ./sharing { Sharing }
@@ -46,6 +48,7 @@ pub spec fn Study.is_of(self, train: Train, line: Line) -> Bool {
 // The spec's rules. They're about every plan of each leg's grid, whether or not it was driven to
 // its end.
 pub spec fn Study.is_right(self) -> Bool {
+  opaque
   (every row in @trade_off {
     sharing.is_total(row.seconds, row.joules, @legs.map(leg => leg.found.trade_off), 0, @dwells)
   })
@@ -76,6 +79,7 @@ spec fn Study.is_no_dearer_than(self, cost: Cost) -> Bool {
 
 // For each time that the table should cover, it has the least energy.
 pub spec fn Study.has_rows_for(self, request: Request) -> Bool {
+  opaque
   question = request.question(@quickest.seconds, @timetable.seconds)
   (not request.lists_all or @has_whole_trade()) and every other: Itinerary {
     if is_combination(other, @legs, @dwells) { question.can_do_without(other.cost, @trade_off) }
@@ -93,6 +97,7 @@ spec fn Study.has_whole_trade(self) -> Bool {
 
 // No combination is quicker than the best for the same energy.
 pub spec fn Study.breaks_ties_by_time(self) -> Bool {
+  opaque
   best = @best else return true
   every other: Itinerary {
     if is_combination(other, @legs, @dwells) and other.cost.joules == best.cost.joules {
@@ -132,7 +137,44 @@ pub fn Study.new(
   quickest = whole[0]
   question = request.question(quickest.seconds, timetable.seconds)
   best = choice.cheapest_within(whole, timetable.seconds).map(cost => sharing.itinerary(cost))
-  Study { legs, dwells, trade_off: question.answer(whole), quickest, timetable, best }
+  made = Study { legs, dwells, trade_off: question.answer(whole), quickest, timetable, best }
+  proof question.has_row(made.trade_off, whole, quickest.seconds, quickest)
+  proof if made.best is some(chosen) {
+    question.has_row(made.trade_off, whole, timetable.seconds, chosen.cost)
+  }
+
+  prove every other: Itinerary {
+    if are_enough(made.legs, dwells, request, timetable)
+        and is_combination(other, made.legs, dwells) {
+      quickest.seconds <= other.cost.seconds
+        and made.is_no_dearer_than(other.cost)
+        and question.can_do_without(other.cost, made.trade_off)
+    }
+  } by {
+    if not are_whole(made.legs) { one_leg_suffices(made.legs[0], question, whole, other) }
+    prove question.can_do_without(other.cost, whole)
+    unfold question.can_do_without(other.cost, whole)
+    prove question.asks_for(timetable.seconds)
+    prove other.cost.seconds >= quickest.seconds or question.asks_for(other.cost.seconds)
+    prove every row in made.trade_off {
+      if other.cost.seconds <= row.seconds { row.joules <= other.cost.joules }
+    } by {
+      question.row_is_cheapest(row, whole, other.cost)
+    }
+  }
+
+  made
+}
+
+// With one leg, what the question can do without there, it can do without for the whole journey.
+proof fn one_leg_suffices(leg: Trade, question: Question, whole: [Cost], other: Itinerary) {
+  require costs.are_best_sums(whole, leg.found.trade_off, [runs.no_dwells])
+  require other.runs.size == 1 and other.adds_up(runs.no_dwells)
+  require question.can_do_without(other.runs[0], leg.found.trade_off)
+  claim question.can_do_without(other.cost, whole)
+
+  prove other.cost == other.runs[0].cost()
+  prove every run in leg.found.trade_off { choice.has_within(whole, run.seconds, run.joules) }
 }
 
 // With no stops, a row is the cost of one run. Otherwise this returns none.
@@ -149,7 +191,9 @@ pub fn Study.run_for(self, row: Cost) -> Run? {
   }
 
   [only] = @legs else return none
-  choice.cheapest_within(only.found.trade_off, row.seconds)
+  run = try choice.cheapest_within(only.found.trade_off, row.seconds)
+  proof if only.is_real() { motion.real_runs_are_safe(only.course, run) }
+  run
 }
 
 // Returns the cheapest combination that keeps the timetable, or else the quickest.
