@@ -57,6 +57,12 @@ test "a leg's coasting points are on that leg, and count from the line's start" 
   expect coasting_points(course, 3) == [2003, 3510, 5007]
 }
 
+test "a step ends 10 km from a leg's start, so a plan can coast from there" {
+  course = Course.of_leg(ideal_train(), level_line(13_000), Leg { from_m: 1003, to_m: 13_000 })
+  expect [10_991, 11_001, 11_004].map(at_m => next_boundary(course, at_m))
+    == [11_000, 11_003, 11_010]
+}
+
 test "the cruising speeds start from the starting speed, if the train is never faster" {
   // It has to brake from the very first step. The timetable is 44 s, which averages 32.8 km/h.
   course = Course(ideal_train(), Line { ..level_line(401), start_kmh: 72 })
