@@ -38,6 +38,7 @@ pub fn add(leg: [Run], rest: [Cost]) -> List<Cost> {
   slowest = leg[leg.size - 1].seconds + rest[rest.size - 1].seconds
   var from = sums[0].seconds + 1
   while from <= slowest {
+    // Every sum that's quicker than this window is settled.
     invariant are_best_before(from, sums, leg, rest)
 
     width = least_window_seconds + (from - sums[0].seconds) / seconds_per_widening

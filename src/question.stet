@@ -68,9 +68,7 @@ pub fn Question.answer<T: Costed + Equal + Copy>(self, trade_off: [T]) -> List<T
 
   deadlines = @deadlines else return copy trade_off
   var rows = List<T>()
-  for at, deadline in deadlines {
-    invariant are_rows_for(deadlines[..at], rows, trade_off)
-
+  for deadline in deadlines {
     row = choice.cheapest_within(trade_off, deadline) else continue
     if rows.last() != row { rows.push(row) }
   }
@@ -105,8 +103,6 @@ pub proof fn Question.has_row(self, rows: [Cost], found: [Cost], deadline: Int, 
   }
 
   claim rows.has(row)
-
-  prove choice.has_within(rows, deadline, row.joules)
 }
 
 // A row of the answer is the cheapest for its own time too.

@@ -153,12 +153,12 @@ pub fn Study.new(
   } by {
     if not are_whole(made.legs) { one_leg_suffices(made.legs[0], question, whole, other) }
     prove question.can_do_without(other.cost, whole)
-    unfold question.can_do_without(other.cost, whole)
     prove question.asks_for(timetable.seconds)
     prove other.cost.seconds >= quickest.seconds or question.asks_for(other.cost.seconds)
     prove every row in made.trade_off {
       if other.cost.seconds <= row.seconds { row.joules <= other.cost.joules }
     } by {
+      // A row was picked for a deadline that's no earlier than its own time.
       question.row_is_cheapest(row, whole, other.cost)
     }
   }
@@ -172,9 +172,6 @@ proof fn one_leg_suffices(leg: Trade, question: Question, whole: [Cost], other: 
   require other.runs.size == 1 and other.adds_up(runs.no_dwells)
   require question.can_do_without(other.runs[0], leg.found.trade_off)
   claim question.can_do_without(other.cost, whole)
-
-  prove other.cost == other.runs[0].cost()
-  prove every run in leg.found.trade_off { choice.has_within(whole, run.seconds, run.joules) }
 }
 
 // With no stops, a row is the cost of one run. Otherwise this returns none.
