@@ -68,10 +68,10 @@ drives one plan at a time.
 The proofs are about the simulated train, in its steps and with the program's own floats. They hold for
 every train, line and grid.
 
-**It's proved that every plan that's shown is safe.** The train starts at the line's starting speed,
-leaves each stop from rest, and halts at each platform, where its brakes can hold it. At both ends of
-each step, it's within its top speed and every limit that any part of it is inside. It needs no more
-brakes than it has, to a millionth, and only sets off from rest if it has the pull to move.
+**It's proved that the plans are safe,** apart from the cases with a motor out below. The train starts at
+the line's starting speed, leaves each stop from rest, and halts at each platform, where its brakes can
+hold it. At both ends of each step, it's within its top speed and every limit that any part of it is
+inside. It needs no more brakes than it has, apart from rounding, and only sets off if it can move.
 
 **It's proved that the best plan is the best in the grid.** It keeps the timetable, and no combination
 of the legs' plans does so for less energy. There's no best plan only if all are late. Each row of the
@@ -84,7 +84,7 @@ two files, including those on a standing train. Runs are compared with ones work
 a separate metre-by-metre model, which three runs on the sample match to a second and to 0.1% of the energy.
 
 **The rest is only tested too.** That covers reading the files, choosing the grid, counting the plans
-that arrive, ties, the dwells' energy, where a train stalls, that it's slowed or refused only when it must
+that arrive, most ties, the dwells' energy, where a train stalls, that it's slowed or refused only when it must
 be, and printing the report and its chart. With a motor out, it covers driving "the same plan" with the
 right train and plan, and with stops it covers the advice's safety and energy. test/fine.sh compares
 whole reports with those of slow/every_plan.stet, which drives every plan to its end.
